@@ -1,0 +1,26 @@
+# Notes
+
+## Open questions about the spec
+- **What is an overload?** It's taken to be the share of a group's entries that a member gets,
+  divided by the share that its precise weight asks for. So 1 is perfect, and 21/20 is 5% too much.
+  A group's overload is its most overloaded member's. Getting too little isn't counted.
+- **What is a precise weight?** It's taken to be a whole number, and a group's weights must add up to
+  an Int. A caller with decimals scales them first, so that nothing is rounded out of its sight.
+- **Which groups are identical?** Those with the same proportions in the same positions, such as
+  [1, 2] and [50, 100], but not [2, 1] or [1, 2, 0]. Groups that differ never share, even if they get
+  the same small weights.
+- **Should spare entries be spent?** They aren't, unless they lower the worst overload. They could
+  improve the other groups, but then a plan wouldn't be the smallest for its overload.
+
+## Rules that must always hold
+1. My table never has more entries than my budget.
+2. Every positive weight keeps at least one entry, and a zero weight gets none.
+3. The overloads that I'm told are exactly those of the weights that I'm given.
+4. No table within my budget has a lower worst overload, so a larger budget never makes it greater.
+5. No member is overloaded by more than I tolerate, and no smaller table would do.
+6. Identical groups share their entries, and I pay for them once.
+
+## Other rules
+- When two members have an equal claim on an entry, the earlier one gets it.
+- A group with no positive weight, such as one whose links are all down, is accepted. It gets no
+  entries, and its overload is 1. So is a list of no groups.

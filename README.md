@@ -1,0 +1,3 @@
+# smallweights
+
+Approximates precise proportions with small whole weights that fit a table of limited size.
