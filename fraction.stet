@@ -1,0 +1,64 @@
+// Exact fractions, for overloads and tolerances.
+
+import big
+
+// A fraction that isn't negative. An overload's parts are each the product of two Ints, so they're
+// i128s. Every fraction that the package returns is in lowest terms, so `==` compares values.
+pub type Fraction { pub readonly numerator: i128, pub readonly denominator: i128 }
+  where numerator >= 0 and denominator >= 1
+
+// Returns numerator / denominator in lowest terms.
+pub fn Fraction.new(numerator: i128, denominator: i128 = 1) -> Fraction {
+  require numerator >= 0, denominator >= 1
+
+  Fraction { numerator, denominator }.reduced()
+}
+
+// A search makes many fractions only to compare them, and reducing each would take most of its
+// time.
+internal fn Fraction.unreduced(numerator: i128, denominator: i128) -> Fraction {
+  require numerator >= 0, denominator >= 1
+
+  Fraction { numerator, denominator }
+}
+
+internal fn Fraction.reduced(self) -> Fraction {
+  divisor = greatest_common_divisor(@numerator, @denominator)
+  Fraction { numerator: @numerator / divisor, denominator: @denominator / divisor }
+}
+
+// Returns -1, 0 or 1, as this fraction is less than, equal to or greater than the other.
+pub fn Fraction.compare(self, other: Fraction) -> Int {
+  if Int.of(@numerator) is some(a)
+      and Int.of(@denominator) is some(b)
+      and Int.of(other.numerator) is some(c)
+      and Int.of(other.denominator) is some(d) {
+    return Int((i128(a) * d - i128(c) * b).sign())
+  }
+
+  product(@numerator, other.denominator).compare(product(other.numerator, @denominator))
+}
+
+pub fn Fraction.exceeds(self, other: Fraction) -> Bool { @compare(other) > 0 }
+
+// Returns an approximation, for a chart or a log.
+pub fn Fraction.to_float(self) -> F64 { F64(@numerator) / F64(@denominator) }
+
+pub Fraction is Shown {
+  fn text(self) -> Text {
+    if @denominator == 1 { "{@numerator}" } else { "{@numerator}/{@denominator}" }
+  }
+}
+
+fn product(a: i128, b: i128) -> big.Integer {
+  big.Integer.from_i128(a).mul(big.Integer.from_i128(b))
+}
+
+// std has this only for an Int.
+fn greatest_common_divisor(a: i128, b: i128) -> i128 {
+  require a >= 0, b >= 1
+
+  var divisor = b, rest = a % b
+  while rest > 0 { (divisor, rest) = (rest, divisor % rest) }
+  divisor
+}
