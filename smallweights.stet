@@ -4,5 +4,8 @@
 pub module
 
 import ./fraction
+import ./problem
 
 pub type Fraction = fraction.Fraction
+pub type Problem = problem.Problem
+pub type MemberPosition = problem.MemberPosition

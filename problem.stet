@@ -1,0 +1,19 @@
+// Why a request was refused. Groups and their members are numbered from 0.
+pub type Problem =
+  | negative_weight(MemberPosition)
+  | total_too_large(Int)  // This group's weights add up to more than an Int holds.
+  | too_few_entries(Int)  // It takes this many to give every positive weight an entry.
+  | no_positive_weight    // Entries were asked for, and no member may have one.
+
+pub data MemberPosition { group: Int, member: Int }
+
+pub Problem is Shown {
+  fn text(self) -> Text {
+    match self {
+      :negative_weight(at) => "weight {at.member} of group {at.group} is negative"
+      :total_too_large(group) => "the weights of group {group} add up to more than an Int holds"
+      :too_few_entries(needed) => "it takes {needed} entries to give each positive weight one"
+      :no_positive_weight => "there's no positive weight to give the entries to"
+    }
+  }
+}
