@@ -4,8 +4,20 @@
 pub module
 
 import ./fraction
+import ./group { Group }
 import ./problem
+import ./rounding { Rounding }
 
 pub type Fraction = fraction.Fraction
 pub type Problem = problem.Problem
 pub type MemberPosition = problem.MemberPosition
+pub type Block = rounding.Block
+
+// Returns the small weights that add up to exactly `size` and have the lowest overload, as for a
+// pattern of a fixed length. A shorter pattern may have a lower one.
+pub fn fit_size(weights: [Int], size: Int) -> Block fails Problem {
+  group = Group(weights, 0)
+  if size < group.positive_count { fail :too_few_entries(group.positive_count) }
+  if size > 0 and group.total == 0 { fail :no_positive_weight }
+  Rounding(group, size).block()
+}

@@ -1,0 +1,62 @@
+// A slow model, written from the spec's words. It tries every way to fill a table, and calls
+// nothing of the package's.
+
+import big
+
+pub data Ratio { top: i128, bottom: i128 }
+
+pub fn Ratio.is_below(self, other: Ratio) -> Bool {
+  product(@top, other.bottom).compare(product(other.top, @bottom)) < 0
+}
+
+pub fn Ratio.equals(self, other: Ratio) -> Bool {
+  not @is_below(other) and not other.is_below(self)
+}
+
+fn product(a: i128, b: i128) -> big.Integer {
+  big.Integer.from_i128(a).mul(big.Integer.from_i128(b))
+}
+
+pub fn keeps_members(precise: [Int], small: [Int]) -> Bool {
+  small.size == precise.size and every i in 0..precise.size {
+    if precise[i] == 0 { small[i] == 0 } else { small[i] >= 1 }
+  }
+}
+
+// The greatest ratio of the share that a member gets to the share that it should get.
+pub fn overload(precise: [Int], small: [Int]) -> Ratio {
+  var worst = Ratio { top: 1, bottom: 1 }
+  for i, weight in precise {
+    if weight == 0 { continue }
+    ratio = Ratio { top: i128(small[i]) * precise.sum(), bottom: i128(weight) * small.sum() }
+    if worst.is_below(ratio) { worst = ratio }
+  }
+
+  worst
+}
+
+// Every list of small weights that has this size and keeps the members.
+fn fillings(precise: [Int], size: Int) -> List<List<Int>> {
+  weight = precise.last() else return if size == 0 { [List<Int>()] } else { [] }
+  var all = List<List<Int>>()
+  for count in min(weight, 1)..=if weight == 0 { 0 } else { size } {
+    for front in fillings(precise[..precise.size - 1], size - count) { all.push(front + [count]) }
+  }
+
+  all
+}
+
+// Returns none if the members can't be kept at this size.
+pub fn lowest_overload(precise: [Int], size: Int) -> Ratio? {
+  var lowest: Ratio? = none
+  for small in fillings(precise, size) {
+    ratio = overload(precise, small)
+    if lowest is some(known) and not ratio.is_below(known) { continue }
+    lowest = ratio
+  }
+
+  lowest
+}
+
+expect fillings([5, 0, 9], 3) == [[2, 0, 1], [1, 0, 2]]
+expect overload([1, 3], [1, 1]).equals(Ratio { top: 2, bottom: 1 })
