@@ -7,6 +7,9 @@ import big
 pub type Fraction { pub readonly numerator: i128, pub readonly denominator: i128 }
   where numerator >= 0 and denominator >= 1
 
+// The overload of weights that have no error.
+internal const one = Fraction { numerator: 1, denominator: 1 }
+
 // Returns numerator / denominator in lowest terms.
 pub fn Fraction.new(numerator: i128, denominator: i128 = 1) -> Fraction {
   require numerator >= 0, denominator >= 1

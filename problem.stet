@@ -4,6 +4,8 @@ pub type Problem =
   | total_too_large(Int)  // This group's weights add up to more than an Int holds.
   | too_few_entries(Int)  // It takes this many to give every positive weight an entry.
   | no_positive_weight    // Entries were asked for, and no member may have one.
+  | tolerance_below_one   // Some member always gets at least its fair share.
+  | table_too_large       // It would take more entries than an Int holds.
 
 pub data MemberPosition { group: Int, member: Int }
 
@@ -14,6 +16,8 @@ pub Problem is Shown {
       :total_too_large(group) => "the weights of group {group} add up to more than an Int holds"
       :too_few_entries(needed) => "it takes {needed} entries to give each positive weight one"
       :no_positive_weight => "there's no positive weight to give the entries to"
+      :tolerance_below_one => "a tolerance is at least 1, so 5% too much is 105/100"
+      :table_too_large => "that tolerance takes more entries than an Int holds"
     }
   }
 }

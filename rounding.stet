@@ -4,7 +4,7 @@
 // the most weight per entry once it's been given it. That's the D'Hondt method of sharing out
 // seats. It keeps the busiest member's entries per weight as low as they can be at every size.
 
-import ./fraction { Fraction }
+import ./fraction { Fraction, one }
 import ./group { Group }
 import ./ranking { Ranking }
 
@@ -56,7 +56,7 @@ internal fn Rounding.grow(edit self) {
 
 // This isn't in lowest terms.
 internal fn Rounding.overload(self) -> Fraction {
-  if @size == 0 { return Fraction.unreduced(1, 1) }
+  if @size == 0 { return one }
 
   Fraction.unreduced(i128(@counts[@busiest]) * @group.total, i128(@group.weights[@busiest]) * @size)
 }

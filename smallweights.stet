@@ -5,13 +5,22 @@ pub module
 
 import ./fraction
 import ./group { Group }
+import ./plan
 import ./problem
 import ./rounding { Rounding }
+import ./sharing { share }
 
 pub type Fraction = fraction.Fraction
 pub type Problem = problem.Problem
 pub type MemberPosition = problem.MemberPosition
 pub type Block = rounding.Block
+pub type Plan = plan.Plan
+
+// Returns the smallest table in which no member gets more than `tolerance` times its fair share.
+pub fn fit_tolerance(groups: [List<Int>], tolerance: Fraction) -> Plan fails Problem {
+  if fraction.one.exceeds(tolerance) { fail :tolerance_below_one }
+  plan.smallest_plan(share(groups), tolerance)
+}
 
 // Returns the small weights that add up to exactly `size` and have the lowest overload, as for a
 // pattern of a fixed length. A shorter pattern may have a lower one.

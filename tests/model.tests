@@ -58,5 +58,21 @@ pub fn lowest_overload(precise: [Int], size: Int) -> Ratio? {
   lowest
 }
 
+// One group of each kind, where groups of a kind have the same proportions.
+pub fn kinds(groups: [List<Int>]) -> List<List<Int>> {
+  var found = List<List<Int>>()
+  for group in groups {
+    if not found.any(other => is_identical(group, other)) { found.push(group) }
+  }
+
+  found
+}
+
+pub fn is_identical(a: [Int], b: [Int]) -> Bool {
+  a.size == b.size
+    and (a.sum() == 0) == (b.sum() == 0)
+    and every i in 0..a.size { i128(a[i]) * b.sum() == i128(b[i]) * a.sum() }
+}
+
 expect fillings([5, 0, 9], 3) == [[2, 0, 1], [1, 0, 2]]
 expect overload([1, 3], [1, 1]).equals(Ratio { top: 2, bottom: 1 })

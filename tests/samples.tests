@@ -1,6 +1,6 @@
 // What the tests of the public functions share.
 
-import smallweights { Block, Fraction }
+import smallweights { Block, Fraction, Plan }
 import ./model { Ratio }
 
 // Small weights tie, repeat and can be met exactly. Huge ones need more than 128 bits to compare.
@@ -28,4 +28,42 @@ pub fn expect_true_block(precise: [Int], block: Block) {
   expect block.entries == block.weights.sum()
   expect ratio_of(block.overload).equals(model.overload(precise, block.weights))
   expect block.overload == Fraction(block.overload.numerator, block.overload.denominator)
+}
+
+// A copy is the group before it, with its weights doubled if they're small enough.
+pub type Draft = fresh(Members) | copied
+pub type Drafts = List<Draft> where it.size <= 4
+
+pub fn groups_of(drafts: Drafts) -> List<List<Int>> {
+  var groups = List<List<Int>>()
+  for draft in drafts {
+    match draft {
+      :fresh(members) => groups.push(weights_of(members))
+      :copied => if groups.last() is some(last) {
+        factor = if last.sum() < 1 << 56 { 2 } else { 1 }
+        groups.push(last.map(weight => weight * factor))
+      }
+    }
+  }
+
+  groups
+}
+
+// The plan's numbers are those of its weights, and just the identical groups share a block.
+pub fn expect_true_plan(groups: [List<Int>], plan: Plan) {
+  var worst = Ratio { top: 1, bottom: 1 }
+  for i, precise in groups {
+    block = plan.blocks[plan.block_of(i)]
+    expect_true_block(precise, block)
+    expect plan.weights(i) == block.weights
+    if worst.is_below(ratio_of(block.overload)) { worst = ratio_of(block.overload) }
+    for j in 0..i {
+      expect (plan.block_of(i) == plan.block_of(j)) == model.is_identical(precise, groups[j])
+    }
+  }
+
+  expect plan.blocks.size == model.kinds(groups).size
+  expect plan.entries == plan.blocks.sum(block => block.entries)
+  expect ratio_of(plan.overload).equals(worst)
+  expect plan.overload == Fraction(plan.overload.numerator, plan.overload.denominator)
 }
