@@ -3,6 +3,7 @@
 
 pub module
 
+import ./descent
 import ./fraction
 import ./group { Group }
 import ./plan
@@ -15,6 +16,16 @@ pub type Problem = problem.Problem
 pub type MemberPosition = problem.MemberPosition
 pub type Block = rounding.Block
 pub type Plan = plan.Plan
+
+// Returns the table with the lowest worst overload that has at most `budget` entries. It leaves
+// entries unused if they wouldn't lower that overload. The time taken grows with the budget.
+pub fn fit_budget(groups: [List<Int>], budget: Int) -> Plan fails Problem {
+  sharing = share(groups)
+  needed = descent.fewest_entries(sharing.distinct)
+  if budget < needed { fail :too_few_entries(needed) }
+  overload = descent.lowest_overload(sharing.distinct, budget)
+  plan.smallest_plan(sharing, overload)
+}
 
 // Returns the smallest table in which no member gets more than `tolerance` times its fair share.
 pub fn fit_tolerance(groups: [List<Int>], tolerance: Fraction) -> Plan fails Problem {

@@ -58,6 +58,40 @@ pub fn lowest_overload(precise: [Int], size: Int) -> Ratio? {
   lowest
 }
 
+// For each size up to the budget, the lowest worst overload of a table of exactly that size, by
+// trying every way to divide it among the kinds of group.
+pub fn lowest_by_size(groups: [List<Int>], budget: Int) -> List<Ratio?> {
+  var lowest = List<Ratio?>.filled(budget + 1, none)
+  lowest[0] = Ratio { top: 1, bottom: 1 }
+  for precise in kinds(groups) {
+    var next = List<Ratio?>.filled(budget + 1, none)
+    for own in 0..=budget {
+      mine = lowest_overload(precise, own) else continue
+      for others in 0..=budget - own {
+        theirs = lowest[others] else continue
+        worst = if mine.is_below(theirs) { theirs } else { mine }
+        if next[own + others] is some(known) and not worst.is_below(known) { continue }
+        next[own + others] = worst
+      }
+    }
+
+    lowest = next
+  }
+
+  lowest
+}
+
+// The sizes that do better than every smaller one, with their overloads.
+pub fn trade_off(groups: [List<Int>], budget: Int) -> List<(Int, Ratio)> {
+  var points = List<(Int, Ratio)>()
+  for size, lowest in lowest_by_size(groups, budget) {
+    ratio = lowest else continue
+    if points.all(((_, earlier)) => ratio.is_below(earlier)) { points.push((size, ratio)) }
+  }
+
+  points
+}
+
 // One group of each kind, where groups of a kind have the same proportions.
 pub fn kinds(groups: [List<Int>]) -> List<List<Int>> {
   var found = List<List<Int>>()

@@ -1,0 +1,69 @@
+import random
+import smallweights { Fraction, MemberPosition, fit_budget, fit_tolerance }
+import ./model
+import ./samples { Drafts, expect_true_plan, groups_of, ratio_of }
+
+test "entries go to the group whose overload is worst" {
+  plan = fit_budget([[49, 51], [10, 90]], 10)
+  expect plan.weights(0) == [1, 1] and plan.weights(1) == [1, 7]
+  expect plan.overload == Fraction(5, 4)
+}
+
+test "an entry that would make things worse isn't used" {
+  expect fit_budget([[49, 51]], 3).weights(0) == [1, 1]
+}
+
+test "groups that tie only grow if they all can" {
+  expect fit_budget([[1, 2], [2, 1]], 5).entries == 4
+  expect fit_budget([[1, 2], [2, 1]], 6).overload == Fraction(1)
+}
+
+test "a budget with room for the exact weights is answered at once" {
+  plan = fit_budget([[1 << 60, 3], [0]], Int.max_value())
+  expect plan.weights(0) == [1 << 60, 3] and plan.overload == Fraction(1)
+}
+
+expect fit_budget([], 0).overload == Fraction(1)
+expect fit_budget([[], [0]], 5).entries == 0
+expect fit_budget([], Int.min_value()) fails :too_few_entries(0)
+expect fit_budget([[1, 0, 2], [2, 0, 4], [5]], 2) fails :too_few_entries(3)
+
+expect fit_budget([[1], [1, 1, -1]], 9) fails :negative_weight(MemberPosition {
+  group: 1,
+  member: 2,
+})
+
+type Budget = Int where 0 <= it <= 18
+
+test "no table within the budget is better, or as good and smaller" (
+  drafts: Drafts,
+  budget: Budget,
+) {
+  groups = groups_of(drafts)
+  (entries, overload) = model.trade_off(groups, budget).last() else {
+    expect fit_budget(groups, budget) fails :too_few_entries(_)
+    return
+  }
+
+  plan = fit_budget(groups, budget)
+  expect_true_plan(groups, plan)
+  expect plan.entries == entries
+  expect ratio_of(plan.overload).equals(overload)
+}
+
+// These tables are too large for the model.
+test "a larger budget never makes the worst overload greater" {
+  var rng = random.new(each(1, 2, 3))
+  limit = each(10, 1000, 1 << 58)
+  groups = List.filled_by(6, size => List.filled_by(size + 2, _ => rng.below(limit)))
+  var previous = fit_budget(groups, 27)
+  for budget in 28..200 {
+    plan = fit_budget(groups, budget)
+    expect_true_plan(groups, plan)
+    expect plan.entries <= budget and not plan.overload.exceeds(previous.overload)
+    expect plan.entries
+      == if plan.overload == previous.overload { previous.entries } else { budget }
+    expect fit_tolerance(groups, plan.overload).blocks == plan.blocks
+    previous = plan
+  }
+}
