@@ -63,6 +63,17 @@ internal fn lowest_overload(groups: [Group], budget: Int) -> Fraction {
   descent.best.overload
 }
 
+// Returns each size within the budget that does better than every smaller one.
+internal fn trade_off(groups: [Group], budget: Int) -> List<Point> {
+  require budget >= fewest_entries(groups)
+
+  var descent = Descent(groups), points = List<Point>()
+  loop {
+    points.push(Point { ..descent.best, overload: descent.best.overload.reduced() })
+    if not descent.improve(budget) { return points }
+  }
+}
+
 internal fn fewest_entries(groups: [Group]) -> Int { groups.sum(group => group.positive_count) }
 
 fn worst_of(overloads: Ranking) -> Fraction { overloads.leader()?.score else one }

@@ -1,5 +1,6 @@
 // How one table is divided among all the groups.
 
+import ./descent { Point }
 import ./fraction { Fraction, one }
 import ./problem { Problem }
 import ./rounding { Block }
@@ -21,6 +22,11 @@ pub fn Plan.block_of(self, group: Size) -> Size { @sharing.positions[group] }
 
 // Returns a group's small weights.
 pub fn Plan.weights(self, group: Size) -> [Int] { @blocks[@block_of(group)].weights }
+
+// Returns what smaller tables could do: each size at which the worst overload falls, from the
+// smallest possible table up to this one. It's worked out on request, since it may have a point for
+// every entry.
+pub fn Plan.trade_off(self) -> List<Point> { descent.trade_off(@sharing.distinct, @entries) }
 
 internal fn smallest_plan(take sharing: Sharing, tolerance: Fraction) -> Plan fails Problem {
   require not one.exceeds(tolerance)

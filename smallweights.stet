@@ -16,6 +16,7 @@ pub type Problem = problem.Problem
 pub type MemberPosition = problem.MemberPosition
 pub type Block = rounding.Block
 pub type Plan = plan.Plan
+pub type Point = descent.Point
 
 // Returns the table with the lowest worst overload that has at most `budget` entries. It leaves
 // entries unused if they wouldn't lower that overload. The time taken grows with the budget.
