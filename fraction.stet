@@ -1,6 +1,7 @@
 // Exact fractions, for overloads and tolerances.
 
 import big
+import ./proofs/numbers { divides, euclid, is_no_greater }
 
 // A fraction that isn't negative. An overload's parts are each the product of two Ints, so they're
 // i128s. Every fraction that the package returns is in lowest terms, so `==` compares values.
@@ -13,6 +14,7 @@ internal const one = Fraction { numerator: 1, denominator: 1 }
 // Returns numerator / denominator in lowest terms.
 pub fn Fraction.new(numerator: i128, denominator: i128 = 1) -> Fraction {
   require numerator >= 0, denominator >= 1
+  claim result.numerator * denominator == numerator * result.denominator
 
   Fraction { numerator, denominator }.reduced()
 }
@@ -26,12 +28,19 @@ internal fn Fraction.unreduced(numerator: i128, denominator: i128) -> Fraction {
 }
 
 internal fn Fraction.reduced(self) -> Fraction {
+  claim at_most(result, self) and at_most(self, result)
+
   divisor = greatest_common_divisor(@numerator, @denominator)
   Fraction { numerator: @numerator / divisor, denominator: @denominator / divisor }
 }
 
 // Returns -1, 0 or 1, as this fraction is less than, equal to or greater than the other.
 pub fn Fraction.compare(self, other: Fraction) -> Int {
+  claim (result <= 0) == at_most(self, other)
+  claim (result >= 0) == at_most(other, self)
+  claim never panics except ["deep recursion"]
+  claim terminates
+
   if Int.of(@numerator) is some(a)
       and Int.of(@denominator) is some(b)
       and Int.of(other.numerator) is some(c)
@@ -42,7 +51,11 @@ pub fn Fraction.compare(self, other: Fraction) -> Int {
   product(@numerator, other.denominator).compare(product(other.numerator, @denominator))
 }
 
-pub fn Fraction.exceeds(self, other: Fraction) -> Bool { @compare(other) > 0 }
+pub fn Fraction.exceeds(self, other: Fraction) -> Bool {
+  claim result == not at_most(self, other)
+
+  @compare(other) > 0
+}
 
 // Returns an approximation, for a chart or a log.
 pub fn Fraction.to_float(self) -> F64 { F64(@numerator) / F64(@denominator) }
@@ -60,8 +73,22 @@ fn product(a: i128, b: i128) -> big.Integer {
 // std has this only for an Int.
 fn greatest_common_divisor(a: i128, b: i128) -> i128 {
   require a >= 0, b >= 1
+  claim result >= 1 and divides(result, a) and divides(result, b)
 
   var divisor = b, rest = a % b
-  while rest > 0 { (divisor, rest) = (rest, divisor % rest) }
+  while rest > 0 {
+    invariant divisor >= 1 and rest >= 0 and euclid(divisor, rest) == euclid(a, b)
+
+    (divisor, rest) = (rest, divisor % rest)
+  }
+
   divisor
+}
+
+pub spec fn at_most(a: Fraction, b: Fraction) -> Bool {
+  is_no_greater(a.numerator, a.denominator, b.numerator, b.denominator)
+}
+
+pub proof fn at_most_is_transitive(a: Fraction, b: Fraction, c: Fraction) {
+  claim if at_most(a, b) and at_most(b, c) { at_most(a, c) }
 }

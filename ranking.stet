@@ -1,26 +1,98 @@
 // Keeps track of which of several scores is the highest, while the highest keeps changing.
 
-import ./fraction { Fraction }
+import ./fraction { Fraction, at_most, at_most_is_transitive }
 
 // A score, and its position in the list that the ranking was made from.
 internal data Entrant { position: Size, score: Fraction }
 
-internal type Ranking { heap: Heap<Entrant> }
+internal type Ranking { heap: Heap<Entrant>, internal readonly scores: ProofOnly<List<Fraction>> }
+  claim is_heap(@heap.items(), is_ahead)
+  claim stand_for(@heap.items(), @scores)
 
 internal fn Ranking.new(scores: [Fraction]) -> Ranking {
+  claim result.scores == scores
+
   entrants = List.filled_by(scores.size, position => Entrant { position, score: scores[position] })
-  Ranking { heap: Heap.of(entrants, is_ahead) }
+  proof is_an_order(entrants)
+  spec unordered = entrants
+  heap = Heap.of(entrants, is_ahead)
+  proof reordering_keeps_scores(heap.items(), unordered, scores)
+  Ranking { heap, scores: proof_only(scores) }
 }
 
 // Returns the highest score, and of equal scores the earliest. It's none if there are no scores.
-internal fn Ranking.leader(self) -> Entrant? { try @heap.peek() }
+internal fn Ranking.leader(self) -> Entrant? {
+  claim (result is none) == (@scores.size == 0)
+  claim if result is some(leader) {
+    leader.position < @scores.size
+      and leader.score == @scores[leader.position]
+      and every score in @scores { at_most(score, leader.score) }
+  }
+
+  proof is_an_order(@heap.items())
+  proof heap_root_is_minimum(@heap.items(), is_ahead)
+  prove every entrant in @heap.items() { at_most(entrant.score, @heap.items()[0].score) } by {
+    prove not is_ahead(entrant, @heap.items()[0])
+  }
+
+  prove every at in 0..@scores.size { at_most(@scores[at], @heap.items()[0].score) } by {
+    prove any entrant in @heap.items() { entrant.position == at }
+  }
+
+  try @heap.peek()
+}
 
 internal fn Ranking.rescore_leader(edit self, score: Fraction) {
+  claim (old self).leader() is some(leader)
+    and @scores == (old @scores).with_item_at(leader.position, score)
+
   leader = @leader() else panic("an empty ranking has no leader")
-  @heap.replace_first(Entrant { position: leader.position, score }, is_ahead)
+  rescored = Entrant { position: leader.position, score }
+  spec entrants = @heap.items().with_item_at(0, rescored)
+  proof is_an_order(entrants)
+  @heap.replace_first(rescored, is_ahead)
+  @scores = proof_only(@scores.with_item_at(leader.position, score))
+  proof reordering_keeps_scores(@heap.items(), entrants, @scores)
 }
 
 fn is_ahead(a: Entrant, b: Entrant) -> Bool {
   order = a.score.compare(b.score)
   order > 0 or (order == 0 and a.position < b.position)
+}
+
+// Each score has just one entrant.
+spec fn stand_for(entrants: [Entrant], scores: [Fraction]) -> Bool {
+  entrants.size == scores.size
+    and (every entrant in entrants {
+      entrant.position < scores.size and entrant.score == scores[entrant.position]
+    })
+    and (every at in 0..scores.size {
+      any entrant in entrants { entrant.position == at }
+    })
+    and every i in 0..entrants.size {
+      every j in 0..entrants.size { i == j or entrants[i].position != entrants[j].position }
+    }
+}
+
+proof fn reordering_keeps_scores(after: [Entrant], before: [Entrant], scores: [Fraction]) {
+  require stand_for(before, scores), is_permutation(after, before)
+  claim stand_for(after, scores)
+
+  permutation_size(after, before)
+  permutation_has_same_items(after, before)
+  permutation_all_pairs(after, before, (a, b) => a.position != b.position)
+}
+
+proof fn is_an_order(entrants: [Entrant]) {
+  claim is_strict_weak_order(entrants, is_ahead)
+
+  prove every a in entrants {
+    every b in entrants {
+      every c in entrants { not is_ahead(a, c) or is_ahead(a, b) or is_ahead(b, c) }
+    }
+  } by {
+    at_most_is_transitive(a.score, b.score, c.score)
+    at_most_is_transitive(b.score, c.score, a.score)
+    at_most_is_transitive(c.score, a.score, b.score)
+  }
 }
