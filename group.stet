@@ -1,6 +1,9 @@
 // A group's precise weights, once they've been checked.
 
 import ./problem { MemberPosition, Problem }
+import ./proofs/numbers { divides, divisor_of_divisor }
+import ./proofs/overloads { scaled_sum }
+import ./rules { is_acceptable, is_multiple, is_scaled }
 
 // The weights have no common factor, so groups with the same proportions are equal, and the total
 // is the size of the smallest table that has no error.
@@ -9,9 +12,18 @@ internal type Group {
   internal readonly total: Int,
   internal readonly positive_count: Int,
 }
+  claim every weight in @weights { weight >= 0 }
+  claim @total == @weights.sum()
+  claim @positive_count == @weights.count(weight => weight > 0)
+  claim @total == 0 or has_no_common_factor(@weights)
 
 // The group's position is only used to report a problem.
 internal fn Group.new(precise: [Int], position: Int) -> Group fails Problem {
+  claim succeeds == is_acceptable(precise)
+  claim if succeeds { is_multiple(precise, result.weights) }
+  claim if succeeds { result.positive_count == precise.count(weight => weight > 0) }
+  claim if succeeds { (result.total == 0) == (precise.sum() == 0) }
+
   if precise.find_where(weight => weight < 0) is some(member) {
     fail :negative_weight(MemberPosition { group: position, member })
   }
@@ -22,16 +34,78 @@ internal fn Group.new(precise: [Int], position: Int) -> Group fails Problem {
   }
 
   factor = common_factor(precise)
-  Group {
-    weights: precise.map(weight => weight / factor),
-    total: total / factor,
-    positive_count: precise.count(weight => weight > 0),
+  weights = precise.map(weight => weight / factor)
+  prove is_scaled(precise, weights, factor)
+  proof scaled_sum(precise, weights, factor)
+  prove every other: Int {
+    if total > 0 and other > 1 { not divides_all(other, weights) }
+  } by {
+    nothing_is_left(precise, weights, factor, other)
   }
+
+  Group { weights, total: total / factor, positive_count: precise.count(weight => weight > 0) }
 }
 
 // Returns the greatest common divisor, or 1 if no weight is positive.
 fn common_factor(weights: [Int]) -> Int {
+  require every weight in weights { weight >= 0 }
+  claim result >= 1 and divides_all(result, weights)
+  claim if weights.sum() > 0 { is_greatest_factor(result, weights) }
+
   var factor = 0
-  for weight in weights { factor = factor.gcd(weight) }
+  for at, weight in weights {
+    invariant factor >= 0 and (factor == 0) == (weights[..at].sum() == 0)
+    invariant every i in 0..at {
+      if factor == 0 { weights[i] == 0 } else { divides(factor, weights[i]) }
+    }
+
+    invariant every other: Int {
+      if divides_all(other, weights) { divides(other, factor) }
+    }
+
+    prove every i in 0..at {
+      if factor > 0 { divides(factor.gcd(weight), weights[i]) }
+    } by {
+      divisor_of_divisor(factor.gcd(weight), factor, weights[i])
+    }
+
+    factor = factor.gcd(weight)
+  }
+
   if factor == 0 { 1 } else { factor }
+}
+
+pub spec fn divides_all(factor: Int, weights: [Int]) -> Bool {
+  factor >= 1 and every weight in weights { divides(factor, weight) }
+}
+
+pub spec fn has_no_common_factor(weights: [Int]) -> Bool {
+  opaque
+  every factor: Int {
+    if factor > 1 { not divides_all(factor, weights) }
+  }
+}
+
+spec fn is_greatest_factor(factor: Int, weights: [Int]) -> Bool {
+  every other: Int {
+    if divides_all(other, weights) { other <= factor }
+  }
+}
+
+// A factor of the reduced weights would make a greater factor of the precise ones.
+proof fn nothing_is_left(precise: [Int], reduced: [Int], factor: Int, other: Int) {
+  require is_scaled(precise, reduced, factor), is_greatest_factor(factor, precise)
+  require is_acceptable(precise), precise.sum() > 0, other > 1
+  claim not divides_all(other, reduced)
+
+  if divides_all(other, reduced) {
+    prove every i in 0..precise.size { divides(factor * other, precise[i]) } by {
+      division_is_unique(precise[i], factor * other, reduced[i] / other, 0)
+    }
+
+    prove divides_all(factor * other, precise)
+    prove any weight in precise { weight > 0 }
+    prove every weight in precise { weight <= precise.sum() }
+    prove factor * other <= Int.max_value()
+  }
 }

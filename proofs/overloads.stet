@@ -1,0 +1,199 @@
+// Facts about overloads.
+
+import ../fraction { Fraction, at_most, at_most_is_transitive, one }
+import ../rules { has_overload, is_multiple, is_scaled, is_within, keeps_members, reaches }
+import ./numbers { chain_ratios, is_no_greater, sums_keep_order }
+
+pub proof fn sums_of_kept(precise: [Int], small: [Int]) {
+  require keeps_members(precise, small)
+  claim precise.sum() >= 0 and small.sum() >= precise.count(weight => weight > 0)
+  claim (precise.sum() == 0) == (small.sum() == 0)
+  claim every member in 0..precise.size {
+    precise[member] <= precise.sum() and small[member] <= small.sum()
+  }
+
+  decreases precise.size
+
+  if precise.size > 0 {
+    sums_of_kept(precise[..precise.size - 1], small[..small.size - 1])
+  }
+}
+
+pub proof fn within_a_higher_limit(precise: [Int], small: [Int], low: Fraction, high: Fraction) {
+  require is_within(precise, small, low), at_most(low, high)
+  claim is_within(precise, small, high)
+
+  sums_of_kept(precise, small)
+  at_most_is_transitive(one, low, high)
+  prove every member in 0..precise.size {
+    is_no_greater(
+      small[member] * precise.sum(),
+      precise[member] * small.sum(),
+      high.numerator,
+      high.denominator,
+    )
+  } by {
+    chain_ratios(
+      small[member] * precise.sum(),
+      precise[member] * small.sum(),
+      low.numerator,
+      low.denominator,
+      high.numerator,
+      high.denominator,
+    )
+  }
+}
+
+pub proof fn reaches_a_lower_limit(precise: [Int], small: [Int], high: Fraction, low: Fraction) {
+  require reaches(precise, small, high), at_most(low, high)
+  claim reaches(precise, small, low)
+
+  sums_of_kept(precise, small)
+  at_most_is_transitive(low, high, one)
+  prove every member in 0..precise.size {
+    if is_no_greater(
+      high.numerator,
+      high.denominator,
+      small[member] * precise.sum(),
+      precise[member] * small.sum(),
+    ) {
+      is_no_greater(
+        low.numerator,
+        low.denominator,
+        small[member] * precise.sum(),
+        precise[member] * small.sum(),
+      )
+    }
+  } by {
+    chain_ratios(
+      low.numerator,
+      low.denominator,
+      high.numerator,
+      high.denominator,
+      small[member] * precise.sum(),
+      precise[member] * small.sum(),
+    )
+  }
+}
+
+// An overload that's at least `low` and at most `high` puts those two in order.
+pub proof fn limits_are_ordered(precise: [Int], small: [Int], low: Fraction, high: Fraction) {
+  require reaches(precise, small, low), is_within(precise, small, high)
+  claim at_most(low, high)
+
+  sums_of_kept(precise, small)
+  at_most_is_transitive(low, one, high)
+  prove every member in 0..precise.size {
+    if precise[member] > 0
+        and is_no_greater(
+          low.numerator,
+          low.denominator,
+          small[member] * precise.sum(),
+          precise[member] * small.sum(),
+        ) {
+      at_most(low, high)
+    }
+  } by {
+    chain_ratios(
+      low.numerator,
+      low.denominator,
+      small[member] * precise.sum(),
+      precise[member] * small.sum(),
+      high.numerator,
+      high.denominator,
+    )
+  }
+}
+
+// An overload depends only on the proportions of the precise weights.
+pub proof fn scaling_keeps_overloads(
+  precise: [Int],
+  reduced: [Int],
+  small: [Int],
+  limit: Fraction,
+) {
+  require is_multiple(precise, reduced)
+  claim keeps_members(precise, small) == keeps_members(reduced, small)
+  claim is_within(precise, small, limit) == is_within(reduced, small, limit)
+  claim reaches(precise, small, limit) == reaches(reduced, small, limit)
+
+  prove every factor: Int {
+    if is_scaled(precise, reduced, factor) { agree(precise, reduced, small, limit) }
+  } by {
+    scaled_weights_agree(precise, reduced, factor, small, limit)
+  }
+}
+
+spec fn agree(precise: [Int], reduced: [Int], small: [Int], limit: Fraction) -> Bool {
+  keeps_members(precise, small) == keeps_members(reduced, small)
+    and is_within(precise, small, limit) == is_within(reduced, small, limit)
+    and reaches(precise, small, limit) == reaches(reduced, small, limit)
+}
+
+pub proof fn scaled_sum(precise: [Int], reduced: [Int], factor: Int) {
+  require is_scaled(precise, reduced, factor)
+  claim precise.sum() == factor * reduced.sum()
+  claim every member in 0..precise.size {
+    (precise[member] > 0) == (reduced[member] > 0)
+      and (precise[member] == 0) == (reduced[member] == 0)
+  }
+
+  claim precise.count(weight => weight > 0) == reduced.count(weight => weight > 0)
+  decreases precise.size
+
+  if precise.size > 0 {
+    scaled_sum(precise[..precise.size - 1], reduced[..reduced.size - 1], factor)
+  }
+}
+
+proof fn scaled_weights_agree(
+  precise: [Int],
+  reduced: [Int],
+  factor: Int,
+  small: [Int],
+  limit: Fraction,
+) {
+  require is_scaled(precise, reduced, factor)
+  claim agree(precise, reduced, small, limit)
+
+  scaled_sum(precise, reduced, factor)
+  prove keeps_members(precise, small) == keeps_members(reduced, small)
+  if small.size == precise.size {
+    spec top = limit.numerator
+    spec bottom = limit.denominator
+    prove every member in 0..precise.size {
+      is_no_greater(small[member] * precise.sum(), precise[member] * small.sum(), top, bottom)
+          == is_no_greater(
+            small[member] * reduced.sum(),
+            reduced[member] * small.sum(),
+            top,
+            bottom,
+          )
+        and is_no_greater(top, bottom, small[member] * precise.sum(), precise[member] * small.sum())
+          == is_no_greater(
+            top,
+            bottom,
+            small[member] * reduced.sum(),
+            reduced[member] * small.sum(),
+          )
+    } by {
+      factor_cancels(
+        small[member] * precise.sum(),
+        precise[member] * small.sum(),
+        small[member] * reduced.sum(),
+        reduced[member] * small.sum(),
+        factor,
+        top,
+        bottom,
+      )
+    }
+  }
+}
+
+proof fn factor_cancels(scaled_a: Int, scaled_b: Int, a: Int, b: Int, factor: Int, c: Int, d: Int) {
+  require factor >= 1, scaled_a == factor * a, scaled_b == factor * b
+  claim is_no_greater(scaled_a, scaled_b, c, d) == is_no_greater(a, b, c, d)
+  claim is_no_greater(c, d, scaled_a, scaled_b) == is_no_greater(c, d, a, b)
+
+  scaling_keeps_order(a * d, c * b, factor)
+}

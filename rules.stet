@@ -1,0 +1,77 @@
+// The terms that the package's claims are written in. None of this is compiled, and the search
+// calls none of it.
+
+import ./fraction { Fraction, at_most, one }
+import ./proofs/numbers { is_no_greater }
+
+// Every positive weight has at least one entry, and zero weights have none.
+pub spec fn keeps_members(precise: [Int], small: [Int]) -> Bool {
+  small.size == precise.size and every member in 0..precise.size {
+    if precise[member] > 0 {
+      small[member] >= 1
+    } else {
+      precise[member] == 0 and small[member] == 0
+    }
+  }
+}
+
+// No member's overload is above the limit. A member's overload is its share of the small weights,
+// divided by its share of the precise ones.
+pub spec fn is_within(precise: [Int], small: [Int], limit: Fraction) -> Bool {
+  opaque
+  keeps_members(precise, small) and at_most(one, limit) and every member in 0..precise.size {
+    is_no_greater(
+      small[member] * precise.sum(),
+      precise[member] * small.sum(),
+      limit.numerator,
+      limit.denominator,
+    )
+  }
+}
+
+// Some member's overload is the limit or more. No weights can do better than 1.
+pub spec fn reaches(precise: [Int], small: [Int], limit: Fraction) -> Bool {
+  opaque
+  keeps_members(precise, small)
+    and (at_most(limit, one) or any member in 0..precise.size {
+      precise[member] > 0
+        and is_no_greater(
+          limit.numerator,
+          limit.denominator,
+          small[member] * precise.sum(),
+          precise[member] * small.sum(),
+        )
+    })
+}
+
+// The small weights keep the members, and this is exactly their overload.
+pub spec fn has_overload(precise: [Int], small: [Int], overload: Fraction) -> Bool {
+  keeps_members(precise, small)
+    and is_within(precise, small, overload)
+    and reaches(precise, small, overload)
+}
+
+// No small weights of this size have a lower overload.
+pub spec fn is_lowest_at(precise: [Int], size: Int, overload: Fraction) -> Bool {
+  opaque
+  every rival: List<Int> {
+    if keeps_members(precise, rival) and rival.sum() == size { reaches(precise, rival, overload) }
+  }
+}
+
+// The precise weights are the reduced ones times a whole number, so their proportions are the same.
+pub spec fn is_multiple(precise: [Int], reduced: [Int]) -> Bool {
+  opaque
+  any factor: Int { is_scaled(precise, reduced, factor) }
+}
+
+pub spec fn is_scaled(precise: [Int], reduced: [Int], factor: Int) -> Bool {
+  factor >= 1
+    and precise.size == reduced.size
+    and every member in 0..precise.size { precise[member] == factor * reduced[member] }
+}
+
+// The weights can be given to the package.
+pub spec fn is_acceptable(precise: [Int]) -> Bool {
+  (every weight in precise { weight >= 0 }) and precise.sum() <= Int.max_value()
+}
