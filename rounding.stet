@@ -6,13 +6,23 @@
 
 import ./fraction { Fraction, one }
 import ./group { Group }
+import ./proofs/balance { is_balanced, is_busiest, is_head_start }
+import ./proofs/numbers { chain_ratios, is_no_greater }
+import ./proofs/overloads
 import ./ranking { Ranking }
+import ./rules { has_overload, is_lowest_at, keeps_members }
 
 // A group's small weights, which take up one run of a table.
 pub data Block {
   weights: List<Int>,  // How many times each member is repeated.
   entries: Int,        // The sum of those weights.
   overload: Fraction,  // The most that a member gets, as a multiple of its fair share.
+}
+
+// The block keeps a group's members, and its size and its overload are exactly those of its
+// weights.
+pub spec fn Block.describes(self, precise: [Int]) -> Bool {
+  @entries == @weights.sum() and has_overload(precise, @weights, @overload)
 }
 
 internal type Rounding {
@@ -22,17 +32,32 @@ internal type Rounding {
   busiest: Size,  // The member that has the most entries for its weight.
   bids: Ranking,
 }
+  claim keeps_members(@group.weights, @counts) and @size == @counts.sum()
+  claim @group.total == 0
+    or (is_busiest(@group.weights, @counts, @busiest)
+      and is_balanced(@group.weights, @counts, @busiest))
+  claim @bids.scores.size == @counts.size and every member in 0..@counts.size {
+    @bids.scores[member].numerator == @group.weights[member]
+      and @bids.scores[member].denominator == @counts[member] + 1
+  }
 
 // Returns the best rounding of this size, in a time that doesn't depend on the size.
 internal fn Rounding.new(group: Group, size: Int) -> Rounding {
   require size >= group.positive_count, group.total > 0 or size == 0
+  claim result.group == group and result.size == size
 
   counts = head_start(group, size - group.positive_count)
+  busiest = find_busiest(group.weights, counts)
+  proof balance.head_start_fits(group.weights, counts, size - group.positive_count)
+  prove if group.total > 0 { is_balanced(group.weights, counts, busiest) } by {
+    balance.head_start_is_balanced(group.weights, counts, size - group.positive_count, busiest)
+  }
+
   var rounding = Rounding {
     group,
     counts,
     size: counts.sum(),
-    busiest: find_busiest(group.weights, counts),
+    busiest,
     bids: Ranking(
       List.filled_by(counts.size, member => bid(group.weights[member], counts[member]))
     ),
@@ -45,6 +70,7 @@ internal fn Rounding.new(group: Group, size: Int) -> Rounding {
 // Moves on to the best rounding of the next size. Its overload may be higher than this one's.
 internal fn Rounding.grow(edit self) {
   require @group.total > 0, @size < Int.max_value()
+  claim @group == old @group and @size == old @size + 1
 
   winner = @bids.leader() else panic("a group with a positive total has members")
   member = winner.position
@@ -52,22 +78,51 @@ internal fn Rounding.grow(edit self) {
   @size += 1
   @bids.rescore_leader(bid(@group.weights[member], @counts[member]))
   if is_busier(@group.weights, @counts, member, @busiest) { @busiest = member }
+  proof balance.growing_keeps_balance(
+    @group.weights,
+    old @counts,
+    @counts,
+    member,
+    old @busiest,
+    @busiest,
+  )
 }
 
 // This isn't in lowest terms.
 internal fn Rounding.overload(self) -> Fraction {
+  claim has_overload(@group.weights, @counts, result)
+  claim is_lowest_at(@group.weights, @size, result)
+
+  proof overloads.sums_of_kept(@group.weights, @counts)
   if @size == 0 { return one }
 
-  Fraction.unreduced(i128(@counts[@busiest]) * @group.total, i128(@group.weights[@busiest]) * @size)
+  load = Fraction.unreduced(
+    i128(@counts[@busiest]) * @group.total,
+    i128(@group.weights[@busiest]) * @size,
+  )
+  proof balance.busiest_sets_overload(@group.weights, @counts, @busiest, load)
+  proof balance.balanced_is_lowest(@group.weights, @counts, @busiest, load)
+  load
 }
 
 internal fn Rounding.block(self) -> Block {
-  Block { weights: @counts, entries: @size, overload: @overload().reduced() }
+  claim result.weights == @counts and result.entries == @size and result.describes(@group.weights)
+  claim is_lowest_at(@group.weights, @size, result.overload)
+
+  overload = @overload().reduced()
+  proof overloads.within_a_higher_limit(@group.weights, @counts, @overload(), overload)
+  proof overloads.reaches_a_lower_limit(@group.weights, @counts, @overload(), overload)
+  proof overloads.lowest_at_a_lower_limit(@group.weights, @size, @overload(), overload)
+  Block { weights: @counts, entries: @size, overload }
 }
 
 // Gives each member its share of `size` entries, rounded down, but at least one if its weight is
 // positive. Growing one entry at a time would pass through these counts too.
 fn head_start(group: Group, size: Int) -> List<Int> {
+  require size >= 0
+  claim is_head_start(group.weights, result, size)
+
+  prove every weight in group.weights { weight <= group.total }
   group.weights.map(weight => {
     if weight == 0 { 0 } else { max(1, Int(i128(weight) * size / group.total)) }
   })
@@ -78,8 +133,36 @@ fn bid(weight: Int, count: Int) -> Fraction { Fraction.unreduced(weight, i128(co
 
 // The answer means nothing if no weight is positive.
 fn find_busiest(weights: [Int], counts: [Int]) -> Size {
+  proved require keeps_members(weights, counts)
+  claim weights.sum() == 0 or is_busiest(weights, counts, result)
+
   var busiest: Size = 0
   for member in 0..weights.size {
+    invariant busiest <= member and (busiest < weights.size or weights.size == 0)
+    invariant every other in 0..member {
+      if weights[busiest] == 0 {
+        weights[other] == 0
+      } else {
+        is_no_greater(counts[other], weights[other], counts[busiest], weights[busiest])
+      }
+    }
+
+    prove every other in 0..member {
+      if weights[busiest] > 0
+          and is_no_greater(counts[busiest], weights[busiest], counts[member], weights[member]) {
+        is_no_greater(counts[other], weights[other], counts[member], weights[member])
+      }
+    } by {
+      chain_ratios(
+        counts[other],
+        weights[other],
+        counts[busiest],
+        weights[busiest],
+        counts[member],
+        weights[member],
+      )
+    }
+
     if weights[busiest] == 0 or is_busier(weights, counts, member, busiest) { busiest = member }
   }
 
@@ -87,5 +170,7 @@ fn find_busiest(weights: [Int], counts: [Int]) -> Size {
 }
 
 fn is_busier(weights: [Int], counts: [Int], member: Size, other: Size) -> Bool {
+  claim result == not is_no_greater(counts[member], weights[member], counts[other], weights[other])
+
   i128(counts[member]) * weights[other] > i128(counts[other]) * weights[member]
 }

@@ -8,6 +8,8 @@ import ./fraction
 import ./group { Group }
 import ./plan
 import ./problem
+import ./proofs/overloads
+import ./rules { is_acceptable, is_lowest_at }
 import ./rounding { Rounding }
 import ./sharing { share }
 
@@ -37,8 +39,18 @@ pub fn fit_tolerance(groups: [List<Int>], tolerance: Fraction) -> Plan fails Pro
 // Returns the small weights that add up to exactly `size` and have the lowest overload, as for a
 // pattern of a fixed length. A shorter pattern may have a lower one.
 pub fn fit_size(weights: [Int], size: Int) -> Block fails Problem {
+  claim succeeds
+    == (is_acceptable(weights)
+      and size >= weights.count(weight => weight > 0)
+      and (size == 0 or weights.sum() > 0))
+  claim if succeeds { result.entries == size and result.describes(weights) }
+  claim if succeeds { is_lowest_at(weights, size, result.overload) }
+
   group = Group(weights, 0)
   if size < group.positive_count { fail :too_few_entries(group.positive_count) }
   if size > 0 and group.total == 0 { fail :no_positive_weight }
-  Rounding(group, size).block()
+  block = Rounding(group, size).block()
+  proof overloads.scaling_keeps_overloads(weights, group.weights, block.weights, block.overload)
+  proof overloads.scaling_keeps_lowest(weights, group.weights, size, block.overload)
+  block
 }

@@ -1,7 +1,9 @@
 // Facts about overloads.
 
 import ../fraction { Fraction, at_most, at_most_is_transitive, one }
-import ../rules { has_overload, is_multiple, is_scaled, is_within, keeps_members, reaches }
+import ../rules {
+  has_overload, is_lowest_at, is_multiple, is_scaled, is_within, keeps_members, reaches,
+}
 import ./numbers { chain_ratios, is_no_greater, sums_keep_order }
 
 pub proof fn sums_of_kept(precise: [Int], small: [Int]) {
@@ -76,6 +78,17 @@ pub proof fn reaches_a_lower_limit(precise: [Int], small: [Int], high: Fraction,
   }
 }
 
+pub proof fn lowest_at_a_lower_limit(precise: [Int], size: Int, high: Fraction, low: Fraction) {
+  require is_lowest_at(precise, size, high), at_most(low, high)
+  claim is_lowest_at(precise, size, low)
+
+  prove every rival: List<Int> {
+    if keeps_members(precise, rival) and rival.sum() == size { reaches(precise, rival, low) }
+  } by {
+    reaches_a_lower_limit(precise, rival, high, low)
+  }
+}
+
 // An overload that's at least `low` and at most `high` puts those two in order.
 pub proof fn limits_are_ordered(precise: [Int], small: [Int], low: Fraction, high: Fraction) {
   require reaches(precise, small, low), is_within(precise, small, high)
@@ -121,6 +134,17 @@ pub proof fn scaling_keeps_overloads(
     if is_scaled(precise, reduced, factor) { agree(precise, reduced, small, limit) }
   } by {
     scaled_weights_agree(precise, reduced, factor, small, limit)
+  }
+}
+
+pub proof fn scaling_keeps_lowest(precise: [Int], reduced: [Int], size: Int, limit: Fraction) {
+  require is_multiple(precise, reduced), is_lowest_at(reduced, size, limit)
+  claim is_lowest_at(precise, size, limit)
+
+  prove every rival: List<Int> {
+    if keeps_members(precise, rival) and rival.sum() == size { reaches(precise, rival, limit) }
+  } by {
+    scaling_keeps_overloads(precise, reduced, rival, limit)
   }
 }
 
