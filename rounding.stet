@@ -4,7 +4,7 @@
 // the most weight per entry once it's been given it. That's the D'Hondt method of sharing out
 // seats. It keeps the busiest member's entries per weight as low as they can be at every size.
 
-import ./fraction { Fraction, one }
+import ./fraction { Fraction, at_most, one }
 import ./group { Group }
 import ./proofs/balance { is_balanced, is_busiest, is_head_start }
 import ./proofs/numbers { chain_ratios, is_no_greater }
@@ -108,6 +108,7 @@ internal fn Rounding.overload(self) -> Fraction {
 internal fn Rounding.block(self) -> Block {
   claim result.weights == @counts and result.entries == @size and result.describes(@group.weights)
   claim is_lowest_at(@group.weights, @size, result.overload)
+  claim at_most(result.overload, @overload())
 
   overload = @overload().reduced()
   proof overloads.within_a_higher_limit(@group.weights, @counts, @overload(), overload)

@@ -59,6 +59,14 @@ pub spec fn is_lowest_at(precise: [Int], size: Int, overload: Fraction) -> Bool 
   }
 }
 
+// It takes at least this many entries to be within the tolerance.
+pub spec fn needs(precise: [Int], tolerance: Fraction, size: Int) -> Bool {
+  opaque
+  every rival: List<Int> {
+    if is_within(precise, rival, tolerance) { rival.sum() >= size }
+  }
+}
+
 // The precise weights are the reduced ones times a whole number, so their proportions are the same.
 pub spec fn is_multiple(precise: [Int], reduced: [Int]) -> Bool {
   opaque

@@ -24,6 +24,10 @@ pub proof fn chain_ratios(a: Int, b: Int, c: Int, d: Int, e: Int, f: Int) {
 pub proof fn sums_keep_order(xs: [Int], x_factor: Int, ys: [Int], y_factor: Int) {
   require xs.size == ys.size, every i in 0..xs.size { xs[i] * x_factor <= ys[i] * y_factor }
   claim xs.sum() * x_factor <= ys.sum() * y_factor
+  claim every i in 0..xs.size {
+    if xs[i] * x_factor < ys[i] * y_factor { xs.sum() * x_factor < ys.sum() * y_factor }
+  }
+
   decreases xs.size
 
   if xs.size > 0 {
@@ -56,4 +60,17 @@ pub proof fn divisor_of_divisor(a: Int, b: Int, c: Int) {
   prove c == (c / b) * (b / a) * a
 
   division_is_unique(c, a, (c / b) * (b / a), 0)
+}
+
+pub proof fn euclid_keeps_multiples(divisor: Int, factor: Int, a: Int, b: Int) {
+  require factor >= 0, a >= 0, b >= 0, divides(divisor, factor * a), divides(divisor, factor * b)
+  claim divides(divisor, factor * euclid(a, b))
+  decreases b
+
+  if b > 0 {
+    spec quotient = factor * a / divisor - (a / b) * (factor * b / divisor)
+    prove factor * (a % b) == quotient * divisor
+    division_is_unique(factor * (a % b), divisor, quotient, 0)
+    euclid_keeps_multiples(divisor, factor, b, a % b)
+  }
 }

@@ -1,0 +1,137 @@
+// Why no smaller weights are within a tolerance.
+
+import ../fraction { Fraction, at_most, at_most_is_transitive, one }
+import ../group { Group, divides_all, has_no_common_factor }
+import ../rules { is_lowest_at, is_within, keeps_members, needs, reaches }
+import ./numbers { divides, euclid, euclid_keeps_multiples, is_no_greater, sums_keep_order }
+import ./overloads { limits_are_ordered, sums_of_kept }
+
+// The precise weights themselves have no error.
+pub proof fn exact_is_within(group: Group, tolerance: Fraction) {
+  require at_most(one, tolerance)
+  claim is_within(group.weights, group.weights, tolerance)
+  claim group.total >= group.positive_count
+
+  sums_of_kept(group.weights, group.weights)
+  prove every weight in group.weights {
+    is_no_greater(
+      weight * group.total,
+      weight * group.total,
+      tolerance.numerator,
+      tolerance.denominator,
+    )
+  } by {
+    mul_monotonic(tolerance.denominator, tolerance.numerator, weight * group.total)
+  }
+}
+
+pub proof fn needs_one_more(group: Group, tolerance: Fraction, size: Int, lowest: Fraction) {
+  require needs(group.weights, tolerance, size), is_lowest_at(group.weights, size, lowest)
+  require not at_most(lowest, tolerance)
+  claim needs(group.weights, tolerance, size + 1)
+
+  prove every rival: List<Int> {
+    if is_within(group.weights, rival, tolerance) { rival.sum() > size }
+  } by {
+    if rival.sum() == size { limits_are_ordered(group.weights, rival, lowest, tolerance) }
+  }
+}
+
+pub proof fn needs_no_more_than_total(group: Group, tolerance: Fraction, size: Int) {
+  require at_most(one, tolerance), needs(group.weights, tolerance, size)
+  claim size <= group.total
+
+  exact_is_within(group, tolerance)
+}
+
+pub proof fn needs_every_member(group: Group, tolerance: Fraction) {
+  claim needs(group.weights, tolerance, group.positive_count)
+
+  prove every rival: List<Int> {
+    if is_within(group.weights, rival, tolerance) { rival.sum() >= group.positive_count }
+  } by {
+    sums_of_kept(group.weights, rival)
+  }
+}
+
+// A member's one entry must be a small enough part of the whole.
+pub proof fn needs_room_for_member(
+  group: Group,
+  tolerance: Fraction,
+  weight: Int,
+  scaled_total: Int,
+  size: Int,
+) {
+  require weight > 0, group.weights.has(weight)
+  require (scaled_total - 1) * tolerance.numerator < group.total * tolerance.denominator
+  require (size - 1) * weight < scaled_total
+  claim needs(group.weights, tolerance, size)
+
+  spec member = group.weights.find(weight) else 0
+  prove every rival: List<Int> {
+    if is_within(group.weights, rival, tolerance) { rival.sum() >= size }
+  } by {
+    prove is_no_greater(
+      rival[member] * group.total,
+      weight * rival.sum(),
+      tolerance.numerator,
+      tolerance.denominator,
+    )
+    mul_monotonic(1, rival[member], group.total * tolerance.denominator)
+    prove group.total * tolerance.denominator <= tolerance.numerator * (weight * rival.sum())
+    scaling_keeps_order(scaled_total - 1, weight * rival.sum(), tolerance.numerator)
+    scaling_keeps_order(size - 1, rival.sum(), weight)
+  }
+}
+
+pub proof fn exactness_needs_total(group: Group, tolerance: Fraction) {
+  require at_most(tolerance, one)
+  claim needs(group.weights, tolerance, group.total)
+
+  prove every rival: List<Int> {
+    if is_within(group.weights, rival, tolerance) { rival.sum() >= group.total }
+  } by {
+    sums_of_kept(group.weights, rival)
+    prove tolerance.numerator == tolerance.denominator
+    prove every i in 0..rival.size { rival[i] * group.total <= group.weights[i] * rival.sum() } by {
+      prove is_no_greater(
+        rival[i] * group.total,
+        group.weights[i] * rival.sum(),
+        tolerance.numerator,
+        tolerance.denominator,
+      )
+      scaling_keeps_order(
+        rival[i] * group.total,
+        group.weights[i] * rival.sum(),
+        tolerance.denominator,
+      )
+    }
+
+    sums_keep_order(rival, group.total, group.weights, rival.sum())
+    if group.total > 0 { proportional_is_no_smaller(group, rival, rival.sum()) }
+  }
+}
+
+// Smaller weights in the same proportions would show that the group has a common factor.
+proof fn proportional_is_no_smaller(group: Group, small: [Int], size: Int) {
+  require group.total > 0, size > 0, keeps_members(group.weights, small)
+  require every i in 0..small.size { small[i] * group.total == group.weights[i] * size }
+  claim size >= group.total
+
+  spec common = euclid(group.total, size)
+  spec factor = group.total / common
+  prove group.total == factor * common and factor >= 1
+  prove every i in 0..small.size { divides(factor, group.weights[i]) } by {
+    spec weight = group.weights[i]
+    division_is_unique(weight * size, group.total, small[i], 0)
+    division_is_unique(weight * group.total, group.total, weight, 0)
+    euclid_keeps_multiples(group.total, weight, group.total, size)
+    spec quotient = weight * common / group.total
+    prove weight * common == quotient * factor * common
+    scaling_keeps_order(weight, quotient * factor, common)
+    division_is_unique(weight, factor, quotient, 0)
+  }
+
+  prove divides_all(factor, group.weights)
+  prove factor == 1
+}
