@@ -79,6 +79,13 @@ pub spec fn is_scaled(precise: [Int], reduced: [Int], factor: Int) -> Bool {
     and every member in 0..precise.size { precise[member] == factor * reduced[member] }
 }
 
+pub spec fn are_identical(a: [Int], b: [Int]) -> Bool {
+  opaque
+  a.size == b.size
+    and (a.sum() == 0) == (b.sum() == 0)
+    and every member in 0..a.size { a[member] * b.sum() == b[member] * a.sum() }
+}
+
 // The weights can be given to the package.
 pub spec fn is_acceptable(precise: [Int]) -> Bool {
   (every weight in precise { weight >= 0 }) and precise.sum() <= Int.max_value()

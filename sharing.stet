@@ -2,6 +2,8 @@
 
 import ./group { Group }
 import ./problem { Problem }
+import ./proofs/sizes
+import ./rules { are_identical, is_acceptable, is_multiple }
 
 internal data Sharing {
   distinct: List<Group>,  // In the order that they first appear.
@@ -9,13 +11,61 @@ internal data Sharing {
 }
 
 internal fn share(groups: [List<Int>]) -> Sharing fails Problem {
+  claim succeeds == every precise in groups { is_acceptable(precise) }
+  claim if succeeds {
+    result.stands_for(groups) and result.shares_identical(groups)
+  }
+
   var distinct = List<Group>(), positions = List<Size>(), seen = Map<List<Int>, Size>()
   for at, precise in groups {
+    invariant positions.size == at and every i in 0..at {
+      is_acceptable(groups[i])
+        and positions[i] < distinct.size
+        and is_multiple(groups[i], distinct[positions[i]].weights)
+    }
+
+    invariant every i in 0..distinct.size {
+      positions.has(i) and seen.get(distinct[i].weights) == i
+    }
+
+    invariant every weights, i in seen { i < distinct.size and distinct[i].weights == weights }
+
     group = Group(precise, at)
     position = seen.get_or_insert(group.weights, distinct.size)
     if position == distinct.size { distinct.push(group) }
     positions.push(position)
   }
 
+  prove every i in 0..groups.size {
+    every j in 0..groups.size {
+      if are_identical(groups[i], groups[j]) { positions[i] == positions[j] }
+    }
+  } by {
+    sizes.identical_reduce_alike(
+      groups[i],
+      distinct[positions[i]],
+      groups[j],
+      distinct[positions[j]],
+    )
+  }
+
   Sharing { distinct, positions }
+}
+
+// Each of the caller's groups has the proportions of its distinct one, and none of those is spare.
+internal spec fn Sharing.stands_for(self, groups: [List<Int>]) -> Bool {
+  @positions.size == groups.size
+    and (every i in 0..groups.size {
+      @positions[i] < @distinct.size and is_multiple(groups[i], @distinct[@positions[i]].weights)
+    })
+    and every i in 0..@distinct.size { @positions.has(i) }
+}
+
+internal spec fn Sharing.shares_identical(self, groups: [List<Int>]) -> Bool {
+  opaque
+  @positions.size == groups.size and every i in 0..groups.size {
+    every j in 0..groups.size {
+      if are_identical(groups[i], groups[j]) { @positions[i] == @positions[j] }
+    }
+  }
 }

@@ -2,9 +2,11 @@
 
 import ../fraction { Fraction, at_most, at_most_is_transitive, one }
 import ../group { Group, divides_all, has_no_common_factor }
-import ../rules { is_lowest_at, is_within, keeps_members, needs, reaches }
+import ../rules {
+  are_identical, is_lowest_at, is_multiple, is_scaled, is_within, keeps_members, needs, reaches,
+}
 import ./numbers { divides, euclid, euclid_keeps_multiples, is_no_greater, sums_keep_order }
-import ./overloads { limits_are_ordered, sums_of_kept }
+import ./overloads { limits_are_ordered, scaled_sum, sums_of_kept }
 
 // The precise weights themselves have no error.
 pub proof fn exact_is_within(group: Group, tolerance: Fraction) {
@@ -134,4 +136,48 @@ proof fn proportional_is_no_smaller(group: Group, small: [Int], size: Int) {
 
   prove divides_all(factor, group.weights)
   prove factor == 1
+}
+
+// Groups with the same proportions reduce to the same weights, since neither can be the smaller.
+pub proof fn identical_reduce_alike(a: [Int], reduced_a: Group, b: [Int], reduced_b: Group) {
+  require are_identical(a, b), is_multiple(a, reduced_a.weights), is_multiple(b, reduced_b.weights)
+  claim reduced_a.weights == reduced_b.weights
+
+  prove every factor_a: Int {
+    every factor_b: Int {
+      if is_scaled(a, reduced_a.weights, factor_a) and is_scaled(b, reduced_b.weights, factor_b) {
+        reduced_a.weights == reduced_b.weights
+      }
+    }
+  } by {
+    scaled_sum(a, reduced_a.weights, factor_a)
+    scaled_sum(b, reduced_b.weights, factor_b)
+    prove every i in 0..a.size {
+      reduced_a.weights[i] * reduced_b.total == reduced_b.weights[i] * reduced_a.total
+    } by {
+      prove a[i] * b.sum() == b[i] * a.sum()
+      scaling_keeps_order(
+        reduced_a.weights[i] * reduced_b.total,
+        reduced_b.weights[i] * reduced_a.total,
+        factor_a * factor_b,
+      )
+    }
+
+    proportional_groups_are_equal(reduced_a, reduced_b)
+  }
+}
+
+proof fn proportional_groups_are_equal(a: Group, b: Group) {
+  require a.weights.size == b.weights.size, (a.total == 0) == (b.total == 0)
+  require every i in 0..a.weights.size { a.weights[i] * b.total == b.weights[i] * a.total }
+  claim a.weights == b.weights
+
+  sums_of_kept(a.weights, a.weights)
+  sums_of_kept(b.weights, b.weights)
+  if a.total > 0 {
+    proportional_is_no_smaller(a, b.weights, b.total)
+    proportional_is_no_smaller(b, a.weights, a.total)
+  }
+
+  prove every i in 0..a.weights.size { a.weights[i] == b.weights[i] }
 }
