@@ -1,8 +1,12 @@
 // How one table is divided among all the groups.
 
 import ./descent { Point }
-import ./fraction { Fraction, one }
+import ./fraction { Fraction, at_most, at_most_is_transitive, one }
 import ./problem { Problem }
+import ./proofs/numbers
+import ./proofs/overloads
+import ./proofs/tables { first_groups_need }
+import ./rules { can_meet, is_smallest, is_within, size_of, table_is_within }
 import ./rounding { Block }
 import ./sharing { Sharing }
 import ./tolerance { smallest_block }
@@ -14,14 +18,22 @@ pub type Plan {
   pub readonly entries: Int,
   // The worst overload of any block.
   pub readonly overload: Fraction,
-  sharing: Sharing,
+  internal readonly sharing: Sharing,
 }
+  claim @entries == @blocks.sum(block => block.entries)
+  claim is_worst_of(@blocks, @overload)
+  claim @blocks.size == @sharing.distinct.size
+    and every i in 0..@blocks.size { @blocks[i].describes(@sharing.distinct[i].weights) }
 
 // Returns the position in `blocks` of the block that a group uses.
 pub fn Plan.block_of(self, group: Size) -> Size { @sharing.positions[group] }
 
 // Returns a group's small weights.
-pub fn Plan.weights(self, group: Size) -> [Int] { @blocks[@block_of(group)].weights }
+pub fn Plan.weights(self, group: Size) -> [Int] {
+  claim result == @blocks[@sharing.positions[group]].weights
+
+  @blocks[@block_of(group)].weights
+}
 
 // Returns what smaller tables could do: each size at which the worst overload falls, from the
 // smallest possible table up to this one. It's worked out on request, since it may have a point for
@@ -30,14 +42,97 @@ pub fn Plan.trade_off(self) -> List<Point> { descent.trade_off(@sharing.distinct
 
 internal fn smallest_plan(take sharing: Sharing, tolerance: Fraction) -> Plan fails Problem {
   require not one.exceeds(tolerance)
+  claim succeeds == can_meet(old sharing.distinct, tolerance, Int.max_value())
+  claim if succeeds {
+    result.sharing == old sharing and at_most(result.overload, tolerance)
+  }
+
+  claim if succeeds {
+    is_smallest(result.sharing.distinct, tolerance, result.entries)
+  }
 
   var blocks = List<Block>(), entries = 0, overload = one
-  for group in sharing.distinct {
+  for at, group in sharing.distinct {
+    invariant blocks.size == at and entries == blocks.sum(block => block.entries)
+    invariant every i in 0..at { blocks[i].describes(sharing.distinct[i].weights) }
+    invariant is_worst_of(blocks, overload) and at_most(overload, tolerance)
+    invariant first_groups_need(sharing.distinct, tolerance, at, entries)
+
     block = smallest_block(group, tolerance)
+    proof tables.next_group_needs(sharing.distinct, tolerance, at, entries, block.entries)
+    proof worst_with_one_more(blocks, overload, block)
     entries = entries.checked_add(block.entries) else fail :table_too_large
     if block.overload.exceeds(overload) { overload = block.overload }
     blocks.push(block)
   }
 
-  Plan { blocks, entries, overload, sharing }
+  plan = Plan { blocks, entries, overload, sharing }
+  proof plan_meets(plan, tolerance, Int.max_value())
+  plan
+}
+
+// The plan gives each group a block that describes it, and has no other blocks.
+pub spec fn Plan.describes(self, groups: [List<Int>]) -> Bool {
+  @sharing.stands_for(groups)
+    and @sharing.shares_identical(groups)
+    and every i in 0..groups.size { @blocks[@sharing.positions[i]].describes(groups[i]) }
+}
+
+// The overload is the greatest of the blocks', or 1 if there are none.
+spec fn is_worst_of(blocks: [Block], overload: Fraction) -> Bool {
+  at_most(one, overload)
+    and (every block in blocks { at_most(block.overload, overload) })
+    and (overload == one or any block in blocks { block.overload == overload })
+}
+
+proof fn worst_with_one_more(blocks: [Block], worst: Fraction, added: Block) {
+  require is_worst_of(blocks, worst)
+  claim is_worst_of(
+    blocks + [added],
+    if at_most(added.overload, worst) { worst } else { added.overload },
+  )
+
+  at_most_is_transitive(one, worst, added.overload)
+  prove every block in blocks {
+    at_most(added.overload, worst) or at_most(block.overload, added.overload)
+  } by {
+    at_most_is_transitive(block.overload, worst, added.overload)
+  }
+}
+
+internal proof fn plan_meets(plan: Plan, limit: Fraction, entries: Int) {
+  require at_most(plan.overload, limit), plan.entries <= entries
+  claim can_meet(plan.sharing.distinct, limit, entries)
+
+  spec groups = plan.sharing.distinct
+  spec table = plan.blocks.map(block => block.weights)
+  prove every i in 0..groups.size { is_within(groups[i].weights, table[i], plan.overload) } by {
+    overloads.within_a_higher_limit(
+      groups[i].weights,
+      table[i],
+      plan.blocks[i].overload,
+      plan.overload,
+    )
+  }
+
+  tables.table_within_a_higher_limit(groups, table, plan.overload, limit)
+  numbers.sums_by_position(table, small => small.sum(), plan.blocks, block => block.entries)
+  prove table_is_within(groups, table, limit) and size_of(table) <= entries
+}
+
+internal proof fn plan_describes(plan: Plan, groups: [List<Int>]) {
+  require plan.sharing.stands_for(groups), plan.sharing.shares_identical(groups)
+  claim plan.describes(groups)
+
+  prove every i in 0..groups.size {
+    plan.blocks[plan.sharing.positions[i]].describes(groups[i])
+  } by {
+    spec at = plan.sharing.positions[i]
+    overloads.scaling_keeps_overloads(
+      groups[i],
+      plan.sharing.distinct[at].weights,
+      plan.blocks[at].weights,
+      plan.blocks[at].overload,
+    )
+  }
 }

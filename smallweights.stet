@@ -4,12 +4,12 @@
 pub module
 
 import ./descent
-import ./fraction
+import ./fraction { at_most }
 import ./group { Group }
 import ./plan
 import ./problem
 import ./proofs/overloads
-import ./rules { is_acceptable, is_lowest_at }
+import ./rules { can_meet, is_acceptable, is_lowest_at, is_smallest }
 import ./rounding { Rounding }
 import ./sharing { share }
 
@@ -32,8 +32,24 @@ pub fn fit_budget(groups: [List<Int>], budget: Int) -> Plan fails Problem {
 
 // Returns the smallest table in which no member gets more than `tolerance` times its fair share.
 pub fn fit_tolerance(groups: [List<Int>], tolerance: Fraction) -> Plan fails Problem {
+  claim if succeeds {
+    result.describes(groups) and at_most(result.overload, tolerance)
+  }
+
+  claim if succeeds {
+    is_smallest(result.sharing.distinct, tolerance, result.entries)
+  }
+
+  claim if share(groups) returns sharing {
+    succeeds == can_meet(sharing.distinct, tolerance, Int.max_value())
+  } else {
+    fails
+  }
+
   if fraction.one.exceeds(tolerance) { fail :tolerance_below_one }
-  plan.smallest_plan(share(groups), tolerance)
+  smallest = plan.smallest_plan(share(groups), tolerance)
+  proof plan.plan_describes(smallest, groups)
+  smallest
 }
 
 // Returns the small weights that add up to exactly `size` and have the lowest overload, as for a

@@ -1,0 +1,76 @@
+// Facts about whole tables.
+
+import ../fraction { Fraction, at_most }
+import ../group { Group }
+import ../rules { is_smallest, is_within, size_of, table_is_within }
+import ./overloads { sums_of_kept, within_a_higher_limit }
+
+// The first `count` groups take at least this many entries in any table that's within the
+// tolerance.
+pub spec fn first_groups_need(
+  groups: [Group],
+  tolerance: Fraction,
+  count: Int,
+  entries: Int,
+) -> Bool {
+  opaque
+  0 <= count <= groups.size and every table: List<List<Int>> {
+    if table_is_within(groups, table, tolerance) { size_of(table[..count]) >= entries }
+  }
+}
+
+pub proof fn next_group_needs(
+  groups: [Group],
+  tolerance: Fraction,
+  count: Int,
+  entries: Int,
+  more: Int,
+) {
+  require first_groups_need(groups, tolerance, count, entries), 0 <= count < groups.size
+  require rules.needs(groups[count].weights, tolerance, more)
+  claim first_groups_need(groups, tolerance, count + 1, entries + more)
+  claim is_smallest(groups, tolerance, entries + more)
+
+  prove every table: List<List<Int>> {
+    if table_is_within(groups, table, tolerance) {
+      size_of(table[..count + 1]) >= entries + more and size_of(table) >= entries + more
+    }
+  } by {
+    prove is_within(groups[count].weights, table[count], tolerance)
+    prove every i in 0..table.size { table[i].sum() >= 0 } by {
+      prove is_within(groups[i].weights, table[i], tolerance)
+      sums_of_kept(groups[i].weights, table[i])
+    }
+  }
+}
+
+pub proof fn smallest_for_a_lower_limit(
+  groups: [Group],
+  high: Fraction,
+  low: Fraction,
+  entries: Int,
+) {
+  require is_smallest(groups, high, entries), at_most(low, high)
+  claim is_smallest(groups, low, entries)
+
+  prove every table: List<List<Int>> {
+    if table_is_within(groups, table, low) { table_is_within(groups, table, high) }
+  } by {
+    table_within_a_higher_limit(groups, table, low, high)
+  }
+}
+
+pub proof fn table_within_a_higher_limit(
+  groups: [Group],
+  table: [List<Int>],
+  low: Fraction,
+  high: Fraction,
+) {
+  require table_is_within(groups, table, low), at_most(low, high)
+  claim table_is_within(groups, table, high)
+
+  fraction.at_most_is_transitive(fraction.one, low, high)
+  prove every i in 0..groups.size { is_within(groups[i].weights, table[i], high) } by {
+    within_a_higher_limit(groups[i].weights, table[i], low, high)
+  }
+}
