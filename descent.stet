@@ -3,64 +3,119 @@
 // One more entry can make a group worse. It then stays the worst, and gets entries until it has
 // really improved. So no group ever grows unless the worst overload can't fall without that.
 
-import ./fraction { Fraction, one }
+part proofs/descent
+
+import ./fraction { Fraction, at_most, one }
 import ./group { Group }
 import ./ranking { Ranking }
 import ./rounding { Rounding }
+import ./rules { can_meet, is_lowest }
 
 // A table's size, and the lowest worst overload that so many entries allow.
 pub data Point { entries: Int, overload: Fraction }
 
-internal type Descent {
+type Descent {
   roundings: List<Rounding>,
   overloads: Ranking,
   entries: Int,
-  // Where the worst overload last fell. The fraction isn't in lowest terms.
-  internal readonly best: Point,
+  best: Point,  // Where the worst overload last fell. The fraction isn't in lowest terms.
+  groups: ProofOnly<List<Group>>,
 }
+  claim are_scored(@groups, @roundings, @overloads.scores)
+  claim @entries == @roundings.sum(rounding => rounding.size)
+  claim @best.entries <= @entries and can_meet(@groups, @best.overload, @best.entries)
+  claim had_to_grow(@roundings, @best.overload)
+  claim some_reach(@overloads.scores, @best.overload)
 
 // Starts with one entry for each positive weight.
-internal fn Descent.new(groups: [Group]) -> Descent {
+fn Descent.new(groups: [Group]) -> Descent {
+  claim result.groups == groups
+  claim result.entries == groups.sum(group => group.positive_count)
+    and result.best.entries == result.entries
+
   roundings = groups.map(group => Rounding(group, group.positive_count))
   overloads = Ranking(roundings.map(rounding => rounding.overload()))
   entries = fewest_entries(groups)
   best = Point { entries, overload: worst_of(overloads) }
-  Descent { roundings, overloads, entries, best }
+  proof starts_soundly(groups, roundings, overloads.scores, best.overload)
+  proof roundings_meet(groups, roundings, overloads.scores, best.overload)
+  Descent { roundings, overloads, entries, best, groups: proof_only(groups) }
 }
 
 // Adds entries until the worst overload is lower than it has been. Returns false if that can't be
 // done within the budget.
-internal fn Descent.improve(edit self, budget: Int) -> Bool {
-  while @entries < budget and @best.overload.exceeds(one) {
-    @grow_worst()
-    worst = worst_of(@overloads)
-    if @best.overload.exceeds(worst) {
-      @best = Point { entries: @entries, overload: worst }
-      return true
-    }
+fn Descent.improve(edit self, budget: Int) -> Bool {
+  require @entries <= budget
+  claim @groups == old @groups and @entries <= budget
+  claim if result {
+    old @entries < @entries == @best.entries
+      and not at_most(old @best.overload, @best.overload)
+      and is_lowest(@groups, old @best.overload, @entries - 1)
+  } else {
+    @best == old @best and is_lowest(@groups, @best.overload, budget)
   }
 
+  while @entries < budget and @best.overload.exceeds(one) {
+    invariant @groups == old @groups and @best == old @best and old @entries <= @entries <= budget
+    decreases budget - @entries
+
+    proof best_is_lowest(self, @entries)
+    if @grow_worst() { return true }
+  }
+
+  proof best_is_lowest(self, budget)
   false
 }
 
-fn Descent.grow_worst(edit self) {
-  worst = @overloads.leader() else panic("an overload above 1 is some group's")
-  edit rounding = @roundings[worst.position]
-  rounding.grow()
+// Adds one entry, and returns whether that gave a new best.
+fn Descent.grow_worst(edit self) -> Bool {
+  proved require not at_most(@best.overload, one)
+  claim @groups == old @groups and @entries == old @entries + 1
+  claim if result {
+    @best.entries == @entries and not at_most(old @best.overload, @best.overload)
+  } else {
+    @best == old @best
+  }
+
+  leader = @overloads.leader() else panic("an overload above 1 is some group's")
+  at = leader.position
+  proof leader_must_grow(self, at)
+  @roundings[at].grow()
   @entries += 1
-  @overloads.rescore_leader(rounding.overload())
+  @overloads.rescore_leader(@roundings[at].overload())
+  prove are_scored(@groups, @roundings, @overloads.scores)
+    and had_to_grow(@roundings, @best.overload)
+
+  worst = worst_of(@overloads)
+  if not @best.overload.exceeds(worst) {
+    proof some_reach_a_lower_limit(@overloads.scores, worst, @best.overload)
+    return false
+  }
+
+  proof had_to_grow_for_a_lower_limit(@roundings, @best.overload, worst)
+  proof roundings_meet(@groups, @roundings, @overloads.scores, worst)
+  @best = Point { entries: @entries, overload: worst }
+  true
 }
 
 // Returns the lowest worst overload of any table within the budget.
 internal fn lowest_overload(groups: [Group], budget: Int) -> Fraction {
   require budget >= fewest_entries(groups)
+  claim can_meet(groups, result, budget) and is_lowest(groups, result, budget)
 
   // This saves a caller who has more than enough room from waiting for the whole descent.
-  if groups.sum(group => i128(group.total)) <= budget { return one }
+  if groups.sum(group => i128(group.total)) <= budget {
+    proof exact_table_meets(groups, budget)
+    return one
+  }
 
   var descent = Descent(groups)
-  while descent.improve(budget) {}
-  descent.best.overload
+  loop {
+    invariant descent.groups == groups and descent.entries <= budget
+    decreases budget - descent.entries
+
+    if not descent.improve(budget) { return descent.best.overload }
+  }
 }
 
 // Returns each size within the budget that does better than every smaller one.
@@ -76,4 +131,9 @@ internal fn trade_off(groups: [Group], budget: Int) -> List<Point> {
 
 internal fn fewest_entries(groups: [Group]) -> Int { groups.sum(group => group.positive_count) }
 
-fn worst_of(overloads: Ranking) -> Fraction { overloads.leader()?.score else one }
+fn worst_of(overloads: Ranking) -> Fraction {
+  claim every score in overloads.scores { at_most(score, result) }
+  claim if overloads.scores.size == 0 { result == one } else { overloads.scores.has(result) }
+
+  overloads.leader()?.score else one
+}

@@ -95,6 +95,17 @@ pub spec fn is_acceptable(precise: [Int]) -> Bool {
 // A table has a list of small weights for each distinct group.
 pub spec fn size_of(table: [List<Int>]) -> Int { table.sum(small => small.sum()) }
 
+internal spec fn is_table(groups: [Group], table: [List<Int>]) -> Bool {
+  table.size == groups.size
+    and every i in 0..groups.size { keeps_members(groups[i].weights, table[i]) }
+}
+
+internal spec fn table_reaches(groups: [Group], table: [List<Int>], limit: Fraction) -> Bool {
+  table.size == groups.size
+    and (at_most(limit, one)
+      or any i in 0..groups.size { reaches(groups[i].weights, table[i], limit) })
+}
+
 internal spec fn table_is_within(groups: [Group], table: [List<Int>], limit: Fraction) -> Bool {
   table.size == groups.size
     and at_most(one, limit)
@@ -112,4 +123,14 @@ internal spec fn can_meet(groups: [Group], limit: Fraction, entries: Int) -> Boo
 // No table of fewer entries is within the limit.
 internal spec fn is_smallest(groups: [Group], limit: Fraction, entries: Int) -> Bool {
   not can_meet(groups, limit, entries - 1)
+}
+
+// No table of at most this many entries has a lower worst overload.
+internal spec fn is_lowest(groups: [Group], overload: Fraction, entries: Int) -> Bool {
+  opaque
+  every table: List<List<Int>> {
+    if is_table(groups, table) and size_of(table) <= entries {
+      table_reaches(groups, table, overload)
+    }
+  }
 }

@@ -9,7 +9,8 @@ import ./group { Group }
 import ./plan
 import ./problem
 import ./proofs/overloads
-import ./rules { can_meet, is_acceptable, is_lowest_at, is_smallest }
+import ./proofs/tables
+import ./rules { can_meet, is_acceptable, is_lowest, is_lowest_at, is_smallest }
 import ./rounding { Rounding }
 import ./sharing { share }
 
@@ -23,11 +24,35 @@ pub type Point = descent.Point
 // Returns the table with the lowest worst overload that has at most `budget` entries. It leaves
 // entries unused if they wouldn't lower that overload. The time taken grows with the budget.
 pub fn fit_budget(groups: [List<Int>], budget: Int) -> Plan fails Problem {
+  claim if succeeds { result.describes(groups) and result.entries <= budget }
+  claim if succeeds { is_lowest(result.sharing.distinct, result.overload, budget) }
+  claim if succeeds {
+    is_smallest(result.sharing.distinct, result.overload, result.entries)
+  }
+
+  claim if share(groups) returns shared {
+    if succeeds { result.sharing == shared }
+  } else {
+    fails
+  }
+
+  claim if share(groups) returns shared {
+    succeeds == (budget >= shared.distinct.sum(group => group.positive_count))
+  }
+
   sharing = share(groups)
   needed = descent.fewest_entries(sharing.distinct)
   if budget < needed { fail :too_few_entries(needed) }
   overload = descent.lowest_overload(sharing.distinct, budget)
-  plan.smallest_plan(sharing, overload)
+  proof tables.meets_with_more_entries(sharing.distinct, overload, budget, Int.max_value())
+  best = plan.smallest_plan(sharing, overload)
+  proof plan.plan_describes(best, groups)
+  proof tables.smallest_fits(best.sharing.distinct, overload, best.entries, budget)
+  proof tables.lowest_for_a_lower_limit(best.sharing.distinct, overload, best.overload, budget)
+  proof tables.smallest_for_a_lower_limit(
+    best.sharing.distinct, overload, best.overload, best.entries,
+  )
+  best
 }
 
 // Returns the smallest table in which no member gets more than `tolerance` times its fair share.

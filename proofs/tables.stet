@@ -2,8 +2,13 @@
 
 import ../fraction { Fraction, at_most }
 import ../group { Group }
-import ../rules { is_smallest, is_within, size_of, table_is_within }
-import ./overloads { sums_of_kept, within_a_higher_limit }
+import ../rules {
+  can_meet, is_lowest, is_smallest, is_table, is_within, reaches, size_of, table_is_within,
+  table_reaches,
+}
+import ./overloads {
+  limits_are_ordered, reaches_a_lower_limit, sums_of_kept, within_a_higher_limit,
+}
 
 // The first `count` groups take at least this many entries in any table that's within the
 // tolerance.
@@ -72,5 +77,58 @@ pub proof fn table_within_a_higher_limit(
   fraction.at_most_is_transitive(fraction.one, low, high)
   prove every i in 0..groups.size { is_within(groups[i].weights, table[i], high) } by {
     within_a_higher_limit(groups[i].weights, table[i], low, high)
+  }
+}
+
+pub proof fn meets_with_more_entries(groups: [Group], limit: Fraction, fewer: Int, more: Int) {
+  require can_meet(groups, limit, fewer), fewer <= more
+  claim can_meet(groups, limit, more) and at_most(fraction.one, limit)
+}
+
+pub proof fn smallest_fits(groups: [Group], limit: Fraction, entries: Int, budget: Int) {
+  require is_smallest(groups, limit, entries), can_meet(groups, limit, budget)
+  claim entries <= budget
+}
+
+pub proof fn lowest_for_a_lower_limit(
+  groups: [Group],
+  high: Fraction,
+  low: Fraction,
+  entries: Int,
+) {
+  require is_lowest(groups, high, entries), at_most(low, high)
+  claim is_lowest(groups, low, entries)
+
+  fraction.at_most_is_transitive(low, high, fraction.one)
+  prove every table: List<List<Int>> {
+    if table_reaches(groups, table, high) { table_reaches(groups, table, low) }
+  } by {
+    prove every i in 0..groups.size {
+      if reaches(groups[i].weights, table[i], high) { reaches(groups[i].weights, table[i], low) }
+    } by {
+      reaches_a_lower_limit(groups[i].weights, table[i], high, low)
+    }
+  }
+}
+
+pub proof fn lowest_is_below_any_met(
+  groups: [Group],
+  lowest: Fraction,
+  met: Fraction,
+  entries: Int,
+) {
+  require is_lowest(groups, lowest, entries), can_meet(groups, met, entries)
+  claim at_most(lowest, met)
+
+  fraction.at_most_is_transitive(lowest, fraction.one, met)
+  prove every table: List<List<Int>> {
+    if table_is_within(groups, table, met) and size_of(table) <= entries { at_most(lowest, met) }
+  } by {
+    prove is_table(groups, table)
+    prove every i in 0..groups.size {
+      if reaches(groups[i].weights, table[i], lowest) { at_most(lowest, met) }
+    } by {
+      limits_are_ordered(groups[i].weights, table[i], lowest, met)
+    }
   }
 }

@@ -1,0 +1,185 @@
+// Why the descent finds the lowest worst overload at every size.
+
+part of descent
+
+import ../fraction { at_most_is_transitive }
+import ../rules {
+  has_overload, is_lowest_at, is_table, is_within, keeps_members, reaches, size_of, table_is_within,
+  table_reaches,
+}
+import ./numbers { sums_by_position }
+import ./overloads {
+  lowest_at_a_lower_limit, reaches_a_lower_limit, sums_of_kept, within_a_higher_limit,
+}
+import ./sizes { exact_is_within }
+
+// Each group has a rounding, whose score is its overload.
+spec fn are_scored(groups: [Group], roundings: [Rounding], scores: [Fraction]) -> Bool {
+  roundings.size == groups.size and scores.size == groups.size and every i in 0..groups.size {
+    roundings[i].group == groups[i]
+      and has_overload(groups[i].weights, roundings[i].counts, scores[i])
+      and is_lowest_at(groups[i].weights, roundings[i].size, scores[i])
+  }
+}
+
+// No group could get below the limit with fewer entries than it has.
+spec fn had_to_grow(roundings: [Rounding], limit: Fraction) -> Bool {
+  every rounding in roundings {
+    smaller_all_reach(rounding.group.weights, rounding.size, limit)
+  }
+}
+
+spec fn smaller_all_reach(weights: [Int], size: Int, limit: Fraction) -> Bool {
+  opaque
+  every rival: List<Int> {
+    if keeps_members(weights, rival) and rival.sum() < size { reaches(weights, rival, limit) }
+  }
+}
+
+spec fn some_reach(scores: [Fraction], limit: Fraction) -> Bool {
+  at_most(limit, one) or any score in scores { at_most(limit, score) }
+}
+
+proof fn some_reach_a_lower_limit(scores: [Fraction], high: Fraction, low: Fraction) {
+  require high == one or scores.has(high), at_most(low, high)
+  claim some_reach(scores, low)
+}
+
+proof fn starts_soundly(
+  groups: [Group],
+  roundings: [Rounding],
+  scores: [Fraction],
+  limit: Fraction,
+) {
+  require are_scored(groups, roundings, scores)
+  require every i in 0..groups.size { roundings[i].size == groups[i].positive_count }
+  claim roundings.sum(rounding => rounding.size) == groups.sum(group => group.positive_count)
+  claim had_to_grow(roundings, limit)
+
+  sums_by_position(roundings, rounding => rounding.size, groups, group => group.positive_count)
+  sums_by_position(groups, group => group.positive_count, roundings, rounding => rounding.size)
+  prove every i in 0..groups.size {
+    smaller_all_reach(groups[i].weights, roundings[i].size, limit)
+  } by {
+    prove every rival: List<Int> {
+      if keeps_members(groups[i].weights, rival) { rival.sum() >= groups[i].positive_count }
+    } by {
+      sums_of_kept(groups[i].weights, rival)
+    }
+  }
+}
+
+proof fn roundings_meet(
+  groups: [Group],
+  roundings: [Rounding],
+  scores: [Fraction],
+  worst: Fraction,
+) {
+  require are_scored(groups, roundings, scores), every score in scores { at_most(score, worst) }
+  require worst == one or scores.has(worst), roundings.size <= Size.max_items()
+  claim can_meet(groups, worst, roundings.sum(rounding => rounding.size))
+
+  spec table = roundings.map(rounding => rounding.counts)
+  prove at_most(one, worst)
+  prove every i in 0..groups.size { is_within(groups[i].weights, table[i], worst) } by {
+    within_a_higher_limit(groups[i].weights, table[i], scores[i], worst)
+  }
+
+  sums_by_position(table, small => small.sum(), roundings, rounding => rounding.size)
+  prove table_is_within(groups, table, worst)
+    and size_of(table) <= roundings.sum(rounding => rounding.size)
+}
+
+proof fn exact_table_meets(groups: [Group], budget: Int) {
+  require groups.sum(group => group.total) <= budget, groups.size <= Size.max_items()
+  claim can_meet(groups, one, budget)
+
+  spec table = groups.map(group => group.weights)
+  prove every i in 0..groups.size { is_within(groups[i].weights, table[i], one) } by {
+    exact_is_within(groups[i], one)
+  }
+
+  sums_by_position(table, small => small.sum(), groups, group => group.total)
+  prove table_is_within(groups, table, one) and size_of(table) <= budget
+}
+
+// The worst group can't get below the best overload at its present size, either.
+proof fn leader_must_grow(descent: Descent, at: Int) {
+  require 0 <= at < descent.roundings.size, not at_most(descent.best.overload, one)
+  require every score in descent.overloads.scores { at_most(score, descent.overloads.scores[at]) }
+  claim smaller_all_reach(
+    descent.groups[at].weights,
+    descent.roundings[at].size + 1,
+    descent.best.overload,
+  )
+
+  spec scores = descent.overloads.scores
+  prove every score in scores {
+    if at_most(descent.best.overload, score) { at_most(descent.best.overload, scores[at]) }
+  } by {
+    at_most_is_transitive(descent.best.overload, score, scores[at])
+  }
+
+  lowest_at_a_lower_limit(
+    descent.groups[at].weights,
+    descent.roundings[at].size,
+    scores[at],
+    descent.best.overload,
+  )
+  prove smaller_all_reach(
+    descent.groups[at].weights,
+    descent.roundings[at].size,
+    descent.best.overload,
+  )
+}
+
+proof fn had_to_grow_for_a_lower_limit(roundings: [Rounding], high: Fraction, low: Fraction) {
+  require had_to_grow(roundings, high), at_most(low, high)
+  claim had_to_grow(roundings, low)
+
+  prove every rounding in roundings {
+    smaller_all_reach(rounding.group.weights, rounding.size, low)
+  } by {
+    prove smaller_all_reach(rounding.group.weights, rounding.size, high)
+    prove every rival: List<Int> {
+      if reaches(rounding.group.weights, rival, high) {
+        reaches(rounding.group.weights, rival, low)
+      }
+    } by {
+      reaches_a_lower_limit(rounding.group.weights, rival, high, low)
+    }
+  }
+}
+
+// A better table would need as many entries for every group, and more for the worst one.
+proof fn best_is_lowest(descent: Descent, budget: Int) {
+  require budget <= descent.entries or at_most(descent.best.overload, one)
+  claim is_lowest(descent.groups, descent.best.overload, budget)
+
+  spec groups = descent.groups
+  spec limit = descent.best.overload
+  prove every table: List<List<Int>> {
+    if is_table(groups, table) and not table_reaches(groups, table, limit) {
+      size_of(table) > descent.entries
+    }
+  } by {
+    prove every i in 0..groups.size { descent.roundings[i].size <= table[i].sum() } by {
+      prove smaller_all_reach(groups[i].weights, descent.roundings[i].size, limit)
+      prove not reaches(groups[i].weights, table[i], limit)
+    }
+
+    prove every i in 0..groups.size {
+      if at_most(limit, descent.overloads.scores[i]) { descent.roundings[i].size < table[i].sum() }
+    } by {
+      lowest_at_a_lower_limit(
+        groups[i].weights,
+        descent.roundings[i].size,
+        descent.overloads.scores[i],
+        limit,
+      )
+      prove not reaches(groups[i].weights, table[i], limit)
+    }
+
+    sums_by_position(descent.roundings, rounding => rounding.size, table, small => small.sum())
+  }
+}

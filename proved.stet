@@ -1,0 +1,47 @@
+// The spec's promises, stated with just what a caller can see. This file is only here for its
+// proofs.
+
+import ./fraction { Fraction, at_most }
+import ./plan { Plan, plan_meets }
+import ./proofs/tables { lowest_is_below_any_met }
+import ./rules { has_overload }
+import ./smallweights { fit_budget, fit_tolerance }
+
+pub proof fn entries_never_exceed_the_budget(groups: [List<Int>], budget: Int) {
+  claim if fit_budget(groups, budget) returns fitted {
+    fitted.entries <= budget and fitted.entries == fitted.blocks.sum(block => block.weights.sum())
+  }
+
+  if fit_budget(groups, budget) returns fitted {
+    prove every block in fitted.blocks { block.entries == block.weights.sum() }
+    sum_same(fitted.blocks, block => block.entries, block => block.weights.sum())
+  }
+}
+
+pub proof fn only_zero_weights_get_no_entries(
+  groups: [List<Int>],
+  budget: Int,
+  group: Size,
+  member: Size,
+) {
+  require group < groups.size, member < groups[group].size
+  claim if fit_budget(groups, budget) returns fitted {
+    if groups[group][member] == 0 {
+      fitted.weights(group)[member] == 0
+    } else {
+      fitted.weights(group)[member] >= 1
+    }
+  }
+}
+
+pub proof fn a_larger_budget_is_never_worse(groups: [List<Int>], smaller: Int, larger: Int) {
+  require smaller <= larger
+  claim if fit_budget(groups, smaller) returns before and fit_budget(groups, larger) returns after {
+    at_most(after.overload, before.overload)
+  }
+
+  if fit_budget(groups, smaller) returns before and fit_budget(groups, larger) returns after {
+    plan_meets(before, before.overload, larger)
+    lowest_is_below_any_met(before.sharing.distinct, after.overload, before.overload, larger)
+  }
+}
