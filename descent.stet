@@ -121,12 +121,47 @@ internal fn lowest_overload(groups: [Group], budget: Int) -> Fraction {
 // Returns each size within the budget that does better than every smaller one.
 internal fn trade_off(groups: [Group], budget: Int) -> List<Point> {
   require budget >= fewest_entries(groups)
+  claim is_trade_off(groups, result, budget)
 
   var descent = Descent(groups), points = List<Point>()
   loop {
-    points.push(Point { ..descent.best, overload: descent.best.overload.reduced() })
-    if not descent.improve(budget) { return points }
+    invariant descent.groups == groups and descent.entries <= budget
+    invariant leads_up_to(groups, points, descent.best)
+    decreases budget - descent.entries
+
+    spec best = descent.best
+    spec earlier = points
+    point = Point { ..descent.best, overload: descent.best.overload.reduced() }
+    points.push(point)
+    has_improved = descent.improve(budget)
+    proof adds_point(
+      groups,
+      earlier,
+      best,
+      point,
+      if has_improved { descent.entries - 1 } else { budget },
+    )
+    if not has_improved { return points }
+    proof fraction.at_most_is_transitive(best.overload, point.overload, descent.best.overload)
   }
+}
+
+// The points start at the smallest table and improve in turn. Each can be met, and nothing is
+// better until the next one, or after the last one until the budget has run out.
+internal spec fn is_trade_off(groups: [Group], points: [Point], budget: Int) -> Bool {
+  opaque
+  points.size > 0
+    and points[0].entries == groups.sum(group => group.positive_count)
+    and points[points.size - 1].entries <= budget
+    and (every point in points { can_meet(groups, point.overload, point.entries) })
+    and (every i in 1..points.size { follows(groups, points[i - 1], points[i]) })
+    and is_lowest(groups, points[points.size - 1].overload, budget)
+}
+
+spec fn follows(groups: [Group], point: Point, next: Point) -> Bool {
+  point.entries < next.entries
+    and not at_most(point.overload, next.overload)
+    and is_lowest(groups, point.overload, next.entries - 1)
 }
 
 internal fn fewest_entries(groups: [Group]) -> Int { groups.sum(group => group.positive_count) }

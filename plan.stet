@@ -38,7 +38,11 @@ pub fn Plan.weights(self, group: Size) -> [Int] {
 // Returns what smaller tables could do: each size at which the worst overload falls, from the
 // smallest possible table up to this one. It's worked out on request, since it may have a point for
 // every entry.
-pub fn Plan.trade_off(self) -> List<Point> { descent.trade_off(@sharing.distinct, @entries) }
+pub fn Plan.trade_off(self) -> List<Point> {
+  claim descent.is_trade_off(@sharing.distinct, result, @entries)
+
+  descent.trade_off(@sharing.distinct, @entries)
+}
 
 internal fn smallest_plan(take sharing: Sharing, tolerance: Fraction) -> Plan fails Problem {
   require not one.exceeds(tolerance)

@@ -12,6 +12,7 @@ import ./overloads {
   lowest_at_a_lower_limit, reaches_a_lower_limit, sums_of_kept, within_a_higher_limit,
 }
 import ./sizes { exact_is_within }
+import ./tables
 
 // Each group has a rounding, whose score is its overload.
 spec fn are_scored(groups: [Group], roundings: [Rounding], scores: [Fraction]) -> Bool {
@@ -181,5 +182,37 @@ proof fn best_is_lowest(descent: Descent, budget: Int) {
     }
 
     sums_by_position(descent.roundings, rounding => rounding.size, table, small => small.sum())
+  }
+}
+
+// The points are the whole trade-off before the next one.
+spec fn leads_up_to(groups: [Group], points: [Point], next: Point) -> Bool {
+  if points.size == 0 {
+    next.entries == groups.sum(group => group.positive_count)
+  } else {
+    is_trade_off(groups, points, next.entries - 1)
+      and not at_most(points[points.size - 1].overload, next.overload)
+  }
+}
+
+// The point that's added is the best one, in lowest terms.
+proof fn adds_point(groups: [Group], earlier: [Point], best: Point, point: Point, budget: Int) {
+  require leads_up_to(groups, earlier, best), point.entries == best.entries <= budget
+  require at_most(point.overload, best.overload), at_most(best.overload, point.overload)
+  require can_meet(groups, best.overload, best.entries), is_lowest(groups, best.overload, budget)
+  claim is_trade_off(groups, earlier + [point], budget)
+
+  tables.lowest_for_a_lower_limit(groups, best.overload, point.overload, budget)
+  prove every table: List<List<Int>> {
+    if table_is_within(groups, table, best.overload) {
+      table_is_within(groups, table, point.overload)
+    }
+  } by {
+    tables.table_within_a_higher_limit(groups, table, best.overload, point.overload)
+  }
+
+  prove can_meet(groups, point.overload, point.entries)
+  if earlier.size > 0 {
+    at_most_is_transitive(earlier[earlier.size - 1].overload, point.overload, best.overload)
   }
 }
