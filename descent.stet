@@ -69,7 +69,7 @@ fn Descent.improve(edit self, budget: Int) -> Bool {
 
 // Adds one entry, and returns whether that gave a new best.
 fn Descent.grow_worst(edit self) -> Bool {
-  proved require not at_most(@best.overload, one)
+  proved require not at_most(@best.overload, one), @entries < Int.max_value()
   claim @groups == old @groups and @entries == old @entries + 1
   claim if result {
     @best.entries == @entries and not at_most(old @best.overload, @best.overload)
@@ -100,7 +100,7 @@ fn Descent.grow_worst(edit self) -> Bool {
 
 // Returns the lowest worst overload of any table within the budget.
 internal fn lowest_overload(groups: [Group], budget: Int) -> Fraction {
-  require budget >= fewest_entries(groups)
+  proved require budget >= groups.sum(group => group.positive_count)
   claim can_meet(groups, result, budget) and is_lowest(groups, result, budget)
 
   // This saves a caller who has more than enough room from waiting for the whole descent.
@@ -120,7 +120,7 @@ internal fn lowest_overload(groups: [Group], budget: Int) -> Fraction {
 
 // Returns each size within the budget that does better than every smaller one.
 internal fn trade_off(groups: [Group], budget: Int) -> List<Point> {
-  require budget >= fewest_entries(groups)
+  proved require budget >= groups.sum(group => group.positive_count)
   claim is_trade_off(groups, result, budget)
 
   var descent = Descent(groups), points = List<Point>()
@@ -164,7 +164,12 @@ spec fn follows(groups: [Group], point: Point, next: Point) -> Bool {
     and is_lowest(groups, point.overload, next.entries - 1)
 }
 
-internal fn fewest_entries(groups: [Group]) -> Int { groups.sum(group => group.positive_count) }
+internal fn fewest_entries(groups: [Group]) -> Int {
+  claim result == groups.sum(group => group.positive_count)
+
+  Int.of(groups.sum(group => i128(group.positive_count)))
+    else panic("the weights all fit in memory")
+}
 
 fn worst_of(overloads: Ranking) -> Fraction {
   claim every score in overloads.scores { at_most(score, result) }

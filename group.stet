@@ -15,6 +15,7 @@ internal type Group {
   claim every weight in @weights { weight >= 0 }
   claim @total == @weights.sum()
   claim @positive_count == @weights.count(weight => weight > 0)
+  claim @positive_count <= @total and (@positive_count == 0) == (@total == 0)
   claim @total == 0 or has_no_common_factor(@weights)
 
 // The group's position is only used to report a problem.
@@ -37,6 +38,7 @@ internal fn Group.new(precise: [Int], position: Int) -> Group fails Problem {
   weights = precise.map(weight => weight / factor)
   prove is_scaled(precise, weights, factor)
   proof scaled_sum(precise, weights, factor)
+  proof overloads.sums_of_kept(weights, weights)
   prove every other: Int {
     if total > 0 and other > 1 { not divides_all(other, weights) }
   } by {

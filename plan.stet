@@ -22,14 +22,24 @@ pub type Plan {
 }
   claim @entries == @blocks.sum(block => block.entries)
   claim is_worst_of(@blocks, @overload)
+  claim every position in @sharing.positions { position < @blocks.size }
   claim @blocks.size == @sharing.distinct.size
     and every i in 0..@blocks.size { @blocks[i].describes(@sharing.distinct[i].weights) }
 
+// Returns how many groups the plan was made for, including the identical ones.
+pub fn Plan.group_count(self) -> Size { @sharing.positions.size }
+
 // Returns the position in `blocks` of the block that a group uses.
-pub fn Plan.block_of(self, group: Size) -> Size { @sharing.positions[group] }
+pub fn Plan.block_of(self, group: Size) -> Size {
+  require group < @group_count()
+  claim result == @sharing.positions[group]
+
+  @sharing.positions[group]
+}
 
 // Returns a group's small weights.
 pub fn Plan.weights(self, group: Size) -> [Int] {
+  require group < @group_count()
   claim result == @blocks[@sharing.positions[group]].weights
 
   @blocks[@block_of(group)].weights
@@ -40,12 +50,15 @@ pub fn Plan.weights(self, group: Size) -> [Int] {
 // every entry.
 pub fn Plan.trade_off(self) -> List<Point> {
   claim descent.is_trade_off(@sharing.distinct, result, @entries)
+  claim terminates
 
+  proof plan_keeps_every_member(self)
   descent.trade_off(@sharing.distinct, @entries)
 }
 
 internal fn smallest_plan(take sharing: Sharing, tolerance: Fraction) -> Plan fails Problem {
-  require not one.exceeds(tolerance)
+  proved require at_most(one, tolerance)
+  proved require every position in sharing.positions { position < sharing.distinct.size }
   claim succeeds == can_meet(old sharing.distinct, tolerance, Int.max_value())
   claim if succeeds {
     result.sharing == old sharing and at_most(result.overload, tolerance)
@@ -139,4 +152,21 @@ internal proof fn plan_describes(plan: Plan, groups: [List<Int>]) {
       plan.blocks[at].overload,
     )
   }
+}
+
+proof fn plan_keeps_every_member(plan: Plan) {
+  claim plan.entries >= plan.sharing.distinct.sum(group => group.positive_count)
+
+  prove every i in 0..plan.blocks.size {
+    plan.sharing.distinct[i].positive_count <= plan.blocks[i].entries
+  } by {
+    overloads.sums_of_kept(plan.sharing.distinct[i].weights, plan.blocks[i].weights)
+  }
+
+  numbers.sums_by_position(
+    plan.sharing.distinct,
+    group => group.positive_count,
+    plan.blocks,
+    block => block.entries,
+  )
 }

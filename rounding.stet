@@ -69,7 +69,7 @@ internal fn Rounding.new(group: Group, size: Int) -> Rounding {
 
 // Moves on to the best rounding of the next size. Its overload may be higher than this one's.
 internal fn Rounding.grow(edit self) {
-  require @group.total > 0, @size < Int.max_value()
+  proved require @group.total > 0, @size < Int.max_value()
   claim @group == old @group and @size == old @size + 1
 
   winner = @bids.leader() else panic("a group with a positive total has members")
@@ -130,7 +130,11 @@ fn head_start(group: Group, size: Int) -> List<Int> {
 }
 
 // What a member bids for one more entry. A zero weight bids 0, and so never wins.
-fn bid(weight: Int, count: Int) -> Fraction { Fraction.unreduced(weight, i128(count) + 1) }
+fn bid(weight: Int, count: Int) -> Fraction {
+  require weight >= 0, count >= 0
+
+  Fraction.unreduced(weight, i128(count) + 1)
+}
 
 // The answer means nothing if no weight is positive.
 fn find_busiest(weights: [Int], counts: [Int]) -> Size {
@@ -171,6 +175,7 @@ fn find_busiest(weights: [Int], counts: [Int]) -> Size {
 }
 
 fn is_busier(weights: [Int], counts: [Int], member: Size, other: Size) -> Bool {
+  require counts.size == weights.size, member < weights.size, other < weights.size
   claim result == not is_no_greater(counts[member], weights[member], counts[other], weights[other])
 
   i128(counts[member]) * weights[other] > i128(counts[other]) * weights[member]

@@ -3,6 +3,8 @@
 
 pub module
 
+must only panic explicitly
+
 import ./descent
 import ./fraction { at_most }
 import ./group { Group }
@@ -24,6 +26,7 @@ pub type Point = descent.Point
 // Returns the table with the lowest worst overload that has at most `budget` entries. It leaves
 // entries unused if they wouldn't lower that overload. The time taken grows with the budget.
 pub fn fit_budget(groups: [List<Int>], budget: Int) -> Plan fails Problem {
+  claim terminates
   claim if succeeds { result.describes(groups) and result.entries <= budget }
   claim if succeeds { is_lowest(result.sharing.distinct, result.overload, budget) }
   claim if succeeds {
@@ -57,6 +60,7 @@ pub fn fit_budget(groups: [List<Int>], budget: Int) -> Plan fails Problem {
 
 // Returns the smallest table in which no member gets more than `tolerance` times its fair share.
 pub fn fit_tolerance(groups: [List<Int>], tolerance: Fraction) -> Plan fails Problem {
+  claim terminates
   claim if succeeds {
     result.describes(groups) and at_most(result.overload, tolerance)
   }
@@ -80,6 +84,7 @@ pub fn fit_tolerance(groups: [List<Int>], tolerance: Fraction) -> Plan fails Pro
 // Returns the small weights that add up to exactly `size` and have the lowest overload, as for a
 // pattern of a fixed length. A shorter pattern may have a lower one.
 pub fn fit_size(weights: [Int], size: Int) -> Block fails Problem {
+  claim terminates
   claim succeeds
     == (is_acceptable(weights)
       and size >= weights.count(weight => weight > 0)

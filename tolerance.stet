@@ -10,7 +10,7 @@ import ./rules { needs }
 // has begun. It takes at most members / (tolerance - 1) steps, since at that size every member's
 // tolerated share leaves room to round it down.
 internal fn smallest_block(group: Group, tolerance: Fraction) -> Block {
-  require not one.exceeds(tolerance)
+  proved require at_most(one, tolerance)
   claim result.describes(group.weights) and at_most(result.overload, tolerance)
   claim needs(group.weights, tolerance, result.entries)
 
@@ -31,6 +31,7 @@ internal fn smallest_block(group: Group, tolerance: Fraction) -> Block {
 // No smaller size can be within the tolerance.
 fn first_size_to_try(group: Group, tolerance: Fraction) -> Int {
   claim needs(group.weights, tolerance, result)
+  claim group.positive_count <= result and (group.total > 0 or result == 0)
 
   proof sizes.needs_every_member(group, tolerance)
   prove if at_most(tolerance, one) { needs(group.weights, tolerance, group.total) } by {

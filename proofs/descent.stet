@@ -113,6 +113,11 @@ proof fn leader_must_grow(descent: Descent, at: Int) {
     descent.roundings[at].size + 1,
     descent.best.overload,
   )
+  claim descent.roundings[at].group.total > 0 and descent.roundings[at].size <= descent.entries
+
+  prove every rounding in descent.roundings { rounding.size >= 0 } by {
+    sums_of_kept(rounding.group.weights, rounding.counts)
+  }
 
   spec scores = descent.overloads.scores
   prove every score in scores {
@@ -132,6 +137,9 @@ proof fn leader_must_grow(descent: Descent, at: Int) {
     descent.roundings[at].size,
     descent.best.overload,
   )
+  prove reaches(descent.groups[at].weights, descent.roundings[at].counts, scores[at])
+  at_most_is_transitive(descent.best.overload, scores[at], one)
+  sums_of_kept(descent.groups[at].weights, descent.roundings[at].counts)
 }
 
 proof fn had_to_grow_for_a_lower_limit(roundings: [Rounding], high: Fraction, low: Fraction) {

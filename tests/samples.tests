@@ -62,6 +62,7 @@ pub fn expect_true_plan(groups: [List<Int>], plan: Plan) {
     }
   }
 
+  expect plan.group_count() == groups.size
   expect plan.blocks.size == model.kinds(groups).size
   expect plan.entries == plan.blocks.sum(block => block.entries)
   expect ratio_of(plan.overload).equals(worst)
