@@ -1,7 +1,7 @@
 // Exact fractions, for overloads and tolerances.
 
-import big
 import ./proofs/numbers { divides, euclid, is_no_greater }
+import ./wide
 
 // A fraction that isn't negative. An overload's parts are each the product of two Ints, so they're
 // i128s. Every fraction that the package returns is in lowest terms, so `==` compares values.
@@ -38,7 +38,7 @@ internal fn Fraction.reduced(self) -> Fraction {
 pub fn Fraction.compare(self, other: Fraction) -> Int {
   claim (result <= 0) == at_most(self, other)
   claim (result >= 0) == at_most(other, self)
-  claim never panics except ["deep recursion"]
+  claim never panics
   claim terminates
 
   if Int.of(@numerator) is some(a)
@@ -48,7 +48,7 @@ pub fn Fraction.compare(self, other: Fraction) -> Int {
     return Int((i128(a) * d - i128(c) * b).sign())
   }
 
-  product(@numerator, other.denominator).compare(product(other.numerator, @denominator))
+  wide.product(@numerator, other.denominator).compare(wide.product(other.numerator, @denominator))
 }
 
 pub fn Fraction.exceeds(self, other: Fraction) -> Bool {
@@ -64,10 +64,6 @@ pub Fraction is Shown {
   fn text(self) -> Text {
     if @denominator == 1 { "{@numerator}" } else { "{@numerator}/{@denominator}" }
   }
-}
-
-fn product(a: i128, b: i128) -> big.Integer {
-  big.Integer.from_i128(a).mul(big.Integer.from_i128(b))
 }
 
 // std has this only for an Int.
