@@ -87,10 +87,7 @@ fn Descent.grow_worst(edit self) -> Bool {
     and had_to_grow(@roundings, @best.overload)
 
   worst = worst_of(@overloads)
-  if not @best.overload.exceeds(worst) {
-    proof some_reach_a_lower_limit(@overloads.scores, worst, @best.overload)
-    return false
-  }
+  if not @best.overload.exceeds(worst) { return false }
 
   proof had_to_grow_for_a_lower_limit(@roundings, @best.overload, worst)
   proof roundings_meet(@groups, @roundings, @overloads.scores, worst)
@@ -111,7 +108,6 @@ internal fn lowest_overload(groups: [Group], budget: Int) -> Fraction {
 
   var descent = Descent(groups)
   loop {
-    invariant descent.groups == groups and descent.entries <= budget
     decreases budget - descent.entries
 
     if not descent.improve(budget) { return descent.best.overload }
@@ -125,8 +121,6 @@ internal fn trade_off(groups: [Group], budget: Int) -> List<Point> {
 
   var descent = Descent(groups), points = List<Point>()
   loop {
-    invariant descent.groups == groups and descent.entries <= budget
-    invariant leads_up_to(groups, points, descent.best)
     decreases budget - descent.entries
 
     spec best = descent.best

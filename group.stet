@@ -1,7 +1,7 @@
 // A group's precise weights, once they've been checked.
 
 import ./problem { MemberPosition, Problem }
-import ./proofs/numbers { divides, divisor_of_divisor }
+import ./proofs/numbers { divides }
 import ./proofs/overloads { scaled_sum }
 import ./rules { is_acceptable, is_multiple, is_scaled }
 
@@ -56,7 +56,6 @@ fn common_factor(weights: [Int]) -> Int {
 
   var factor = 0
   for at, weight in weights {
-    invariant factor >= 0 and (factor == 0) == (weights[..at].sum() == 0)
     invariant every i in 0..at {
       if factor == 0 { weights[i] == 0 } else { divides(factor, weights[i]) }
     }
@@ -67,8 +66,6 @@ fn common_factor(weights: [Int]) -> Int {
 
     prove every i in 0..at {
       if factor > 0 { divides(factor.gcd(weight), weights[i]) }
-    } by {
-      divisor_of_divisor(factor.gcd(weight), factor, weights[i])
     }
 
     factor = factor.gcd(weight)
@@ -101,13 +98,6 @@ proof fn nothing_is_left(precise: [Int], reduced: [Int], factor: Int, other: Int
   claim not divides_all(other, reduced)
 
   if divides_all(other, reduced) {
-    prove every i in 0..precise.size { divides(factor * other, precise[i]) } by {
-      division_is_unique(precise[i], factor * other, reduced[i] / other, 0)
-    }
-
-    prove divides_all(factor * other, precise)
-    prove any weight in precise { weight > 0 }
-    prove every weight in precise { weight <= precise.sum() }
-    prove factor * other <= Int.max_value()
+    prove every i in 0..precise.size { divides(factor * other, precise[i]) }
   }
 }

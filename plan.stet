@@ -1,13 +1,12 @@
 // How one table is divided among all the groups.
 
 import ./descent { Point }
-import ./fraction { Fraction, at_most, at_most_is_transitive, one }
+import ./fraction { Fraction, at_most, one }
 import ./problem { Problem }
-import ./proofs/numbers
 import ./proofs/overloads
 import ./proofs/tables { first_groups_need }
-import ./rules { can_meet, is_smallest, is_within, size_of, table_is_within }
 import ./rounding { Block }
+import ./rules { can_meet, is_smallest, is_within }
 import ./sharing { Sharing }
 import ./tolerance { smallest_block }
 
@@ -52,7 +51,6 @@ pub fn Plan.trade_off(self) -> List<Point> {
   claim descent.is_trade_off(@sharing.distinct, result, @entries)
   claim terminates
 
-  proof plan_keeps_every_member(self)
   descent.trade_off(@sharing.distinct, @entries)
 }
 
@@ -108,13 +106,6 @@ proof fn worst_with_one_more(blocks: [Block], worst: Fraction, added: Block) {
     blocks + [added],
     if at_most(added.overload, worst) { worst } else { added.overload },
   )
-
-  at_most_is_transitive(one, worst, added.overload)
-  prove every block in blocks {
-    at_most(added.overload, worst) or at_most(block.overload, added.overload)
-  } by {
-    at_most_is_transitive(block.overload, worst, added.overload)
-  }
 }
 
 internal proof fn plan_meets(plan: Plan, limit: Fraction, entries: Int) {
@@ -131,10 +122,6 @@ internal proof fn plan_meets(plan: Plan, limit: Fraction, entries: Int) {
       plan.overload,
     )
   }
-
-  tables.table_within_a_higher_limit(groups, table, plan.overload, limit)
-  numbers.sums_by_position(table, small => small.sum(), plan.blocks, block => block.entries)
-  prove table_is_within(groups, table, limit) and size_of(table) <= entries
 }
 
 internal proof fn plan_describes(plan: Plan, groups: [List<Int>]) {
@@ -152,21 +139,4 @@ internal proof fn plan_describes(plan: Plan, groups: [List<Int>]) {
       plan.blocks[at].overload,
     )
   }
-}
-
-proof fn plan_keeps_every_member(plan: Plan) {
-  claim plan.entries >= plan.sharing.distinct.sum(group => group.positive_count)
-
-  prove every i in 0..plan.blocks.size {
-    plan.sharing.distinct[i].positive_count <= plan.blocks[i].entries
-  } by {
-    overloads.sums_of_kept(plan.sharing.distinct[i].weights, plan.blocks[i].weights)
-  }
-
-  numbers.sums_by_position(
-    plan.sharing.distinct,
-    group => group.positive_count,
-    plan.blocks,
-    block => block.entries,
-  )
 }

@@ -1,20 +1,14 @@
 // The spec's promises, stated with just what a caller can see. This file is only here for its
 // proofs.
 
-import ./fraction { Fraction, at_most }
-import ./plan { Plan, plan_meets }
+import ./fraction { at_most }
+import ./plan { plan_meets }
 import ./proofs/tables { lowest_is_below_any_met }
-import ./rules { has_overload }
-import ./smallweights { fit_budget, fit_tolerance }
+import ./smallweights { fit_budget }
 
 pub proof fn entries_never_exceed_the_budget(groups: [List<Int>], budget: Int) {
   claim if fit_budget(groups, budget) returns fitted {
     fitted.entries <= budget and fitted.entries == fitted.blocks.sum(block => block.weights.sum())
-  }
-
-  if fit_budget(groups, budget) returns fitted {
-    prove every block in fitted.blocks { block.entries == block.weights.sum() }
-    sum_same(fitted.blocks, block => block.entries, block => block.weights.sum())
   }
 }
 

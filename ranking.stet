@@ -14,9 +14,7 @@ internal fn Ranking.new(scores: [Fraction]) -> Ranking {
 
   entrants = List.filled_by(scores.size, position => Entrant { position, score: scores[position] })
   proof is_an_order(entrants)
-  spec unordered = entrants
   heap = Heap.of(entrants, is_ahead)
-  proof reordering_keeps_scores(heap.items(), unordered, scores)
   Ranking { heap, scores: proof_only(scores) }
 }
 
@@ -77,10 +75,6 @@ spec fn stand_for(entrants: [Entrant], scores: [Fraction]) -> Bool {
 proof fn reordering_keeps_scores(after: [Entrant], before: [Entrant], scores: [Fraction]) {
   require stand_for(before, scores), is_permutation(after, before)
   claim stand_for(after, scores)
-
-  permutation_size(after, before)
-  permutation_has_same_items(after, before)
-  permutation_all_pairs(after, before, (a, b) => a.position != b.position)
 }
 
 proof fn is_an_order(entrants: [Entrant]) {

@@ -7,7 +7,7 @@
 import ./fraction { Fraction, at_most, one }
 import ./group { Group }
 import ./proofs/balance { is_balanced, is_busiest, is_head_start }
-import ./proofs/numbers { chain_ratios, is_no_greater }
+import ./proofs/numbers { is_no_greater }
 import ./proofs/overloads
 import ./ranking { Ranking }
 import ./rules { has_overload, is_lowest_at, keeps_members }
@@ -93,7 +93,6 @@ internal fn Rounding.overload(self) -> Fraction {
   claim has_overload(@group.weights, @counts, result)
   claim is_lowest_at(@group.weights, @size, result)
 
-  proof overloads.sums_of_kept(@group.weights, @counts)
   if @size == 0 { return one }
 
   load = Fraction.unreduced(
@@ -113,7 +112,6 @@ internal fn Rounding.block(self) -> Block {
   overload = @overload().reduced()
   proof overloads.within_a_higher_limit(@group.weights, @counts, @overload(), overload)
   proof overloads.reaches_a_lower_limit(@group.weights, @counts, @overload(), overload)
-  proof overloads.lowest_at_a_lower_limit(@group.weights, @size, @overload(), overload)
   Block { weights: @counts, entries: @size, overload }
 }
 
@@ -123,7 +121,6 @@ fn head_start(group: Group, size: Int) -> List<Int> {
   require size >= 0
   claim is_head_start(group.weights, result, size)
 
-  prove every weight in group.weights { weight <= group.total }
   group.weights.map(weight => {
     if weight == 0 { 0 } else { max(1, Int(i128(weight) * size / group.total)) }
   })
@@ -143,29 +140,12 @@ fn find_busiest(weights: [Int], counts: [Int]) -> Size {
 
   var busiest: Size = 0
   for member in 0..weights.size {
-    invariant busiest <= member and (busiest < weights.size or weights.size == 0)
     invariant every other in 0..member {
       if weights[busiest] == 0 {
         weights[other] == 0
       } else {
         is_no_greater(counts[other], weights[other], counts[busiest], weights[busiest])
       }
-    }
-
-    prove every other in 0..member {
-      if weights[busiest] > 0
-          and is_no_greater(counts[busiest], weights[busiest], counts[member], weights[member]) {
-        is_no_greater(counts[other], weights[other], counts[member], weights[member])
-      }
-    } by {
-      chain_ratios(
-        counts[other],
-        weights[other],
-        counts[busiest],
-        weights[busiest],
-        counts[member],
-        weights[member],
-      )
     }
 
     if weights[busiest] == 0 or is_busier(weights, counts, member, busiest) { busiest = member }

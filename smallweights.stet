@@ -12,8 +12,8 @@ import ./plan
 import ./problem
 import ./proofs/overloads
 import ./proofs/tables
-import ./rules { can_meet, is_acceptable, is_lowest, is_lowest_at, is_smallest }
 import ./rounding { Rounding }
+import ./rules { can_meet, is_acceptable, is_lowest, is_lowest_at, is_smallest }
 import ./sharing { share }
 
 pub type Fraction = fraction.Fraction
@@ -47,7 +47,6 @@ pub fn fit_budget(groups: [List<Int>], budget: Int) -> Plan fails Problem {
   needed = descent.fewest_entries(sharing.distinct)
   if budget < needed { fail :too_few_entries(needed) }
   overload = descent.lowest_overload(sharing.distinct, budget)
-  proof tables.meets_with_more_entries(sharing.distinct, overload, budget, Int.max_value())
   best = plan.smallest_plan(sharing, overload)
   proof plan.plan_describes(best, groups)
   proof tables.smallest_fits(best.sharing.distinct, overload, best.entries, budget)

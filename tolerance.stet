@@ -2,8 +2,8 @@
 
 import ./fraction { Fraction, at_most, one }
 import ./group { Group }
-import ./rounding { Block, Rounding }
 import ./proofs/sizes
+import ./rounding { Block, Rounding }
 import ./rules { needs }
 
 // The overload goes up as well as down as a group grows, so no size can be skipped once the search

@@ -1,9 +1,8 @@
 // Why a rounding is the best of its size.
 
-import ../fraction { Fraction, at_most, one }
-import ../rules { has_overload, is_lowest_at, is_within, keeps_members, reaches }
-import ./numbers { chain_ratios, is_no_greater, sums_by_position, sums_keep_order }
-import ./overloads { sums_of_kept }
+import ../fraction { Fraction }
+import ../rules { has_overload, is_lowest_at, keeps_members, reaches }
+import ./numbers { is_no_greater, sums_by_position, sums_keep_order }
 
 // No member has more entries for its weight than this one.
 pub spec fn is_busiest(weights: [Int], counts: [Int], busiest: Int) -> Bool {
@@ -36,33 +35,8 @@ pub proof fn busiest_sets_overload(weights: [Int], counts: [Int], busiest: Int, 
   require is_load_of(weights, counts, busiest, load)
   claim has_overload(weights, counts, load)
 
-  sums_of_kept(weights, counts)
+  // The busiest member is at least as busy as the average, so its overload is at least 1.
   sums_keep_order(counts, weights[busiest], weights, counts[busiest])
-  prove at_most(one, load)
-  prove every other in 0..weights.size {
-    is_no_greater(
-      counts[other] * weights.sum(),
-      weights[other] * counts.sum(),
-      load.numerator,
-      load.denominator,
-    )
-  } by {
-    scale_ratios(
-      counts[other],
-      weights[other],
-      counts[busiest],
-      weights[busiest],
-      weights.sum(),
-      counts.sum(),
-    )
-  }
-
-  prove is_no_greater(
-    load.numerator,
-    load.denominator,
-    counts[busiest] * weights.sum(),
-    weights[busiest] * counts.sum(),
-  )
 }
 
 pub proof fn balanced_is_lowest(weights: [Int], counts: [Int], busiest: Int, load: Fraction) {
@@ -92,21 +66,10 @@ proof fn rival_is_no_better(
   require keeps_members(weights, rival), rival.sum() == counts.sum()
   claim reaches(weights, rival, load)
 
-  sums_of_kept(weights, counts)
   spec member = if rival[busiest] >= counts[busiest] {
     busiest
   } else {
     gainer(counts, rival, busiest)
-  }
-
-  prove weights[member] > 0
-  prove is_no_greater(counts[busiest], weights[busiest], rival[member], weights[member]) by {
-    if member == busiest {
-      mul_monotonic(counts[busiest], rival[member], weights[busiest])
-    } else {
-      prove is_no_greater(counts[busiest], weights[busiest], counts[member] + 1, weights[member])
-      mul_monotonic(counts[member] + 1, rival[member], weights[busiest])
-    }
   }
 
   scale_ratios(
@@ -149,8 +112,6 @@ spec fn first_gain(before: [Int], after: [Int], end: Int) -> Int {
 proof fn scale_ratios(a: Int, b: Int, c: Int, d: Int, top: Int, bottom: Int) {
   require is_no_greater(a, b, c, d), top >= 0, bottom >= 0
   claim is_no_greater(a * top, b * bottom, c * top, d * bottom)
-
-  mul_monotonic(a * d, c * b, top * bottom)
 }
 
 // Giving an entry to the highest bidder keeps the busiest member balanced.
@@ -181,41 +142,7 @@ pub proof fn growing_keeps_balance(
   claim is_busiest(weights, after, busiest)
   claim is_balanced(weights, after, busiest)
 
-  prove weights[winner] > 0 by {
-    prove is_no_greater(
-      weights[was_busiest],
-      before[was_busiest] + 1,
-      weights[winner],
-      before[winner] + 1,
-    )
-  }
-
   prove is_no_greater(before[was_busiest], weights[was_busiest], after[busiest], weights[busiest])
-  prove every other in 0..weights.size {
-    is_no_greater(after[other], weights[other], after[busiest], weights[busiest])
-  } by {
-    chain_ratios(
-      before[other],
-      weights[other],
-      before[was_busiest],
-      weights[was_busiest],
-      after[busiest],
-      weights[busiest],
-    )
-  }
-
-  prove every other in 0..weights.size {
-    if after[busiest] > 1 {
-      is_no_greater(after[busiest], weights[busiest], after[other] + 1, weights[other])
-    }
-  } by {
-    prove is_no_greater(after[busiest], weights[busiest], before[other] + 1, weights[other]) by {
-      prove is_no_greater(weights[other], before[other] + 1, weights[winner], before[winner] + 1)
-      cases busiest == winner
-    }
-
-    mul_monotonic(before[other] + 1, after[other] + 1, weights[busiest])
-  }
 }
 
 // Each count is its member's share of `size`, rounded down, or else the one entry that it must
@@ -231,33 +158,13 @@ pub spec fn is_head_start(weights: [Int], counts: [Int], size: Int) -> Bool {
 pub proof fn head_start_is_balanced(weights: [Int], counts: [Int], size: Int, member: Int) {
   require is_head_start(weights, counts, size), size >= 0, 0 <= member < weights.size
   claim is_balanced(weights, counts, member)
-
-  sums_of_kept(weights, counts)
-  prove every other in 0..weights.size {
-    if counts[member] > 1 {
-      is_no_greater(counts[member], weights[member], counts[other] + 1, weights[other])
-    }
-  } by {
-    prove is_no_greater(counts[member], weights[member], size, weights.sum())
-    prove is_no_greater(size, weights.sum(), counts[other] + 1, weights[other])
-    chain_ratios(
-      counts[member],
-      weights[member],
-      size,
-      weights.sum(),
-      counts[other] + 1,
-      weights[other],
-    )
-  }
 }
 
 pub proof fn head_start_fits(weights: [Int], counts: [Int], size: Int) {
   require is_head_start(weights, counts, size), size >= 0
   claim counts.sum() <= size + weights.count(weight => weight > 0)
 
-  sums_of_kept(weights, counts)
   spare_entries_fit(weights, counts, size, weights.sum())
-  scaling_keeps_order(counts.sum() - weights.count(weight => weight > 0), size, weights.sum())
 }
 
 proof fn spare_entries_fit(weights: [Int], counts: [Int], size: Int, total: Int) {

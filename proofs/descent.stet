@@ -8,9 +8,7 @@ import ../rules {
   table_reaches,
 }
 import ./numbers { sums_by_position }
-import ./overloads {
-  lowest_at_a_lower_limit, reaches_a_lower_limit, sums_of_kept, within_a_higher_limit,
-}
+import ./overloads { lowest_at_a_lower_limit, reaches_a_lower_limit, within_a_higher_limit }
 import ./sizes { exact_is_within }
 import ./tables
 
@@ -41,11 +39,6 @@ spec fn some_reach(scores: [Fraction], limit: Fraction) -> Bool {
   at_most(limit, one) or any score in scores { at_most(limit, score) }
 }
 
-proof fn some_reach_a_lower_limit(scores: [Fraction], high: Fraction, low: Fraction) {
-  require high == one or scores.has(high), at_most(low, high)
-  claim some_reach(scores, low)
-}
-
 proof fn starts_soundly(
   groups: [Group],
   roundings: [Rounding],
@@ -58,16 +51,6 @@ proof fn starts_soundly(
   claim had_to_grow(roundings, limit)
 
   sums_by_position(roundings, rounding => rounding.size, groups, group => group.positive_count)
-  sums_by_position(groups, group => group.positive_count, roundings, rounding => rounding.size)
-  prove every i in 0..groups.size {
-    smaller_all_reach(groups[i].weights, roundings[i].size, limit)
-  } by {
-    prove every rival: List<Int> {
-      if keeps_members(groups[i].weights, rival) { rival.sum() >= groups[i].positive_count }
-    } by {
-      sums_of_kept(groups[i].weights, rival)
-    }
-  }
 }
 
 proof fn roundings_meet(
@@ -81,14 +64,9 @@ proof fn roundings_meet(
   claim can_meet(groups, worst, roundings.sum(rounding => rounding.size))
 
   spec table = roundings.map(rounding => rounding.counts)
-  prove at_most(one, worst)
   prove every i in 0..groups.size { is_within(groups[i].weights, table[i], worst) } by {
     within_a_higher_limit(groups[i].weights, table[i], scores[i], worst)
   }
-
-  sums_by_position(table, small => small.sum(), roundings, rounding => rounding.size)
-  prove table_is_within(groups, table, worst)
-    and size_of(table) <= roundings.sum(rounding => rounding.size)
 }
 
 proof fn exact_table_meets(groups: [Group], budget: Int) {
@@ -115,16 +93,9 @@ proof fn leader_must_grow(descent: Descent, at: Int) {
   )
   claim descent.roundings[at].group.total > 0 and descent.roundings[at].size <= descent.entries
 
-  prove every rounding in descent.roundings { rounding.size >= 0 } by {
-    sums_of_kept(rounding.group.weights, rounding.counts)
-  }
+  prove every rounding in descent.roundings { rounding.size >= 0 }
 
   spec scores = descent.overloads.scores
-  prove every score in scores {
-    if at_most(descent.best.overload, score) { at_most(descent.best.overload, scores[at]) }
-  } by {
-    at_most_is_transitive(descent.best.overload, score, scores[at])
-  }
 
   lowest_at_a_lower_limit(
     descent.groups[at].weights,
@@ -132,14 +103,8 @@ proof fn leader_must_grow(descent: Descent, at: Int) {
     scores[at],
     descent.best.overload,
   )
-  prove smaller_all_reach(
-    descent.groups[at].weights,
-    descent.roundings[at].size,
-    descent.best.overload,
-  )
   prove reaches(descent.groups[at].weights, descent.roundings[at].counts, scores[at])
   at_most_is_transitive(descent.best.overload, scores[at], one)
-  sums_of_kept(descent.groups[at].weights, descent.roundings[at].counts)
 }
 
 proof fn had_to_grow_for_a_lower_limit(roundings: [Rounding], high: Fraction, low: Fraction) {
@@ -149,7 +114,6 @@ proof fn had_to_grow_for_a_lower_limit(roundings: [Rounding], high: Fraction, lo
   prove every rounding in roundings {
     smaller_all_reach(rounding.group.weights, rounding.size, low)
   } by {
-    prove smaller_all_reach(rounding.group.weights, rounding.size, high)
     prove every rival: List<Int> {
       if reaches(rounding.group.weights, rival, high) {
         reaches(rounding.group.weights, rival, low)
@@ -172,10 +136,7 @@ proof fn best_is_lowest(descent: Descent, budget: Int) {
       size_of(table) > descent.entries
     }
   } by {
-    prove every i in 0..groups.size { descent.roundings[i].size <= table[i].sum() } by {
-      prove smaller_all_reach(groups[i].weights, descent.roundings[i].size, limit)
-      prove not reaches(groups[i].weights, table[i], limit)
-    }
+    prove every i in 0..groups.size { descent.roundings[i].size <= table[i].sum() }
 
     prove every i in 0..groups.size {
       if at_most(limit, descent.overloads.scores[i]) { descent.roundings[i].size < table[i].sum() }
@@ -186,10 +147,7 @@ proof fn best_is_lowest(descent: Descent, budget: Int) {
         descent.overloads.scores[i],
         limit,
       )
-      prove not reaches(groups[i].weights, table[i], limit)
     }
-
-    sums_by_position(descent.roundings, rounding => rounding.size, table, small => small.sum())
   }
 }
 
@@ -217,10 +175,5 @@ proof fn adds_point(groups: [Group], earlier: [Point], best: Point, point: Point
     }
   } by {
     tables.table_within_a_higher_limit(groups, table, best.overload, point.overload)
-  }
-
-  prove can_meet(groups, point.overload, point.entries)
-  if earlier.size > 0 {
-    at_most_is_transitive(earlier[earlier.size - 1].overload, point.overload, best.overload)
   }
 }

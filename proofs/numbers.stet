@@ -53,24 +53,10 @@ pub proof fn sums_by_position<A: Exact, B: Exact>(
   if xs.size > 0 { sums_by_position(xs[..xs.size - 1], f, ys[..ys.size - 1], g) }
 }
 
-pub proof fn divisor_of_divisor(a: Int, b: Int, c: Int) {
-  require divides(a, b), divides(b, c), c >= 0
-  claim divides(a, c)
-
-  prove c == (c / b) * (b / a) * a
-
-  division_is_unique(c, a, (c / b) * (b / a), 0)
-}
-
 pub proof fn euclid_keeps_multiples(divisor: Int, factor: Int, a: Int, b: Int) {
   require factor >= 0, a >= 0, b >= 0, divides(divisor, factor * a), divides(divisor, factor * b)
   claim divides(divisor, factor * euclid(a, b))
   decreases b
 
-  if b > 0 {
-    spec quotient = factor * a / divisor - (a / b) * (factor * b / divisor)
-    prove factor * (a % b) == quotient * divisor
-    division_is_unique(factor * (a % b), divisor, quotient, 0)
-    euclid_keeps_multiples(divisor, factor, b, a % b)
-  }
+  if b > 0 { euclid_keeps_multiples(divisor, factor, b, a % b) }
 }

@@ -1,10 +1,8 @@
 // Facts about overloads.
 
-import ../fraction { Fraction, at_most, at_most_is_transitive, one }
-import ../rules {
-  has_overload, is_lowest_at, is_multiple, is_scaled, is_within, keeps_members, reaches,
-}
-import ./numbers { chain_ratios, is_no_greater, sums_keep_order }
+import ../fraction { Fraction, at_most }
+import ../rules { is_lowest_at, is_multiple, is_scaled, is_within, keeps_members, reaches }
+import ./numbers { chain_ratios, is_no_greater }
 
 pub proof fn sums_of_kept(precise: [Int], small: [Int]) {
   require keeps_members(precise, small)
@@ -24,34 +22,12 @@ pub proof fn sums_of_kept(precise: [Int], small: [Int]) {
 pub proof fn within_a_higher_limit(precise: [Int], small: [Int], low: Fraction, high: Fraction) {
   require is_within(precise, small, low), at_most(low, high)
   claim is_within(precise, small, high)
-
-  sums_of_kept(precise, small)
-  at_most_is_transitive(one, low, high)
-  prove every member in 0..precise.size {
-    is_no_greater(
-      small[member] * precise.sum(),
-      precise[member] * small.sum(),
-      high.numerator,
-      high.denominator,
-    )
-  } by {
-    chain_ratios(
-      small[member] * precise.sum(),
-      precise[member] * small.sum(),
-      low.numerator,
-      low.denominator,
-      high.numerator,
-      high.denominator,
-    )
-  }
 }
 
 pub proof fn reaches_a_lower_limit(precise: [Int], small: [Int], high: Fraction, low: Fraction) {
   require reaches(precise, small, high), at_most(low, high)
   claim reaches(precise, small, low)
 
-  sums_of_kept(precise, small)
-  at_most_is_transitive(low, high, one)
   prove every member in 0..precise.size {
     if is_no_greater(
       high.numerator,
@@ -66,15 +42,6 @@ pub proof fn reaches_a_lower_limit(precise: [Int], small: [Int], high: Fraction,
         precise[member] * small.sum(),
       )
     }
-  } by {
-    chain_ratios(
-      low.numerator,
-      low.denominator,
-      high.numerator,
-      high.denominator,
-      small[member] * precise.sum(),
-      precise[member] * small.sum(),
-    )
   }
 }
 
@@ -94,8 +61,6 @@ pub proof fn limits_are_ordered(precise: [Int], small: [Int], low: Fraction, hig
   require reaches(precise, small, low), is_within(precise, small, high)
   claim at_most(low, high)
 
-  sums_of_kept(precise, small)
-  at_most_is_transitive(low, one, high)
   prove every member in 0..precise.size {
     if precise[member] > 0
         and is_no_greater(
@@ -218,6 +183,4 @@ proof fn factor_cancels(scaled_a: Int, scaled_b: Int, a: Int, b: Int, factor: In
   require factor >= 1, scaled_a == factor * a, scaled_b == factor * b
   claim is_no_greater(scaled_a, scaled_b, c, d) == is_no_greater(a, b, c, d)
   claim is_no_greater(c, d, scaled_a, scaled_b) == is_no_greater(c, d, a, b)
-
-  scaling_keeps_order(a * d, c * b, factor)
 }

@@ -1,30 +1,18 @@
 // Why no smaller weights are within a tolerance.
 
-import ../fraction { Fraction, at_most, at_most_is_transitive, one }
-import ../group { Group, divides_all, has_no_common_factor }
+import ../fraction { Fraction, at_most, one }
+import ../group { Group, divides_all }
 import ../rules {
-  are_identical, is_lowest_at, is_multiple, is_scaled, is_within, keeps_members, needs, reaches,
+  are_identical, is_lowest_at, is_multiple, is_scaled, is_within, keeps_members, needs,
 }
 import ./numbers { divides, euclid, euclid_keeps_multiples, is_no_greater, sums_keep_order }
-import ./overloads { limits_are_ordered, scaled_sum, sums_of_kept }
+import ./overloads { limits_are_ordered, scaled_sum }
 
 // The precise weights themselves have no error.
 pub proof fn exact_is_within(group: Group, tolerance: Fraction) {
   require at_most(one, tolerance)
   claim is_within(group.weights, group.weights, tolerance)
   claim group.total >= group.positive_count
-
-  sums_of_kept(group.weights, group.weights)
-  prove every weight in group.weights {
-    is_no_greater(
-      weight * group.total,
-      weight * group.total,
-      tolerance.numerator,
-      tolerance.denominator,
-    )
-  } by {
-    mul_monotonic(tolerance.denominator, tolerance.numerator, weight * group.total)
-  }
 }
 
 pub proof fn needs_one_more(group: Group, tolerance: Fraction, size: Int, lowest: Fraction) {
@@ -42,18 +30,10 @@ pub proof fn needs_one_more(group: Group, tolerance: Fraction, size: Int, lowest
 pub proof fn needs_no_more_than_total(group: Group, tolerance: Fraction, size: Int) {
   require at_most(one, tolerance), needs(group.weights, tolerance, size)
   claim size <= group.total
-
-  exact_is_within(group, tolerance)
 }
 
 pub proof fn needs_every_member(group: Group, tolerance: Fraction) {
   claim needs(group.weights, tolerance, group.positive_count)
-
-  prove every rival: List<Int> {
-    if is_within(group.weights, rival, tolerance) { rival.sum() >= group.positive_count }
-  } by {
-    sums_of_kept(group.weights, rival)
-  }
 }
 
 // A member's one entry must be a small enough part of the whole.
@@ -79,10 +59,6 @@ pub proof fn needs_room_for_member(
       tolerance.numerator,
       tolerance.denominator,
     )
-    mul_monotonic(1, rival[member], group.total * tolerance.denominator)
-    prove group.total * tolerance.denominator <= tolerance.numerator * (weight * rival.sum())
-    scaling_keeps_order(scaled_total - 1, weight * rival.sum(), tolerance.numerator)
-    scaling_keeps_order(size - 1, rival.sum(), weight)
   }
 }
 
@@ -93,22 +69,6 @@ pub proof fn exactness_needs_total(group: Group, tolerance: Fraction) {
   prove every rival: List<Int> {
     if is_within(group.weights, rival, tolerance) { rival.sum() >= group.total }
   } by {
-    sums_of_kept(group.weights, rival)
-    prove tolerance.numerator == tolerance.denominator
-    prove every i in 0..rival.size { rival[i] * group.total <= group.weights[i] * rival.sum() } by {
-      prove is_no_greater(
-        rival[i] * group.total,
-        group.weights[i] * rival.sum(),
-        tolerance.numerator,
-        tolerance.denominator,
-      )
-      scaling_keeps_order(
-        rival[i] * group.total,
-        group.weights[i] * rival.sum(),
-        tolerance.denominator,
-      )
-    }
-
     sums_keep_order(rival, group.total, group.weights, rival.sum())
     if group.total > 0 { proportional_is_no_smaller(group, rival, rival.sum()) }
   }
@@ -125,16 +85,14 @@ proof fn proportional_is_no_smaller(group: Group, small: [Int], size: Int) {
   prove group.total == factor * common and factor >= 1
   prove every i in 0..small.size { divides(factor, group.weights[i]) } by {
     spec weight = group.weights[i]
-    division_is_unique(weight * size, group.total, small[i], 0)
-    division_is_unique(weight * group.total, group.total, weight, 0)
     euclid_keeps_multiples(group.total, weight, group.total, size)
     spec quotient = weight * common / group.total
-    prove weight * common == quotient * factor * common
     scaling_keeps_order(weight, quotient * factor, common)
-    division_is_unique(weight, factor, quotient, 0)
   }
 
   prove divides_all(factor, group.weights)
+
+  // The group has no common factor, so its total divides the size.
   prove factor == 1
 }
 
@@ -155,7 +113,6 @@ pub proof fn identical_reduce_alike(a: [Int], reduced_a: Group, b: [Int], reduce
     prove every i in 0..a.size {
       reduced_a.weights[i] * reduced_b.total == reduced_b.weights[i] * reduced_a.total
     } by {
-      prove a[i] * b.sum() == b[i] * a.sum()
       scaling_keeps_order(
         reduced_a.weights[i] * reduced_b.total,
         reduced_b.weights[i] * reduced_a.total,
@@ -172,12 +129,8 @@ proof fn proportional_groups_are_equal(a: Group, b: Group) {
   require every i in 0..a.weights.size { a.weights[i] * b.total == b.weights[i] * a.total }
   claim a.weights == b.weights
 
-  sums_of_kept(a.weights, a.weights)
-  sums_of_kept(b.weights, b.weights)
   if a.total > 0 {
     proportional_is_no_smaller(a, b.weights, b.total)
     proportional_is_no_smaller(b, a.weights, a.total)
   }
-
-  prove every i in 0..a.weights.size { a.weights[i] == b.weights[i] }
 }

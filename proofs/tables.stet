@@ -3,12 +3,9 @@
 import ../fraction { Fraction, at_most }
 import ../group { Group }
 import ../rules {
-  can_meet, is_lowest, is_smallest, is_table, is_within, reaches, size_of, table_is_within,
-  table_reaches,
+  can_meet, is_lowest, is_smallest, reaches, size_of, table_is_within, table_reaches,
 }
-import ./overloads {
-  limits_are_ordered, reaches_a_lower_limit, sums_of_kept, within_a_higher_limit,
-}
+import ./overloads { limits_are_ordered }
 
 // The first `count` groups take at least this many entries in any table that's within the
 // tolerance.
@@ -40,12 +37,6 @@ pub proof fn next_group_needs(
     if table_is_within(groups, table, tolerance) {
       size_of(table[..count + 1]) >= entries + more and size_of(table) >= entries + more
     }
-  } by {
-    prove is_within(groups[count].weights, table[count], tolerance)
-    prove every i in 0..table.size { table[i].sum() >= 0 } by {
-      prove is_within(groups[i].weights, table[i], tolerance)
-      sums_of_kept(groups[i].weights, table[i])
-    }
   }
 }
 
@@ -75,14 +66,6 @@ pub proof fn table_within_a_higher_limit(
   claim table_is_within(groups, table, high)
 
   fraction.at_most_is_transitive(fraction.one, low, high)
-  prove every i in 0..groups.size { is_within(groups[i].weights, table[i], high) } by {
-    within_a_higher_limit(groups[i].weights, table[i], low, high)
-  }
-}
-
-pub proof fn meets_with_more_entries(groups: [Group], limit: Fraction, fewer: Int, more: Int) {
-  require can_meet(groups, limit, fewer), fewer <= more
-  claim can_meet(groups, limit, more) and at_most(fraction.one, limit)
 }
 
 pub proof fn smallest_fits(groups: [Group], limit: Fraction, entries: Int, budget: Int) {
@@ -99,15 +82,8 @@ pub proof fn lowest_for_a_lower_limit(
   require is_lowest(groups, high, entries), at_most(low, high)
   claim is_lowest(groups, low, entries)
 
-  fraction.at_most_is_transitive(low, high, fraction.one)
   prove every table: List<List<Int>> {
     if table_reaches(groups, table, high) { table_reaches(groups, table, low) }
-  } by {
-    prove every i in 0..groups.size {
-      if reaches(groups[i].weights, table[i], high) { reaches(groups[i].weights, table[i], low) }
-    } by {
-      reaches_a_lower_limit(groups[i].weights, table[i], high, low)
-    }
   }
 }
 
@@ -120,11 +96,9 @@ pub proof fn lowest_is_below_any_met(
   require is_lowest(groups, lowest, entries), can_meet(groups, met, entries)
   claim at_most(lowest, met)
 
-  fraction.at_most_is_transitive(lowest, fraction.one, met)
   prove every table: List<List<Int>> {
     if table_is_within(groups, table, met) and size_of(table) <= entries { at_most(lowest, met) }
   } by {
-    prove is_table(groups, table)
     prove every i in 0..groups.size {
       if reaches(groups[i].weights, table[i], lowest) { at_most(lowest, met) }
     } by {
