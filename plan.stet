@@ -1,5 +1,7 @@
 // How one table is divided among all the groups.
 
+part proofs/plan
+
 import ./descent { Point }
 import ./fraction { Fraction, at_most, one }
 import ./problem { Problem }
@@ -98,45 +100,4 @@ spec fn is_worst_of(blocks: [Block], overload: Fraction) -> Bool {
   at_most(one, overload)
     and (every block in blocks { at_most(block.overload, overload) })
     and (overload == one or any block in blocks { block.overload == overload })
-}
-
-proof fn worst_with_one_more(blocks: [Block], worst: Fraction, added: Block) {
-  require is_worst_of(blocks, worst)
-  claim is_worst_of(
-    blocks + [added],
-    if at_most(added.overload, worst) { worst } else { added.overload },
-  )
-}
-
-internal proof fn plan_meets(plan: Plan, limit: Fraction, entries: Int) {
-  require at_most(plan.overload, limit), plan.entries <= entries
-  claim can_meet(plan.sharing.distinct, limit, entries)
-
-  spec groups = plan.sharing.distinct
-  spec table = plan.blocks.map(block => block.weights)
-  prove every i in 0..groups.size { is_within(groups[i].weights, table[i], plan.overload) } by {
-    overloads.within_a_higher_limit(
-      groups[i].weights,
-      table[i],
-      plan.blocks[i].overload,
-      plan.overload,
-    )
-  }
-}
-
-internal proof fn plan_describes(plan: Plan, groups: [List<Int>]) {
-  require plan.sharing.stands_for(groups), plan.sharing.shares_identical(groups)
-  claim plan.describes(groups)
-
-  prove every i in 0..groups.size {
-    plan.blocks[plan.sharing.positions[i]].describes(groups[i])
-  } by {
-    spec at = plan.sharing.positions[i]
-    overloads.scaling_keeps_overloads(
-      groups[i],
-      plan.sharing.distinct[at].weights,
-      plan.blocks[at].weights,
-      plan.blocks[at].overload,
-    )
-  }
 }

@@ -1,5 +1,7 @@
 // Keeps track of which of several scores is the highest, while the highest keeps changing.
 
+part proofs/ranking
+
 import ./fraction { Fraction, at_most, at_most_is_transitive }
 
 // A score, and its position in the list that the ranking was made from.
@@ -14,8 +16,7 @@ internal fn Ranking.new(scores: [Fraction]) -> Ranking {
 
   entrants = List.filled_by(scores.size, position => Entrant { position, score: scores[position] })
   proof is_an_order(entrants)
-  heap = Heap.of(entrants, is_ahead)
-  Ranking { heap, scores: proof_only(scores) }
+  Ranking { heap: Heap.of(entrants, is_ahead), scores: proof_only(scores) }
 }
 
 // Returns the highest score, and of equal scores the earliest. It's none if there are no scores.
@@ -56,37 +57,4 @@ internal fn Ranking.rescore_leader(edit self, score: Fraction) {
 fn is_ahead(a: Entrant, b: Entrant) -> Bool {
   order = a.score.compare(b.score)
   order > 0 or (order == 0 and a.position < b.position)
-}
-
-// Each score has just one entrant.
-spec fn stand_for(entrants: [Entrant], scores: [Fraction]) -> Bool {
-  entrants.size == scores.size
-    and (every entrant in entrants {
-      entrant.position < scores.size and entrant.score == scores[entrant.position]
-    })
-    and (every at in 0..scores.size {
-      any entrant in entrants { entrant.position == at }
-    })
-    and every i in 0..entrants.size {
-      every j in 0..entrants.size { i == j or entrants[i].position != entrants[j].position }
-    }
-}
-
-proof fn reordering_keeps_scores(after: [Entrant], before: [Entrant], scores: [Fraction]) {
-  require stand_for(before, scores), is_permutation(after, before)
-  claim stand_for(after, scores)
-}
-
-proof fn is_an_order(entrants: [Entrant]) {
-  claim is_strict_weak_order(entrants, is_ahead)
-
-  prove every a in entrants {
-    every b in entrants {
-      every c in entrants { not is_ahead(a, c) or is_ahead(a, b) or is_ahead(b, c) }
-    }
-  } by {
-    at_most_is_transitive(a.score, b.score, c.score)
-    at_most_is_transitive(b.score, c.score, a.score)
-    at_most_is_transitive(c.score, a.score, b.score)
-  }
 }
