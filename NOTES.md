@@ -16,11 +16,13 @@
 1. My table never has more entries than my budget.
 2. Every positive weight keeps at least one entry, and a zero weight gets none.
 3. The overloads that I'm told are exactly those of the weights that I'm given.
-4. No table within my budget has a lower worst overload, so a larger budget never makes it greater.
+4. No other way to divide my budget among the groups has a lower worst overload, so a larger budget
+   never makes it greater.
 5. No member is overloaded by more than I tolerate, and no smaller table would do.
 6. Identical groups share their entries, and I pay for them once.
 
 ## Other rules
 - When two members have an equal claim on an entry, the earlier one gets it.
+- Blocks come in the order that their groups first appear.
 - A group with no positive weight, such as one whose links are all down, is accepted. It gets no
-  entries, and its overload is 1. So is a list of no groups.
+  entries, and its overload is 1. A list of no groups is accepted too.

@@ -58,6 +58,7 @@ pub fn fit_budget(groups: [List<Int>], budget: Int) -> Plan fails Problem {
 }
 
 // Returns the smallest table in which no member gets more than `tolerance` times its fair share.
+// A tolerance that's barely above 1 can take as long as a budget of the size that it needs.
 pub fn fit_tolerance(groups: [List<Int>], tolerance: Fraction) -> Plan fails Problem {
   claim terminates
   claim if succeeds {

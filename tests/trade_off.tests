@@ -20,6 +20,7 @@ test "the trade-off is the model's" (drafts: Drafts, spare: Spare) {
   expect points.size == expected.size
   for i, (entries, overload) in expected {
     expect points[i].entries == entries and ratio_of(points[i].overload).equals(overload)
+    expect points[i].overload == Fraction(overload.top, overload.bottom)
   }
 }
 
