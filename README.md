@@ -1,3 +1,78 @@
 # smallweights
 
-Approximates precise proportions with small whole weights that fit a table of limited size.
+Approximates precise proportions with small whole weights, for a routing table or a repeating pattern
+that has room for only so many entries. It divides one table among many groups so that the worst
+overload is as low as it can be.
+
+A member's *overload* is the share that it gets, divided by the share that its precise weight asks
+for. So 1 is perfect, and 21/20 is 5% too much. Overloads are exact fractions.
+
+## Using it
+Add the package with `stet add PATH_TO_THIS_FOLDER local/smallweights`.
+
+```stet
+import local/smallweights { Fraction, fit_budget, fit_size, fit_tolerance }
+
+fn main() {
+  groups: List<List<Int>> = [[490, 510, 0], [100, 300, 590], [49, 51, 0]]
+
+  // The first and last groups have the same proportions, so they share their entries.
+  plan = fit_budget(groups, 10)
+  Console.print("{plan.weights(0)} {plan.weights(1)}")  // [1, 1, 0] [1, 2, 5]
+  Console.print("{plan.entries} entries, overload {plan.overload}")  // 10 entries, overload 99/80
+
+  // From "5: 33/10" down to "10: 99/80".
+  for point in plan.trade_off() { Console.print("{point.entries}: {point.overload}") }
+
+  Console.print("{fit_tolerance(groups, Fraction(105, 100)).entries}")  // 12
+  Console.print("{fit_size([2, 2, 3, 5], 7).weights}")  // [1, 1, 2, 3]
+}
+```
+
+| Call | What it returns |
+|-|-|
+| `fit_budget(groups, budget)` | The `Plan` with the lowest worst overload that has at most `budget` entries. Entries that wouldn't lower it are left unused. |
+| `fit_tolerance(groups, tolerance)` | The smallest `Plan` that has no overload above `tolerance`. |
+| `fit_size(weights, size)` | One group's best `Block` of exactly `size` entries. |
+| `plan.entries`, `plan.overload` | The table's size, and its worst overload. |
+| `plan.weights(group)` | The small weights of the group at that position. |
+| `plan.blocks`, `plan.block_of(group)` | What to put in the table, and which block a group uses. A `Block` has `weights`, `entries` and `overload`. |
+| `plan.trade_off()` | A `Point` for each size at which the worst overload falls, up to this plan's. To see further, make a plan with a larger budget. |
+| `Fraction(n, d)` | A fraction in lowest terms, with `numerator`, `denominator`, `compare`, `exceeds` and `to_float`. |
+
+Precise weights are Ints, so scale decimals first. A call fails with a `Problem` if a weight is
+negative, a sum doesn't fit in an Int, there aren't enough entries to give each positive weight one,
+or the tolerance is below 1. `fit_size` also fails if it has entries to give and no positive weight.
+
+demo/main.stet fits a switch's routes into a table.
+
+## How long it takes
+`fit_budget` and `trade_off` add one entry at a time. A million entries for 1,000 groups of 64 take
+about a quarter of a second (bench/main.stet). `fit_tolerance` adds at most
+members / (tolerance - 1) entries to a group in that way, and answers a tolerance of exactly 1 at
+once. The time for `fit_size` doesn't depend on the size. Nothing limits a budget or a tolerance, so
+if they come from a stranger, limit them yourself.
+
+## What's proved
+These hold for every input. A table here is any choice of small weights that keeps the second rule
+and in which only identical groups share entries.
+- A plan's entries never exceed the budget, and its overloads never exceed the tolerance.
+- Every positive weight keeps at least one entry, and zero weights get none.
+- The sizes and overloads that are reported are exactly those of the weights.
+- No table within the budget has a lower worst overload, and a larger budget never makes it greater.
+- No smaller table is within the tolerance, or as good as the one that a budget gave.
+- No weights of the same size have a lower overload than those from `fit_size`.
+- Groups with the same proportions in the same positions share one block.
+- Each point of the trade-off is the best for its size, and no size that helps is left out.
+- A call is refused only for one of the reasons above, and every search ends.
+
+The terms of those claims are in rules.stet, and the spec's own promises are in proved.stet.
+
+## What's only tested, or checked at run time
+Tests cover that fractions are in lowest terms, how they print and convert to floats, how ties are
+broken, and which `Problem` is reported. They also compare all three calls and the trade-off with a
+model that tries every small table. The times above are only measured.
+
+Asking for a group that a plan doesn't have panics, as does a `Fraction` with a negative part or a
+denominator of 0. A few of the search's own assumptions, such as that the worst group exists and
+that its counts don't overflow, are checked as it runs.
