@@ -64,7 +64,8 @@ and in which only identical groups share entries.
 - No weights of the same size have a lower overload than those from `fit_size`.
 - Groups with the same proportions in the same positions share one block.
 - Each point of the trade-off is the best for its size, and no size that helps is left out.
-- A call is refused only for one of the reasons above, and every search ends.
+- A call is refused only for one of the reasons above.
+- The three calls and `trade_off` always end, and never panic, unless memory runs out.
 
 The terms of those claims are in rules.stet, and the spec's own promises are in proved.stet.
 
@@ -74,5 +75,4 @@ broken, and which `Problem` is reported. They also compare all three calls and t
 model that tries every small table. The times above are only measured.
 
 Asking for a group that a plan doesn't have panics, as does a `Fraction` with a negative part or a
-denominator of 0. A few of the search's own assumptions, such as that the worst group exists and
-that its counts don't overflow, are checked as it runs.
+denominator of 0.

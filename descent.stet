@@ -29,13 +29,14 @@ type Descent {
 
 // Starts with one entry for each positive weight.
 fn Descent.new(groups: [Group]) -> Descent {
+  proved require groups.sum(group => group.positive_count) <= Int.max_value()
   claim result.groups == groups
   claim result.entries == groups.sum(group => group.positive_count)
     and result.best.entries == result.entries
 
   roundings = groups.map(group => Rounding(group, group.positive_count))
   overloads = Ranking(roundings.map(rounding => rounding.overload()))
-  entries = fewest_entries(groups)
+  entries = Int(fewest_entries(groups))
   best = Point { entries, overload: worst_of(overloads) }
   proof starts_soundly(groups, roundings, overloads.scores, best.overload)
   proof roundings_meet(groups, roundings, overloads.scores, best.overload)
@@ -121,6 +122,7 @@ internal fn trade_off(groups: [Group], budget: Int) -> List<Point> {
 
   var descent = Descent(groups), points = List<Point>()
   loop {
+    invariant descent.entries <= budget
     decreases budget - descent.entries
 
     spec best = descent.best
@@ -158,11 +160,10 @@ spec fn follows(groups: [Group], point: Point, next: Point) -> Bool {
     and is_lowest(groups, point.overload, next.entries - 1)
 }
 
-internal fn fewest_entries(groups: [Group]) -> Int {
+internal fn fewest_entries(groups: [Group]) -> i128 {
   claim result == groups.sum(group => group.positive_count)
 
-  Int.of(groups.sum(group => i128(group.positive_count)))
-    else panic("the weights all fit in memory")
+  groups.sum(group => i128(group.positive_count))
 }
 
 fn worst_of(overloads: Ranking) -> Fraction {

@@ -51,6 +51,7 @@ pub fn Plan.weights(self, group: Size) -> [Int] {
 // every entry.
 pub fn Plan.trade_off(self) -> List<Point> {
   claim descent.is_trade_off(@sharing.distinct, result, @entries)
+  claim never panics
   claim terminates
 
   descent.trade_off(@sharing.distinct, @entries)

@@ -42,6 +42,7 @@ internal fn Ranking.leader(self) -> Entrant? {
 }
 
 internal fn Ranking.rescore_leader(edit self, score: Fraction) {
+  proved require @scores.size > 0
   claim (old self).leader() is some(leader)
     and @scores == (old @scores).with_item_at(leader.position, score)
 

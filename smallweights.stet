@@ -3,7 +3,7 @@
 
 pub module
 
-must only panic explicitly
+must not panic
 
 import ./descent
 import ./fraction { at_most }
@@ -26,6 +26,7 @@ pub type Point = descent.Point
 // Returns the table with the lowest worst overload that has at most `budget` entries. It leaves
 // entries unused if they wouldn't lower that overload. The time taken grows with the budget.
 pub fn fit_budget(groups: [List<Int>], budget: Int) -> Plan fails Problem {
+  claim never panics
   claim terminates
   claim if succeeds { result.describes(groups) and result.entries <= budget }
   claim if succeeds { is_lowest(result.sharing.distinct, result.overload, budget) }
@@ -44,7 +45,9 @@ pub fn fit_budget(groups: [List<Int>], budget: Int) -> Plan fails Problem {
   }
 
   sharing = share(groups)
-  needed = descent.fewest_entries(sharing.distinct)
+
+  // No machine holds enough weights for this to fail, but their types allow it.
+  needed = Int.of(descent.fewest_entries(sharing.distinct)) else fail :table_too_large
   if budget < needed { fail :too_few_entries(needed) }
   overload = descent.lowest_overload(sharing.distinct, budget)
   best = plan.smallest_plan(sharing, overload)
@@ -60,6 +63,7 @@ pub fn fit_budget(groups: [List<Int>], budget: Int) -> Plan fails Problem {
 // Returns the smallest table in which no member gets more than `tolerance` times its fair share.
 // A tolerance that's barely above 1 can take as long as a budget of the size that it needs.
 pub fn fit_tolerance(groups: [List<Int>], tolerance: Fraction) -> Plan fails Problem {
+  claim never panics
   claim terminates
   claim if succeeds {
     result.describes(groups) and at_most(result.overload, tolerance)
@@ -84,6 +88,7 @@ pub fn fit_tolerance(groups: [List<Int>], tolerance: Fraction) -> Plan fails Pro
 // Returns the small weights that add up to exactly `size` and have the lowest overload, as for a
 // pattern of a fixed length. A shorter pattern may have a lower one.
 pub fn fit_size(weights: [Int], size: Int) -> Block fails Problem {
+  claim never panics
   claim terminates
   claim succeeds
     == (is_acceptable(weights)
