@@ -59,6 +59,7 @@ and in which only identical groups share entries.
 - A plan's entries never exceed the budget, and its overloads never exceed the tolerance.
 - Every positive weight keeps at least one entry, and zero weights get none.
 - The sizes and overloads that are reported are exactly those of the weights.
+- Every fraction that the package returns is in lowest terms, so `==` compares values.
 - No table within the budget has a lower worst overload, and a larger budget never makes it greater.
 - No smaller table is within the tolerance, or as good as the one that a budget gave.
 - No weights of the same size have a lower overload than those from `fit_size`.
@@ -70,7 +71,7 @@ and in which only identical groups share entries.
 The terms of those claims are in rules.stet, and the spec's own promises are in proved.stet.
 
 ## What's only tested, or checked at run time
-Tests cover that fractions are in lowest terms, how they print and convert to floats, how ties are
+Tests cover how fractions print and convert to floats, how ties are
 broken, and which `Problem` is reported. They also compare all three calls and the trade-off with a
 model that tries every small table. The times above are only measured.
 

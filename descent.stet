@@ -5,7 +5,7 @@
 
 part proofs/descent
 
-import ./fraction { Fraction, at_most, one }
+import ./fraction { Fraction, at_most, is_in_lowest_terms, one }
 import ./group { Group }
 import ./ranking { Ranking }
 import ./rounding { Rounding }
@@ -119,6 +119,7 @@ internal fn lowest_overload(groups: [Group], budget: Int) -> Fraction {
 internal fn trade_off(groups: [Group], budget: Int) -> List<Point> {
   proved require budget >= groups.sum(group => group.positive_count)
   claim is_trade_off(groups, result, budget)
+  claim every point in result { is_in_lowest_terms(point.overload) }
 
   var descent = Descent(groups), points = List<Point>()
   loop {

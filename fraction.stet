@@ -1,5 +1,7 @@
 // Exact fractions, for overloads and tolerances.
 
+part proofs/fraction
+
 import ./proofs/numbers { divides, euclid, is_no_greater }
 import ./wide
 
@@ -15,6 +17,7 @@ internal const one = Fraction { numerator: 1, denominator: 1 }
 pub fn Fraction.new(numerator: i128, denominator: i128 = 1) -> Fraction {
   require numerator >= 0, denominator >= 1
   claim result.numerator * denominator == numerator * result.denominator
+  claim is_in_lowest_terms(result)
 
   Fraction { numerator, denominator }.reduced()
 }
@@ -29,9 +32,12 @@ internal fn Fraction.unreduced(numerator: i128, denominator: i128) -> Fraction {
 
 internal fn Fraction.reduced(self) -> Fraction {
   claim at_most(result, self) and at_most(self, result)
+  claim is_in_lowest_terms(result)
 
   divisor = greatest_common_divisor(@numerator, @denominator)
-  Fraction { numerator: @numerator / divisor, denominator: @denominator / divisor }
+  lowest = Fraction { numerator: @numerator / divisor, denominator: @denominator / divisor }
+  proof no_factor_is_left(self, lowest, divisor)
+  lowest
 }
 
 // Returns -1, 0 or 1, as this fraction is less than, equal to or greater than the other.
@@ -70,6 +76,7 @@ pub Fraction is Shown {
 fn greatest_common_divisor(a: i128, b: i128) -> i128 {
   require a >= 0, b >= 1
   claim result >= 1 and divides(result, a) and divides(result, b)
+  claim result == euclid(a, b)
 
   var divisor = b, rest = a % b
   while rest > 0 {
@@ -83,6 +90,13 @@ fn greatest_common_divisor(a: i128, b: i128) -> i128 {
 
 pub spec fn at_most(a: Fraction, b: Fraction) -> Bool {
   is_no_greater(a.numerator, a.denominator, b.numerator, b.denominator)
+}
+
+pub spec fn is_in_lowest_terms(fraction: Fraction) -> Bool {
+  opaque
+  every factor in 2..=fraction.denominator {
+    not (divides(factor, fraction.numerator) and divides(factor, fraction.denominator))
+  }
 }
 
 pub proof fn at_most_is_transitive(a: Fraction, b: Fraction, c: Fraction) {

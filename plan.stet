@@ -3,7 +3,7 @@
 part proofs/plan
 
 import ./descent { Point }
-import ./fraction { Fraction, at_most, one }
+import ./fraction { Fraction, at_most, is_in_lowest_terms, one }
 import ./problem { Problem }
 import ./proofs/overloads
 import ./proofs/tables { first_groups_need }
@@ -22,7 +22,7 @@ pub type Plan {
   internal readonly sharing: Sharing,
 }
   claim @entries == @blocks.sum(block => block.entries)
-  claim is_worst_of(@blocks, @overload)
+  claim is_worst_of(@blocks, @overload) and is_in_lowest_terms(@overload)
   claim every position in @sharing.positions { position < @blocks.size }
   claim @blocks.size == @sharing.distinct.size
     and every i in 0..@blocks.size { @blocks[i].describes(@sharing.distinct[i].weights) }
@@ -51,6 +51,7 @@ pub fn Plan.weights(self, group: Size) -> [Int] {
 // every entry.
 pub fn Plan.trade_off(self) -> List<Point> {
   claim descent.is_trade_off(@sharing.distinct, result, @entries)
+  claim every point in result { is_in_lowest_terms(point.overload) }
   claim never panics
   claim terminates
 

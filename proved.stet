@@ -1,7 +1,7 @@
 // The spec's promises, stated with just what a caller can see. This file is only here for its
 // proofs.
 
-import ./fraction { at_most }
+import ./fraction { Fraction, at_most, is_in_lowest_terms, lowest_terms_are_unique }
 import ./plan { plan_meets }
 import ./proofs/tables { lowest_is_below_any_met }
 import ./smallweights { fit_budget }
@@ -38,4 +38,12 @@ pub proof fn a_larger_budget_is_never_worse(groups: [List<Int>], smaller: Int, l
     plan_meets(before, before.overload, larger)
     lowest_is_below_any_met(before.sharing.distinct, after.overload, before.overload, larger)
   }
+}
+
+// Every call that returns a fraction claims that it's in lowest terms.
+pub proof fn equality_compares_values(a: Fraction, b: Fraction) {
+  require is_in_lowest_terms(a), is_in_lowest_terms(b)
+  claim (a == b) == (a.numerator * b.denominator == b.numerator * a.denominator)
+
+  if at_most(a, b) and at_most(b, a) { lowest_terms_are_unique(a, b) }
 }

@@ -4,7 +4,7 @@
 // the most weight per entry once it's been given it. That's the D'Hondt method of sharing out
 // seats. It keeps the busiest member's entries per weight as low as they can be at every size.
 
-import ./fraction { Fraction, at_most, one }
+import ./fraction { Fraction, at_most, is_in_lowest_terms, one }
 import ./group { Group }
 import ./proofs/balance { is_balanced, is_busiest, is_head_start }
 import ./proofs/numbers { is_no_greater }
@@ -20,9 +20,11 @@ pub data Block {
 }
 
 // The block keeps a group's members, and its size and its overload are exactly those of its
-// weights.
+// weights. The overload is in lowest terms.
 pub spec fn Block.describes(self, precise: [Int]) -> Bool {
-  @entries == @weights.sum() and has_overload(precise, @weights, @overload)
+  @entries == @weights.sum()
+    and has_overload(precise, @weights, @overload)
+    and is_in_lowest_terms(@overload)
 }
 
 internal type Rounding {
