@@ -9,7 +9,7 @@ import ./fraction { Fraction, at_most, is_in_lowest_terms, one }
 import ./group { Group }
 import ./ranking { Ranking }
 import ./rounding { Rounding }
-import ./rules { can_meet, is_lowest }
+import ./search_rules { can_meet, is_lowest }
 
 // A table's size, and the lowest worst overload that so many entries allow.
 pub data Point { entries: Int, overload: Fraction }

@@ -8,7 +8,8 @@ import ./problem { Problem }
 import ./proofs/overloads
 import ./proofs/tables { first_groups_need }
 import ./rounding { Block }
-import ./rules { can_meet, is_smallest, is_within }
+import ./rules { is_within }
+import ./search_rules { can_meet, is_smallest }
 import ./sharing { Sharing }
 import ./tolerance { smallest_block }
 

@@ -2,7 +2,6 @@
 // calls none of it.
 
 import ./fraction { Fraction, at_most, one }
-import ./group { Group }
 import ./proofs/numbers { is_no_greater }
 
 // Every positive weight has at least one entry, and zero weights have none.
@@ -92,45 +91,4 @@ pub spec fn is_acceptable(precise: [Int]) -> Bool {
   (every weight in precise { weight >= 0 }) and precise.sum() <= Int.max_value()
 }
 
-// A table has a list of small weights for each distinct group.
-pub spec fn size_of(table: [List<Int>]) -> Int { table.sum(small => small.sum()) }
-
-internal spec fn is_table(groups: [Group], table: [List<Int>]) -> Bool {
-  table.size == groups.size
-    and every i in 0..groups.size { keeps_members(groups[i].weights, table[i]) }
-}
-
-internal spec fn table_reaches(groups: [Group], table: [List<Int>], limit: Fraction) -> Bool {
-  table.size == groups.size
-    and (at_most(limit, one)
-      or any i in 0..groups.size { reaches(groups[i].weights, table[i], limit) })
-}
-
-internal spec fn table_is_within(groups: [Group], table: [List<Int>], limit: Fraction) -> Bool {
-  table.size == groups.size
-    and at_most(one, limit)
-    and every i in 0..groups.size { is_within(groups[i].weights, table[i], limit) }
-}
-
-// Some table of at most this many entries has no overload above the limit.
-internal spec fn can_meet(groups: [Group], limit: Fraction, entries: Int) -> Bool {
-  opaque
-  any table: List<List<Int>> {
-    table_is_within(groups, table, limit) and size_of(table) <= entries
-  }
-}
-
-// No table of fewer entries is within the limit.
-internal spec fn is_smallest(groups: [Group], limit: Fraction, entries: Int) -> Bool {
-  not can_meet(groups, limit, entries - 1)
-}
-
-// No table of at most this many entries has a lower worst overload.
-internal spec fn is_lowest(groups: [Group], overload: Fraction, entries: Int) -> Bool {
-  opaque
-  every table: List<List<Int>> {
-    if is_table(groups, table) and size_of(table) <= entries {
-      table_reaches(groups, table, overload)
-    }
-  }
-}
+pub spec fn size_of(blocks: [List<Int>]) -> Int { blocks.sum(small => small.sum()) }

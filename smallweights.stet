@@ -13,7 +13,8 @@ import ./problem
 import ./proofs/overloads
 import ./proofs/tables
 import ./rounding { Rounding }
-import ./rules { can_meet, is_acceptable, is_lowest, is_lowest_at, is_smallest }
+import ./rules { is_acceptable, is_lowest_at }
+import ./search_rules { can_meet, is_lowest, is_smallest }
 import ./sharing { share }
 
 pub type Fraction = fraction.Fraction

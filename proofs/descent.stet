@@ -3,10 +3,8 @@
 part of descent
 
 import ../fraction { at_most_is_transitive }
-import ../rules {
-  has_overload, is_lowest_at, is_table, is_within, keeps_members, reaches, size_of, table_is_within,
-  table_reaches,
-}
+import ../rules { has_overload, is_lowest_at, is_within, keeps_members, reaches, size_of }
+import ../search_rules { is_table, table_is_within, table_reaches }
 import ./numbers { sums_by_position }
 import ./overloads { lowest_at_a_lower_limit, reaches_a_lower_limit, within_a_higher_limit }
 import ./sizes { exact_is_within }

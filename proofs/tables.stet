@@ -2,9 +2,8 @@
 
 import ../fraction { Fraction, at_most }
 import ../group { Group }
-import ../rules {
-  can_meet, is_lowest, is_smallest, reaches, size_of, table_is_within, table_reaches,
-}
+import ../rules { reaches, size_of }
+import ../search_rules { can_meet, is_lowest, is_smallest, table_is_within, table_reaches }
 import ./overloads { limits_are_ordered }
 
 // The first `count` groups take at least this many entries in any table that's within the
