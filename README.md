@@ -54,8 +54,8 @@ once. The time for `fit_size` doesn't depend on the size. Nothing limits a budge
 if they come from a stranger, limit them yourself.
 
 ## What's proved
-These hold for every input. A table here is any choice of small weights that keeps the second rule
-and in which only identical groups share entries.
+These hold for every input. A table here is any choice of small weights for the groups that you
+gave, that keeps the second rule and in which only identical groups share entries.
 - A plan's entries never exceed the budget, and its overloads never exceed the tolerance.
 - Every positive weight keeps at least one entry, and zero weights get none.
 - The sizes and overloads that are reported are exactly those of the weights.

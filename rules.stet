@@ -92,3 +92,54 @@ pub spec fn is_acceptable(precise: [Int]) -> Bool {
 }
 
 pub spec fn size_of(blocks: [List<Int>]) -> Int { blocks.sum(small => small.sum()) }
+
+// Any way to fill a table for the caller's groups, whether or not the package would choose it.
+pub data Table {
+  blocks: List<List<Int>>,
+  block_of: List<Size>,  // For each group, the position of the block that it uses.
+}
+
+// Each group has a block that keeps its members, and only identical groups share one. They don't
+// have to, and a block may be unused if its size isn't negative.
+pub spec fn Table.serves(self, groups: [List<Int>]) -> Bool {
+  @block_of.size == groups.size
+    and (every block in @blocks { block.sum() >= 0 })
+    and (every i in 0..groups.size {
+      @block_of[i] < @blocks.size and keeps_members(groups[i], @blocks[@block_of[i]])
+    })
+    and every i in 0..groups.size {
+      every j in 0..i {
+        if @block_of[i] == @block_of[j] { are_identical(groups[i], groups[j]) }
+      }
+    }
+}
+
+// The table serves the groups, and no member's overload is above the limit.
+pub spec fn Table.meets(self, groups: [List<Int>], limit: Fraction) -> Bool {
+  @serves(groups)
+    and at_most(one, limit)
+    and every i in 0..groups.size { is_within(groups[i], @blocks[@block_of[i]], limit) }
+}
+
+// The table serves the groups, and its worst overload is below the limit.
+pub spec fn Table.beats(self, groups: [List<Int>], limit: Fraction) -> Bool {
+  @serves(groups)
+    and not at_most(limit, one)
+    and every i in 0..groups.size { not reaches(groups[i], @blocks[@block_of[i]], limit) }
+}
+
+// Each of these is about the tables that have at most so many entries.
+
+pub spec fn some_table_meets(groups: [List<Int>], limit: Fraction, entries: Int) -> Bool {
+  opaque
+  any rival: Table {
+    rival.meets(groups, limit) and size_of(rival.blocks) <= entries
+  }
+}
+
+pub spec fn some_table_beats(groups: [List<Int>], limit: Fraction, entries: Int) -> Bool {
+  opaque
+  any rival: Table {
+    rival.beats(groups, limit) and size_of(rival.blocks) <= entries
+  }
+}

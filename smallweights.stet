@@ -11,9 +11,10 @@ import ./group { Group }
 import ./plan
 import ./problem
 import ./proofs/overloads
+import ./proofs/rivals
 import ./proofs/tables
 import ./rounding { Rounding }
-import ./rules { is_acceptable, is_lowest_at }
+import ./rules { is_acceptable, is_lowest_at, some_table_beats, some_table_meets }
 import ./search_rules { can_meet, is_lowest, is_smallest }
 import ./sharing { share }
 
@@ -30,6 +31,11 @@ pub fn fit_budget(groups: [List<Int>], budget: Int) -> Plan fails Problem {
   claim never panics
   claim terminates
   claim if succeeds { result.describes(groups) and result.entries <= budget }
+  claim if succeeds { not some_table_beats(groups, result.overload, budget) }
+  claim if succeeds {
+    not some_table_meets(groups, result.overload, result.entries - 1)
+  }
+
   claim if succeeds { is_lowest(result.sharing.distinct, result.overload, budget) }
   claim if succeeds {
     is_smallest(result.sharing.distinct, result.overload, result.entries)
@@ -58,6 +64,8 @@ pub fn fit_budget(groups: [List<Int>], budget: Int) -> Plan fails Problem {
   proof tables.smallest_for_a_lower_limit(
     best.sharing.distinct, overload, best.overload, best.entries,
   )
+  proof rivals.none_beats_the_lowest(groups, best.sharing, best.overload, budget)
+  proof rivals.same_limits_are_met(groups, best.sharing, best.overload, best.entries - 1)
   best
 }
 
@@ -70,6 +78,7 @@ pub fn fit_tolerance(groups: [List<Int>], tolerance: Fraction) -> Plan fails Pro
     result.describes(groups) and at_most(result.overload, tolerance)
   }
 
+  claim if succeeds { not some_table_meets(groups, tolerance, result.entries - 1) }
   claim if succeeds {
     is_smallest(result.sharing.distinct, tolerance, result.entries)
   }
@@ -83,6 +92,7 @@ pub fn fit_tolerance(groups: [List<Int>], tolerance: Fraction) -> Plan fails Pro
   if fraction.one.exceeds(tolerance) { fail :tolerance_below_one }
   smallest = plan.smallest_plan(share(groups), tolerance)
   proof plan.plan_describes(smallest, groups)
+  proof rivals.same_limits_are_met(groups, smallest.sharing, tolerance, smallest.entries - 1)
   smallest
 }
 
