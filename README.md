@@ -65,14 +65,15 @@ gave, that keeps the second rule and in which only identical groups share entrie
 - No weights of the same size have a lower overload than those from `fit_size`.
 - Groups with the same proportions in the same positions share one block.
 - Each point of the trade-off is the best for its size, and no size that helps is left out.
-- A call is refused only for one of the reasons above.
+- A call is refused exactly when one of the reasons above holds, and what its `Problem` says is true,
+  such as which weight is negative or how many entries it would take.
 - The three calls and `trade_off` always end, and never panic, unless memory runs out.
 
 The terms of those claims are in rules.stet, and the spec's own promises are in proved.stet.
 
 ## What's only tested, or checked at run time
 Tests cover how fractions print and convert to floats, how ties are
-broken, and which `Problem` is reported. They also compare all three calls and the trade-off with a
+broken, and which of several problems is reported. They also compare all three calls and the trade-off with a
 model that tries every small table. The times above are only measured.
 
 Asking for a group that a plan doesn't have panics, as does a `Fraction` with a negative part or a

@@ -5,7 +5,7 @@ part proofs/group
 import ./problem { MemberPosition, Problem }
 import ./proofs/numbers { divides }
 import ./proofs/overloads { scaled_sum }
-import ./rules { is_acceptable, is_multiple, is_scaled }
+import ./rules { is_acceptable, is_flaw_of, is_multiple, is_scaled }
 
 // The weights have no common factor, so groups with the same proportions are equal, and the total
 // is the size of the smallest table that has no error.
@@ -23,6 +23,7 @@ internal type Group {
 // The group's position is only used to report a problem.
 internal fn Group.new(precise: [Int], position: Int) -> Group fails Problem {
   claim succeeds == is_acceptable(precise)
+  claim if fails refusal { is_flaw_of(precise, position, refusal) }
   claim if succeeds { is_multiple(precise, result.weights) }
   claim if succeeds { result.positive_count == precise.count(weight => weight > 0) }
   claim if succeeds { (result.total == 0) == (precise.sum() == 0) }

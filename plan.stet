@@ -63,6 +63,7 @@ internal fn smallest_plan(take sharing: Sharing, tolerance: Fraction) -> Plan fa
   proved require at_most(one, tolerance)
   proved require every position in sharing.positions { position < sharing.distinct.size }
   claim succeeds == can_meet(old sharing.distinct, tolerance, Int.max_value())
+  claim if fails { fails :table_too_large }
   claim if succeeds {
     result.sharing == old sharing and at_most(result.overload, tolerance)
   }

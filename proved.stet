@@ -2,8 +2,8 @@
 // proofs.
 
 import ./fraction { Fraction, at_most, is_in_lowest_terms, lowest_terms_are_unique }
-import ./plan { plan_meets }
-import ./proofs/tables { lowest_is_below_any_met }
+import ./plan { plan_is_a_table }
+import ./proofs/rivals { meeting_beats_a_higher_limit }
 import ./smallweights { fit_budget }
 
 pub proof fn entries_never_exceed_the_budget(groups: [List<Int>], budget: Int) {
@@ -35,8 +35,10 @@ pub proof fn a_larger_budget_is_never_worse(groups: [List<Int>], smaller: Int, l
   }
 
   if fit_budget(groups, smaller) returns before and fit_budget(groups, larger) returns after {
-    plan_meets(before, before.overload, larger)
-    lowest_is_below_any_met(before.sharing.distinct, after.overload, before.overload, larger)
+    plan_is_a_table(before, groups, larger)
+    if not at_most(after.overload, before.overload) {
+      meeting_beats_a_higher_limit(groups, before.overload, after.overload, larger)
+    }
   }
 }
 

@@ -2,6 +2,7 @@
 // calls none of it.
 
 import ./fraction { Fraction, at_most, one }
+import ./problem { Problem }
 import ./proofs/numbers { is_no_greater }
 
 // Every positive weight has at least one entry, and zero weights have none.
@@ -91,6 +92,24 @@ pub spec fn is_acceptable(precise: [Int]) -> Bool {
   (every weight in precise { weight >= 0 }) and precise.sum() <= Int.max_value()
 }
 
+pub spec fn are_acceptable(groups: [List<Int>]) -> Bool {
+  every precise in groups { is_acceptable(precise) }
+}
+
+// The problem names the group at this position, and what it says of its weights is true.
+pub spec fn is_flaw_of(precise: [Int], position: Int, problem: Problem) -> Bool {
+  match problem {
+    :negative_weight(at) =>
+      at.group == position and precise.get(at.member) is some(weight) and weight < 0
+    :total_too_large(group) => group == position and precise.sum() > Int.max_value()
+    else => false
+  }
+}
+
+pub spec fn is_flaw_in(groups: [List<Int>], problem: Problem) -> Bool {
+  any i in 0..groups.size { is_flaw_of(groups[i], i, problem) }
+}
+
 pub spec fn size_of(blocks: [List<Int>]) -> Int { blocks.sum(small => small.sum()) }
 
 // Any way to fill a table for the caller's groups, whether or not the package would choose it.
@@ -129,6 +148,11 @@ pub spec fn Table.beats(self, groups: [List<Int>], limit: Fraction) -> Bool {
 }
 
 // Each of these is about the tables that have at most so many entries.
+
+pub spec fn some_table_serves(groups: [List<Int>], entries: Int) -> Bool {
+  opaque
+  any rival: Table { rival.serves(groups) and size_of(rival.blocks) <= entries }
+}
 
 pub spec fn some_table_meets(groups: [List<Int>], limit: Fraction, entries: Int) -> Bool {
   opaque

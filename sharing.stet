@@ -3,7 +3,7 @@
 import ./group { Group }
 import ./problem { Problem }
 import ./proofs/sizes
-import ./rules { are_identical, is_acceptable, is_multiple }
+import ./rules { are_identical, is_acceptable, is_flaw_in, is_multiple }
 
 internal data Sharing {
   distinct: List<Group>,  // In the order that they first appear.
@@ -12,6 +12,7 @@ internal data Sharing {
 
 internal fn share(groups: [List<Int>]) -> Sharing fails Problem {
   claim succeeds == every precise in groups { is_acceptable(precise) }
+  claim if fails refusal { is_flaw_in(groups, refusal) }
   claim if succeeds {
     result.stands_for(groups) and result.shares_identical(groups)
   }

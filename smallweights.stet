@@ -14,8 +14,10 @@ import ./proofs/overloads
 import ./proofs/rivals
 import ./proofs/tables
 import ./rounding { Rounding }
-import ./rules { is_acceptable, is_lowest_at, some_table_beats, some_table_meets }
-import ./search_rules { can_meet, is_lowest, is_smallest }
+import ./rules {
+  are_acceptable, is_acceptable, is_flaw_in, is_flaw_of, is_lowest_at, some_table_beats,
+  some_table_meets, some_table_serves,
+}
 import ./sharing { share }
 
 pub type Fraction = fraction.Fraction
@@ -36,22 +38,19 @@ pub fn fit_budget(groups: [List<Int>], budget: Int) -> Plan fails Problem {
     not some_table_meets(groups, result.overload, result.entries - 1)
   }
 
-  claim if succeeds { is_lowest(result.sharing.distinct, result.overload, budget) }
-  claim if succeeds {
-    is_smallest(result.sharing.distinct, result.overload, result.entries)
-  }
-
-  claim if share(groups) returns shared {
-    if succeeds { result.sharing == shared }
-  } else {
-    fails
-  }
-
-  claim if share(groups) returns shared {
-    succeeds == (budget >= shared.distinct.sum(group => group.positive_count))
+  claim succeeds == (are_acceptable(groups) and some_table_serves(groups, budget))
+  claim if fails refusal {
+    match refusal {
+      :too_few_entries(fewest) => budget < fewest
+        and some_table_serves(groups, fewest)
+        and not some_table_serves(groups, fewest - 1)
+      :table_too_large => are_acceptable(groups) and not some_table_serves(groups, Int.max_value())
+      else => is_flaw_in(groups, refusal)
+    }
   }
 
   sharing = share(groups)
+  proof rivals.fewest_that_serve(groups, sharing)
 
   // No machine holds enough weights for this to fail, but their types allow it.
   needed = Int.of(descent.fewest_entries(sharing.distinct)) else fail :table_too_large
@@ -79,18 +78,22 @@ pub fn fit_tolerance(groups: [List<Int>], tolerance: Fraction) -> Plan fails Pro
   }
 
   claim if succeeds { not some_table_meets(groups, tolerance, result.entries - 1) }
-  claim if succeeds {
-    is_smallest(result.sharing.distinct, tolerance, result.entries)
-  }
-
-  claim if share(groups) returns sharing {
-    succeeds == can_meet(sharing.distinct, tolerance, Int.max_value())
-  } else {
-    fails
+  claim succeeds
+    == (are_acceptable(groups) and some_table_meets(groups, tolerance, Int.max_value()))
+  claim if fails refusal {
+    match refusal {
+      :tolerance_below_one => tolerance.numerator < tolerance.denominator
+      :table_too_large => are_acceptable(groups)
+        and tolerance.numerator >= tolerance.denominator
+        and not some_table_meets(groups, tolerance, Int.max_value())
+      else => is_flaw_in(groups, refusal)
+    }
   }
 
   if fraction.one.exceeds(tolerance) { fail :tolerance_below_one }
-  smallest = plan.smallest_plan(share(groups), tolerance)
+  sharing = share(groups)
+  proof rivals.same_limits_are_met(groups, sharing, tolerance, Int.max_value())
+  smallest = plan.smallest_plan(sharing, tolerance)
   proof plan.plan_describes(smallest, groups)
   proof rivals.same_limits_are_met(groups, smallest.sharing, tolerance, smallest.entries - 1)
   smallest
@@ -107,6 +110,13 @@ pub fn fit_size(weights: [Int], size: Int) -> Block fails Problem {
       and (size == 0 or weights.sum() > 0))
   claim if succeeds { result.entries == size and result.describes(weights) }
   claim if succeeds { is_lowest_at(weights, size, result.overload) }
+  claim if fails refusal {
+    match refusal {
+      :too_few_entries(fewest) => size < fewest == weights.count(weight => weight > 0)
+      :no_positive_weight => size > 0 and weights.count(weight => weight > 0) == 0
+      else => is_flaw_of(weights, 0, refusal)
+    }
+  }
 
   group = Group(weights, 0)
   if size < group.positive_count { fail :too_few_entries(group.positive_count) }

@@ -2,6 +2,8 @@
 
 part of plan
 
+import ./rivals
+
 proof fn worst_with_one_more(blocks: [Block], worst: Fraction, added: Block) {
   require is_worst_of(blocks, worst)
   claim is_worst_of(
@@ -10,7 +12,7 @@ proof fn worst_with_one_more(blocks: [Block], worst: Fraction, added: Block) {
   )
 }
 
-internal proof fn plan_meets(plan: Plan, limit: Fraction, entries: Int) {
+proof fn plan_meets(plan: Plan, limit: Fraction, entries: Int) {
   require at_most(plan.overload, limit), plan.entries <= entries
   claim can_meet(plan.sharing.distinct, limit, entries)
 
@@ -24,6 +26,14 @@ internal proof fn plan_meets(plan: Plan, limit: Fraction, entries: Int) {
       plan.overload,
     )
   }
+}
+
+internal proof fn plan_is_a_table(plan: Plan, groups: [List<Int>], entries: Int) {
+  require plan.describes(groups), plan.entries <= entries
+  claim rules.some_table_meets(groups, plan.overload, entries)
+
+  plan_meets(plan, plan.overload, entries)
+  rivals.same_limits_are_met(groups, plan.sharing, plan.overload, entries)
 }
 
 internal proof fn plan_describes(plan: Plan, groups: [List<Int>]) {

@@ -3,14 +3,15 @@
 // Any such table can be narrowed to one block for each distinct group, and is then no larger and no
 // worse. And a table for the distinct groups serves the caller's, once the identical ones share.
 
-import ../fraction { Fraction }
+import ../fraction { Fraction, at_most, at_most_is_transitive, one }
 import ../rules {
   Table, are_identical, is_multiple, is_scaled, is_within, keeps_members, reaches, size_of,
-  some_table_beats, some_table_meets,
+  some_table_beats, some_table_meets, some_table_serves,
 }
 import ../search_rules { can_meet, is_lowest, is_table, table_is_within, table_reaches }
 import ../sharing { Sharing }
-import ./overloads { scaled_sum, scaling_keeps_overloads }
+import ./numbers { sums_by_position }
+import ./overloads { limits_are_ordered, scaled_sum, scaling_keeps_overloads, sums_of_kept }
 
 pub proof fn none_beats_the_lowest(
   groups: [List<Int>],
@@ -52,6 +53,62 @@ pub proof fn same_limits_are_met(
     }
   } by {
     sharing_is_no_worse(groups, shared, Table { blocks, block_of: shared.positions }, limit)
+  }
+}
+
+// It takes one entry for each positive weight of each distinct group, and no more.
+pub proof fn fewest_that_serve(groups: [List<Int>], shared: Sharing) {
+  require shared.stands_for(groups), shared.shares_identical(groups)
+  claim every entries: Int {
+    some_table_serves(groups, entries)
+      == (entries >= shared.distinct.sum(group => group.positive_count))
+  }
+
+  spec fewest = shared.distinct.sum(group => group.positive_count)
+  prove every rival: Table {
+    if rival.serves(groups) { size_of(rival.blocks) >= fewest }
+  } by {
+    spec narrow = narrowed(shared, rival)
+    narrowing_is_no_worse(groups, shared, rival, one)
+    prove every i in 0..narrow.size { shared.distinct[i].positive_count <= narrow[i].sum() } by {
+      sums_of_kept(shared.distinct[i].weights, narrow[i])
+    }
+
+    sums_by_position(shared.distinct, group => group.positive_count, narrow, small => small.sum())
+  }
+
+  spec blocks = shared.distinct.map(group => one_each(group.weights))
+  spec least = Table { blocks, block_of: shared.positions }
+  sharing_is_no_worse(groups, shared, least, one)
+  sums_by_position(blocks, small => small.sum(), shared.distinct, group => group.positive_count)
+  prove least.serves(groups) and size_of(least.blocks) <= fewest
+}
+
+spec fn one_each(weights: [Int]) -> List<Int> {
+  claim result.sum() == weights.count(weight => weight > 0)
+
+  weights.map(weight => if weight > 0 { 1 } else { 0 })
+}
+
+pub proof fn meeting_beats_a_higher_limit(
+  groups: [List<Int>],
+  low: Fraction,
+  high: Fraction,
+  entries: Int,
+) {
+  require some_table_meets(groups, low, entries), not at_most(high, low)
+  claim some_table_beats(groups, high, entries)
+
+  prove every rival: Table {
+    if rival.meets(groups, low) { rival.beats(groups, high) }
+  } by {
+    at_most_is_transitive(high, one, low)
+    prove every i in 0..groups.size {
+      not reaches(groups[i], rival.blocks[rival.block_of[i]], high)
+    } by {
+      spec small = rival.blocks[rival.block_of[i]]
+      if reaches(groups[i], small, high) { limits_are_ordered(groups[i], small, high, low) }
+    }
   }
 }
 
