@@ -60,10 +60,11 @@ gave, that keeps the second rule and in which only identical groups share entrie
 - Every positive weight keeps at least one entry, and zero weights get none.
 - The sizes and overloads that are reported are exactly those of the weights.
 - Every fraction that the package returns is in lowest terms, so `==` compares values.
-- No table within the budget has a lower worst overload, and a larger budget never makes it greater.
+- No table within the budget has a lower worst overload. If a budget is accepted, so is every larger
+  one, and its worst overload is no greater.
 - No smaller table is within the tolerance, or as good as the one that a budget gave.
 - No weights of the same size have a lower overload than those from `fit_size`.
-- Groups with the same proportions in the same positions share one block.
+- Groups with the same proportions in the same positions share one block, and no others do.
 - Each point of the trade-off is the best for its size, and no size that helps is left out.
 - A call is refused exactly when one of the reasons above holds, and what its `Problem` says is true,
   such as which weight is negative or how many entries it would take.

@@ -8,7 +8,7 @@ import ./problem { Problem }
 import ./proofs/overloads
 import ./proofs/tables { first_groups_need }
 import ./rounding { Block }
-import ./rules { is_within }
+import ./rules { are_acceptable, is_within }
 import ./search_rules { can_meet, is_smallest }
 import ./sharing { Sharing }
 import ./tolerance { smallest_block }
@@ -94,7 +94,8 @@ internal fn smallest_plan(take sharing: Sharing, tolerance: Fraction) -> Plan fa
 
 // The plan gives each group a block that describes it, and has no other blocks.
 pub spec fn Plan.describes(self, groups: [List<Int>]) -> Bool {
-  @sharing.stands_for(groups)
+  are_acceptable(groups)
+    and @sharing.stands_for(groups)
     and @sharing.shares_identical(groups)
     and every i in 0..groups.size { @blocks[@sharing.positions[i]].describes(groups[i]) }
 }

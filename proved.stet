@@ -1,10 +1,21 @@
 // The spec's promises, stated with just what a caller can see. This file is only here for its
-// proofs.
+// proofs. Overloads and proportions are spelled out again here, so that a slip in rules.stet shows.
 
 import ./fraction { Fraction, at_most, is_in_lowest_terms, lowest_terms_are_unique }
-import ./plan { plan_is_a_table }
-import ./proofs/rivals { meeting_beats_a_higher_limit }
-import ./smallweights { fit_budget }
+import ./plan { Plan, plan_is_a_table }
+import ./proofs/overloads { some_member_has_the_overload, within_a_higher_limit }
+import ./proofs/rivals { meeting_beats_a_higher_limit, only_identical_share }
+import ./smallweights { fit_budget, fit_tolerance }
+
+// So the laws that require `describes` hold of every plan, whichever call made it.
+pub proof fn every_plan_describes_its_groups(
+  groups: [List<Int>],
+  budget: Int,
+  tolerance: Fraction,
+) {
+  claim if fit_budget(groups, budget) returns fitted { fitted.describes(groups) }
+  claim if fit_tolerance(groups, tolerance) returns fitted { fitted.describes(groups) }
+}
 
 pub proof fn entries_never_exceed_the_budget(groups: [List<Int>], budget: Int) {
   claim if fit_budget(groups, budget) returns fitted {
@@ -14,18 +25,71 @@ pub proof fn entries_never_exceed_the_budget(groups: [List<Int>], budget: Int) {
 
 pub proof fn only_zero_weights_get_no_entries(
   groups: [List<Int>],
-  budget: Int,
+  fitted: Plan,
   group: Size,
   member: Size,
 ) {
-  require group < groups.size, member < groups[group].size
-  claim if fit_budget(groups, budget) returns fitted {
-    if groups[group][member] == 0 {
-      fitted.weights(group)[member] == 0
-    } else {
-      fitted.weights(group)[member] >= 1
+  require fitted.describes(groups), group < groups.size, member < groups[group].size
+  claim fitted.group_count() == groups.size and fitted.weights(group).size == groups[group].size
+  claim if groups[group][member] == 0 {
+    fitted.weights(group)[member] == 0
+  } else {
+    fitted.weights(group)[member] >= 1
+  }
+}
+
+// This is positive if the member's overload is above the limit, and 0 if it's exactly the limit.
+spec fn excess(precise: [Int], small: [Int], member: Int, limit: Fraction) -> Int {
+  require 0 <= member < precise.size, small.size == precise.size
+
+  small[member] * precise.sum() * limit.denominator
+    - limit.numerator * (precise[member] * small.sum())
+}
+
+pub proof fn a_blocks_overload_is_exact(groups: [List<Int>], fitted: Plan, group: Size) {
+  require fitted.describes(groups), group < groups.size
+
+  spec precise = groups[group]
+  spec block = fitted.blocks[fitted.block_of(group)]
+
+  claim block.weights == fitted.weights(group) and block.entries == block.weights.sum()
+  claim is_in_lowest_terms(block.overload)
+  claim every member in 0..precise.size {
+    excess(precise, block.weights, member, block.overload) <= 0
+  }
+
+  claim if precise.sum() == 0 {
+    block.overload.numerator == block.overload.denominator
+  } else {
+    any member in 0..precise.size {
+      precise[member] > 0 and excess(precise, block.weights, member, block.overload) == 0
     }
   }
+
+  if precise.sum() != 0 {
+    some_member_has_the_overload(precise, block.weights, block.overload)
+  }
+}
+
+pub proof fn a_plans_overload_is_its_worst_groups(groups: [List<Int>], fitted: Plan) {
+  require fitted.describes(groups), groups.size > 0
+  claim every group in 0..groups.size {
+    not fitted.blocks[fitted.block_of(group)].overload.exceeds(fitted.overload)
+  }
+
+  claim any group in 0..groups.size {
+    fitted.blocks[fitted.block_of(group)].overload == fitted.overload
+  }
+
+  // No block is below 1, so if the plan's overload is 1, then so is the first group's.
+  if fitted.overload == fraction.one {
+    lowest_terms_are_unique(fitted.blocks[fitted.block_of(0)].overload, fitted.overload)
+  }
+}
+
+pub proof fn a_larger_budget_is_accepted_too(groups: [List<Int>], smaller: Int, larger: Int) {
+  require smaller <= larger
+  claim if fit_budget(groups, smaller) succeeds { fit_budget(groups, larger) succeeds }
 }
 
 pub proof fn a_larger_budget_is_never_worse(groups: [List<Int>], smaller: Int, larger: Int) {
@@ -35,10 +99,70 @@ pub proof fn a_larger_budget_is_never_worse(groups: [List<Int>], smaller: Int, l
   }
 
   if fit_budget(groups, smaller) returns before and fit_budget(groups, larger) returns after {
-    plan_is_a_table(before, groups, larger)
+    plan_is_a_table(before, groups, before.overload, larger)
     if not at_most(after.overload, before.overload) {
       meeting_beats_a_higher_limit(groups, before.overload, after.overload, larger)
     }
+  }
+}
+
+pub proof fn the_budget_that_a_refusal_asks_for_is_the_least(
+  groups: [List<Int>],
+  refused: Int,
+  budget: Int,
+) {
+  claim if fit_budget(groups, refused) fails :too_few_entries(fewest) {
+    (fit_budget(groups, budget) succeeds) == (budget >= fewest)
+  }
+}
+
+pub proof fn no_member_gets_more_than_is_tolerated(
+  groups: [List<Int>],
+  tolerance: Fraction,
+  group: Size,
+  member: Size,
+) {
+  require group < groups.size, member < groups[group].size
+  claim if fit_tolerance(groups, tolerance) returns fitted {
+    excess(groups[group], fitted.weights(group), member, tolerance) <= 0
+  }
+
+  if fit_tolerance(groups, tolerance) returns fitted {
+    spec block = fitted.blocks[fitted.block_of(group)]
+    fraction.at_most_is_transitive(block.overload, fitted.overload, tolerance)
+    within_a_higher_limit(groups[group], block.weights, block.overload, tolerance)
+  }
+}
+
+// So a looser tolerance never takes more entries, and nor does the overload that a budget gave.
+pub proof fn a_tolerance_that_a_plan_meets_takes_no_more_entries(
+  groups: [List<Int>],
+  fitted: Plan,
+  tolerance: Fraction,
+) {
+  require fitted.describes(groups), not fitted.overload.exceeds(tolerance)
+  claim fit_tolerance(groups, tolerance).entries <= fitted.entries
+
+  plan_is_a_table(fitted, groups, tolerance, fitted.entries)
+}
+
+pub proof fn just_the_identical_groups_share(groups: [List<Int>], fitted: Plan, a: Size, b: Size) {
+  require fitted.describes(groups), a < groups.size, b < groups.size
+  claim (fitted.block_of(a) == fitted.block_of(b))
+    == (groups[a].size == groups[b].size
+      and (groups[a].sum() == 0) == (groups[b].sum() == 0)
+      and every member in 0..groups[a].size {
+        groups[a][member] * groups[b].sum() == groups[b][member] * groups[a].sum()
+      })
+
+  only_identical_share(groups, fitted.sharing)
+}
+
+pub proof fn each_block_is_used_and_paid_for_once(groups: [List<Int>], fitted: Plan) {
+  require fitted.describes(groups)
+  claim fitted.entries == fitted.blocks.sum(block => block.weights.sum())
+  claim every at in 0..fitted.blocks.size {
+    any group in 0..groups.size { fitted.block_of(group) == at }
   }
 }
 

@@ -41,7 +41,8 @@ pub fn fit_budget(groups: [List<Int>], budget: Int) -> Plan fails Problem {
   claim succeeds == (are_acceptable(groups) and some_table_serves(groups, budget))
   claim if fails refusal {
     match refusal {
-      :too_few_entries(fewest) => budget < fewest
+      :too_few_entries(fewest) => are_acceptable(groups)
+        and budget < fewest
         and some_table_serves(groups, fewest)
         and not some_table_serves(groups, fewest - 1)
       :table_too_large => are_acceptable(groups) and not some_table_serves(groups, Int.max_value())

@@ -1,8 +1,10 @@
 // Facts about overloads.
 
-import ../fraction { Fraction, at_most }
-import ../rules { is_lowest_at, is_multiple, is_scaled, is_within, keeps_members, reaches }
-import ./numbers { chain_ratios, is_no_greater }
+import ../fraction { Fraction, at_most, one }
+import ../rules {
+  has_overload, is_lowest_at, is_multiple, is_scaled, is_within, keeps_members, reaches,
+}
+import ./numbers { chain_ratios, is_no_greater, sums_keep_order }
 
 pub proof fn sums_of_kept(precise: [Int], small: [Int]) {
   require keeps_members(precise, small)
@@ -80,6 +82,24 @@ pub proof fn limits_are_ordered(precise: [Int], small: [Int], low: Fraction, hig
       high.numerator,
       high.denominator,
     )
+  }
+}
+
+// `reaches` asks for no member if the overload is 1. But then nobody gets too much, so nobody gets
+// too little either.
+pub proof fn some_member_has_the_overload(precise: [Int], small: [Int], overload: Fraction) {
+  require has_overload(precise, small, overload), precise.sum() != 0
+  claim any member in 0..precise.size {
+    precise[member] > 0
+      and small[member] * precise.sum() * overload.denominator
+        == overload.numerator * (precise[member] * small.sum())
+  }
+
+  if at_most(overload, one) {
+    prove overload.numerator == overload.denominator
+    sums_keep_order(small, precise.sum(), precise, small.sum())
+    spec first = precise.find_where(weight => weight > 0) else 0
+    prove precise[first] > 0 and small[first] * precise.sum() == precise[first] * small.sum()
   }
 }
 

@@ -28,15 +28,16 @@ proof fn plan_meets(plan: Plan, limit: Fraction, entries: Int) {
   }
 }
 
-internal proof fn plan_is_a_table(plan: Plan, groups: [List<Int>], entries: Int) {
-  require plan.describes(groups), plan.entries <= entries
-  claim rules.some_table_meets(groups, plan.overload, entries)
+internal proof fn plan_is_a_table(plan: Plan, groups: [List<Int>], limit: Fraction, entries: Int) {
+  require plan.describes(groups), at_most(plan.overload, limit), plan.entries <= entries
+  claim rules.some_table_meets(groups, limit, entries)
 
-  plan_meets(plan, plan.overload, entries)
-  rivals.same_limits_are_met(groups, plan.sharing, plan.overload, entries)
+  plan_meets(plan, limit, entries)
+  rivals.same_limits_are_met(groups, plan.sharing, limit, entries)
 }
 
 internal proof fn plan_describes(plan: Plan, groups: [List<Int>]) {
+  require are_acceptable(groups)
   require plan.sharing.stands_for(groups), plan.sharing.shares_identical(groups)
   claim plan.describes(groups)
 
