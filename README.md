@@ -63,8 +63,10 @@ gave, that keeps the second rule and in which only identical groups share entrie
 - No table within the budget has a lower worst overload. If a budget is accepted, so is every larger
   one, and its worst overload is no greater.
 - No smaller table is within the tolerance, or as good as the one that a budget gave.
-- No weights of the same size have a lower overload than those from `fit_size`.
-- Groups with the same proportions in the same positions share one block, and no others do.
+- No weights of the same size have a lower overload than a block's, from `fit_size` or in a plan.
+- If an entry would overload two members equally, the earlier one gets it.
+- Groups with the same proportions in the same positions share one block, and no others do. Blocks
+  come in the order that their groups first appear.
 - Each point of the trade-off is the best for its size, and no size that helps is left out.
 - A call is refused exactly when one of the reasons above holds, and what its `Problem` says is true,
   such as which weight is negative or how many entries it would take.
@@ -73,8 +75,8 @@ gave, that keeps the second rule and in which only identical groups share entrie
 The terms of those claims are in rules.stet, and the spec's own promises are in proved.stet.
 
 ## What's only tested, or checked at run time
-Tests cover how fractions print and convert to floats, how ties are
-broken, and which of several problems is reported. They also compare all three calls and the trade-off with a
+Tests cover how fractions print and convert to floats,
+and which of several problems is reported. They also compare all three calls and the trade-off with a
 model that tries every small table. The times above are only measured.
 
 Asking for a group that a plan doesn't have panics, as does a `Fraction` with a negative part or a

@@ -10,7 +10,7 @@ import ./proofs/tables { first_groups_need }
 import ./rounding { Block }
 import ./rules { are_acceptable, is_within }
 import ./search_rules { can_meet, is_smallest }
-import ./sharing { Sharing }
+import ./sharing { Sharing, is_in_order }
 import ./tolerance { smallest_block }
 
 pub type Plan {
@@ -25,8 +25,10 @@ pub type Plan {
   claim @entries == @blocks.sum(block => block.entries)
   claim is_worst_of(@blocks, @overload) and is_in_lowest_terms(@overload)
   claim every position in @sharing.positions { position < @blocks.size }
-  claim @blocks.size == @sharing.distinct.size
-    and every i in 0..@blocks.size { @blocks[i].describes(@sharing.distinct[i].weights) }
+  claim @blocks.size == @sharing.distinct.size and every i in 0..@blocks.size {
+    @blocks[i].describes(@sharing.distinct[i].weights)
+      and @blocks[i].is_best_for(@sharing.distinct[i].weights)
+  }
 
 // Returns how many groups the plan was made for, including the identical ones.
 pub fn Plan.group_count(self) -> Size { @sharing.positions.size }
@@ -76,6 +78,7 @@ internal fn smallest_plan(take sharing: Sharing, tolerance: Fraction) -> Plan fa
   for at, group in sharing.distinct {
     invariant blocks.size == at and entries == blocks.sum(block => block.entries)
     invariant every i in 0..at { blocks[i].describes(sharing.distinct[i].weights) }
+    invariant every i in 0..at { blocks[i].is_best_for(sharing.distinct[i].weights) }
     invariant is_worst_of(blocks, overload) and at_most(overload, tolerance)
     invariant first_groups_need(sharing.distinct, tolerance, at, entries)
 
@@ -92,12 +95,17 @@ internal fn smallest_plan(take sharing: Sharing, tolerance: Fraction) -> Plan fa
   plan
 }
 
-// The plan gives each group a block that describes it, and has no other blocks.
+// The plan gives each group a block that describes it and is the best of its size. Those come in
+// the order that their groups first appear, and there are no others.
 pub spec fn Plan.describes(self, groups: [List<Int>]) -> Bool {
   are_acceptable(groups)
     and @sharing.stands_for(groups)
     and @sharing.shares_identical(groups)
-    and every i in 0..groups.size { @blocks[@sharing.positions[i]].describes(groups[i]) }
+    and is_in_order(@sharing.positions)
+    and every i in 0..groups.size {
+      @blocks[@sharing.positions[i]].describes(groups[i])
+        and @blocks[@sharing.positions[i]].is_best_for(groups[i])
+    }
 }
 
 // The overload is the greatest of the blocks', or 1 if there are none.

@@ -166,6 +166,35 @@ pub proof fn each_block_is_used_and_paid_for_once(groups: [List<Int>], fitted: P
   }
 }
 
+pub proof fn blocks_come_in_the_order_of_their_groups(
+  groups: [List<Int>],
+  fitted: Plan,
+  group: Size,
+) {
+  require fitted.describes(groups), group < groups.size
+  claim every at in 0..fitted.block_of(group) {
+    any earlier in 0..group { fitted.block_of(earlier) == at }
+  }
+}
+
+// If the later member's last entry went to the earlier one, that one would have more for its weight
+// than the later one has now.
+pub proof fn the_earlier_member_wins_a_tie(
+  groups: [List<Int>],
+  fitted: Plan,
+  group: Size,
+  earlier: Size,
+  later: Size,
+) {
+  require fitted.describes(groups), group < groups.size, earlier < later < groups[group].size
+
+  spec small = fitted.weights(group)
+
+  claim if small[later] > 1 {
+    (small[earlier] + 1) * groups[group][later] > small[later] * groups[group][earlier]
+  }
+}
+
 // Every call that returns a fraction claims that it's in lowest terms.
 pub proof fn equality_compares_values(a: Fraction, b: Fraction) {
   require is_in_lowest_terms(a), is_in_lowest_terms(b)

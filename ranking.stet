@@ -25,7 +25,8 @@ internal fn Ranking.leader(self) -> Entrant? {
   claim if result is some(leader) {
     leader.position < @scores.size
       and leader.score == @scores[leader.position]
-      and every score in @scores { at_most(score, leader.score) }
+      and (every score in @scores { at_most(score, leader.score) })
+      and every earlier in 0..leader.position { not at_most(leader.score, @scores[earlier]) }
   }
 
   proof is_an_order(@heap.items())
@@ -35,6 +36,12 @@ internal fn Ranking.leader(self) -> Entrant? {
   }
 
   prove every at in 0..@scores.size { at_most(@scores[at], @heap.items()[0].score) } by {
+    prove any entrant in @heap.items() { entrant.position == at }
+  }
+
+  prove every at in 0..@scores.size {
+    not is_ahead(Entrant { position: at, score: @scores[at] }, @heap.items()[0])
+  } by {
     prove any entrant in @heap.items() { entrant.position == at }
   }
 

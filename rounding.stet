@@ -10,7 +10,7 @@ import ./proofs/balance { is_balanced, is_busiest, is_head_start }
 import ./proofs/numbers { is_no_greater }
 import ./proofs/overloads
 import ./ranking { Ranking }
-import ./rules { has_overload, is_lowest_at, keeps_members }
+import ./rules { favors_earlier, has_overload, is_lowest_at, keeps_members }
 
 // A group's small weights, which take up one run of a table.
 pub data Block {
@@ -27,6 +27,11 @@ pub spec fn Block.describes(self, precise: [Int]) -> Bool {
     and is_in_lowest_terms(@overload)
 }
 
+// No weights of the block's size have a lower overload, and ties went to the earlier members.
+pub spec fn Block.is_best_for(self, precise: [Int]) -> Bool {
+  is_lowest_at(precise, @entries, @overload) and favors_earlier(precise, @weights)
+}
+
 internal type Rounding {
   internal readonly group: Group,
   internal readonly counts: List<Int>,
@@ -38,6 +43,7 @@ internal type Rounding {
   claim @group.total == 0
     or (is_busiest(@group.weights, @counts, @busiest)
       and is_balanced(@group.weights, @counts, @busiest))
+  claim favors_earlier(@group.weights, @counts)
   claim @bids.scores.size == @counts.size and every member in 0..@counts.size {
     @bids.scores[member].numerator == @group.weights[member]
       and @bids.scores[member].denominator == @counts[member] + 1
@@ -51,6 +57,7 @@ internal fn Rounding.new(group: Group, size: Int) -> Rounding {
   counts = head_start(group, size - group.positive_count)
   busiest = find_busiest(group.weights, counts)
   proof balance.head_start_fits(group.weights, counts, size - group.positive_count)
+  proof balance.head_start_has_no_ties(group.weights, counts, size - group.positive_count)
   prove if group.total > 0 { is_balanced(group.weights, counts, busiest) } by {
     balance.head_start_is_balanced(group.weights, counts, size - group.positive_count, busiest)
   }
@@ -76,6 +83,7 @@ internal fn Rounding.grow(edit self) {
 
   winner = @bids.leader() else panic("a group with a positive total has members")
   member = winner.position
+  proof balance.first_highest_bid_favors_earlier(@group.weights, @counts, member)
   @counts[member] += 1
   @size += 1
   @bids.rescore_leader(bid(@group.weights[member], @counts[member]))
@@ -108,7 +116,7 @@ internal fn Rounding.overload(self) -> Fraction {
 
 internal fn Rounding.block(self) -> Block {
   claim result.weights == @counts and result.entries == @size and result.describes(@group.weights)
-  claim is_lowest_at(@group.weights, @size, result.overload)
+  claim result.is_best_for(@group.weights)
   claim at_most(result.overload, @overload())
 
   overload = @overload().reduced()

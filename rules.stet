@@ -60,6 +60,16 @@ pub spec fn is_lowest_at(precise: [Int], size: Int, overload: Fraction) -> Bool 
   }
 }
 
+// Beyond its first, no member has an entry that would overload an earlier member no more.
+pub spec fn favors_earlier(precise: [Int], small: [Int]) -> Bool {
+  opaque
+  small.size == precise.size and every later in 0..precise.size {
+    small[later] <= 1 or every earlier in 0..later {
+      not is_no_greater(small[earlier] + 1, precise[earlier], small[later], precise[later])
+    }
+  }
+}
+
 // It takes at least this many entries to be within the tolerance.
 pub spec fn needs(precise: [Int], tolerance: Fraction, size: Int) -> Bool {
   opaque

@@ -14,7 +14,7 @@ internal fn share(groups: [List<Int>]) -> Sharing fails Problem {
   claim succeeds == every precise in groups { is_acceptable(precise) }
   claim if fails refusal { is_flaw_in(groups, refusal) }
   claim if succeeds {
-    result.stands_for(groups) and result.shares_identical(groups)
+    result.stands_for(groups) and result.shares_identical(groups) and is_in_order(result.positions)
   }
 
   var distinct = List<Group>(), positions = List<Size>(), seen = Map<List<Int>, Size>()
@@ -30,6 +30,7 @@ internal fn share(groups: [List<Int>]) -> Sharing fails Problem {
     }
 
     invariant every weights, i in seen { i < distinct.size and distinct[i].weights == weights }
+    invariant is_in_order(positions)
 
     group = Group(precise, at)
     position = seen.get_or_insert(group.weights, distinct.size)
@@ -67,6 +68,16 @@ internal spec fn Sharing.shares_identical(self, groups: [List<Int>]) -> Bool {
   @positions.size == groups.size and every i in 0..groups.size {
     every j in 0..groups.size {
       if are_identical(groups[i], groups[j]) { @positions[i] == @positions[j] }
+    }
+  }
+}
+
+// No position appears until all the lower ones have.
+internal spec fn is_in_order(positions: [Size]) -> Bool {
+  opaque
+  every i in 0..positions.size {
+    every lower in 0..positions[i] {
+      any j in 0..i { positions[j] == lower }
     }
   }
 }

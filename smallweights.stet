@@ -15,8 +15,8 @@ import ./proofs/rivals
 import ./proofs/tables
 import ./rounding { Rounding }
 import ./rules {
-  are_acceptable, is_acceptable, is_flaw_in, is_flaw_of, is_lowest_at, some_table_beats,
-  some_table_meets, some_table_serves,
+  are_acceptable, is_acceptable, is_flaw_in, is_flaw_of, some_table_beats, some_table_meets,
+  some_table_serves,
 }
 import ./sharing { share }
 
@@ -110,7 +110,7 @@ pub fn fit_size(weights: [Int], size: Int) -> Block fails Problem {
       and size >= weights.count(weight => weight > 0)
       and (size == 0 or weights.sum() > 0))
   claim if succeeds { result.entries == size and result.describes(weights) }
-  claim if succeeds { is_lowest_at(weights, size, result.overload) }
+  claim if succeeds { result.is_best_for(weights) }
   claim if fails refusal {
     match refusal {
       :too_few_entries(fewest) => size < fewest == weights.count(weight => weight > 0)
@@ -125,5 +125,6 @@ pub fn fit_size(weights: [Int], size: Int) -> Block fails Problem {
   block = Rounding(group, size).block()
   proof overloads.scaling_keeps_overloads(weights, group.weights, block.weights, block.overload)
   proof overloads.scaling_keeps_lowest(weights, group.weights, size, block.overload)
+  proof overloads.scaling_keeps_ties(weights, group.weights, block.weights)
   block
 }

@@ -12,7 +12,7 @@ import ./rules { needs }
 internal fn smallest_block(group: Group, tolerance: Fraction) -> Block {
   proved require at_most(one, tolerance)
   claim result.describes(group.weights) and at_most(result.overload, tolerance)
-  claim needs(group.weights, tolerance, result.entries)
+  claim needs(group.weights, tolerance, result.entries) and result.is_best_for(group.weights)
 
   var rounding = Rounding(group, first_size_to_try(group, tolerance))
   while rounding.overload().exceeds(tolerance) {

@@ -1,7 +1,7 @@
 // Why a rounding is the best of its size.
 
 import ../fraction { Fraction }
-import ../rules { has_overload, is_lowest_at, keeps_members, reaches }
+import ../rules { favors_earlier, has_overload, is_lowest_at, keeps_members, reaches }
 import ./numbers { is_no_greater, sums_by_position, sums_keep_order }
 
 // No member has more entries for its weight than this one.
@@ -145,6 +145,17 @@ pub proof fn growing_keeps_balance(
   prove is_no_greater(before[was_busiest], weights[was_busiest], after[busiest], weights[busiest])
 }
 
+pub proof fn first_highest_bid_favors_earlier(weights: [Int], counts: [Int], winner: Int) {
+  require keeps_members(weights, counts),
+    favors_earlier(weights, counts),
+    0 <= winner < weights.size
+  require every earlier in 0..winner {
+    not is_no_greater(weights[winner], counts[winner] + 1, weights[earlier], counts[earlier] + 1)
+  }
+
+  claim favors_earlier(weights, counts.with_item_at(winner, counts[winner] + 1))
+}
+
 // Each count is its member's share of `size`, rounded down, or else the one entry that it must
 // have.
 pub spec fn is_head_start(weights: [Int], counts: [Int], size: Int) -> Bool {
@@ -158,6 +169,11 @@ pub spec fn is_head_start(weights: [Int], counts: [Int], size: Int) -> Bool {
 pub proof fn head_start_is_balanced(weights: [Int], counts: [Int], size: Int, member: Int) {
   require is_head_start(weights, counts, size), size >= 0, 0 <= member < weights.size
   claim is_balanced(weights, counts, member)
+}
+
+pub proof fn head_start_has_no_ties(weights: [Int], counts: [Int], size: Int) {
+  require is_head_start(weights, counts, size), size >= 0
+  claim favors_earlier(weights, counts)
 }
 
 pub proof fn head_start_fits(weights: [Int], counts: [Int], size: Int) {

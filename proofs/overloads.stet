@@ -2,7 +2,8 @@
 
 import ../fraction { Fraction, at_most, one }
 import ../rules {
-  has_overload, is_lowest_at, is_multiple, is_scaled, is_within, keeps_members, reaches,
+  favors_earlier, has_overload, is_lowest_at, is_multiple, is_scaled, is_within, keeps_members,
+  reaches,
 }
 import ./numbers { chain_ratios, is_no_greater, sums_keep_order }
 
@@ -131,6 +132,11 @@ pub proof fn scaling_keeps_lowest(precise: [Int], reduced: [Int], size: Int, lim
   } by {
     scaling_keeps_overloads(precise, reduced, rival, limit)
   }
+}
+
+pub proof fn scaling_keeps_ties(precise: [Int], reduced: [Int], small: [Int]) {
+  require is_multiple(precise, reduced), favors_earlier(reduced, small)
+  claim favors_earlier(precise, small)
 }
 
 spec fn agree(precise: [Int], reduced: [Int], small: [Int], limit: Fraction) -> Bool {

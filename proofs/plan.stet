@@ -37,19 +37,18 @@ internal proof fn plan_is_a_table(plan: Plan, groups: [List<Int>], limit: Fracti
 }
 
 internal proof fn plan_describes(plan: Plan, groups: [List<Int>]) {
-  require are_acceptable(groups)
+  require are_acceptable(groups), is_in_order(plan.sharing.positions)
   require plan.sharing.stands_for(groups), plan.sharing.shares_identical(groups)
   claim plan.describes(groups)
 
   prove every i in 0..groups.size {
     plan.blocks[plan.sharing.positions[i]].describes(groups[i])
+      and plan.blocks[plan.sharing.positions[i]].is_best_for(groups[i])
   } by {
-    spec at = plan.sharing.positions[i]
-    overloads.scaling_keeps_overloads(
-      groups[i],
-      plan.sharing.distinct[at].weights,
-      plan.blocks[at].weights,
-      plan.blocks[at].overload,
-    )
+    spec block = plan.blocks[plan.sharing.positions[i]]
+    spec reduced = plan.sharing.distinct[plan.sharing.positions[i]].weights
+    overloads.scaling_keeps_overloads(groups[i], reduced, block.weights, block.overload)
+    overloads.scaling_keeps_lowest(groups[i], reduced, block.entries, block.overload)
+    overloads.scaling_keeps_ties(groups[i], reduced, block.weights)
   }
 }
