@@ -67,7 +67,8 @@ gave, that keeps the second rule and in which only identical groups share entrie
 - If an entry would overload two members equally, the earlier one gets it.
 - Groups with the same proportions in the same positions share one block, and no others do. Blocks
   come in the order that their groups first appear.
-- Each point of the trade-off is the best for its size, and no size that helps is left out.
+- The trade-off runs from the smallest table to the plan's own size and overload. Each point is the
+  best for its size, and no size that helps is left out.
 - A call is refused exactly when one of the reasons above holds, and what its `Problem` says is true,
   such as which weight is negative or how many entries it would take.
 - The three calls and `trade_off` always end, and never panic, unless memory runs out.

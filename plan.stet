@@ -8,8 +8,8 @@ import ./problem { Problem }
 import ./proofs/overloads
 import ./proofs/tables { first_groups_need }
 import ./rounding { Block }
-import ./rules { are_acceptable, is_within }
-import ./search_rules { can_meet, is_smallest }
+import ./rules { are_acceptable, is_within, needs }
+import ./search_rules { can_meet, is_lowest, is_smallest }
 import ./sharing { Sharing, is_in_order }
 import ./tolerance { smallest_block }
 
@@ -24,6 +24,8 @@ pub type Plan {
 }
   claim @entries == @blocks.sum(block => block.entries)
   claim is_worst_of(@blocks, @overload) and is_in_lowest_terms(@overload)
+  claim is_smallest(@sharing.distinct, @overload, @entries)
+  claim is_lowest(@sharing.distinct, @overload, @entries)
   claim every position in @sharing.positions { position < @blocks.size }
   claim @blocks.size == @sharing.distinct.size and every i in 0..@blocks.size {
     @blocks[i].describes(@sharing.distinct[i].weights)
@@ -55,10 +57,13 @@ pub fn Plan.weights(self, group: Size) -> [Int] {
 pub fn Plan.trade_off(self) -> List<Point> {
   claim descent.is_trade_off(@sharing.distinct, result, @entries)
   claim every point in result { is_in_lowest_terms(point.overload) }
+  claim result.last() == Point { entries: @entries, overload: @overload }
   claim never panics
   claim terminates
 
-  descent.trade_off(@sharing.distinct, @entries)
+  points = descent.trade_off(@sharing.distinct, @entries)
+  proof last_point_is_the_plans(self, points[points.size - 1])
+  points
 }
 
 internal fn smallest_plan(take sharing: Sharing, tolerance: Fraction) -> Plan fails Problem {
@@ -79,6 +84,10 @@ internal fn smallest_plan(take sharing: Sharing, tolerance: Fraction) -> Plan fa
     invariant blocks.size == at and entries == blocks.sum(block => block.entries)
     invariant every i in 0..at { blocks[i].describes(sharing.distinct[i].weights) }
     invariant every i in 0..at { blocks[i].is_best_for(sharing.distinct[i].weights) }
+    invariant every i in 0..at {
+      needs(sharing.distinct[i].weights, tolerance, blocks[i].entries)
+    }
+
     invariant is_worst_of(blocks, overload) and at_most(overload, tolerance)
     invariant first_groups_need(sharing.distinct, tolerance, at, entries)
 
@@ -90,6 +99,8 @@ internal fn smallest_plan(take sharing: Sharing, tolerance: Fraction) -> Plan fa
     blocks.push(block)
   }
 
+  proof tables.smallest_for_a_lower_limit(sharing.distinct, tolerance, overload, entries)
+  proof smallest_blocks_are_lowest(sharing.distinct, blocks, tolerance, overload)
   plan = Plan { blocks, entries, overload, sharing }
   proof plan_meets(plan, tolerance, Int.max_value())
   plan

@@ -4,7 +4,11 @@
 import ./fraction { Fraction, at_most, is_in_lowest_terms, lowest_terms_are_unique }
 import ./plan { Plan, plan_is_a_table }
 import ./proofs/overloads { some_member_has_the_overload, within_a_higher_limit }
-import ./proofs/rivals { meeting_beats_a_higher_limit, only_identical_share }
+import ./proofs/rivals {
+  fewest_that_serve, meeting_beats_a_higher_limit, none_beats_the_lowest, only_identical_share,
+  same_limits_are_met,
+}
+import ./rules { some_table_beats, some_table_meets, some_table_serves }
 import ./smallweights { fit_budget, fit_tolerance }
 
 // So the laws that require `describes` hold of every plan, whichever call made it.
@@ -192,6 +196,46 @@ pub proof fn the_earlier_member_wins_a_tie(
 
   claim if small[later] > 1 {
     (small[earlier] + 1) * groups[group][later] > small[later] * groups[group][earlier]
+  }
+}
+
+pub proof fn the_trade_off_runs_from_the_smallest_table_to_the_plan(
+  groups: [List<Int>],
+  fitted: Plan,
+) {
+  require fitted.describes(groups)
+  claim if fitted.trade_off() returns points {
+    points.last() is some(last)
+      and last.entries == fitted.entries
+      and last.overload == fitted.overload
+      and not some_table_serves(groups, points[0].entries - 1)
+  }
+
+  fewest_that_serve(groups, fitted.sharing)
+}
+
+// A table has each point's size and overload. None does better until the next point, which does.
+pub proof fn the_trade_off_has_just_the_sizes_that_help(
+  groups: [List<Int>],
+  fitted: Plan,
+  at: Size,
+) {
+  require fitted.describes(groups)
+  claim if fitted.trade_off() returns points and points.get(at) is some(point) {
+    some_table_meets(groups, point.overload, point.entries)
+      and if points.get(at + 1) is some(next) {
+        point.entries < next.entries
+          and point.overload.exceeds(next.overload)
+          and not some_table_beats(groups, point.overload, next.entries - 1)
+      } else {
+        not some_table_beats(groups, point.overload, point.entries)
+      }
+  }
+
+  if fitted.trade_off() returns points and points.get(at) is some(point) {
+    spec until = if points.get(at + 1) is some(next) { next.entries - 1 } else { fitted.entries }
+    same_limits_are_met(groups, fitted.sharing, point.overload, point.entries)
+    none_beats_the_lowest(groups, fitted.sharing, point.overload, until)
   }
 }
 

@@ -61,9 +61,6 @@ pub fn fit_budget(groups: [List<Int>], budget: Int) -> Plan fails Problem {
   proof plan.plan_describes(best, groups)
   proof tables.smallest_fits(best.sharing.distinct, overload, best.entries, budget)
   proof tables.lowest_for_a_lower_limit(best.sharing.distinct, overload, best.overload, budget)
-  proof tables.smallest_for_a_lower_limit(
-    best.sharing.distinct, overload, best.overload, best.entries,
-  )
   proof rivals.none_beats_the_lowest(groups, best.sharing, best.overload, budget)
   proof rivals.same_limits_are_met(groups, best.sharing, best.overload, best.entries - 1)
   best

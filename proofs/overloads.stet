@@ -27,6 +27,11 @@ pub proof fn within_a_higher_limit(precise: [Int], small: [Int], low: Fraction, 
   claim is_within(precise, small, high)
 }
 
+pub proof fn within_unless_it_reaches(precise: [Int], small: [Int], limit: Fraction) {
+  require keeps_members(precise, small), not reaches(precise, small, limit)
+  claim is_within(precise, small, limit)
+}
+
 pub proof fn reaches_a_lower_limit(precise: [Int], small: [Int], high: Fraction, low: Fraction) {
   require reaches(precise, small, high), at_most(low, high)
   claim reaches(precise, small, low)

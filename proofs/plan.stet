@@ -2,6 +2,10 @@
 
 part of plan
 
+import ../group { Group }
+import ../rules { reaches, size_of }
+import ../search_rules { is_table, table_reaches }
+import ./numbers { sums_by_position }
 import ./rivals
 
 proof fn worst_with_one_more(blocks: [Block], worst: Fraction, added: Block) {
@@ -10,6 +14,53 @@ proof fn worst_with_one_more(blocks: [Block], worst: Fraction, added: Block) {
     blocks + [added],
     if at_most(added.overload, worst) { worst } else { added.overload },
   )
+}
+
+// A better table is within the tolerance too, so it needs as many entries for every group, and more
+// for the worst one.
+proof fn smallest_blocks_are_lowest(
+  groups: [Group],
+  blocks: [Block],
+  tolerance: Fraction,
+  worst: Fraction,
+) {
+  require blocks.size == groups.size, is_worst_of(blocks, worst), at_most(worst, tolerance)
+  require every i in 0..groups.size {
+    needs(groups[i].weights, tolerance, blocks[i].entries)
+      and blocks[i].is_best_for(groups[i].weights)
+  }
+
+  claim is_lowest(groups, worst, blocks.sum(block => block.entries))
+
+  prove every table: List<List<Int>> {
+    if is_table(groups, table) and not table_reaches(groups, table, worst) {
+      size_of(table) > blocks.sum(block => block.entries)
+    }
+  } by {
+    prove every i in 0..groups.size { blocks[i].entries <= table[i].sum() } by {
+      overloads.within_unless_it_reaches(groups[i].weights, table[i], worst)
+      overloads.within_a_higher_limit(groups[i].weights, table[i], worst, tolerance)
+    }
+
+    prove every i in 0..groups.size {
+      if blocks[i].overload == worst { blocks[i].entries < table[i].sum() }
+    }
+
+    sums_by_position(blocks, block => block.entries, table, small => small.sum())
+  }
+}
+
+proof fn last_point_is_the_plans(plan: Plan, last: Point) {
+  require last.entries <= plan.entries, is_in_lowest_terms(last.overload)
+  require can_meet(plan.sharing.distinct, last.overload, last.entries)
+  require is_lowest(plan.sharing.distinct, last.overload, plan.entries)
+  claim last.entries == plan.entries and last.overload == plan.overload
+
+  spec groups = plan.sharing.distinct
+  plan_meets(plan, plan.overload, plan.entries)
+  tables.lowest_is_below_any_met(groups, last.overload, plan.overload, plan.entries)
+  tables.lowest_is_below_any_met(groups, plan.overload, last.overload, plan.entries)
+  fraction.lowest_terms_are_unique(last.overload, plan.overload)
 }
 
 proof fn plan_meets(plan: Plan, limit: Fraction, entries: Int) {

@@ -2,8 +2,9 @@
 
 import ../fraction { Fraction, at_most }
 import ../group { Group }
-import ../rules { size_of }
+import ../rules { reaches, size_of }
 import ../search_rules { can_meet, is_lowest, is_smallest, table_is_within, table_reaches }
+import ./overloads { limits_are_ordered }
 
 // The first `count` groups take at least this many entries in any table that's within the
 // tolerance.
@@ -82,5 +83,25 @@ pub proof fn lowest_for_a_lower_limit(
 
   prove every table: List<List<Int>> {
     if table_reaches(groups, table, high) { table_reaches(groups, table, low) }
+  }
+}
+
+pub proof fn lowest_is_below_any_met(
+  groups: [Group],
+  lowest: Fraction,
+  met: Fraction,
+  entries: Int,
+) {
+  require is_lowest(groups, lowest, entries), can_meet(groups, met, entries)
+  claim at_most(lowest, met)
+
+  prove every table: List<List<Int>> {
+    if table_is_within(groups, table, met) and size_of(table) <= entries { at_most(lowest, met) }
+  } by {
+    prove every i in 0..groups.size {
+      if reaches(groups[i].weights, table[i], lowest) { at_most(lowest, met) }
+    } by {
+      limits_are_ordered(groups[i].weights, table[i], lowest, met)
+    }
   }
 }
