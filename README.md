@@ -76,9 +76,10 @@ gave, that keeps the second rule and in which only identical groups share entrie
 The terms of those claims are in rules.stet, and the spec's own promises are in proved.stet.
 
 ## What's only tested, or checked at run time
-Tests cover how fractions print and convert to floats,
-and which of several problems is reported. They also compare all three calls and the trade-off with a
-model that tries every small table. The times above are only measured.
+Tests cover how fractions print and convert to floats, and which of several problems is reported.
+They also compare all three calls and the trade-off with two models. One tries every small table.
+The other gives the exact blocks, ties and order included, for a budget of up to 8,192 entries among
+100 groups of up to 64 members. The times above are only measured.
 
 Asking for a group that a plan doesn't have panics, as does a `Fraction` with a negative part or a
 denominator of 0.
