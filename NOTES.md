@@ -26,3 +26,5 @@
 - Blocks come in the order that their groups first appear.
 - A group with no positive weight, such as one whose links are all down, is accepted. It gets no
   entries, and its overload is 1. A list of no groups is accepted too.
+- If a call has several problems, a tolerance below 1 is reported first, then the first group with a
+  flaw, and then a lack of room. In a group, the first negative weight comes before too large a total.

@@ -1,0 +1,31 @@
+// Which problem is reported when a call has several.
+
+import smallweights { Fraction, MemberPosition, fit_budget, fit_size, fit_tolerance }
+
+const top = Int.max_value()
+
+test "the first group that has a flaw is the one reported" {
+  expect fit_budget([[1], [top, 1], [-1]], 9) fails :total_too_large(1)
+  expect fit_tolerance([[1], [2, -1], [top, 1]], Fraction(2)) fails :negative_weight(
+    MemberPosition { group: 1, member: 1 }
+  )
+}
+
+test "a group's first negative weight comes before its total" {
+  expect fit_size([top, top, -1, -2], 9) fails :negative_weight(MemberPosition {
+    group: 0,
+    member: 2,
+  })
+}
+
+test "a flaw in the weights comes before a lack of room" {
+  expect fit_budget([[1, 2], [top, 1]], 0) fails :total_too_large(1)
+  expect fit_tolerance([[1, top - 1], [top - 1, 1], [top, 1]], Fraction(1)) fails :total_too_large(
+    2
+  )
+  expect fit_size([top, 1], 0) fails :total_too_large(0)
+}
+
+test "a tolerance below 1 comes before anything else" {
+  expect fit_tolerance([[-1]], Fraction(0)) fails :tolerance_below_one
+}
