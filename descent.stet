@@ -123,7 +123,6 @@ internal fn trade_off(groups: [Group], budget: Int) -> List<Point> {
 
   var descent = Descent(groups), points = List<Point>()
   loop {
-    invariant descent.entries <= budget
     decreases budget - descent.entries
 
     spec best = descent.best

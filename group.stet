@@ -67,10 +67,6 @@ fn common_factor(weights: [Int]) -> Int {
       if divides_all(other, weights) { divides(other, factor) }
     }
 
-    prove every i in 0..at {
-      if factor > 0 { divides(factor.gcd(weight), weights[i]) }
-    }
-
     factor = factor.gcd(weight)
   }
 

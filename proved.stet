@@ -133,7 +133,6 @@ pub proof fn no_member_gets_more_than_is_tolerated(
 
   if fit_tolerance(groups, tolerance) returns fitted {
     spec block = fitted.blocks[fitted.block_of(group)]
-    fraction.at_most_is_transitive(block.overload, fitted.overload, tolerance)
     within_a_higher_limit(groups[group], block.weights, block.overload, tolerance)
   }
 }

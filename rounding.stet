@@ -150,6 +150,7 @@ fn find_busiest(weights: [Int], counts: [Int]) -> Size {
 
   var busiest: Size = 0
   for member in 0..weights.size {
+    // No member so far is busier, unless none has had a positive weight yet.
     invariant every other in 0..member {
       if weights[busiest] == 0 {
         weights[other] == 0

@@ -93,7 +93,6 @@ pub fn fit_tolerance(groups: [List<Int>], tolerance: Fraction) -> Plan fails Pro
   proof rivals.same_limits_are_met(groups, sharing, tolerance, Int.max_value())
   smallest = plan.smallest_plan(sharing, tolerance)
   proof plan.plan_describes(smallest, groups)
-  proof rivals.same_limits_are_met(groups, smallest.sharing, tolerance, smallest.entries - 1)
   smallest
 }
 

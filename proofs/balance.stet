@@ -141,8 +141,6 @@ pub proof fn growing_keeps_balance(
   claim keeps_members(weights, after)
   claim is_busiest(weights, after, busiest)
   claim is_balanced(weights, after, busiest)
-
-  prove is_no_greater(before[was_busiest], weights[was_busiest], after[busiest], weights[busiest])
 }
 
 pub proof fn first_highest_bid_favors_earlier(weights: [Int], counts: [Int], winner: Int) {

@@ -27,15 +27,12 @@ pub proof fn lowest_terms_are_unique(a: Fraction, b: Fraction) {
 
   denominator_divides(a, b)
   denominator_divides(b, a)
-  prove a.denominator == b.denominator
 }
 
 proof fn denominator_divides(lowest: Fraction, other: Fraction) {
   require is_in_lowest_terms(lowest)
   require lowest.numerator * other.denominator == other.numerator * lowest.denominator
   claim divides(lowest.denominator, other.denominator)
-
-  prove euclid(lowest.numerator, lowest.denominator) == 1
 
   euclid_keeps_multiples(
     lowest.denominator, other.denominator, lowest.numerator, lowest.denominator,

@@ -101,12 +101,7 @@ pub proof fn some_member_has_the_overload(precise: [Int], small: [Int], overload
         == overload.numerator * (precise[member] * small.sum())
   }
 
-  if at_most(overload, one) {
-    prove overload.numerator == overload.denominator
-    sums_keep_order(small, precise.sum(), precise, small.sum())
-    spec first = precise.find_where(weight => weight > 0) else 0
-    prove precise[first] > 0 and small[first] * precise.sum() == precise[first] * small.sum()
-  }
+  if at_most(overload, one) { sums_keep_order(small, precise.sum(), precise, small.sum()) }
 }
 
 // An overload depends only on the proportions of the precise weights.

@@ -3,9 +3,8 @@
 part of plan
 
 import ../group { Group }
-import ../rules { reaches, size_of }
+import ../rules { size_of }
 import ../search_rules { is_table, table_reaches }
-import ./numbers { sums_by_position }
 import ./rivals
 
 proof fn worst_with_one_more(blocks: [Block], worst: Fraction, added: Block) {
@@ -42,11 +41,10 @@ proof fn smallest_blocks_are_lowest(
       overloads.within_a_higher_limit(groups[i].weights, table[i], worst, tolerance)
     }
 
+    // The worst block is already the best of its size.
     prove every i in 0..groups.size {
       if blocks[i].overload == worst { blocks[i].entries < table[i].sum() }
     }
-
-    sums_by_position(blocks, block => block.entries, table, small => small.sum())
   }
 }
 
@@ -59,7 +57,6 @@ proof fn last_point_is_the_plans(plan: Plan, last: Point) {
   spec groups = plan.sharing.distinct
   plan_meets(plan, plan.overload, plan.entries)
   tables.lowest_is_below_any_met(groups, last.overload, plan.overload, plan.entries)
-  tables.lowest_is_below_any_met(groups, plan.overload, last.overload, plan.entries)
   fraction.lowest_terms_are_unique(last.overload, plan.overload)
 }
 

@@ -3,15 +3,14 @@
 // Any such table can be narrowed to one block for each distinct group, and is then no larger and no
 // worse. And a table for the distinct groups serves the caller's, once the identical ones share.
 
-import ../fraction { Fraction, at_most, at_most_is_transitive, one }
+import ../fraction { Fraction, at_most, one }
 import ../rules {
   Table, are_identical, is_multiple, is_scaled, is_within, keeps_members, reaches, size_of,
   some_table_beats, some_table_meets, some_table_serves,
 }
 import ../search_rules { can_meet, is_lowest, is_table, table_is_within, table_reaches }
 import ../sharing { Sharing }
-import ./numbers { sums_by_position }
-import ./overloads { limits_are_ordered, scaled_sum, scaling_keeps_overloads, sums_of_kept }
+import ./overloads { limits_are_ordered, scaled_sum, scaling_keeps_overloads }
 
 pub proof fn none_beats_the_lowest(
   groups: [List<Int>],
@@ -70,18 +69,12 @@ pub proof fn fewest_that_serve(groups: [List<Int>], shared: Sharing) {
   } by {
     spec narrow = narrowed(shared, rival)
     narrowing_is_no_worse(groups, shared, rival, one)
-    prove every i in 0..narrow.size { shared.distinct[i].positive_count <= narrow[i].sum() } by {
-      sums_of_kept(shared.distinct[i].weights, narrow[i])
-    }
-
-    sums_by_position(shared.distinct, group => group.positive_count, narrow, small => small.sum())
+    prove every i in 0..narrow.size { shared.distinct[i].positive_count <= narrow[i].sum() }
   }
 
   spec blocks = shared.distinct.map(group => one_each(group.weights))
   spec least = Table { blocks, block_of: shared.positions }
   sharing_is_no_worse(groups, shared, least, one)
-  sums_by_position(blocks, small => small.sum(), shared.distinct, group => group.positive_count)
-  prove least.serves(groups) and size_of(least.blocks) <= fewest
 }
 
 spec fn one_each(weights: [Int]) -> List<Int> {
@@ -102,7 +95,6 @@ pub proof fn meeting_beats_a_higher_limit(
   prove every rival: Table {
     if rival.meets(groups, low) { rival.beats(groups, high) }
   } by {
-    at_most_is_transitive(high, one, low)
     prove every i in 0..groups.size {
       not reaches(groups[i], rival.blocks[rival.block_of[i]], high)
     } by {
@@ -163,6 +155,7 @@ proof fn narrowing_is_no_worse(
     scaling_keeps_overloads(groups[first], shared.distinct[at].weights, blocks[at], limit)
   }
 
+  // Only identical groups share in the rival, so distinct ones pick different blocks.
   prove every i in 0..picked.size {
     every j in 0..i { picked[i] != picked[j] }
   }

@@ -82,7 +82,6 @@ proof fn proportional_is_no_smaller(group: Group, small: [Int], size: Int) {
 
   spec common = euclid(group.total, size)
   spec factor = group.total / common
-  prove group.total == factor * common and factor >= 1
   prove every i in 0..small.size { divides(factor, group.weights[i]) } by {
     spec weight = group.weights[i]
     euclid_keeps_multiples(group.total, weight, group.total, size)

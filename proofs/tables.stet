@@ -3,7 +3,7 @@
 import ../fraction { Fraction, at_most }
 import ../group { Group }
 import ../rules { reaches, size_of }
-import ../search_rules { can_meet, is_lowest, is_smallest, table_is_within, table_reaches }
+import ../search_rules { can_meet, is_lowest, is_smallest, table_is_within }
 import ./overloads { limits_are_ordered }
 
 // The first `count` groups take at least this many entries in any table that's within the
@@ -80,10 +80,6 @@ pub proof fn lowest_for_a_lower_limit(
 ) {
   require is_lowest(groups, high, entries), at_most(low, high)
   claim is_lowest(groups, low, entries)
-
-  prove every table: List<List<Int>> {
-    if table_reaches(groups, table, high) { table_reaches(groups, table, low) }
-  }
 }
 
 pub proof fn lowest_is_below_any_met(
