@@ -20,6 +20,8 @@
    never makes it greater.
 5. No member is overloaded by more than I tolerate, and no smaller table would do.
 6. Identical groups share their entries, and I pay for them once.
+7. Fractions that have the same value are `==`.
+8. A valid request is never refused, and never panics. If mine is refused, the reason is true.
 
 ## Other rules
 - When two members have an equal claim on an entry, the earlier one gets it.
@@ -27,4 +29,5 @@
 - A group with no positive weight, such as one whose links are all down, is accepted. It gets no
   entries, and its overload is 1. A list of no groups is accepted too.
 - If a call has several problems, a tolerance below 1 is reported first, then the first group with a
-  flaw, and then a lack of room. In a group, the first negative weight comes before too large a total.
+  flaw, and then a lack of room. In a group, the first negative weight comes before too large a
+  total.

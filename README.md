@@ -51,7 +51,8 @@ demo/main.stet fits a switch's routes into a table.
 about a quarter of a second (bench/main.stet). `fit_tolerance` adds at most
 members / (tolerance - 1) entries to a group in that way, and answers a tolerance of exactly 1 at
 once. The time for `fit_size` doesn't depend on the size. Nothing limits a budget or a tolerance, so
-if they come from a stranger, limit them yourself.
+if they come from a stranger, limit them yourself. Look at `plan.entries` before you call
+`trade_off` too, since very uneven weights can need a huge table even for a loose tolerance.
 
 ## What's proved
 These hold for every input. A table here is any choice of small weights for the groups that you
@@ -69,11 +70,13 @@ gave, that keeps the second rule and in which only identical groups share entrie
   come in the order that their groups first appear.
 - The trade-off runs from the smallest table to the plan's own size and overload. Each point is the
   best for its size, and no size that helps is left out.
-- A call is refused exactly when one of the reasons above holds, and what its `Problem` says is true,
-  such as which weight is negative or how many entries it would take.
+- A call is refused exactly when one of the reasons above holds, and what its `Problem` says is
+  true, such as which weight is negative or how many entries it would take.
 - The three calls and `trade_off` always end, and never panic, unless memory runs out.
 
-The terms of those claims are in rules.stet, and the spec's own promises are in proved.stet.
+The proofs don't limit time or memory. The claims are on the calls in smallweights.stet and
+plan.stet, and their terms are in rules.stet. proved.stet states the promises as a caller sees them,
+and spells out the arithmetic of an overload a second time.
 
 ## What's only tested, or checked at run time
 Tests cover how fractions print and convert to floats, and which of several problems is reported.
@@ -82,4 +85,4 @@ The other gives the exact blocks, ties and order included, for a budget of up to
 100 groups of up to 64 members. The times above are only measured.
 
 Asking for a group that a plan doesn't have panics, as does a `Fraction` with a negative part or a
-denominator of 0.
+denominator of 0. Those are checked on every call, and tests show each panic.
