@@ -6,3 +6,8 @@ expect "{Problem.too_few_entries(3)}" == "it takes 3 entries to give each positi
 expect "{Problem.no_positive_weight}" == "there's no positive weight to give the entries to"
 expect "{Problem.tolerance_below_one}" == "a tolerance is at least 1, so 5% too much is 105/100"
 expect "{Problem.table_too_large}" == "the table would take more entries than an Int holds"
+
+// Every other problem can come from a call that takes no tolerance.
+test "only a refusal of the tolerance itself speaks of one" (problem: Problem) {
+  expect "{problem}".contains("tolerance") == (problem is :tolerance_below_one)
+}
