@@ -17,7 +17,7 @@ pub Problem is Shown {
       :too_few_entries(needed) => "it takes {needed} entries to give each positive weight one"
       :no_positive_weight => "there's no positive weight to give the entries to"
       :tolerance_below_one => "a tolerance is at least 1, so 5% too much is 105/100"
-      :table_too_large => "that tolerance takes more entries than an Int holds"
+      :table_too_large => "the table would take more entries than an Int holds"
     }
   }
 }
