@@ -14,7 +14,8 @@ pub Problem is Shown {
     match self {
       :negative_weight(at) => "weight {at.member} of group {at.group} is negative"
       :total_too_large(group) => "the weights of group {group} add up to more than an Int holds"
-      :too_few_entries(needed) => "it takes {needed} entries to give each positive weight one"
+      :too_few_entries(needed) =>
+        "it takes {needed.with_noun("entry", "entries")} to give each positive weight one"
       :no_positive_weight => "there's no positive weight to give the entries to"
       :tolerance_below_one => "a tolerance is at least 1, so 5% too much is 105/100"
       :table_too_large => "the table would take more entries than an Int holds"
