@@ -65,7 +65,9 @@ gave, that keeps the second rule and in which only identical groups share entrie
   one, and its worst overload is no greater.
 - No smaller table is within the tolerance, or as good as the one that a budget gave.
 - No weights of the same size have a lower overload than a block's, from `fit_size` or in a plan.
-- If an entry would overload two members equally, the earlier one gets it.
+- Once every positive weight has an entry, each further one goes to the member that it overloads
+  least, and of those to the earliest. So equal weights differ by one entry at most, and a heavier
+  member never gets fewer entries than a lighter one.
 - Groups with the same proportions in the same positions share one block, and no others do. Blocks
   come in the order that their groups first appear.
 - The trade-off runs from the smallest table to the plan's own size and overload. Each point is the

@@ -198,6 +198,28 @@ pub proof fn the_earlier_member_wins_a_tie(
   }
 }
 
+// This holds of all the members, and not just the one that sets the overload.
+pub proof fn no_member_is_more_than_an_entry_behind_another(
+  groups: [List<Int>],
+  fitted: Plan,
+  group: Size,
+  member: Size,
+  other: Size,
+) {
+  require fitted.describes(groups), group < groups.size
+  require member < groups[group].size, other < groups[group].size
+
+  spec precise = groups[group]
+  spec small = fitted.weights(group)
+
+  claim if small[other] > 1 {
+    (small[member] + 1) * precise[other] >= small[other] * precise[member]
+  }
+
+  claim if precise[member] == precise[other] { small[member] + 1 >= small[other] }
+  claim if precise[member] > precise[other] { small[member] >= small[other] }
+}
+
 pub proof fn the_trade_off_runs_from_the_smallest_table_to_the_plan(
   groups: [List<Int>],
   fitted: Plan,

@@ -6,11 +6,11 @@
 
 import ./fraction { Fraction, at_most, is_in_lowest_terms, one }
 import ./group { Group }
-import ./proofs/balance { is_balanced, is_busiest, is_head_start }
+import ./proofs/balance { is_busiest, is_head_start }
 import ./proofs/numbers { is_no_greater }
 import ./proofs/overloads
 import ./ranking { Ranking }
-import ./rules { favors_earlier, has_overload, is_lowest_at, keeps_members }
+import ./rules { favors_earlier, has_overload, is_evenly_spread, is_lowest_at, keeps_members }
 
 // A group's small weights, which take up one run of a table.
 pub data Block {
@@ -27,9 +27,12 @@ pub spec fn Block.describes(self, precise: [Int]) -> Bool {
     and is_in_lowest_terms(@overload)
 }
 
-// No weights of the block's size have a lower overload, and ties went to the earlier members.
+// No weights of the block's size have a lower overload. Each entry went to the member that it
+// overloads least, and ties went to the earlier members.
 pub spec fn Block.is_best_for(self, precise: [Int]) -> Bool {
-  is_lowest_at(precise, @entries, @overload) and favors_earlier(precise, @weights)
+  is_lowest_at(precise, @entries, @overload)
+    and is_evenly_spread(precise, @weights)
+    and favors_earlier(precise, @weights)
 }
 
 internal type Rounding {
@@ -40,10 +43,8 @@ internal type Rounding {
   bids: Ranking,
 }
   claim keeps_members(@group.weights, @counts) and @size == @counts.sum()
-  claim @group.total == 0
-    or (is_busiest(@group.weights, @counts, @busiest)
-      and is_balanced(@group.weights, @counts, @busiest))
-  claim favors_earlier(@group.weights, @counts)
+  claim @group.total == 0 or is_busiest(@group.weights, @counts, @busiest)
+  claim is_evenly_spread(@group.weights, @counts) and favors_earlier(@group.weights, @counts)
   claim @bids.scores.size == @counts.size and every member in 0..@counts.size {
     @bids.scores[member].numerator == @group.weights[member]
       and @bids.scores[member].denominator == @counts[member] + 1
@@ -58,9 +59,7 @@ internal fn Rounding.new(group: Group, size: Int) -> Rounding {
   busiest = find_busiest(group.weights, counts)
   proof balance.head_start_fits(group.weights, counts, size - group.positive_count)
   proof balance.head_start_has_no_ties(group.weights, counts, size - group.positive_count)
-  prove if group.total > 0 { is_balanced(group.weights, counts, busiest) } by {
-    balance.head_start_is_balanced(group.weights, counts, size - group.positive_count, busiest)
-  }
+  proof balance.head_start_is_even(group.weights, counts, size - group.positive_count)
 
   var rounding = Rounding {
     group,
@@ -84,11 +83,12 @@ internal fn Rounding.grow(edit self) {
   winner = @bids.leader() else panic("a group with a positive total has members")
   member = winner.position
   proof balance.first_highest_bid_favors_earlier(@group.weights, @counts, member)
+  proof balance.highest_bid_spreads_evenly(@group.weights, @counts, member)
   @counts[member] += 1
   @size += 1
   @bids.rescore_leader(bid(@group.weights[member], @counts[member]))
   if is_busier(@group.weights, @counts, member, @busiest) { @busiest = member }
-  proof balance.growing_keeps_balance(
+  proof balance.growing_tracks_the_busiest(
     @group.weights,
     old @counts,
     @counts,
@@ -110,7 +110,7 @@ internal fn Rounding.overload(self) -> Fraction {
     i128(@group.weights[@busiest]) * @size,
   )
   proof balance.busiest_sets_overload(@group.weights, @counts, @busiest, load)
-  proof balance.balanced_is_lowest(@group.weights, @counts, @busiest, load)
+  proof balance.even_is_lowest(@group.weights, @counts, @busiest, load)
   load
 }
 

@@ -70,6 +70,17 @@ pub spec fn favors_earlier(precise: [Int], small: [Int]) -> Bool {
   }
 }
 
+// Beyond its first, no member has an entry that would overload another member less. The overload
+// doesn't settle this, since it only looks at the busiest member.
+pub spec fn is_evenly_spread(precise: [Int], small: [Int]) -> Bool {
+  opaque
+  small.size == precise.size and every member in 0..precise.size {
+    small[member] <= 1 or every other in 0..precise.size {
+      is_no_greater(small[member], precise[member], small[other] + 1, precise[other])
+    }
+  }
+}
+
 // It takes at least this many entries to be within the tolerance.
 pub spec fn needs(precise: [Int], tolerance: Fraction, size: Int) -> Bool {
   opaque

@@ -121,6 +121,7 @@ pub fn fit_size(weights: [Int], size: Int) -> Block fails Problem {
   block = Rounding(group, size).block()
   proof overloads.scaling_keeps_overloads(weights, group.weights, block.weights, block.overload)
   proof overloads.scaling_keeps_lowest(weights, group.weights, size, block.overload)
+  proof overloads.scaling_keeps_spread(weights, group.weights, block.weights)
   proof overloads.scaling_keeps_ties(weights, group.weights, block.weights)
   block
 }

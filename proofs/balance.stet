@@ -1,8 +1,10 @@
 // Why a rounding is the best of its size.
 
 import ../fraction { Fraction }
-import ../rules { favors_earlier, has_overload, is_lowest_at, keeps_members, reaches }
-import ./numbers { is_no_greater, sums_by_position, sums_keep_order }
+import ../rules {
+  favors_earlier, has_overload, is_evenly_spread, is_lowest_at, keeps_members, reaches,
+}
+import ./numbers { chain_ratios, is_no_greater, sums_by_position, sums_keep_order }
 
 // No member has more entries for its weight than this one.
 pub spec fn is_busiest(weights: [Int], counts: [Int], busiest: Int) -> Bool {
@@ -12,15 +14,6 @@ pub spec fn is_busiest(weights: [Int], counts: [Int], busiest: Int) -> Bool {
     and every other in 0..weights.size {
       is_no_greater(counts[other], weights[other], counts[busiest], weights[busiest])
     }
-}
-
-// This member has no entry to spare, or any other that took one would be at least as busy.
-pub spec fn is_balanced(weights: [Int], counts: [Int], member: Int) -> Bool {
-  counts.size == weights.size
-    and 0 <= member < weights.size
-    and (counts[member] <= 1 or every other in 0..weights.size {
-      is_no_greater(counts[member], weights[member], counts[other] + 1, weights[other])
-    })
 }
 
 pub spec fn is_load_of(weights: [Int], counts: [Int], member: Int, load: Fraction) -> Bool {
@@ -39,8 +32,8 @@ pub proof fn busiest_sets_overload(weights: [Int], counts: [Int], busiest: Int, 
   sums_keep_order(counts, weights[busiest], weights, counts[busiest])
 }
 
-pub proof fn balanced_is_lowest(weights: [Int], counts: [Int], busiest: Int, load: Fraction) {
-  require keeps_members(weights, counts), is_balanced(weights, counts, busiest)
+pub proof fn even_is_lowest(weights: [Int], counts: [Int], busiest: Int, load: Fraction) {
+  require keeps_members(weights, counts), is_evenly_spread(weights, counts)
   require is_load_of(weights, counts, busiest, load), weights[busiest] > 0
   claim is_lowest_at(weights, counts.sum(), load)
 
@@ -61,7 +54,7 @@ proof fn rival_is_no_better(
   load: Fraction,
   rival: [Int],
 ) {
-  require keeps_members(weights, counts), is_balanced(weights, counts, busiest)
+  require keeps_members(weights, counts), is_evenly_spread(weights, counts)
   require is_load_of(weights, counts, busiest, load), weights[busiest] > 0
   require keeps_members(weights, rival), rival.sum() == counts.sum()
   claim reaches(weights, rival, load)
@@ -114,8 +107,8 @@ proof fn scale_ratios(a: Int, b: Int, c: Int, d: Int, top: Int, bottom: Int) {
   claim is_no_greater(a * top, b * bottom, c * top, d * bottom)
 }
 
-// Giving an entry to the highest bidder keeps the busiest member balanced.
-pub proof fn growing_keeps_balance(
+// Only the member that gets an entry can overtake the busiest one.
+pub proof fn growing_tracks_the_busiest(
   weights: [Int],
   before: [Int],
   after: [Int],
@@ -123,9 +116,7 @@ pub proof fn growing_keeps_balance(
   was_busiest: Int,
   busiest: Int,
 ) {
-  require keeps_members(weights, before),
-    is_busiest(weights, before, was_busiest),
-    is_balanced(weights, before, was_busiest)
+  require keeps_members(weights, before), is_busiest(weights, before, was_busiest)
   require 0 <= winner < weights.size, after == before.with_item_at(winner, before[winner] + 1)
   require every other in 0..weights.size {
     is_no_greater(weights[other], before[other] + 1, weights[winner], before[winner] + 1)
@@ -140,7 +131,29 @@ pub proof fn growing_keeps_balance(
 
   claim keeps_members(weights, after)
   claim is_busiest(weights, after, busiest)
-  claim is_balanced(weights, after, busiest)
+
+  prove every other in 0..weights.size {
+    is_no_greater(after[other], weights[other], after[busiest], weights[busiest])
+  } by {
+    chain_ratios(
+      after[other],
+      weights[other],
+      after[was_busiest],
+      weights[was_busiest],
+      after[busiest],
+      weights[busiest],
+    )
+  }
+}
+
+pub proof fn highest_bid_spreads_evenly(weights: [Int], counts: [Int], winner: Int) {
+  require keeps_members(weights, counts), is_evenly_spread(weights, counts)
+  require 0 <= winner < weights.size
+  require every other in 0..weights.size {
+    is_no_greater(weights[other], counts[other] + 1, weights[winner], counts[winner] + 1)
+  }
+
+  claim is_evenly_spread(weights, counts.with_item_at(winner, counts[winner] + 1))
 }
 
 pub proof fn first_highest_bid_favors_earlier(weights: [Int], counts: [Int], winner: Int) {
@@ -164,9 +177,9 @@ pub spec fn is_head_start(weights: [Int], counts: [Int], size: Int) -> Bool {
   }
 }
 
-pub proof fn head_start_is_balanced(weights: [Int], counts: [Int], size: Int, member: Int) {
-  require is_head_start(weights, counts, size), size >= 0, 0 <= member < weights.size
-  claim is_balanced(weights, counts, member)
+pub proof fn head_start_is_even(weights: [Int], counts: [Int], size: Int) {
+  require is_head_start(weights, counts, size), size >= 0
+  claim is_evenly_spread(weights, counts)
 }
 
 pub proof fn head_start_has_no_ties(weights: [Int], counts: [Int], size: Int) {

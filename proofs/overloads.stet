@@ -2,8 +2,8 @@
 
 import ../fraction { Fraction, at_most, one }
 import ../rules {
-  favors_earlier, has_overload, is_lowest_at, is_multiple, is_scaled, is_within, keeps_members,
-  reaches,
+  favors_earlier, has_overload, is_evenly_spread, is_lowest_at, is_multiple, is_scaled, is_within,
+  keeps_members, reaches,
 }
 import ./numbers { chain_ratios, is_no_greater, sums_keep_order }
 
@@ -132,6 +132,11 @@ pub proof fn scaling_keeps_lowest(precise: [Int], reduced: [Int], size: Int, lim
   } by {
     scaling_keeps_overloads(precise, reduced, rival, limit)
   }
+}
+
+pub proof fn scaling_keeps_spread(precise: [Int], reduced: [Int], small: [Int]) {
+  require is_multiple(precise, reduced), is_evenly_spread(reduced, small)
+  claim is_evenly_spread(precise, small)
 }
 
 pub proof fn scaling_keeps_ties(precise: [Int], reduced: [Int], small: [Int]) {

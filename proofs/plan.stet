@@ -97,6 +97,7 @@ internal proof fn plan_describes(plan: Plan, groups: [List<Int>]) {
     spec reduced = plan.sharing.distinct[plan.sharing.positions[i]].weights
     overloads.scaling_keeps_overloads(groups[i], reduced, block.weights, block.overload)
     overloads.scaling_keeps_lowest(groups[i], reduced, block.entries, block.overload)
+    overloads.scaling_keeps_spread(groups[i], reduced, block.weights)
     overloads.scaling_keeps_ties(groups[i], reduced, block.weights)
   }
 }

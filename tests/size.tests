@@ -7,6 +7,7 @@ expect fit_size([2, 2, 3, 5], 7)
 
 expect fit_size([1, 0, 1000], 2).weights == [1, 0, 1]
 expect fit_size([7, 7, 7], 5).weights == [2, 2, 1]
+expect fit_size([1, 100, 100], 21).weights == [1, 10, 10]  // [1, 19, 1] has the same overload.
 expect fit_size([0, 0], 0) == Block { weights: [0, 0], entries: 0, overload: Fraction(1) }
 
 expect fit_size([1, 0, 2], 1) fails :too_few_entries(2)
