@@ -42,6 +42,7 @@ internal fn Fraction.reduced(self) -> Fraction {
 
 // Returns -1, 0 or 1, as this fraction is less than, equal to or greater than the other.
 pub fn Fraction.compare(self, other: Fraction) -> Int {
+  claim -1 <= result <= 1
   claim (result <= 0) == at_most(self, other)
   claim (result >= 0) == at_most(other, self)
   claim never panics
