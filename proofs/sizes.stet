@@ -89,8 +89,6 @@ proof fn proportional_is_no_smaller(group: Group, small: [Int], size: Int) {
     scaling_keeps_order(weight, quotient * factor, common)
   }
 
-  prove divides_all(factor, group.weights)
-
   // The group has no common factor, so its total divides the size.
   prove factor == 1
 }
