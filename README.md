@@ -52,7 +52,11 @@ about a quarter of a second (bench/main.stet). `fit_tolerance` adds at most
 members / (tolerance - 1) entries to a group in that way, and answers a tolerance of exactly 1 at
 once. The time for `fit_size` doesn't depend on the size. Nothing limits a budget or a tolerance, so
 if they come from a stranger, limit them yourself. Look at `plan.entries` before you call
-`trade_off` too, since very uneven weights can need a huge table even for a loose tolerance.
+`trade_off` too, since very uneven weights can need a huge table even for a loose tolerance, and the
+trade-off can have a point of 40 bytes for each entry.
+
+Give `fit_budget` the room that you really have. Unless the exact weights fit, it tries the whole
+budget, even if the plan that it returns is tiny.
 
 ## What's proved
 These hold for every input. A table here is any choice of small weights for the groups that you
@@ -81,10 +85,10 @@ plan.stet, and their terms are in rules.stet. proved.stet states the promises as
 and spells out the arithmetic of an overload a second time.
 
 ## What's only tested, or checked at run time
-Tests cover how fractions print and convert to floats, and which of several problems is reported.
-They also compare all three calls and the trade-off with two models. One tries every small table.
-The other gives the exact blocks, ties and order included, for a budget of up to 8,192 entries among
-100 groups of up to 64 members. The times above are only measured.
+Tests cover how fractions print and convert to floats, how a problem is worded, and which of several
+is reported. They also compare all three calls and the trade-off with two models. One tries every
+small table. The other gives the exact blocks, ties and order included, for a budget of up to 8,192
+entries among 100 groups of up to 64 members. The times above are only measured.
 
 Asking for a group that a plan doesn't have panics, as does a `Fraction` with a negative part or a
 denominator of 0. Those are checked on every call, and tests show each panic.
