@@ -51,6 +51,13 @@ pub fn Plan.weights(self, group: Size) -> [Int] {
   @blocks[@block_of(group)].weights
 }
 
+// Returns a group's overload, which is measured against its own precise weights.
+pub fn Plan.overload_of(self, group: Size) -> Fraction {
+  require group < @group_count()
+
+  @blocks[@block_of(group)].overload
+}
+
 // Returns what smaller tables could do: each size at which the worst overload falls, from the
 // smallest possible table up to this one. It's worked out on request, since it may have a point for
 // every entry.

@@ -9,6 +9,12 @@ test "entries go to the group whose overload is worst" {
   expect plan.overload == Fraction(5, 4)
 }
 
+test "each group is told its own overload" {
+  plan = fit_budget([[49, 51], [48, 52]], 4)
+  expect plan.blocks.size == 2
+  expect plan.overload_of(0) == Fraction(50, 49) and plan.overload_of(1) == Fraction(25, 24)
+}
+
 test "an entry that would make things worse isn't used" {
   expect fit_budget([[49, 51]], 3).weights(0) == [1, 1]
 }

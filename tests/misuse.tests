@@ -13,9 +13,10 @@ expect fit_budget(groups, 9).weights(2) == [3, 1]
 test "asking for a group that a plan doesn't have panics" {
   plan = fit_budget(groups, 9)
   group = each(3, -1, Int.max_value(), Int.min_value())
-  sim.allow_panics(2)
+  sim.allow_panics(3)
   expect tasks.isolated(() => plan.block_of(group)) fails StopReport { reason: :panic, .. }
   expect tasks.isolated(() => plan.weights(group).size) fails StopReport { reason: :panic, .. }
+  expect tasks.isolated(() => plan.overload_of(group)) fails StopReport { reason: :panic, .. }
 }
 
 test "a plan for no groups has no group 0" {

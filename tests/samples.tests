@@ -55,7 +55,7 @@ pub fn expect_true_plan(groups: [List<Int>], plan: Plan) {
   for i, precise in groups {
     block = plan.blocks[plan.block_of(i)]
     expect_true_block(precise, block)
-    expect plan.weights(i) == block.weights
+    expect plan.weights(i) == block.weights and plan.overload_of(i) == block.overload
     if worst.is_below(ratio_of(block.overload)) { worst = ratio_of(block.overload) }
     for j in 0..i {
       expect (plan.block_of(i) == plan.block_of(j)) == model.is_identical(precise, groups[j])
