@@ -35,8 +35,19 @@ pub fn overload(precise: [Int], small: [Int]) -> Ratio {
   worst
 }
 
+// The greatest overload of several groups that use the same small weights.
+pub fn worst_overload(groups: [List<Int>], small: [Int]) -> Ratio {
+  var worst = Ratio { top: 1, bottom: 1 }
+  for precise in groups {
+    ratio = overload(precise, small)
+    if worst.is_below(ratio) { worst = ratio }
+  }
+
+  worst
+}
+
 // Every list of small weights that has this size and keeps the members.
-fn fillings(precise: [Int], size: Int) -> List<List<Int>> {
+pub fn fillings(precise: [Int], size: Int) -> List<List<Int>> {
   weight = precise.last() else return if size == 0 { [List<Int>()] } else { [] }
   var all = List<List<Int>>()
   for count in min(weight, 1)..=if weight == 0 { 0 } else { size } {
