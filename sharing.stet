@@ -6,7 +6,7 @@ import ./proofs/sizes
 import ./rules { are_identical, is_acceptable, is_flaw_in, is_multiple }
 
 internal data Sharing {
-  distinct: List<Group>,  // In the order that they first appear.
+  distinct: List<Group>,  // In the order that they first appear, unless they're reordered.
   positions: List<Size>,  // For each of the caller's groups, where it is in `distinct`.
 }
 
@@ -52,6 +52,16 @@ internal fn share(groups: [List<Int>]) -> Sharing fails Problem {
   }
 
   Sharing { distinct, positions }
+}
+
+// `order` lists the distinct groups' old positions, in their new order.
+internal fn Sharing.reordered(self, order: [Size]) -> Sharing {
+  var moved_to = List<Size>.filled(order.size, 0)
+  for at, position in order { moved_to[position] = at }
+  Sharing {
+    distinct: order.map(position => @distinct[position]),
+    positions: @positions.map(position => moved_to[position]),
+  }
 }
 
 // Each of the caller's groups has the proportions of its distinct one, and none of those is spare.

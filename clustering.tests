@@ -1,0 +1,40 @@
+// The caller's groups in each cluster.
+fn members(groups: [List<Int>]) -> List<List<Int>> {
+  clustering = Clustering(groups)
+  everyone = List.filled_by(groups.size, group => Int(group))
+  clustering.clusters.map(cluster => {
+    everyone.filter(group => cluster.from <= clustering.sharing.positions[group] < cluster.to)
+  })
+}
+
+expect members([]).is_empty()
+expect members([[1, 2], [2, 4]]) == [[0, 1]]
+
+expect members([[33, 67], [50, 50], [34, 66], [51, 49]])[..3] == [[0, 1, 2, 3], [0, 2], [1, 3]]
+
+test "an odd group out doesn't part those that are nearly alike" {
+  groups = List.filled_by(100, at => List.filled_by(3, member => 10_000 + at * member))
+  expect members(groups + [[1, 1, 9]]).has(List.filled_by(100, group => Int(group)))
+}
+
+test "groups that are too close to tell apart are halved evenly" {
+  groups = List.filled_by(8, at => List.filled_by(2, member => (1 << 61) + at + member))
+  expect members(groups)[1].size == 4
+}
+
+type Tiny = Int where 0 <= it <= 3
+type Few = List<Tiny> where it.size <= 3
+
+test "each pattern has a cluster, and so does each distinct group" (drafts: [Few]) {
+  groups = drafts.map(few => few.map(weight => Int(weight)))
+  reduced = groups.map(precise => Group(precise, 0))
+  everyone = List.filled_by(groups.size, group => Int(group))
+  found = members(groups)
+  sharing = Clustering(groups).sharing
+  for at, group in reduced {
+    pattern = groups[at].map(weight => weight > 0)
+    expect found.has(everyone.filter(other => groups[other].map(weight => weight > 0) == pattern))
+    expect found.has(everyone.filter(other => reduced[other] == group))
+    expect sharing.distinct[sharing.positions[at]] == group
+  }
+}
