@@ -42,8 +42,12 @@ internal fn Selection.set_offer(edit self, cluster: Size, offer: Point?) {
   }
 }
 
-// Returns the cluster whose block a distinct group uses.
-internal fn Selection.cluster_of(self, group: Size) -> Size {
+// Given each cluster's own block, returns the one that each distinct group uses.
+internal fn Selection.table(self, blocks: [List<Int>]) -> List<List<Int>> {
+  List.filled_by(@clustering.sharing.distinct.size, group => blocks[@cluster_of(group)])
+}
+
+fn Selection.cluster_of(self, group: Size) -> Size {
   var at: Size = 0
   while @standings[at].worst != at and @clustering.clusters[at].halves is some((first, second)) {
     at = if group < @clustering.clusters[first].to { first } else { second }

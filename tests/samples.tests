@@ -49,6 +49,23 @@ pub fn groups_of(drafts: Drafts) -> List<List<Int>> {
   groups
 }
 
+// Most of these groups may share. Each is near one of the shapes, and some have a member down.
+pub type Nearby { shape: Tiny, nudges: (Tiny, Tiny, Tiny), down: Tiny }
+
+pub type Crowd { shapes: [(Weight, Weight, Weight); 2], groups: List<Nearby> }
+  where groups.size <= 6
+
+pub fn crowd_of(crowd: Crowd) -> List<List<Int>> {
+  crowd.groups.map(near => {
+    (a, b, c) = crowd.shapes[near.shape % 2]
+    shape = weights_of([a, b, c])
+    nudges = [near.nudges.0, near.nudges.1, near.nudges.2]
+    List.filled_by(3, member => {
+      if near.down == member + 5 { 0 } else { shape[member] + nudges[member] }
+    })
+  })
+}
+
 // The plan's numbers are those of its weights, and just the identical groups share a block.
 pub fn expect_true_plan(groups: [List<Int>], plan: Plan) {
   var worst = Ratio { top: 1, bottom: 1 }
