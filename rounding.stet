@@ -125,6 +125,14 @@ internal fn Rounding.block(self) -> Block {
   Block { weights: @counts, entries: @size, overload }
 }
 
+// Returns the overload of any small weights that keep the group's members, in lowest terms.
+internal fn overload_of(group: Group, small: Group) -> Fraction {
+  if small.total == 0 { return one }
+
+  busiest = find_busiest(group.weights, small.weights)
+  Fraction(i128(small.weights[busiest]) * group.total, i128(group.weights[busiest]) * small.total)
+}
+
 // Gives each member its share of `size` entries, rounded down, but at least one if its weight is
 // positive. Growing one entry at a time would pass through these counts too.
 fn head_start(group: Group, size: Int) -> List<Int> {

@@ -5,10 +5,12 @@ pub module
 
 must not panic
 
+import ./clustering { Clustering }
 import ./descent
 import ./fraction { at_most }
 import ./group { Group }
 import ./plan
+import ./pooled_descent
 import ./problem
 import ./proofs/overloads
 import ./proofs/rivals
@@ -94,6 +96,24 @@ pub fn fit_tolerance(groups: [List<Int>], tolerance: Fraction) -> Plan fails Pro
   smallest = plan.smallest_plan(sharing, tolerance)
   proof plan.plan_describes(smallest, groups)
   smallest
+}
+
+// Like `fit_budget`, but groups that are nearly alike may share a block too, if their positive
+// weights are in the same positions. The worst overload is never greater than `fit_budget`'s,
+// though some other pooling may have a lower one.
+pub fn fit_budget_pooled(groups: [List<Int>], budget: Int) -> Plan fails Problem {
+  clustered = Clustering(groups)
+  distinct = clustered.sharing.distinct
+
+  // This saves a caller who has more than enough room from waiting for the whole descent.
+  exact_size = distinct.sum(group => i128(group.total))
+  if exact_size <= budget {
+    return plan.pooled_plan(clustered, distinct.map(group => group.weights), Int(exact_size))
+  }
+
+  best = pooled_descent.best_point(clustered, budget)
+  table = pooled_descent.table_at(clustered, best)
+  plan.pooled_plan(clustered, table, best.entries)
 }
 
 // Returns the small weights that add up to exactly `size` and have the lowest overload, as for a

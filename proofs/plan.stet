@@ -49,7 +49,7 @@ proof fn smallest_blocks_are_lowest(
 }
 
 proof fn last_point_is_the_plans(plan: Plan, last: Point) {
-  require last.entries <= plan.entries, is_in_lowest_terms(last.overload)
+  require plan.pooling is none, last.entries <= plan.entries, is_in_lowest_terms(last.overload)
   require can_meet(plan.sharing.distinct, last.overload, last.entries)
   require is_lowest(plan.sharing.distinct, last.overload, plan.entries)
   claim last.entries == plan.entries and last.overload == plan.overload
@@ -61,7 +61,7 @@ proof fn last_point_is_the_plans(plan: Plan, last: Point) {
 }
 
 proof fn plan_meets(plan: Plan, limit: Fraction, entries: Int) {
-  require at_most(plan.overload, limit), plan.entries <= entries
+  require plan.pooling is none, at_most(plan.overload, limit), plan.entries <= entries
   claim can_meet(plan.sharing.distinct, limit, entries)
 
   spec groups = plan.sharing.distinct
@@ -85,7 +85,7 @@ internal proof fn plan_is_a_table(plan: Plan, groups: [List<Int>], limit: Fracti
 }
 
 internal proof fn plan_describes(plan: Plan, groups: [List<Int>]) {
-  require are_acceptable(groups), is_in_order(plan.sharing.positions)
+  require plan.pooling is none, are_acceptable(groups), is_in_order(plan.sharing.positions)
   require plan.sharing.stands_for(groups), plan.sharing.shares_identical(groups)
   claim plan.describes(groups)
 

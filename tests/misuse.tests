@@ -1,7 +1,7 @@
 // The panics that README.md promises, for a caller's mistakes.
 
 import sim
-import smallweights { Fraction, fit_budget }
+import smallweights { Fraction, fit_budget, fit_budget_pooled }
 import tasks { StopReport }
 
 // Of these three groups two share, so the last group is past the last block.
@@ -11,7 +11,7 @@ expect fit_budget(groups, 9).block_of(2) == 1
 expect fit_budget(groups, 9).weights(2) == [3, 1]
 
 test "asking for a group that a plan doesn't have panics" {
-  plan = fit_budget(groups, 9)
+  plan = each(fit_budget(groups, 9), fit_budget_pooled(groups, 2))
   group = each(3, -1, Int.max_value(), Int.min_value())
   sim.allow_panics(3)
   expect tasks.isolated(() => plan.block_of(group)) fails StopReport { reason: :panic, .. }

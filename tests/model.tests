@@ -113,6 +113,12 @@ pub fn kinds(groups: [List<Int>]) -> List<List<Int>> {
   found
 }
 
+// One entry for each positive position of each different pattern of those.
+pub fn smallest_pooled_size(groups: [List<Int>]) -> Int {
+  patterns = Set.of(groups.map(precise => precise.map(weight => min(weight, 1))))
+  patterns.keys().sum(pattern => pattern.sum())
+}
+
 pub fn is_identical(a: [Int], b: [Int]) -> Bool {
   a.size == b.size
     and (a.sum() == 0) == (b.sum() == 0)

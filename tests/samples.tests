@@ -85,3 +85,51 @@ pub fn expect_true_plan(groups: [List<Int>], plan: Plan) {
   expect ratio_of(plan.overload).equals(worst)
   expect plan.overload == Fraction(plan.overload.numerator, plan.overload.denominator)
 }
+
+// The same for a pooled plan, whose blocks are all used, in order, and no two of them alike.
+pub fn expect_true_pooled_plan(groups: [List<Int>], plan: Plan) {
+  var users = List<List<List<Int>>>()
+  for i, precise in groups {
+    expect plan.block_of(i) <= users.size
+    if plan.block_of(i) == users.size { users.push([]) }
+    users[plan.block_of(i)].push(precise)
+    expect plan.weights(i) == plan.blocks[plan.block_of(i)].weights
+    expect model.keeps_members(precise, plan.weights(i))
+    expect plan.overload_of(i) == fraction_of(model.overload(precise, plan.weights(i)))
+    for j in 0..i {
+      if model.is_identical(precise, groups[j]) { expect plan.block_of(i) == plan.block_of(j) }
+    }
+  }
+
+  expect plan.group_count() == groups.size and plan.blocks.size == users.size
+  var worst = Ratio { top: 1, bottom: 1 }
+  for at, block in plan.blocks {
+    expect block.entries == block.weights.sum()
+    expect block.overload == fraction_of(model.worst_overload(users[at], block.weights))
+    expect not plan.blocks[..at].any(other => model.is_identical(block.weights, other.weights))
+    if worst.is_below(ratio_of(block.overload)) { worst = ratio_of(block.overload) }
+  }
+
+  expect plan.entries == plan.blocks.sum(block => block.entries)
+  expect plan.overload == fraction_of(worst)
+}
+
+fn fraction_of(ratio: Ratio) -> Fraction { Fraction(ratio.top, ratio.bottom) }
+
+// A plan's blocks, the block that each group uses, and each group's overload.
+pub fn summary(plan: Plan) -> Text {
+  used = List.filled_by(plan.group_count(), group => plan.block_of(group))
+  overloads = List.filled_by(plan.group_count(), group => "{plan.overload_of(group)}")
+  "{plan.blocks.map(block => block.weights)} {used} {overloads.join(" ")}"
+}
+
+pub fn points_of(plan: Plan) -> Text {
+  plan.trade_off().map(point => "{point.entries}: {point.overload}").join(", ")
+}
+
+// 1,000 routes of 8 members. They have 20 shapes, and each weight is off by up to 1%.
+pub fn measured_routes() -> List<List<Int>> {
+  List.filled_by(1000, route => List.filled_by(8, member => {
+    (3 + (route % 20 + 1) * (member + 1) % 23) * (9901 + route * (member + 3).pow(2) % 199)
+  }))
+}
