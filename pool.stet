@@ -22,22 +22,58 @@ internal type Pool {
 }
 
 // Starts with one entry for each positive weight. Returns none if the groups may not share.
-internal fn Pool.of(groups: [Group]) -> Pool? {
+internal fn Pool.of(groups: [Group]) -> Pool? { at_level(try least_shares(groups), 0) }
+
+// Starts at a size that's close to the first that could be within the tolerance, and not past it.
+// Returns none if the groups may not share, or are too far apart for the tolerance.
+internal fn Pool.short_of(groups: [Group], tolerance: Fraction) -> Pool? {
   shares = try least_shares(groups)
-  counts = shares.map(share => min(share.weight, 1))
-  var peak = Fraction.unreduced(0, 1)
-  for share in shares {
-    if share.weight > 0 and load(share, 1).exceeds(peak) { peak = load(share, 1) }
+  if floor_of(shares).exceeds(tolerance) { return none }
+
+  // Up to this level, the lightest member's one entry sets the overload, which only falls.
+  peak = first_peak(shares)
+  var low = 0, high = Int(peak.numerator / peak.denominator)
+  while low < high {
+    level = high - (high - low) / 2
+    size = Int.of(counts_at(shares, level).sum(count => i128(count)))
+    if size is some(entries) and overload_at(peak, entries).exceeds(tolerance) {
+      low = level
+    } else {
+      high = level - 1
+    }
   }
 
+  at_level(shares, low)
+}
+
+fn at_level(take shares: List<Share>, level: Int) -> Pool {
+  counts = counts_at(shares, level)
   Pool {
     counts,
     size: counts.sum(),
     floor: floor_of(shares),
     shares,
-    peak,
-    bids: bids_of(shares, counts),
+    peak: first_peak(shares),
+    bids: Ranking(List.filled_by(shares.size, member => bid(shares[member], counts[member]))),
   }
+}
+
+// Gives each member its share of `level` entries, rounded down, but at least one if its weight is
+// positive. Growing one entry at a time would pass through these counts too.
+fn counts_at(shares: [Share], level: Int) -> List<Int> {
+  shares.map(share => {
+    if share.weight == 0 { 0 } else { max(1, Int(i128(share.weight) * level / share.total)) }
+  })
+}
+
+// The load of the lightest member's one entry, which no block can avoid.
+fn first_peak(shares: [Share]) -> Fraction {
+  var peak = Fraction.unreduced(0, 1)
+  for share in shares {
+    if share.weight > 0 and load(share, 1).exceeds(peak) { peak = load(share, 1) }
+  }
+
+  peak
 }
 
 // Moves on to the best block of the next size. Its overload may be higher than this one's.
@@ -52,12 +88,10 @@ internal fn Pool.grow(edit self) {
 }
 
 // Returns the worst of the groups' overloads. This isn't in lowest terms.
-internal fn Pool.overload(self) -> Fraction {
-  if @size == 0 {
-    one
-  } else {
-    Fraction.unreduced(@peak.numerator, @peak.denominator * @size)
-  }
+internal fn Pool.overload(self) -> Fraction { overload_at(@peak, @size) }
+
+fn overload_at(peak: Fraction, size: Int) -> Fraction {
+  if size == 0 { one } else { Fraction.unreduced(peak.numerator, peak.denominator * size) }
 }
 
 // Returns none unless the groups have their positive weights in the same positions.
@@ -100,8 +134,4 @@ fn load(share: Share, count: Int) -> Fraction {
 fn bid(share: Share, count: Int) -> Fraction {
   if share.weight == 0 { return Fraction.unreduced(0, 1) }
   Fraction.unreduced(share.weight, (i128(count) + 1) * share.total)
-}
-
-fn bids_of(shares: [Share], counts: [Int]) -> Ranking {
-  Ranking(List.filled_by(shares.size, member => bid(shares[member], counts[member])))
 }

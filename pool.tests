@@ -39,3 +39,24 @@ test "a pool's block is the best of its size, and never beats its floor" (triple
     pool.grow()
   }
 }
+
+test "starting short of a tolerance skips no block that's within it" (
+  weights: [(u8, u8)],
+  over: u8,
+) {
+  a = Group(weights.map(((weight, _)) => 8 * (Int(weight) + 1)) + [1], 0)
+  b = Group(weights.map(((weight, nudge)) => 8 * (Int(weight) + 1) + nudge % 8) + [1], 0)
+  tolerance = Fraction(100 + Int(over), 100)
+  var grown = Pool.of([a, b]) else panic("they may share")
+  skipped = Pool.short_of([a, b], tolerance) else {
+    expect grown.floor.exceeds(tolerance)
+    return
+  }
+
+  while grown.size < skipped.size {
+    expect grown.overload().exceeds(tolerance)
+    grown.grow()
+  }
+
+  expect skipped.counts == grown.counts and skipped.overload().compare(grown.overload()) == 0
+}

@@ -11,6 +11,7 @@ import ./fraction { at_most }
 import ./group { Group }
 import ./plan
 import ./pooled_descent
+import ./pooled_tolerance
 import ./problem
 import ./proofs/overloads
 import ./proofs/rivals
@@ -114,6 +115,15 @@ pub fn fit_budget_pooled(groups: [List<Int>], budget: Int) -> Plan fails Problem
   best = pooled_descent.best_point(clustered, budget)
   table = pooled_descent.table_at(clustered, best)
   plan.pooled_plan(clustered, table, best.entries)
+}
+
+// Like `fit_tolerance`, but groups that are nearly alike may share a block too. The table is never
+// larger than `fit_tolerance`'s, though some other pooling may be smaller.
+pub fn fit_tolerance_pooled(groups: [List<Int>], tolerance: Fraction) -> Plan fails Problem {
+  if fraction.one.exceeds(tolerance) { fail :tolerance_below_one }
+  clustered = Clustering(groups)
+  (table, entries) = pooled_tolerance.smallest_table(clustered, tolerance)
+  plan.pooled_plan(clustered, table, entries)
 }
 
 // Returns the small weights that add up to exactly `size` and have the lowest overload, as for a

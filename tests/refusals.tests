@@ -1,6 +1,9 @@
 // Which problem is reported when a call has several.
 
-import smallweights { Fraction, MemberPosition, fit_budget, fit_size, fit_tolerance }
+import smallweights {
+  Fraction, MemberPosition, fit_budget, fit_budget_pooled, fit_size, fit_tolerance,
+  fit_tolerance_pooled,
+}
 
 const top = Int.max_value()
 
@@ -28,4 +31,13 @@ test "a flaw in the weights comes before a lack of room" {
 
 test "a tolerance below 1 comes before anything else" {
   expect fit_tolerance([[-1]], Fraction(0)) fails :tolerance_below_one
+}
+
+test "a pooled request's problems are reported in the same order" {
+  expect fit_tolerance_pooled([[1, 2], [3, -1]], Fraction(99, 100)) fails :tolerance_below_one
+  expect fit_budget_pooled([[1], [top, 1], [-1]], 0) fails :total_too_large(1)
+  expect fit_tolerance_pooled(
+    [[1, top - 1], [top - 1, 1], [top, top, -1]],
+    Fraction(1),
+  ) fails :negative_weight(MemberPosition { group: 2, member: 2 })
 }

@@ -1,0 +1,92 @@
+import smallweights { Fraction, fit_budget_pooled, fit_tolerance, fit_tolerance_pooled }
+import ./samples {
+  Crowd, Drafts, crowd_of, expect_true_pooled_plan, groups_of, measured_routes, points_of, summary,
+}
+
+test "a tolerance gives the plan that its budget does" {
+  groups: List<List<Int>> = [[33, 67], [50, 50], [34, 66], [51, 49]]
+  plan = fit_tolerance_pooled(groups, Fraction(21, 20))
+  expect summary(plan) == "[[1, 2], [1, 1]] [0, 1, 0, 1] 100/99 1 100/99 50/49"
+  expect points_of(plan) == "2: 50/33, 3: 200/147, 5: 50/49"
+  expect plan.entries == 5 and fit_tolerance(groups, Fraction(21, 20)).entries == 10
+}
+
+test "a tolerance of 1 pools only identical groups" {
+  plan = fit_tolerance_pooled([[2, 3], [1, 2], [4, 6]], Fraction(1))
+  expect summary(plan) == "[[2, 3], [1, 2]] [0, 1, 0] 1 1 1"
+  expect points_of(plan) == "2: 3/2, 3: 10/9, 8: 1"
+}
+
+test "a pool may have no room to spare" {
+  expect fit_tolerance_pooled([[49, 51], [51, 49]], Fraction(50, 49)).entries == 2
+}
+
+expect points_of(fit_tolerance_pooled([], Fraction(1))) == "0: 1"
+expect fit_tolerance_pooled([[1, 9], [9, 1]], Fraction(i128.max_value())).entries == 2
+
+test "a thousand routes of twenty shapes take a fraction of the entries" {
+  routes = measured_routes()
+  plan = fit_tolerance_pooled(routes, Fraction(105, 100))
+  expect_true_pooled_plan(routes, plan)
+  expect plan.entries <= 2000 and not plan.overload.exceeds(Fraction(105, 100))
+  expect plan.trade_off().last()?.overload == plan.overload
+}
+
+test "a huge pooled table is found without growing to it" {
+  big = 999_999_999_999_999
+  expect fit_tolerance_pooled([[1, big], [1, big - 5]], Fraction(5, 4)).entries
+    == 800_000_000_000_000
+  close = List.filled_by(500, at => List.filled_by(2, member => (1 << 52) + at + member))
+  expect fit_tolerance_pooled(close, Fraction(1)).blocks.size == 500
+}
+
+test "a table that's too large is refused, unless pooling makes it fit" {
+  groups: List<List<Int>> = [[1, Int.max_value() - 1], [1, Int.max_value() - 2]]
+  expect fit_tolerance_pooled(groups, Fraction(1)) fails :table_too_large
+  expect fit_tolerance(groups, Fraction(11, 10)) fails :table_too_large
+  expect_true_pooled_plan(groups, fit_tolerance_pooled(groups, Fraction(11, 10)))
+}
+
+// Their least shares add up to 1/2, give or take a few parts in 2^62.
+test "a huge pool that's on the edge of the tolerance doesn't stall the search" {
+  big = 1 << 61
+  expect_sound_tolerance([[1, big, big + each(0..8)], [1, big, 1]], Fraction(2))
+}
+
+type Percent = Int where 100 <= it <= 200
+
+test "every tolerance keeps the rules, for groups of any pattern" (
+  drafts: Drafts,
+  percent: Percent,
+) {
+  expect_sound_tolerance(groups_of(drafts), Fraction(percent, 100))
+}
+
+test "every tolerance keeps the rules, for groups that are nearly alike" (
+  crowd: Crowd,
+  percent: Percent,
+) {
+  expect_sound_tolerance(crowd_of(crowd), Fraction(percent, 100))
+}
+
+fn expect_sound_tolerance(groups: [List<Int>], tolerance: Fraction) {
+  plan = fit_tolerance_pooled(groups, tolerance) catch :table_too_large {
+    expect fit_tolerance(groups, tolerance) fails :table_too_large
+    return
+  }
+
+  expect_true_pooled_plan(groups, plan)
+  expect not plan.overload.exceeds(tolerance)
+  apart = fit_tolerance(groups, tolerance) catch :table_too_large { return }
+  expect plan.entries <= apart.entries
+}
+
+test "a tolerance gives the first plan on the trade-off that's within it" (crowd: Crowd) {
+  groups = crowd_of(crowd)
+  points = fit_budget_pooled(groups, 50).trade_off()
+  for at, point in points {
+    plan = fit_tolerance_pooled(groups, point.overload)
+    expect plan.trade_off() == points[..at + 1]
+    expect summary(plan) == summary(fit_budget_pooled(groups, point.entries))
+  }
+}
