@@ -1,6 +1,8 @@
 // Times the package on tables of a million entries, which is more than a switch has.
 import random
-import smallweights { Fraction, fit_budget, fit_size, fit_tolerance }
+import smallweights {
+  Fraction, fit_budget, fit_budget_pooled, fit_size, fit_tolerance, fit_tolerance_pooled,
+}
 
 const budget = 1_000_000
 
@@ -18,6 +20,17 @@ fn time_groups(group_count: Size, member_count: Size, weight_bits: Int) {
   Console.print(
     "  {plan.entries} entries, {points.size} points, {tolerated.entries} for 1%, and {block.entries}"
   )
+  time_pooled(groups, budget, Fraction(101, 100))
+}
+
+fn time_pooled(groups: [List<Int>], entries: Int, tolerance: Fraction) {
+  plan = timed("fit_budget_pooled", () => fit_budget_pooled(groups, entries))
+  points = timed("trade_off", () => plan.trade_off())
+  tolerated = timed("fit_tolerance_pooled", () => fit_tolerance_pooled(groups, tolerance))
+  Console.print(
+    "  {plan.entries} entries for {plan.overload.to_float().to_fixed(4)}, {points.size} points, "
+      + "and {tolerated.entries} for {tolerance}"
+  )
 }
 
 fn timed<T: Owned, E>(name: Str, work: fn() -> T fails E) -> T fails E {
@@ -33,4 +46,11 @@ fn main() {
   time_groups(1000, 64, 30)
   time_groups(1000, 64, 56)
   time_groups(50_000, 8, 30)
+
+  Console.print("1000 routes of 20 shapes")
+  routes = List.filled_by(1000, route => List.filled_by(8, member => {
+    (3 + (route % 20 + 1) * (member + 1) % 23) * (9901 + route * (member + 3).pow(2) % 199)
+  }))
+
+  time_pooled(routes, 4096, Fraction(105, 100))
 }

@@ -1,6 +1,8 @@
 // Fits a switch's routes into a table of 32 entries. Each route's weights are the megabits per
 // second that it can send through each of four uplinks.
-import smallweights { Fraction, Plan, fit_budget, fit_tolerance }
+import smallweights {
+  Fraction, Plan, fit_budget, fit_budget_pooled, fit_tolerance, fit_tolerance_pooled,
+}
 
 data Route { name: Text, capacities: List<Int> }
 
@@ -11,10 +13,16 @@ const routes: List<Route> = [
   Route { name: "storage", capacities: [0, 0, 70_300, 29_100] },
 ]
 
+// The backup route's capacities when they're measured, which are no longer just a tenth of east's.
+const measured_backup: List<Int> = [4_020, 3_970, 1_003, 0]
+
 fn print_plan(plan: Plan) {
   Console.print("  {plan.entries} entries, with a worst overload of {describe(plan.overload)}")
   for group, route in routes {
-    Console.print("  {route.name.pad_end(8)} block {plan.block_of(group)}: {plan.weights(group)}")
+    block = "block {plan.block_of(group)}: {plan.weights(group)}"
+    Console.print(
+      "  {route.name.pad_end(8)} {block.pad_end(24)} {describe(plan.overload_of(group))}"
+    )
   }
 }
 
@@ -36,4 +44,15 @@ fn main() {
 
   Console.print("With a tolerance of 15%:")
   print_plan(fit_tolerance(groups, Fraction(115, 100)))
+
+  measurements =
+    routes.map(route => if route.name == "backup" { measured_backup } else { route.capacities })
+  Console.print("Once the backup is measured, with a budget of 32 entries:")
+  print_plan(fit_budget(measurements, 32))
+
+  Console.print("The same, pooled:")
+  print_plan(fit_budget_pooled(measurements, 32))
+
+  Console.print("Pooled, with a tolerance of 15%:")
+  print_plan(fit_tolerance_pooled(measurements, Fraction(115, 100)))
 }
