@@ -1,17 +1,20 @@
 // How one table is divided among all the groups.
 
-part proofs/plan
+part proofs/plan, proofs/pooled_plan
 
-import ./clustering { Clustering }
+import ./clustering { Clustering, meets_more_easily }
 import ./descent { Point }
 import ./fraction { Fraction, at_most, is_in_lowest_terms, one }
+import ./pool_rules { is_paid_for }
 import ./pooled_descent
 import ./problem { Problem }
+import ./proofs/numbers
 import ./proofs/overloads
 import ./proofs/tables { first_groups_need }
 import ./rounding { Block }
-import ./rules { are_acceptable, is_within, needs }
-import ./search_rules { can_meet, is_lowest, is_smallest }
+import ./rules { are_acceptable, has_overload, is_within, needs }
+import ./search_rules { can_meet, is_lowest, is_smallest, table_is_within }
+import ./selection { Pooled }
 import ./sharing { Sharing, is_in_order, share }
 import ./tolerance { smallest_block }
 
@@ -39,6 +42,11 @@ pub type Plan {
           and @blocks[i].is_best_for(@sharing.distinct[i].weights)
       }
     }
+
+  claim if @pooling is some(pooling) {
+    pooling.overloads.size == @sharing.positions.size
+      and pooling.clustering.can_meet(@overload, pooling.budget)
+  }
 
 // What only a pooled plan needs.
 internal data Pooling {
@@ -81,6 +89,10 @@ pub fn Plan.overload_of(self, group: Size) -> Fraction {
 // the first that's as good as this plan.
 pub fn Plan.trade_off(self) -> List<Point> {
   claim if @pooling is none { descent.is_trade_off(@sharing.distinct, result, @entries) }
+  claim if @pooling is some(pooling) {
+    pooled_descent.is_trade_off(pooling.clustering, result, @overload)
+  }
+
   claim every point in result { is_in_lowest_terms(point.overload) }
   claim if @pooling is none {
     result.last() == Point { entries: @entries, overload: @overload }
@@ -139,48 +151,103 @@ internal fn smallest_plan(take sharing: Sharing, tolerance: Fraction) -> Plan fa
   plan
 }
 
-// `table` has small weights for each distinct group, and a search fitted those into `budget`. All
-// that have the same proportions become one block, even if they're from different clusters.
-internal fn pooled_plan(take clustering: Clustering, table: [List<Int>], budget: Int) -> Plan {
+// All the small weights that have the same proportions become one block, even if they're from
+// different clusters.
+internal fn pooled_plan(clustering: Clustering, found: Pooled) -> Plan {
+  proved require found.is_for(clustering)
+  claim result.is_made_from(clustering) and result.entries <= found.entries
+  claim at_most(result.overload, found.overload) and at_most(found.overload, result.overload)
+  claim result.pooling is some(pooling) and pooling.budget == found.entries
+
   precise = clustering.sharing
-  sharing = share(precise.positions.map(position => table[position])) catch _ {
-    panic("small weights within a budget are acceptable")
-  }
+  smalls = precise.positions.map(position => found.table[position])
+  proof dealt_weights_fit(clustering, found.table, smalls, found.overload, found.entries)
+  merged = share(smalls) catch _ { panic("small weights within a budget are acceptable") }
+  proof merging_saves_entries(smalls, merged, found.entries)
+  proof merging_keeps_members(clustering, found.table, merged, found.overload)
+  proof merged_blocks_differ(smalls, merged)
 
-  overloads = List.filled_by(precise.positions.size, group => {
-    rounding.overload_of(
-      precise.distinct[precise.positions[group]],
-      sharing.distinct[sharing.positions[group]],
-    )
-  })
-
-  blocks = blocks_of(sharing, overloads)
+  each_own = overloads_of(precise, merged)
+  blocks = blocks_of(merged, each_own)
+  overload = worst_of(blocks)
+  proof each_block_has_a_worst_group(precise, merged, each_own, blocks)
+  proof merging_keeps_the_worst(
+    clustering, found.table, merged, each_own, blocks, found.overload, overload,
+  )
+  proof meets_more_easily(clustering, found.overload, found.entries, overload, found.entries)
+  proof numbers.sums_by_position(
+    blocks,
+    block => block.entries,
+    merged.distinct,
+    small => small.total,
+  )
   Plan {
     blocks,
-    entries: blocks.sum(block => block.entries),
-    overload: worst_of(blocks),
-    sharing,
-    pooling: Pooling { clustering, overloads, budget },
+    entries: Int(blocks.sum(block => i128(block.entries))),
+    overload,
+    sharing: merged,
+    pooling: Pooling { clustering, overloads: each_own, budget: found.entries },
   }
 }
 
+fn overloads_of(precise: Sharing, merged: Sharing) -> List<Fraction> {
+  proved require precise.positions.size == merged.positions.size,
+    every i in 0..merged.positions.size {
+      precise.positions[i] < precise.distinct.size
+        and merged.positions[i] < merged.distinct.size
+        and keeps_members(
+          precise.distinct[precise.positions[i]].weights,
+          merged.distinct[merged.positions[i]].weights,
+        )
+    }
+
+  claim are_overloads(precise, merged, result)
+
+  List.filled_by(precise.positions.size, group => {
+    rounding.overload_of(
+      precise.distinct[precise.positions[group]],
+      merged.distinct[merged.positions[group]],
+    )
+  })
+}
+
 // Each block takes the worst overload of the groups that use it.
-fn blocks_of(sharing: Sharing, overloads: [Fraction]) -> List<Block> {
-  var blocks = sharing.distinct.map(small => {
+fn blocks_of(merged: Sharing, each_own: [Fraction]) -> List<Block> {
+  proved require each_own.size == merged.positions.size
+  proved require every position in merged.positions { position < merged.distinct.size }
+  claim have_worst_of(result, merged, each_own, each_own.size)
+
+  var blocks = merged.distinct.map(small => {
     Block { weights: small.weights, entries: small.total, overload: one }
   })
 
-  for group, overload in overloads {
-    edit block = blocks[sharing.positions[group]]
-    if overload.exceeds(block.overload) { block.overload = overload }
+  for group, overload in each_own {
+    invariant have_worst_of(blocks, merged, each_own, group)
+
+    at = merged.positions[group]
+    prove every earlier in 0..group {
+      if at_most(each_own[earlier], blocks[at].overload)
+          and at_most(blocks[at].overload, overload) {
+        at_most(each_own[earlier], overload)
+      }
+    } by {
+      at_most_is_transitive(each_own[earlier], blocks[at].overload, overload)
+    }
+
+    if overload.exceeds(blocks[at].overload) { blocks[at].overload = overload }
   }
 
   blocks
 }
 
 fn worst_of(blocks: [Block]) -> Fraction {
+  claim is_worst_of(blocks, result)
+
   var worst = one
-  for block in blocks {
+  for at, block in blocks {
+    invariant is_worst_of(blocks[..at], worst)
+
+    proof worst_with_one_more(blocks[..at], worst, block)
     if block.overload.exceeds(worst) { worst = block.overload }
   }
 
@@ -198,6 +265,61 @@ pub spec fn Plan.describes(self, groups: [List<Int>]) -> Bool {
     and every i in 0..groups.size {
       @blocks[@sharing.positions[i]].describes(groups[i])
         and @blocks[@sharing.positions[i]].is_best_for(groups[i])
+    }
+}
+
+// The plan is pooled, and tells each group the exact overload of its block. Identical groups share.
+pub spec fn Plan.pools(self, groups: [List<Int>]) -> Bool {
+  @pooling is some(pooling)
+    and are_acceptable(groups)
+    and @has_tidy_blocks()
+    and @sharing.shares_identical(groups)
+    and every i in 0..groups.size {
+      has_overload(groups[i], @blocks[@sharing.positions[i]].weights, pooling.overloads[i])
+    }
+}
+
+// The same, in terms of the distinct groups that were clustered.
+internal spec fn Plan.is_made_from(self, clustering: Clustering) -> Bool {
+  @pooling is some(pooling)
+    and pooling.clustering == clustering
+    and @has_tidy_blocks()
+    and are_overloads(clustering.sharing, @sharing, pooling.overloads)
+    and (every at in 0..@blocks.size { @blocks[at].weights == @sharing.distinct[at].weights })
+    and every i in 0..@sharing.positions.size {
+      every j in 0..@sharing.positions.size {
+        if clustering.sharing.positions[i] == clustering.sharing.positions[j] {
+          @sharing.positions[i] == @sharing.positions[j]
+        }
+      }
+    }
+}
+
+// No table within the budget that pools only clusters is better than the plan, which is one of
+// them.
+internal spec fn Plan.is_best_of(self, clustering: Clustering, budget: Int) -> Bool {
+  @is_made_from(clustering)
+    and clustering.can_meet(@overload, budget)
+    and clustering.is_lowest(@overload, budget)
+}
+
+// Each block has the worst overload of its groups, and there's at least one of those. The blocks
+// come in the order that their groups first appear, and no two have the same proportions.
+spec fn Plan.has_tidy_blocks(self) -> Bool {
+  @pooling is some(pooling)
+    and is_in_order(@sharing.positions)
+    and (every i in 0..pooling.overloads.size {
+      is_in_lowest_terms(pooling.overloads[i])
+        and at_most(pooling.overloads[i], @blocks[@sharing.positions[i]].overload)
+    })
+    and every at in 0..@blocks.size {
+      @blocks[at].entries == @blocks[at].weights.sum()
+        and (any i in 0..pooling.overloads.size {
+          @sharing.positions[i] == at and pooling.overloads[i] == @blocks[at].overload
+        })
+        and every earlier in 0..at {
+          not are_identical(@blocks[at].weights, @blocks[earlier].weights)
+        }
     }
 }
 

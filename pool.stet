@@ -4,8 +4,13 @@
 // rounded as one group is in rounding.stet, with those least shares in place of weights. They're
 // fractions of different totals, and add up to less than 1 unless the groups are identical.
 
-import ./fraction { Fraction, one }
+part proofs/pool
+
+import ./fraction { Fraction, at_most, one }
 import ./group { Group }
+import ./pool_rules {
+  blocks_need, has_worst, have_one_pattern, may_share, no_block_beats, none_at_size_beats, suits,
+}
 import ./ranking { Ranking }
 
 // A member's weight, and its group's total.
@@ -19,14 +24,35 @@ internal type Pool {
   shares: List<Share>,
   peak: Fraction,  // The most entries that any member has for its share.
   bids: Ranking,
+  internal readonly groups: ProofOnly<List<Group>>,
 }
+  claim are_least(@groups, @shares) and keeps(@shares, @counts) and @size == @counts.sum()
+  claim loads_are_within(@shares, @counts, @peak) and is_forced(@shares, @size, @peak)
+  claim @size >= 0 and @peak.denominator <= Int.max_value() and @groups.size <= Size.max_items()
+  claim no_block_beats(@groups, @floor)
+  claim @bids.scores.size == @shares.size and every member in 0..@shares.size {
+    is_bid(@shares[member], @counts[member], @bids.scores[member])
+  }
 
 // Starts with one entry for each positive weight. Returns none if the groups may not share.
-internal fn Pool.of(groups: [Group]) -> Pool? { at_level(try least_shares(groups), 0) }
+internal fn Pool.of(groups: [Group]) -> Pool? {
+  claim (result is not none) == may_share(groups)
+  claim if result is some(pool) {
+    pool.groups == groups
+      and pool.size == groups[0].positive_count
+      and blocks_need(groups, pool.size)
+  }
+
+  pool = at_level(groups, try least_shares(groups), 0)
+  proof ones_are_fewest(groups, pool.shares, pool.counts)
+  pool
+}
 
 // Starts at a size that's close to the first that could be within the tolerance, and not past it.
 // Returns none if the groups may not share, or are too far apart for the tolerance.
 internal fn Pool.short_of(groups: [Group], tolerance: Fraction) -> Pool? {
+  claim if result is some(pool) { pool.groups == groups }
+
   shares = try least_shares(groups)
   if floor_of(shares).exceeds(tolerance) { return none }
 
@@ -34,6 +60,9 @@ internal fn Pool.short_of(groups: [Group], tolerance: Fraction) -> Pool? {
   peak = first_peak(shares)
   var low = 0, high = Int(peak.numerator / peak.denominator)
   while low < high {
+    invariant 0 <= low and high * peak.denominator <= peak.numerator and low <= high
+    invariant low == 0 or counts_at(shares, low).sum() <= Int.max_value()
+
     level = high - (high - low) / 2
     size = Int.of(counts_at(shares, level).sum(count => i128(count)))
     if size is some(entries) and overload_at(peak, entries).exceeds(tolerance) {
@@ -43,24 +72,44 @@ internal fn Pool.short_of(groups: [Group], tolerance: Fraction) -> Pool? {
     }
   }
 
-  at_level(shares, low)
+  at_level(groups, shares, low)
 }
 
-fn at_level(take shares: List<Share>, level: Int) -> Pool {
+fn at_level(groups: [Group], take shares: List<Share>, level: Int) -> Pool {
+  proved require are_least(groups, shares), level >= 0
+  proved require level * first_peak(shares).denominator <= first_peak(shares).numerator
+  proved require level == 0 or counts_at(shares, level).sum() <= Int.max_value()
+  claim result.groups == groups and result.shares == old shares
+  claim level > 0 or every count in result.counts { count <= 1 }
+
   counts = counts_at(shares, level)
+  peak = first_peak(shares)
+  floor = floor_of(shares)
+  proof starts_soundly(shares, counts, level, peak)
+  proof sums_of_counts(shares, counts)
+  prove if level == 0 { counts.sum() <= counts.size } by {
+    prove every count in counts { count <= 1 }
+  }
+
+  proof floor_is_unbeaten(groups, shares, shares.map(share => rounded_up(share)), floor)
   Pool {
     counts,
     size: counts.sum(),
-    floor: floor_of(shares),
+    floor,
     shares,
-    peak: first_peak(shares),
+    peak,
     bids: Ranking(List.filled_by(shares.size, member => bid(shares[member], counts[member]))),
+    groups: proof_only(groups),
   }
 }
 
 // Gives each member its share of `level` entries, rounded down, but at least one if its weight is
 // positive. Growing one entry at a time would pass through these counts too.
 fn counts_at(shares: [Share], level: Int) -> List<Int> {
+  require level >= 0
+  claim result.size == shares.size
+  claim every member in 0..shares.size { is_at_level(shares[member], result[member], level) }
+
   shares.map(share => {
     if share.weight == 0 { 0 } else { max(1, Int(i128(share.weight) * level / share.total)) }
   })
@@ -68,8 +117,13 @@ fn counts_at(shares: [Share], level: Int) -> List<Int> {
 
 // The load of the lightest member's one entry, which no block can avoid.
 fn first_peak(shares: [Share]) -> Fraction {
+  claim is_first_peak(shares, result)
+
   var peak = Fraction.unreduced(0, 1)
-  for share in shares {
+  for at, share in shares {
+    invariant is_first_peak(shares[..at], peak)
+    invariant peak.numerator == 0 or any earlier in shares[..at] { earlier.weight > 0 }
+
     if share.weight > 0 and load(share, 1).exceeds(peak) { peak = load(share, 1) }
   }
 
@@ -78,38 +132,82 @@ fn first_peak(shares: [Share]) -> Fraction {
 
 // Moves on to the best block of the next size. Its overload may be higher than this one's.
 internal fn Pool.grow(edit self) {
+  proved require 0 < @size < Int.max_value()
+  claim @groups == old @groups and @size == old @size + 1
+
   winner = @bids.leader() else panic("a pool that has entries has members")
   member = winner.position
+  proof winner_is_positive(@shares, @counts, @bids.scores, member)
   @counts[member] += 1
   @size += 1
   @bids.rescore_leader(bid(@shares[member], @counts[member]))
   grown = load(@shares[member], @counts[member])
   if grown.exceeds(@peak) { @peak = grown }
+  proof growing_keeps_the_peak(
+    @shares,
+    old @counts,
+    old @bids.scores,
+    member,
+    old @peak,
+    grown,
+    @peak,
+  )
 }
 
 // Returns the worst of the groups' overloads. This isn't in lowest terms.
-internal fn Pool.overload(self) -> Fraction { overload_at(@peak, @size) }
+internal fn Pool.overload(self) -> Fraction {
+  claim has_worst(@groups, @counts, result) and none_at_size_beats(@groups, @size, result)
+  claim @size > 0 or result == one
+
+  overload = overload_at(@peak, @size)
+  proof peak_sets_overload(@groups, @shares, @counts, @peak, overload)
+  overload
+}
 
 fn overload_at(peak: Fraction, size: Int) -> Fraction {
+  require size >= 0, peak.denominator <= Int.max_value()
+
   if size == 0 { one } else { Fraction.unreduced(peak.numerator, peak.denominator * size) }
 }
 
 // Returns none unless the groups have their positive weights in the same positions.
 fn least_shares(groups: [Group]) -> List<Share>? {
-  first = try groups.first()
-  var shares = first.weights.map(weight => Share { weight, total: first.total })
-  for group in groups {
-    if group.weights.size != shares.size { return none }
-    for member, weight in group.weights {
-      least = shares[member]
-      if (weight > 0) != (least.weight > 0) { return none }
-      if i128(weight) * least.total < i128(least.weight) * group.total {
-        shares[member] = Share { weight, total: group.total }
-      }
-    }
+  claim (result is not none) == may_share(groups)
+  claim if result is some(least) { are_least(groups, least) }
+
+  var shares = shares_of(try groups.first())
+  for at in 1..groups.size {
+    invariant are_least(groups[..at], shares)
+
+    spec before = shares
+    shares = try lesser(shares, shares_of(groups[at]))
+    proof least_with_one_more(groups, at, before, shares_of(groups[at]), shares)
   }
 
   shares
+}
+
+fn shares_of(group: Group) -> List<Share> {
+  claim result.size == group.weights.size
+  claim every member in 0..result.size { gives(group, member, result[member]) }
+
+  proof overloads.sums_of_kept(group.weights, group.weights)
+  group.weights.map(weight => Share { weight, total: group.total })
+}
+
+fn lesser(a: [Share], b: [Share]) -> List<Share>? {
+  claim (result is not none) == are_alike(a, b)
+  claim if result is some(least) {
+    least.size == a.size and every i in 0..a.size { least[i] == lesser_share(a[i], b[i]) }
+  }
+
+  if a.size != b.size or any i in 0..a.size { (a[i].weight > 0) != (b[i].weight > 0) } {
+    return none
+  }
+
+  List.filled_by(a.size, i => {
+    if i128(b[i].weight) * a[i].total < i128(a[i].weight) * b[i].total { b[i] } else { a[i] }
+  })
 }
 
 const whole: i128 = 1 << 62
@@ -117,21 +215,27 @@ const whole: i128 = 1 << 62
 // A block's shares add up to 1, so its overload is at least 1 / the sum of the least shares. Their
 // exact sum could have a huge denominator, so each is rounded up.
 fn floor_of(shares: [Share]) -> Fraction {
-  sum = shares.sum(share => rounded_up(share))
+  sum = shares.sum(share => i128(rounded_up(share)))
   if sum == 0 { one } else { Fraction.unreduced(whole, sum) }
 }
 
-fn rounded_up(share: Share) -> i128 {
-  if share.weight == 0 { 0 } else { whole * share.weight / share.total + 1 }
+fn rounded_up(share: Share) -> Int {
+  claim covers(share, result)
+
+  if share.weight == 0 { 0 } else { Int(whole * share.weight / share.total) + 1 }
 }
 
 // So many entries, divided by the share. Dividing that by a block's size gives an overload.
 fn load(share: Share, count: Int) -> Fraction {
+  require share.weight > 0, count >= 0
+
   Fraction.unreduced(i128(count) * share.total, share.weight)
 }
 
 // What a member bids for one more entry. A zero weight bids 0, and so never wins.
 fn bid(share: Share, count: Int) -> Fraction {
+  require count >= 0
+
   if share.weight == 0 { return Fraction.unreduced(0, 1) }
   Fraction.unreduced(share.weight, (i128(count) + 1) * share.total)
 }

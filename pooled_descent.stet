@@ -4,48 +4,111 @@
 // to that table's worst block. A block that outgrows its halves' gives way to them, and comes back
 // if they outgrow it in turn.
 
+part proofs/pooled_descent
+
 import ./clustering { Clustering }
 import ./descent { Point }
-import ./fraction { Fraction, one }
+import ./fraction { Fraction, at_most, is_in_lowest_terms, one }
 import ./pool { Pool }
 import ./problem { Problem }
-import ./selection { Selection }
+import ./selection { Pooled, Selection }
 
 type PooledDescent {
   pools: List<Pool?>,  // For each cluster, unless its groups may not share.
   selection: Selection,
   best: Point,  // Where the worst overload last fell. The fraction isn't in lowest terms.
 }
+  claim are_tracked(@selection, @pools, @best.overload)
+  claim @selection.clustering.can_meet(@best.overload, @best.entries)
+  claim @selection.clustering.is_lowest(@best.overload, @best.entries)
 
 // Starts with the smallest pooled table.
 fn PooledDescent.new(clustering: Clustering) -> PooledDescent fails Problem {
+  claim succeeds == clustering.can_serve(Int.max_value())
+  claim if fails { fails :table_too_large }
+  claim if succeeds {
+    result.selection.clustering == clustering
+      and result.is_at_best()
+      and result.best.entries >= 0
+      and every entries: Int {
+        if clustering.can_serve(entries) { entries >= result.best.entries }
+      }
+  }
+
   pools = List.filled_by(clustering.clusters.size, at => Pool.of(clustering.groups_of(at)))
   selection = Selection(clustering, pools.map(pool => offer_of(pool)))
+  proof starts_soundly(selection, pools)
 
   // No machine holds enough weights for this to fail, but their types allow it.
   entries = Int.of(selection.top().entries) else fail :table_too_large
   best = Point { entries, overload: selection.top().overload }
+  proof tracked_top_is_met(selection, pools, best.overload)
+  proof best_is_lowest(selection, pools, best.overload, entries)
+  proof meets_more_easily(clustering, best.overload, entries, best.overload, Int.max_value())
   PooledDescent { pools, selection, best }
 }
 
 // Adds entries until the worst overload is lower than it has been. Returns false if that can't be
 // done within the budget.
 fn PooledDescent.improve(edit self, budget: Int) -> Bool {
+  proved require @is_at_best()
+  claim @selection.clustering == old @selection.clustering
+  claim if result {
+    @is_at_best()
+      and old @best.entries < @best.entries <= budget
+      and not at_most(old @best.overload, @best.overload)
+      and @selection.clustering.is_lowest(old @best.overload, @best.entries - 1)
+  } else {
+    @best == old @best and @selection.clustering.is_lowest(@best.overload, budget)
+  }
+
   while @selection.top().entries < budget and @best.overload.exceeds(one) {
+    invariant @selection.clustering == old @selection.clustering and @best == old @best
+    invariant @selection.top().entries > budget
+      or at_most(@best.overload, @selection.top().overload)
+    decreases room_in(@selection.offers)
+
     @grow_worst()
     top = @selection.top()
     if top.entries <= budget and @best.overload.exceeds(top.overload) {
+      proof tracked_top_is_met(@selection, @pools, @best.overload)
+      proof best_is_lowest(@selection, @pools, @best.overload, top.entries - 1)
+      proof tracked_for_a_lower_best(@selection, @pools, @best.overload, top.overload)
+      proof best_is_lowest(@selection, @pools, top.overload, top.entries)
       @best = Point { entries: Int(top.entries), overload: top.overload }
+      prove old @best.entries < @best.entries by {
+        if @best.entries <= old @best.entries {
+          lowest_is_below_any_met(@selection.clustering, old @best, @best)
+        }
+      }
+
       return true
     }
   }
 
+  proof best_is_lowest(@selection, @pools, @best.overload, budget)
   false
 }
 
 // A block whose groups are too far apart to beat the best is withdrawn, and doesn't grow.
 fn PooledDescent.grow_worst(edit self) {
+  proved require not at_most(@best.overload, one),
+    at_most(@best.overload, @selection.top().overload)
+  proved require @selection.top().entries < Int.max_value()
+  claim @selection.clustering == old @selection.clustering and @best == old @best
+  claim room_in(@selection.offers) < room_in(old @selection.offers)
+
   at = @selection.top().worst
+  proof worst_is_on_offer(@selection, 0)
+  prove @selection.offers[at] is some(own)
+    and @pools[at] is some(worst)
+    and is_offered(@selection.clustering.groups_at(at), worst, own)
+  proof worst_must_grow(
+    @selection.clustering.groups_at(at),
+    @pools[at],
+    @selection.offers[at],
+    @best.overload,
+  )
   edit pool = @pools[at] else panic("an overload above 1 is some block's")
   if @best.overload.exceeds(pool.floor) {
     pool.grow()
@@ -56,35 +119,111 @@ fn PooledDescent.grow_worst(edit self) {
 }
 
 fn offer_of(pool: Pool?) -> Point? {
+  claim (result is none) == (pool is none)
+  claim if pool is some(grown) and result is some(offer) { is_offered(grown.groups, grown, offer) }
+
   pool.map(found => Point { entries: found.size, overload: found.overload() })
 }
 
 // Returns the lowest worst overload within the budget, and the least budget that gives it.
-internal fn best_point(clustering: Clustering, budget: Int) -> Point fails Problem {
-  var descent = PooledDescent(clustering)
-  if budget < descent.best.entries { fail :too_few_entries(descent.best.entries) }
-  while descent.improve(budget) {}
-  descent.best
-}
-
-// Returns each distinct group's small weights at a point that `best_point` found. That goes past
-// the point before it knows that there's no better one, so this descends again.
-internal fn table_at(clustering: Clustering, point: Point) -> List<List<Int>> {
-  var descent = PooledDescent(clustering) catch _ { panic("the point's table fits in an Int") }
-  while descent.best.overload.exceeds(point.overload) {
-    if not descent.improve(point.entries) { panic("the point was reached before") }
+fn best_point(clustering: Clustering, budget: Int) -> Point fails Problem {
+  claim succeeds == clustering.can_serve(budget)
+  claim if succeeds {
+    result.entries <= budget
+      and clustering.can_meet(result.overload, result.entries)
+      and clustering.is_lowest(result.overload, budget)
   }
 
-  descent.selection.table(descent.pools.map(pool => pool?.counts else []))
+  claim if fails refusal { clustering.refuses(budget, refusal) }
+
+  proof serves_with_more(clustering, budget, Int.max_value())
+  var descent = PooledDescent(clustering)
+  if budget < descent.best.entries { fail :too_few_entries(descent.best.entries) }
+  proof serves_with_more(clustering, descent.best.entries, budget)
+  loop {
+    invariant descent.selection.clustering == clustering and descent.is_at_best()
+    invariant descent.best.entries <= budget
+    decreases budget - descent.best.entries
+
+    if not descent.improve(budget) { return descent.best }
+  }
+}
+
+// Returns the table with the lowest worst overload within the budget, of those that pool only
+// clusters. `best_point` goes past that table before it knows that there's no better one, so this
+// descends again.
+internal fn best_table(clustering: Clustering, budget: Int) -> Pooled fails Problem {
+  claim succeeds == clustering.can_serve(budget)
+  claim if fails refusal { clustering.refuses(budget, refusal) }
+  claim if succeeds {
+    result.is_for(clustering)
+      and result.entries <= budget
+      and clustering.is_lowest(result.overload, budget)
+  }
+
+  goal = best_point(clustering, budget)
+  proof serves_with_more(clustering, goal.entries, Int.max_value())
+  var descent = PooledDescent(clustering)
+  while descent.best.overload.exceeds(goal.overload) {
+    invariant descent.selection.clustering == clustering and descent.is_at_best()
+    invariant descent.best.entries <= goal.entries
+    decreases goal.entries - descent.best.entries
+
+    if not descent.improve(goal.entries) { panic("the goal was reached before") }
+  }
+
+  proof lowest_for_a_lower_limit(clustering, goal.overload, descent.best.overload, budget)
+  descent.selection.pooled(descent.pools.map(pool => pool?.counts else []))
 }
 
 // Returns each budget that does better than every smaller one, until one is as good as the goal.
 internal fn trade_off(clustering: Clustering, goal: Point) -> List<Point> {
+  proved require clustering.can_meet(goal.overload, goal.entries)
+  claim is_trade_off(clustering, result, goal.overload)
+  claim every point in result { is_in_lowest_terms(point.overload) }
+
+  proof serves_with_more(clustering, goal.entries, Int.max_value())
   var descent = PooledDescent(clustering) catch _ { panic("the goal's table fits in an Int") }
   var points = List<Point>()
   loop {
-    points.push(Point { ..descent.best, overload: descent.best.overload.reduced() })
+    invariant descent.selection.clustering == clustering and descent.is_at_best()
+    invariant descent.best.entries <= goal.entries
+      and leads_up_to(clustering, points, descent.best, goal.overload)
+    decreases goal.entries - descent.best.entries
+
+    spec best = descent.best
+    point = Point { ..descent.best, overload: descent.best.overload.reduced() }
+    proof adds_point(clustering, points, best, point, goal.overload)
+    proof at_most_is_transitive(point.overload, best.overload, goal.overload)
+    points.push(point)
     if not descent.best.overload.exceeds(goal.overload) { return points }
     if not descent.improve(goal.entries) { panic("some table meets the goal") }
+    proof same_value_leads(clustering, best, point, descent.best, goal.overload)
   }
+}
+
+// The points start at the smallest table, and end with the first that's as good as the goal.
+internal spec fn is_trade_off(clustering: Clustering, points: [Point], goal: Fraction) -> Bool {
+  points.size > 0
+    and are_steps(clustering, points, goal)
+    and at_most(points[points.size - 1].overload, goal)
+}
+
+// Each point is the best for its size, and nothing is better until the next one.
+spec fn are_steps(clustering: Clustering, points: [Point], goal: Fraction) -> Bool {
+  opaque
+  points.size > 0
+    and not clustering.can_serve(points[0].entries - 1)
+    and (every point in points {
+      clustering.can_meet(point.overload, point.entries)
+        and clustering.is_lowest(point.overload, point.entries)
+    })
+    and every i in 1..points.size { follows(clustering, points[i - 1], points[i], goal) }
+}
+
+spec fn follows(clustering: Clustering, point: Point, next: Point, goal: Fraction) -> Bool {
+  point.entries < next.entries
+    and not at_most(point.overload, next.overload)
+    and not at_most(point.overload, goal)
+    and clustering.is_lowest(point.overload, next.entries - 1)
 }

@@ -44,7 +44,7 @@ test "the descent finds the best table that pools only clusters, at every size" 
   expect points.size == expected.size
   for at, (entries, overload) in expected {
     expect points[at].entries == entries and ratio_of(points[at].overload).equals(overload)
-    for group, small in table_at(clustering, points[at]) {
+    for group, small in best_table(clustering, entries).table {
       precise = clustering.sharing.distinct[group].weights
       expect model.keeps_members(precise, small)
       expect not overload.is_below(model.overload(precise, small))

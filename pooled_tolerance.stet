@@ -1,20 +1,36 @@
 // Finds a small pooled table whose overload is tolerable.
 
+part proofs/pooled_tolerance
+
 import ./clustering { Clustering }
 import ./descent { Point }
-import ./fraction { Fraction, one }
+import ./fraction { Fraction, at_most, one }
 import ./group { Group }
 import ./pool { Pool }
+import ./pool_rules { has_worst }
 import ./problem { Problem }
-import ./selection { Selection }
+import ./search_rules { can_meet, is_smallest, table_is_within }
+import ./selection { Pooled, Selection }
 import ./tolerance { smallest_block }
 
-// Returns each distinct group's small weights, and the entries that they take. It starts with the
-// groups apart, and pools each cluster whose own block is no larger than its halves'.
-internal fn smallest_table(clustering: Clustering, tolerance: Fraction) -> (List<List<Int>>, Int)
-    fails Problem {
+// Starts with the groups apart, and pools each cluster whose own block is no larger than its
+// halves'.
+internal fn smallest_table(clustering: Clustering, tolerance: Fraction) -> Pooled fails Problem {
+  proved require at_most(one, tolerance)
+  claim if fails {
+    fails :table_too_large and not can_meet(clustering.sharing.distinct, tolerance, Int.max_value())
+  }
+
+  claim if succeeds {
+    result.is_for(clustering)
+      and at_most(result.overload, tolerance)
+      and is_smallest(clustering.sharing.distinct, tolerance, result.entries)
+  }
+
   var blocks = List<List<Int>>(), offers = List<Point?>()
-  for cluster in clustering.clusters {
+  for at, cluster in clustering.clusters {
+    invariant offers.size == at and are_tolerable(clustering, tolerance, blocks, offers)
+
     if cluster.halves is none {
       block = smallest_block(clustering.sharing.distinct[cluster.from], tolerance)
       blocks.push(block.weights)
@@ -27,6 +43,9 @@ internal fn smallest_table(clustering: Clustering, tolerance: Fraction) -> (List
 
   var selection = Selection(clustering, offers)
   for at, cluster in reverse clustering.clusters {
+    invariant selection.clustering == clustering
+      and are_tolerable(clustering, tolerance, blocks, selection.offers)
+
     // No block is exact for groups that differ.
     if cluster.halves is none or not tolerance.exceeds(one) { continue }
 
@@ -36,8 +55,9 @@ internal fn smallest_table(clustering: Clustering, tolerance: Fraction) -> (List
     selection.set_offer(at, Point { entries: pool.size, overload: pool.overload() })
   }
 
-  entries = Int.of(selection.top().entries) else fail :table_too_large
-  (selection.table(blocks), entries)
+  proof top_is_tolerable(selection, tolerance, blocks)
+  if selection.top().entries > Int.max_value() { fail :table_too_large }
+  selection.pooled(blocks)
 }
 
 // A pool whose floor is within 0.001% of the tolerance can take more steps than this, and may never
@@ -47,9 +67,18 @@ const steps_per_member = 100_000
 // Returns the groups' smallest block within the tolerance, if it finds one of at most `most`
 // entries.
 fn smallest_pool(groups: [Group], tolerance: Fraction, most: i128) -> Pool? {
+  claim if result is some(found) {
+    found.groups == groups and at_most(found.overload(), tolerance)
+  }
+
+  proved require at_most(one, tolerance)
+
   var pool = try Pool.short_of(groups, tolerance)
   last_size = min(min(most, Int.max_value()), pool.size + i128(steps_per_member) * pool.counts.size)
   while pool.overload().exceeds(tolerance) {
+    invariant pool.groups == groups
+    decreases Int.max_value() - pool.size
+
     if pool.size >= last_size { return none }
     pool.grow()
   }

@@ -127,10 +127,22 @@ internal fn Rounding.block(self) -> Block {
 
 // Returns the overload of any small weights that keep the group's members, in lowest terms.
 internal fn overload_of(group: Group, small: Group) -> Fraction {
+  proved require keeps_members(group.weights, small.weights)
+  claim has_overload(group.weights, small.weights, result) and is_in_lowest_terms(result)
+
+  proof overloads.sums_of_kept(group.weights, small.weights)
   if small.total == 0 { return one }
 
   busiest = find_busiest(group.weights, small.weights)
-  Fraction(i128(small.weights[busiest]) * group.total, i128(group.weights[busiest]) * small.total)
+  load = Fraction.unreduced(
+    i128(small.weights[busiest]) * group.total,
+    i128(group.weights[busiest]) * small.total,
+  )
+  overload = load.reduced()
+  proof balance.busiest_sets_overload(group.weights, small.weights, busiest, load)
+  proof overloads.within_a_higher_limit(group.weights, small.weights, load, overload)
+  proof overloads.reaches_a_lower_limit(group.weights, small.weights, load, overload)
+  overload
 }
 
 // Gives each member its share of `size` entries, rounded down, but at least one if its weight is

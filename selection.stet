@@ -1,8 +1,10 @@
 // Chooses between one block for a whole cluster and the best that its halves can do apart.
 
-import ./clustering { Cluster, Clustering }
+part proofs/selection
+
+import ./clustering { Cluster, Clustering, is_halved }
 import ./descent { Point }
-import ./fraction { Fraction, one }
+import ./fraction { Fraction, at_most, one }
 
 // The smallest table for a cluster's groups, and of those the one with the lowest overload.
 internal data Standing {
@@ -11,17 +13,47 @@ internal data Standing {
   worst: Size,  // The cluster whose block has that overload.
 }
 
+// What a search found.
+internal data Pooled {
+  table: List<List<Int>>,  // Each distinct group's small weights.
+  entries: Int,            // Each cluster's block is counted once.
+  overload: Fraction,      // This isn't in lowest terms.
+}
+
+// The table pools only clusters, and has just that overload in no more than those entries.
+internal spec fn Pooled.is_for(self, clustering: Clustering) -> Bool {
+  table_is_within(clustering.sharing.distinct, @table, @overload)
+    and table_reaches(clustering.sharing.distinct, @table, @overload)
+    and is_paid_for(@table, @entries)
+    and clustering.can_meet(@overload, @entries)
+}
+
 internal type Selection {
   internal readonly clustering: Clustering,
   // The size and overload of each cluster's own block. A single group always has one.
   internal readonly offers: List<Point?>,
   internal readonly standings: List<Standing>,
 }
+  claim @offers.size == @standings.size == @clustering.clusters.size
+    and every at in 0..@offers.size {
+      is_offer_for(@clustering.clusters[at], @offers[at])
+        and is_in_range(@clustering.clusters[at], at, @standings[at])
+        and is_settled(@clustering.clusters[at], at, @offers[at], @standings, @standings[at])
+    }
 
 internal fn Selection.new(take clustering: Clustering, take offers: List<Point?>) -> Selection {
+  proved require offers.size == clustering.clusters.size
+  proved require every at in 0..offers.size { is_offer_for(clustering.clusters[at], offers[at]) }
+  claim result.clustering == old clustering and result.offers == old offers
+
   var standings = List.filled(offers.size, Standing { entries: 0, overload: one, worst: 0 })
   for at in reverse 0..offers.size {
-    standings[at] = standing(clustering.clusters[at], at, offers[at], standings)
+    invariant standings.size == offers.size and every i in at..offers.size {
+      is_in_range(clustering.clusters[i], i, standings[i])
+        and is_settled(clustering.clusters[i], i, offers[i], standings, standings[i])
+    }
+
+    standings[at] = standing(clustering.clusters, at, offers[at], standings)
   }
 
   Selection { clustering, offers, standings }
@@ -33,32 +65,64 @@ internal fn Selection.top(self) -> Standing {
 }
 
 internal fn Selection.set_offer(edit self, cluster: Size, offer: Point?) {
+  proved require cluster < @offers.size, is_offer_for(@clustering.clusters[cluster], offer)
+  claim @clustering == old @clustering and @offers == (old @offers).with_item_at(cluster, offer)
+
   @offers[cluster] = offer
   var at = cluster
   loop {
-    @standings[at] = standing(@clustering.clusters[at], at, @offers[at], @standings)
+    invariant at < @standings.size == @offers.size and every i in 0..@offers.size {
+      is_in_range(@clustering.clusters[i], i, @standings[i])
+        and (i == at
+          or is_settled(@clustering.clusters[i], i, @offers[i], @standings, @standings[i]))
+    }
+
+    decreases at
+
+    @standings[at] = standing(@clustering.clusters, at, @offers[at], @standings)
     if at == 0 { return }
     at = @clustering.clusters[at].parent
   }
 }
 
-// Given each cluster's own block, returns the one that each distinct group uses.
-internal fn Selection.table(self, blocks: [List<Int>]) -> List<List<Int>> {
-  List.filled_by(@clustering.sharing.distinct.size, group => blocks[@cluster_of(group)])
+// Returns the table that's selected, given each cluster's own block.
+internal fn Selection.pooled(self, blocks: [List<Int>]) -> Pooled {
+  proved require @is_backed_by(blocks), @top().entries <= Int.max_value()
+  claim result.is_for(@clustering)
+    and result.entries == @top().entries
+    and result.overload == @top().overload
+
+  table = List.filled_by(@clustering.sharing.distinct.size, group => blocks[@cluster_of(group)])
+  proof table_is_the_tops(self, blocks, table)
+  proof top_is_met(self, blocks)
+  Pooled { table, entries: Int(@top().entries), overload: @top().overload }
 }
 
 fn Selection.cluster_of(self, group: Size) -> Size {
+  require @standings.size > 0
+  claim result == @used_by(0, group)
+
   var at: Size = 0
   while @standings[at].worst != at and @clustering.clusters[at].halves is some((first, second)) {
+    invariant at < @standings.size and @used_by(at, group) == @used_by(0, group)
+    decreases @standings.size - at
+
     at = if group < @clustering.clusters[first].to { first } else { second }
   }
 
   at
 }
 
-fn standing(cluster: Cluster, at: Size, offer: Point?, standings: [Standing]) -> Standing {
+fn standing(clusters: [Cluster], at: Size, offer: Point?, standings: [Standing]) -> Standing {
+  proved require at < clusters.size == standings.size,
+    is_halved(clusters, at),
+    is_offer_for(clusters[at], offer)
+  proved require every i in at + 1..clusters.size { is_in_range(clusters[i], i, standings[i]) }
+  claim is_in_range(clusters[at], at, result)
+    and is_settled(clusters[at], at, offer, standings, result)
+
   (first, second) =
-    cluster.halves else return alone(offer else panic("a single group always has a block"), at)
+    clusters[at].halves else return alone(offer else panic("a single group always has a block"), at)
 
   apart = side_by_side(standings[first], standings[second])
   own = offer else return apart
@@ -72,6 +136,8 @@ fn alone(offer: Point, cluster: Size) -> Standing {
 }
 
 fn side_by_side(a: Standing, b: Standing) -> Standing {
+  require 0 <= a.entries, 0 <= b.entries <= i128.max_value() - a.entries
+
   worse = if b.overload.exceeds(a.overload) { b } else { a }
   Standing { ..worse, entries: a.entries + b.entries }
 }

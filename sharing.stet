@@ -56,12 +56,40 @@ internal fn share(groups: [List<Int>]) -> Sharing fails Problem {
 
 // `order` lists the distinct groups' old positions, in their new order.
 internal fn Sharing.reordered(self, order: [Size]) -> Sharing {
+  proved require order.size == @distinct.size, lists_each_once(order)
+  proved require every position in @positions { position < @distinct.size }
+  claim result.is_reordering(self, order)
+
   var moved_to = List<Size>.filled(order.size, 0)
-  for at, position in order { moved_to[position] = at }
+  for at, position in order {
+    invariant moved_to.size == order.size and every i in 0..at { moved_to[order[i]] == i }
+
+    moved_to[position] = at
+  }
+
   Sharing {
     distinct: order.map(position => @distinct[position]),
     positions: @positions.map(position => moved_to[position]),
   }
+}
+
+internal spec fn lists_each_once(order: [Size]) -> Bool {
+  (every position in order { position < order.size })
+    and (every position in 0..order.size { order.has(position) })
+    and every i in 0..order.size {
+      every j in 0..i { order[i] != order[j] }
+    }
+}
+
+internal spec fn Sharing.is_reordering(self, before: Sharing, order: [Size]) -> Bool {
+  @distinct.size == order.size
+    and @positions.size == before.positions.size
+    and (every i in 0..order.size {
+      order[i] < before.distinct.size and @distinct[i] == before.distinct[order[i]]
+    })
+    and every i in 0..@positions.size {
+      @positions[i] < order.size and order[@positions[i]] == before.positions[i]
+    }
 }
 
 // Each of the caller's groups has the proportions of its distinct one, and none of those is spare.

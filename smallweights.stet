@@ -21,6 +21,7 @@ import ./rules {
   are_acceptable, is_acceptable, is_flaw_in, is_flaw_of, some_table_beats, some_table_meets,
   some_table_serves,
 }
+import ./search_rules
 import ./sharing { share }
 
 pub type Fraction = fraction.Fraction
@@ -103,27 +104,72 @@ pub fn fit_tolerance(groups: [List<Int>], tolerance: Fraction) -> Plan fails Pro
 // weights are in the same positions. The worst overload is never greater than `fit_budget`'s,
 // though some other pooling may have a lower one.
 pub fn fit_budget_pooled(groups: [List<Int>], budget: Int) -> Plan fails Problem {
-  clustered = Clustering(groups)
-  distinct = clustered.sharing.distinct
-
-  // This saves a caller who has more than enough room from waiting for the whole descent.
-  exact_size = distinct.sum(group => i128(group.total))
-  if exact_size <= budget {
-    return plan.pooled_plan(clustered, distinct.map(group => group.weights), Int(exact_size))
+  claim never panics
+  claim terminates
+  claim if succeeds { result.pools(groups) and result.entries <= budget }
+  claim if succeeds { result.is_best_of(Clustering(groups), budget) }
+  claim succeeds == (are_acceptable(groups) and Clustering(groups).can_serve(budget))
+  claim if fails refusal {
+    if are_acceptable(groups) {
+      Clustering(groups).refuses(budget, refusal)
+    } else {
+      is_flaw_in(groups, refusal)
+    }
   }
 
-  best = pooled_descent.best_point(clustered, budget)
-  table = pooled_descent.table_at(clustered, best)
-  plan.pooled_plan(clustered, table, best.entries)
+  clustered = Clustering(groups)
+
+  // This saves a caller who has more than enough room from waiting for the whole descent.
+  is_exact = clustered.sharing.distinct.sum(group => i128(group.total)) <= budget
+  prove if is_exact {
+    search_rules.can_meet(clustered.sharing.distinct, fraction.one, budget)
+  } by {
+    descent.exact_table_meets(clustered.sharing.distinct, budget)
+  }
+
+  found = if is_exact {
+    pooled_tolerance.smallest_table(clustered, fraction.one)
+  } else {
+    pooled_descent.best_table(clustered, budget)
+  }
+
+  best = plan.pooled_plan(clustered, found)
+  proof plan.pooled_plan_describes(best, clustered, groups)
+  proof clustering.meets_more_easily(
+    clustered, found.overload, found.entries, best.overload, budget,
+  )
+  proof clustering.nothing_beats_one(clustered, found.overload, budget)
+  proof pooled_descent.lowest_for_a_lower_limit(clustered, found.overload, best.overload, budget)
+  best
 }
 
 // Like `fit_tolerance`, but groups that are nearly alike may share a block too. The table is never
 // larger than `fit_tolerance`'s, though some other pooling may be smaller.
 pub fn fit_tolerance_pooled(groups: [List<Int>], tolerance: Fraction) -> Plan fails Problem {
+  claim never panics
+  claim terminates
+  claim if succeeds { result.pools(groups) and at_most(result.overload, tolerance) }
+  claim if succeeds { result.is_made_from(Clustering(groups)) }
+  claim if succeeds { not some_table_meets(groups, tolerance, result.entries - 1) }
+  claim if tolerance.numerator < tolerance.denominator { fails :tolerance_below_one }
+  claim if fails refusal {
+    match refusal {
+      :tolerance_below_one => tolerance.numerator < tolerance.denominator
+      :table_too_large =>
+        are_acceptable(groups) and not some_table_meets(groups, tolerance, Int.max_value())
+      else => is_flaw_in(groups, refusal)
+    }
+  }
+
   if fraction.one.exceeds(tolerance) { fail :tolerance_below_one }
   clustered = Clustering(groups)
-  (table, entries) = pooled_tolerance.smallest_table(clustered, tolerance)
-  plan.pooled_plan(clustered, table, entries)
+  proof rivals.same_limits_are_met(groups, clustered.sharing, tolerance, Int.max_value())
+  found = pooled_tolerance.smallest_table(clustered, tolerance)
+  smallest = plan.pooled_plan(clustered, found)
+  proof plan.pooled_plan_describes(smallest, clustered, groups)
+  proof fraction.at_most_is_transitive(smallest.overload, found.overload, tolerance)
+  proof rivals.same_limits_are_met(groups, clustered.sharing, tolerance, smallest.entries - 1)
+  smallest
 }
 
 // Returns the small weights that add up to exactly `size` and have the lowest overload, as for a

@@ -67,7 +67,7 @@ proof fn roundings_meet(
   }
 }
 
-proof fn exact_table_meets(groups: [Group], budget: Int) {
+internal proof fn exact_table_meets(groups: [Group], budget: Int) {
   require groups.sum(group => group.total) <= budget, groups.size <= Size.max_items()
   claim can_meet(groups, one, budget)
 

@@ -123,6 +123,64 @@ pub proof fn scaling_keeps_overloads(
   }
 }
 
+// It depends only on the proportions of the small weights, too.
+pub proof fn scaling_small_keeps_overloads(
+  precise: [Int],
+  small: [Int],
+  reduced: [Int],
+  limit: Fraction,
+) {
+  require is_multiple(small, reduced)
+  claim small_agree(precise, small, reduced, limit)
+
+  prove every factor: Int {
+    if is_scaled(small, reduced, factor) { small_agree(precise, small, reduced, limit) }
+  } by {
+    scaled_small_weights_agree(precise, small, reduced, factor, limit)
+  }
+}
+
+pub spec fn small_agree(precise: [Int], small: [Int], reduced: [Int], limit: Fraction) -> Bool {
+  keeps_members(precise, small) == keeps_members(precise, reduced)
+    and is_within(precise, small, limit) == is_within(precise, reduced, limit)
+    and reaches(precise, small, limit) == reaches(precise, reduced, limit)
+}
+
+proof fn scaled_small_weights_agree(
+  precise: [Int],
+  small: [Int],
+  reduced: [Int],
+  factor: Int,
+  limit: Fraction,
+) {
+  require is_scaled(small, reduced, factor)
+  claim small_agree(precise, small, reduced, limit)
+
+  scaled_sum(small, reduced, factor)
+  prove keeps_members(precise, small) == keeps_members(precise, reduced)
+  if small.size == precise.size {
+    spec top = limit.numerator
+    spec bottom = limit.denominator
+    spec total = precise.sum()
+    prove every i in 0..precise.size {
+      is_no_greater(small[i] * total, precise[i] * small.sum(), top, bottom)
+          == is_no_greater(reduced[i] * total, precise[i] * reduced.sum(), top, bottom)
+        and is_no_greater(top, bottom, small[i] * total, precise[i] * small.sum())
+          == is_no_greater(top, bottom, reduced[i] * total, precise[i] * reduced.sum())
+    } by {
+      factor_cancels(
+        small[i] * total,
+        precise[i] * small.sum(),
+        reduced[i] * total,
+        precise[i] * reduced.sum(),
+        factor,
+        top,
+        bottom,
+      )
+    }
+  }
+}
+
 pub proof fn scaling_keeps_lowest(precise: [Int], reduced: [Int], size: Int, limit: Fraction) {
   require is_multiple(precise, reduced), is_lowest_at(reduced, size, limit)
   claim is_lowest_at(precise, size, limit)

@@ -219,7 +219,7 @@ pub proof fn only_identical_share(groups: [List<Int>], shared: Sharing) {
   }
 }
 
-proof fn multiples_are_identical(a: [Int], b: [Int], reduced: [Int]) {
+pub proof fn multiples_are_identical(a: [Int], b: [Int], reduced: [Int]) {
   require is_multiple(a, reduced), is_multiple(b, reduced)
   claim are_identical(a, b)
 

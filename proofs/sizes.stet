@@ -121,7 +121,7 @@ pub proof fn identical_reduce_alike(a: [Int], reduced_a: Group, b: [Int], reduce
   }
 }
 
-proof fn proportional_groups_are_equal(a: Group, b: Group) {
+pub proof fn proportional_groups_are_equal(a: Group, b: Group) {
   require a.weights.size == b.weights.size, (a.total == 0) == (b.total == 0)
   require every i in 0..a.weights.size { a.weights[i] * b.total == b.weights[i] * a.total }
   claim a.weights == b.weights

@@ -1,0 +1,225 @@
+// Why the clusters form a tree, and what follows for the tables that pool them.
+
+part of clustering
+
+import ../fraction { at_most_is_transitive }
+import ../rules { is_within, size_of }
+import ../search_rules { can_meet, table_is_within }
+import ./overloads { sums_of_kept, within_a_higher_limit }
+
+// The clusters before `done` have been halved, unless they're single groups.
+spec fn is_halved_up_to(clusters: [Cluster], count: Int, done: Int) -> Bool {
+  has_root(clusters, count)
+    and 0 <= done <= clusters.size
+    and (every at in 0..clusters.size { is_placed(clusters[at], at, count) })
+    and (every at in 0..done { is_halved(clusters, at) })
+    and every at in done..clusters.size { clusters[at].halves is none }
+}
+
+// How many clusters there will be in this one, itself included.
+spec fn eventual_count(cluster: Cluster) -> Int { 2 * (cluster.to - cluster.from) - 1 }
+
+proof fn order_has_each_once(order: [Size], first: [Size]) {
+  require is_permutation(order, first), every at in 0..first.size { first[at] == at }
+  claim order.size == first.size and lists_each_once(order)
+
+  permutation_distinct(order, first, group => group)
+}
+
+internal proof fn meeting_takes_entries(
+  clustering: Clustering,
+  at: Int,
+  limit: Fraction,
+  entries: Int,
+) {
+  require clustering.can_pool(at, limit, entries)
+  claim entries >= 0 and at_most(one, limit)
+  decreases clustering.clusters.size - at
+
+  spec groups = clustering.groups_at(at)
+  prove every small: List<Int> {
+    if suits(groups, small, limit) { small.sum() >= 0 and at_most(one, limit) }
+  } by {
+    prove is_within(groups[0].weights, small, limit)
+    sums_of_kept(groups[0].weights, small)
+  }
+
+  if clustering.clusters[at].halves is some((first, second)) {
+    prove every part: Int {
+      if clustering.can_pool(first, limit, part)
+          and clustering.can_pool(second, limit, entries - part) {
+        entries >= 0 and at_most(one, limit)
+      }
+    } by {
+      meeting_takes_entries(clustering, first, limit, part)
+      meeting_takes_entries(clustering, second, limit, entries - part)
+    }
+  }
+}
+
+internal proof fn pools_more_easily(
+  clustering: Clustering,
+  at: Int,
+  low: Fraction,
+  fewer: Int,
+  high: Fraction,
+  more: Int,
+) {
+  require clustering.can_pool(at, low, fewer), at_most(low, high), fewer <= more
+  claim clustering.can_pool(at, high, more)
+  decreases clustering.clusters.size - at
+
+  spec groups = clustering.groups_at(at)
+  prove every small: List<Int> {
+    if suits(groups, small, low) { suits(groups, small, high) }
+  } by {
+    prove every group in groups { is_within(group.weights, small, high) } by {
+      within_a_higher_limit(group.weights, small, low, high)
+    }
+  }
+
+  if clustering.clusters[at].halves is some((first, second)) {
+    prove every part: Int {
+      if clustering.can_pool(first, low, part) and clustering.can_pool(second, low, fewer - part) {
+        clustering.can_pool(at, high, more)
+      }
+    } by {
+      pools_more_easily(clustering, first, low, part, high, part)
+      pools_more_easily(clustering, second, low, fewer - part, high, more - part)
+    }
+  }
+}
+
+internal proof fn meets_more_easily(
+  clustering: Clustering,
+  low: Fraction,
+  fewer: Int,
+  high: Fraction,
+  more: Int,
+) {
+  require clustering.can_meet(low, fewer), at_most(low, high), fewer <= more
+  claim clustering.can_meet(high, more) and at_most(one, low) and fewer >= 0
+
+  at_most_is_transitive(one, low, high)
+  if clustering.clusters.size > 0 {
+    meeting_takes_entries(clustering, 0, low, fewer)
+    pools_more_easily(clustering, 0, low, fewer, high, more)
+  }
+}
+
+// Every group is a cluster, so a table that pools none of them is one of the choices.
+internal proof fn apart_is_a_choice(clustering: Clustering, limit: Fraction, entries: Int) {
+  require can_meet(clustering.sharing.distinct, limit, entries), entries <= Int.max_value()
+  claim clustering.can_meet(limit, entries)
+
+  prove every table: List<List<Int>> {
+    if table_is_within(clustering.sharing.distinct, table, limit) and size_of(table) <= entries {
+      clustering.can_meet(limit, entries)
+    }
+  } by {
+    if clustering.clusters.size > 0 {
+      prove table[0..table.size] == table
+      run_apart_is_a_choice(clustering, 0, table, limit)
+      pools_more_easily(clustering, 0, limit, size_of(table), limit, entries)
+    }
+  }
+}
+
+proof fn run_apart_is_a_choice(
+  clustering: Clustering,
+  at: Int,
+  table: [List<Int>],
+  limit: Fraction,
+) {
+  require 0 <= at < clustering.clusters.size,
+    table_is_within(clustering.sharing.distinct, table, limit)
+  require size_of(table[clustering.clusters[at].from..clustering.clusters[at].to])
+    <= Int.max_value()
+  claim clustering.can_pool(
+    at,
+    limit,
+    size_of(table[clustering.clusters[at].from..clustering.clusters[at].to]),
+  )
+  decreases clustering.clusters.size - at
+
+  spec cluster = clustering.clusters[at]
+  prove every group in 0..table.size { table[group].sum() >= 0 } by {
+    sums_of_kept(clustering.sharing.distinct[group].weights, table[group])
+  }
+
+  if cluster.halves is some((first, second)) {
+    spec middle = clustering.clusters[first].to
+    sizes_add_up(table, cluster.from, middle, cluster.to)
+    run_apart_is_a_choice(clustering, first, table, limit)
+    run_apart_is_a_choice(clustering, second, table, limit)
+    halves_pool(
+      clustering,
+      at,
+      limit,
+      size_of(table[cluster.from..middle]),
+      size_of(table[middle..cluster.to]),
+    )
+  } else {
+    prove suits(clustering.groups_at(at), table[cluster.from], limit)
+    prove size_of(table[cluster.from..cluster.to]) == table[cluster.from].sum()
+  }
+}
+
+internal proof fn sizes_add_up(table: [List<Int>], from: Int, middle: Int, to: Int) {
+  require 0 <= from <= middle <= to <= table.size, every small in table { small.sum() >= 0 }
+  claim size_of(table[from..to]) == size_of(table[from..middle]) + size_of(table[middle..to])
+  claim size_of(table[from..middle]) >= 0 and size_of(table[middle..to]) >= 0
+}
+
+internal proof fn halves_pool(
+  clustering: Clustering,
+  at: Int,
+  limit: Fraction,
+  part: Int,
+  rest: Int,
+) {
+  require 0 <= at < clustering.clusters.size, 0 <= part <= Int.max_value()
+  require clustering.clusters[at].halves is some((first, second))
+    and clustering.can_pool(first, limit, part)
+    and clustering.can_pool(second, limit, rest)
+  claim clustering.can_pool(at, limit, part + rest)
+}
+
+proof fn reordering_keeps_sharing(
+  groups: [List<Int>],
+  before: Sharing,
+  order: [Size],
+  after: Sharing,
+) {
+  require before.stands_for(groups), before.shares_identical(groups)
+  require order.size == before.distinct.size,
+    lists_each_once(order),
+    after.is_reordering(before, order)
+  claim after.stands_for(groups) and after.shares_identical(groups)
+
+  prove every at in 0..order.size { after.positions.has(at) } by {
+    prove before.positions.has(order[at])
+  }
+}
+
+internal proof fn serves_with_more(clustering: Clustering, fewer: Int, more: Int) {
+  require fewer <= more
+  claim if clustering.can_serve(fewer) { clustering.can_serve(more) and fewer >= 0 }
+
+  prove every limit: Fraction {
+    if clustering.can_meet(limit, fewer) { clustering.can_serve(more) and fewer >= 0 }
+  } by {
+    meets_more_easily(clustering, limit, fewer, limit, more)
+  }
+}
+
+internal proof fn nothing_beats_one(clustering: Clustering, overload: Fraction, entries: Int) {
+  claim if at_most(overload, one) { clustering.is_lowest(overload, entries) }
+
+  prove every limit: Fraction {
+    if at_most(overload, one) and clustering.can_meet(limit, entries) { at_most(overload, limit) }
+  } by {
+    meets_more_easily(clustering, limit, entries, limit, entries)
+    at_most_is_transitive(overload, one, limit)
+  }
+}

@@ -1,0 +1,507 @@
+// Why a pool's block is the best of its size, and why its overload is its worst group's.
+
+part of pool
+
+import ../rules { is_within, keeps_members, reaches }
+import ./numbers { chain_ratios, is_no_greater, sums_by_position, sums_keep_order }
+import ./overloads { limits_are_ordered, sums_of_kept }
+
+// The group has the shares' pattern, and gives no member less.
+spec fn is_below(shares: [Share], group: Group) -> Bool {
+  group.weights.size == shares.size
+    and every member in 0..shares.size { gives_no_less(group, member, shares[member]) }
+}
+
+spec fn gives_no_less(group: Group, member: Int, share: Share) -> Bool {
+  0 <= member < group.weights.size
+    and (group.weights[member] > 0) == (share.weight > 0)
+    and is_no_greater(share.weight, share.total, group.weights[member], group.total)
+}
+
+spec fn gives(group: Group, member: Int, share: Share) -> Bool {
+  0 <= member < group.weights.size
+    and group.weights[member] == share.weight
+    and group.total == share.total
+}
+
+spec fn are_least(groups: [Group], shares: [Share]) -> Bool {
+  groups.size > 0
+    and (every group in groups { is_below(shares, group) })
+    and every member in 0..shares.size {
+      any group in groups { gives(group, member, shares[member]) }
+    }
+}
+
+spec fn keeps(shares: [Share], counts: [Int]) -> Bool {
+  counts.size == shares.size and every member in 0..shares.size {
+    if shares[member].weight > 0 { counts[member] >= 1 } else { counts[member] == 0 }
+  }
+}
+
+spec fn load_is_within(share: Share, count: Int, peak: Fraction) -> Bool {
+  is_no_greater(count * share.total, share.weight, peak.numerator, peak.denominator)
+}
+
+spec fn load_reaches(share: Share, count: Int, peak: Fraction) -> Bool {
+  share.weight > 0
+    and is_no_greater(peak.numerator, peak.denominator, count * share.total, share.weight)
+}
+
+spec fn loads_are_within(shares: [Share], counts: [Int], peak: Fraction) -> Bool {
+  counts.size == shares.size
+    and every member in 0..shares.size { load_is_within(shares[member], counts[member], peak) }
+}
+
+spec fn some_load_reaches(shares: [Share], counts: [Int], peak: Fraction) -> Bool {
+  counts.size == shares.size
+    and any member in 0..shares.size { load_reaches(shares[member], counts[member], peak) }
+}
+
+// No block of this size or more avoids the peak.
+spec fn is_forced(shares: [Share], size: Int, peak: Fraction) -> Bool {
+  opaque
+  size == 0 or every rival: List<Int> {
+    if keeps(shares, rival) and rival.sum() >= size { some_load_reaches(shares, rival, peak) }
+  }
+}
+
+spec fn is_bid(share: Share, count: Int, score: Fraction) -> Bool {
+  score.numerator == share.weight
+    and score.denominator == if share.weight == 0 { 1 } else { (count + 1) * share.total }
+}
+
+spec fn is_first_peak(shares: [Share], peak: Fraction) -> Bool {
+  peak.numerator <= Int.max_value()
+    and peak.denominator <= Int.max_value()
+    and (every share in shares { share.weight == 0 or load_is_within(share, 1, peak) })
+    and ((every share in shares { share.weight == 0 })
+      or any share in shares { load_reaches(share, 1, peak) })
+}
+
+spec fn is_at_level(share: Share, count: Int, level: Int) -> Bool {
+  if share.weight == 0 {
+    count == 0
+  } else {
+    count == 1 or (count > 1 and count * share.total <= share.weight * level)
+  }
+}
+
+proof fn keeps_each_group(shares: [Share], group: Group, small: [Int]) {
+  require is_below(shares, group)
+  claim keeps(shares, small) == keeps_members(group.weights, small)
+}
+
+proof fn sums_of_counts(shares: [Share], counts: [Int]) {
+  require keeps(shares, counts)
+  claim every count in counts { 0 <= count <= counts.sum() }
+  claim counts.sum() >= 0
+  claim (counts.sum() == 0) == every share in shares { share.weight == 0 }
+}
+
+proof fn starts_soundly(shares: [Share], counts: [Int], level: Int, peak: Fraction) {
+  require is_first_peak(shares, peak), 0 <= level * peak.denominator <= peak.numerator
+  require counts.size == shares.size
+  require every member in 0..shares.size { is_at_level(shares[member], counts[member], level) }
+  claim keeps(shares, counts) and loads_are_within(shares, counts, peak)
+  claim is_forced(shares, counts.sum(), peak)
+
+  sums_of_counts(shares, counts)
+  prove every member in 0..shares.size { load_is_within(shares[member], counts[member], peak) } by {
+    level_is_within(shares[member], counts[member], level, peak)
+  }
+
+  if shares.find_where(share => load_reaches(share, 1, peak)) is some(lightest) {
+    prove every rival: List<Int> {
+      if keeps(shares, rival) { some_load_reaches(shares, rival, peak) }
+    } by {
+      more_entries_reach(shares[lightest], 1, rival[lightest], peak)
+    }
+  }
+}
+
+proof fn level_is_within(share: Share, count: Int, level: Int, peak: Fraction) {
+  require is_at_level(share, count, level), 0 <= level * peak.denominator <= peak.numerator
+  require share.weight == 0 or load_is_within(share, 1, peak)
+  claim load_is_within(share, count, peak)
+
+  chain_ratios(count * share.total, share.weight, level, 1, peak.numerator, peak.denominator)
+}
+
+proof fn more_entries_reach(share: Share, fewer: Int, more: Int, peak: Fraction) {
+  require load_reaches(share, fewer, peak), fewer <= more
+  claim load_reaches(share, more, peak)
+}
+
+// A larger block gives some member another entry, which loads it no less than the winner's does.
+proof fn growing_keeps_the_peak(
+  shares: [Share],
+  counts: [Int],
+  scores: [Fraction],
+  winner: Int,
+  before: Fraction,
+  grown: Fraction,
+  after: Fraction,
+) {
+  require keeps(shares, counts), counts.sum() > 0, scores.size == shares.size
+  require loads_are_within(shares, counts, before), is_forced(shares, counts.sum(), before)
+  require every member in 0..shares.size { is_bid(shares[member], counts[member], scores[member]) }
+  require 0 <= winner < shares.size, every score in scores { at_most(score, scores[winner]) }
+  require shares[winner].weight > 0
+  require grown.numerator == (counts[winner] + 1) * shares[winner].total
+  require grown.denominator == shares[winner].weight
+  require after == if at_most(grown, before) { before } else { grown }
+  claim loads_are_within(shares, counts.with_item_at(winner, counts[winner] + 1), after)
+  claim is_forced(shares, counts.sum() + 1, after)
+
+  prove every member in 0..shares.size {
+    load_is_within(shares[member], counts[member], after)
+  } by {
+    chain_ratios(
+      counts[member] * shares[member].total,
+      shares[member].weight,
+      before.numerator,
+      before.denominator,
+      after.numerator,
+      after.denominator,
+    )
+  }
+
+  prove every rival: List<Int> {
+    if keeps(shares, rival) and rival.sum() > counts.sum() {
+      some_load_reaches(shares, rival, grown)
+    }
+  } by {
+    if every member in 0..shares.size { rival[member] <= counts[member] } {
+      sums_by_position(rival, n => n, counts, n => n)
+    }
+
+    prove every member in 0..shares.size {
+      if rival[member] > counts[member] { load_reaches(shares[member], rival[member], grown) }
+    } by {
+      prove at_most(scores[member], scores[winner])
+      more_entries_reach(shares[member], counts[member] + 1, rival[member], grown)
+    }
+  }
+}
+
+proof fn winner_is_positive(shares: [Share], counts: [Int], scores: [Fraction], winner: Int) {
+  require keeps(shares, counts), counts.sum() > 0, scores.size == shares.size
+  require every member in 0..shares.size { is_bid(shares[member], counts[member], scores[member]) }
+  require 0 <= winner < shares.size, every score in scores { at_most(score, scores[winner]) }
+  claim shares[winner].weight > 0 and 1 <= counts[winner] <= counts.sum()
+
+  sums_of_counts(shares, counts)
+  if shares.find_where(share => share.weight > 0) is some(member) {
+    prove at_most(scores[member], scores[winner])
+  }
+}
+
+spec fn is_overload_at(peak: Fraction, size: Int, overload: Fraction) -> Bool {
+  if size == 0 {
+    overload == one
+  } else {
+    overload.numerator == peak.numerator and overload.denominator == peak.denominator * size
+  }
+}
+
+proof fn peak_sets_overload(
+  groups: [Group],
+  shares: [Share],
+  counts: [Int],
+  peak: Fraction,
+  overload: Fraction,
+) {
+  require are_least(groups, shares), keeps(shares, counts), loads_are_within(shares, counts, peak)
+  require is_forced(shares, counts.sum(), peak), is_overload_at(peak, counts.sum(), overload)
+  claim has_worst(groups, counts, overload) and none_at_size_beats(groups, counts.sum(), overload)
+
+  prove every group in groups { is_within(group.weights, counts, overload) } by {
+    group_is_within(shares, group, counts, peak, overload)
+  }
+
+  some_group_reaches(groups, shares, counts, peak, overload)
+  prove every rival: List<Int> {
+    every limit: Fraction {
+      if suits(groups, rival, limit) and rival.sum() == counts.sum() { at_most(overload, limit) }
+    }
+  } by {
+    keeps_each_group(shares, groups[0], rival)
+    some_group_reaches(groups, shares, rival, peak, overload)
+    worst_is_within(groups, rival, overload, limit)
+  }
+}
+
+proof fn worst_is_within(groups: [Group], small: [Int], low: Fraction, high: Fraction) {
+  require suits(groups, small, high), any group in groups { reaches(group.weights, small, low) }
+  claim at_most(low, high)
+
+  prove every group in groups {
+    if reaches(group.weights, small, low) { at_most(low, high) }
+  } by {
+    limits_are_ordered(group.weights, small, low, high)
+  }
+}
+
+proof fn group_is_within(
+  shares: [Share],
+  group: Group,
+  counts: [Int],
+  peak: Fraction,
+  overload: Fraction,
+) {
+  require is_below(shares, group), keeps(shares, counts), loads_are_within(shares, counts, peak)
+  require is_overload_at(peak, counts.sum(), overload)
+  claim is_within(group.weights, counts, overload)
+
+  keeps_each_group(shares, group, counts)
+  sums_of_kept(group.weights, counts)
+  if counts.sum() > 0 {
+    prove every member in 0..shares.size {
+      is_no_greater(
+        counts[member] * group.total,
+        group.weights[member],
+        peak.numerator,
+        peak.denominator,
+      )
+    } by {
+      a_greater_share_is_within(
+        shares[member],
+        group.weights[member],
+        group.total,
+        counts[member],
+        peak,
+      )
+    }
+
+    prove every member in 0..shares.size {
+      is_no_greater(
+        counts[member] * group.total,
+        group.weights[member] * counts.sum(),
+        overload.numerator,
+        overload.denominator,
+      )
+    } by {
+      both_divide(
+        counts[member] * group.total,
+        group.weights[member],
+        peak.numerator,
+        peak.denominator,
+        counts.sum(),
+      )
+    }
+
+    // The entries add up to the size, and the group's shares to 1.
+    sums_keep_order(counts, group.total * peak.denominator, group.weights, peak.numerator)
+    prove at_most(one, overload)
+  }
+}
+
+proof fn a_greater_share_is_within(
+  share: Share,
+  weight: Int,
+  total: Int,
+  count: Int,
+  peak: Fraction,
+) {
+  require load_is_within(share, count, peak), weight >= 0, count >= 0
+  require share.weight > 0 or count == 0, is_no_greater(share.weight, share.total, weight, total)
+  claim is_no_greater(count * total, weight, peak.numerator, peak.denominator)
+
+  if count > 0 {
+    chain_ratios(
+      count * total,
+      weight,
+      count * share.total,
+      share.weight,
+      peak.numerator,
+      peak.denominator,
+    )
+  }
+}
+
+proof fn both_divide(a: Int, b: Int, c: Int, d: Int, size: Int) {
+  require is_no_greater(a, b, c, d), size >= 0
+  claim is_no_greater(a, b * size, c, d * size)
+}
+
+proof fn some_group_reaches(
+  groups: [Group],
+  shares: [Share],
+  small: [Int],
+  peak: Fraction,
+  overload: Fraction,
+) {
+  require are_least(groups, shares), keeps(shares, small), is_forced(shares, small.sum(), peak)
+  require is_overload_at(peak, small.sum(), overload), small.size <= Size.max_items()
+  require every count in small { count <= Int.max_value() }
+  claim any group in groups { reaches(group.weights, small, overload) }
+
+  keeps_each_group(shares, groups[0], small)
+  sums_of_counts(shares, small)
+  if small.sum() == 0 {
+    prove reaches(groups[0].weights, small, overload)
+  } else {
+    prove some_load_reaches(shares, small, peak)
+    prove every member in 0..shares.size {
+      every group in groups {
+        if load_reaches(shares[member], small[member], peak)
+            and gives(group, member, shares[member]) {
+          reaches(group.weights, small, overload)
+        }
+      }
+    } by {
+      keeps_each_group(shares, group, small)
+      both_divide(
+        peak.numerator,
+        peak.denominator,
+        small[member] * group.total,
+        group.weights[member],
+        small.sum(),
+      )
+    }
+  }
+}
+
+proof fn ones_are_fewest(groups: [Group], shares: [Share], counts: [Int]) {
+  require are_least(groups, shares), keeps(shares, counts), every count in counts { count <= 1 }
+  claim blocks_need(groups, counts.sum())
+
+  prove every rival: List<Int> {
+    every limit: Fraction {
+      if suits(groups, rival, limit) { rival.sum() >= counts.sum() }
+    }
+  } by {
+    keeps_each_group(shares, groups[0], rival)
+    sums_by_position(counts, n => n, rival, n => n)
+  }
+}
+
+// `portions` are the shares of `whole`, rounded up.
+spec fn covers(share: Share, portion: Int) -> Bool {
+  portion >= 0
+    and (portion == 0) == (share.weight == 0)
+    and whole * share.weight <= portion * share.total
+}
+
+proof fn floor_is_unbeaten(groups: [Group], shares: [Share], portions: [Int], floor: Fraction) {
+  require are_least(groups, shares), portions.size == shares.size
+  require every member in 0..shares.size { covers(shares[member], portions[member]) }
+  require floor == one or (floor.numerator == whole and floor.denominator == portions.sum())
+  claim no_block_beats(groups, floor)
+
+  prove every rival: List<Int> {
+    every limit: Fraction {
+      if suits(groups, rival, limit) { at_most(floor, limit) }
+    }
+  } by {
+    prove is_within(groups[0].weights, rival, limit)
+    if floor != one { rival_is_above_floor(groups, shares, portions, rival, limit) }
+  }
+}
+
+// Each member has at most the limit times its portion of the entries, and those add up to them all.
+proof fn rival_is_above_floor(
+  groups: [Group],
+  shares: [Share],
+  portions: [Int],
+  rival: [Int],
+  limit: Fraction,
+) {
+  require are_least(groups, shares), portions.size == shares.size, portions.sum() > 0
+  require every member in 0..shares.size { covers(shares[member], portions[member]) }
+  require suits(groups, rival, limit)
+  claim is_no_greater(whole, portions.sum(), limit.numerator, limit.denominator)
+
+  keeps_each_group(shares, groups[0], rival)
+  sums_of_counts(shares, rival)
+  spec size = rival.sum()
+  prove size > 0
+  prove every member in 0..shares.size {
+    rival[member] * (whole * limit.denominator) <= portions[member] * (size * limit.numerator)
+  } by {
+    prove every group in groups {
+      if gives(group, member, shares[member]) {
+        is_no_greater(
+          rival[member] * shares[member].total,
+          shares[member].weight * size,
+          limit.numerator,
+          limit.denominator,
+        )
+      }
+    }
+
+    count_is_within_portion(shares[member], portions[member], rival[member], size, limit)
+  }
+
+  sums_keep_order(rival, whole * limit.denominator, portions, size * limit.numerator)
+}
+
+proof fn count_is_within_portion(
+  share: Share,
+  portion: Int,
+  count: Int,
+  size: Int,
+  limit: Fraction,
+) {
+  require covers(share, portion), size > 0, share.weight > 0 or count == 0
+  require is_no_greater(
+    count * share.total,
+    share.weight * size,
+    limit.numerator,
+    limit.denominator,
+  )
+  claim count * (whole * limit.denominator) <= portion * (size * limit.numerator)
+
+  if share.weight > 0 {
+    chain_ratios(
+      count * limit.denominator,
+      size * limit.numerator,
+      share.weight,
+      share.total,
+      portion,
+      whole,
+    )
+  }
+}
+
+spec fn are_alike(a: [Share], b: [Share]) -> Bool {
+  a.size == b.size and every i in 0..a.size { (a[i].weight > 0) == (b[i].weight > 0) }
+}
+
+spec fn lesser_share(a: Share, b: Share) -> Share {
+  if is_no_greater(a.weight, a.total, b.weight, b.total) { a } else { b }
+}
+
+proof fn least_with_one_more(
+  groups: [Group],
+  at: Int,
+  before: [Share],
+  added: [Share],
+  after: [Share],
+) {
+  require 0 < at < groups.size, are_least(groups[..at], before), are_alike(before, added)
+  require after.size == before.size, added.size == groups[at].weights.size
+  require every i in 0..added.size {
+    gives(groups[at], i, added[i]) and after[i] == lesser_share(before[i], added[i])
+  }
+
+  claim are_least(groups[..at + 1], after)
+
+  prove every group in groups[..at] { is_below(after, group) } by {
+    prove every i in 0..after.size { gives_no_less(group, i, after[i]) } by {
+      prove gives_no_less(group, i, before[i])
+      if before[i].weight > 0 {
+        chain_ratios(
+          after[i].weight,
+          after[i].total,
+          before[i].weight,
+          before[i].total,
+          group.weights[i],
+          group.total,
+        )
+      }
+    }
+  }
+
+  prove is_below(after, groups[at])
+}

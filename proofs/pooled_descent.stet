@@ -1,0 +1,246 @@
+// Why the descent finds the lowest worst overload of any table that pools only clusters.
+
+part of pooled_descent
+
+import ../clustering { meets_more_easily, nothing_beats_one, serves_with_more }
+import ../fraction { at_most_is_transitive }
+import ../group { Group }
+import ../pool_rules {
+  blocks_need, has_worst, have_one_pattern, may_share, no_block_beats, none_at_size_beats,
+  none_smaller_beats, suits,
+}
+import ../rules { is_within }
+import ../selection { is_no_worse, top_is_least, top_is_met, worst_is_on_offer }
+import ./sizes { exact_is_within }
+
+// A cluster's offer is its pool's block, and no smaller block gets below the best overload. It has
+// no offer only if no block at all does.
+spec fn is_tracked(groups: [Group], pool: Pool?, offer: Point?, best: Fraction) -> Bool {
+  match offer {
+    none => no_block_beats(groups, best)
+    some(own) => pool is some(grown)
+      and is_offered(groups, grown, own)
+      and none_smaller_beats(groups, own.entries, best)
+  }
+}
+
+spec fn is_offered(groups: [Group], pool: Pool, offer: Point) -> Bool {
+  pool.groups == groups
+    and offer.entries == pool.size
+    and (pool.size > 0 or offer.overload == one)
+    and has_worst(groups, pool.counts, offer.overload)
+    and none_at_size_beats(groups, pool.size, offer.overload)
+}
+
+spec fn are_tracked(selection: Selection, pools: [Pool?], best: Fraction) -> Bool {
+  pools.size == selection.offers.size and every at in 0..pools.size {
+    is_tracked(selection.clustering.groups_at(at), pools[at], selection.offers[at], best)
+  }
+}
+
+spec fn PooledDescent.is_at_best(self) -> Bool {
+  @best.entries == @selection.top().entries and @best.overload == @selection.top().overload
+}
+
+// This falls whenever a block grows or is withdrawn.
+spec fn room_in(offers: [Point?]) -> Int { offers.sum(offer => room_for(offer)) }
+
+spec fn room_for(offer: Point?) -> Int {
+  claim result >= 0
+
+  if offer is some(own) { Int.max_value() - own.entries + 1 } else { 0 }
+}
+
+spec fn counts_of(pool: Pool?) -> List<Int> {
+  if pool is some(grown) { grown.counts } else { [] }
+}
+
+proof fn tracked_top_is_met(selection: Selection, pools: [Pool?], best: Fraction) {
+  require are_tracked(selection, pools, best), selection.top().entries <= Int.max_value()
+  claim selection.clustering.can_meet(selection.top().overload, selection.top().entries)
+
+  top_is_met(selection, pools.map(pool => counts_of(pool)))
+}
+
+proof fn suited_groups_may_share(groups: [Group], small: [Int], limit: Fraction) {
+  require groups.size > 0, suits(groups, small, limit)
+  claim may_share(groups)
+
+  prove every group in groups { have_one_pattern(groups[0].weights, group.weights) } by {
+    prove is_within(groups[0].weights, small, limit) and is_within(group.weights, small, limit)
+  }
+}
+
+spec fn is_fresh(groups: [Group], pool: Pool?, offer: Point?) -> Bool {
+  match offer {
+    none => not may_share(groups)
+    some(own) =>
+      pool is some(ones) and is_offered(groups, ones, own) and blocks_need(groups, own.entries)
+  }
+}
+
+proof fn starts_soundly(selection: Selection, pools: [Pool?]) {
+  require pools.size == selection.offers.size,
+    every at in 0..pools.size {
+      is_fresh(selection.clustering.groups_at(at), pools[at], selection.offers[at])
+    }
+
+  claim are_tracked(selection, pools, selection.top().overload)
+  claim every entries: Int {
+    if selection.clustering.can_serve(entries) { entries >= selection.top().entries }
+  }
+
+  spec tree = selection.clustering
+  prove every at in 0..pools.size {
+    every rival: List<Int> {
+      every limit: Fraction {
+        if suits(tree.groups_at(at), rival, limit) {
+          selection.offers[at] is some(own)
+            and is_no_worse(own.entries, own.overload, rival.sum(), limit)
+        }
+      }
+    }
+  } by {
+    suited_groups_may_share(tree.groups_at(at), rival, limit)
+  }
+
+  prove every entries: Int {
+    every limit: Fraction {
+      if tree.can_meet(limit, entries) { entries >= selection.top().entries }
+    }
+  } by {
+    top_is_least(selection, limit, entries)
+  }
+}
+
+// A better table takes at least as many entries as the one in use, and more unless that's better
+// too.
+proof fn best_is_lowest(selection: Selection, pools: [Pool?], best: Fraction, budget: Int) {
+  require are_tracked(selection, pools, best)
+  require at_most(best, one)
+    or is_no_worse(budget, best, selection.top().entries, selection.top().overload)
+  claim selection.clustering.is_lowest(best, budget)
+
+  nothing_beats_one(selection.clustering, best, budget)
+  prove every limit: Fraction {
+    if selection.clustering.can_meet(limit, budget) { at_most(best, limit) }
+  } by {
+    at_most_is_transitive(best, selection.top().overload, limit)
+    if not at_most(best, limit) {
+      prove selection.misses_nothing(limit)
+      top_is_least(selection, limit, budget)
+    }
+  }
+}
+
+proof fn tracked_for_a_lower_best(
+  selection: Selection,
+  pools: [Pool?],
+  high: Fraction,
+  low: Fraction,
+) {
+  require are_tracked(selection, pools, high), at_most(low, high)
+  claim are_tracked(selection, pools, low)
+
+  prove every limit: Fraction {
+    if at_most(high, limit) { at_most(low, limit) }
+  } by {
+    at_most_is_transitive(low, high, limit)
+  }
+}
+
+// The worst block can't get below the best overload at its present size, either.
+proof fn worst_must_grow(groups: [Group], pool: Pool?, offer: Point?, best: Fraction) {
+  require is_tracked(groups, pool, offer, best), not at_most(best, one)
+  require offer is some(own) and at_most(best, own.overload)
+  claim pool is some(worst) and worst.size > 0 and none_smaller_beats(groups, worst.size + 1, best)
+  claim if pool is some(worst) and at_most(best, worst.floor) {
+    no_block_beats(groups, best) and groups.size != 1
+  }
+
+  if pool is some(worst) and offer is some(own) {
+    prove every limit: Fraction {
+      (if at_most(own.overload, limit) { at_most(best, limit) })
+        and if at_most(best, worst.floor) and at_most(worst.floor, limit) { at_most(best, limit) }
+    } by {
+      at_most_is_transitive(best, own.overload, limit)
+      at_most_is_transitive(best, worst.floor, limit)
+    }
+  }
+
+  if groups.size == 1 {
+    exact_is_within(groups[0], one)
+    prove suits(groups, groups[0].weights, one)
+  }
+}
+
+// If a budget meets a limit, so does the best of that budget, and of any that's larger.
+internal proof fn lowest_is_below_any_met(clustering: Clustering, lowest: Point, met: Point) {
+  require clustering.is_lowest(lowest.overload, lowest.entries), met.entries <= lowest.entries
+  require clustering.can_meet(met.overload, met.entries)
+  claim at_most(lowest.overload, met.overload)
+
+  meets_more_easily(clustering, met.overload, met.entries, met.overload, lowest.entries)
+}
+
+internal proof fn lowest_for_a_lower_limit(
+  clustering: Clustering,
+  high: Fraction,
+  low: Fraction,
+  entries: Int,
+) {
+  require clustering.is_lowest(high, entries), at_most(low, high)
+  claim clustering.is_lowest(low, entries)
+
+  prove every limit: Fraction {
+    if clustering.can_meet(limit, entries) { at_most(low, limit) }
+  } by {
+    at_most_is_transitive(low, high, limit)
+  }
+}
+
+// The points are the whole trade-off before the next one.
+spec fn leads_up_to(clustering: Clustering, points: [Point], next: Point, goal: Fraction) -> Bool {
+  if points.size == 0 {
+    not clustering.can_serve(next.entries - 1)
+  } else {
+    are_steps(clustering, points, goal) and follows(clustering, points[points.size - 1], next, goal)
+  }
+}
+
+// The point that's added is the best one, in lowest terms.
+proof fn adds_point(
+  clustering: Clustering,
+  earlier: [Point],
+  best: Point,
+  point: Point,
+  goal: Fraction,
+) {
+  require leads_up_to(clustering, earlier, best, goal), point.entries == best.entries
+  require at_most(point.overload, best.overload), at_most(best.overload, point.overload)
+  require clustering.can_meet(best.overload, best.entries),
+    clustering.is_lowest(best.overload, best.entries)
+  claim are_steps(clustering, earlier + [point], goal)
+
+  lowest_for_a_lower_limit(clustering, best.overload, point.overload, best.entries)
+  meets_more_easily(clustering, best.overload, best.entries, point.overload, best.entries)
+  if earlier.last() is some(last) {
+    at_most_is_transitive(last.overload, point.overload, best.overload)
+  }
+}
+
+proof fn same_value_leads(
+  clustering: Clustering,
+  best: Point,
+  point: Point,
+  next: Point,
+  goal: Fraction,
+) {
+  require follows(clustering, best, next, goal), point.entries == best.entries
+  require at_most(point.overload, best.overload), at_most(best.overload, point.overload)
+  claim follows(clustering, point, next, goal)
+
+  lowest_for_a_lower_limit(clustering, best.overload, point.overload, next.entries - 1)
+  at_most_is_transitive(best.overload, point.overload, next.overload)
+  at_most_is_transitive(best.overload, point.overload, goal)
+}
