@@ -272,6 +272,8 @@ pub spec fn Plan.describes(self, groups: [List<Int>]) -> Bool {
 pub spec fn Plan.pools(self, groups: [List<Int>]) -> Bool {
   @pooling is some(pooling)
     and are_acceptable(groups)
+    and Clustering(groups) returns clustered
+    and pooling.clustering == clustered
     and @has_tidy_blocks()
     and @sharing.shares_identical(groups)
     and every i in 0..groups.size {

@@ -1,7 +1,10 @@
 // The spec's promises, stated with just what a caller can see. This file is only here for its
 // proofs. Overloads and proportions are spelled out again here, so that a slip in rules.stet shows.
 
-import ./fraction { Fraction, at_most, is_in_lowest_terms, lowest_terms_are_unique }
+import ./clustering { Clustering, apart_is_a_choice, meets_more_easily, serves_with_more }
+import ./fraction {
+  Fraction, at_most, at_most_is_transitive, is_in_lowest_terms, lowest_terms_are_unique,
+}
 import ./plan { Plan, plan_is_a_table }
 import ./proofs/overloads { some_member_has_the_overload, within_a_higher_limit }
 import ./proofs/rivals {
@@ -9,7 +12,7 @@ import ./proofs/rivals {
   same_limits_are_met,
 }
 import ./rules { some_table_beats, some_table_meets, some_table_serves }
-import ./smallweights { fit_budget, fit_tolerance }
+import ./smallweights { fit_budget, fit_budget_pooled, fit_tolerance, fit_tolerance_pooled }
 
 // So the laws that require `describes` hold of every plan, whichever call made it.
 pub proof fn every_plan_describes_its_groups(
@@ -57,7 +60,7 @@ pub proof fn a_blocks_overload_is_exact(groups: [List<Int>], fitted: Plan, group
   spec block = fitted.blocks[fitted.block_of(group)]
 
   claim block.weights == fitted.weights(group) and block.entries == block.weights.sum()
-  claim is_in_lowest_terms(block.overload)
+  claim is_in_lowest_terms(block.overload) and fitted.overload_of(group) == block.overload
   claim every member in 0..precise.size {
     excess(precise, block.weights, member, block.overload) <= 0
   }
@@ -266,4 +269,252 @@ pub proof fn equality_compares_values(a: Fraction, b: Fraction) {
   claim (a == b) == (a.numerator * b.denominator == b.numerator * a.denominator)
 
   if at_most(a, b) and at_most(b, a) { lowest_terms_are_unique(a, b) }
+}
+
+// The rest are about pooled plans. So the laws that require `pools` hold of every one of those.
+pub proof fn every_pooled_plan_pools_its_groups(
+  groups: [List<Int>],
+  budget: Int,
+  tolerance: Fraction,
+) {
+  claim if fit_budget_pooled(groups, budget) returns fitted { fitted.pools(groups) }
+  claim if fit_tolerance_pooled(groups, tolerance) returns fitted { fitted.pools(groups) }
+}
+
+pub proof fn pooling_never_costs_overload(groups: [List<Int>], budget: Int) {
+  claim if fit_budget(groups, budget) returns apart {
+    fit_budget_pooled(groups, budget) returns pooled and not pooled.overload.exceeds(apart.overload)
+  }
+
+  if fit_budget(groups, budget) returns apart and Clustering(groups) returns clustered {
+    plan_is_a_table(apart, groups, apart.overload, budget)
+    same_limits_are_met(groups, clustered.sharing, apart.overload, budget)
+    apart_is_a_choice(clustered, apart.overload, budget)
+  }
+}
+
+pub proof fn pooling_never_costs_entries(groups: [List<Int>], tolerance: Fraction) {
+  claim if fit_tolerance(groups, tolerance) returns apart {
+    fit_tolerance_pooled(groups, tolerance) returns pooled and pooled.entries <= apart.entries
+  }
+
+  if fit_tolerance(groups, tolerance) returns apart {
+    plan_is_a_table(apart, groups, tolerance, Int.max_value())
+    if fit_tolerance_pooled(groups, tolerance) returns pooled and pooled.entries > apart.entries {
+      plan_is_a_table(apart, groups, tolerance, pooled.entries - 1)
+    }
+  }
+}
+
+pub proof fn a_larger_pooled_budget_is_never_worse(groups: [List<Int>], smaller: Int, larger: Int) {
+  require smaller <= larger
+  claim if fit_budget_pooled(groups, smaller) returns before {
+    fit_budget_pooled(groups, larger) returns after and not after.overload.exceeds(before.overload)
+  }
+
+  if fit_budget_pooled(groups, smaller) returns before and Clustering(groups) returns clustered {
+    meets_more_easily(clustered, before.overload, smaller, before.overload, larger)
+  }
+}
+
+pub proof fn pooled_entries_never_exceed_the_budget(groups: [List<Int>], budget: Int) {
+  claim if fit_budget_pooled(groups, budget) returns fitted {
+    fitted.entries <= budget and fitted.entries == fitted.blocks.sum(block => block.weights.sum())
+  }
+}
+
+pub proof fn no_pooled_member_gets_more_than_is_tolerated(
+  groups: [List<Int>],
+  tolerance: Fraction,
+  group: Size,
+  member: Size,
+) {
+  require group < groups.size, member < groups[group].size
+  claim if fit_tolerance_pooled(groups, tolerance) returns fitted {
+    excess(groups[group], fitted.weights(group), member, tolerance) <= 0
+  }
+
+  if fit_tolerance_pooled(groups, tolerance) returns fitted {
+    spec own = fitted.overload_of(group)
+    at_most_is_transitive(own, fitted.blocks[fitted.block_of(group)].overload, fitted.overload)
+    at_most_is_transitive(own, fitted.overload, tolerance)
+    within_a_higher_limit(groups[group], fitted.weights(group), own, tolerance)
+  }
+}
+
+// So groups only share if their positive weights are in the same positions.
+pub proof fn only_zero_weights_get_no_pooled_entries(
+  groups: [List<Int>],
+  fitted: Plan,
+  group: Size,
+  member: Size,
+) {
+  require fitted.pools(groups), group < groups.size, member < groups[group].size
+  claim fitted.group_count() == groups.size and fitted.weights(group).size == groups[group].size
+  claim if groups[group][member] == 0 {
+    fitted.weights(group)[member] == 0
+  } else {
+    fitted.weights(group)[member] >= 1
+  }
+}
+
+pub proof fn a_pooled_groups_overload_is_exact(groups: [List<Int>], fitted: Plan, group: Size) {
+  require fitted.pools(groups), group < groups.size
+
+  spec precise = groups[group]
+  spec small = fitted.weights(group)
+  spec own = fitted.overload_of(group)
+
+  claim small == fitted.blocks[fitted.block_of(group)].weights and is_in_lowest_terms(own)
+  claim every member in 0..precise.size { excess(precise, small, member, own) <= 0 }
+  claim if precise.sum() == 0 {
+    own.numerator == own.denominator
+  } else {
+    any member in 0..precise.size {
+      precise[member] > 0 and excess(precise, small, member, own) == 0
+    }
+  }
+
+  if precise.sum() != 0 { some_member_has_the_overload(precise, small, own) }
+}
+
+// So each block is used, too.
+pub proof fn a_pooled_blocks_overload_is_its_worst_groups(
+  groups: [List<Int>],
+  fitted: Plan,
+  at: Size,
+) {
+  require fitted.pools(groups), at < fitted.blocks.size
+  claim fitted.blocks[at].entries == fitted.blocks[at].weights.sum()
+  claim every group in 0..groups.size {
+    if fitted.block_of(group) == at {
+      not fitted.overload_of(group).exceeds(fitted.blocks[at].overload)
+    }
+  }
+
+  claim any group in 0..groups.size {
+    fitted.block_of(group) == at and fitted.overload_of(group) == fitted.blocks[at].overload
+  }
+}
+
+pub proof fn a_pooled_plans_overload_is_its_worst_blocks(groups: [List<Int>], fitted: Plan) {
+  require fitted.pools(groups), groups.size > 0
+  claim fitted.entries == fitted.blocks.sum(block => block.weights.sum())
+  claim every block in fitted.blocks { not block.overload.exceeds(fitted.overload) }
+  claim any block in fitted.blocks { block.overload == fitted.overload }
+
+  // No group is below 1, so if the plan's overload is 1, then so is the first group's block's.
+  if fitted.overload == fraction.one {
+    spec block = fitted.blocks[fitted.block_of(0)]
+    at_most_is_transitive(fraction.one, fitted.overload_of(0), block.overload)
+    lowest_terms_are_unique(block.overload, fitted.overload)
+  }
+}
+
+spec fn have_the_same_proportions(a: [Int], b: [Int]) -> Bool {
+  a.size == b.size
+    and (a.sum() == 0) == (b.sum() == 0)
+    and every member in 0..a.size { a[member] * b.sum() == b[member] * a.sum() }
+}
+
+pub proof fn identical_groups_share_a_pooled_block(
+  groups: [List<Int>],
+  fitted: Plan,
+  a: Size,
+  b: Size,
+) {
+  require fitted.pools(groups), a < groups.size, b < groups.size
+  claim if have_the_same_proportions(groups[a], groups[b]) {
+    fitted.block_of(a) == fitted.block_of(b)
+  }
+}
+
+pub proof fn no_two_pooled_blocks_are_alike(groups: [List<Int>], fitted: Plan, a: Size, b: Size) {
+  require fitted.pools(groups), b < a < fitted.blocks.size
+  claim not have_the_same_proportions(fitted.blocks[a].weights, fitted.blocks[b].weights)
+}
+
+pub proof fn pooled_blocks_come_in_the_order_of_their_groups(
+  groups: [List<Int>],
+  fitted: Plan,
+  group: Size,
+) {
+  require fitted.pools(groups), group < groups.size
+  claim every at in 0..fitted.block_of(group) {
+    any earlier in 0..group { fitted.block_of(earlier) == at }
+  }
+}
+
+pub proof fn the_pooled_budget_that_a_refusal_asks_for_is_the_least(
+  groups: [List<Int>],
+  refused: Int,
+  budget: Int,
+) {
+  claim if fit_budget_pooled(groups, refused) fails :too_few_entries(fewest) {
+    (fit_budget_pooled(groups, budget) succeeds) == (budget >= fewest)
+  }
+
+  if fit_budget_pooled(groups, refused) fails :too_few_entries(fewest)
+      and Clustering(groups) returns clustered {
+    if budget >= fewest {
+      serves_with_more(clustered, fewest, budget)
+    } else {
+      serves_with_more(clustered, budget, fewest - 1)
+    }
+  }
+}
+
+// The first point is at the least budget that's accepted. Each one is lower than the one before,
+// and just the last is as good as the plan.
+pub proof fn the_pooled_trade_off_runs_from_the_smallest_table_to_the_plan(
+  groups: [List<Int>],
+  fitted: Plan,
+  budget: Int,
+) {
+  require fitted.pools(groups)
+  claim if fitted.trade_off() returns points {
+    points.last() is some(last)
+      and not last.overload.exceeds(fitted.overload)
+      and (if budget < points[0].entries { fit_budget_pooled(groups, budget) fails })
+      and every at in 1..points.size {
+        points[at - 1].entries < points[at].entries
+          and points[at - 1].overload.exceeds(points[at].overload)
+          and points[at - 1].overload.exceeds(fitted.overload)
+      }
+  }
+
+  if fitted.trade_off() returns points
+      and budget < points[0].entries
+      and Clustering(groups) returns clustered {
+    serves_with_more(clustered, budget, points[0].entries - 1)
+  }
+}
+
+// A point's size gives just its overload, and so does every budget until the next point.
+pub proof fn each_pooled_point_is_what_its_budget_gives(
+  groups: [List<Int>],
+  fitted: Plan,
+  at: Size,
+  budget: Int,
+) {
+  require fitted.pools(groups)
+  claim if fitted.trade_off() returns points
+      and points.get(at) is some(point)
+      and (budget == point.entries
+        or (points.get(at + 1) is some(next) and point.entries < budget < next.entries)) {
+    fit_budget_pooled(groups, budget) returns again and again.overload == point.overload
+  }
+
+  if fitted.trade_off() returns points
+      and points.get(at) is some(point)
+      and Clustering(groups) returns clustered
+      and (budget == point.entries
+        or (points.get(at + 1) is some(next) and point.entries < budget < next.entries)) {
+    meets_more_easily(clustered, point.overload, point.entries, point.overload, budget)
+    if fit_budget_pooled(groups, budget) returns again {
+      spec until = if points.get(at + 1) is some(after) { after.entries - 1 } else { budget }
+      meets_more_easily(clustered, again.overload, budget, again.overload, until)
+      lowest_terms_are_unique(again.overload, point.overload)
+    }
+  }
 }

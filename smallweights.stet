@@ -149,7 +149,6 @@ pub fn fit_tolerance_pooled(groups: [List<Int>], tolerance: Fraction) -> Plan fa
   claim never panics
   claim terminates
   claim if succeeds { result.pools(groups) and at_most(result.overload, tolerance) }
-  claim if succeeds { result.is_made_from(Clustering(groups)) }
   claim if succeeds { not some_table_meets(groups, tolerance, result.entries - 1) }
   claim if tolerance.numerator < tolerance.denominator { fails :tolerance_below_one }
   claim if fails refusal {

@@ -243,7 +243,8 @@ proof fn merged_blocks_differ(smalls: [List<Int>], merged: Sharing) {
 }
 
 internal proof fn pooled_plan_describes(plan: Plan, clustering: Clustering, groups: [List<Int>]) {
-  require plan.is_made_from(clustering), are_acceptable(groups)
+  require plan.is_made_from(clustering),
+    Clustering(groups) returns clustered and clustered == clustering
   require clustering.sharing.stands_for(groups), clustering.sharing.shares_identical(groups)
   claim plan.pools(groups)
 
