@@ -4,11 +4,11 @@
 // tables, and more room is never worse. The table in which each group is alone is always one of
 // them, so pooling is never worse either. A poor split only makes a plan less good.
 
-part proofs/clustering
+part proofs/clustering, proofs/patterns
 
 import ./fraction { Fraction, at_most, one }
 import ./group { Group }
-import ./pool_rules { suits }
+import ./pool_rules { have_one_pattern, may_share, suits }
 import ./problem { Problem }
 import ./rules { are_acceptable, is_flaw_in }
 import ./sharing { Sharing, lists_each_once, share }
@@ -23,6 +23,7 @@ internal type Clustering {
   internal readonly clusters: List<Cluster>,
 }
   claim is_tree(@clusters, @sharing.distinct.size)
+  claim every at in 0..@clusters.size { parts_patterns(@sharing.distinct, @clusters, at) }
   claim every position in @sharing.positions { position < @sharing.distinct.size }
   claim every at in 0..@sharing.distinct.size { @sharing.positions.has(at) }
 
@@ -34,12 +35,18 @@ internal fn Clustering.new(groups: [List<Int>]) -> Clustering fails Problem {
   }
 
   sharing = share(groups)
-  var order = List<Size>.filled_by(sharing.distinct.size, at => at)
+  shapes = shapes_of(sharing.distinct)
+  var order = List<Size>.filled_by(shapes.size, at => at)
   spec first = order
-  clusters = halve(edit order, sharing.distinct.map(group => shape_of(group)))
+  order.sort_by_int(group => shapes[group].pattern)
+  spec sorted = order
+  patterns = order.map(group => shapes[group].pattern)
+  clusters = halve(edit order, shapes, patterns)
+  proof permutation_transitive(order, sorted, first)
   proof order_has_each_once(order, first)
   reordered = sharing.reordered(order)
   proof reordering_keeps_sharing(groups, sharing, order, reordered)
+  proof numbers_part_patterns(reordered.distinct, patterns, clusters)
   Clustering { sharing: reordered, clusters }
 }
 
@@ -50,26 +57,63 @@ internal fn Clustering.groups_of(self, cluster: Size) -> [Group] {
   @sharing.distinct[@clusters[cluster].from..@clusters[cluster].to]
 }
 
-// Which of a group's weights are positive, and their rough shares of its total.
-data Shape { pattern: List<Bool>, shares: List<Portion> } where pattern.size == shares.size
+data Shape {
+  pattern: Size,          // A number for which of the group's weights are positive.
+  shares: List<Portion>,  // Each weight's rough share of the total.
+}
 
 const whole = 1 << 62
 
 type Portion = Int where 0 <= it <= whole
 
-fn shape_of(group: Group) -> Shape {
-  proof overloads.sums_of_kept(group.weights, group.weights)
-  Shape {
-    pattern: group.weights.map(weight => weight > 0),
-    shares: group.weights.map(weight => {
-      if weight == 0 { Portion(0) } else { Portion(i128(weight) * whole / group.total) }
-    }),
+fn shapes_of(groups: [Group]) -> List<Shape> {
+  claim result.size == groups.size and every i in 0..groups.size {
+    result[i].shares.size == groups[i].weights.size and every j in 0..groups.size {
+      (result[i].pattern == result[j].pattern)
+        == have_one_pattern(groups[i].weights, groups[j].weights)
+    }
   }
+
+  var shapes = List<Shape>(), seen = Map<List<Bool>, Size>()
+  for at, group in groups {
+    invariant shapes.size == at and every i in 0..at {
+      shapes[i].shares.size == groups[i].weights.size
+        and seen.get(pattern_of(groups[i])) == shapes[i].pattern
+    }
+
+    invariant every positives, first in seen {
+      first < at and pattern_of(groups[first]) == positives
+    }
+
+    pattern = seen.get_or_insert(pattern_of(group), at)
+    proof overloads.sums_of_kept(group.weights, group.weights)
+    shares = group.weights.map(weight => {
+      if weight == 0 { Portion(0) } else { Portion(i128(weight) * whole / group.total) }
+    })
+
+    shapes.push(Shape { pattern, shares })
+  }
+
+  prove every a in groups {
+    every b in groups {
+      (pattern_of(a) == pattern_of(b)) == have_one_pattern(a.weights, b.weights)
+    }
+  }
+
+  shapes
 }
 
-fn halve(edit order: [Size], shapes: [Shape]) -> List<Cluster> {
-  proved require every group in order { group < shapes.size }
-  claim is_tree(result, order.size) and is_permutation(order, old order)
+fn pattern_of(group: Group) -> List<Bool> { group.weights.map(weight => weight > 0) }
+
+// `order` is sorted by pattern, and `patterns` has the number of each. Patterns are parted first,
+// and none is cut in two until it's alone, so each has a cluster of its own.
+fn halve(edit order: [Size], shapes: [Shape], patterns: [Int]) -> List<Cluster> {
+  proved require has_patterns(order, shapes, patterns),
+    is_rising(patterns),
+    patterns_set_lengths(shapes)
+  claim is_tree(result, order.size)
+    and every at in 0..result.size { parts_numbers(result, at, patterns) }
+  claim is_permutation(order, old order) and has_patterns(order, shapes, patterns)
 
   var clusters = List<Cluster>(), at: Size = 0
   if order.size > 0 {
@@ -77,13 +121,20 @@ fn halve(edit order: [Size], shapes: [Shape]) -> List<Cluster> {
   }
 
   while at < clusters.size {
-    invariant is_halved_up_to(clusters, order.size, at) and is_permutation(order, old order)
-    invariant every group in order { group < shapes.size }
+    invariant is_halved_up_to(clusters, order.size, at)
+      and every i in 0..at { parts_numbers(clusters, i, patterns) }
+    invariant is_permutation(order, old order) and has_patterns(order, shapes, patterns)
     decreases clusters[at..].sum(cluster => eventual_count(cluster))
 
     Cluster { from, to, .. } = clusters[at]
     if to - from > 1 {
-      middle = from + split(edit order[from..to], shapes)
+      middle = from
+        + if patterns[from] < patterns[to - 1] {
+          best_gap(patterns[from..to])
+        } else {
+          split_by_share(edit order[from..to], shapes)
+        }
+
       clusters[at].halves = (clusters.size, clusters.size + 1)
       clusters.push(Cluster { from, to: middle, parent: at })
       clusters.push(Cluster { from: middle, to, parent: at })
@@ -95,57 +146,79 @@ fn halve(edit order: [Size], shapes: [Shape]) -> List<Cluster> {
   clusters
 }
 
-// Sorts the groups by what they differ in most, and returns how many go in the first half. Patterns
-// are parted first, and none is cut in two until it's alone, so each has a cluster of its own.
-fn split(edit order: [Size], shapes: [Shape]) -> Size {
-  proved require order.size > 1, every group in order { group < shapes.size }
+// Sorts groups of one pattern by the share that they differ in most, and returns how many go in the
+// first half.
+fn split_by_share(edit order: [Size], shapes: [Shape]) -> Size {
+  proved require order.size > 1, patterns_set_lengths(shapes)
+  proved require every group in order { group < shapes.size },
+    every group in order { shapes[group].pattern == shapes[order[0]].pattern }
   claim 0 < result < order.size and is_permutation(order, old order)
-
-  if most_varied_member(order, shapes) is some(member) {
-    order.sort_by_int(group => shapes[group].shares[member])
-    return best_gap(order, (a, b) => shapes[b].shares[member] - shapes[a].shares[member])
+  claim every group in order {
+    group < shapes.size and shapes[group].pattern == shapes[(old order)[0]].pattern
   }
 
-  order.sort_by(group => shapes[group].pattern[..])
-  best_gap(order, (a, b) => if shapes[a].pattern == shapes[b].pattern { 0 } else { 1 })
+  member = most_varied_member(order, shapes) else return order.size / 2
+  order.sort_by_int(group => shapes[group].shares[member])
+  best_gap(order.map(group => Int(shapes[group].shares[member])))
 }
 
-// What a pool loses is the difference between shares, and not their ratio. Returns none if the
-// patterns differ.
+// What a pool loses is the difference between shares, and not their ratio.
 fn most_varied_member(order: [Size], shapes: [Shape]) -> Size? {
   proved require order.size > 0, every group in order { group < shapes.size }
-  claim if result is some(member) {
-    every group in order { member < shapes[group].shares.size }
-  }
+  proved require every group in order { shapes[group].shares.size == shapes[order[0]].shares.size }
+  claim if result is some(member) { member < shapes[order[0]].shares.size }
 
-  first = shapes[order[0]]
-  var lowest = copy first.shares, highest = copy first.shares
+  var lowest = copy shapes[order[0]].shares, highest = copy shapes[order[0]].shares
   for group in order {
-    if shapes[group].pattern != first.pattern { return none }
     for member, portion in shapes[group].shares {
       lowest[member] = min(lowest[member], portion)
       highest[member] = max(highest[member], portion)
     }
   }
 
-  List
-    .filled_by(lowest.size, member => highest[member] - lowest[member])
-    .find_max_by(spread => spread)
+  spreads = List.filled_by(lowest.size, member => highest[member] - lowest[member])
+  spreads.find_max_by(spread => spread)
 }
 
-// A wide gap seldom parts groups that are nearly alike. One near the middle counts for more, since
-// a search takes longer when there are many clusters above a group.
-fn best_gap(order: [Size], gap: fn(Size, Size) -> Int) -> Size {
-  require order.size > 1
-  claim 0 < result < order.size
+// Returns where to cut some sorted keys. A wide gap seldom parts groups that are nearly alike. One
+// near the middle counts for more, since a search takes longer when there are many clusters above a
+// group.
+fn best_gap(keys: [Int]) -> Size {
+  require keys.size > 1
+  claim 0 < result < keys.size
+  claim if keys[0] < keys[keys.size - 1] { keys[result - 1] < keys[result] }
 
-  var best: Size = order.size / 2, best_score: i128 = 0
-  for at in 1..order.size {
-    score = i128(gap(order[at - 1], order[at])) * min(at, order.size - at)
+  var best: Size = keys.size / 2, best_score: i128 = 0
+  for at in 1..keys.size {
+    invariant 0 < best < keys.size and best_score >= 0
+    invariant if best_score > 0 { keys[best - 1] < keys[best] } else { keys[at - 1] <= keys[0] }
+
+    score = (i128(keys[at]) - keys[at - 1]) * min(at, keys.size - at)
     if score > best_score { (best, best_score) = (at, score) }
   }
 
   best
+}
+
+// Unless the cluster's groups all have one pattern, its halves have none in common.
+spec fn parts_patterns(groups: [Group], clusters: [Cluster], at: Int) -> Bool {
+  opaque
+  0 <= at < clusters.size
+    and clusters[at].from <= clusters[at].to <= groups.size
+    and (may_share(groups[clusters[at].from..clusters[at].to])
+      or (clusters[at].halves is some((first, _))
+        and first < clusters.size
+        and clusters[at].from <= clusters[first].to <= clusters[at].to
+        and have_no_pattern_in_common(
+          groups[clusters[at].from..clusters[first].to],
+          groups[clusters[first].to..clusters[at].to],
+        )))
+}
+
+spec fn have_no_pattern_in_common(some_groups: [Group], others: [Group]) -> Bool {
+  every a in some_groups {
+    every b in others { not have_one_pattern(a.weights, b.weights) }
+  }
 }
 
 internal spec fn is_tree(clusters: [Cluster], count: Int) -> Bool {

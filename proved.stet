@@ -1,7 +1,9 @@
 // The spec's promises, stated with just what a caller can see. This file is only here for its
 // proofs. Overloads and proportions are spelled out again here, so that a slip in rules.stet shows.
 
-import ./clustering { Clustering, apart_is_a_choice, meets_more_easily, serves_with_more }
+import ./clustering {
+  Clustering, any_table_makes_a_choice, apart_is_a_choice, meets_more_easily, serves_with_more,
+}
 import ./fraction {
   Fraction, at_most, at_most_is_transitive, is_in_lowest_terms, lowest_terms_are_unique,
 }
@@ -11,7 +13,7 @@ import ./proofs/rivals {
   fewest_that_serve, meeting_beats_a_higher_limit, none_beats_the_lowest, only_identical_share,
   same_limits_are_met,
 }
-import ./rules { some_table_beats, some_table_meets, some_table_serves }
+import ./rules { some_pooled_table_serves, some_table_beats, some_table_meets, some_table_serves }
 import ./smallweights { fit_budget, fit_budget_pooled, fit_tolerance, fit_tolerance_pooled }
 
 // So the laws that require `describes` hold of every plan, whichever call made it.
@@ -443,6 +445,14 @@ pub proof fn pooled_blocks_come_in_the_order_of_their_groups(
   claim every at in 0..fitted.block_of(group) {
     any earlier in 0..group { fitted.block_of(earlier) == at }
   }
+}
+
+// A plan is such a table, so a budget is refused just when there's none.
+pub proof fn a_pooled_budget_is_accepted_if_any_table_fits(groups: [List<Int>], budget: Int) {
+  require rules.are_acceptable(groups), some_pooled_table_serves(groups, budget)
+  claim fit_budget_pooled(groups, budget) succeeds
+
+  if Clustering(groups) returns clustered { any_table_makes_a_choice(groups, clustered, budget) }
 }
 
 pub proof fn the_pooled_budget_that_a_refusal_asks_for_is_the_least(

@@ -154,6 +154,15 @@ pub spec fn Table.serves(self, groups: [List<Int>]) -> Bool {
     }
 }
 
+// The same, but any groups may share.
+pub spec fn Table.serves_pooled(self, groups: [List<Int>]) -> Bool {
+  @block_of.size == groups.size
+    and (every block in @blocks { block.sum() >= 0 })
+    and every i in 0..groups.size {
+      @block_of[i] < @blocks.size and keeps_members(groups[i], @blocks[@block_of[i]])
+    }
+}
+
 // The table serves the groups, and no member's overload is above the limit.
 pub spec fn Table.meets(self, groups: [List<Int>], limit: Fraction) -> Bool {
   @serves(groups)
@@ -173,6 +182,13 @@ pub spec fn Table.beats(self, groups: [List<Int>], limit: Fraction) -> Bool {
 pub spec fn some_table_serves(groups: [List<Int>], entries: Int) -> Bool {
   opaque
   any rival: Table { rival.serves(groups) and size_of(rival.blocks) <= entries }
+}
+
+pub spec fn some_pooled_table_serves(groups: [List<Int>], entries: Int) -> Bool {
+  opaque
+  any rival: Table {
+    rival.serves_pooled(groups) and size_of(rival.blocks) <= entries
+  }
 }
 
 pub spec fn some_table_meets(groups: [List<Int>], limit: Fraction, entries: Int) -> Bool {

@@ -1,0 +1,207 @@
+// Why no table at all is smaller than the smallest one that pools only clusters.
+
+part of clustering
+
+import ../rules { Table, keeps_members, some_pooled_table_serves }
+import ./numbers { is_no_greater }
+
+spec fn has_patterns(order: [Size], shapes: [Shape], patterns: [Int]) -> Bool {
+  patterns.size == order.size and every i in 0..order.size {
+    order[i] < shapes.size and shapes[order[i]].pattern == patterns[i]
+  }
+}
+
+spec fn is_rising(patterns: [Int]) -> Bool {
+  every j in 0..patterns.size {
+    every i in 0..j { patterns[i] <= patterns[j] }
+  }
+}
+
+spec fn patterns_set_lengths(shapes: [Shape]) -> Bool {
+  every a in shapes {
+    every b in shapes {
+      if a.pattern == b.pattern { a.shares.size == b.shares.size }
+    }
+  }
+}
+
+// The cluster has one pattern's number throughout, or else it's halved between two.
+spec fn parts_numbers(clusters: [Cluster], at: Int, patterns: [Int]) -> Bool {
+  0 <= at < clusters.size
+    and clusters[at].from < clusters[at].to <= patterns.size
+    and (patterns[clusters[at].from] >= patterns[clusters[at].to - 1]
+      or (clusters[at].halves is some((first, _))
+        and first < clusters.size
+        and 0 < clusters[first].to < patterns.size
+        and patterns[clusters[first].to - 1] < patterns[clusters[first].to]))
+}
+
+proof fn numbers_part_patterns(groups: [Group], patterns: [Int], clusters: [Cluster]) {
+  require is_tree(clusters, groups.size), patterns.size == groups.size, is_rising(patterns)
+  require every at in 0..clusters.size { parts_numbers(clusters, at, patterns) }
+  require every i in 0..groups.size {
+    every j in 0..groups.size {
+      (patterns[i] == patterns[j]) == have_one_pattern(groups[i].weights, groups[j].weights)
+    }
+  }
+
+  claim every at in 0..clusters.size { parts_patterns(groups, clusters, at) } by {
+    spec from = clusters[at].from
+    spec to = clusters[at].to
+    if patterns[from] >= patterns[to - 1] {
+      prove every i in from..to { patterns[from] == patterns[i] }
+      prove may_share(groups[from..to])
+    } else if clusters[at].halves is some((first, _)) {
+      spec middle = clusters[first].to
+      prove every i in from..middle {
+        every j in middle..to { patterns[i] < patterns[j] }
+      }
+
+      prove have_no_pattern_in_common(groups[from..middle], groups[middle..to])
+    }
+  }
+}
+
+// The size of the block if one of the groups could use it, and otherwise 0.
+spec fn size_for(groups: [Group], block: [Int]) -> Int {
+  if any group in groups { keeps_members(group.weights, block) } { block.sum() } else { 0 }
+}
+
+spec fn sizes_for(groups: [Group], blocks: [List<Int>]) -> Int {
+  blocks.sum(block => size_for(groups, block))
+}
+
+// No overload is above a group's total, so any block that keeps its members is within this.
+proof fn kept_is_within_the_most(group: Group, small: [Int], most: Fraction) {
+  require keeps_members(group.weights, small),
+    most.numerator == Int.max_value(),
+    most.denominator == 1
+  claim is_within(group.weights, small, most)
+
+  sums_of_kept(group.weights, small)
+  prove every member in 0..small.size {
+    is_no_greater(
+      small[member] * group.total,
+      group.weights[member] * small.sum(),
+      most.numerator,
+      1,
+    )
+  } by {
+    if group.weights[member] > 0 {
+      prove small[member] * group.total <= small.sum() * Int.max_value()
+    }
+  }
+}
+
+// No block is of use to both halves, so each can be given its own.
+proof fn halves_use_other_blocks(groups: [Group], middle: Int, blocks: [List<Int>]) {
+  require 0 <= middle <= groups.size, have_no_pattern_in_common(groups[..middle], groups[middle..])
+  require every block in blocks { block.sum() >= 0 }
+  claim sizes_for(groups[..middle], blocks) + sizes_for(groups[middle..], blocks)
+    <= sizes_for(groups, blocks)
+  claim sizes_for(groups[..middle], blocks) >= 0 and sizes_for(groups[middle..], blocks) >= 0
+  decreases blocks.size
+
+  if blocks.last() is some(last) {
+    halves_use_other_blocks(groups, middle, blocks[..blocks.size - 1])
+    prove every a in groups[..middle] {
+      every b in groups[middle..] {
+        if keeps_members(a.weights, last) and keeps_members(b.weights, last) {
+          have_one_pattern(a.weights, b.weights)
+        }
+      }
+    }
+
+    prove size_for(groups[..middle], last) + size_for(groups[middle..], last)
+      <= size_for(groups, last)
+  }
+}
+
+proof fn blocks_make_a_choice(
+  clustering: Clustering,
+  at: Int,
+  blocks: [List<Int>],
+  most: Fraction,
+) {
+  require 0 <= at < clustering.clusters.size,
+    most.numerator == Int.max_value(),
+    most.denominator == 1
+  require every block in blocks { block.sum() >= 0 }, size_of(blocks) <= Int.max_value()
+  require every group in clustering.sharing.distinct {
+    any block in blocks { keeps_members(group.weights, block) }
+  }
+
+  require every block in blocks {
+    block.size <= Size.max_items()
+      and every count in block { Int.min_value() <= count <= Int.max_value() }
+  }
+
+  claim clustering.can_pool(at, most, sizes_for(clustering.groups_at(at), blocks))
+  decreases clustering.clusters.size - at
+
+  spec groups = clustering.groups_at(at)
+  prove parts_patterns(clustering.sharing.distinct, clustering.clusters, at)
+  if may_share(groups) {
+    spec block = blocks[blocks.find_where(small => keeps_members(groups[0].weights, small)) else 0]
+    prove every group in groups { is_within(group.weights, block, most) } by {
+      kept_is_within_the_most(group, block, most)
+    }
+
+    prove block.sum() == size_for(groups, block) <= sizes_for(groups, blocks)
+  } else if clustering.clusters[at].halves is some((first, second)) {
+    spec middle = clustering.clusters[first].to - clustering.clusters[at].from
+    prove clustering.groups_at(first) == groups[..middle]
+      and clustering.groups_at(second) == groups[middle..]
+    halves_use_other_blocks(groups, middle, blocks)
+    blocks_make_a_choice(clustering, first, blocks, most)
+    blocks_make_a_choice(clustering, second, blocks, most)
+    spec part = sizes_for(clustering.groups_at(first), blocks)
+    spec rest = sizes_for(clustering.groups_at(second), blocks)
+    prove sizes_for(groups, blocks) <= size_of(blocks)
+    halves_pool(clustering, at, most, part, rest)
+    pools_more_easily(clustering, at, most, part + rest, most, sizes_for(groups, blocks))
+  }
+}
+
+internal proof fn any_table_makes_a_choice(
+  groups: [List<Int>],
+  clustering: Clustering,
+  entries: Int,
+) {
+  require clustering.sharing.stands_for(groups),
+    some_pooled_table_serves(groups, entries),
+    entries <= Int.max_value()
+  claim clustering.can_serve(entries)
+
+  spec most = Fraction.unreduced(Int.max_value(), 1)
+  spec distinct = clustering.sharing.distinct
+  prove every rival: Table {
+    if rival.serves_pooled(groups) and size_of(rival.blocks) <= entries {
+      clustering.can_meet(most, entries)
+    }
+  } by {
+    prove every at in 0..distinct.size {
+      any block in rival.blocks { keeps_members(distinct[at].weights, block) }
+    } by {
+      spec first = clustering.sharing.positions.find_where(position => position == at) else 0
+      overloads.scaling_keeps_overloads(
+        groups[first],
+        distinct[at].weights,
+        rival.blocks[rival.block_of[first]],
+        most,
+      )
+    }
+
+    if clustering.clusters.size > 0 {
+      blocks_make_a_choice(clustering, 0, rival.blocks, most)
+      pools_more_easily(
+        clustering,
+        0,
+        most,
+        sizes_for(clustering.groups_at(0), rival.blocks),
+        most,
+        entries,
+      )
+    }
+  }
+}
