@@ -4,7 +4,7 @@
 // tables, and more room is never worse. The table in which each group is alone is always one of
 // them, so pooling is never worse either. A poor split only makes a plan less good.
 
-part proofs/clustering, proofs/patterns
+part proofs/clustering, proofs/exactness, proofs/patterns
 
 import ./fraction { Fraction, at_most, one }
 import ./group { Group }

@@ -297,12 +297,13 @@ internal spec fn Plan.is_made_from(self, clustering: Clustering) -> Bool {
     }
 }
 
-// No table within the budget that pools only clusters is better than the plan, which is one of
-// them.
+// Of the tables within the budget that pool only clusters, the plan is the best, and no smaller one
+// is as good.
 internal spec fn Plan.is_best_of(self, clustering: Clustering, budget: Int) -> Bool {
   @is_made_from(clustering)
     and clustering.can_meet(@overload, budget)
     and clustering.is_lowest(@overload, budget)
+    and not clustering.can_meet(@overload, @entries - 1)
 }
 
 // Each block has the worst overload of its groups, and there's at least one of those. The blocks

@@ -21,6 +21,7 @@ type PooledDescent {
   claim are_tracked(@selection, @pools, @best.overload)
   claim @selection.clustering.can_meet(@best.overload, @best.entries)
   claim @selection.clustering.is_lowest(@best.overload, @best.entries)
+  claim not @selection.clustering.can_meet(@best.overload, @best.entries - 1)
 
 // Starts with the smallest pooled table.
 fn PooledDescent.new(clustering: Clustering) -> PooledDescent fails Problem {
@@ -159,6 +160,7 @@ internal fn best_table(clustering: Clustering, budget: Int) -> Pooled fails Prob
     result.is_for(clustering)
       and result.entries <= budget
       and clustering.is_lowest(result.overload, budget)
+      and not clustering.can_meet(result.overload, result.entries - 1)
   }
 
   goal = best_point(clustering, budget)

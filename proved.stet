@@ -319,6 +319,22 @@ pub proof fn a_larger_pooled_budget_is_never_worse(groups: [List<Int>], smaller:
   }
 }
 
+pub proof fn no_pooled_entry_is_spare(groups: [List<Int>], budget: Int, smaller: Int) {
+  claim if fit_budget_pooled(groups, budget) returns fitted
+      and smaller < fitted.entries
+      and fit_budget_pooled(groups, smaller) returns other {
+    other.overload.exceeds(fitted.overload)
+  }
+
+  if fit_budget_pooled(groups, budget) returns fitted
+      and smaller < fitted.entries
+      and fit_budget_pooled(groups, smaller) returns other
+      and Clustering(groups) returns clustered
+      and at_most(other.overload, fitted.overload) {
+    meets_more_easily(clustered, other.overload, smaller, fitted.overload, fitted.entries - 1)
+  }
+}
+
 pub proof fn pooled_entries_never_exceed_the_budget(groups: [List<Int>], budget: Int) {
   claim if fit_budget_pooled(groups, budget) returns fitted {
     fitted.entries <= budget and fitted.entries == fitted.blocks.sum(block => block.weights.sum())

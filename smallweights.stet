@@ -140,6 +140,21 @@ pub fn fit_budget_pooled(groups: [List<Int>], budget: Int) -> Plan fails Problem
   )
   proof clustering.nothing_beats_one(clustered, found.overload, budget)
   proof pooled_descent.lowest_for_a_lower_limit(clustered, found.overload, best.overload, budget)
+  prove not clustered.can_meet(best.overload, best.entries - 1) by {
+    if clustered.can_meet(best.overload, best.entries - 1) {
+      clustering.meets_more_easily(
+        clustered,
+        best.overload,
+        best.entries - 1,
+        found.overload,
+        found.entries - 1,
+      )
+      if is_exact {
+        clustering.exact_tables_pool_nothing(groups, clustered, found.overload, found.entries - 1)
+      }
+    }
+  }
+
   best
 }
 

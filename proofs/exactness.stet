@@ -1,0 +1,107 @@
+// Why a table with no error is no smaller for being pooled.
+
+part of clustering
+
+import ../descent
+import ./numbers { sums_keep_order }
+import ./rivals { multiples_are_identical }
+import ./sizes { exactness_needs_total, proportional_groups_are_equal }
+
+// Nobody gets too much, so nobody gets too little either.
+proof fn exact_is_proportional(group: Group, small: [Int], limit: Fraction) {
+  require is_within(group.weights, small, limit), at_most(limit, one)
+  claim small.size == group.weights.size
+    and small.sum() >= 0
+    and (small.sum() == 0) == (group.total == 0)
+  claim every i in 0..small.size { small[i] * group.total == group.weights[i] * small.sum() }
+
+  sums_of_kept(group.weights, small)
+  within_a_higher_limit(group.weights, small, limit, one)
+  sums_keep_order(small, group.total, group.weights, small.sum())
+}
+
+proof fn exact_block_has_one_group(a: Group, b: Group, small: [Int], limit: Fraction) {
+  require is_within(a.weights, small, limit),
+    is_within(b.weights, small, limit),
+    at_most(limit, one)
+  claim a.weights == b.weights
+
+  exact_is_proportional(a, small, limit)
+  exact_is_proportional(b, small, limit)
+  prove every i in 0..small.size { a.weights[i] * b.total == b.weights[i] * a.total } by {
+    if small.sum() > 0 {
+      scaling_keeps_order(a.weights[i] * b.total, b.weights[i] * a.total, small.sum())
+    }
+  }
+
+  proportional_groups_are_equal(a, b)
+}
+
+spec fn total_of(groups: [Group]) -> Int { groups.sum(group => group.total) }
+
+proof fn exact_cluster_takes_its_totals(
+  clustering: Clustering,
+  at: Int,
+  limit: Fraction,
+  entries: Int,
+) {
+  require clustering.can_pool(at, limit, entries), at_most(limit, one)
+  require every i in 1..clustering.sharing.distinct.size {
+    clustering.sharing.distinct[i - 1].weights != clustering.sharing.distinct[i].weights
+  }
+
+  claim total_of(clustering.groups_at(at)) <= entries
+  decreases clustering.clusters.size - at
+
+  spec groups = clustering.groups_at(at)
+  prove every small: List<Int> {
+    if suits(groups, small, limit) { total_of(groups) <= small.sum() }
+  } by {
+    if groups.size > 1 {
+      exact_block_has_one_group(groups[0], groups[1], small, limit)
+    }
+
+    prove groups.size == 1
+    exactness_needs_total(groups[0], limit)
+  }
+
+  if clustering.clusters[at].halves is some((first, second)) {
+    prove groups == clustering.groups_at(first) + clustering.groups_at(second)
+    prove every part: Int {
+      if clustering.can_pool(first, limit, part)
+          and clustering.can_pool(second, limit, entries - part) {
+        total_of(groups) <= entries
+      }
+    } by {
+      exact_cluster_takes_its_totals(clustering, first, limit, part)
+      exact_cluster_takes_its_totals(clustering, second, limit, entries - part)
+    }
+  }
+}
+
+internal proof fn exact_tables_pool_nothing(
+  groups: [List<Int>],
+  clustering: Clustering,
+  limit: Fraction,
+  entries: Int,
+) {
+  require clustering.sharing.stands_for(groups), clustering.sharing.shares_identical(groups)
+  require clustering.can_meet(limit, entries), at_most(limit, one)
+  claim can_meet(clustering.sharing.distinct, one, entries)
+
+  spec distinct = clustering.sharing.distinct
+  prove every at in 1..distinct.size { distinct[at - 1].weights != distinct[at].weights } by {
+    spec i = clustering.sharing.positions.find_where(position => position == at - 1) else 0
+    spec j = clustering.sharing.positions.find_where(position => position == at) else 0
+    if distinct[at - 1].weights == distinct[at].weights {
+      multiples_are_identical(groups[i], groups[j], distinct[at].weights)
+    }
+  }
+
+  if clustering.clusters.size > 0 {
+    exact_cluster_takes_its_totals(clustering, 0, limit, entries)
+    prove clustering.groups_at(0) == distinct
+  }
+
+  descent.exact_table_meets(distinct, entries)
+}
