@@ -1,7 +1,11 @@
 # Notes
 
 ## Open questions about the spec
-None.
+- **May a pooled plan be smaller than the least budget that gives it?** The ticket's trade-off is by
+  budget, so it's taken that it may. Blocks that come out alike are merged after the search, and the
+  room that this saves isn't spent. So [6, 8], [8, 7] and [8, 5] get 7/6 in 5 entries from a budget of
+  7, but 5/4 from a budget of 5. Closing the gap would take a search past the caller's budget, with no
+  known place to stop.
 
 ## Rules that must always hold
 1. My table never has more entries than my budget.
@@ -38,6 +42,10 @@ None.
   each of those. A smaller budget is refused with that size, and any other is accepted.
 - A pooled trade-off has a point for that table, and one for each larger budget at which the pooled
   worst overload falls. It ends with the first point that's as good as the plan.
+- A pooled tolerance is refused as too large if the table that's found wouldn't fit in an Int before
+  its blocks are merged. It's then refused without pooling too.
+- For a tolerance, groups are left apart if 100,000 sizes per member don't give them a block. That
+  takes a tolerance within about 0.001% of the least that they could share.
 - When two members have an equal claim on an entry, the earlier one gets it.
 - Blocks come in the order that their groups first appear.
 - A group with no positive weight, such as one whose links are all down, is accepted. It gets no

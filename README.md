@@ -29,22 +29,51 @@ fn main() {
 }
 ```
 
+### Pooling
+Measured weights are never quite identical. In a *pooled* plan, groups that are nearly alike share a
+block too. The package decides which, among those that have the same length and their positive
+weights in the same positions.
+
+```stet
+import local/smallweights { Fraction, fit_budget_pooled, fit_tolerance, fit_tolerance_pooled }
+
+fn main() {
+  groups: List<List<Int>> = [[33, 67], [50, 50], [34, 66], [51, 49]]
+
+  plan = fit_budget_pooled(groups, 7)
+  Console.print("{plan.blocks.map(block => block.weights)}")  // [[1, 2], [1, 1]]
+  Console.print("block {plan.block_of(3)}, overload {plan.overload_of(3)}")  // block 1, overload 50/49
+
+  Console.print("{fit_tolerance_pooled(groups, Fraction(21, 20)).entries}")  // 5
+  Console.print("{fit_tolerance(groups, Fraction(21, 20)).entries}")  // 10
+}
+```
+
+A pooled plan is never worse than one that isn't, but **it needn't be the best of all possible
+poolings.** The package halves the groups again and again by how alike they are, and chooses which of
+those clusters get one block. Blocks that come out alike are then merged. So a plan can have fewer
+entries than the budget that it takes to get it, and that budget is the size in its trade-off.
+
+### The calls
 | Call | What it returns |
 |-|-|
 | `fit_budget(groups, budget)` | The `Plan` with the lowest worst overload that has at most `budget` entries. Entries that wouldn't lower it are left unused. |
 | `fit_tolerance(groups, tolerance)` | The smallest `Plan` that has no overload above `tolerance`. |
+| `fit_budget_pooled(groups, budget)` | A pooled `Plan` that has at most `budget` entries. It needs just one entry for each positive position of each different pattern of those. |
+| `fit_tolerance_pooled(groups, tolerance)` | A pooled `Plan` that has no overload above `tolerance`. |
 | `fit_size(weights, size)` | One group's best `Block` of exactly `size` entries. |
 | `plan.entries`, `plan.overload` | The table's size, and its worst overload. |
 | `plan.weights(group)` | The small weights of the group at that position. |
-| `plan.blocks`, `plan.block_of(group)` | What to put in the table, and which block a group uses. A `Block` has `weights`, `entries` and `overload`. |
-| `plan.trade_off()` | A `Point` for each size at which the worst overload falls, up to this plan's. To see further, make a plan with a larger budget. |
+| `plan.overload_of(group)` | That group's overload, against its own precise weights. |
+| `plan.blocks`, `plan.block_of(group)` | What to put in the table, and which block a group uses. A `Block` has `weights`, `entries` and `overload`, which is the worst of its groups'. |
+| `plan.trade_off()` | A `Point` for each size at which the worst overload falls, up to this plan's. To see further, make a plan with a larger budget. If the plan is pooled, the sizes are pooled budgets, and the last point is the first that's as good as the plan. |
 | `Fraction(n, d)` | A fraction in lowest terms, with `numerator`, `denominator`, `compare`, `exceeds` and `to_float`. |
 
 Precise weights are Ints, so scale decimals first. A call fails with a `Problem` if a weight is
 negative, a sum doesn't fit in an Int, there aren't enough entries to give each positive weight one,
 or the tolerance is below 1. `fit_size` also fails if it has entries to give and no positive weight.
 
-demo/main.stet fits a switch's routes into a table.
+demo/main.stet fits a switch's routes into a table, with and without pooling.
 
 ## How long it takes
 `fit_budget` and `trade_off` add one entry at a time. A million entries for 1,000 groups of 64 take
@@ -58,8 +87,16 @@ trade-off can have a point of 40 bytes for each entry.
 Give `fit_budget` the room that you really have. Unless the exact weights fit, it tries the whole
 budget, even if the plan that it returns is tiny.
 
+All of that goes for the pooled calls too. A pooled budget takes longer: a million entries for 1,000
+unrelated groups of 64 take from one to four seconds, or up to 15 if the weights have 56 bits, and
+the trade-off half as long again. 1,000 routes of 20 shapes in 4,096 entries take about 20 ms. A
+pooled tolerance first fits each group alone, so it takes a little longer than `fit_tolerance`.
+
 ## What's proved
-These hold for every input. A table here is any choice of small weights for the groups that you
+These hold for every input.
+
+### Without pooling
+A table here is any choice of small weights for the groups that you
 gave, that keeps the second rule and in which only identical groups share entries.
 - A plan's entries never exceed the budget, and its overloads never exceed the tolerance.
 - Every positive weight keeps at least one entry, and zero weights get none.
@@ -80,15 +117,39 @@ gave, that keeps the second rule and in which only identical groups share entrie
   true, such as which weight is negative or how many entries it would take.
 - The three calls and `trade_off` always end, and never panic, unless memory runs out.
 
+### With pooling
+- Pooling never costs you. A request that's accepted without it is accepted with it. The same budget
+  has no greater a worst overload, and the same tolerance no larger a table.
+- If a budget is accepted, so is every larger one, and its worst overload is no greater. Any budget
+  that's below a plan's entries is refused or does worse.
+- A plan's entries never exceed the budget, and its overloads never exceed the tolerance.
+- Every positive weight keeps at least one entry, and zero weights get none.
+- Each group's overload is exactly that of its block against its own weights, in lowest terms. A
+  block's is the worst of its groups', and the plan's is the worst of all.
+- Identical groups share. Each block is used and paid for once, no two have the same proportions in
+  the same positions, and they come in the order that their groups first appear.
+- The trade-off starts at the least budget that's accepted, falls at each point, and ends with the
+  first that's as good as the plan. A point's size as the budget gives exactly its overload, and so
+  does every budget until the next point.
+- A budget for valid weights is accepted if any table at all would fit it, and a refusal gives the
+  least that would be. What a refusal says of a weight or a tolerance is true. A tolerance's table is
+  only called too large if it is without pooling too.
+- Both calls and `trade_off` always end, and never panic, unless memory runs out.
+
 The proofs don't limit time or memory. The claims are on the calls in smallweights.stet and
-plan.stet, and their terms are in rules.stet. proved.stet states the promises as a caller sees them,
+plan.stet, and their terms are in rules.stet, pool_rules.stet and clustering.stet. proved.stet states the promises as a caller sees them,
 and spells out the arithmetic of an overload a second time.
 
 ## What's only tested, or checked at run time
 Tests cover how fractions print and convert to floats, how a problem is worded, and which of several
-is reported. They also compare all three calls and the trade-off with two models. One tries every
+is reported. They also compare the three unpooled calls and their trade-off with two models. One tries every
 small table. The other gives the exact blocks, ties and order included, for a budget of up to 8,192
-entries among 100 groups of up to 64 members. The times above are only measured.
+entries among 100 groups of up to 64 members. The times above are only measured, and
+test/pooled_speed.stet fails if the pooled calls get much slower.
+
+How much pooling saves is only tested: the 1,000 routes of 20 shapes are within 3% in 4,096 entries,
+and take at most 2,000 for 5%. Tests also cover who wins a tie in a pooled block, and that a pooled
+tolerance gives the same plan as its point on the trade-off, for tables of up to 50 entries.
 
 Asking for a group that a plan doesn't have panics, as does a `Fraction` with a negative part or a
 denominator of 0. Those are checked on every call, and tests show each panic.

@@ -34,6 +34,13 @@ test "groups part once there's room for that to help" {
   expect points_of(fit_budget_pooled(groups, 8)) == "2: 3/2, 3: 10/9, 8: 1"
 }
 
+test "blocks that come out alike are merged, so a plan can be smaller than its point" {
+  plan = fit_budget_pooled([[6, 8], [8, 7], [8, 5]], 7)
+  expect summary(plan) == "[[1, 1], [2, 1]] [0, 0, 1] 7/6 15/14 13/12"
+  expect plan.entries == 5
+  expect plan.trade_off().last() == Point { entries: 7, overload: Fraction(7, 6) }
+}
+
 expect fit_budget_pooled([[1, 2], [3, -1]], 0) fails :negative_weight(MemberPosition {
   group: 1,
   member: 1,
