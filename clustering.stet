@@ -39,10 +39,8 @@ internal fn Clustering.new(groups: [List<Int>]) -> Clustering fails Problem {
   var order = List<Size>.filled_by(shapes.size, at => at)
   spec first = order
   order.sort_by_int(group => shapes[group].pattern)
-  spec sorted = order
   patterns = order.map(group => shapes[group].pattern)
   clusters = halve(edit order, shapes, patterns)
-  proof permutation_transitive(order, sorted, first)
   proof order_has_each_once(order, first)
   reordered = sharing.reordered(order)
   proof reordering_keeps_sharing(groups, sharing, order, reordered)
@@ -190,7 +188,6 @@ fn best_gap(keys: [Int]) -> Size {
 
   var best: Size = keys.size / 2, best_score: i128 = 0
   for at in 1..keys.size {
-    invariant 0 < best < keys.size and best_score >= 0
     invariant if best_score > 0 { keys[best - 1] < keys[best] } else { keys[at - 1] <= keys[0] }
 
     score = (i128(keys[at]) - keys[at - 1]) * min(at, keys.size - at)

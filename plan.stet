@@ -225,14 +225,6 @@ fn blocks_of(merged: Sharing, each_own: [Fraction]) -> List<Block> {
     invariant have_worst_of(blocks, merged, each_own, group)
 
     at = merged.positions[group]
-    prove every earlier in 0..group {
-      if at_most(each_own[earlier], blocks[at].overload)
-          and at_most(blocks[at].overload, overload) {
-        at_most(each_own[earlier], overload)
-      }
-    } by {
-      at_most_is_transitive(each_own[earlier], blocks[at].overload, overload)
-    }
 
     if overload.exceeds(blocks[at].overload) { blocks[at].overload = overload }
   }
@@ -244,10 +236,7 @@ fn worst_of(blocks: [Block]) -> Fraction {
   claim is_worst_of(blocks, result)
 
   var worst = one
-  for at, block in blocks {
-    invariant is_worst_of(blocks[..at], worst)
-
-    proof worst_with_one_more(blocks[..at], worst, block)
+  for block in blocks {
     if block.overload.exceeds(worst) { worst = block.overload }
   }
 

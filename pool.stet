@@ -61,7 +61,6 @@ internal fn Pool.short_of(groups: [Group], tolerance: Fraction) -> Pool? {
   var low = 0, high = Int(peak.numerator / peak.denominator)
   while low < high {
     invariant 0 <= low and high * peak.denominator <= peak.numerator and low <= high
-    invariant low == 0 or counts_at(shares, low).sum() <= Int.max_value()
 
     level = high - (high - low) / 2
     size = Int.of(counts_at(shares, level).sum(count => i128(count)))
@@ -86,10 +85,7 @@ fn at_level(groups: [Group], take shares: List<Share>, level: Int) -> Pool {
   peak = first_peak(shares)
   floor = floor_of(shares)
   proof starts_soundly(shares, counts, level, peak)
-  proof sums_of_counts(shares, counts)
-  prove if level == 0 { counts.sum() <= counts.size } by {
-    prove every count in counts { count <= 1 }
-  }
+  prove if level == 0 { counts.sum() <= counts.size }
 
   proof floor_is_unbeaten(groups, shares, shares.map(share => rounded_up(share)), floor)
   Pool {
@@ -191,7 +187,6 @@ fn shares_of(group: Group) -> List<Share> {
   claim result.size == group.weights.size
   claim every member in 0..result.size { gives(group, member, result[member]) }
 
-  proof overloads.sums_of_kept(group.weights, group.weights)
   group.weights.map(weight => Share { weight, total: group.total })
 }
 

@@ -64,7 +64,6 @@ fn PooledDescent.improve(edit self, budget: Int) -> Bool {
   }
 
   while @selection.top().entries < budget and @best.overload.exceeds(one) {
-    invariant @selection.clustering == old @selection.clustering and @best == old @best
     invariant @selection.top().entries > budget
       or at_most(@best.overload, @selection.top().overload)
     decreases room_in(@selection.offers)
@@ -101,9 +100,6 @@ fn PooledDescent.grow_worst(edit self) {
 
   at = @selection.top().worst
   proof worst_is_on_offer(@selection, 0)
-  prove @selection.offers[at] is some(own)
-    and @pools[at] is some(worst)
-    and is_offered(@selection.clustering.groups_at(at), worst, own)
   proof worst_must_grow(
     @selection.clustering.groups_at(at),
     @pools[at],
@@ -142,8 +138,6 @@ fn best_point(clustering: Clustering, budget: Int) -> Point fails Problem {
   if budget < descent.best.entries { fail :too_few_entries(descent.best.entries) }
   proof serves_with_more(clustering, descent.best.entries, budget)
   loop {
-    invariant descent.selection.clustering == clustering and descent.is_at_best()
-    invariant descent.best.entries <= budget
     decreases budget - descent.best.entries
 
     if not descent.improve(budget) { return descent.best }
@@ -188,9 +182,6 @@ internal fn trade_off(clustering: Clustering, goal: Point) -> List<Point> {
   var descent = PooledDescent(clustering) catch _ { panic("the goal's table fits in an Int") }
   var points = List<Point>()
   loop {
-    invariant descent.selection.clustering == clustering and descent.is_at_best()
-    invariant descent.best.entries <= goal.entries
-      and leads_up_to(clustering, points, descent.best, goal.overload)
     decreases goal.entries - descent.best.entries
 
     spec best = descent.best
@@ -200,7 +191,6 @@ internal fn trade_off(clustering: Clustering, goal: Point) -> List<Point> {
     points.push(point)
     if not descent.best.overload.exceeds(goal.overload) { return points }
     if not descent.improve(goal.entries) { panic("some table meets the goal") }
-    proof same_value_leads(clustering, best, point, descent.best, goal.overload)
   }
 }
 

@@ -43,9 +43,6 @@ internal fn smallest_table(clustering: Clustering, tolerance: Fraction) -> Poole
 
   var selection = Selection(clustering, offers)
   for at, cluster in reverse clustering.clusters {
-    invariant selection.clustering == clustering
-      and are_tolerable(clustering, tolerance, blocks, selection.offers)
-
     // No block is exact for groups that differ.
     if cluster.halves is none or not tolerance.exceeds(one) { continue }
 
@@ -76,7 +73,6 @@ fn smallest_pool(groups: [Group], tolerance: Fraction, most: i128) -> Pool? {
   var pool = try Pool.short_of(groups, tolerance)
   last_size = min(min(most, Int.max_value()), pool.size + i128(steps_per_member) * pool.counts.size)
   while pool.overload().exceeds(tolerance) {
-    invariant pool.groups == groups
     decreases Int.max_value() - pool.size
 
     if pool.size >= last_size { return none }

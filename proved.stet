@@ -301,7 +301,6 @@ pub proof fn pooling_never_costs_entries(groups: [List<Int>], tolerance: Fractio
   }
 
   if fit_tolerance(groups, tolerance) returns apart {
-    plan_is_a_table(apart, groups, tolerance, Int.max_value())
     if fit_tolerance_pooled(groups, tolerance) returns pooled and pooled.entries > apart.entries {
       plan_is_a_table(apart, groups, tolerance, pooled.entries - 1)
     }
@@ -355,7 +354,6 @@ pub proof fn no_pooled_member_gets_more_than_is_tolerated(
   if fit_tolerance_pooled(groups, tolerance) returns fitted {
     spec own = fitted.overload_of(group)
     at_most_is_transitive(own, fitted.blocks[fitted.block_of(group)].overload, fitted.overload)
-    at_most_is_transitive(own, fitted.overload, tolerance)
     within_a_higher_limit(groups[group], fitted.weights(group), own, tolerance)
   }
 }

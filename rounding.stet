@@ -130,7 +130,6 @@ internal fn overload_of(group: Group, small: Group) -> Fraction {
   proved require keeps_members(group.weights, small.weights)
   claim has_overload(group.weights, small.weights, result) and is_in_lowest_terms(result)
 
-  proof overloads.sums_of_kept(group.weights, small.weights)
   if small.total == 0 { return one }
 
   busiest = find_busiest(group.weights, small.weights)
@@ -141,7 +140,6 @@ internal fn overload_of(group: Group, small: Group) -> Fraction {
   overload = load.reduced()
   proof balance.busiest_sets_overload(group.weights, small.weights, busiest, load)
   proof overloads.within_a_higher_limit(group.weights, small.weights, load, overload)
-  proof overloads.reaches_a_lower_limit(group.weights, small.weights, load, overload)
   overload
 }
 

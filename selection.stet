@@ -104,7 +104,6 @@ fn Selection.cluster_of(self, group: Size) -> Size {
 
   var at: Size = 0
   while @standings[at].worst != at and @clustering.clusters[at].halves is some((first, second)) {
-    invariant at < @standings.size and @used_by(at, group) == @used_by(0, group)
     decreases @standings.size - at
 
     at = if group < @clustering.clusters[first].to { first } else { second }

@@ -177,11 +177,9 @@ pub fn fit_tolerance_pooled(groups: [List<Int>], tolerance: Fraction) -> Plan fa
 
   if fraction.one.exceeds(tolerance) { fail :tolerance_below_one }
   clustered = Clustering(groups)
-  proof rivals.same_limits_are_met(groups, clustered.sharing, tolerance, Int.max_value())
   found = pooled_tolerance.smallest_table(clustered, tolerance)
   smallest = plan.pooled_plan(clustered, found)
   proof plan.pooled_plan_describes(smallest, clustered, groups)
-  proof fraction.at_most_is_transitive(smallest.overload, found.overload, tolerance)
   proof rivals.same_limits_are_met(groups, clustered.sharing, tolerance, smallest.entries - 1)
   smallest
 }

@@ -22,8 +22,6 @@ spec fn eventual_count(cluster: Cluster) -> Int { 2 * (cluster.to - cluster.from
 proof fn order_has_each_once(order: [Size], first: [Size]) {
   require is_permutation(order, first), every at in 0..first.size { first[at] == at }
   claim order.size == first.size and lists_each_once(order)
-
-  permutation_distinct(order, first, group => group)
 }
 
 internal proof fn meeting_takes_entries(
@@ -35,14 +33,6 @@ internal proof fn meeting_takes_entries(
   require clustering.can_pool(at, limit, entries)
   claim entries >= 0 and at_most(one, limit)
   decreases clustering.clusters.size - at
-
-  spec groups = clustering.groups_at(at)
-  prove every small: List<Int> {
-    if suits(groups, small, limit) { small.sum() >= 0 and at_most(one, limit) }
-  } by {
-    prove is_within(groups[0].weights, small, limit)
-    sums_of_kept(groups[0].weights, small)
-  }
 
   if clustering.clusters[at].halves is some((first, second)) {
     prove every part: Int {
@@ -100,7 +90,6 @@ internal proof fn meets_more_easily(
   require clustering.can_meet(low, fewer), at_most(low, high), fewer <= more
   claim clustering.can_meet(high, more) and at_most(one, low) and fewer >= 0
 
-  at_most_is_transitive(one, low, high)
   if clustering.clusters.size > 0 {
     meeting_takes_entries(clustering, 0, low, fewer)
     pools_more_easily(clustering, 0, low, fewer, high, more)
@@ -118,7 +107,6 @@ internal proof fn apart_is_a_choice(clustering: Clustering, limit: Fraction, ent
     }
   } by {
     if clustering.clusters.size > 0 {
-      prove table[0..table.size] == table
       run_apart_is_a_choice(clustering, 0, table, limit)
       pools_more_easily(clustering, 0, limit, size_of(table), limit, entries)
     }
@@ -143,25 +131,13 @@ proof fn run_apart_is_a_choice(
   decreases clustering.clusters.size - at
 
   spec cluster = clustering.clusters[at]
-  prove every group in 0..table.size { table[group].sum() >= 0 } by {
-    sums_of_kept(clustering.sharing.distinct[group].weights, table[group])
-  }
+  prove every group in 0..table.size { table[group].sum() >= 0 }
 
   if cluster.halves is some((first, second)) {
     spec middle = clustering.clusters[first].to
     sizes_add_up(table, cluster.from, middle, cluster.to)
     run_apart_is_a_choice(clustering, first, table, limit)
     run_apart_is_a_choice(clustering, second, table, limit)
-    halves_pool(
-      clustering,
-      at,
-      limit,
-      size_of(table[cluster.from..middle]),
-      size_of(table[middle..cluster.to]),
-    )
-  } else {
-    prove suits(clustering.groups_at(at), table[cluster.from], limit)
-    prove size_of(table[cluster.from..cluster.to]) == table[cluster.from].sum()
   }
 }
 
@@ -220,6 +196,5 @@ internal proof fn nothing_beats_one(clustering: Clustering, overload: Fraction, 
     if at_most(overload, one) and clustering.can_meet(limit, entries) { at_most(overload, limit) }
   } by {
     meets_more_easily(clustering, limit, entries, limit, entries)
-    at_most_is_transitive(overload, one, limit)
   }
 }

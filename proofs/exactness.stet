@@ -15,8 +15,6 @@ proof fn exact_is_proportional(group: Group, small: [Int], limit: Fraction) {
     and (small.sum() == 0) == (group.total == 0)
   claim every i in 0..small.size { small[i] * group.total == group.weights[i] * small.sum() }
 
-  sums_of_kept(group.weights, small)
-  within_a_higher_limit(group.weights, small, limit, one)
   sums_keep_order(small, group.total, group.weights, small.sum())
 }
 
@@ -28,11 +26,6 @@ proof fn exact_block_has_one_group(a: Group, b: Group, small: [Int], limit: Frac
 
   exact_is_proportional(a, small, limit)
   exact_is_proportional(b, small, limit)
-  prove every i in 0..small.size { a.weights[i] * b.total == b.weights[i] * a.total } by {
-    if small.sum() > 0 {
-      scaling_keeps_order(a.weights[i] * b.total, b.weights[i] * a.total, small.sum())
-    }
-  }
 
   proportional_groups_are_equal(a, b)
 }
@@ -61,12 +54,10 @@ proof fn exact_cluster_takes_its_totals(
       exact_block_has_one_group(groups[0], groups[1], small, limit)
     }
 
-    prove groups.size == 1
     exactness_needs_total(groups[0], limit)
   }
 
   if clustering.clusters[at].halves is some((first, second)) {
-    prove groups == clustering.groups_at(first) + clustering.groups_at(second)
     prove every part: Int {
       if clustering.can_pool(first, limit, part)
           and clustering.can_pool(second, limit, entries - part) {
@@ -100,7 +91,6 @@ internal proof fn exact_tables_pool_nothing(
 
   if clustering.clusters.size > 0 {
     exact_cluster_takes_its_totals(clustering, 0, limit, entries)
-    prove clustering.groups_at(0) == distinct
   }
 
   descent.exact_table_meets(distinct, entries)

@@ -45,21 +45,7 @@ proof fn numbers_part_patterns(groups: [Group], patterns: [Int], clusters: [Clus
     }
   }
 
-  claim every at in 0..clusters.size { parts_patterns(groups, clusters, at) } by {
-    spec from = clusters[at].from
-    spec to = clusters[at].to
-    if patterns[from] >= patterns[to - 1] {
-      prove every i in from..to { patterns[from] == patterns[i] }
-      prove may_share(groups[from..to])
-    } else if clusters[at].halves is some((first, _)) {
-      spec middle = clusters[first].to
-      prove every i in from..middle {
-        every j in middle..to { patterns[i] < patterns[j] }
-      }
-
-      prove have_no_pattern_in_common(groups[from..middle], groups[middle..to])
-    }
-  }
+  claim every at in 0..clusters.size { parts_patterns(groups, clusters, at) }
 }
 
 // The size of the block if one of the groups could use it, and otherwise 0.
@@ -78,7 +64,6 @@ proof fn kept_is_within_the_most(group: Group, small: [Int], most: Fraction) {
     most.denominator == 1
   claim is_within(group.weights, small, most)
 
-  sums_of_kept(group.weights, small)
   prove every member in 0..small.size {
     is_no_greater(
       small[member] * group.total,
@@ -86,10 +71,6 @@ proof fn kept_is_within_the_most(group: Group, small: [Int], most: Fraction) {
       most.numerator,
       1,
     )
-  } by {
-    if group.weights[member] > 0 {
-      prove small[member] * group.total <= small.sum() * Int.max_value()
-    }
   }
 }
 
@@ -111,9 +92,6 @@ proof fn halves_use_other_blocks(groups: [Group], middle: Int, blocks: [List<Int
         }
       }
     }
-
-    prove size_for(groups[..middle], last) + size_for(groups[middle..], last)
-      <= size_for(groups, last)
   }
 }
 
@@ -140,14 +118,11 @@ proof fn blocks_make_a_choice(
   decreases clustering.clusters.size - at
 
   spec groups = clustering.groups_at(at)
-  prove parts_patterns(clustering.sharing.distinct, clustering.clusters, at)
   if may_share(groups) {
     spec block = blocks[blocks.find_where(small => keeps_members(groups[0].weights, small)) else 0]
     prove every group in groups { is_within(group.weights, block, most) } by {
       kept_is_within_the_most(group, block, most)
     }
-
-    prove block.sum() == size_for(groups, block) <= sizes_for(groups, blocks)
   } else if clustering.clusters[at].halves is some((first, second)) {
     spec middle = clustering.clusters[first].to - clustering.clusters[at].from
     prove clustering.groups_at(first) == groups[..middle]
@@ -158,7 +133,6 @@ proof fn blocks_make_a_choice(
     spec part = sizes_for(clustering.groups_at(first), blocks)
     spec rest = sizes_for(clustering.groups_at(second), blocks)
     prove sizes_for(groups, blocks) <= size_of(blocks)
-    halves_pool(clustering, at, most, part, rest)
     pools_more_easily(clustering, at, most, part + rest, most, sizes_for(groups, blocks))
   }
 }

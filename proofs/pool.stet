@@ -86,11 +86,6 @@ spec fn is_at_level(share: Share, count: Int, level: Int) -> Bool {
   }
 }
 
-proof fn keeps_each_group(shares: [Share], group: Group, small: [Int]) {
-  require is_below(shares, group)
-  claim keeps(shares, small) == keeps_members(group.weights, small)
-}
-
 proof fn sums_of_counts(shares: [Share], counts: [Int]) {
   require keeps(shares, counts)
   claim every count in counts { 0 <= count <= counts.sum() }
@@ -105,26 +100,7 @@ proof fn starts_soundly(shares: [Share], counts: [Int], level: Int, peak: Fracti
   claim keeps(shares, counts) and loads_are_within(shares, counts, peak)
   claim is_forced(shares, counts.sum(), peak)
 
-  sums_of_counts(shares, counts)
-  prove every member in 0..shares.size { load_is_within(shares[member], counts[member], peak) } by {
-    level_is_within(shares[member], counts[member], level, peak)
-  }
-
-  if shares.find_where(share => load_reaches(share, 1, peak)) is some(lightest) {
-    prove every rival: List<Int> {
-      if keeps(shares, rival) { some_load_reaches(shares, rival, peak) }
-    } by {
-      more_entries_reach(shares[lightest], 1, rival[lightest], peak)
-    }
-  }
-}
-
-proof fn level_is_within(share: Share, count: Int, level: Int, peak: Fraction) {
-  require is_at_level(share, count, level), 0 <= level * peak.denominator <= peak.numerator
-  require share.weight == 0 or load_is_within(share, 1, peak)
-  claim load_is_within(share, count, peak)
-
-  chain_ratios(count * share.total, share.weight, level, 1, peak.numerator, peak.denominator)
+  prove every member in 0..shares.size { load_is_within(shares[member], counts[member], peak) }
 }
 
 proof fn more_entries_reach(share: Share, fewer: Int, more: Int, peak: Fraction) {
@@ -153,28 +129,13 @@ proof fn growing_keeps_the_peak(
   claim loads_are_within(shares, counts.with_item_at(winner, counts[winner] + 1), after)
   claim is_forced(shares, counts.sum() + 1, after)
 
-  prove every member in 0..shares.size {
-    load_is_within(shares[member], counts[member], after)
-  } by {
-    chain_ratios(
-      counts[member] * shares[member].total,
-      shares[member].weight,
-      before.numerator,
-      before.denominator,
-      after.numerator,
-      after.denominator,
-    )
-  }
+  prove every member in 0..shares.size { load_is_within(shares[member], counts[member], after) }
 
   prove every rival: List<Int> {
     if keeps(shares, rival) and rival.sum() > counts.sum() {
       some_load_reaches(shares, rival, grown)
     }
   } by {
-    if every member in 0..shares.size { rival[member] <= counts[member] } {
-      sums_by_position(rival, n => n, counts, n => n)
-    }
-
     prove every member in 0..shares.size {
       if rival[member] > counts[member] { load_reaches(shares[member], rival[member], grown) }
     } by {
@@ -189,11 +150,6 @@ proof fn winner_is_positive(shares: [Share], counts: [Int], scores: [Fraction], 
   require every member in 0..shares.size { is_bid(shares[member], counts[member], scores[member]) }
   require 0 <= winner < shares.size, every score in scores { at_most(score, scores[winner]) }
   claim shares[winner].weight > 0 and 1 <= counts[winner] <= counts.sum()
-
-  sums_of_counts(shares, counts)
-  if shares.find_where(share => share.weight > 0) is some(member) {
-    prove at_most(scores[member], scores[winner])
-  }
 }
 
 spec fn is_overload_at(peak: Fraction, size: Int, overload: Fraction) -> Bool {
@@ -225,7 +181,6 @@ proof fn peak_sets_overload(
       if suits(groups, rival, limit) and rival.sum() == counts.sum() { at_most(overload, limit) }
     }
   } by {
-    keeps_each_group(shares, groups[0], rival)
     some_group_reaches(groups, shares, rival, peak, overload)
     worst_is_within(groups, rival, overload, limit)
   }
@@ -253,69 +208,9 @@ proof fn group_is_within(
   require is_overload_at(peak, counts.sum(), overload)
   claim is_within(group.weights, counts, overload)
 
-  keeps_each_group(shares, group, counts)
-  sums_of_kept(group.weights, counts)
   if counts.sum() > 0 {
-    prove every member in 0..shares.size {
-      is_no_greater(
-        counts[member] * group.total,
-        group.weights[member],
-        peak.numerator,
-        peak.denominator,
-      )
-    } by {
-      a_greater_share_is_within(
-        shares[member],
-        group.weights[member],
-        group.total,
-        counts[member],
-        peak,
-      )
-    }
-
-    prove every member in 0..shares.size {
-      is_no_greater(
-        counts[member] * group.total,
-        group.weights[member] * counts.sum(),
-        overload.numerator,
-        overload.denominator,
-      )
-    } by {
-      both_divide(
-        counts[member] * group.total,
-        group.weights[member],
-        peak.numerator,
-        peak.denominator,
-        counts.sum(),
-      )
-    }
-
     // The entries add up to the size, and the group's shares to 1.
     sums_keep_order(counts, group.total * peak.denominator, group.weights, peak.numerator)
-    prove at_most(one, overload)
-  }
-}
-
-proof fn a_greater_share_is_within(
-  share: Share,
-  weight: Int,
-  total: Int,
-  count: Int,
-  peak: Fraction,
-) {
-  require load_is_within(share, count, peak), weight >= 0, count >= 0
-  require share.weight > 0 or count == 0, is_no_greater(share.weight, share.total, weight, total)
-  claim is_no_greater(count * total, weight, peak.numerator, peak.denominator)
-
-  if count > 0 {
-    chain_ratios(
-      count * total,
-      weight,
-      count * share.total,
-      share.weight,
-      peak.numerator,
-      peak.denominator,
-    )
   }
 }
 
@@ -336,11 +231,7 @@ proof fn some_group_reaches(
   require every count in small { count <= Int.max_value() }
   claim any group in groups { reaches(group.weights, small, overload) }
 
-  keeps_each_group(shares, groups[0], small)
-  sums_of_counts(shares, small)
-  if small.sum() == 0 {
-    prove reaches(groups[0].weights, small, overload)
-  } else {
+  if small.sum() == 0 {} else {
     prove some_load_reaches(shares, small, peak)
     prove every member in 0..shares.size {
       every group in groups {
@@ -350,7 +241,6 @@ proof fn some_group_reaches(
         }
       }
     } by {
-      keeps_each_group(shares, group, small)
       both_divide(
         peak.numerator,
         peak.denominator,
@@ -365,15 +255,6 @@ proof fn some_group_reaches(
 proof fn ones_are_fewest(groups: [Group], shares: [Share], counts: [Int]) {
   require are_least(groups, shares), keeps(shares, counts), every count in counts { count <= 1 }
   claim blocks_need(groups, counts.sum())
-
-  prove every rival: List<Int> {
-    every limit: Fraction {
-      if suits(groups, rival, limit) { rival.sum() >= counts.sum() }
-    }
-  } by {
-    keeps_each_group(shares, groups[0], rival)
-    sums_by_position(counts, n => n, rival, n => n)
-  }
 }
 
 // `portions` are the shares of `whole`, rounded up.
@@ -394,7 +275,6 @@ proof fn floor_is_unbeaten(groups: [Group], shares: [Share], portions: [Int], fl
       if suits(groups, rival, limit) { at_most(floor, limit) }
     }
   } by {
-    prove is_within(groups[0].weights, rival, limit)
     if floor != one { rival_is_above_floor(groups, shares, portions, rival, limit) }
   }
 }
@@ -412,24 +292,11 @@ proof fn rival_is_above_floor(
   require suits(groups, rival, limit)
   claim is_no_greater(whole, portions.sum(), limit.numerator, limit.denominator)
 
-  keeps_each_group(shares, groups[0], rival)
   sums_of_counts(shares, rival)
   spec size = rival.sum()
-  prove size > 0
   prove every member in 0..shares.size {
     rival[member] * (whole * limit.denominator) <= portions[member] * (size * limit.numerator)
   } by {
-    prove every group in groups {
-      if gives(group, member, shares[member]) {
-        is_no_greater(
-          rival[member] * shares[member].total,
-          shares[member].weight * size,
-          limit.numerator,
-          limit.denominator,
-        )
-      }
-    }
-
     count_is_within_portion(shares[member], portions[member], rival[member], size, limit)
   }
 
@@ -490,18 +357,6 @@ proof fn least_with_one_more(
   prove every group in groups[..at] { is_below(after, group) } by {
     prove every i in 0..after.size { gives_no_less(group, i, after[i]) } by {
       prove gives_no_less(group, i, before[i])
-      if before[i].weight > 0 {
-        chain_ratios(
-          after[i].weight,
-          after[i].total,
-          before[i].weight,
-          before[i].total,
-          group.weights[i],
-          group.total,
-        )
-      }
     }
   }
-
-  prove is_below(after, groups[at])
 }

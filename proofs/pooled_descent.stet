@@ -65,10 +65,6 @@ proof fn tracked_top_is_met(selection: Selection, pools: [Pool?], best: Fraction
 proof fn suited_groups_may_share(groups: [Group], small: [Int], limit: Fraction) {
   require groups.size > 0, suits(groups, small, limit)
   claim may_share(groups)
-
-  prove every group in groups { have_one_pattern(groups[0].weights, group.weights) } by {
-    prove is_within(groups[0].weights, small, limit) and is_within(group.weights, small, limit)
-  }
 }
 
 spec fn is_fresh(groups: [Group], pool: Pool?, offer: Point?) -> Bool {
@@ -125,11 +121,7 @@ proof fn best_is_lowest(selection: Selection, pools: [Pool?], best: Fraction, bu
   prove every limit: Fraction {
     if selection.clustering.can_meet(limit, budget) { at_most(best, limit) }
   } by {
-    at_most_is_transitive(best, selection.top().overload, limit)
-    if not at_most(best, limit) {
-      prove selection.misses_nothing(limit)
-      top_is_least(selection, limit, budget)
-    }
+    if not at_most(best, limit) { top_is_least(selection, limit, budget) }
   }
 }
 
@@ -144,8 +136,6 @@ proof fn tracked_for_a_lower_best(
 
   prove every limit: Fraction {
     if at_most(high, limit) { at_most(low, limit) }
-  } by {
-    at_most_is_transitive(low, high, limit)
   }
 }
 
@@ -162,16 +152,10 @@ proof fn worst_must_grow(groups: [Group], pool: Pool?, offer: Point?, best: Frac
     prove every limit: Fraction {
       (if at_most(own.overload, limit) { at_most(best, limit) })
         and if at_most(best, worst.floor) and at_most(worst.floor, limit) { at_most(best, limit) }
-    } by {
-      at_most_is_transitive(best, own.overload, limit)
-      at_most_is_transitive(best, worst.floor, limit)
     }
   }
 
-  if groups.size == 1 {
-    exact_is_within(groups[0], one)
-    prove suits(groups, groups[0].weights, one)
-  }
+  if groups.size == 1 { prove suits(groups, groups[0].weights, one) }
 }
 
 // If a budget meets a limit, so does the best of that budget, and of any that's larger.
@@ -191,12 +175,6 @@ internal proof fn lowest_for_a_lower_limit(
 ) {
   require clustering.is_lowest(high, entries), at_most(low, high)
   claim clustering.is_lowest(low, entries)
-
-  prove every limit: Fraction {
-    if clustering.can_meet(limit, entries) { at_most(low, limit) }
-  } by {
-    at_most_is_transitive(low, high, limit)
-  }
 }
 
 // The points are the whole trade-off before the next one.
@@ -224,23 +202,4 @@ proof fn adds_point(
 
   lowest_for_a_lower_limit(clustering, best.overload, point.overload, best.entries)
   meets_more_easily(clustering, best.overload, best.entries, point.overload, best.entries)
-  if earlier.last() is some(last) {
-    at_most_is_transitive(last.overload, point.overload, best.overload)
-  }
-}
-
-proof fn same_value_leads(
-  clustering: Clustering,
-  best: Point,
-  point: Point,
-  next: Point,
-  goal: Fraction,
-) {
-  require follows(clustering, best, next, goal), point.entries == best.entries
-  require at_most(point.overload, best.overload), at_most(best.overload, point.overload)
-  claim follows(clustering, point, next, goal)
-
-  lowest_for_a_lower_limit(clustering, best.overload, point.overload, next.entries - 1)
-  at_most_is_transitive(best.overload, point.overload, next.overload)
-  at_most_is_transitive(best.overload, point.overload, goal)
 }

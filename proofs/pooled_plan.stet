@@ -56,8 +56,6 @@ proof fn blocks_are_exact(smalls: [List<Int>], rival: Table) {
   }
 
   claim rival.meets(smalls, one) and every small in smalls { small.sum() <= size_of(rival.blocks) }
-
-  prove every small in smalls { are_identical(small, small) and is_within(small, small, one) }
 }
 
 // The merged blocks are the smallest that have the small weights' proportions.
@@ -76,8 +74,6 @@ proof fn merging_saves_entries(smalls: [List<Int>], merged: Sharing, budget: Int
     prove every i in 0..table.size { merged.distinct[i].total <= table[i].sum() } by {
       sizes.exactness_needs_total(merged.distinct[i], one)
     }
-
-    numbers.sums_by_position(merged.distinct, small => small.total, table, small => small.sum())
   }
 }
 
@@ -102,14 +98,6 @@ proof fn merging_keeps_members(
     keeps_members(
       clustering.sharing.distinct[clustering.sharing.positions[i]].weights,
       merged.distinct[merged.positions[i]].weights,
-    )
-  } by {
-    spec at = clustering.sharing.positions[i]
-    overloads.scaling_small_keeps_overloads(
-      clustering.sharing.distinct[at].weights,
-      table[at],
-      merged.distinct[merged.positions[i]].weights,
-      limit,
     )
   }
 }
@@ -180,19 +168,9 @@ proof fn merging_keeps_the_worst(
       block.weights,
       found,
     )
-    overloads.limits_are_ordered(weights, block.weights, each_own[i], found)
     if reaches(weights, block.weights, found) {
       overloads.limits_are_ordered(weights, block.weights, found, each_own[i])
-      at_most_is_transitive(found, each_own[i], block.overload)
-      at_most_is_transitive(found, block.overload, worst)
     }
-  }
-
-  at_most_is_transitive(found, one, worst)
-  prove every at in 0..table.size {
-    if reaches(precise.distinct[at].weights, table[at], found) { at_most(found, worst) }
-  } by {
-    prove precise.positions.has(at)
   }
 }
 
@@ -237,8 +215,6 @@ proof fn merged_blocks_differ(smalls: [List<Int>], merged: Sharing) {
     every j in 0..smalls.size {
       if smalls[i] == smalls[j] { merged.positions[i] == merged.positions[j] }
     }
-  } by {
-    prove are_identical(smalls[i], smalls[i])
   }
 }
 

@@ -50,13 +50,6 @@ proof fn top_is_tolerable(selection: Selection, tolerance: Fraction, blocks: [Li
   prove every table: List<List<Int>> {
     if table_is_within(groups, table, tolerance) { selection.top().entries <= size_of(table) }
   } by {
-    prove every i in 0..table.size { table[i].sum() >= 0 } by {
-      sums_of_kept(groups[i].weights, table[i])
-    }
-
-    if selection.standings.size > 0 {
-      standing_undercuts(selection, table, 0)
-      prove table[0..table.size] == table
-    }
+    if selection.standings.size > 0 { standing_undercuts(selection, table, 0) }
   }
 }

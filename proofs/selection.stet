@@ -159,15 +159,6 @@ proof fn standing_is_least(selection: Selection, at: Int, limit: Fraction, entri
 
   spec tree = selection.clustering
   spec chosen = selection.standings[at]
-  if selection.offers[at] is some(own) {
-    at_most_is_transitive(chosen.overload, own.overload, limit)
-  }
-
-  prove every rival: List<Int> {
-    if suits(tree.groups_at(at), rival, limit) and rival.sum() <= entries {
-      is_no_worse(chosen.entries, chosen.overload, entries, limit)
-    }
-  }
 
   if tree.clusters[at].halves is some((first, second)) {
     prove every part: Int {
@@ -177,8 +168,6 @@ proof fn standing_is_least(selection: Selection, at: Int, limit: Fraction, entri
     } by {
       standing_is_least(selection, first, limit, part)
       standing_is_least(selection, second, limit, entries - part)
-      spec worse = worse_of(selection.standings[first], selection.standings[second])
-      at_most_is_transitive(chosen.overload, worse.overload, limit)
     }
   }
 }
@@ -203,11 +192,8 @@ internal proof fn standing_undercuts(selection: Selection, table: [List<Int>], a
   decreases selection.standings.size - at
 
   if cluster.halves is some((first, second)) {
-    sizes_add_up(table, cluster.from, selection.clustering.clusters[first].to, cluster.to)
     standing_undercuts(selection, table, first)
     standing_undercuts(selection, table, second)
-  } else {
-    prove size_of(table[cluster.from..cluster.to]) == table[cluster.from].sum()
   }
 }
 
@@ -317,19 +303,5 @@ proof fn table_is_the_tops(selection: Selection, blocks: [List<Int>], table: [Li
   if table.size > 0 {
     table_has_the_overload(selection, blocks, table, 0)
     table_has_the_size(selection, blocks, table, 0)
-    prove is_within(
-      selection.clustering.sharing.distinct[0].weights,
-      table[0],
-      selection.top().overload,
-    )
-    blocks_pay(table, selection.used_in(blocks, 0))
-  } else {
-    blocks_pay(table, table)
   }
-}
-
-proof fn blocks_pay(table: [List<Int>], blocks: [List<Int>]) {
-  require every block in blocks { block.sum() >= 0 }, every small in table { blocks.has(small) }
-  require blocks.size <= table.size <= Size.max_items()
-  claim is_paid_for(table, size_of(blocks))
 }
