@@ -3,16 +3,16 @@
 ## Open questions about the spec
 - **May a pooled plan be smaller than the least budget that gives it?** The ticket's trade-off is by
   budget, so it's taken that it may. Blocks that come out alike are merged after the search, and the
-  room that this saves isn't spent. So [6, 8], [8, 7] and [8, 5] get 7/6 in 5 entries from a budget of
-  7, but 5/4 from a budget of 5. Closing the gap would take a search past the caller's budget, with no
-  known place to stop.
+  room that this saves isn't spent. So [6, 8], [8, 7] and [8, 5] get 7/6 in 5 entries from a budget
+  of 7, but 5/4 from a budget of 5. Closing the gap would take a search past the caller's budget,
+  with no known place to stop.
 
 ## Rules that must always hold
 1. My table never has more entries than my budget.
 2. Every positive weight keeps at least one entry, and a zero weight gets none.
 3. The overloads that I'm told are exactly those of the weights that I'm given. Each group's is
-   measured against its own precise weights, a block's is the worst of its groups', and the plan's is
-   the worst of all.
+   measured against its own precise weights, a block's is the worst of its groups', and the plan's
+   is the worst of all.
 4. A larger budget never makes my worst overload greater. Without pooling, no other way to divide my
    budget among the groups has a lower one.
 5. No member is overloaded by more than I tolerate. Without pooling, no smaller table would do.
@@ -45,7 +45,7 @@
 - A pooled tolerance is refused as too large if the table that's found wouldn't fit in an Int before
   its blocks are merged. It's then refused without pooling too.
 - For a tolerance, groups are left apart if 100,000 sizes per member don't give them a block. That
-  takes a tolerance within about 0.001% of the least that they could share.
+  takes a tolerance within about 0.001% of the lowest overload that one block could give them.
 - When two members have an equal claim on an entry, the earlier one gets it.
 - Blocks come in the order that their groups first appear.
 - A group with no positive weight, such as one whose links are all down, is accepted. It gets no

@@ -42,7 +42,7 @@ fn main() {
 
   plan = fit_budget_pooled(groups, 7)
   Console.print("{plan.blocks.map(block => block.weights)}")  // [[1, 2], [1, 1]]
-  Console.print("block {plan.block_of(3)}, overload {plan.overload_of(3)}")  // block 1, overload 50/49
+  Console.print("{plan.block_of(3)} {plan.overload_of(3)}")  // 1 50/49
 
   Console.print("{fit_tolerance_pooled(groups, Fraction(21, 20)).entries}")  // 5
   Console.print("{fit_tolerance(groups, Fraction(21, 20)).entries}")  // 10
@@ -50,9 +50,9 @@ fn main() {
 ```
 
 A pooled plan is never worse than one that isn't, but **it needn't be the best of all possible
-poolings.** The package halves the groups again and again by how alike they are, and chooses which of
-those clusters get one block. Blocks that come out alike are then merged. So a plan can have fewer
-entries than the budget that it takes to get it, and that budget is the size in its trade-off.
+poolings.** The package halves the groups again and again by how alike they are, and chooses which
+of those clusters get one block. Blocks that come out alike are then merged. So a plan can have
+fewer entries than the budget that it takes to get it, and that budget is the size in its trade-off.
 
 ### The calls
 | Call | What it returns |
@@ -120,8 +120,8 @@ gave, that keeps the second rule and in which only identical groups share entrie
 ### With pooling
 - Pooling never costs you. A request that's accepted without it is accepted with it. The same budget
   has no greater a worst overload, and the same tolerance no larger a table.
-- If a budget is accepted, so is every larger one, and its worst overload is no greater. Any budget
-  that's below a plan's entries is refused or does worse.
+- If a budget is accepted, so is every larger one, and its worst overload is no greater. No entry is
+  spare: a budget below the entries that it used is refused or does worse.
 - A plan's entries never exceed the budget, and its overloads never exceed the tolerance.
 - Every positive weight keeps at least one entry, and zero weights get none.
 - Each group's overload is exactly that of its block against its own weights, in lowest terms. A
@@ -132,20 +132,21 @@ gave, that keeps the second rule and in which only identical groups share entrie
   first that's as good as the plan. A point's size as the budget gives exactly its overload, and so
   does every budget until the next point.
 - A budget for valid weights is accepted if any table at all would fit it, and a refusal gives the
-  least that would be. What a refusal says of a weight or a tolerance is true. A tolerance's table is
-  only called too large if it is without pooling too.
+  least that would be. What a refusal says of a weight or a tolerance is true. A tolerance's table
+  is only called too large if it is without pooling too.
 - Both calls and `trade_off` always end, and never panic, unless memory runs out.
 
 The proofs don't limit time or memory. The claims are on the calls in smallweights.stet and
-plan.stet, and their terms are in rules.stet, pool_rules.stet and clustering.stet. proved.stet states the promises as a caller sees them,
-and spells out the arithmetic of an overload a second time.
+plan.stet, and their terms are in rules.stet, pool_rules.stet and clustering.stet. proved.stet
+states the promises as a caller sees them, and spells out the arithmetic of an overload a second
+time.
 
 ## What's only tested, or checked at run time
 Tests cover how fractions print and convert to floats, how a problem is worded, and which of several
-is reported. They also compare the three unpooled calls and their trade-off with two models. One tries every
-small table. The other gives the exact blocks, ties and order included, for a budget of up to 8,192
-entries among 100 groups of up to 64 members. The times above are only measured, and
-test/pooled_speed.stet fails if the pooled calls get much slower.
+is reported. They also compare the three unpooled calls and their trade-off with two models. One
+tries every small table. The other gives the exact blocks, ties and order included, for a budget of
+up to 8,192 entries among 100 groups of up to 64 members. The times above are only measured, and
+test/pooled_speed.stet allows the routes 2 seconds, and the million pooled entries 30.
 
 How much pooling saves is only tested: the 1,000 routes of 20 shapes are within 3% in 4,096 entries,
 and take at most 2,000 for 5%. Tests also cover who wins a tie in a pooled block, and that a pooled

@@ -2,8 +2,8 @@
 import random
 import smallweights { Fraction, Plan, fit_budget, fit_budget_pooled, fit_tolerance_pooled }
 
-type TooSlow { request: Text, took: Duration }
-type Wrong { request: Text }
+data TooSlow { request: Text, took: Duration }
+data Wrong { request: Text }
 
 // The time includes the trade-off's.
 fn timed<E>(request: Str, allowed: Duration, fit: fn() -> Plan fails E) -> Plan {
