@@ -89,7 +89,7 @@ budget, even if the plan that it returns is tiny.
 
 All of that goes for the pooled calls too. A pooled budget takes longer: a million entries for 1,000
 unrelated groups of 64 take from one to four seconds, or up to 15 if the weights have 56 bits, and
-the trade-off half as long again. 1,000 routes of 20 shapes in 4,096 entries take about 20 ms. A
+their trade-off half as long. 1,000 routes of 20 shapes in 4,096 entries take about 10 ms. A
 pooled tolerance first fits each group alone, so it takes a little longer than `fit_tolerance`.
 
 ## What's proved
