@@ -1,7 +1,8 @@
 // Lowers the worst overload of several groups, by giving each entry to the group that has it.
 //
 // One more entry can make a group worse. It then stays the worst, and gets entries until it has
-// really improved. So no group ever grows unless the worst overload can't fall without that.
+// really improved. So no group ever grows unless the worst overload can't fall without that. Once
+// the worst group has as many entries as the cap allows, nothing can lower it.
 
 part proofs/descent
 
@@ -44,8 +45,8 @@ fn Descent.new(groups: [Group]) -> Descent {
 }
 
 // Adds entries until the worst overload is lower than it has been. Returns false if that can't be
-// done within the budget.
-fn Descent.improve(edit self, budget: Int) -> Bool {
+// done within the budget and the cap.
+fn Descent.improve(edit self, budget: Int, cap: Int) -> Bool {
   require @entries <= budget
   claim @groups == old @groups and @entries <= budget
   claim if result {
@@ -61,11 +62,18 @@ fn Descent.improve(edit self, budget: Int) -> Bool {
     decreases budget - @entries
 
     proof best_is_lowest(self, @entries)
+    if @roundings[@worst_group()].size >= cap { return false }
     if @grow_worst() { return true }
   }
 
   proof best_is_lowest(self, budget)
   false
+}
+
+fn Descent.worst_group(self) -> Size {
+  proved require not at_most(@best.overload, one)
+
+  @overloads.leader()?.position else panic("an overload above 1 is some group's")
 }
 
 // Adds one entry, and returns whether that gave a new best.
@@ -78,8 +86,7 @@ fn Descent.grow_worst(edit self) -> Bool {
     @best == old @best
   }
 
-  leader = @overloads.leader() else panic("an overload above 1 is some group's")
-  at = leader.position
+  at = @worst_group()
   proof leader_must_grow(self, at)
   @roundings[at].grow()
   @entries += 1
@@ -96,13 +103,13 @@ fn Descent.grow_worst(edit self) -> Bool {
   true
 }
 
-// Returns the lowest worst overload of any table within the budget.
-internal fn lowest_overload(groups: [Group], budget: Int) -> Fraction {
+// Returns the lowest worst overload of any table within the budget and the cap.
+internal fn lowest_overload(groups: [Group], budget: Int, cap: Int) -> Fraction {
   proved require budget >= groups.sum(group => group.positive_count)
   claim can_meet(groups, result, budget) and is_lowest(groups, result, budget)
 
   // This saves a caller who has more than enough room from waiting for the whole descent.
-  if groups.sum(group => i128(group.total)) <= budget {
+  if exact_table_fits(groups, budget, cap) {
     proof exact_table_meets(groups, budget)
     return one
   }
@@ -111,12 +118,12 @@ internal fn lowest_overload(groups: [Group], budget: Int) -> Fraction {
   loop {
     decreases budget - descent.entries
 
-    if not descent.improve(budget) { return descent.best.overload }
+    if not descent.improve(budget, cap) { return descent.best.overload }
   }
 }
 
 // Returns each size within the budget that does better than every smaller one.
-internal fn trade_off(groups: [Group], budget: Int) -> List<Point> {
+internal fn trade_off(groups: [Group], budget: Int, cap: Int) -> List<Point> {
   proved require budget >= groups.sum(group => group.positive_count)
   claim is_trade_off(groups, result, budget)
   claim every point in result { is_in_lowest_terms(point.overload) }
@@ -129,7 +136,7 @@ internal fn trade_off(groups: [Group], budget: Int) -> List<Point> {
     spec earlier = points
     point = Point { ..descent.best, overload: descent.best.overload.reduced() }
     points.push(point)
-    has_improved = descent.improve(budget)
+    has_improved = descent.improve(budget, cap)
     proof adds_point(
       groups,
       earlier,
@@ -164,6 +171,10 @@ internal fn fewest_entries(groups: [Group]) -> i128 {
   claim result == groups.sum(group => group.positive_count)
 
   groups.sum(group => i128(group.positive_count))
+}
+
+internal fn exact_table_fits(groups: [Group], budget: Int, cap: Int) -> Bool {
+  groups.sum(group => i128(group.total)) <= budget and groups.all(group => group.total <= cap)
 }
 
 fn worst_of(overloads: Ranking) -> Fraction {

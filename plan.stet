@@ -28,6 +28,7 @@ pub type Plan {
   // Which groups share each block. That goes by their precise weights, or in a pooled plan by their
   // small ones.
   internal readonly sharing: Sharing,
+  internal readonly cap: Int,  // The trade-off keeps to this too.
   internal readonly pooling: Pooling? = none,
 }
   claim @entries == @blocks.sum(block => block.entries)
@@ -86,7 +87,7 @@ pub fn Plan.overload_of(self, group: Size) -> Fraction {
 // Returns what smaller tables could do: each size at which the worst overload falls, from the
 // smallest possible table up to this one. It's worked out on request, since it may have a point for
 // every entry. A pooled plan's has each budget at which the pooled overload falls, and ends with
-// the first that's as good as this plan.
+// the first that's as good as this plan. Every point is for this plan's cap.
 pub fn Plan.trade_off(self) -> List<Point> {
   claim if @pooling is none { descent.is_trade_off(@sharing.distinct, result, @entries) }
   claim if @pooling is some(pooling) {
@@ -106,12 +107,13 @@ pub fn Plan.trade_off(self) -> List<Point> {
     return pooled_descent.trade_off(pooling.clustering, goal)
   }
 
-  points = descent.trade_off(@sharing.distinct, @entries)
+  points = descent.trade_off(@sharing.distinct, @entries, @cap)
   proof last_point_is_the_plans(self, points[points.size - 1])
   points
 }
 
-internal fn smallest_plan(take sharing: Sharing, tolerance: Fraction) -> Plan fails Problem {
+internal fn smallest_plan(take sharing: Sharing, tolerance: Fraction, cap: Int) -> Plan
+    fails Problem {
   proved require at_most(one, tolerance)
   proved require every position in sharing.positions { position < sharing.distinct.size }
   claim succeeds == can_meet(old sharing.distinct, tolerance, Int.max_value())
@@ -146,7 +148,7 @@ internal fn smallest_plan(take sharing: Sharing, tolerance: Fraction) -> Plan fa
 
   proof tables.smallest_for_a_lower_limit(sharing.distinct, tolerance, overload, entries)
   proof smallest_blocks_are_lowest(sharing.distinct, blocks, tolerance, overload)
-  plan = Plan { blocks, entries, overload, sharing }
+  plan = Plan { blocks, entries, overload, sharing, cap }
   proof plan_meets(plan, tolerance, Int.max_value())
   plan
 }
@@ -186,6 +188,7 @@ internal fn pooled_plan(clustering: Clustering, found: Pooled) -> Plan {
     entries: Int(blocks.sum(block => i128(block.entries))),
     overload,
     sharing: merged,
+    cap: Int.max_value(),
     pooling: Pooling { clustering, overloads: each_own, budget: found.entries },
   }
 }

@@ -6,6 +6,8 @@ pub type Problem =
   | no_positive_weight    // Entries were asked for, and no member may have one.
   | tolerance_below_one   // Some member always gets at least its fair share.
   | table_too_large       // It would take more entries than an Int holds.
+  | cap_below_one         // No block could have an entry.
+  | cap_too_small(Int)    // Some group has this many positive weights, and none has more.
 
 pub data MemberPosition { group: Int, member: Int }
 
@@ -19,6 +21,8 @@ pub Problem is Shown {
       :no_positive_weight => "there's no positive weight to give the entries to"
       :tolerance_below_one => "a tolerance is at least 1, so 5% too much is 105/100"
       :table_too_large => "the table would take more entries than an Int holds"
+      :cap_below_one => "a cap on a block's entries is at least 1"
+      :cap_too_small(needed) => "it takes a cap of {needed} to give each positive weight an entry"
     }
   }
 }

@@ -22,7 +22,7 @@ import ./rules {
   some_table_serves,
 }
 import ./search_rules
-import ./sharing { share }
+import ./sharing { Sharing, share }
 
 pub type Fraction = fraction.Fraction
 pub type Problem = problem.Problem
@@ -31,9 +31,13 @@ pub type Block = rounding.Block
 pub type Plan = plan.Plan
 pub type Point = descent.Point
 
-// Returns the table with the lowest worst overload that has at most `budget` entries. It leaves
-// entries unused if they wouldn't lower that overload. The time taken grows with the budget.
-pub fn fit_budget(groups: [List<Int>], budget: Int) -> Plan fails Problem {
+// No block could have more entries than this, so it rules nothing out.
+pub const no_cap: Int = Int.max_value()
+
+// Returns the table with the lowest worst overload that has at most `budget` entries, and at most
+// `cap` in any one block. It leaves entries unused if they wouldn't lower that overload. The time
+// taken grows with as much of the budget as the cap can use.
+pub fn fit_budget(groups: [List<Int>], budget: Int, cap: Int = no_cap) -> Plan fails Problem {
   claim never panics
   claim terminates
   claim if succeeds { result.describes(groups) and result.entries <= budget }
@@ -54,14 +58,16 @@ pub fn fit_budget(groups: [List<Int>], budget: Int) -> Plan fails Problem {
     }
   }
 
+  if cap < 1 { fail :cap_below_one }
   sharing = share(groups)
+  check_room_for_members(sharing, cap)
   proof rivals.fewest_that_serve(groups, sharing)
 
   // No machine holds enough weights for this to fail, but their types allow it.
   needed = Int.of(descent.fewest_entries(sharing.distinct)) else fail :table_too_large
   if budget < needed { fail :too_few_entries(needed) }
-  overload = descent.lowest_overload(sharing.distinct, budget)
-  best = plan.smallest_plan(sharing, overload)
+  overload = descent.lowest_overload(sharing.distinct, budget, cap)
+  best = plan.smallest_plan(sharing, overload, cap)
   proof plan.plan_describes(best, groups)
   proof tables.smallest_fits(best.sharing.distinct, overload, best.entries, budget)
   proof tables.lowest_for_a_lower_limit(best.sharing.distinct, overload, best.overload, budget)
@@ -95,7 +101,7 @@ pub fn fit_tolerance(groups: [List<Int>], tolerance: Fraction) -> Plan fails Pro
   if fraction.one.exceeds(tolerance) { fail :tolerance_below_one }
   sharing = share(groups)
   proof rivals.same_limits_are_met(groups, sharing, tolerance, Int.max_value())
-  smallest = plan.smallest_plan(sharing, tolerance)
+  smallest = plan.smallest_plan(sharing, tolerance, no_cap)
   proof plan.plan_describes(smallest, groups)
   smallest
 }
@@ -212,4 +218,10 @@ pub fn fit_size(weights: [Int], size: Int) -> Block fails Problem {
   proof overloads.scaling_keeps_spread(weights, group.weights, block.weights)
   proof overloads.scaling_keeps_ties(weights, group.weights, block.weights)
   block
+}
+
+// Every positive weight keeps an entry, so no budget or tolerance can make up for such a cap.
+fn check_room_for_members(sharing: Sharing, cap: Int) fails Problem {
+  widest = sharing.distinct.max_by(group => group.positive_count) else return
+  if cap < widest.positive_count { fail :cap_too_small(widest.positive_count) }
 }

@@ -23,12 +23,19 @@ fn has_room(precise: [Int], size: Int, bound: Bound, limit: Ratio) -> Bool {
   precise.count(weight => weight > 0) <= size <= total_room
 }
 
-// The fewest entries for each kind of group, or none if they don't all fit in the budget.
-fn sizes(groups: [List<Int>], budget: Int, bound: Bound, limit: Ratio) -> List<Int>? {
+// The fewest entries for each kind of group, or none if they don't all fit in the budget and the
+// cap.
+fn sizes(
+  groups: [List<Int>],
+  budget: Int,
+  bound: Bound,
+  limit: Ratio,
+  cap: Int = Int.max_value(),
+) -> List<Int>? {
   var found = List<Int>()
   for precise in model.kinds(groups) {
     var size = 0
-    left = budget - found.sum()
+    left = min(budget - found.sum(), cap)
     while size <= left and not has_room(precise, size, bound, limit) { size += 1 }
     if size > left { return none }
     found.push(size)
@@ -37,9 +44,14 @@ fn sizes(groups: [List<Int>], budget: Int, bound: Bound, limit: Ratio) -> List<I
   found
 }
 
-// Whether some table within the budget has a worst overload below the limit.
-pub fn can_beat(groups: [List<Int>], budget: Int, limit: Ratio) -> Bool {
-  limit.top > limit.bottom and sizes(groups, budget, :below, limit) is not none
+// Whether some table within the budget and the cap has a worst overload below the limit.
+pub fn can_beat(
+  groups: [List<Int>],
+  budget: Int,
+  limit: Ratio,
+  cap: Int = Int.max_value(),
+) -> Bool {
+  limit.top > limit.bottom and sizes(groups, budget, :below, limit, cap) is not none
 }
 
 // The size of the smallest table that's within the limit, if that's within the budget.

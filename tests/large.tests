@@ -1,7 +1,7 @@
 // Compares the package's exact answers with the counting model's, on tables of a real size.
 
 import random
-import smallweights { Fraction, Plan, fit_budget, fit_size, fit_tolerance }
+import smallweights { Fraction, Plan, fit_budget, fit_size, fit_tolerance, no_cap }
 import ./counting
 import ./model
 import ./samples { Drafts, expect_true_block, expect_true_plan, groups_of, ratio_of }
@@ -59,10 +59,11 @@ fn positive_count(precise: [Int]) -> Int { precise.count(weight => weight > 0) }
 
 fn weights_by_block(plan: Plan) -> List<List<Int>> { plan.blocks.map(block => block.weights) }
 
-fn expect_best_plan(groups: [List<Int>], budget: Int) {
-  plan = fit_budget(groups, budget)
+fn expect_best_plan(groups: [List<Int>], budget: Int, cap: Int = no_cap) {
+  plan = fit_budget(groups, budget, cap)
   expect_true_plan(groups, plan)
-  expect not counting.can_beat(groups, budget, ratio_of(plan.overload))
+  expect plan.blocks.all(block => block.entries <= cap)
+  expect not counting.can_beat(groups, budget, ratio_of(plan.overload), cap)
   expect counting.blocks(groups, budget, ratio_of(plan.overload)) == weights_by_block(plan)
 }
 
@@ -89,6 +90,13 @@ test "a budget gets the model's blocks" (seed: u64, spread: Spread) {
 test "so does a switch's whole table" {
   var rng = random.new(1)
   expect_best_plan(draw_groups(edit rng, each(Spread.all), 100, 64), 8192)
+}
+
+test "a capped budget gets the model's blocks" (seed: u64, spread: Spread) {
+  var rng = random.new(seed)
+  groups = draw_groups(edit rng, spread, 10, 16)
+  budget = 160 + rng.below(500)
+  expect_best_plan(groups, budget, 16 + rng.below(112))
 }
 
 test "a tolerance gets the model's blocks" (seed: u64, spread: Spread) {

@@ -70,13 +70,13 @@ pub fn lowest_overload(precise: [Int], size: Int) -> Ratio? {
 }
 
 // For each size up to the budget, the lowest worst overload of a table of exactly that size, by
-// trying every way to divide it among the kinds of group.
-pub fn lowest_by_size(groups: [List<Int>], budget: Int) -> List<Ratio?> {
+// trying every way to divide it among the kinds of group, with no more than the cap for any.
+pub fn lowest_by_size(groups: [List<Int>], budget: Int, cap: Int) -> List<Ratio?> {
   var lowest = List<Ratio?>.filled(budget + 1, none)
   lowest[0] = Ratio { top: 1, bottom: 1 }
   for precise in kinds(groups) {
     var next = List<Ratio?>.filled(budget + 1, none)
-    for own in 0..=budget {
+    for own in 0..=min(budget, cap) {
       mine = lowest_overload(precise, own) else continue
       for others in 0..=budget - own {
         theirs = lowest[others] else continue
@@ -93,9 +93,13 @@ pub fn lowest_by_size(groups: [List<Int>], budget: Int) -> List<Ratio?> {
 }
 
 // The sizes that do better than every smaller one, with their overloads.
-pub fn trade_off(groups: [List<Int>], budget: Int) -> List<(Int, Ratio)> {
+pub fn trade_off(
+  groups: [List<Int>],
+  budget: Int,
+  cap: Int = Int.max_value(),
+) -> List<(Int, Ratio)> {
   var points = List<(Int, Ratio)>()
-  for size, lowest in lowest_by_size(groups, budget) {
+  for size, lowest in lowest_by_size(groups, budget, cap) {
     ratio = lowest else continue
     if points.all(((_, earlier)) => ratio.is_below(earlier)) { points.push((size, ratio)) }
   }
@@ -117,6 +121,11 @@ pub fn kinds(groups: [List<Int>]) -> List<List<Int>> {
 pub fn smallest_pooled_size(groups: [List<Int>]) -> Int {
   patterns = Set.of(groups.map(precise => precise.map(weight => min(weight, 1))))
   patterns.keys().sum(pattern => pattern.sum())
+}
+
+// The least cap that gives each positive weight an entry.
+pub fn least_cap(groups: [List<Int>]) -> Int {
+  groups.map(precise => precise.count(weight => weight > 0)).max() else 0
 }
 
 pub fn is_identical(a: [Int], b: [Int]) -> Bool {

@@ -41,3 +41,18 @@ test "a pooled request's problems are reported in the same order" {
     Fraction(1),
   ) fails :negative_weight(MemberPosition { group: 2, member: 2 })
 }
+
+test "a cap below 1 comes before a flaw in a group" {
+  expect fit_budget([[1, 2], [3, -1]], 10, cap: each(0, -1, Int.min_value())) fails :cap_below_one
+  expect fit_budget([], 0, cap: 0) fails :cap_below_one
+  expect fit_budget([[1, 2], [3, -1]], 10, cap: 5) fails :negative_weight(MemberPosition {
+    group: 1,
+    member: 1,
+  })
+}
+
+test "a cap that's too small for a group comes after a flaw, and before a budget that is" {
+  expect fit_budget([[1, 2, 3], [top, 1]], 9, cap: 2) fails :total_too_large(1)
+  expect fit_budget([[1, 2], [1, 2, 0, 3], [1]], 0, cap: 1) fails :cap_too_small(3)
+  expect fit_budget([[1, 2], [1, 2, 0, 3], [1]], 0, cap: 3) fails :too_few_entries(6)
+}

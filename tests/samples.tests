@@ -11,6 +11,9 @@ pub type Weight = tiny(Tiny) | medium(u8) | huge(Huge)
 // Few enough members for the model to try every table.
 pub type Members = List<Weight> where it.size <= 4
 
+// From a cap that's too small for most groups, to one that a model's budget seldom reaches.
+pub type Cap = Int where 1 <= it <= 12
+
 pub fn weights_of(members: Members) -> List<Int> {
   members.map(weight => match weight {
     :tiny(n) => Int(n)

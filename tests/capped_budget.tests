@@ -1,0 +1,61 @@
+import smallweights { Fraction, fit_budget }
+import ./model
+import ./samples { Cap, Drafts, expect_true_plan, groups_of, points_of, ratio_of, summary }
+
+test "a cap holds a block back though the budget has room" {
+  expect summary(fit_budget([[10, 90]], 20, cap: 8)) == "[[1, 7]] [0] 5/4"
+  expect summary(fit_budget([[10, 90]], 20, cap: 10)) == "[[1, 9]] [0] 1"
+}
+
+test "a huge budget is answered at once, and a block may be smaller than the cap" {
+  plan = fit_budget([[34, 66]], 1_000_000_000_000, cap: 4)
+  expect summary(plan) == "[[1, 2]] [0] 100/99"
+  expect points_of(plan) == "2: 25/17, 3: 100/99"
+}
+
+test "once the worst block is at the cap, no entries are spent on the others" {
+  plan = fit_budget([[10, 90], [30, 70], [1, 9], [0, 0]], 100, cap: 8)
+  expect plan.entries == 11
+  expect summary(plan) == "[[1, 7], [1, 2], [0, 0]] [0, 1, 0, 2] 5/4 10/9 5/4 1"
+  expect points_of(plan) == "4: 5, 5: 10/3, 6: 5/2, 7: 2, 8: 5/3, 10: 10/7, 11: 5/4"
+}
+
+test "exact weights that fit the cap are found at once, and ones that don't aren't used" {
+  expect fit_budget([[1 << 60, 3]], Int.max_value(), cap: (1 << 60) + 3).weights(0) == [1 << 60, 3]
+  expect fit_budget([[1 << 60, 3]], Int.max_value(), cap: 9).weights(0) == [8, 1]
+}
+
+expect fit_budget([[0, 0], [0, 7]], 9, cap: 1).entries == 1
+expect fit_budget([], 0, cap: 1).entries == 0
+
+type Budget = Int where 0 <= it <= 18
+
+test "the plan and its trade-off are the best within the cap" (
+  drafts: Drafts,
+  budget: Budget,
+  cap: Cap,
+) {
+  groups = groups_of(drafts)
+  expected = model.trade_off(groups, budget, cap)
+  (entries, overload) = expected.last() else {
+    if cap < model.least_cap(groups) {
+      expect fit_budget(groups, budget, cap) fails :cap_too_small(least)
+        and least == model.least_cap(groups)
+    } else {
+      expect fit_budget(groups, budget, cap) fails :too_few_entries(_)
+    }
+
+    return
+  }
+
+  plan = fit_budget(groups, budget, cap)
+  expect_true_plan(groups, plan)
+  expect plan.blocks.all(block => block.entries <= cap)
+  expect plan.entries == entries and ratio_of(plan.overload).equals(overload)
+  expect not fit_budget(groups, budget, cap + 1).overload.exceeds(plan.overload)
+  points = plan.trade_off()
+  expect points.size == expected.size
+  for at, (size, lowest) in expected {
+    expect points[at].entries == size and ratio_of(points[at].overload).equals(lowest)
+  }
+}
