@@ -138,7 +138,7 @@ internal fn smallest_plan(take sharing: Sharing, tolerance: Fraction, cap: Int) 
     invariant is_worst_of(blocks, overload) and at_most(overload, tolerance)
     invariant first_groups_need(sharing.distinct, tolerance, at, entries)
 
-    block = smallest_block(group, tolerance)
+    block = smallest_block(group, tolerance, cap) else fail :tolerance_beyond_cap
     proof tables.next_group_needs(sharing.distinct, tolerance, at, entries, block.entries)
     proof worst_with_one_more(blocks, overload, block)
     entries = entries.checked_add(block.entries) else fail :table_too_large

@@ -32,7 +32,8 @@ internal fn smallest_table(clustering: Clustering, tolerance: Fraction) -> Poole
     invariant offers.size == at and are_tolerable(clustering, tolerance, blocks, offers)
 
     if cluster.halves is none {
-      block = smallest_block(clustering.sharing.distinct[cluster.from], tolerance)
+      block = smallest_block(clustering.sharing.distinct[cluster.from], tolerance, Int.max_value())
+        else fail :tolerance_beyond_cap
       blocks.push(block.weights)
       offers.push(Point { entries: block.entries, overload: block.overload })
     } else {

@@ -8,6 +8,7 @@ pub type Problem =
   | table_too_large       // It would take more entries than an Int holds.
   | cap_below_one         // No block could have an entry.
   | cap_too_small(Int)    // Some group has this many positive weights, and none has more.
+  | tolerance_beyond_cap  // Some group needs a larger block than the cap to be within it.
 
 pub data MemberPosition { group: Int, member: Int }
 
@@ -23,6 +24,7 @@ pub Problem is Shown {
       :table_too_large => "the table would take more entries than an Int holds"
       :cap_below_one => "a cap on a block's entries is at least 1"
       :cap_too_small(needed) => "it takes a cap of {needed} to give each positive weight an entry"
+      :tolerance_beyond_cap => "some group needs a larger block than the cap to meet the tolerance"
     }
   }
 }

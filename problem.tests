@@ -10,7 +10,11 @@ expect "{Problem.table_too_large}" == "the table would take more entries than an
 expect "{Problem.cap_below_one}" == "a cap on a block's entries is at least 1"
 expect "{Problem.cap_too_small(3)}" == "it takes a cap of 3 to give each positive weight an entry"
 
+expect "{Problem.tolerance_beyond_cap}"
+  == "some group needs a larger block than the cap to meet the tolerance"
+
 // Every other problem can come from a call that takes no tolerance.
 test "only a refusal of the tolerance itself speaks of one" (problem: Problem) {
-  expect "{problem}".contains("tolerance") == (problem is :tolerance_below_one)
+  expect "{problem}".contains("tolerance")
+    == (problem is :tolerance_below_one | :tolerance_beyond_cap)
 }

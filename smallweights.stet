@@ -76,9 +76,11 @@ pub fn fit_budget(groups: [List<Int>], budget: Int, cap: Int = no_cap) -> Plan f
   best
 }
 
-// Returns the smallest table in which no member gets more than `tolerance` times its fair share.
-// A tolerance that's barely above 1 can take as long as a budget of the size that it needs.
-pub fn fit_tolerance(groups: [List<Int>], tolerance: Fraction) -> Plan fails Problem {
+// Returns the smallest table in which no member gets more than `tolerance` times its fair share,
+// and no block has more than `cap` entries. A tolerance that's barely above 1 can take as long as a
+// budget of the size that it needs.
+pub fn fit_tolerance(groups: [List<Int>], tolerance: Fraction, cap: Int = no_cap) -> Plan
+    fails Problem {
   claim never panics
   claim terminates
   claim if succeeds {
@@ -99,9 +101,11 @@ pub fn fit_tolerance(groups: [List<Int>], tolerance: Fraction) -> Plan fails Pro
   }
 
   if fraction.one.exceeds(tolerance) { fail :tolerance_below_one }
+  if cap < 1 { fail :cap_below_one }
   sharing = share(groups)
+  check_room_for_members(sharing, cap)
   proof rivals.same_limits_are_met(groups, sharing, tolerance, Int.max_value())
-  smallest = plan.smallest_plan(sharing, tolerance, no_cap)
+  smallest = plan.smallest_plan(sharing, tolerance, cap)
   proof plan.plan_describes(smallest, groups)
   smallest
 }

@@ -8,19 +8,29 @@ import ./rules { needs }
 
 // The overload goes up as well as down as a group grows, so no size can be skipped once the search
 // has begun. It takes at most members / (tolerance - 1) steps, since at that size every member's
-// tolerated share leaves room to round it down.
-internal fn smallest_block(group: Group, tolerance: Fraction) -> Block {
+// tolerated share leaves room to round it down. Returns none if the block would be above the cap.
+internal fn smallest_block(group: Group, tolerance: Fraction, cap: Int) -> Block? {
   proved require at_most(one, tolerance)
-  claim result.describes(group.weights) and at_most(result.overload, tolerance)
-  claim needs(group.weights, tolerance, result.entries) and result.is_best_for(group.weights)
+  claim if result is some(block) {
+    block.describes(group.weights) and at_most(block.overload, tolerance) and block.entries <= cap
+  }
 
-  var rounding = Rounding(group, first_size_to_try(group, tolerance))
+  claim if result is some(block) {
+    needs(group.weights, tolerance, block.entries) and block.is_best_for(group.weights)
+  }
+
+  claim if result is none { needs(group.weights, tolerance, cap + 1) }
+
+  size = first_size_to_try(group, tolerance)
+  if size > cap { return none }
+  var rounding = Rounding(group, size)
   while rounding.overload().exceeds(tolerance) {
     invariant rounding.group == group and needs(group.weights, tolerance, rounding.size)
     decreases group.total - rounding.size
 
     proof sizes.needs_one_more(group, tolerance, rounding.size, rounding.overload())
     proof sizes.needs_no_more_than_total(group, tolerance, rounding.size + 1)
+    if rounding.size >= cap { return none }
     rounding.grow()
   }
 

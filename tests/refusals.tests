@@ -56,3 +56,11 @@ test "a cap that's too small for a group comes after a flaw, and before a budget
   expect fit_budget([[1, 2], [1, 2, 0, 3], [1]], 0, cap: 1) fails :cap_too_small(3)
   expect fit_budget([[1, 2], [1, 2, 0, 3], [1]], 0, cap: 3) fails :too_few_entries(6)
 }
+
+test "a tolerance's cap is checked after the tolerance, and otherwise as a budget's is" {
+  flawed: List<List<Int>> = [[1, 2], [3, -1]]
+  expect fit_tolerance(flawed, Fraction(99, 100), cap: 0) fails :tolerance_below_one
+  expect fit_tolerance(flawed, Fraction(1), cap: 0) fails :cap_below_one
+  expect fit_tolerance(flawed, Fraction(1), cap: 1) fails :negative_weight(_)
+  expect fit_tolerance([[1, 9], [1, 1, 1]], Fraction(1), cap: 2) fails :cap_too_small(3)
+}
