@@ -104,7 +104,7 @@ pub fn Plan.trade_off(self) -> List<Point> {
 
   if @pooling is some(pooling) {
     goal = Point { entries: pooling.budget, overload: @overload }
-    return pooled_descent.trade_off(pooling.clustering, goal)
+    return pooled_descent.trade_off(pooling.clustering, goal, @cap)
   }
 
   points = descent.trade_off(@sharing.distinct, @entries, @cap)
@@ -155,7 +155,7 @@ internal fn smallest_plan(take sharing: Sharing, tolerance: Fraction, cap: Int) 
 
 // All the small weights that have the same proportions become one block, even if they're from
 // different clusters.
-internal fn pooled_plan(clustering: Clustering, found: Pooled) -> Plan {
+internal fn pooled_plan(clustering: Clustering, found: Pooled, cap: Int) -> Plan {
   proved require found.is_for(clustering)
   claim result.is_made_from(clustering) and result.entries <= found.entries
   claim at_most(result.overload, found.overload) and at_most(found.overload, result.overload)
@@ -188,7 +188,7 @@ internal fn pooled_plan(clustering: Clustering, found: Pooled) -> Plan {
     entries: Int(blocks.sum(block => i128(block.entries))),
     overload,
     sharing: merged,
-    cap: Int.max_value(),
+    cap,
     pooling: Pooling { clustering, overloads: each_own, budget: found.entries },
   }
 }

@@ -2,7 +2,8 @@
 //
 // Every cluster has a block, and the smallest table among those is the one in use. Each entry goes
 // to that table's worst block. A block that outgrows its halves' gives way to them, and comes back
-// if they outgrow it in turn.
+// if they outgrow it in turn. One that can't grow for the cap gives way for good, and if it has no
+// halves, then nothing can lower the worst overload.
 
 part proofs/pooled_descent
 
@@ -16,6 +17,7 @@ import ./selection { Pooled, Selection }
 type PooledDescent {
   pools: List<Pool?>,  // For each cluster, unless its groups may not share.
   selection: Selection,
+  cap: Int,
   best: Point,  // Where the worst overload last fell. The fraction isn't in lowest terms.
 }
   claim are_tracked(@selection, @pools, @best.overload)
@@ -24,7 +26,7 @@ type PooledDescent {
   claim not @selection.clustering.can_meet(@best.overload, @best.entries - 1)
 
 // Starts with the smallest pooled table.
-fn PooledDescent.new(clustering: Clustering) -> PooledDescent fails Problem {
+fn PooledDescent.new(clustering: Clustering, cap: Int) -> PooledDescent fails Problem {
   claim succeeds == clustering.can_serve(Int.max_value())
   claim if fails { fails :table_too_large }
   claim if succeeds {
@@ -46,11 +48,11 @@ fn PooledDescent.new(clustering: Clustering) -> PooledDescent fails Problem {
   proof tracked_top_is_met(selection, pools, best.overload)
   proof best_is_lowest(selection, pools, best.overload, entries)
   proof meets_more_easily(clustering, best.overload, entries, best.overload, Int.max_value())
-  PooledDescent { pools, selection, best }
+  PooledDescent { pools, selection, cap, best }
 }
 
 // Adds entries until the worst overload is lower than it has been. Returns false if that can't be
-// done within the budget.
+// done within the budget and the cap.
 fn PooledDescent.improve(edit self, budget: Int) -> Bool {
   proved require @is_at_best()
   claim @selection.clustering == old @selection.clustering
@@ -68,6 +70,7 @@ fn PooledDescent.improve(edit self, budget: Int) -> Bool {
       or at_most(@best.overload, @selection.top().overload)
     decreases room_in(@selection.offers)
 
+    if @is_held_by_cap() { return false }
     @grow_worst()
     top = @selection.top()
     if top.entries <= budget and @best.overload.exceeds(top.overload) {
@@ -90,7 +93,15 @@ fn PooledDescent.improve(edit self, budget: Int) -> Bool {
   false
 }
 
-// A block whose groups are too far apart to beat the best is withdrawn, and doesn't grow.
+// Whether the worst block is a single group's, and at the cap.
+fn PooledDescent.is_held_by_cap(self) -> Bool {
+  at = @selection.top().worst
+  @selection.offers[at] is some(own)
+    and own.entries >= @cap
+    and @selection.clustering.clusters[at].halves is none
+}
+
+// A block is withdrawn if it's at the cap, or its groups are too far apart to beat the best.
 fn PooledDescent.grow_worst(edit self) {
   proved require not at_most(@best.overload, one),
     at_most(@best.overload, @selection.top().overload)
@@ -107,7 +118,7 @@ fn PooledDescent.grow_worst(edit self) {
     @best.overload,
   )
   edit pool = @pools[at] else panic("an overload above 1 is some block's")
-  if @best.overload.exceeds(pool.floor) {
+  if pool.size < @cap and @best.overload.exceeds(pool.floor) {
     pool.grow()
     @selection.set_offer(at, offer_of(@pools[at]))
   } else {
@@ -123,7 +134,7 @@ fn offer_of(pool: Pool?) -> Point? {
 }
 
 // Returns the lowest worst overload within the budget, and the least budget that gives it.
-fn best_point(clustering: Clustering, budget: Int) -> Point fails Problem {
+fn best_point(clustering: Clustering, budget: Int, cap: Int) -> Point fails Problem {
   claim succeeds == clustering.can_serve(budget)
   claim if succeeds {
     result.entries <= budget
@@ -134,7 +145,7 @@ fn best_point(clustering: Clustering, budget: Int) -> Point fails Problem {
   claim if fails refusal { clustering.refuses(budget, refusal) }
 
   proof serves_with_more(clustering, budget, Int.max_value())
-  var descent = PooledDescent(clustering)
+  var descent = PooledDescent(clustering, cap)
   if budget < descent.best.entries { fail :too_few_entries(descent.best.entries) }
   proof serves_with_more(clustering, descent.best.entries, budget)
   loop {
@@ -147,7 +158,7 @@ fn best_point(clustering: Clustering, budget: Int) -> Point fails Problem {
 // Returns the table with the lowest worst overload within the budget, of those that pool only
 // clusters. `best_point` goes past that table before it knows that there's no better one, so this
 // descends again.
-internal fn best_table(clustering: Clustering, budget: Int) -> Pooled fails Problem {
+internal fn best_table(clustering: Clustering, budget: Int, cap: Int) -> Pooled fails Problem {
   claim succeeds == clustering.can_serve(budget)
   claim if fails refusal { clustering.refuses(budget, refusal) }
   claim if succeeds {
@@ -157,9 +168,9 @@ internal fn best_table(clustering: Clustering, budget: Int) -> Pooled fails Prob
       and not clustering.can_meet(result.overload, result.entries - 1)
   }
 
-  goal = best_point(clustering, budget)
+  goal = best_point(clustering, budget, cap)
   proof serves_with_more(clustering, goal.entries, Int.max_value())
-  var descent = PooledDescent(clustering)
+  var descent = PooledDescent(clustering, cap)
   while descent.best.overload.exceeds(goal.overload) {
     invariant descent.selection.clustering == clustering and descent.is_at_best()
     invariant descent.best.entries <= goal.entries
@@ -173,13 +184,13 @@ internal fn best_table(clustering: Clustering, budget: Int) -> Pooled fails Prob
 }
 
 // Returns each budget that does better than every smaller one, until one is as good as the goal.
-internal fn trade_off(clustering: Clustering, goal: Point) -> List<Point> {
+internal fn trade_off(clustering: Clustering, goal: Point, cap: Int) -> List<Point> {
   proved require clustering.can_meet(goal.overload, goal.entries)
   claim is_trade_off(clustering, result, goal.overload)
   claim every point in result { is_in_lowest_terms(point.overload) }
 
   proof serves_with_more(clustering, goal.entries, Int.max_value())
-  var descent = PooledDescent(clustering) catch _ { panic("the goal's table fits in an Int") }
+  var descent = PooledDescent(clustering, cap) catch _ { panic("the goal's table fits in an Int") }
   var points = List<Point>()
   loop {
     decreases goal.entries - descent.best.entries

@@ -113,7 +113,8 @@ pub fn fit_tolerance(groups: [List<Int>], tolerance: Fraction, cap: Int = no_cap
 // Like `fit_budget`, but groups that are nearly alike may share a block too, if their positive
 // weights are in the same positions. The worst overload is never greater than `fit_budget`'s,
 // though some other pooling may have a lower one.
-pub fn fit_budget_pooled(groups: [List<Int>], budget: Int) -> Plan fails Problem {
+pub fn fit_budget_pooled(groups: [List<Int>], budget: Int, cap: Int = no_cap) -> Plan
+    fails Problem {
   claim never panics
   claim terminates
   claim if succeeds { result.pools(groups) and result.entries <= budget }
@@ -127,10 +128,12 @@ pub fn fit_budget_pooled(groups: [List<Int>], budget: Int) -> Plan fails Problem
     }
   }
 
+  if cap < 1 { fail :cap_below_one }
   clustered = Clustering(groups)
+  check_room_for_members(clustered.sharing, cap)
 
   // This saves a caller who has more than enough room from waiting for the whole descent.
-  is_exact = clustered.sharing.distinct.sum(group => i128(group.total)) <= budget
+  is_exact = descent.exact_table_fits(clustered.sharing.distinct, budget, cap)
   prove if is_exact {
     search_rules.can_meet(clustered.sharing.distinct, fraction.one, budget)
   } by {
@@ -140,10 +143,10 @@ pub fn fit_budget_pooled(groups: [List<Int>], budget: Int) -> Plan fails Problem
   found = if is_exact {
     pooled_tolerance.smallest_table(clustered, fraction.one)
   } else {
-    pooled_descent.best_table(clustered, budget)
+    pooled_descent.best_table(clustered, budget, cap)
   }
 
-  best = plan.pooled_plan(clustered, found)
+  best = plan.pooled_plan(clustered, found, cap)
   proof plan.pooled_plan_describes(best, clustered, groups)
   proof clustering.meets_more_easily(
     clustered, found.overload, found.entries, best.overload, budget,
@@ -188,7 +191,7 @@ pub fn fit_tolerance_pooled(groups: [List<Int>], tolerance: Fraction) -> Plan fa
   if fraction.one.exceeds(tolerance) { fail :tolerance_below_one }
   clustered = Clustering(groups)
   found = pooled_tolerance.smallest_table(clustered, tolerance)
-  smallest = plan.pooled_plan(clustered, found)
+  smallest = plan.pooled_plan(clustered, found, no_cap)
   proof plan.pooled_plan_describes(smallest, clustered, groups)
   proof rivals.same_limits_are_met(groups, clustered.sharing, tolerance, smallest.entries - 1)
   smallest

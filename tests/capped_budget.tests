@@ -1,4 +1,4 @@
-import smallweights { Fraction, fit_budget }
+import smallweights { fit_budget, fit_budget_pooled }
 import ./model
 import ./samples { Cap, Drafts, expect_true_plan, groups_of, points_of, ratio_of, summary }
 
@@ -8,7 +8,8 @@ test "a cap holds a block back though the budget has room" {
 }
 
 test "a huge budget is answered at once, and a block may be smaller than the cap" {
-  plan = fit_budget([[34, 66]], 1_000_000_000_000, cap: 4)
+  budget = 1_000_000_000_000
+  plan = each(fit_budget([[34, 66]], budget, cap: 4), fit_budget_pooled([[34, 66]], budget, cap: 4))
   expect summary(plan) == "[[1, 2]] [0] 100/99"
   expect points_of(plan) == "2: 25/17, 3: 100/99"
 }

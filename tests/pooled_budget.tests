@@ -1,8 +1,9 @@
 import random
-import smallweights { Fraction, MemberPosition, Point, fit_budget, fit_budget_pooled }
+import smallweights { Fraction, MemberPosition, Point, fit_budget, fit_budget_pooled, no_cap }
 import ./model
 import ./samples {
-  Crowd, Drafts, crowd_of, expect_true_pooled_plan, groups_of, measured_routes, points_of, summary,
+  Cap, Crowd, Drafts, crowd_of, expect_true_pooled_plan, groups_of, measured_routes, points_of,
+  summary,
 }
 
 test "groups that are nearly alike fit a budget that they're otherwise refused" {
@@ -72,13 +73,19 @@ test "the largest weights are pooled exactly" {
 }
 
 // Checks every rule at every budget, from one too few up to `spare` more than the fewest.
-fn expect_sound_budgets(groups: [List<Int>], spare: Int) {
+fn expect_sound_budgets(groups: [List<Int>], spare: Int, cap: Int = no_cap) {
   fewest = model.smallest_pooled_size(groups)
-  expect fit_budget_pooled(groups, fewest - 1) fails :too_few_entries(needed) and needed == fewest
+  expect fit_budget_pooled(groups, fewest - 1, cap) fails :too_few_entries(needed)
+    and needed == fewest
   var points = List<Point>()
   for budget in fewest..=fewest + spare {
-    plan = fit_budget_pooled(groups, budget)
+    plan = fit_budget_pooled(groups, budget, cap)
     expect_true_pooled_plan(groups, plan)
+    expect plan.blocks.all(block => block.entries <= cap)
+    if cap < no_cap {
+      expect not fit_budget_pooled(groups, budget, cap + 1).overload.exceeds(plan.overload)
+    }
+
     if points.last() is some(last) { expect not plan.overload.exceeds(last.overload) }
     if points.last()?.overload != plan.overload {
       points.push(Point { entries: budget, overload: plan.overload })
@@ -86,7 +93,7 @@ fn expect_sound_budgets(groups: [List<Int>], spare: Int) {
 
     expect plan.trade_off() == points
     expect plan.entries <= points[points.size - 1].entries
-    apart = fit_budget(groups, budget) catch :too_few_entries(_) { continue }
+    apart = fit_budget(groups, budget, cap) catch :too_few_entries(_) { continue }
     expect not plan.overload.exceeds(apart.overload)
   }
 }
@@ -106,4 +113,35 @@ test "every budget keeps the rules, for many groups whose blocks often come out 
     List.filled_by(30, _ => List.filled_by(members, _ => 5 + rng.below(30))),
     150,
   )
+}
+
+test "every budget keeps the rules within a cap" (drafts: Drafts, crowd: Crowd, cap: Cap) {
+  groups = each(groups_of(drafts), crowd_of(crowd))
+  least = model.least_cap(groups)
+  if cap < least {
+    expect fit_budget_pooled(groups, 99, cap) fails :cap_too_small(needed) and needed == least
+    return
+  }
+
+  expect_sound_budgets(groups, 20, cap)
+
+  // With room for every group to have its own block, pooling has nothing to add.
+  huge = Int.max_value()
+  expect fit_budget_pooled(groups, huge, cap).overload == fit_budget(groups, huge, cap).overload
+}
+
+test "a block that's at the cap gives way to its halves" {
+  groups: List<List<Int>> = [[1, 1, 1], [3, 2, 4]]
+  expect summary(fit_budget_pooled(groups, 6)) == "[[2, 1, 2]] [0, 0] 6/5 6/5"
+  expect points_of(fit_budget_pooled(groups, 100, cap: 4)) == "3: 3/2, 7: 9/8"
+}
+
+test "a thousand routes fit a switch that takes no block above 128" {
+  routes = measured_routes()
+  expect fit_budget_pooled(routes, 4096).blocks.any(block => block.entries == 354)
+  plan = fit_budget_pooled(routes, 4096, cap: 128)
+  expect_true_pooled_plan(routes, plan)
+  expect plan.entries <= 4096 and plan.blocks.all(block => block.entries <= 128)
+  expect not plan.overload.exceeds(Fraction(103, 100))
+  expect plan.trade_off().last()?.overload == plan.overload
 }
