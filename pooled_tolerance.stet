@@ -14,8 +14,9 @@ import ./selection { Pooled, Selection }
 import ./tolerance { smallest_block }
 
 // Starts with the groups apart, and pools each cluster whose own block is no larger than its
-// halves'.
-internal fn smallest_table(clustering: Clustering, tolerance: Fraction) -> Pooled fails Problem {
+// halves' or the cap. If a group has no block of its own within the cap, it has none to share.
+internal fn smallest_table(clustering: Clustering, tolerance: Fraction, cap: Int) -> Pooled
+    fails Problem {
   proved require at_most(one, tolerance)
   claim if fails {
     fails :table_too_large and not can_meet(clustering.sharing.distinct, tolerance, Int.max_value())
@@ -32,7 +33,7 @@ internal fn smallest_table(clustering: Clustering, tolerance: Fraction) -> Poole
     invariant offers.size == at and are_tolerable(clustering, tolerance, blocks, offers)
 
     if cluster.halves is none {
-      block = smallest_block(clustering.sharing.distinct[cluster.from], tolerance, Int.max_value())
+      block = smallest_block(clustering.sharing.distinct[cluster.from], tolerance, cap)
         else fail :tolerance_beyond_cap
       blocks.push(block.weights)
       offers.push(Point { entries: block.entries, overload: block.overload })
@@ -47,8 +48,8 @@ internal fn smallest_table(clustering: Clustering, tolerance: Fraction) -> Poole
     // No block is exact for groups that differ.
     if cluster.halves is none or not tolerance.exceeds(one) { continue }
 
-    pool = smallest_pool(clustering.groups_of(at), tolerance, selection.standings[at].entries)
-      else continue
+    most = Int(min(selection.standings[at].entries, cap))
+    pool = smallest_pool(clustering.groups_of(at), tolerance, most) else continue
     blocks[at] = pool.counts
     selection.set_offer(at, Point { entries: pool.size, overload: pool.overload() })
   }
@@ -64,15 +65,16 @@ const steps_per_member = 100_000
 
 // Returns the groups' smallest block within the tolerance, if it finds one of at most `most`
 // entries.
-fn smallest_pool(groups: [Group], tolerance: Fraction, most: i128) -> Pool? {
+fn smallest_pool(groups: [Group], tolerance: Fraction, most: Int) -> Pool? {
   claim if result is some(found) {
-    found.groups == groups and at_most(found.overload(), tolerance)
+    found.groups == groups and at_most(found.overload(), tolerance) and found.size <= most
   }
 
   proved require at_most(one, tolerance)
 
   var pool = try Pool.short_of(groups, tolerance)
-  last_size = min(min(most, Int.max_value()), pool.size + i128(steps_per_member) * pool.counts.size)
+  if pool.size > most { return none }
+  last_size = min(most, pool.size + i128(steps_per_member) * pool.counts.size)
   while pool.overload().exceeds(tolerance) {
     decreases Int.max_value() - pool.size
 

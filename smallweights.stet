@@ -141,7 +141,7 @@ pub fn fit_budget_pooled(groups: [List<Int>], budget: Int, cap: Int = no_cap) ->
   }
 
   found = if is_exact {
-    pooled_tolerance.smallest_table(clustered, fraction.one)
+    pooled_tolerance.smallest_table(clustered, fraction.one, cap)
   } else {
     pooled_descent.best_table(clustered, budget, cap)
   }
@@ -173,7 +173,8 @@ pub fn fit_budget_pooled(groups: [List<Int>], budget: Int, cap: Int = no_cap) ->
 
 // Like `fit_tolerance`, but groups that are nearly alike may share a block too. The table is never
 // larger than `fit_tolerance`'s, though some other pooling may be smaller.
-pub fn fit_tolerance_pooled(groups: [List<Int>], tolerance: Fraction) -> Plan fails Problem {
+pub fn fit_tolerance_pooled(groups: [List<Int>], tolerance: Fraction, cap: Int = no_cap) -> Plan
+    fails Problem {
   claim never panics
   claim terminates
   claim if succeeds { result.pools(groups) and at_most(result.overload, tolerance) }
@@ -189,9 +190,11 @@ pub fn fit_tolerance_pooled(groups: [List<Int>], tolerance: Fraction) -> Plan fa
   }
 
   if fraction.one.exceeds(tolerance) { fail :tolerance_below_one }
+  if cap < 1 { fail :cap_below_one }
   clustered = Clustering(groups)
-  found = pooled_tolerance.smallest_table(clustered, tolerance)
-  smallest = plan.pooled_plan(clustered, found, no_cap)
+  check_room_for_members(clustered.sharing, cap)
+  found = pooled_tolerance.smallest_table(clustered, tolerance, cap)
+  smallest = plan.pooled_plan(clustered, found, cap)
   proof plan.pooled_plan_describes(smallest, clustered, groups)
   proof rivals.same_limits_are_met(groups, clustered.sharing, tolerance, smallest.entries - 1)
   smallest

@@ -1,6 +1,7 @@
-import smallweights { Fraction, fit_budget_pooled, fit_tolerance, fit_tolerance_pooled }
+import smallweights { Fraction, fit_budget_pooled, fit_tolerance, fit_tolerance_pooled, no_cap }
 import ./samples {
-  Crowd, Drafts, crowd_of, expect_true_pooled_plan, groups_of, measured_routes, points_of, summary,
+  Cap, Crowd, Drafts, crowd_of, expect_true_pooled_plan, groups_of, measured_routes, points_of,
+  summary,
 }
 
 test "a tolerance gives the plan that its budget does" {
@@ -15,6 +16,15 @@ test "a tolerance of 1 pools only identical groups" {
   plan = fit_tolerance_pooled([[2, 3], [1, 2], [4, 6]], Fraction(1))
   expect summary(plan) == "[[2, 3], [1, 2]] [0, 1, 0] 1 1 1"
   expect points_of(plan) == "2: 3/2, 3: 10/9, 8: 1"
+}
+
+test "groups are left apart if their one block would be above the cap" {
+  groups: List<List<Int>> = [[1, 1, 1], [3, 2, 4]]
+  expect summary(fit_tolerance_pooled(groups, Fraction(6, 5), cap: 5))
+    == "[[2, 1, 2]] [0, 0] 6/5 6/5"
+  expect summary(fit_tolerance_pooled(groups, Fraction(6, 5), cap: 4))
+    == "[[1, 1, 1], [1, 1, 2]] [0, 1] 1 9/8"
+  expect fit_tolerance_pooled(groups, Fraction(6, 5), cap: 3) fails :tolerance_beyond_cap
 }
 
 test "a pool may have no room to spare" {
@@ -69,24 +79,45 @@ test "every tolerance keeps the rules, for groups that are nearly alike" (
   expect_sound_tolerance(crowd_of(crowd), Fraction(percent, 100))
 }
 
-fn expect_sound_tolerance(groups: [List<Int>], tolerance: Fraction) {
-  plan = fit_tolerance_pooled(groups, tolerance) catch :table_too_large {
-    expect fit_tolerance(groups, tolerance) fails :table_too_large
+test "every tolerance keeps the rules within a cap, or is refused as it is without pooling" (
+  drafts: Drafts,
+  crowd: Crowd,
+  percent: Percent,
+  cap: Cap,
+) {
+  groups = each(groups_of(drafts), crowd_of(crowd))
+  tolerance = Fraction(percent, 100)
+  _ = fit_tolerance(groups, tolerance, cap) catch problem {
+    expect fit_tolerance_pooled(groups, tolerance, cap) fails refusal and refusal == problem
+    return
+  }
+
+  expect_sound_tolerance(groups, tolerance, cap)
+}
+
+fn expect_sound_tolerance(groups: [List<Int>], tolerance: Fraction, cap: Int = no_cap) {
+  plan = fit_tolerance_pooled(groups, tolerance, cap) catch :table_too_large {
+    expect fit_tolerance(groups, tolerance, cap) fails :table_too_large
     return
   }
 
   expect_true_pooled_plan(groups, plan)
   expect not plan.overload.exceeds(tolerance)
-  apart = fit_tolerance(groups, tolerance) catch :table_too_large { return }
+  expect plan.blocks.all(block => block.entries <= cap)
+  apart = fit_tolerance(groups, tolerance, cap) catch :table_too_large { return }
   expect plan.entries <= apart.entries
 }
 
-test "a tolerance gives the first plan on the trade-off that's within it" (crowd: Crowd) {
+test "a tolerance gives the first plan on the trade-off that's within it" (
+  crowd: Crowd,
+  small: Cap,
+) {
   groups = crowd_of(crowd)
-  points = fit_budget_pooled(groups, 50).trade_off()
+  cap = each(no_cap, small + 2)
+  points = fit_budget_pooled(groups, 50, cap).trade_off()
   for at, point in points {
-    plan = fit_tolerance_pooled(groups, point.overload)
+    plan = fit_tolerance_pooled(groups, point.overload, cap)
     expect plan.trade_off() == points[..at + 1]
-    expect summary(plan) == summary(fit_budget_pooled(groups, point.entries))
+    expect summary(plan) == summary(fit_budget_pooled(groups, point.entries, cap))
   }
 }

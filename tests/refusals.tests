@@ -71,3 +71,11 @@ test "a pooled budget's cap is checked in the same order" {
   expect fit_budget_pooled(flawed, 10, cap: each(1, 5)) fails :negative_weight(_)
   expect fit_budget_pooled([[1, 2], [1, 2, 0, 3], [1]], 0, cap: 1) fails :cap_too_small(3)
 }
+
+test "so is a pooled tolerance's" {
+  flawed: List<List<Int>> = [[1, 2], [3, -1]]
+  expect fit_tolerance_pooled(flawed, Fraction(99, 100), cap: 0) fails :tolerance_below_one
+  expect fit_tolerance_pooled(flawed, Fraction(1), cap: 0) fails :cap_below_one
+  expect fit_tolerance_pooled(flawed, Fraction(1), cap: 1) fails :negative_weight(_)
+  expect fit_tolerance_pooled([[1, 9], [1, 1, 1]], Fraction(1), cap: 2) fails :cap_too_small(3)
+}
