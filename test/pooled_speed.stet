@@ -25,6 +25,10 @@ fn main() {
   _ = timed("routes in 4,096", 2s, () => fit_budget_pooled(routes, 4096))
   _ = timed("routes in 8", 2s, () => fit_budget_pooled(routes, 8))
   _ = timed("routes within 5%", 2s, () => fit_tolerance_pooled(routes, Fraction(105, 100)))
+  _ = timed("routes in 4,096, capped", 2s, () => fit_budget_pooled(routes, 4096, cap: 128))
+  _ = timed("routes in any budget, capped", 2s, () => {
+    fit_budget_pooled(routes, Int.max_value(), cap: 128)
+  })
 
   var rng = random.new(1)
   unrelated = List.filled_by(1000, _ => List.filled_by(64, _ => 100 + rng.below(1000)))
