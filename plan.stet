@@ -12,8 +12,8 @@ import ./proofs/numbers
 import ./proofs/overloads
 import ./proofs/tables { first_groups_need }
 import ./rounding { Block }
-import ./rules { are_acceptable, has_overload, is_within, needs }
-import ./search_rules { can_meet, is_lowest, is_smallest, table_is_within }
+import ./rules { are_acceptable, has_overload, is_valid_request, is_within, needs }
+import ./search_rules { all_fit, can_meet, is_lowest, is_smallest, some_outgrow, table_is_within }
 import ./selection { Pooled }
 import ./sharing { Sharing, is_in_order, share }
 import ./tolerance { smallest_block }
@@ -32,9 +32,11 @@ pub type Plan {
   internal readonly pooling: Pooling? = none,
 }
   claim @entries == @blocks.sum(block => block.entries)
+  claim every block in @blocks { block.entries <= @cap }
   claim is_worst_of(@blocks, @overload) and is_in_lowest_terms(@overload)
-  claim if @pooling is none { is_smallest(@sharing.distinct, @overload, @entries) }
-  claim if @pooling is none { is_lowest(@sharing.distinct, @overload, @entries) }
+  claim if @pooling is none { is_smallest(@sharing.distinct, @overload, @entries, @cap) }
+  claim if @pooling is none { is_lowest(@sharing.distinct, @overload, @entries, @cap) }
+  claim if @pooling is none { all_fit(@sharing.distinct, @cap) }
   claim every position in @sharing.positions { position < @blocks.size }
   claim @blocks.size == @sharing.distinct.size
     and if @pooling is none {
@@ -89,7 +91,10 @@ pub fn Plan.overload_of(self, group: Size) -> Fraction {
 // every entry. A pooled plan's has each budget at which the pooled overload falls, and ends with
 // the first that's as good as this plan. Every point is for this plan's cap.
 pub fn Plan.trade_off(self) -> List<Point> {
-  claim if @pooling is none { descent.is_trade_off(@sharing.distinct, result, @entries) }
+  claim if @pooling is none {
+    descent.is_trade_off(@sharing.distinct, result, @entries, @cap)
+  }
+
   claim if @pooling is some(pooling) {
     pooled_descent.is_trade_off(pooling.clustering, result, @overload)
   }
@@ -114,21 +119,27 @@ pub fn Plan.trade_off(self) -> List<Point> {
 
 internal fn smallest_plan(take sharing: Sharing, tolerance: Fraction, cap: Int) -> Plan
     fails Problem {
-  proved require at_most(one, tolerance)
+  proved require at_most(one, tolerance), all_fit(sharing.distinct, cap)
   proved require every position in sharing.positions { position < sharing.distinct.size }
-  claim succeeds == can_meet(old sharing.distinct, tolerance, Int.max_value())
-  claim if fails { fails :table_too_large }
+  claim succeeds == can_meet(old sharing.distinct, tolerance, Int.max_value(), cap)
+  claim if fails refusal {
+    refusal is :table_too_large
+      or (refusal is :tolerance_beyond_cap and some_outgrow(old sharing.distinct, tolerance, cap))
+  }
+
   claim if succeeds {
     result.pooling is none and result.sharing == old sharing and at_most(result.overload, tolerance)
   }
 
   claim if succeeds {
-    is_smallest(result.sharing.distinct, tolerance, result.entries)
+    result.cap == cap and is_smallest(result.sharing.distinct, tolerance, result.entries, cap)
   }
 
+  proof tables.outgrown_cap_is_unmet(sharing.distinct, tolerance, Int.max_value(), cap)
   var blocks = List<Block>(), entries = 0, overload = one
   for at, group in sharing.distinct {
     invariant blocks.size == at and entries == blocks.sum(block => block.entries)
+    invariant every block in blocks { block.entries <= cap }
     invariant every i in 0..at { blocks[i].describes(sharing.distinct[i].weights) }
     invariant every i in 0..at { blocks[i].is_best_for(sharing.distinct[i].weights) }
     invariant every i in 0..at {
@@ -139,15 +150,15 @@ internal fn smallest_plan(take sharing: Sharing, tolerance: Fraction, cap: Int) 
     invariant first_groups_need(sharing.distinct, tolerance, at, entries)
 
     block = smallest_block(group, tolerance, cap) else fail :tolerance_beyond_cap
-    proof tables.next_group_needs(sharing.distinct, tolerance, at, entries, block.entries)
+    proof tables.next_group_needs(sharing.distinct, tolerance, at, entries, block.entries, cap)
     proof worst_with_one_more(blocks, overload, block)
     entries = entries.checked_add(block.entries) else fail :table_too_large
     if block.overload.exceeds(overload) { overload = block.overload }
     blocks.push(block)
   }
 
-  proof tables.smallest_for_a_lower_limit(sharing.distinct, tolerance, overload, entries)
-  proof smallest_blocks_are_lowest(sharing.distinct, blocks, tolerance, overload)
+  proof tables.smallest_for_a_lower_limit(sharing.distinct, tolerance, overload, entries, cap)
+  proof smallest_blocks_are_lowest(sharing.distinct, blocks, tolerance, overload, cap)
   plan = Plan { blocks, entries, overload, sharing, cap }
   proof plan_meets(plan, tolerance, Int.max_value())
   plan
@@ -250,7 +261,7 @@ fn worst_of(blocks: [Block]) -> Fraction {
 // Those come in the order that their groups first appear, and there are no others.
 pub spec fn Plan.describes(self, groups: [List<Int>]) -> Bool {
   @pooling is none
-    and are_acceptable(groups)
+    and is_valid_request(groups, @cap)
     and @sharing.stands_for(groups)
     and @sharing.shares_identical(groups)
     and is_in_order(@sharing.positions)
@@ -263,7 +274,7 @@ pub spec fn Plan.describes(self, groups: [List<Int>]) -> Bool {
 // The plan is pooled, and tells each group the exact overload of its block. Identical groups share.
 pub spec fn Plan.pools(self, groups: [List<Int>]) -> Bool {
   @pooling is some(pooling)
-    and are_acceptable(groups)
+    and is_valid_request(groups, @cap)
     and Clustering(groups) returns clustered
     and pooling.clustering == clustered
     and @has_tidy_blocks()

@@ -19,13 +19,14 @@ internal fn smallest_table(clustering: Clustering, tolerance: Fraction, cap: Int
     fails Problem {
   proved require at_most(one, tolerance)
   claim if fails {
-    fails :table_too_large and not can_meet(clustering.sharing.distinct, tolerance, Int.max_value())
+    fails :table_too_large
+      and not can_meet(clustering.sharing.distinct, tolerance, Int.max_value(), cap)
   }
 
   claim if succeeds {
     result.is_for(clustering)
       and at_most(result.overload, tolerance)
-      and is_smallest(clustering.sharing.distinct, tolerance, result.entries)
+      and is_smallest(clustering.sharing.distinct, tolerance, result.entries, cap)
   }
 
   var blocks = List<List<Int>>(), offers = List<Point?>()
@@ -54,7 +55,7 @@ internal fn smallest_table(clustering: Clustering, tolerance: Fraction, cap: Int
     selection.set_offer(at, Point { entries: pool.size, overload: pool.overload() })
   }
 
-  proof top_is_tolerable(selection, tolerance, blocks)
+  proof top_is_tolerable(selection, tolerance, blocks, cap)
   if selection.top().entries > Int.max_value() { fail :table_too_large }
   selection.pooled(blocks)
 }

@@ -21,13 +21,19 @@ pub proof fn every_plan_describes_its_groups(
   groups: [List<Int>],
   budget: Int,
   tolerance: Fraction,
+  cap: Int,
 ) {
-  claim if fit_budget(groups, budget) returns fitted { fitted.describes(groups) }
-  claim if fit_tolerance(groups, tolerance) returns fitted { fitted.describes(groups) }
+  claim if fit_budget(groups, budget, cap) returns fitted {
+    fitted.describes(groups) and fitted.cap == cap
+  }
+
+  claim if fit_tolerance(groups, tolerance, cap) returns fitted {
+    fitted.describes(groups) and fitted.cap == cap
+  }
 }
 
-pub proof fn entries_never_exceed_the_budget(groups: [List<Int>], budget: Int) {
-  claim if fit_budget(groups, budget) returns fitted {
+pub proof fn entries_never_exceed_the_budget(groups: [List<Int>], budget: Int, cap: Int) {
+  claim if fit_budget(groups, budget, cap) returns fitted {
     fitted.entries <= budget and fitted.entries == fitted.blocks.sum(block => block.weights.sum())
   }
 }
@@ -96,21 +102,33 @@ pub proof fn a_plans_overload_is_its_worst_groups(groups: [List<Int>], fitted: P
   }
 }
 
-pub proof fn a_larger_budget_is_accepted_too(groups: [List<Int>], smaller: Int, larger: Int) {
+pub proof fn a_larger_budget_is_accepted_too(
+  groups: [List<Int>],
+  smaller: Int,
+  larger: Int,
+  cap: Int,
+) {
   require smaller <= larger
-  claim if fit_budget(groups, smaller) succeeds { fit_budget(groups, larger) succeeds }
+  claim if fit_budget(groups, smaller, cap) succeeds { fit_budget(groups, larger, cap) succeeds }
 }
 
-pub proof fn a_larger_budget_is_never_worse(groups: [List<Int>], smaller: Int, larger: Int) {
+pub proof fn a_larger_budget_is_never_worse(
+  groups: [List<Int>],
+  smaller: Int,
+  larger: Int,
+  cap: Int,
+) {
   require smaller <= larger
-  claim if fit_budget(groups, smaller) returns before and fit_budget(groups, larger) returns after {
+  claim if fit_budget(groups, smaller, cap) returns before
+      and fit_budget(groups, larger, cap) returns after {
     at_most(after.overload, before.overload)
   }
 
-  if fit_budget(groups, smaller) returns before and fit_budget(groups, larger) returns after {
+  if fit_budget(groups, smaller, cap) returns before
+      and fit_budget(groups, larger, cap) returns after {
     plan_is_a_table(before, groups, before.overload, larger)
     if not at_most(after.overload, before.overload) {
-      meeting_beats_a_higher_limit(groups, before.overload, after.overload, larger)
+      meeting_beats_a_higher_limit(groups, before.overload, after.overload, larger, cap)
     }
   }
 }
@@ -119,9 +137,10 @@ pub proof fn the_budget_that_a_refusal_asks_for_is_the_least(
   groups: [List<Int>],
   refused: Int,
   budget: Int,
+  cap: Int,
 ) {
-  claim if fit_budget(groups, refused) fails :too_few_entries(fewest) {
-    (fit_budget(groups, budget) succeeds) == (budget >= fewest)
+  claim if fit_budget(groups, refused, cap) fails :too_few_entries(fewest) {
+    (fit_budget(groups, budget, cap) succeeds) == (budget >= fewest)
   }
 }
 
@@ -130,13 +149,14 @@ pub proof fn no_member_gets_more_than_is_tolerated(
   tolerance: Fraction,
   group: Size,
   member: Size,
+  cap: Int,
 ) {
   require group < groups.size, member < groups[group].size
-  claim if fit_tolerance(groups, tolerance) returns fitted {
+  claim if fit_tolerance(groups, tolerance, cap) returns fitted {
     excess(groups[group], fitted.weights(group), member, tolerance) <= 0
   }
 
-  if fit_tolerance(groups, tolerance) returns fitted {
+  if fit_tolerance(groups, tolerance, cap) returns fitted {
     spec block = fitted.blocks[fitted.block_of(group)]
     within_a_higher_limit(groups[group], block.weights, block.overload, tolerance)
   }
@@ -149,7 +169,7 @@ pub proof fn a_tolerance_that_a_plan_meets_takes_no_more_entries(
   tolerance: Fraction,
 ) {
   require fitted.describes(groups), not fitted.overload.exceeds(tolerance)
-  claim fit_tolerance(groups, tolerance).entries <= fitted.entries
+  claim fit_tolerance(groups, tolerance, fitted.cap).entries <= fitted.entries
 
   plan_is_a_table(fitted, groups, tolerance, fitted.entries)
 }
@@ -248,20 +268,20 @@ pub proof fn the_trade_off_has_just_the_sizes_that_help(
 ) {
   require fitted.describes(groups)
   claim if fitted.trade_off() returns points and points.get(at) is some(point) {
-    some_table_meets(groups, point.overload, point.entries)
+    some_table_meets(groups, point.overload, point.entries, fitted.cap)
       and if points.get(at + 1) is some(next) {
         point.entries < next.entries
           and point.overload.exceeds(next.overload)
-          and not some_table_beats(groups, point.overload, next.entries - 1)
+          and not some_table_beats(groups, point.overload, next.entries - 1, fitted.cap)
       } else {
-        not some_table_beats(groups, point.overload, point.entries)
+        not some_table_beats(groups, point.overload, point.entries, fitted.cap)
       }
   }
 
   if fitted.trade_off() returns points and points.get(at) is some(point) {
     spec until = if points.get(at + 1) is some(next) { next.entries - 1 } else { fitted.entries }
-    same_limits_are_met(groups, fitted.sharing, point.overload, point.entries)
-    none_beats_the_lowest(groups, fitted.sharing, point.overload, until)
+    same_limits_are_met(groups, fitted.sharing, point.overload, point.entries, fitted.cap)
+    none_beats_the_lowest(groups, fitted.sharing, point.overload, until, fitted.cap)
   }
 }
 
@@ -278,64 +298,79 @@ pub proof fn every_pooled_plan_pools_its_groups(
   groups: [List<Int>],
   budget: Int,
   tolerance: Fraction,
+  cap: Int,
 ) {
-  claim if fit_budget_pooled(groups, budget) returns fitted { fitted.pools(groups) }
-  claim if fit_tolerance_pooled(groups, tolerance) returns fitted { fitted.pools(groups) }
-}
-
-pub proof fn pooling_never_costs_overload(groups: [List<Int>], budget: Int) {
-  claim if fit_budget(groups, budget) returns apart {
-    fit_budget_pooled(groups, budget) returns pooled and not pooled.overload.exceeds(apart.overload)
+  claim if fit_budget_pooled(groups, budget, cap) returns fitted {
+    fitted.pools(groups) and fitted.cap == cap
   }
 
-  if fit_budget(groups, budget) returns apart and Clustering(groups) returns clustered {
+  claim if fit_tolerance_pooled(groups, tolerance, cap) returns fitted {
+    fitted.pools(groups) and fitted.cap == cap
+  }
+}
+
+pub proof fn pooling_never_costs_overload(groups: [List<Int>], budget: Int, cap: Int) {
+  claim if fit_budget(groups, budget, cap) returns apart {
+    fit_budget_pooled(groups, budget, cap) returns pooled
+      and not pooled.overload.exceeds(apart.overload)
+  }
+
+  if fit_budget(groups, budget, cap) returns apart and Clustering(groups) returns clustered {
     plan_is_a_table(apart, groups, apart.overload, budget)
-    same_limits_are_met(groups, clustered.sharing, apart.overload, budget)
-    apart_is_a_choice(clustered, apart.overload, budget)
+    same_limits_are_met(groups, clustered.sharing, apart.overload, budget, cap)
+    apart_is_a_choice(clustered, apart.overload, budget, cap)
   }
 }
 
-pub proof fn pooling_never_costs_entries(groups: [List<Int>], tolerance: Fraction) {
-  claim if fit_tolerance(groups, tolerance) returns apart {
-    fit_tolerance_pooled(groups, tolerance) returns pooled and pooled.entries <= apart.entries
+pub proof fn pooling_never_costs_entries(groups: [List<Int>], tolerance: Fraction, cap: Int) {
+  claim if fit_tolerance(groups, tolerance, cap) returns apart {
+    fit_tolerance_pooled(groups, tolerance, cap) returns pooled and pooled.entries <= apart.entries
   }
 
-  if fit_tolerance(groups, tolerance) returns apart {
-    if fit_tolerance_pooled(groups, tolerance) returns pooled and pooled.entries > apart.entries {
+  if fit_tolerance(groups, tolerance, cap) returns apart {
+    if fit_tolerance_pooled(groups, tolerance, cap) returns pooled
+        and pooled.entries > apart.entries {
       plan_is_a_table(apart, groups, tolerance, pooled.entries - 1)
     }
   }
 }
 
-pub proof fn a_larger_pooled_budget_is_never_worse(groups: [List<Int>], smaller: Int, larger: Int) {
+pub proof fn a_larger_pooled_budget_is_never_worse(
+  groups: [List<Int>],
+  smaller: Int,
+  larger: Int,
+  cap: Int,
+) {
   require smaller <= larger
-  claim if fit_budget_pooled(groups, smaller) returns before {
-    fit_budget_pooled(groups, larger) returns after and not after.overload.exceeds(before.overload)
+  claim if fit_budget_pooled(groups, smaller, cap) returns before {
+    fit_budget_pooled(groups, larger, cap) returns after
+      and not after.overload.exceeds(before.overload)
   }
 
-  if fit_budget_pooled(groups, smaller) returns before and Clustering(groups) returns clustered {
+  if fit_budget_pooled(groups, smaller, cap) returns before
+      and Clustering(groups) returns clustered {
     meets_more_easily(clustered, before.overload, smaller, before.overload, larger)
   }
 }
 
-pub proof fn no_pooled_entry_is_spare(groups: [List<Int>], budget: Int, smaller: Int) {
-  claim if fit_budget_pooled(groups, budget) returns fitted
+pub proof fn no_pooled_entry_is_spare(groups: [List<Int>], budget: Int, smaller: Int, cap: Int) {
+  claim if fit_budget_pooled(groups, budget, cap) returns fitted
       and smaller < fitted.entries
-      and fit_budget_pooled(groups, smaller) returns other {
+      and fit_budget_pooled(groups, smaller, cap) returns other {
     other.overload.exceeds(fitted.overload)
   }
 
-  if fit_budget_pooled(groups, budget) returns fitted
+  if fit_budget_pooled(groups, budget, cap) returns fitted
       and smaller < fitted.entries
-      and fit_budget_pooled(groups, smaller) returns other
+      and fit_budget_pooled(groups, smaller, cap) returns other
       and Clustering(groups) returns clustered
       and at_most(other.overload, fitted.overload) {
     meets_more_easily(clustered, other.overload, smaller, fitted.overload, fitted.entries - 1)
   }
 }
 
-pub proof fn pooled_entries_never_exceed_the_budget(groups: [List<Int>], budget: Int) {
-  claim if fit_budget_pooled(groups, budget) returns fitted {
+pub proof fn pooled_entries_never_exceed_the_budget(groups: [List<Int>], budget: Int, cap: Int) {
+  claim if fit_budget_pooled(groups, budget, cap) returns fitted {
     fitted.entries <= budget and fitted.entries == fitted.blocks.sum(block => block.weights.sum())
   }
 }
@@ -345,13 +380,14 @@ pub proof fn no_pooled_member_gets_more_than_is_tolerated(
   tolerance: Fraction,
   group: Size,
   member: Size,
+  cap: Int,
 ) {
   require group < groups.size, member < groups[group].size
-  claim if fit_tolerance_pooled(groups, tolerance) returns fitted {
+  claim if fit_tolerance_pooled(groups, tolerance, cap) returns fitted {
     excess(groups[group], fitted.weights(group), member, tolerance) <= 0
   }
 
-  if fit_tolerance_pooled(groups, tolerance) returns fitted {
+  if fit_tolerance_pooled(groups, tolerance, cap) returns fitted {
     spec own = fitted.overload_of(group)
     at_most_is_transitive(own, fitted.blocks[fitted.block_of(group)].overload, fitted.overload)
     within_a_higher_limit(groups[group], fitted.weights(group), own, tolerance)
@@ -462,9 +498,13 @@ pub proof fn pooled_blocks_come_in_the_order_of_their_groups(
 }
 
 // A plan is such a table, so a budget is refused just when there's none.
-pub proof fn a_pooled_budget_is_accepted_if_any_table_fits(groups: [List<Int>], budget: Int) {
+pub proof fn a_pooled_budget_is_accepted_if_any_table_fits(
+  groups: [List<Int>],
+  budget: Int,
+  cap: Int,
+) {
   require rules.are_acceptable(groups), some_pooled_table_serves(groups, budget)
-  claim fit_budget_pooled(groups, budget) succeeds
+  claim fit_budget_pooled(groups, budget, cap) succeeds
 
   if Clustering(groups) returns clustered { any_table_makes_a_choice(groups, clustered, budget) }
 }
@@ -473,12 +513,13 @@ pub proof fn the_pooled_budget_that_a_refusal_asks_for_is_the_least(
   groups: [List<Int>],
   refused: Int,
   budget: Int,
+  cap: Int,
 ) {
-  claim if fit_budget_pooled(groups, refused) fails :too_few_entries(fewest) {
-    (fit_budget_pooled(groups, budget) succeeds) == (budget >= fewest)
+  claim if fit_budget_pooled(groups, refused, cap) fails :too_few_entries(fewest) {
+    (fit_budget_pooled(groups, budget, cap) succeeds) == (budget >= fewest)
   }
 
-  if fit_budget_pooled(groups, refused) fails :too_few_entries(fewest)
+  if fit_budget_pooled(groups, refused, cap) fails :too_few_entries(fewest)
       and Clustering(groups) returns clustered {
     if budget >= fewest {
       serves_with_more(clustered, fewest, budget)
@@ -499,7 +540,7 @@ pub proof fn the_pooled_trade_off_runs_from_the_smallest_table_to_the_plan(
   claim if fitted.trade_off() returns points {
     points.last() is some(last)
       and not last.overload.exceeds(fitted.overload)
-      and (if budget < points[0].entries { fit_budget_pooled(groups, budget) fails })
+      and (if budget < points[0].entries { fit_budget_pooled(groups, budget, fitted.cap) fails })
       and every at in 1..points.size {
         points[at - 1].entries < points[at].entries
           and points[at - 1].overload.exceeds(points[at].overload)
@@ -526,7 +567,7 @@ pub proof fn each_pooled_point_is_what_its_budget_gives(
       and points.get(at) is some(point)
       and (budget == point.entries
         or (points.get(at + 1) is some(next) and point.entries < budget < next.entries)) {
-    fit_budget_pooled(groups, budget) returns again and again.overload == point.overload
+    fit_budget_pooled(groups, budget, fitted.cap) returns again and again.overload == point.overload
   }
 
   if fitted.trade_off() returns points
@@ -535,7 +576,7 @@ pub proof fn each_pooled_point_is_what_its_budget_gives(
       and (budget == point.entries
         or (points.get(at + 1) is some(next) and point.entries < budget < next.entries)) {
     meets_more_easily(clustered, point.overload, point.entries, point.overload, budget)
-    if fit_budget_pooled(groups, budget) returns again {
+    if fit_budget_pooled(groups, budget, fitted.cap) returns again {
       spec until = if points.get(at + 1) is some(after) { after.entries - 1 } else { budget }
       meets_more_easily(clustered, again.overload, budget, again.overload, until)
       lowest_terms_are_unique(again.overload, point.overload)

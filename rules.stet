@@ -131,6 +131,37 @@ pub spec fn is_flaw_in(groups: [List<Int>], problem: Problem) -> Bool {
   any i in 0..groups.size { is_flaw_of(groups[i], i, problem) }
 }
 
+// The cap leaves room for each positive weight of each group to have an entry.
+pub spec fn members_fit(groups: [List<Int>], cap: Int) -> Bool {
+  every precise in groups { precise.count(weight => weight > 0) <= cap }
+}
+
+// Nothing is wrong with the groups or the cap, whatever the budget or the tolerance.
+pub spec fn is_valid_request(groups: [List<Int>], cap: Int) -> Bool {
+  cap >= 1 and are_acceptable(groups) and members_fit(groups, cap)
+}
+
+// What the problem says of the cap or of a group is true.
+pub spec fn is_flaw_in_request(groups: [List<Int>], cap: Int, problem: Problem) -> Bool {
+  match problem {
+    :cap_below_one => cap < 1
+    :cap_too_small(least) => are_acceptable(groups)
+      and 1 <= cap < least
+      and members_fit(groups, least)
+      and not members_fit(groups, least - 1)
+    else => cap >= 1 and is_flaw_in(groups, problem)
+  }
+}
+
+// Some group has no weights within both the tolerance and the cap.
+pub spec fn is_beyond_cap(groups: [List<Int>], tolerance: Fraction, cap: Int) -> Bool {
+  any precise in groups { needs(precise, tolerance, cap + 1) }
+}
+
+pub spec fn is_capped(blocks: [List<Int>], cap: Int) -> Bool {
+  every small in blocks { small.sum() <= cap }
+}
+
 pub spec fn size_of(blocks: [List<Int>]) -> Int { blocks.sum(small => small.sum()) }
 
 // Any way to fill a table for the caller's groups, whether or not the package would choose it.
@@ -177,7 +208,7 @@ pub spec fn Table.beats(self, groups: [List<Int>], limit: Fraction) -> Bool {
     and every i in 0..groups.size { not reaches(groups[i], @blocks[@block_of[i]], limit) }
 }
 
-// Each of these is about the tables that have at most so many entries.
+// Each of these is about the tables that have at most so many entries, and keep to any cap.
 
 pub spec fn some_table_serves(groups: [List<Int>], entries: Int) -> Bool {
   opaque
@@ -191,16 +222,16 @@ pub spec fn some_pooled_table_serves(groups: [List<Int>], entries: Int) -> Bool 
   }
 }
 
-pub spec fn some_table_meets(groups: [List<Int>], limit: Fraction, entries: Int) -> Bool {
+pub spec fn some_table_meets(groups: [List<Int>], limit: Fraction, entries: Int, cap: Int) -> Bool {
   opaque
   any rival: Table {
-    rival.meets(groups, limit) and size_of(rival.blocks) <= entries
+    rival.meets(groups, limit) and size_of(rival.blocks) <= entries and is_capped(rival.blocks, cap)
   }
 }
 
-pub spec fn some_table_beats(groups: [List<Int>], limit: Fraction, entries: Int) -> Bool {
+pub spec fn some_table_beats(groups: [List<Int>], limit: Fraction, entries: Int, cap: Int) -> Bool {
   opaque
   any rival: Table {
-    rival.beats(groups, limit) and size_of(rival.blocks) <= entries
+    rival.beats(groups, limit) and size_of(rival.blocks) <= entries and is_capped(rival.blocks, cap)
   }
 }

@@ -18,8 +18,8 @@ import ./proofs/rivals
 import ./proofs/tables
 import ./rounding { Rounding }
 import ./rules {
-  are_acceptable, is_acceptable, is_flaw_in, is_flaw_of, some_table_beats, some_table_meets,
-  some_table_serves,
+  is_acceptable, is_beyond_cap, is_flaw_in_request, is_flaw_of, is_valid_request, some_table_beats,
+  some_table_meets, some_table_serves,
 }
 import ./search_rules
 import ./sharing { Sharing, share }
@@ -40,26 +40,31 @@ pub const no_cap: Int = Int.max_value()
 pub fn fit_budget(groups: [List<Int>], budget: Int, cap: Int = no_cap) -> Plan fails Problem {
   claim never panics
   claim terminates
-  claim if succeeds { result.describes(groups) and result.entries <= budget }
-  claim if succeeds { not some_table_beats(groups, result.overload, budget) }
   claim if succeeds {
-    not some_table_meets(groups, result.overload, result.entries - 1)
+    result.describes(groups) and result.cap == cap and result.entries <= budget
   }
 
-  claim succeeds == (are_acceptable(groups) and some_table_serves(groups, budget))
+  claim if succeeds { not some_table_beats(groups, result.overload, budget, cap) }
+  claim if succeeds {
+    not some_table_meets(groups, result.overload, result.entries - 1, cap)
+  }
+
+  claim succeeds == (is_valid_request(groups, cap) and some_table_serves(groups, budget))
   claim if fails refusal {
     match refusal {
-      :too_few_entries(fewest) => are_acceptable(groups)
+      :too_few_entries(fewest) => is_valid_request(groups, cap)
         and budget < fewest
         and some_table_serves(groups, fewest)
         and not some_table_serves(groups, fewest - 1)
-      :table_too_large => are_acceptable(groups) and not some_table_serves(groups, Int.max_value())
-      else => is_flaw_in(groups, refusal)
+      :table_too_large =>
+        is_valid_request(groups, cap) and not some_table_serves(groups, Int.max_value())
+      else => is_flaw_in_request(groups, cap, refusal)
     }
   }
 
   if cap < 1 { fail :cap_below_one }
   sharing = share(groups)
+  proof rivals.same_caps_fit(groups, sharing)
   check_room_for_members(sharing, cap)
   proof rivals.fewest_that_serve(groups, sharing)
 
@@ -69,10 +74,10 @@ pub fn fit_budget(groups: [List<Int>], budget: Int, cap: Int = no_cap) -> Plan f
   overload = descent.lowest_overload(sharing.distinct, budget, cap)
   best = plan.smallest_plan(sharing, overload, cap)
   proof plan.plan_describes(best, groups)
-  proof tables.smallest_fits(best.sharing.distinct, overload, best.entries, budget)
-  proof tables.lowest_for_a_lower_limit(best.sharing.distinct, overload, best.overload, budget)
-  proof rivals.none_beats_the_lowest(groups, best.sharing, best.overload, budget)
-  proof rivals.same_limits_are_met(groups, best.sharing, best.overload, best.entries - 1)
+  proof tables.smallest_fits(best.sharing.distinct, overload, best.entries, budget, cap)
+  proof tables.lowest_for_a_lower_limit(best.sharing.distinct, overload, best.overload, budget, cap)
+  proof rivals.none_beats_the_lowest(groups, best.sharing, best.overload, budget, cap)
+  proof rivals.same_limits_are_met(groups, best.sharing, best.overload, best.entries - 1, cap)
   best
 }
 
@@ -84,27 +89,35 @@ pub fn fit_tolerance(groups: [List<Int>], tolerance: Fraction, cap: Int = no_cap
   claim never panics
   claim terminates
   claim if succeeds {
-    result.describes(groups) and at_most(result.overload, tolerance)
+    result.describes(groups) and result.cap == cap and at_most(result.overload, tolerance)
   }
 
-  claim if succeeds { not some_table_meets(groups, tolerance, result.entries - 1) }
+  claim if succeeds {
+    not some_table_meets(groups, tolerance, result.entries - 1, cap)
+  }
+
   claim succeeds
-    == (are_acceptable(groups) and some_table_meets(groups, tolerance, Int.max_value()))
+    == (is_valid_request(groups, cap) and some_table_meets(groups, tolerance, Int.max_value(), cap))
   claim if fails refusal {
     match refusal {
       :tolerance_below_one => tolerance.numerator < tolerance.denominator
-      :table_too_large => are_acceptable(groups)
+      :tolerance_beyond_cap => is_valid_request(groups, cap)
         and tolerance.numerator >= tolerance.denominator
-        and not some_table_meets(groups, tolerance, Int.max_value())
-      else => is_flaw_in(groups, refusal)
+        and is_beyond_cap(groups, tolerance, cap)
+      :table_too_large => is_valid_request(groups, cap)
+        and tolerance.numerator >= tolerance.denominator
+        and not some_table_meets(groups, tolerance, Int.max_value(), cap)
+      else => is_flaw_in_request(groups, cap, refusal)
     }
   }
 
   if fraction.one.exceeds(tolerance) { fail :tolerance_below_one }
   if cap < 1 { fail :cap_below_one }
   sharing = share(groups)
+  proof rivals.same_caps_fit(groups, sharing)
   check_room_for_members(sharing, cap)
-  proof rivals.same_limits_are_met(groups, sharing, tolerance, Int.max_value())
+  proof rivals.same_limits_are_met(groups, sharing, tolerance, Int.max_value(), cap)
+  proof rivals.same_groups_outgrow(groups, sharing, tolerance, cap)
   smallest = plan.smallest_plan(sharing, tolerance, cap)
   proof plan.plan_describes(smallest, groups)
   smallest
@@ -117,27 +130,31 @@ pub fn fit_budget_pooled(groups: [List<Int>], budget: Int, cap: Int = no_cap) ->
     fails Problem {
   claim never panics
   claim terminates
-  claim if succeeds { result.pools(groups) and result.entries <= budget }
+  claim if succeeds {
+    result.pools(groups) and result.cap == cap and result.entries <= budget
+  }
+
   claim if succeeds { result.is_best_of(Clustering(groups), budget) }
-  claim succeeds == (are_acceptable(groups) and Clustering(groups).can_serve(budget))
+  claim succeeds == (is_valid_request(groups, cap) and Clustering(groups).can_serve(budget))
   claim if fails refusal {
-    if are_acceptable(groups) {
+    if is_valid_request(groups, cap) {
       Clustering(groups).refuses(budget, refusal)
     } else {
-      is_flaw_in(groups, refusal)
+      is_flaw_in_request(groups, cap, refusal)
     }
   }
 
   if cap < 1 { fail :cap_below_one }
   clustered = Clustering(groups)
+  proof rivals.same_caps_fit(groups, clustered.sharing)
   check_room_for_members(clustered.sharing, cap)
 
   // This saves a caller who has more than enough room from waiting for the whole descent.
   is_exact = descent.exact_table_fits(clustered.sharing.distinct, budget, cap)
   prove if is_exact {
-    search_rules.can_meet(clustered.sharing.distinct, fraction.one, budget)
+    search_rules.can_meet(clustered.sharing.distinct, fraction.one, budget, cap)
   } by {
-    descent.exact_table_meets(clustered.sharing.distinct, budget)
+    descent.exact_table_meets(clustered.sharing.distinct, budget, cap)
   }
 
   found = if is_exact {
@@ -163,7 +180,13 @@ pub fn fit_budget_pooled(groups: [List<Int>], budget: Int, cap: Int = no_cap) ->
         found.entries - 1,
       )
       if is_exact {
-        clustering.exact_tables_pool_nothing(groups, clustered, found.overload, found.entries - 1)
+        clustering.exact_tables_pool_nothing(
+          groups,
+          clustered,
+          found.overload,
+          found.entries - 1,
+          cap,
+        )
       }
     }
   }
@@ -177,26 +200,37 @@ pub fn fit_tolerance_pooled(groups: [List<Int>], tolerance: Fraction, cap: Int =
     fails Problem {
   claim never panics
   claim terminates
-  claim if succeeds { result.pools(groups) and at_most(result.overload, tolerance) }
-  claim if succeeds { not some_table_meets(groups, tolerance, result.entries - 1) }
+  claim if succeeds {
+    result.pools(groups) and result.cap == cap and at_most(result.overload, tolerance)
+  }
+
+  claim if succeeds {
+    not some_table_meets(groups, tolerance, result.entries - 1, cap)
+  }
+
   claim if tolerance.numerator < tolerance.denominator { fails :tolerance_below_one }
   claim if fails refusal {
     match refusal {
       :tolerance_below_one => tolerance.numerator < tolerance.denominator
-      :table_too_large =>
-        are_acceptable(groups) and not some_table_meets(groups, tolerance, Int.max_value())
-      else => is_flaw_in(groups, refusal)
+      :tolerance_beyond_cap => is_valid_request(groups, cap)
+        and tolerance.numerator >= tolerance.denominator
+        and is_beyond_cap(groups, tolerance, cap)
+      :table_too_large => is_valid_request(groups, cap)
+        and not some_table_meets(groups, tolerance, Int.max_value(), cap)
+      else => is_flaw_in_request(groups, cap, refusal)
     }
   }
 
   if fraction.one.exceeds(tolerance) { fail :tolerance_below_one }
   if cap < 1 { fail :cap_below_one }
   clustered = Clustering(groups)
+  proof rivals.same_caps_fit(groups, clustered.sharing)
   check_room_for_members(clustered.sharing, cap)
+  proof rivals.same_groups_outgrow(groups, clustered.sharing, tolerance, cap)
   found = pooled_tolerance.smallest_table(clustered, tolerance, cap)
   smallest = plan.pooled_plan(clustered, found, cap)
   proof plan.pooled_plan_describes(smallest, clustered, groups)
-  proof rivals.same_limits_are_met(groups, clustered.sharing, tolerance, smallest.entries - 1)
+  proof rivals.same_limits_are_met(groups, clustered.sharing, tolerance, smallest.entries - 1, cap)
   smallest
 }
 
@@ -232,6 +266,14 @@ pub fn fit_size(weights: [Int], size: Int) -> Block fails Problem {
 
 // Every positive weight keeps an entry, so no budget or tolerance can make up for such a cap.
 fn check_room_for_members(sharing: Sharing, cap: Int) fails Problem {
+  claim succeeds == search_rules.all_fit(sharing.distinct, cap)
+  claim if fails refusal {
+    refusal is :cap_too_small(least)
+      and cap < least
+      and search_rules.all_fit(sharing.distinct, least)
+      and not search_rules.all_fit(sharing.distinct, least - 1)
+  }
+
   widest = sharing.distinct.max_by(group => group.positive_count) else return
   if cap < widest.positive_count { fail :cap_too_small(widest.positive_count) }
 }

@@ -97,8 +97,13 @@ internal proof fn meets_more_easily(
 }
 
 // Every group is a cluster, so a table that pools none of them is one of the choices.
-internal proof fn apart_is_a_choice(clustering: Clustering, limit: Fraction, entries: Int) {
-  require can_meet(clustering.sharing.distinct, limit, entries), entries <= Int.max_value()
+internal proof fn apart_is_a_choice(
+  clustering: Clustering,
+  limit: Fraction,
+  entries: Int,
+  cap: Int,
+) {
+  require can_meet(clustering.sharing.distinct, limit, entries, cap), entries <= Int.max_value()
   claim clustering.can_meet(limit, entries)
 
   prove every table: List<List<Int>> {

@@ -3,7 +3,9 @@
 part of descent
 
 import ../fraction { at_most_is_transitive }
-import ../rules { has_overload, is_lowest_at, is_within, keeps_members, reaches, size_of }
+import ../rules {
+  has_overload, is_capped, is_lowest_at, is_within, keeps_members, reaches, size_of,
+}
 import ../search_rules { is_table, table_is_within, table_reaches }
 import ./numbers { sums_by_position }
 import ./overloads { lowest_at_a_lower_limit, reaches_a_lower_limit, within_a_higher_limit }
@@ -56,10 +58,12 @@ proof fn roundings_meet(
   roundings: [Rounding],
   scores: [Fraction],
   worst: Fraction,
+  cap: Int,
 ) {
   require are_scored(groups, roundings, scores), every score in scores { at_most(score, worst) }
   require worst == one or scores.has(worst), roundings.size <= Size.max_items()
-  claim can_meet(groups, worst, roundings.sum(rounding => rounding.size))
+  require every rounding in roundings { rounding.size <= cap }
+  claim can_meet(groups, worst, roundings.sum(rounding => rounding.size), cap)
 
   spec table = roundings.map(rounding => rounding.counts)
   prove every i in 0..groups.size { is_within(groups[i].weights, table[i], worst) } by {
@@ -67,9 +71,10 @@ proof fn roundings_meet(
   }
 }
 
-internal proof fn exact_table_meets(groups: [Group], budget: Int) {
+internal proof fn exact_table_meets(groups: [Group], budget: Int, cap: Int) {
   require groups.sum(group => group.total) <= budget, groups.size <= Size.max_items()
-  claim can_meet(groups, one, budget)
+  require every group in groups { group.total <= cap }
+  claim can_meet(groups, one, budget, cap)
 
   spec table = groups.map(group => group.weights)
   prove every i in 0..groups.size { is_within(groups[i].weights, table[i], one) } by {
@@ -77,7 +82,7 @@ internal proof fn exact_table_meets(groups: [Group], budget: Int) {
   }
 
   sums_by_position(table, small => small.sum(), groups, group => group.total)
-  prove table_is_within(groups, table, one) and size_of(table) <= budget
+  prove table_is_within(groups, table, one) and size_of(table) <= budget and is_capped(table, cap)
 }
 
 // The worst group can't get below the best overload at its present size, either.
@@ -125,7 +130,7 @@ proof fn had_to_grow_for_a_lower_limit(roundings: [Rounding], high: Fraction, lo
 // A better table would need as many entries for every group, and more for the worst one.
 proof fn best_is_lowest(descent: Descent, budget: Int) {
   require budget <= descent.entries or at_most(descent.best.overload, one)
-  claim is_lowest(descent.groups, descent.best.overload, budget)
+  claim is_lowest(descent.groups, descent.best.overload, budget, descent.cap)
 
   spec groups = descent.groups
   spec limit = descent.best.overload
@@ -149,24 +154,47 @@ proof fn best_is_lowest(descent: Descent, budget: Int) {
   }
 }
 
+// No block within the cap gets the worst group below the best overload, whatever the budget.
+proof fn cap_holds_the_best(descent: Descent, at: Int, budget: Int) {
+  require 0 <= at < descent.roundings.size, not at_most(descent.best.overload, one)
+  require every score in descent.overloads.scores { at_most(score, descent.overloads.scores[at]) }
+  require descent.roundings[at].size >= descent.cap
+  claim is_lowest(descent.groups, descent.best.overload, budget, descent.cap)
+
+  leader_must_grow(descent, at)
+  prove every table: List<List<Int>> {
+    if is_table(descent.groups, table) and is_capped(table, descent.cap) {
+      reaches(descent.groups[at].weights, table[at], descent.best.overload)
+    }
+  }
+}
+
 // The points are the whole trade-off before the next one.
-spec fn leads_up_to(groups: [Group], points: [Point], next: Point) -> Bool {
+spec fn leads_up_to(groups: [Group], points: [Point], next: Point, cap: Int) -> Bool {
   if points.size == 0 {
     next.entries == groups.sum(group => group.positive_count)
   } else {
-    is_trade_off(groups, points, next.entries - 1)
+    is_trade_off(groups, points, next.entries - 1, cap)
       and not at_most(points[points.size - 1].overload, next.overload)
   }
 }
 
 // The point that's added is the best one, in lowest terms.
-proof fn adds_point(groups: [Group], earlier: [Point], best: Point, point: Point, budget: Int) {
-  require leads_up_to(groups, earlier, best), point.entries == best.entries <= budget
+proof fn adds_point(
+  groups: [Group],
+  earlier: [Point],
+  best: Point,
+  point: Point,
+  budget: Int,
+  cap: Int,
+) {
+  require leads_up_to(groups, earlier, best, cap), point.entries == best.entries <= budget
   require at_most(point.overload, best.overload), at_most(best.overload, point.overload)
-  require can_meet(groups, best.overload, best.entries), is_lowest(groups, best.overload, budget)
-  claim is_trade_off(groups, earlier + [point], budget)
+  require can_meet(groups, best.overload, best.entries, cap),
+    is_lowest(groups, best.overload, budget, cap)
+  claim is_trade_off(groups, earlier + [point], budget, cap)
 
-  tables.lowest_for_a_lower_limit(groups, best.overload, point.overload, budget)
+  tables.lowest_for_a_lower_limit(groups, best.overload, point.overload, budget, cap)
   prove every table: List<List<Int>> {
     if table_is_within(groups, table, best.overload) {
       table_is_within(groups, table, point.overload)

@@ -75,10 +75,11 @@ internal proof fn exact_tables_pool_nothing(
   clustering: Clustering,
   limit: Fraction,
   entries: Int,
+  cap: Int,
 ) {
   require clustering.sharing.stands_for(groups), clustering.sharing.shares_identical(groups)
   require clustering.can_meet(limit, entries), at_most(limit, one)
-  claim can_meet(clustering.sharing.distinct, one, entries)
+  claim can_meet(clustering.sharing.distinct, one, entries, cap)
 
   spec distinct = clustering.sharing.distinct
   prove every at in 1..distinct.size { distinct[at - 1].weights != distinct[at].weights } by {
@@ -93,5 +94,5 @@ internal proof fn exact_tables_pool_nothing(
     exact_cluster_takes_its_totals(clustering, 0, limit, entries)
   }
 
-  descent.exact_table_meets(distinct, entries)
+  descent.exact_table_meets(distinct, entries, cap)
 }

@@ -22,6 +22,7 @@ proof fn smallest_blocks_are_lowest(
   blocks: [Block],
   tolerance: Fraction,
   worst: Fraction,
+  cap: Int,
 ) {
   require blocks.size == groups.size, is_worst_of(blocks, worst), at_most(worst, tolerance)
   require every i in 0..groups.size {
@@ -29,7 +30,7 @@ proof fn smallest_blocks_are_lowest(
       and blocks[i].is_best_for(groups[i].weights)
   }
 
-  claim is_lowest(groups, worst, blocks.sum(block => block.entries))
+  claim is_lowest(groups, worst, blocks.sum(block => block.entries), cap)
 
   prove every table: List<List<Int>> {
     if is_table(groups, table) and not table_reaches(groups, table, worst) {
@@ -50,19 +51,19 @@ proof fn smallest_blocks_are_lowest(
 
 proof fn last_point_is_the_plans(plan: Plan, last: Point) {
   require plan.pooling is none, last.entries <= plan.entries, is_in_lowest_terms(last.overload)
-  require can_meet(plan.sharing.distinct, last.overload, last.entries)
-  require is_lowest(plan.sharing.distinct, last.overload, plan.entries)
+  require can_meet(plan.sharing.distinct, last.overload, last.entries, plan.cap)
+  require is_lowest(plan.sharing.distinct, last.overload, plan.entries, plan.cap)
   claim last.entries == plan.entries and last.overload == plan.overload
 
   spec groups = plan.sharing.distinct
   plan_meets(plan, plan.overload, plan.entries)
-  tables.lowest_is_below_any_met(groups, last.overload, plan.overload, plan.entries)
+  tables.lowest_is_below_any_met(groups, last.overload, plan.overload, plan.entries, plan.cap)
   fraction.lowest_terms_are_unique(last.overload, plan.overload)
 }
 
 proof fn plan_meets(plan: Plan, limit: Fraction, entries: Int) {
   require plan.pooling is none, at_most(plan.overload, limit), plan.entries <= entries
-  claim can_meet(plan.sharing.distinct, limit, entries)
+  claim can_meet(plan.sharing.distinct, limit, entries, plan.cap)
 
   spec groups = plan.sharing.distinct
   spec table = plan.blocks.map(block => block.weights)
@@ -78,14 +79,16 @@ proof fn plan_meets(plan: Plan, limit: Fraction, entries: Int) {
 
 internal proof fn plan_is_a_table(plan: Plan, groups: [List<Int>], limit: Fraction, entries: Int) {
   require plan.describes(groups), at_most(plan.overload, limit), plan.entries <= entries
-  claim rules.some_table_meets(groups, limit, entries)
+  claim rules.some_table_meets(groups, limit, entries, plan.cap)
 
   plan_meets(plan, limit, entries)
-  rivals.same_limits_are_met(groups, plan.sharing, limit, entries)
+  rivals.same_limits_are_met(groups, plan.sharing, limit, entries, plan.cap)
 }
 
 internal proof fn plan_describes(plan: Plan, groups: [List<Int>]) {
-  require plan.pooling is none, are_acceptable(groups), is_in_order(plan.sharing.positions)
+  require plan.pooling is none,
+    is_valid_request(groups, plan.cap),
+    is_in_order(plan.sharing.positions)
   require plan.sharing.stands_for(groups), plan.sharing.shares_identical(groups)
   claim plan.describes(groups)
 

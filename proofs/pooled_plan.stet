@@ -26,7 +26,7 @@ proof fn dealt_weights_fit(
   require is_dealt(clustering.sharing, table, smalls),
     budget <= Int.max_value(),
     smalls.size <= Size.max_items()
-  claim are_acceptable(smalls) and some_table_meets(smalls, one, budget)
+  claim are_acceptable(smalls) and some_table_meets(smalls, one, budget, Int.max_value())
 
   prove every small in smalls {
     every weight in small { weight >= 0 }
@@ -36,7 +36,7 @@ proof fn dealt_weights_fit(
     if size_of(blocks) <= budget
         and (every block in blocks { block.sum() >= 0 })
         and every small in table { blocks.has(small) } {
-      are_acceptable(smalls) and some_table_meets(smalls, one, budget)
+      are_acceptable(smalls) and some_table_meets(smalls, one, budget, Int.max_value())
     }
   } by {
     prove every i in 0..smalls.size { blocks.has(smalls[i]) }
@@ -62,10 +62,10 @@ proof fn blocks_are_exact(smalls: [List<Int>], rival: Table) {
 proof fn merging_saves_entries(smalls: [List<Int>], merged: Sharing, budget: Int) {
   require merged.stands_for(smalls),
     merged.shares_identical(smalls),
-    some_table_meets(smalls, one, budget)
+    some_table_meets(smalls, one, budget, Int.max_value())
   claim merged.distinct.sum(small => small.total) <= budget
 
-  rivals.same_limits_are_met(smalls, merged, one, budget)
+  rivals.same_limits_are_met(smalls, merged, one, budget, Int.max_value())
   prove every table: List<List<Int>> {
     if table_is_within(merged.distinct, table, one) {
       merged.distinct.sum(small => small.total) <= size_of(table)
@@ -222,6 +222,7 @@ internal proof fn pooled_plan_describes(plan: Plan, clustering: Clustering, grou
   require plan.is_made_from(clustering),
     Clustering(groups) returns clustered and clustered == clustering
   require clustering.sharing.stands_for(groups), clustering.sharing.shares_identical(groups)
+  require is_valid_request(groups, plan.cap)
   claim plan.pools(groups)
 
   if plan.pooling is some(pooling) {

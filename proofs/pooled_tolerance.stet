@@ -39,11 +39,16 @@ spec fn are_tolerable(
   }
 }
 
-proof fn top_is_tolerable(selection: Selection, tolerance: Fraction, blocks: [List<Int>]) {
+proof fn top_is_tolerable(
+  selection: Selection,
+  tolerance: Fraction,
+  blocks: [List<Int>],
+  cap: Int,
+) {
   require at_most(one, tolerance),
     are_tolerable(selection.clustering, tolerance, blocks, selection.offers)
   claim selection.is_backed_by(blocks) and at_most(selection.top().overload, tolerance)
-  claim is_smallest(selection.clustering.sharing.distinct, tolerance, selection.top().entries)
+  claim is_smallest(selection.clustering.sharing.distinct, tolerance, selection.top().entries, cap)
 
   spec groups = selection.clustering.sharing.distinct
   if selection.standings.size > 0 { worst_is_on_offer(selection, 0) }

@@ -5,10 +5,12 @@
 
 import ../fraction { Fraction, at_most, one }
 import ../rules {
-  Table, are_identical, is_multiple, is_scaled, is_within, keeps_members, reaches, size_of,
-  some_table_beats, some_table_meets, some_table_serves,
+  Table, are_identical, is_beyond_cap, is_capped, is_multiple, is_scaled, is_within, keeps_members,
+  members_fit, needs, reaches, size_of, some_table_beats, some_table_meets, some_table_serves,
 }
-import ../search_rules { can_meet, is_lowest, is_table, table_is_within, table_reaches }
+import ../search_rules {
+  all_fit, can_meet, is_lowest, is_table, some_outgrow, table_is_within, table_reaches,
+}
 import ../sharing { Sharing }
 import ./overloads { limits_are_ordered, scaled_sum, scaling_keeps_overloads }
 
@@ -17,15 +19,18 @@ pub proof fn none_beats_the_lowest(
   shared: Sharing,
   limit: Fraction,
   entries: Int,
+  cap: Int,
 ) {
   require shared.stands_for(groups), shared.shares_identical(groups)
-  require is_lowest(shared.distinct, limit, entries)
-  claim not some_table_beats(groups, limit, entries)
+  require is_lowest(shared.distinct, limit, entries, cap)
+  claim not some_table_beats(groups, limit, entries, cap)
 
   prove every rival: Table {
-    if rival.beats(groups, limit) { size_of(rival.blocks) > entries }
+    if rival.beats(groups, limit) and is_capped(rival.blocks, cap) {
+      size_of(rival.blocks) > entries
+    }
   } by {
-    narrowing_is_no_worse(groups, shared, rival, limit)
+    narrowing_is_no_worse(groups, shared, rival, limit, cap)
   }
 }
 
@@ -34,24 +39,65 @@ pub proof fn same_limits_are_met(
   shared: Sharing,
   limit: Fraction,
   entries: Int,
+  cap: Int,
 ) {
   require shared.stands_for(groups), shared.shares_identical(groups)
-  claim some_table_meets(groups, limit, entries) == can_meet(shared.distinct, limit, entries)
+  claim some_table_meets(groups, limit, entries, cap)
+    == can_meet(shared.distinct, limit, entries, cap)
 
   prove every rival: Table {
-    if rival.meets(groups, limit) and size_of(rival.blocks) <= entries {
-      can_meet(shared.distinct, limit, entries)
+    if rival.meets(groups, limit)
+        and size_of(rival.blocks) <= entries
+        and is_capped(rival.blocks, cap) {
+      can_meet(shared.distinct, limit, entries, cap)
     }
   } by {
-    narrowing_is_no_worse(groups, shared, rival, limit)
+    narrowing_is_no_worse(groups, shared, rival, limit, cap)
   }
 
   prove every blocks: List<List<Int>> {
-    if table_is_within(shared.distinct, blocks, limit) and size_of(blocks) <= entries {
-      some_table_meets(groups, limit, entries)
+    if table_is_within(shared.distinct, blocks, limit)
+        and size_of(blocks) <= entries
+        and is_capped(blocks, cap) {
+      some_table_meets(groups, limit, entries, cap)
     }
   } by {
     sharing_is_no_worse(groups, shared, Table { blocks, block_of: shared.positions }, limit)
+  }
+}
+
+pub proof fn same_caps_fit(groups: [List<Int>], shared: Sharing) {
+  require shared.stands_for(groups)
+  claim every i in 0..groups.size {
+    groups[i].count(weight => weight > 0) == shared.distinct[shared.positions[i]].positive_count
+  } by {
+    spec reduced = shared.distinct[shared.positions[i]].weights
+    prove every factor: Int {
+      if is_scaled(groups[i], reduced, factor) {
+        groups[i].count(weight => weight > 0) == reduced.count(weight => weight > 0)
+      }
+    } by {
+      scaled_sum(groups[i], reduced, factor)
+    }
+  }
+
+  claim every cap: Int { members_fit(groups, cap) == all_fit(shared.distinct, cap) }
+}
+
+pub proof fn same_groups_outgrow(groups: [List<Int>], shared: Sharing, limit: Fraction, cap: Int) {
+  require shared.stands_for(groups)
+  claim if some_outgrow(shared.distinct, limit, cap) { is_beyond_cap(groups, limit, cap) }
+
+  prove every i in 0..groups.size {
+    if needs(shared.distinct[shared.positions[i]].weights, limit, cap + 1) {
+      needs(groups[i], limit, cap + 1)
+    }
+  } by {
+    prove every rival: List<Int> {
+      if is_within(groups[i], rival, limit) { rival.sum() > cap }
+    } by {
+      scaling_keeps_overloads(groups[i], shared.distinct[shared.positions[i]].weights, rival, limit)
+    }
   }
 }
 
@@ -68,7 +114,7 @@ pub proof fn fewest_that_serve(groups: [List<Int>], shared: Sharing) {
     if rival.serves(groups) { size_of(rival.blocks) >= fewest }
   } by {
     spec narrow = narrowed(shared, rival)
-    narrowing_is_no_worse(groups, shared, rival, one)
+    narrowing_is_no_worse(groups, shared, rival, one, Int.max_value())
     prove every i in 0..narrow.size { shared.distinct[i].positive_count <= narrow[i].sum() }
   }
 
@@ -88,9 +134,10 @@ pub proof fn meeting_beats_a_higher_limit(
   low: Fraction,
   high: Fraction,
   entries: Int,
+  cap: Int,
 ) {
-  require some_table_meets(groups, low, entries), not at_most(high, low)
-  claim some_table_beats(groups, high, entries)
+  require some_table_meets(groups, low, entries, cap), not at_most(high, low)
+  claim some_table_beats(groups, high, entries, cap)
 
   prove every rival: Table {
     if rival.meets(groups, low) { rival.beats(groups, high) }
@@ -126,10 +173,12 @@ proof fn narrowing_is_no_worse(
   shared: Sharing,
   rival: Table,
   limit: Fraction,
+  cap: Int,
 ) {
   require shared.stands_for(groups), shared.shares_identical(groups), rival.serves(groups)
   claim is_table(shared.distinct, narrowed(shared, rival))
   claim size_of(narrowed(shared, rival)) <= size_of(rival.blocks)
+  claim if is_capped(rival.blocks, cap) { is_capped(narrowed(shared, rival), cap) }
   claim if rival.meets(groups, limit) {
     table_is_within(shared.distinct, narrowed(shared, rival), limit)
   }

@@ -2,8 +2,8 @@
 
 import ../fraction { Fraction, at_most }
 import ../group { Group }
-import ../rules { reaches, size_of }
-import ../search_rules { can_meet, is_lowest, is_smallest, table_is_within }
+import ../rules { is_capped, reaches, size_of }
+import ../search_rules { can_meet, is_lowest, is_smallest, some_outgrow, table_is_within }
 import ./overloads { limits_are_ordered }
 
 // The first `count` groups take at least this many entries in any table that's within the
@@ -26,11 +26,12 @@ pub proof fn next_group_needs(
   count: Int,
   entries: Int,
   more: Int,
+  cap: Int,
 ) {
   require first_groups_need(groups, tolerance, count, entries), 0 <= count < groups.size
   require rules.needs(groups[count].weights, tolerance, more)
   claim first_groups_need(groups, tolerance, count + 1, entries + more)
-  claim is_smallest(groups, tolerance, entries + more)
+  claim is_smallest(groups, tolerance, entries + more, cap)
 
   prove every table: List<List<Int>> {
     if table_is_within(groups, table, tolerance) {
@@ -44,9 +45,10 @@ pub proof fn smallest_for_a_lower_limit(
   high: Fraction,
   low: Fraction,
   entries: Int,
+  cap: Int,
 ) {
-  require is_smallest(groups, high, entries), at_most(low, high)
-  claim is_smallest(groups, low, entries)
+  require is_smallest(groups, high, entries, cap), at_most(low, high)
+  claim is_smallest(groups, low, entries, cap)
 
   prove every table: List<List<Int>> {
     if table_is_within(groups, table, low) { table_is_within(groups, table, high) }
@@ -67,8 +69,8 @@ pub proof fn table_within_a_higher_limit(
   fraction.at_most_is_transitive(fraction.one, low, high)
 }
 
-pub proof fn smallest_fits(groups: [Group], limit: Fraction, entries: Int, budget: Int) {
-  require is_smallest(groups, limit, entries), can_meet(groups, limit, budget)
+pub proof fn smallest_fits(groups: [Group], limit: Fraction, entries: Int, budget: Int, cap: Int) {
+  require is_smallest(groups, limit, entries, cap), can_meet(groups, limit, budget, cap)
   claim entries <= budget
 }
 
@@ -77,9 +79,10 @@ pub proof fn lowest_for_a_lower_limit(
   high: Fraction,
   low: Fraction,
   entries: Int,
+  cap: Int,
 ) {
-  require is_lowest(groups, high, entries), at_most(low, high)
-  claim is_lowest(groups, low, entries)
+  require is_lowest(groups, high, entries, cap), at_most(low, high)
+  claim is_lowest(groups, low, entries, cap)
 }
 
 pub proof fn lowest_is_below_any_met(
@@ -87,12 +90,15 @@ pub proof fn lowest_is_below_any_met(
   lowest: Fraction,
   met: Fraction,
   entries: Int,
+  cap: Int,
 ) {
-  require is_lowest(groups, lowest, entries), can_meet(groups, met, entries)
+  require is_lowest(groups, lowest, entries, cap), can_meet(groups, met, entries, cap)
   claim at_most(lowest, met)
 
   prove every table: List<List<Int>> {
-    if table_is_within(groups, table, met) and size_of(table) <= entries { at_most(lowest, met) }
+    if table_is_within(groups, table, met) and size_of(table) <= entries and is_capped(table, cap) {
+      at_most(lowest, met)
+    }
   } by {
     prove every i in 0..groups.size {
       if reaches(groups[i].weights, table[i], lowest) { at_most(lowest, met) }
@@ -100,4 +106,8 @@ pub proof fn lowest_is_below_any_met(
       limits_are_ordered(groups[i].weights, table[i], lowest, met)
     }
   }
+}
+
+pub proof fn outgrown_cap_is_unmet(groups: [Group], limit: Fraction, entries: Int, cap: Int) {
+  claim if some_outgrow(groups, limit, cap) { not can_meet(groups, limit, entries, cap) }
 }
