@@ -48,7 +48,8 @@ pub type Plan {
 
   claim if @pooling is some(pooling) {
     pooling.overloads.size == @sharing.positions.size
-      and pooling.clustering.can_meet(@overload, pooling.budget)
+      and all_fit(pooling.clustering.sharing.distinct, @cap)
+      and pooling.clustering.can_meet(@overload, pooling.budget, @cap)
   }
 
 // What only a pooled plan needs.
@@ -96,7 +97,7 @@ pub fn Plan.trade_off(self) -> List<Point> {
   }
 
   claim if @pooling is some(pooling) {
-    pooled_descent.is_trade_off(pooling.clustering, result, @overload)
+    pooled_descent.is_trade_off(pooling.clustering, result, @overload, @cap)
   }
 
   claim every point in result { is_in_lowest_terms(point.overload) }
@@ -167,8 +168,8 @@ internal fn smallest_plan(take sharing: Sharing, tolerance: Fraction, cap: Int) 
 // All the small weights that have the same proportions become one block, even if they're from
 // different clusters.
 internal fn pooled_plan(clustering: Clustering, found: Pooled, cap: Int) -> Plan {
-  proved require found.is_for(clustering)
-  claim result.is_made_from(clustering) and result.entries <= found.entries
+  proved require found.is_for(clustering, cap), all_fit(clustering.sharing.distinct, cap)
+  claim result.is_made_from(clustering) and result.cap == cap and result.entries <= found.entries
   claim at_most(result.overload, found.overload) and at_most(found.overload, result.overload)
   claim result.pooling is some(pooling) and pooling.budget == found.entries
 
@@ -178,6 +179,7 @@ internal fn pooled_plan(clustering: Clustering, found: Pooled, cap: Int) -> Plan
   merged = share(smalls) catch _ { panic("small weights within a budget are acceptable") }
   proof merging_saves_entries(smalls, merged, found.entries)
   proof merging_keeps_members(clustering, found.table, merged, found.overload)
+  proof merging_keeps_the_cap(smalls, merged, cap)
   proof merged_blocks_differ(smalls, merged)
 
   each_own = overloads_of(precise, merged)
@@ -187,7 +189,7 @@ internal fn pooled_plan(clustering: Clustering, found: Pooled, cap: Int) -> Plan
   proof merging_keeps_the_worst(
     clustering, found.table, merged, each_own, blocks, found.overload, overload,
   )
-  proof meets_more_easily(clustering, found.overload, found.entries, overload, found.entries)
+  proof meets_more_easily(clustering, found.overload, found.entries, overload, found.entries, cap)
   proof numbers.sums_by_position(
     blocks,
     block => block.entries,
@@ -300,13 +302,13 @@ internal spec fn Plan.is_made_from(self, clustering: Clustering) -> Bool {
     }
 }
 
-// Of the tables within the budget that pool only clusters, the plan is the best, and no smaller one
-// is as good.
+// Of the tables within the budget and the cap that pool only clusters, the plan is the best, and no
+// smaller one is as good.
 internal spec fn Plan.is_best_of(self, clustering: Clustering, budget: Int) -> Bool {
   @is_made_from(clustering)
-    and clustering.can_meet(@overload, budget)
-    and clustering.is_lowest(@overload, budget)
-    and not clustering.can_meet(@overload, @entries - 1)
+    and clustering.can_meet(@overload, budget, @cap)
+    and clustering.is_lowest(@overload, budget, @cap)
+    and not clustering.can_meet(@overload, @entries - 1, @cap)
 }
 
 // Each block has the worst overload of its groups, and there's at least one of those. The blocks

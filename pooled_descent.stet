@@ -12,6 +12,7 @@ import ./descent { Point }
 import ./fraction { Fraction, at_most, is_in_lowest_terms, one }
 import ./pool { Pool }
 import ./problem { Problem }
+import ./search_rules { all_fit }
 import ./selection { Pooled, Selection }
 
 type PooledDescent {
@@ -20,34 +21,36 @@ type PooledDescent {
   cap: Int,
   best: Point,  // Where the worst overload last fell. The fraction isn't in lowest terms.
 }
-  claim are_tracked(@selection, @pools, @best.overload)
-  claim @selection.clustering.can_meet(@best.overload, @best.entries)
-  claim @selection.clustering.is_lowest(@best.overload, @best.entries)
-  claim not @selection.clustering.can_meet(@best.overload, @best.entries - 1)
+  claim are_tracked(@selection, @pools, @best.overload, @cap)
+  claim @selection.clustering.can_meet(@best.overload, @best.entries, @cap)
+  claim @selection.clustering.is_lowest(@best.overload, @best.entries, @cap)
+  claim not @selection.clustering.can_meet(@best.overload, @best.entries - 1, @cap)
 
 // Starts with the smallest pooled table.
 fn PooledDescent.new(clustering: Clustering, cap: Int) -> PooledDescent fails Problem {
-  claim succeeds == clustering.can_serve(Int.max_value())
+  proved require all_fit(clustering.sharing.distinct, cap)
+  claim succeeds == clustering.can_serve(Int.max_value(), cap)
   claim if fails { fails :table_too_large }
   claim if succeeds {
     result.selection.clustering == clustering
+      and result.cap == cap
       and result.is_at_best()
       and result.best.entries >= 0
       and every entries: Int {
-        if clustering.can_serve(entries) { entries >= result.best.entries }
+        if clustering.can_serve(entries, cap) { entries >= result.best.entries }
       }
   }
 
   pools = List.filled_by(clustering.clusters.size, at => Pool.of(clustering.groups_of(at)))
   selection = Selection(clustering, pools.map(pool => offer_of(pool)))
-  proof starts_soundly(selection, pools)
+  proof starts_soundly(selection, pools, cap)
 
   // No machine holds enough weights for this to fail, but their types allow it.
   entries = Int.of(selection.top().entries) else fail :table_too_large
   best = Point { entries, overload: selection.top().overload }
-  proof tracked_top_is_met(selection, pools, best.overload)
-  proof best_is_lowest(selection, pools, best.overload, entries)
-  proof meets_more_easily(clustering, best.overload, entries, best.overload, Int.max_value())
+  proof tracked_top_is_met(selection, pools, best.overload, cap)
+  proof best_is_lowest(selection, pools, best.overload, entries, cap)
+  proof meets_more_easily(clustering, best.overload, entries, best.overload, Int.max_value(), cap)
   PooledDescent { pools, selection, cap, best }
 }
 
@@ -55,14 +58,14 @@ fn PooledDescent.new(clustering: Clustering, cap: Int) -> PooledDescent fails Pr
 // done within the budget and the cap.
 fn PooledDescent.improve(edit self, budget: Int) -> Bool {
   proved require @is_at_best()
-  claim @selection.clustering == old @selection.clustering
+  claim @selection.clustering == old @selection.clustering and @cap == old @cap
   claim if result {
     @is_at_best()
       and old @best.entries < @best.entries <= budget
       and not at_most(old @best.overload, @best.overload)
-      and @selection.clustering.is_lowest(old @best.overload, @best.entries - 1)
+      and @selection.clustering.is_lowest(old @best.overload, @best.entries - 1, @cap)
   } else {
-    @best == old @best and @selection.clustering.is_lowest(@best.overload, budget)
+    @best == old @best and @selection.clustering.is_lowest(@best.overload, budget, @cap)
   }
 
   while @selection.top().entries < budget and @best.overload.exceeds(one) {
@@ -70,18 +73,22 @@ fn PooledDescent.improve(edit self, budget: Int) -> Bool {
       or at_most(@best.overload, @selection.top().overload)
     decreases room_in(@selection.offers)
 
-    if @is_held_by_cap() { return false }
+    if @is_held_by_cap() {
+      proof cap_holds_the_best(@selection, @pools, @best.overload, budget, @cap)
+      return false
+    }
+
     @grow_worst()
     top = @selection.top()
     if top.entries <= budget and @best.overload.exceeds(top.overload) {
-      proof tracked_top_is_met(@selection, @pools, @best.overload)
-      proof best_is_lowest(@selection, @pools, @best.overload, top.entries - 1)
-      proof tracked_for_a_lower_best(@selection, @pools, @best.overload, top.overload)
-      proof best_is_lowest(@selection, @pools, top.overload, top.entries)
+      proof tracked_top_is_met(@selection, @pools, @best.overload, @cap)
+      proof best_is_lowest(@selection, @pools, @best.overload, top.entries - 1, @cap)
+      proof tracked_for_a_lower_best(@selection, @pools, @best.overload, top.overload, @cap)
+      proof best_is_lowest(@selection, @pools, top.overload, top.entries, @cap)
       @best = Point { entries: Int(top.entries), overload: top.overload }
       prove old @best.entries < @best.entries by {
         if @best.entries <= old @best.entries {
-          lowest_is_below_any_met(@selection.clustering, old @best, @best)
+          lowest_is_below_any_met(@selection.clustering, old @best, @best, @cap)
         }
       }
 
@@ -89,13 +96,16 @@ fn PooledDescent.improve(edit self, budget: Int) -> Bool {
     }
   }
 
-  proof best_is_lowest(@selection, @pools, @best.overload, budget)
+  proof best_is_lowest(@selection, @pools, @best.overload, budget, @cap)
   false
 }
 
 // Whether the worst block is a single group's, and at the cap.
 fn PooledDescent.is_held_by_cap(self) -> Bool {
+  proved require not at_most(@selection.top().overload, one)
+
   at = @selection.top().worst
+  proof worst_is_on_offer(@selection, 0)
   @selection.offers[at] is some(own)
     and own.entries >= @cap
     and @selection.clustering.clusters[at].halves is none
@@ -105,8 +115,10 @@ fn PooledDescent.is_held_by_cap(self) -> Bool {
 fn PooledDescent.grow_worst(edit self) {
   proved require not at_most(@best.overload, one),
     at_most(@best.overload, @selection.top().overload)
-  proved require @selection.top().entries < Int.max_value()
-  claim @selection.clustering == old @selection.clustering and @best == old @best
+  proved require @selection.top().entries < Int.max_value(), not @is_held_by_cap()
+  claim @selection.clustering == old @selection.clustering
+    and @cap == old @cap
+    and @best == old @best
   claim room_in(@selection.offers) < room_in(old @selection.offers)
 
   at = @selection.top().worst
@@ -116,6 +128,7 @@ fn PooledDescent.grow_worst(edit self) {
     @pools[at],
     @selection.offers[at],
     @best.overload,
+    @cap,
   )
   edit pool = @pools[at] else panic("an overload above 1 is some block's")
   if pool.size < @cap and @best.overload.exceeds(pool.floor) {
@@ -135,19 +148,20 @@ fn offer_of(pool: Pool?) -> Point? {
 
 // Returns the lowest worst overload within the budget, and the least budget that gives it.
 fn best_point(clustering: Clustering, budget: Int, cap: Int) -> Point fails Problem {
-  claim succeeds == clustering.can_serve(budget)
+  proved require all_fit(clustering.sharing.distinct, cap)
+  claim succeeds == clustering.can_serve(budget, cap)
   claim if succeeds {
     result.entries <= budget
-      and clustering.can_meet(result.overload, result.entries)
-      and clustering.is_lowest(result.overload, budget)
+      and clustering.can_meet(result.overload, result.entries, cap)
+      and clustering.is_lowest(result.overload, budget, cap)
   }
 
-  claim if fails refusal { clustering.refuses(budget, refusal) }
+  claim if fails refusal { clustering.refuses(budget, refusal, cap) }
 
-  proof serves_with_more(clustering, budget, Int.max_value())
+  proof serves_with_more(clustering, budget, Int.max_value(), cap)
   var descent = PooledDescent(clustering, cap)
   if budget < descent.best.entries { fail :too_few_entries(descent.best.entries) }
-  proof serves_with_more(clustering, descent.best.entries, budget)
+  proof serves_with_more(clustering, descent.best.entries, budget, cap)
   loop {
     decreases budget - descent.best.entries
 
@@ -159,37 +173,41 @@ fn best_point(clustering: Clustering, budget: Int, cap: Int) -> Point fails Prob
 // clusters. `best_point` goes past that table before it knows that there's no better one, so this
 // descends again.
 internal fn best_table(clustering: Clustering, budget: Int, cap: Int) -> Pooled fails Problem {
-  claim succeeds == clustering.can_serve(budget)
-  claim if fails refusal { clustering.refuses(budget, refusal) }
+  proved require all_fit(clustering.sharing.distinct, cap)
+  claim succeeds == clustering.can_serve(budget, cap)
+  claim if fails refusal { clustering.refuses(budget, refusal, cap) }
   claim if succeeds {
-    result.is_for(clustering)
+    result.is_for(clustering, cap)
       and result.entries <= budget
-      and clustering.is_lowest(result.overload, budget)
-      and not clustering.can_meet(result.overload, result.entries - 1)
+      and clustering.is_lowest(result.overload, budget, cap)
+      and not clustering.can_meet(result.overload, result.entries - 1, cap)
   }
 
   goal = best_point(clustering, budget, cap)
-  proof serves_with_more(clustering, goal.entries, Int.max_value())
+  proof serves_with_more(clustering, goal.entries, Int.max_value(), cap)
   var descent = PooledDescent(clustering, cap)
   while descent.best.overload.exceeds(goal.overload) {
-    invariant descent.selection.clustering == clustering and descent.is_at_best()
+    invariant descent.selection.clustering == clustering
+      and descent.cap == cap
+      and descent.is_at_best()
     invariant descent.best.entries <= goal.entries
     decreases goal.entries - descent.best.entries
 
     if not descent.improve(goal.entries) { panic("the goal was reached before") }
   }
 
-  proof lowest_for_a_lower_limit(clustering, goal.overload, descent.best.overload, budget)
+  proof lowest_for_a_lower_limit(clustering, goal.overload, descent.best.overload, budget, cap)
   descent.selection.pooled(descent.pools.map(pool => pool?.counts else []))
 }
 
 // Returns each budget that does better than every smaller one, until one is as good as the goal.
 internal fn trade_off(clustering: Clustering, goal: Point, cap: Int) -> List<Point> {
-  proved require clustering.can_meet(goal.overload, goal.entries)
-  claim is_trade_off(clustering, result, goal.overload)
+  proved require all_fit(clustering.sharing.distinct, cap)
+  proved require clustering.can_meet(goal.overload, goal.entries, cap)
+  claim is_trade_off(clustering, result, goal.overload, cap)
   claim every point in result { is_in_lowest_terms(point.overload) }
 
-  proof serves_with_more(clustering, goal.entries, Int.max_value())
+  proof serves_with_more(clustering, goal.entries, Int.max_value(), cap)
   var descent = PooledDescent(clustering, cap) catch _ { panic("the goal's table fits in an Int") }
   var points = List<Point>()
   loop {
@@ -197,7 +215,7 @@ internal fn trade_off(clustering: Clustering, goal: Point, cap: Int) -> List<Poi
 
     spec best = descent.best
     point = Point { ..descent.best, overload: descent.best.overload.reduced() }
-    proof adds_point(clustering, points, best, point, goal.overload)
+    proof adds_point(clustering, points, best, point, goal.overload, cap)
     proof at_most_is_transitive(point.overload, best.overload, goal.overload)
     points.push(point)
     if not descent.best.overload.exceeds(goal.overload) { return points }
@@ -206,27 +224,38 @@ internal fn trade_off(clustering: Clustering, goal: Point, cap: Int) -> List<Poi
 }
 
 // The points start at the smallest table, and end with the first that's as good as the goal.
-internal spec fn is_trade_off(clustering: Clustering, points: [Point], goal: Fraction) -> Bool {
+internal spec fn is_trade_off(
+  clustering: Clustering,
+  points: [Point],
+  goal: Fraction,
+  cap: Int,
+) -> Bool {
   points.size > 0
-    and are_steps(clustering, points, goal)
+    and are_steps(clustering, points, goal, cap)
     and at_most(points[points.size - 1].overload, goal)
 }
 
 // Each point is the best for its size, and nothing is better until the next one.
-spec fn are_steps(clustering: Clustering, points: [Point], goal: Fraction) -> Bool {
+spec fn are_steps(clustering: Clustering, points: [Point], goal: Fraction, cap: Int) -> Bool {
   opaque
   points.size > 0
-    and not clustering.can_serve(points[0].entries - 1)
+    and not clustering.can_serve(points[0].entries - 1, cap)
     and (every point in points {
-      clustering.can_meet(point.overload, point.entries)
-        and clustering.is_lowest(point.overload, point.entries)
+      clustering.can_meet(point.overload, point.entries, cap)
+        and clustering.is_lowest(point.overload, point.entries, cap)
     })
-    and every i in 1..points.size { follows(clustering, points[i - 1], points[i], goal) }
+    and every i in 1..points.size { follows(clustering, points[i - 1], points[i], goal, cap) }
 }
 
-spec fn follows(clustering: Clustering, point: Point, next: Point, goal: Fraction) -> Bool {
+spec fn follows(
+  clustering: Clustering,
+  point: Point,
+  next: Point,
+  goal: Fraction,
+  cap: Int,
+) -> Bool {
   point.entries < next.entries
     and not at_most(point.overload, next.overload)
     and not at_most(point.overload, goal)
-    and clustering.is_lowest(point.overload, next.entries - 1)
+    and clustering.is_lowest(point.overload, next.entries - 1, cap)
 }

@@ -9,7 +9,7 @@ import ./group { Group }
 import ./pool { Pool }
 import ./pool_rules { has_worst }
 import ./problem { Problem }
-import ./search_rules { can_meet, is_smallest, table_is_within }
+import ./search_rules { can_meet, is_smallest, some_outgrow, table_is_within }
 import ./selection { Pooled, Selection }
 import ./tolerance { smallest_block }
 
@@ -18,20 +18,21 @@ import ./tolerance { smallest_block }
 internal fn smallest_table(clustering: Clustering, tolerance: Fraction, cap: Int) -> Pooled
     fails Problem {
   proved require at_most(one, tolerance)
-  claim if fails {
-    fails :table_too_large
-      and not can_meet(clustering.sharing.distinct, tolerance, Int.max_value(), cap)
+  claim if fails refusal {
+    (refusal is :tolerance_beyond_cap and some_outgrow(clustering.sharing.distinct, tolerance, cap))
+      or (refusal is :table_too_large
+        and not can_meet(clustering.sharing.distinct, tolerance, Int.max_value(), cap))
   }
 
   claim if succeeds {
-    result.is_for(clustering)
+    result.is_for(clustering, cap)
       and at_most(result.overload, tolerance)
       and is_smallest(clustering.sharing.distinct, tolerance, result.entries, cap)
   }
 
   var blocks = List<List<Int>>(), offers = List<Point?>()
   for at, cluster in clustering.clusters {
-    invariant offers.size == at and are_tolerable(clustering, tolerance, blocks, offers)
+    invariant offers.size == at and are_tolerable(clustering, tolerance, blocks, offers, cap)
 
     if cluster.halves is none {
       block = smallest_block(clustering.sharing.distinct[cluster.from], tolerance, cap)

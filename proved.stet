@@ -349,7 +349,7 @@ pub proof fn a_larger_pooled_budget_is_never_worse(
 
   if fit_budget_pooled(groups, smaller, cap) returns before
       and Clustering(groups) returns clustered {
-    meets_more_easily(clustered, before.overload, smaller, before.overload, larger)
+    meets_more_easily(clustered, before.overload, smaller, before.overload, larger, cap)
   }
 }
 
@@ -365,7 +365,7 @@ pub proof fn no_pooled_entry_is_spare(groups: [List<Int>], budget: Int, smaller:
       and fit_budget_pooled(groups, smaller, cap) returns other
       and Clustering(groups) returns clustered
       and at_most(other.overload, fitted.overload) {
-    meets_more_easily(clustered, other.overload, smaller, fitted.overload, fitted.entries - 1)
+    meets_more_easily(clustered, other.overload, smaller, fitted.overload, fitted.entries - 1, cap)
   }
 }
 
@@ -503,10 +503,13 @@ pub proof fn a_pooled_budget_is_accepted_if_any_table_fits(
   budget: Int,
   cap: Int,
 ) {
-  require rules.are_acceptable(groups), some_pooled_table_serves(groups, budget)
+  require rules.are_acceptable(groups), cap >= 1, some_pooled_table_serves(groups, budget, cap)
   claim fit_budget_pooled(groups, budget, cap) succeeds
 
-  if Clustering(groups) returns clustered { any_table_makes_a_choice(groups, clustered, budget) }
+  rivals.members_fit_any_table(groups, budget, cap)
+  if Clustering(groups) returns clustered {
+    any_table_makes_a_choice(groups, clustered, budget, cap)
+  }
 }
 
 pub proof fn the_pooled_budget_that_a_refusal_asks_for_is_the_least(
@@ -522,9 +525,9 @@ pub proof fn the_pooled_budget_that_a_refusal_asks_for_is_the_least(
   if fit_budget_pooled(groups, refused, cap) fails :too_few_entries(fewest)
       and Clustering(groups) returns clustered {
     if budget >= fewest {
-      serves_with_more(clustered, fewest, budget)
+      serves_with_more(clustered, fewest, budget, cap)
     } else {
-      serves_with_more(clustered, budget, fewest - 1)
+      serves_with_more(clustered, budget, fewest - 1, cap)
     }
   }
 }
@@ -551,7 +554,7 @@ pub proof fn the_pooled_trade_off_runs_from_the_smallest_table_to_the_plan(
   if fitted.trade_off() returns points
       and budget < points[0].entries
       and Clustering(groups) returns clustered {
-    serves_with_more(clustered, budget, points[0].entries - 1)
+    serves_with_more(clustered, budget, points[0].entries - 1, fitted.cap)
   }
 }
 
@@ -575,10 +578,10 @@ pub proof fn each_pooled_point_is_what_its_budget_gives(
       and Clustering(groups) returns clustered
       and (budget == point.entries
         or (points.get(at + 1) is some(next) and point.entries < budget < next.entries)) {
-    meets_more_easily(clustered, point.overload, point.entries, point.overload, budget)
+    meets_more_easily(clustered, point.overload, point.entries, point.overload, budget, fitted.cap)
     if fit_budget_pooled(groups, budget, fitted.cap) returns again {
       spec until = if points.get(at + 1) is some(after) { after.entries - 1 } else { budget }
-      meets_more_easily(clustered, again.overload, budget, again.overload, until)
+      meets_more_easily(clustered, again.overload, budget, again.overload, until, fitted.cap)
       lowest_terms_are_unique(again.overload, point.overload)
     }
   }

@@ -215,10 +215,12 @@ pub spec fn some_table_serves(groups: [List<Int>], entries: Int) -> Bool {
   any rival: Table { rival.serves(groups) and size_of(rival.blocks) <= entries }
 }
 
-pub spec fn some_pooled_table_serves(groups: [List<Int>], entries: Int) -> Bool {
+pub spec fn some_pooled_table_serves(groups: [List<Int>], entries: Int, cap: Int) -> Bool {
   opaque
   any rival: Table {
-    rival.serves_pooled(groups) and size_of(rival.blocks) <= entries
+    rival.serves_pooled(groups)
+      and size_of(rival.blocks) <= entries
+      and is_capped(rival.blocks, cap)
   }
 }
 

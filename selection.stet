@@ -20,12 +20,14 @@ internal data Pooled {
   overload: Fraction,      // This isn't in lowest terms.
 }
 
-// The table pools only clusters, and has just that overload in no more than those entries.
-internal spec fn Pooled.is_for(self, clustering: Clustering) -> Bool {
+// The table pools only clusters, keeps to the cap, and has just that overload in no more than those
+// entries.
+internal spec fn Pooled.is_for(self, clustering: Clustering, cap: Int) -> Bool {
   table_is_within(clustering.sharing.distinct, @table, @overload)
     and table_reaches(clustering.sharing.distinct, @table, @overload)
     and is_paid_for(@table, @entries)
-    and clustering.can_meet(@overload, @entries)
+    and is_capped(@table, cap)
+    and clustering.can_meet(@overload, @entries, cap)
 }
 
 internal type Selection {
@@ -88,13 +90,25 @@ internal fn Selection.set_offer(edit self, cluster: Size, offer: Point?) {
 // Returns the table that's selected, given each cluster's own block.
 internal fn Selection.pooled(self, blocks: [List<Int>]) -> Pooled {
   proved require @is_backed_by(blocks), @top().entries <= Int.max_value()
-  claim result.is_for(@clustering)
-    and result.entries == @top().entries
-    and result.overload == @top().overload
+  claim every cap: Int {
+    if @keeps_to(cap) { result.is_for(@clustering, cap) }
+  }
+
+  claim result.entries == @top().entries and result.overload == @top().overload
 
   table = List.filled_by(@clustering.sharing.distinct.size, group => blocks[@cluster_of(group)])
   proof table_is_the_tops(self, blocks, table)
-  proof top_is_met(self, blocks)
+  prove every cap: Int {
+    if @keeps_to(cap) {
+      is_capped(table, cap) and @clustering.can_meet(@top().overload, @top().entries, cap)
+    }
+  } by {
+    top_is_met(self, blocks, cap)
+    prove every group in 0..table.size { table[group].sum() <= cap } by {
+      used_is_on_offer(self, 0, group)
+    }
+  }
+
   Pooled { table, entries: Int(@top().entries), overload: @top().overload }
 }
 

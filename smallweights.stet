@@ -135,10 +135,10 @@ pub fn fit_budget_pooled(groups: [List<Int>], budget: Int, cap: Int = no_cap) ->
   }
 
   claim if succeeds { result.is_best_of(Clustering(groups), budget) }
-  claim succeeds == (is_valid_request(groups, cap) and Clustering(groups).can_serve(budget))
+  claim succeeds == (is_valid_request(groups, cap) and Clustering(groups).can_serve(budget, cap))
   claim if fails refusal {
     if is_valid_request(groups, cap) {
-      Clustering(groups).refuses(budget, refusal)
+      Clustering(groups).refuses(budget, refusal, cap)
     } else {
       is_flaw_in_request(groups, cap, refusal)
     }
@@ -166,18 +166,21 @@ pub fn fit_budget_pooled(groups: [List<Int>], budget: Int, cap: Int = no_cap) ->
   best = plan.pooled_plan(clustered, found, cap)
   proof plan.pooled_plan_describes(best, clustered, groups)
   proof clustering.meets_more_easily(
-    clustered, found.overload, found.entries, best.overload, budget,
+    clustered, found.overload, found.entries, best.overload, budget, cap,
   )
-  proof clustering.nothing_beats_one(clustered, found.overload, budget)
-  proof pooled_descent.lowest_for_a_lower_limit(clustered, found.overload, best.overload, budget)
-  prove not clustered.can_meet(best.overload, best.entries - 1) by {
-    if clustered.can_meet(best.overload, best.entries - 1) {
+  proof clustering.nothing_beats_one(clustered, found.overload, budget, cap)
+  proof pooled_descent.lowest_for_a_lower_limit(
+    clustered, found.overload, best.overload, budget, cap,
+  )
+  prove not clustered.can_meet(best.overload, best.entries - 1, cap) by {
+    if clustered.can_meet(best.overload, best.entries - 1, cap) {
       clustering.meets_more_easily(
         clustered,
         best.overload,
         best.entries - 1,
         found.overload,
         found.entries - 1,
+        cap,
       )
       if is_exact {
         clustering.exact_tables_pool_nothing(

@@ -3,7 +3,7 @@
 part of clustering
 
 import ../fraction { at_most_is_transitive }
-import ../rules { is_within, size_of }
+import ../rules { is_capped, is_within, needs, size_of }
 import ../search_rules { can_meet, table_is_within }
 import ./overloads { sums_of_kept, within_a_higher_limit }
 
@@ -29,20 +29,21 @@ internal proof fn meeting_takes_entries(
   at: Int,
   limit: Fraction,
   entries: Int,
+  cap: Int,
 ) {
-  require clustering.can_pool(at, limit, entries)
+  require clustering.can_pool(at, limit, entries, cap)
   claim entries >= 0 and at_most(one, limit)
   decreases clustering.clusters.size - at
 
   if clustering.clusters[at].halves is some((first, second)) {
     prove every part: Int {
-      if clustering.can_pool(first, limit, part)
-          and clustering.can_pool(second, limit, entries - part) {
+      if clustering.can_pool(first, limit, part, cap)
+          and clustering.can_pool(second, limit, entries - part, cap) {
         entries >= 0 and at_most(one, limit)
       }
     } by {
-      meeting_takes_entries(clustering, first, limit, part)
-      meeting_takes_entries(clustering, second, limit, entries - part)
+      meeting_takes_entries(clustering, first, limit, part, cap)
+      meeting_takes_entries(clustering, second, limit, entries - part, cap)
     }
   }
 }
@@ -54,9 +55,10 @@ internal proof fn pools_more_easily(
   fewer: Int,
   high: Fraction,
   more: Int,
+  cap: Int,
 ) {
-  require clustering.can_pool(at, low, fewer), at_most(low, high), fewer <= more
-  claim clustering.can_pool(at, high, more)
+  require clustering.can_pool(at, low, fewer, cap), at_most(low, high), fewer <= more
+  claim clustering.can_pool(at, high, more, cap)
   decreases clustering.clusters.size - at
 
   spec groups = clustering.groups_at(at)
@@ -70,12 +72,13 @@ internal proof fn pools_more_easily(
 
   if clustering.clusters[at].halves is some((first, second)) {
     prove every part: Int {
-      if clustering.can_pool(first, low, part) and clustering.can_pool(second, low, fewer - part) {
-        clustering.can_pool(at, high, more)
+      if clustering.can_pool(first, low, part, cap)
+          and clustering.can_pool(second, low, fewer - part, cap) {
+        clustering.can_pool(at, high, more, cap)
       }
     } by {
-      pools_more_easily(clustering, first, low, part, high, part)
-      pools_more_easily(clustering, second, low, fewer - part, high, more - part)
+      pools_more_easily(clustering, first, low, part, high, part, cap)
+      pools_more_easily(clustering, second, low, fewer - part, high, more - part, cap)
     }
   }
 }
@@ -86,13 +89,14 @@ internal proof fn meets_more_easily(
   fewer: Int,
   high: Fraction,
   more: Int,
+  cap: Int,
 ) {
-  require clustering.can_meet(low, fewer), at_most(low, high), fewer <= more
-  claim clustering.can_meet(high, more) and at_most(one, low) and fewer >= 0
+  require clustering.can_meet(low, fewer, cap), at_most(low, high), fewer <= more
+  claim clustering.can_meet(high, more, cap) and at_most(one, low) and fewer >= 0
 
   if clustering.clusters.size > 0 {
-    meeting_takes_entries(clustering, 0, low, fewer)
-    pools_more_easily(clustering, 0, low, fewer, high, more)
+    meeting_takes_entries(clustering, 0, low, fewer, cap)
+    pools_more_easily(clustering, 0, low, fewer, high, more, cap)
   }
 }
 
@@ -104,16 +108,18 @@ internal proof fn apart_is_a_choice(
   cap: Int,
 ) {
   require can_meet(clustering.sharing.distinct, limit, entries, cap), entries <= Int.max_value()
-  claim clustering.can_meet(limit, entries)
+  claim clustering.can_meet(limit, entries, cap)
 
   prove every table: List<List<Int>> {
-    if table_is_within(clustering.sharing.distinct, table, limit) and size_of(table) <= entries {
-      clustering.can_meet(limit, entries)
+    if table_is_within(clustering.sharing.distinct, table, limit)
+        and size_of(table) <= entries
+        and is_capped(table, cap) {
+      clustering.can_meet(limit, entries, cap)
     }
   } by {
     if clustering.clusters.size > 0 {
-      run_apart_is_a_choice(clustering, 0, table, limit)
-      pools_more_easily(clustering, 0, limit, size_of(table), limit, entries)
+      run_apart_is_a_choice(clustering, 0, table, limit, cap)
+      pools_more_easily(clustering, 0, limit, size_of(table), limit, entries, cap)
     }
   }
 }
@@ -123,15 +129,18 @@ proof fn run_apart_is_a_choice(
   at: Int,
   table: [List<Int>],
   limit: Fraction,
+  cap: Int,
 ) {
   require 0 <= at < clustering.clusters.size,
-    table_is_within(clustering.sharing.distinct, table, limit)
+    table_is_within(clustering.sharing.distinct, table, limit),
+    is_capped(table, cap)
   require size_of(table[clustering.clusters[at].from..clustering.clusters[at].to])
     <= Int.max_value()
   claim clustering.can_pool(
     at,
     limit,
     size_of(table[clustering.clusters[at].from..clustering.clusters[at].to]),
+    cap,
   )
   decreases clustering.clusters.size - at
 
@@ -141,8 +150,8 @@ proof fn run_apart_is_a_choice(
   if cluster.halves is some((first, second)) {
     spec middle = clustering.clusters[first].to
     sizes_add_up(table, cluster.from, middle, cluster.to)
-    run_apart_is_a_choice(clustering, first, table, limit)
-    run_apart_is_a_choice(clustering, second, table, limit)
+    run_apart_is_a_choice(clustering, first, table, limit, cap)
+    run_apart_is_a_choice(clustering, second, table, limit, cap)
   }
 }
 
@@ -158,12 +167,13 @@ internal proof fn halves_pool(
   limit: Fraction,
   part: Int,
   rest: Int,
+  cap: Int,
 ) {
   require 0 <= at < clustering.clusters.size, 0 <= part <= Int.max_value()
   require clustering.clusters[at].halves is some((first, second))
-    and clustering.can_pool(first, limit, part)
-    and clustering.can_pool(second, limit, rest)
-  claim clustering.can_pool(at, limit, part + rest)
+    and clustering.can_pool(first, limit, part, cap)
+    and clustering.can_pool(second, limit, rest, cap)
+  claim clustering.can_pool(at, limit, part + rest, cap)
 }
 
 proof fn reordering_keeps_sharing(
@@ -183,23 +193,62 @@ proof fn reordering_keeps_sharing(
   }
 }
 
-internal proof fn serves_with_more(clustering: Clustering, fewer: Int, more: Int) {
+internal proof fn serves_with_more(clustering: Clustering, fewer: Int, more: Int, cap: Int) {
   require fewer <= more
-  claim if clustering.can_serve(fewer) { clustering.can_serve(more) and fewer >= 0 }
+  claim if clustering.can_serve(fewer, cap) { clustering.can_serve(more, cap) and fewer >= 0 }
 
   prove every limit: Fraction {
-    if clustering.can_meet(limit, fewer) { clustering.can_serve(more) and fewer >= 0 }
+    if clustering.can_meet(limit, fewer, cap) { clustering.can_serve(more, cap) and fewer >= 0 }
   } by {
-    meets_more_easily(clustering, limit, fewer, limit, more)
+    meets_more_easily(clustering, limit, fewer, limit, more, cap)
   }
 }
 
-internal proof fn nothing_beats_one(clustering: Clustering, overload: Fraction, entries: Int) {
-  claim if at_most(overload, one) { clustering.is_lowest(overload, entries) }
+internal proof fn nothing_beats_one(
+  clustering: Clustering,
+  overload: Fraction,
+  entries: Int,
+  cap: Int,
+) {
+  claim if at_most(overload, one) { clustering.is_lowest(overload, entries, cap) }
 
   prove every limit: Fraction {
-    if at_most(overload, one) and clustering.can_meet(limit, entries) { at_most(overload, limit) }
+    if at_most(overload, one) and clustering.can_meet(limit, entries, cap) {
+      at_most(overload, limit)
+    }
   } by {
-    meets_more_easily(clustering, limit, entries, limit, entries)
+    meets_more_easily(clustering, limit, entries, limit, entries, cap)
+  }
+}
+
+// Whichever cluster's block the group uses, it's within the limit for that group alone too.
+internal proof fn outgrown_cap_pools_nothing(
+  clustering: Clustering,
+  at: Int,
+  group: Int,
+  limit: Fraction,
+  entries: Int,
+  cap: Int,
+) {
+  require 0 <= at < clustering.clusters.size
+  require clustering.clusters[at].from <= group < clustering.clusters[at].to
+  require needs(clustering.sharing.distinct[group].weights, limit, cap + 1)
+  claim not clustering.can_pool(at, limit, entries, cap)
+  decreases clustering.clusters.size - at
+
+  prove clustering.groups_at(at)[group - clustering.clusters[at].from]
+    == clustering.sharing.distinct[group]
+
+  if clustering.clusters[at].halves is some((first, second)) {
+    prove every part: Int {
+      not (clustering.can_pool(first, limit, part, cap)
+        and clustering.can_pool(second, limit, entries - part, cap))
+    } by {
+      if group < clustering.clusters[first].to {
+        outgrown_cap_pools_nothing(clustering, first, group, limit, part, cap)
+      } else {
+        outgrown_cap_pools_nothing(clustering, second, group, limit, entries - part, cap)
+      }
+    }
   }
 }

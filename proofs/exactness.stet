@@ -37,8 +37,9 @@ proof fn exact_cluster_takes_its_totals(
   at: Int,
   limit: Fraction,
   entries: Int,
+  cap: Int,
 ) {
-  require clustering.can_pool(at, limit, entries), at_most(limit, one)
+  require clustering.can_pool(at, limit, entries, cap), at_most(limit, one)
   require every i in 1..clustering.sharing.distinct.size {
     clustering.sharing.distinct[i - 1].weights != clustering.sharing.distinct[i].weights
   }
@@ -59,13 +60,13 @@ proof fn exact_cluster_takes_its_totals(
 
   if clustering.clusters[at].halves is some((first, second)) {
     prove every part: Int {
-      if clustering.can_pool(first, limit, part)
-          and clustering.can_pool(second, limit, entries - part) {
+      if clustering.can_pool(first, limit, part, cap)
+          and clustering.can_pool(second, limit, entries - part, cap) {
         total_of(groups) <= entries
       }
     } by {
-      exact_cluster_takes_its_totals(clustering, first, limit, part)
-      exact_cluster_takes_its_totals(clustering, second, limit, entries - part)
+      exact_cluster_takes_its_totals(clustering, first, limit, part, cap)
+      exact_cluster_takes_its_totals(clustering, second, limit, entries - part, cap)
     }
   }
 }
@@ -78,7 +79,8 @@ internal proof fn exact_tables_pool_nothing(
   cap: Int,
 ) {
   require clustering.sharing.stands_for(groups), clustering.sharing.shares_identical(groups)
-  require clustering.can_meet(limit, entries), at_most(limit, one)
+  require clustering.can_meet(limit, entries, cap), at_most(limit, one)
+  require every group in clustering.sharing.distinct { group.total <= cap }
   claim can_meet(clustering.sharing.distinct, one, entries, cap)
 
   spec distinct = clustering.sharing.distinct
@@ -91,7 +93,7 @@ internal proof fn exact_tables_pool_nothing(
   }
 
   if clustering.clusters.size > 0 {
-    exact_cluster_takes_its_totals(clustering, 0, limit, entries)
+    exact_cluster_takes_its_totals(clustering, 0, limit, entries, cap)
   }
 
   descent.exact_table_meets(distinct, entries, cap)

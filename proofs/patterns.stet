@@ -100,11 +100,13 @@ proof fn blocks_make_a_choice(
   at: Int,
   blocks: [List<Int>],
   most: Fraction,
+  cap: Int,
 ) {
   require 0 <= at < clustering.clusters.size,
     most.numerator == Int.max_value(),
     most.denominator == 1
   require every block in blocks { block.sum() >= 0 }, size_of(blocks) <= Int.max_value()
+  require is_capped(blocks, cap)
   require every group in clustering.sharing.distinct {
     any block in blocks { keeps_members(group.weights, block) }
   }
@@ -114,7 +116,7 @@ proof fn blocks_make_a_choice(
       and every count in block { Int.min_value() <= count <= Int.max_value() }
   }
 
-  claim clustering.can_pool(at, most, sizes_for(clustering.groups_at(at), blocks))
+  claim clustering.can_pool(at, most, sizes_for(clustering.groups_at(at), blocks), cap)
   decreases clustering.clusters.size - at
 
   spec groups = clustering.groups_at(at)
@@ -128,12 +130,12 @@ proof fn blocks_make_a_choice(
     prove clustering.groups_at(first) == groups[..middle]
       and clustering.groups_at(second) == groups[middle..]
     halves_use_other_blocks(groups, middle, blocks)
-    blocks_make_a_choice(clustering, first, blocks, most)
-    blocks_make_a_choice(clustering, second, blocks, most)
+    blocks_make_a_choice(clustering, first, blocks, most, cap)
+    blocks_make_a_choice(clustering, second, blocks, most, cap)
     spec part = sizes_for(clustering.groups_at(first), blocks)
     spec rest = sizes_for(clustering.groups_at(second), blocks)
     prove sizes_for(groups, blocks) <= size_of(blocks)
-    pools_more_easily(clustering, at, most, part + rest, most, sizes_for(groups, blocks))
+    pools_more_easily(clustering, at, most, part + rest, most, sizes_for(groups, blocks), cap)
   }
 }
 
@@ -141,17 +143,20 @@ internal proof fn any_table_makes_a_choice(
   groups: [List<Int>],
   clustering: Clustering,
   entries: Int,
+  cap: Int,
 ) {
   require clustering.sharing.stands_for(groups),
-    some_pooled_table_serves(groups, entries),
+    some_pooled_table_serves(groups, entries, cap),
     entries <= Int.max_value()
-  claim clustering.can_serve(entries)
+  claim clustering.can_serve(entries, cap)
 
   spec most = Fraction.unreduced(Int.max_value(), 1)
   spec distinct = clustering.sharing.distinct
   prove every rival: Table {
-    if rival.serves_pooled(groups) and size_of(rival.blocks) <= entries {
-      clustering.can_meet(most, entries)
+    if rival.serves_pooled(groups)
+        and size_of(rival.blocks) <= entries
+        and is_capped(rival.blocks, cap) {
+      clustering.can_meet(most, entries, cap)
     }
   } by {
     prove every at in 0..distinct.size {
@@ -167,7 +172,7 @@ internal proof fn any_table_makes_a_choice(
     }
 
     if clustering.clusters.size > 0 {
-      blocks_make_a_choice(clustering, 0, rival.blocks, most)
+      blocks_make_a_choice(clustering, 0, rival.blocks, most, cap)
       pools_more_easily(
         clustering,
         0,
@@ -175,6 +180,7 @@ internal proof fn any_table_makes_a_choice(
         sizes_for(clustering.groups_at(0), rival.blocks),
         most,
         entries,
+        cap,
       )
     }
   }

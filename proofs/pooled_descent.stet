@@ -2,24 +2,27 @@
 
 part of pooled_descent
 
-import ../clustering { meets_more_easily, nothing_beats_one, serves_with_more }
+import ../clustering {
+  meets_more_easily, nothing_beats_one, outgrown_cap_pools_nothing, serves_with_more,
+}
 import ../fraction { at_most_is_transitive }
 import ../group { Group }
 import ../pool_rules {
   blocks_need, has_worst, have_one_pattern, may_share, no_block_beats, none_at_size_beats,
   none_smaller_beats, suits,
 }
-import ../rules { is_within }
+import ../rules { is_within, needs }
 import ../selection { is_no_worse, top_is_least, top_is_met, worst_is_on_offer }
 import ./sizes { exact_is_within }
 
 // A cluster's offer is its pool's block, and no smaller block gets below the best overload. It has
-// no offer only if no block at all does.
-spec fn is_tracked(groups: [Group], pool: Pool?, offer: Point?, best: Fraction) -> Bool {
+// no offer only if no block within the cap does.
+spec fn is_tracked(groups: [Group], pool: Pool?, offer: Point?, best: Fraction, cap: Int) -> Bool {
   match offer {
-    none => no_block_beats(groups, best)
+    none => no_block_beats(groups, best) or none_smaller_beats(groups, cap + 1, best)
     some(own) => pool is some(grown)
       and is_offered(groups, grown, own)
+      and own.entries <= cap
       and none_smaller_beats(groups, own.entries, best)
   }
 }
@@ -32,9 +35,9 @@ spec fn is_offered(groups: [Group], pool: Pool, offer: Point) -> Bool {
     and none_at_size_beats(groups, pool.size, offer.overload)
 }
 
-spec fn are_tracked(selection: Selection, pools: [Pool?], best: Fraction) -> Bool {
+spec fn are_tracked(selection: Selection, pools: [Pool?], best: Fraction, cap: Int) -> Bool {
   pools.size == selection.offers.size and every at in 0..pools.size {
-    is_tracked(selection.clustering.groups_at(at), pools[at], selection.offers[at], best)
+    is_tracked(selection.clustering.groups_at(at), pools[at], selection.offers[at], best, cap)
   }
 }
 
@@ -55,11 +58,11 @@ spec fn counts_of(pool: Pool?) -> List<Int> {
   if pool is some(grown) { grown.counts } else { [] }
 }
 
-proof fn tracked_top_is_met(selection: Selection, pools: [Pool?], best: Fraction) {
-  require are_tracked(selection, pools, best), selection.top().entries <= Int.max_value()
-  claim selection.clustering.can_meet(selection.top().overload, selection.top().entries)
+proof fn tracked_top_is_met(selection: Selection, pools: [Pool?], best: Fraction, cap: Int) {
+  require are_tracked(selection, pools, best, cap), selection.top().entries <= Int.max_value()
+  claim selection.clustering.can_meet(selection.top().overload, selection.top().entries, cap)
 
-  top_is_met(selection, pools.map(pool => counts_of(pool)))
+  top_is_met(selection, pools.map(pool => counts_of(pool)), cap)
 }
 
 proof fn suited_groups_may_share(groups: [Group], small: [Int], limit: Fraction) {
@@ -75,15 +78,22 @@ spec fn is_fresh(groups: [Group], pool: Pool?, offer: Point?) -> Bool {
   }
 }
 
-proof fn starts_soundly(selection: Selection, pools: [Pool?]) {
+proof fn starts_soundly(selection: Selection, pools: [Pool?], cap: Int) {
   require pools.size == selection.offers.size,
     every at in 0..pools.size {
       is_fresh(selection.clustering.groups_at(at), pools[at], selection.offers[at])
     }
 
-  claim are_tracked(selection, pools, selection.top().overload)
+  require all_fit(selection.clustering.sharing.distinct, cap)
+  require every at in 0..pools.size {
+    if pools[at] is some(ones) {
+      ones.size == selection.clustering.groups_at(at)[0].positive_count
+    }
+  }
+
+  claim are_tracked(selection, pools, selection.top().overload, cap)
   claim every entries: Int {
-    if selection.clustering.can_serve(entries) { entries >= selection.top().entries }
+    if selection.clustering.can_serve(entries, cap) { entries >= selection.top().entries }
   }
 
   spec tree = selection.clustering
@@ -102,26 +112,32 @@ proof fn starts_soundly(selection: Selection, pools: [Pool?]) {
 
   prove every entries: Int {
     every limit: Fraction {
-      if tree.can_meet(limit, entries) { entries >= selection.top().entries }
+      if tree.can_meet(limit, entries, cap) { entries >= selection.top().entries }
     }
   } by {
-    top_is_least(selection, limit, entries)
+    top_is_least(selection, limit, entries, cap)
   }
 }
 
 // A better table takes at least as many entries as the one in use, and more unless that's better
 // too.
-proof fn best_is_lowest(selection: Selection, pools: [Pool?], best: Fraction, budget: Int) {
-  require are_tracked(selection, pools, best)
+proof fn best_is_lowest(
+  selection: Selection,
+  pools: [Pool?],
+  best: Fraction,
+  budget: Int,
+  cap: Int,
+) {
+  require are_tracked(selection, pools, best, cap)
   require at_most(best, one)
     or is_no_worse(budget, best, selection.top().entries, selection.top().overload)
-  claim selection.clustering.is_lowest(best, budget)
+  claim selection.clustering.is_lowest(best, budget, cap)
 
-  nothing_beats_one(selection.clustering, best, budget)
+  nothing_beats_one(selection.clustering, best, budget, cap)
   prove every limit: Fraction {
-    if selection.clustering.can_meet(limit, budget) { at_most(best, limit) }
+    if selection.clustering.can_meet(limit, budget, cap) { at_most(best, limit) }
   } by {
-    if not at_most(best, limit) { top_is_least(selection, limit, budget) }
+    if not at_most(best, limit) { top_is_least(selection, limit, budget, cap) }
   }
 }
 
@@ -130,9 +146,10 @@ proof fn tracked_for_a_lower_best(
   pools: [Pool?],
   high: Fraction,
   low: Fraction,
+  cap: Int,
 ) {
-  require are_tracked(selection, pools, high), at_most(low, high)
-  claim are_tracked(selection, pools, low)
+  require are_tracked(selection, pools, high, cap), at_most(low, high)
+  claim are_tracked(selection, pools, low, cap)
 
   prove every limit: Fraction {
     if at_most(high, limit) { at_most(low, limit) }
@@ -140,8 +157,8 @@ proof fn tracked_for_a_lower_best(
 }
 
 // The worst block can't get below the best overload at its present size, either.
-proof fn worst_must_grow(groups: [Group], pool: Pool?, offer: Point?, best: Fraction) {
-  require is_tracked(groups, pool, offer, best), not at_most(best, one)
+proof fn worst_must_grow(groups: [Group], pool: Pool?, offer: Point?, best: Fraction, cap: Int) {
+  require is_tracked(groups, pool, offer, best, cap), not at_most(best, one)
   require offer is some(own) and at_most(best, own.overload)
   claim pool is some(worst) and worst.size > 0 and none_smaller_beats(groups, worst.size + 1, best)
   claim if pool is some(worst) and at_most(best, worst.floor) {
@@ -158,13 +175,52 @@ proof fn worst_must_grow(groups: [Group], pool: Pool?, offer: Point?, best: Frac
   if groups.size == 1 { prove suits(groups, groups[0].weights, one) }
 }
 
+// No block within the cap gets the worst group below the best overload, whatever the budget.
+proof fn cap_holds_the_best(
+  selection: Selection,
+  pools: [Pool?],
+  best: Fraction,
+  budget: Int,
+  cap: Int,
+) {
+  require are_tracked(selection, pools, best, cap), not at_most(best, one)
+  require at_most(best, selection.top().overload)
+  require selection.top().worst < selection.offers.size
+    and selection.offers[selection.top().worst] is some(own)
+    and own.entries >= cap
+    and selection.clustering.clusters[selection.top().worst].halves is none
+  claim selection.clustering.is_lowest(best, budget, cap)
+
+  spec tree = selection.clustering
+  spec at = selection.top().worst
+  spec group = tree.clusters[at].from
+  worst_is_on_offer(selection, 0)
+  worst_must_grow(tree.groups_at(at), pools[at], selection.offers[at], best, cap)
+  prove every limit: Fraction {
+    if not at_most(best, limit) { not tree.can_meet(limit, budget, cap) }
+  } by {
+    prove every rival: List<Int> {
+      if is_within(tree.sharing.distinct[group].weights, rival, limit) { rival.sum() > cap }
+    } by {
+      prove suits(tree.groups_at(at), rival, limit)
+    }
+
+    outgrown_cap_pools_nothing(tree, 0, group, limit, budget, cap)
+  }
+}
+
 // If a budget meets a limit, so does the best of that budget, and of any that's larger.
-internal proof fn lowest_is_below_any_met(clustering: Clustering, lowest: Point, met: Point) {
-  require clustering.is_lowest(lowest.overload, lowest.entries), met.entries <= lowest.entries
-  require clustering.can_meet(met.overload, met.entries)
+internal proof fn lowest_is_below_any_met(
+  clustering: Clustering,
+  lowest: Point,
+  met: Point,
+  cap: Int,
+) {
+  require clustering.is_lowest(lowest.overload, lowest.entries, cap), met.entries <= lowest.entries
+  require clustering.can_meet(met.overload, met.entries, cap)
   claim at_most(lowest.overload, met.overload)
 
-  meets_more_easily(clustering, met.overload, met.entries, met.overload, lowest.entries)
+  meets_more_easily(clustering, met.overload, met.entries, met.overload, lowest.entries, cap)
 }
 
 internal proof fn lowest_for_a_lower_limit(
@@ -172,17 +228,25 @@ internal proof fn lowest_for_a_lower_limit(
   high: Fraction,
   low: Fraction,
   entries: Int,
+  cap: Int,
 ) {
-  require clustering.is_lowest(high, entries), at_most(low, high)
-  claim clustering.is_lowest(low, entries)
+  require clustering.is_lowest(high, entries, cap), at_most(low, high)
+  claim clustering.is_lowest(low, entries, cap)
 }
 
 // The points are the whole trade-off before the next one.
-spec fn leads_up_to(clustering: Clustering, points: [Point], next: Point, goal: Fraction) -> Bool {
+spec fn leads_up_to(
+  clustering: Clustering,
+  points: [Point],
+  next: Point,
+  goal: Fraction,
+  cap: Int,
+) -> Bool {
   if points.size == 0 {
-    not clustering.can_serve(next.entries - 1)
+    not clustering.can_serve(next.entries - 1, cap)
   } else {
-    are_steps(clustering, points, goal) and follows(clustering, points[points.size - 1], next, goal)
+    are_steps(clustering, points, goal, cap)
+      and follows(clustering, points[points.size - 1], next, goal, cap)
   }
 }
 
@@ -193,13 +257,14 @@ proof fn adds_point(
   best: Point,
   point: Point,
   goal: Fraction,
+  cap: Int,
 ) {
-  require leads_up_to(clustering, earlier, best, goal), point.entries == best.entries
+  require leads_up_to(clustering, earlier, best, goal, cap), point.entries == best.entries
   require at_most(point.overload, best.overload), at_most(best.overload, point.overload)
-  require clustering.can_meet(best.overload, best.entries),
-    clustering.is_lowest(best.overload, best.entries)
-  claim are_steps(clustering, earlier + [point], goal)
+  require clustering.can_meet(best.overload, best.entries, cap),
+    clustering.is_lowest(best.overload, best.entries, cap)
+  claim are_steps(clustering, earlier + [point], goal, cap)
 
-  lowest_for_a_lower_limit(clustering, best.overload, point.overload, best.entries)
-  meets_more_easily(clustering, best.overload, best.entries, point.overload, best.entries)
+  lowest_for_a_lower_limit(clustering, best.overload, point.overload, best.entries, cap)
+  meets_more_easily(clustering, best.overload, best.entries, point.overload, best.entries, cap)
 }

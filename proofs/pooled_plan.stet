@@ -77,6 +77,21 @@ proof fn merging_saves_entries(smalls: [List<Int>], merged: Sharing, budget: Int
   }
 }
 
+// Merging only ever divides a block's weights.
+proof fn merging_keeps_the_cap(smalls: [List<Int>], merged: Sharing, cap: Int) {
+  require merged.stands_for(smalls), rules.is_capped(smalls, cap)
+  claim every at in 0..merged.distinct.size { merged.distinct[at].total <= cap } by {
+    spec i = merged.positions.find_where(position => position == at) else 0
+    prove every factor: Int {
+      if rules.is_scaled(smalls[i], merged.distinct[at].weights, factor) {
+        merged.distinct[at].total <= cap
+      }
+    } by {
+      overloads.scaled_sum(smalls[i], merged.distinct[at].weights, factor)
+    }
+  }
+}
+
 // The merged block of each of the caller's groups overloads it just as its weights in the table do.
 spec fn is_merged(precise: Sharing, table: [List<Int>], merged: Sharing) -> Bool {
   merged.positions.size == precise.positions.size and every i in 0..merged.positions.size {

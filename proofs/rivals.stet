@@ -84,6 +84,19 @@ pub proof fn same_caps_fit(groups: [List<Int>], shared: Sharing) {
   claim every cap: Int { members_fit(groups, cap) == all_fit(shared.distinct, cap) }
 }
 
+pub proof fn members_fit_any_table(groups: [List<Int>], entries: Int, cap: Int) {
+  require rules.some_pooled_table_serves(groups, entries, cap)
+  claim members_fit(groups, cap)
+
+  prove every rival: Table {
+    if rival.serves_pooled(groups) and is_capped(rival.blocks, cap) { members_fit(groups, cap) }
+  } by {
+    prove every i in 0..groups.size { groups[i].count(weight => weight > 0) <= cap } by {
+      overloads.sums_of_kept(groups[i], rival.blocks[rival.block_of[i]])
+    }
+  }
+}
+
 pub proof fn same_groups_outgrow(groups: [List<Int>], shared: Sharing, limit: Fraction, cap: Int) {
   require shared.stands_for(groups)
   claim if some_outgrow(shared.distinct, limit, cap) { is_beyond_cap(groups, limit, cap) }

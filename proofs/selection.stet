@@ -6,7 +6,7 @@ part of selection
 import ../clustering { halves_pool, meeting_takes_entries, pools_more_easily, sizes_add_up }
 import ../fraction { at_most_is_transitive }
 import ../pool_rules { has_worst, is_paid_for, suits }
-import ../rules { is_within, reaches, size_of }
+import ../rules { is_capped, is_within, reaches, size_of }
 import ../search_rules { table_is_within, table_reaches }
 import ./overloads { sums_of_kept, within_a_higher_limit }
 
@@ -77,11 +77,17 @@ internal spec fn Selection.is_backed_by(self, blocks: [List<Int>]) -> Bool {
   }
 }
 
-// No cluster has a block within the limit that's better than its offer.
-internal spec fn Selection.misses_nothing(self, limit: Fraction) -> Bool {
+internal spec fn Selection.keeps_to(self, cap: Int) -> Bool {
+  every offer in @offers {
+    if offer is some(own) { own.entries <= cap }
+  }
+}
+
+// No cluster has a block within the limit and the cap that's better than its offer.
+internal spec fn Selection.misses_nothing(self, limit: Fraction, cap: Int) -> Bool {
   every at in 0..@offers.size {
     every rival: List<Int> {
-      if suits(@clustering.groups_at(at), rival, limit) {
+      if suits(@clustering.groups_at(at), rival, limit) and rival.sum() <= cap {
         @offers[at] is some(own) and is_no_worse(own.entries, own.overload, rival.sum(), limit)
       }
     }
@@ -106,20 +112,25 @@ internal proof fn worst_is_on_offer(selection: Selection, at: Int) {
   }
 }
 
-internal proof fn top_is_met(selection: Selection, blocks: [List<Int>]) {
-  require selection.is_backed_by(blocks), selection.top().entries <= Int.max_value()
-  claim selection.clustering.can_meet(selection.top().overload, selection.top().entries)
+internal proof fn top_is_met(selection: Selection, blocks: [List<Int>], cap: Int) {
+  require selection.is_backed_by(blocks),
+    selection.keeps_to(cap),
+    selection.top().entries <= Int.max_value()
+  claim selection.clustering.can_meet(selection.top().overload, selection.top().entries, cap)
 
-  if selection.standings.size > 0 { standing_is_met(selection, blocks, 0) }
+  if selection.standings.size > 0 { standing_is_met(selection, blocks, 0, cap) }
 }
 
-proof fn standing_is_met(selection: Selection, blocks: [List<Int>], at: Int) {
-  require selection.is_backed_by(blocks), 0 <= at < selection.standings.size
+proof fn standing_is_met(selection: Selection, blocks: [List<Int>], at: Int, cap: Int) {
+  require selection.is_backed_by(blocks),
+    selection.keeps_to(cap),
+    0 <= at < selection.standings.size
   require selection.standings[at].entries <= Int.max_value()
   claim selection.clustering.can_pool(
     at,
     selection.standings[at].overload,
     selection.standings[at].entries,
+    cap,
   )
   decreases selection.standings.size - at
 
@@ -128,27 +139,27 @@ proof fn standing_is_met(selection: Selection, blocks: [List<Int>], at: Int) {
   if selection.standings[at].worst != at and tree.clusters[at].halves is some((first, second)) {
     spec a = selection.standings[first]
     spec b = selection.standings[second]
-    standing_is_met(selection, blocks, first)
-    standing_is_met(selection, blocks, second)
-    pools_more_easily(tree, first, a.overload, a.entries, limit, a.entries)
-    pools_more_easily(tree, second, b.overload, b.entries, limit, b.entries)
-    halves_pool(tree, at, limit, a.entries, b.entries)
+    standing_is_met(selection, blocks, first, cap)
+    standing_is_met(selection, blocks, second, cap)
+    pools_more_easily(tree, first, a.overload, a.entries, limit, a.entries, cap)
+    pools_more_easily(tree, second, b.overload, b.entries, limit, b.entries, cap)
+    halves_pool(tree, at, limit, a.entries, b.entries, cap)
   } else {
     prove suits(tree.groups_at(at), blocks[at], limit)
       and blocks[at].sum() == selection.standings[at].entries
   }
 }
 
-internal proof fn top_is_least(selection: Selection, limit: Fraction, entries: Int) {
-  require selection.misses_nothing(limit), selection.clustering.can_meet(limit, entries)
+internal proof fn top_is_least(selection: Selection, limit: Fraction, entries: Int, cap: Int) {
+  require selection.misses_nothing(limit, cap), selection.clustering.can_meet(limit, entries, cap)
   claim is_no_worse(selection.top().entries, selection.top().overload, entries, limit)
 
-  if selection.standings.size > 0 { standing_is_least(selection, 0, limit, entries) }
+  if selection.standings.size > 0 { standing_is_least(selection, 0, limit, entries, cap) }
 }
 
-proof fn standing_is_least(selection: Selection, at: Int, limit: Fraction, entries: Int) {
-  require selection.misses_nothing(limit), 0 <= at < selection.standings.size
-  require selection.clustering.can_pool(at, limit, entries)
+proof fn standing_is_least(selection: Selection, at: Int, limit: Fraction, entries: Int, cap: Int) {
+  require selection.misses_nothing(limit, cap), 0 <= at < selection.standings.size
+  require selection.clustering.can_pool(at, limit, entries, cap)
   claim is_no_worse(
     selection.standings[at].entries,
     selection.standings[at].overload,
@@ -162,12 +173,13 @@ proof fn standing_is_least(selection: Selection, at: Int, limit: Fraction, entri
 
   if tree.clusters[at].halves is some((first, second)) {
     prove every part: Int {
-      if tree.can_pool(first, limit, part) and tree.can_pool(second, limit, entries - part) {
+      if tree.can_pool(first, limit, part, cap)
+          and tree.can_pool(second, limit, entries - part, cap) {
         is_no_worse(chosen.entries, chosen.overload, entries, limit)
       }
     } by {
-      standing_is_least(selection, first, limit, part)
-      standing_is_least(selection, second, limit, entries - part)
+      standing_is_least(selection, first, limit, part, cap)
+      standing_is_least(selection, second, limit, entries - part, cap)
     }
   }
 }
@@ -207,6 +219,17 @@ spec fn Selection.used_by(self, at: Int, group: Int) -> Int {
     @used_by(if group < @clustering.clusters[first].to { first } else { second }, group)
   } else {
     at
+  }
+}
+
+proof fn used_is_on_offer(selection: Selection, at: Int, group: Int) {
+  require 0 <= at < selection.standings.size
+  claim selection.offers[selection.used_by(at, group)] is not none
+  decreases selection.standings.size - at
+
+  if selection.clustering.clusters[at].halves is some((first, second)) {
+    used_is_on_offer(selection, first, group)
+    used_is_on_offer(selection, second, group)
   }
 }
 
