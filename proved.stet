@@ -2,7 +2,8 @@
 // proofs. Overloads and proportions are spelled out again here, so that a slip in rules.stet shows.
 
 import ./clustering {
-  Clustering, any_table_makes_a_choice, apart_is_a_choice, meets_more_easily, serves_with_more,
+  Clustering, any_table_makes_a_choice, apart_is_a_choice, meets_more_easily,
+  meets_within_a_larger_cap, serves_with_more,
 }
 import ./fraction {
   Fraction, at_most, at_most_is_transitive, is_in_lowest_terms, lowest_terms_are_unique,
@@ -13,8 +14,11 @@ import ./proofs/rivals {
   fewest_that_serve, meeting_beats_a_higher_limit, none_beats_the_lowest, only_identical_share,
   same_limits_are_met,
 }
-import ./rules { some_pooled_table_serves, some_table_beats, some_table_meets, some_table_serves }
-import ./smallweights { fit_budget, fit_budget_pooled, fit_tolerance, fit_tolerance_pooled }
+import ./problem { Problem }
+import ./rules {
+  Table, size_of, some_pooled_table_serves, some_table_beats, some_table_meets, some_table_serves,
+}
+import ./smallweights { fit_budget, fit_budget_pooled, fit_tolerance, fit_tolerance_pooled, no_cap }
 
 // So the laws that require `describes` hold of every plan, whichever call made it.
 pub proof fn every_plan_describes_its_groups(
@@ -293,7 +297,7 @@ pub proof fn equality_compares_values(a: Fraction, b: Fraction) {
   if at_most(a, b) and at_most(b, a) { lowest_terms_are_unique(a, b) }
 }
 
-// The rest are about pooled plans. So the laws that require `pools` hold of every one of those.
+// The next are about pooled plans. So the laws that require `pools` hold of every one of those.
 pub proof fn every_pooled_plan_pools_its_groups(
   groups: [List<Int>],
   budget: Int,
@@ -583,6 +587,131 @@ pub proof fn each_pooled_point_is_what_its_budget_gives(
       spec until = if points.get(at + 1) is some(after) { after.entries - 1 } else { budget }
       meets_more_easily(clustered, again.overload, budget, again.overload, until, fitted.cap)
       lowest_terms_are_unique(again.overload, point.overload)
+    }
+  }
+}
+
+// The rest are about the cap, pooled or not.
+spec fn has_no_block_above(fitted: Plan, cap: Int) -> Bool {
+  every block in fitted.blocks { block.weights.sum() <= cap }
+}
+
+pub proof fn no_block_is_above_the_cap(
+  groups: [List<Int>],
+  budget: Int,
+  tolerance: Fraction,
+  cap: Int,
+) {
+  claim if fit_budget(groups, budget, cap) returns fitted { has_no_block_above(fitted, cap) }
+  claim if fit_tolerance(groups, tolerance, cap) returns fitted { has_no_block_above(fitted, cap) }
+  claim if fit_budget_pooled(groups, budget, cap) returns fitted { has_no_block_above(fitted, cap) }
+  claim if fit_tolerance_pooled(groups, tolerance, cap) returns fitted {
+    has_no_block_above(fitted, cap)
+  }
+}
+
+pub proof fn a_larger_cap_is_never_worse(
+  groups: [List<Int>],
+  budget: Int,
+  smaller: Int,
+  larger: Int,
+) {
+  require smaller <= larger
+  claim if fit_budget(groups, budget, smaller) returns before {
+    fit_budget(groups, budget, larger) returns after and not after.overload.exceeds(before.overload)
+  }
+
+  if fit_budget(groups, budget, smaller) returns before
+      and fit_budget(groups, budget, larger) returns after
+      and not at_most(after.overload, before.overload) {
+    plan_is_a_table(before, groups, before.overload, budget)
+    meeting_beats_a_higher_limit(groups, before.overload, after.overload, budget, larger)
+  }
+}
+
+pub proof fn a_larger_pooled_cap_is_never_worse(
+  groups: [List<Int>],
+  budget: Int,
+  smaller: Int,
+  larger: Int,
+) {
+  require smaller <= larger
+  claim if fit_budget_pooled(groups, budget, smaller) returns before {
+    fit_budget_pooled(groups, budget, larger) returns after
+      and not after.overload.exceeds(before.overload)
+  }
+
+  if fit_budget_pooled(groups, budget, smaller) returns before
+      and Clustering(groups) returns clustered {
+    meets_within_a_larger_cap(clustered, before.overload, budget, smaller, larger)
+  }
+}
+
+// A point's size gives just its overload with the same cap, and so does every budget until the next
+// point.
+pub proof fn each_point_is_what_its_budget_gives(
+  groups: [List<Int>],
+  fitted: Plan,
+  at: Size,
+  budget: Int,
+) {
+  require fitted.describes(groups)
+  claim if fitted.trade_off() returns points
+      and points.get(at) is some(point)
+      and (budget == point.entries
+        or (points.get(at + 1) is some(next) and point.entries < budget < next.entries)) {
+    fit_budget(groups, budget, fitted.cap) returns again and again.overload == point.overload
+  }
+
+  the_trade_off_has_just_the_sizes_that_help(groups, fitted, at)
+  if fitted.trade_off() returns points
+      and points.get(at) is some(point)
+      and (budget == point.entries
+        or (points.get(at + 1) is some(next) and point.entries < budget < next.entries))
+      and fit_budget(groups, budget, fitted.cap) returns again {
+    plan_is_a_table(again, groups, again.overload, budget)
+    if not at_most(again.overload, point.overload) {
+      meeting_beats_a_higher_limit(groups, point.overload, again.overload, budget, fitted.cap)
+    } else if not at_most(point.overload, again.overload) {
+      meeting_beats_a_higher_limit(groups, again.overload, point.overload, budget, fitted.cap)
+    } else {
+      lowest_terms_are_unique(again.overload, point.overload)
+    }
+  }
+}
+
+pub proof fn a_cap_below_one_is_refused(
+  groups: [List<Int>],
+  budget: Int,
+  tolerance: Fraction,
+  cap: Int,
+) {
+  require cap < 1, tolerance.numerator >= tolerance.denominator
+  claim fit_budget(groups, budget, cap) fails :cap_below_one
+  claim fit_tolerance(groups, tolerance, cap) fails :cap_below_one
+  claim fit_budget_pooled(groups, budget, cap) fails :cap_below_one
+  claim fit_tolerance_pooled(groups, tolerance, cap) fails :cap_below_one
+}
+
+// So without a cap, the claims about the tables that keep to one are about every table.
+pub proof fn no_cap_rules_out_no_table(groups: [List<Int>], rival: Table) {
+  require rival.serves_pooled(groups), size_of(rival.blocks) <= Int.max_value()
+  claim rules.is_capped(rival.blocks, no_cap)
+}
+
+spec fn is_about_the_cap(refusal: Problem) -> Bool {
+  refusal is :cap_below_one | :cap_too_small(_) | :tolerance_beyond_cap
+}
+
+pub proof fn no_cap_is_never_refused(groups: [List<Int>], budget: Int, tolerance: Fraction) {
+  claim if fit_budget(groups, budget) fails refusal { not is_about_the_cap(refusal) }
+  claim if fit_tolerance(groups, tolerance) fails refusal { not is_about_the_cap(refusal) }
+  claim if fit_budget_pooled(groups, budget) fails refusal { not is_about_the_cap(refusal) }
+  claim if fit_tolerance_pooled(groups, tolerance) fails refusal { not is_about_the_cap(refusal) }
+
+  prove every precise in groups {
+    if rules.is_acceptable(precise) and at_most(fraction.one, tolerance) {
+      rules.is_within(precise, precise, tolerance)
     }
   }
 }

@@ -252,3 +252,43 @@ internal proof fn outgrown_cap_pools_nothing(
     }
   }
 }
+
+proof fn pools_within_a_larger_cap(
+  clustering: Clustering,
+  at: Int,
+  limit: Fraction,
+  entries: Int,
+  smaller: Int,
+  larger: Int,
+) {
+  require clustering.can_pool(at, limit, entries, smaller), smaller <= larger
+  claim clustering.can_pool(at, limit, entries, larger)
+  decreases clustering.clusters.size - at
+
+  if clustering.clusters[at].halves is some((first, second)) {
+    prove every part: Int {
+      if clustering.can_pool(first, limit, part, smaller)
+          and clustering.can_pool(second, limit, entries - part, smaller) {
+        clustering.can_pool(at, limit, entries, larger)
+      }
+    } by {
+      pools_within_a_larger_cap(clustering, first, limit, part, smaller, larger)
+      pools_within_a_larger_cap(clustering, second, limit, entries - part, smaller, larger)
+    }
+  }
+}
+
+internal proof fn meets_within_a_larger_cap(
+  clustering: Clustering,
+  limit: Fraction,
+  entries: Int,
+  smaller: Int,
+  larger: Int,
+) {
+  require clustering.can_meet(limit, entries, smaller), smaller <= larger
+  claim clustering.can_meet(limit, entries, larger)
+
+  if clustering.clusters.size > 0 {
+    pools_within_a_larger_cap(clustering, 0, limit, entries, smaller, larger)
+  }
+}
