@@ -54,7 +54,35 @@ poolings.** The package halves the groups again and again by how alike they are,
 of those clusters get one block. Blocks that come out alike are then merged. So a plan can have
 fewer entries than the budget that it takes to get it, and that budget is the size in its trade-off.
 
+### Capping a block
+A switch may limit each block as well as the whole table. Give a *cap* with a budget or a tolerance,
+pooled or not, and no block will have more entries than that.
+
+```stet
+import local/smallweights { Fraction, fit_budget, fit_tolerance_pooled }
+
+fn main() {
+  plan = fit_budget([[10, 90]], 20, cap: 8)
+  Console.print("{plan.weights(0)} {plan.overload}")  // [1, 7] 5/4
+
+  // With a cap of 5, these would share [2, 1, 2].
+  pooled = fit_tolerance_pooled([[1, 1, 1], [3, 2, 4]], Fraction(6, 5), cap: 4)
+  Console.print("{pooled.blocks.map(block => block.weights)}")  // [[1, 1, 1], [1, 1, 2]]
+}
+```
+
+A block may be smaller than the cap, and entries that wouldn't lower the worst overload are still
+left unused. The plan's trade-off is what smaller budgets would give with the same cap.
+
+| The `Problem` | When a cap causes it |
+|-|-|
+| `cap_below_one` | The cap is below 1. |
+| `cap_too_small(least)` | Some group has more positive weights than the cap. It takes a cap of `least`. |
+| `tolerance_beyond_cap` | Some group needs a larger block to be within the tolerance. A huge budget with the same cap gives the lowest overload that you can have. |
+
 ### The calls
+The first four take a `cap` as a third argument. Its default is `no_cap`.
+
 | Call | What it returns |
 |-|-|
 | `fit_budget(groups, budget)` | The `Plan` with the lowest worst overload that has at most `budget` entries. Entries that wouldn't lower it are left unused. |
@@ -71,7 +99,8 @@ fewer entries than the budget that it takes to get it, and that budget is the si
 
 Precise weights are Ints, so scale decimals first. A call fails with a `Problem` if a weight is
 negative, a sum doesn't fit in an Int, there aren't enough entries to give each positive weight one,
-or the tolerance is below 1. `fit_size` also fails if it has entries to give and no positive weight.
+the tolerance is below 1, or the cap can't be kept. `fit_size` also fails if it has entries to give
+and no positive weight.
 
 demo/main.stet fits a switch's routes into a table, with and without pooling.
 
@@ -85,15 +114,19 @@ if they come from a stranger, limit them yourself. Look at `plan.entries` before
 trade-off can have a point of 40 bytes for each entry.
 
 Give `fit_budget` the room that you really have. Unless the exact weights fit, it tries the whole
-budget, even if the plan that it returns is tiny.
+budget, even if the plan that it returns is tiny. With a cap, it stops once the worst group's block
+has reached that, so a budget that's more than the cap can use takes no longer. A tolerance's search
+stops at the cap too.
 
 All of that goes for the pooled calls too. A pooled budget takes longer: a million entries for 1,000
 unrelated groups of 64 take from one to four seconds, or up to 15 if the weights have 56 bits, and
-their trade-off half as long. 1,000 routes of 20 shapes in 4,096 entries take about 10 ms. A
-pooled tolerance first fits each group alone, so it takes a little longer than `fit_tolerance`.
+their trade-off half as long. 1,000 routes of 20 shapes in 4,096 entries take about 10 ms, with or
+without a cap of 128. A pooled tolerance first fits each group alone, so it takes a little longer
+than `fit_tolerance`.
 
 ## What's proved
-These hold for every input.
+These hold for every input, with a cap or without. Where one compares two calls, they have the same
+cap unless it says otherwise, and where it speaks of other tables, those keep to the cap too.
 
 ### Without pooling
 A table here is any choice of small weights for the groups that you
@@ -131,10 +164,19 @@ gave, that keeps the second rule and in which only identical groups share entrie
 - The trade-off starts at the least budget that's accepted, falls at each point, and ends with the
   first that's as good as the plan. A point's size as the budget gives exactly its overload, and so
   does every budget until the next point.
-- A budget for valid weights is accepted if any table at all would fit it, and a refusal gives the
-  least that would be. What a refusal says of a weight or a tolerance is true. A tolerance's table
-  is only called too large if it is without pooling too.
+- A budget for valid weights and a cap of at least 1 is accepted if any table at all would fit, and
+  one that's too small is refused with the least that would be. What a refusal says of a weight or a
+  tolerance is true. A tolerance's table is only called too large if it is without pooling too.
 - Both calls and `trade_off` always end, and never panic, unless memory runs out.
+
+### With a cap, pooled or not
+- No block has more entries than the cap.
+- If a budget is accepted with one cap, it's accepted with every larger one, and its worst overload
+  is no greater.
+- Each point of the trade-off has just the overload that its size gives as a budget with that cap.
+- A cap below 1 is refused for that, unless the tolerance is below 1 too. What any other refusal
+  says of the cap is true.
+- Giving no cap rules out no table, and never brings a refusal that's about the cap.
 
 The proofs don't limit time or memory. The claims are on the calls in smallweights.stet and
 plan.stet, and their terms are in rules.stet, pool_rules.stet and clustering.stet. proved.stet
@@ -145,12 +187,14 @@ time.
 Tests cover how fractions print and convert to floats, how a problem is worded, and which of several
 is reported. They also compare the three unpooled calls and their trade-off with two models. One
 tries every small table. The other gives the exact blocks, ties and order included, for a budget of
-up to 8,192 entries among 100 groups of up to 64 members. The times above are only measured, and
+up to 8,192 entries among 100 groups of up to 64 members. Both are tried with caps too. That a huge
+budget is answered promptly with a cap is only tested. The times above are only measured, and
 test/pooled_speed.stet allows the routes 2 seconds, and the million pooled entries 30.
 
 How much pooling saves is only tested: the 1,000 routes of 20 shapes are within 3% in 4,096 entries,
-and take at most 2,000 for 5%. Tests also cover who wins a tie in a pooled block, and that a pooled
-tolerance gives the same plan as its point on the trade-off, for tables of up to 50 entries.
+even with a cap of 128, and without one take at most 2,000 for 5%. Tests also cover who wins a tie
+in a pooled block, and that a pooled tolerance gives the same plan as its point on the trade-off,
+for tables of up to 50 entries.
 
 Asking for a group that a plan doesn't have panics, as does a `Fraction` with a negative part or a
 denominator of 0. Those are checked on every call, and tests show each panic.
