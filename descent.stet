@@ -60,7 +60,6 @@ fn Descent.improve(edit self, budget: Int) -> Bool {
   }
 
   while @entries < budget and @best.overload.exceeds(one) {
-    invariant @groups == old @groups and @best == old @best and old @entries <= @entries <= budget
     decreases budget - @entries
 
     proof best_is_lowest(self, @entries)
@@ -98,8 +97,6 @@ fn Descent.grow_worst(edit self) -> Bool {
   @roundings[at].grow()
   @entries += 1
   @overloads.rescore_leader(@roundings[at].overload())
-  prove are_scored(@groups, @roundings, @overloads.scores)
-    and had_to_grow(@roundings, @best.overload)
 
   worst = worst_of(@overloads)
   if not @best.overload.exceeds(worst) { return false }

@@ -158,7 +158,6 @@ fn best_point(clustering: Clustering, budget: Int, cap: Int) -> Point fails Prob
 
   claim if fails refusal { clustering.refuses(budget, refusal, cap) }
 
-  proof serves_with_more(clustering, budget, Int.max_value(), cap)
   var descent = PooledDescent(clustering, cap)
   if budget < descent.best.entries { fail :too_few_entries(descent.best.entries) }
   proof serves_with_more(clustering, descent.best.entries, budget, cap)

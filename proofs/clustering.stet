@@ -236,9 +236,6 @@ internal proof fn outgrown_cap_pools_nothing(
   claim not clustering.can_pool(at, limit, entries, cap)
   decreases clustering.clusters.size - at
 
-  prove clustering.groups_at(at)[group - clustering.clusters[at].from]
-    == clustering.sharing.distinct[group]
-
   if clustering.clusters[at].halves is some((first, second)) {
     prove every part: Int {
       not (clustering.can_pool(first, limit, part, cap)

@@ -162,11 +162,6 @@ proof fn cap_holds_the_best(descent: Descent, at: Int, budget: Int) {
   claim is_lowest(descent.groups, descent.best.overload, budget, descent.cap)
 
   leader_must_grow(descent, at)
-  prove every table: List<List<Int>> {
-    if is_table(descent.groups, table) and is_capped(table, descent.cap) {
-      reaches(descent.groups[at].weights, table[at], descent.best.overload)
-    }
-  }
 }
 
 // The points are the whole trade-off before the next one.

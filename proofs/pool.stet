@@ -99,8 +99,6 @@ proof fn starts_soundly(shares: [Share], counts: [Int], level: Int, peak: Fracti
   require every member in 0..shares.size { is_at_level(shares[member], counts[member], level) }
   claim keeps(shares, counts) and loads_are_within(shares, counts, peak)
   claim is_forced(shares, counts.sum(), peak)
-
-  prove every member in 0..shares.size { load_is_within(shares[member], counts[member], peak) }
 }
 
 proof fn more_entries_reach(share: Share, fewer: Int, more: Int, peak: Fraction) {
@@ -139,7 +137,6 @@ proof fn growing_keeps_the_peak(
     prove every member in 0..shares.size {
       if rival[member] > counts[member] { load_reaches(shares[member], rival[member], grown) }
     } by {
-      prove at_most(scores[member], scores[winner])
       more_entries_reach(shares[member], counts[member] + 1, rival[member], grown)
     }
   }
@@ -232,7 +229,6 @@ proof fn some_group_reaches(
   claim any group in groups { reaches(group.weights, small, overload) }
 
   if small.sum() == 0 {} else {
-    prove some_load_reaches(shares, small, peak)
     prove every member in 0..shares.size {
       every group in groups {
         if load_reaches(shares[member], small[member], peak)

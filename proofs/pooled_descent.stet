@@ -199,12 +199,6 @@ proof fn cap_holds_the_best(
   prove every limit: Fraction {
     if not at_most(best, limit) { not tree.can_meet(limit, budget, cap) }
   } by {
-    prove every rival: List<Int> {
-      if is_within(tree.sharing.distinct[group].weights, rival, limit) { rival.sum() > cap }
-    } by {
-      prove suits(tree.groups_at(at), rival, limit)
-    }
-
     outgrown_cap_pools_nothing(tree, 0, group, limit, budget, cap)
   }
 }

@@ -86,8 +86,6 @@ proof fn merging_keeps_the_cap(smalls: [List<Int>], merged: Sharing, cap: Int) {
       if rules.is_scaled(smalls[i], merged.distinct[at].weights, factor) {
         merged.distinct[at].total <= cap
       }
-    } by {
-      overloads.scaled_sum(smalls[i], merged.distinct[at].weights, factor)
     }
   }
 }

@@ -70,15 +70,6 @@ pub proof fn same_caps_fit(groups: [List<Int>], shared: Sharing) {
   require shared.stands_for(groups)
   claim every i in 0..groups.size {
     groups[i].count(weight => weight > 0) == shared.distinct[shared.positions[i]].positive_count
-  } by {
-    spec reduced = shared.distinct[shared.positions[i]].weights
-    prove every factor: Int {
-      if is_scaled(groups[i], reduced, factor) {
-        groups[i].count(weight => weight > 0) == reduced.count(weight => weight > 0)
-      }
-    } by {
-      scaled_sum(groups[i], reduced, factor)
-    }
   }
 
   claim every cap: Int { members_fit(groups, cap) == all_fit(shared.distinct, cap) }
@@ -87,14 +78,6 @@ pub proof fn same_caps_fit(groups: [List<Int>], shared: Sharing) {
 pub proof fn members_fit_any_table(groups: [List<Int>], entries: Int, cap: Int) {
   require rules.some_pooled_table_serves(groups, entries, cap)
   claim members_fit(groups, cap)
-
-  prove every rival: Table {
-    if rival.serves_pooled(groups) and is_capped(rival.blocks, cap) { members_fit(groups, cap) }
-  } by {
-    prove every i in 0..groups.size { groups[i].count(weight => weight > 0) <= cap } by {
-      overloads.sums_of_kept(groups[i], rival.blocks[rival.block_of[i]])
-    }
-  }
 }
 
 pub proof fn same_groups_outgrow(groups: [List<Int>], shared: Sharing, limit: Fraction, cap: Int) {
@@ -126,9 +109,7 @@ pub proof fn fewest_that_serve(groups: [List<Int>], shared: Sharing) {
   prove every rival: Table {
     if rival.serves(groups) { size_of(rival.blocks) >= fewest }
   } by {
-    spec narrow = narrowed(shared, rival)
     narrowing_is_no_worse(groups, shared, rival, one, Int.max_value())
-    prove every i in 0..narrow.size { shared.distinct[i].positive_count <= narrow[i].sum() }
   }
 
   spec blocks = shared.distinct.map(group => one_each(group.weights))
