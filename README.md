@@ -129,8 +129,8 @@ These hold for every input, with a cap or without. Where one compares two calls,
 cap unless it says otherwise, and where it speaks of other tables, those keep to the cap too.
 
 ### Without pooling
-A table here is any choice of small weights for the groups that you
-gave, that keeps the second rule and in which only identical groups share entries.
+A plan is compared with every table in which each positive weight has an entry, zero weights have
+none, and only identical groups share entries.
 - A plan's entries never exceed the budget, and its overloads never exceed the tolerance.
 - Every positive weight keeps at least one entry, and zero weights get none.
 - The sizes and overloads that are reported are exactly those of the weights.
@@ -146,15 +146,16 @@ gave, that keeps the second rule and in which only identical groups share entrie
   come in the order that their groups first appear.
 - The trade-off runs from the smallest table to the plan's own size and overload. Each point is the
   best for its size, and no size that helps is left out.
-- A call is refused exactly when one of the reasons above holds, and what its `Problem` says is
-  true, such as which weight is negative or how many entries it would take.
-- The three calls and `trade_off` always end, and never panic, unless memory runs out.
+- A call is refused exactly when one of the reasons under "The calls" holds, and what its `Problem`
+  says is true, such as which weight is negative or how many entries it would take.
+- `fit_budget`, `fit_tolerance`, `fit_size` and `trade_off` always end, and never panic, unless
+  memory runs out.
 
 ### With pooling
-- Pooling never costs you. A request that's accepted without it is accepted with it. The same budget
-  has no greater a worst overload, and the same tolerance no larger a table.
-- If a budget is accepted, so is every larger one, and its worst overload is no greater. No entry is
-  spare: a budget below the entries that it used is refused or does worse.
+- A request that's accepted without pooling is accepted with it. Pooling never raises a budget's
+  worst overload, or makes a tolerance's table larger.
+- If a budget is accepted, so is every larger one, and its worst overload is no greater.
+- Once a budget has given a plan, any budget below that plan's entries is refused or does worse.
 - A plan's entries never exceed the budget, and its overloads never exceed the tolerance.
 - Every positive weight keeps at least one entry, and zero weights get none.
 - Each group's overload is exactly that of its block against its own weights, in lowest terms. A
@@ -164,10 +165,15 @@ gave, that keeps the second rule and in which only identical groups share entrie
 - The trade-off starts at the least budget that's accepted, falls at each point, and ends with the
   first that's as good as the plan. A point's size as the budget gives exactly its overload, and so
   does every budget until the next point.
-- A budget for valid weights and a cap of at least 1 is accepted if any table at all would fit, and
-  one that's too small is refused with the least that would be. What a refusal says of a weight or a
-  tolerance is true. A tolerance's table is only called too large if it is without pooling too.
+- With valid weights and a cap of at least 1, a budget is accepted if any table at all would fit. If
+  it's too small, the refusal gives the least budget that would do.
+- What a refusal says of a weight or a tolerance is true. A tolerance's table is only called too
+  large if it is without pooling too.
 - Both calls and `trade_off` always end, and never panic, unless memory runs out.
+
+A pooled plan needn't be the smallest table for its overload, and may even hold a block that it could
+do without. A tolerance's table can grow when you loosen the tolerance or raise the cap. In a shared
+block, a group's heavier member may get fewer entries than a lighter one.
 
 ### With a cap, pooled or not
 - No block has more entries than the cap.
@@ -178,10 +184,11 @@ gave, that keeps the second rule and in which only identical groups share entrie
   says of the cap is true.
 - Giving no cap rules out no table, and never brings a refusal that's about the cap.
 
-The proofs don't limit time or memory. The claims are on the calls in smallweights.stet and
-plan.stet, and their terms are in rules.stet, pool_rules.stet and clustering.stet. proved.stet
-states the promises as a caller sees them, and spells out the arithmetic of an overload a second
-time.
+The proofs don't limit time or memory, and REVIEWS.md has pooled requests that take minutes.
+
+The claims are on the calls in smallweights.stet and plan.stet, and their terms are in rules.stet,
+pool_rules.stet and clustering.stet. proved.stet states the promises as a caller sees them, and
+spells out the arithmetic of an overload a second time.
 
 ## What's only tested, or checked at run time
 Tests cover how fractions print and convert to floats, how a problem is worded, and which of several
