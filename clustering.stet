@@ -144,8 +144,9 @@ fn halve(edit order: [Size], shapes: [Shape], patterns: [Int]) -> List<Cluster> 
   clusters
 }
 
-// Sorts groups of one pattern by the share that they differ in most, and returns how many go in the
-// first half.
+// Sorts groups of one pattern into two halves, and returns how many go in the first. It goes by the
+// member whose cut has the widest gap, and not by the one that varies most, since noise alone can
+// spread a heavy member's shares further than a light member's really differ.
 fn split_by_share(edit order: [Size], shapes: [Shape]) -> Size {
   proved require order.size > 1, patterns_set_lengths(shapes)
   proved require every group in order { group < shapes.size },
@@ -155,27 +156,26 @@ fn split_by_share(edit order: [Size], shapes: [Shape]) -> Size {
     group < shapes.size and shapes[group].pattern == shapes[(old order)[0]].pattern
   }
 
-  member = most_varied_member(order, shapes) else return order.size / 2
-  order.sort_by_int(group => shapes[group].shares[member])
-  best_gap(order.map(group => Int(shapes[group].shares[member])))
+  cuts = List.filled_by(shapes[order[0]].shares.size, member => best_cut(order, shapes, member))
+  widest = cuts.max_by(cut => cut.gap) else return order.size / 2
+  parted = Set.of(widest.smaller_side)
+  order.sort_by_int(group => if parted.has(group) { 0 } else { 1 })
+  if 0 < parted.size < order.size { parted.size } else { order.size / 2 }
 }
 
-// What a pool loses is the difference between shares, and not their ratio.
-fn most_varied_member(order: [Size], shapes: [Shape]) -> Size? {
-  proved require order.size > 0, every group in order { group < shapes.size }
-  proved require every group in order { shapes[group].shares.size == shapes[order[0]].shares.size }
-  claim if result is some(member) { member < shapes[order[0]].shares.size }
+// A way to part some groups by one member's shares. The gap is a difference and not a ratio, since
+// that's what a pool loses.
+data Cut { smaller_side: List<Size>, gap: Int }
 
-  var lowest = copy shapes[order[0]].shares, highest = copy shapes[order[0]].shares
-  for group in order {
-    for member, portion in shapes[group].shares {
-      lowest[member] = min(lowest[member], portion)
-      highest[member] = max(highest[member], portion)
-    }
-  }
+fn best_cut(order: [Size], shapes: [Shape], member: Size) -> Cut {
+  proved require order.size > 1
+  proved require every group in order { group < shapes.size and member < shapes[group].shares.size }
 
-  spreads = List.filled_by(lowest.size, member => highest[member] - lowest[member])
-  spreads.find_max_by(spread => spread)
+  var ranked = order.map(group => (group, shapes[group].shares[member]))
+  ranked.sort_by_int(((_, portion)) => portion)
+  at = best_gap(ranked.map(((_, portion)) => Int(portion)))
+  side = if at <= ranked.size / 2 { ranked[..at] } else { ranked[at..] }
+  Cut { smaller_side: side.map(((group, _)) => group), gap: ranked[at].1 - ranked[at - 1].1 }
 }
 
 // Returns where to cut some sorted keys. A wide gap seldom parts groups that are nearly alike. One
