@@ -5,36 +5,88 @@ import smallweights { Fraction, Plan, fit_budget, fit_budget_pooled, fit_toleran
 data TooSlow { request: Text, took: Duration }
 data Wrong { request: Text }
 
-// The time includes the trade-off's.
 fn timed<E>(request: Str, allowed: Duration, fit: fn() -> Plan fails E) -> Plan {
   start = Clock.monotonic()
   plan = fit()
-  last = plan.trade_off().last()
   took = Clock.monotonic() - start
   Console.print("{request}: {took}")
   if took > allowed { fail TooSlow { request, took } }
-  if last?.overload != plan.overload { fail Wrong { request } }
   plan
 }
 
-fn main() {
+fn timed_with_trade_off<E>(request: Str, allowed: Duration, fit: fn() -> Plan fails E) -> Plan {
+  timed(request, allowed, () => {
+    plan = fit()
+    if plan.trade_off().last()?.overload != plan.overload { fail Wrong { request } }
+    plan
+  })
+}
+
+fn time_measured_routes() {
   routes = List.filled_by(1000, route => List.filled_by(8, member => {
     (3 + (route % 20 + 1) * (member + 1) % 23) * (9901 + route * (member + 3).pow(2) % 199)
   }))
 
-  _ = timed("routes in 4,096", 2s, () => fit_budget_pooled(routes, 4096))
-  _ = timed("routes in 8", 2s, () => fit_budget_pooled(routes, 8))
-  _ = timed("routes within 5%", 2s, () => fit_tolerance_pooled(routes, Fraction(105, 100)))
-  _ = timed("routes in 4,096, capped", 2s, () => fit_budget_pooled(routes, 4096, cap: 128))
-  _ = timed("routes in any budget, capped", 2s, () => {
+  _ = timed_with_trade_off("routes in 4,096", 2s, () => fit_budget_pooled(routes, 4096))
+  _ = timed_with_trade_off("routes in 8", 2s, () => fit_budget_pooled(routes, 8))
+  _ = timed_with_trade_off(
+    "routes within 5%",
+    2s,
+    () => fit_tolerance_pooled(routes, Fraction(105, 100)),
+  )
+  _ = timed_with_trade_off(
+    "routes in 4,096, capped",
+    2s,
+    () => fit_budget_pooled(routes, 4096, cap: 128),
+  )
+  _ = timed_with_trade_off("routes in any budget, capped", 2s, () => {
     fit_budget_pooled(routes, Int.max_value(), cap: 128)
   })
+}
 
+fn time_unrelated_groups() {
   var rng = random.new(1)
   unrelated = List.filled_by(1000, _ => List.filled_by(64, _ => 100 + rng.below(1000)))
   request = "unrelated groups in a million"
-  plan = timed(request, 30s, () => fit_budget_pooled(unrelated, 1_000_000))
+  plan = timed_with_trade_off(request, 30s, () => fit_budget_pooled(unrelated, 1_000_000))
   if plan.entries > 1_000_000 or plan.overload.exceeds(fit_budget(unrelated, 1_000_000).overload) {
     fail Wrong { request }
   }
+}
+
+// As many routes as links. Each route has another weight on a link of its own.
+fn routes_with_own_links(count: Size, own: Int, others: Int) -> List<List<Int>> {
+  List.filled_by(count, route => {
+    List.filled_by(count, link => if link == route { own } else { others })
+  })
+}
+
+fn time_routes_with_own_links() {
+  for (count, others) in [(128, 100), (256, 100), (64, 1000)] {
+    request = "{count} routes with a heavier link in a million"
+    routes = routes_with_own_links(count, others + 1, others)
+    plan = timed(request, 10s, () => fit_budget_pooled(routes, 1_000_000))
+    if plan.blocks.map(block => block.weights) != [List.filled(count, 1)]
+        or plan.overload != Fraction(count * others + 1, count * others) {
+      fail Wrong { request }
+    }
+  }
+
+  budget = "128 routes with a lighter link in a million"
+  best =
+    timed(budget, 10s, () => fit_budget_pooled(routes_with_own_links(128, 999, 1000), 1_000_000))
+  if best.overload.exceeds(Fraction(7_807_939, 7_807_000)) { fail Wrong { request: budget } }
+
+  tolerance = "512 routes with a lighter link within 0.05%"
+  smallest = timed(tolerance, 3s, () => {
+    fit_tolerance_pooled(routes_with_own_links(512, 999, 1000), Fraction(10_005, 10_000))
+  })
+
+  if smallest.entries > 1_048_064 { fail Wrong { request: tolerance } }
+}
+
+fn main() {
+  time_measured_routes()
+  time_unrelated_groups()
+  time_routes_with_own_links()
 }
