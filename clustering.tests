@@ -38,3 +38,28 @@ test "each pattern has a cluster, and so does each distinct group" (drafts: [Few
     expect sharing.distinct[sharing.positions[at]] == group
   }
 }
+
+fn depth_of(clustering: Clustering) -> Int {
+  var depths = List.filled(clustering.clusters.size, 0)
+  for at in 1..depths.size { depths[at] = depths[clustering.clusters[at].parent] + 1 }
+  depths.max() else 0
+}
+
+type Width = Int where 2 <= it <= 64
+type Decay = Int where 0 <= it <= 60
+
+// A search's time grows with this depth. After 16 splits of any kind, it takes 15 more to bring 64
+// groups down to one, if each leaves no more than three quarters.
+test "groups that each stand out from the rest don't make a deep tree" (
+  members: Width,
+  percent_less: Decay,
+) {
+  var groups = List<List<Int>>(), extra = 1 << 56
+  for group in 0..64 {
+    groups.push(List.filled(members, 1 << 55))
+    groups[group][group % members] += extra + group
+    extra -= extra * percent_less / 100
+  }
+
+  expect depth_of(Clustering(groups)) <= 16 + 15
+}

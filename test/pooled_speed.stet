@@ -85,8 +85,41 @@ fn time_routes_with_own_links() {
   if smallest.entries > 1_048_064 { fail Wrong { request: tolerance } }
 }
 
+// How groups differ from the one shape that they're drawn from.
+type Likeness = noisy | heavier_link | lighter_link | heavier_by_any_amount
+
+// The shape's links have round speeds. A small shared block is then hard to beat, so the search has
+// to try every cluster.
+fn draw_alike_groups(edit rng: random.Rng, count: Size, likeness: Likeness) -> List<List<Int>> {
+  shape = List.filled_by(count, _ => (1 + rng.below(2)) * 1_000_000)
+  List.filled_by(count, group => List.filled_by(count, member => {
+    shape[member] + match likeness {
+      :noisy => rng.below(100)
+      :heavier_link => if member == group { 50_000 } else { 0 }
+      :lighter_link => if member == group { -1000 } else { 0 }
+      :heavier_by_any_amount => if member == group { 1 << rng.below(16) } else { 0 }
+    }
+  }))
+}
+
+// Alike groups grow a block for each of the ten or so clusters that they're in, and unrelated ones
+// only their own. The rest of the allowance is for a busy machine.
+fn compare_alike_with_unrelated() {
+  (count, budget) = (200, 500_000)
+  var rng = random.new(2)
+  unrelated = List.filled_by(count, _ => List.filled_by(count, _ => 100_000 + rng.below(1_000_000)))
+  start = Clock.monotonic()
+  _ = fit_budget_pooled(unrelated, budget)
+  allowed = (Clock.monotonic() - start) * 30
+  for likeness in Likeness.all {
+    groups = draw_alike_groups(edit rng, count, likeness)
+    _ = timed("alike groups, {likeness.name}", allowed, () => fit_budget_pooled(groups, budget))
+  }
+}
+
 fn main() {
   time_measured_routes()
   time_unrelated_groups()
   time_routes_with_own_links()
+  compare_alike_with_unrelated()
 }
