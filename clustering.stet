@@ -14,7 +14,17 @@ import ./rules { are_acceptable, is_flaw_in }
 import ./sharing { Sharing, lists_each_once, share }
 
 // A run of the distinct groups. It has halves unless it's a single group.
-internal data Cluster { from: Size, to: Size, parent: Size, halves: (Size, Size)? = none }
+internal data Cluster {
+  from: Size,
+  to: Size,
+  parent: Size,
+  halves: (Size, Size)? = none,
+  leeway: Size = most_lopsided_splits,  // How many more lopsided splits its groups may go through.
+}
+
+// A lopsided split can part a few odd groups from many that are nearly alike. But a search grows a
+// block for each cluster that a group is in, so a long chain of those splits would make it slow.
+const most_lopsided_splits = 16
 
 internal type Clustering {
   // The distinct groups are in an order that makes each cluster a run.
@@ -126,16 +136,19 @@ fn halve(edit order: [Size], shapes: [Shape], patterns: [Int]) -> List<Cluster> 
 
     Cluster { from, to, .. } = clusters[at]
     if to - from > 1 {
+      var leeway = clusters[at].leeway
       middle = from
         + if patterns[from] < patterns[to - 1] {
           best_gap(patterns[from..to])
         } else {
-          split_by_share(edit order[from..to], shapes)
+          half = split_by_share(edit order[from..to], shapes, leeway > 0)
+          if leeway > 0 and is_lopsided(half, to - from) { leeway -= 1 }
+          half
         }
 
       clusters[at].halves = (clusters.size, clusters.size + 1)
-      clusters.push(Cluster { from, to: middle, parent: at })
-      clusters.push(Cluster { from: middle, to, parent: at })
+      clusters.push(Cluster { from, to: middle, parent: at, leeway })
+      clusters.push(Cluster { from: middle, to, parent: at, leeway })
     }
 
     at += 1
@@ -147,7 +160,7 @@ fn halve(edit order: [Size], shapes: [Shape], patterns: [Int]) -> List<Cluster> 
 // Sorts groups of one pattern into two halves, and returns how many go in the first. It goes by the
 // member whose cut has the widest gap, and not by the one that varies most, since noise alone can
 // spread a heavy member's shares further than a light member's really differ.
-fn split_by_share(edit order: [Size], shapes: [Shape]) -> Size {
+fn split_by_share(edit order: [Size], shapes: [Shape], may_be_lopsided: Bool) -> Size {
   proved require order.size > 1, patterns_set_lengths(shapes)
   proved require every group in order { group < shapes.size },
     every group in order { shapes[group].pattern == shapes[order[0]].pattern }
@@ -156,24 +169,44 @@ fn split_by_share(edit order: [Size], shapes: [Shape]) -> Size {
     group < shapes.size and shapes[group].pattern == shapes[(old order)[0]].pattern
   }
 
-  cuts = List.filled_by(shapes[order[0]].shares.size, member => best_cut(order, shapes, member))
-  widest = cuts.max_by(cut => cut.gap) else return order.size / 2
-  parted = Set.of(widest.smaller_side)
+  margin = if may_be_lopsided { 0 } else { order.size / 4 }
+  members = shapes[order[0]].shares.size
+  cuts = List.filled_by(members, member => best_cut(order, shapes, member, margin))
+  parted = first_half(cuts, order.size)
   order.sort_by_int(group => if parted.has(group) { 0 } else { 1 })
   if 0 < parted.size < order.size { parted.size } else { order.size / 2 }
 }
+
+// Returns the groups that the widest cut parts from the rest. If those are few, cuts that are
+// nearly as wide add theirs. Groups that each stand out in a member of their own would otherwise
+// leave one at a time. A much narrower cut is left out, since it may run through groups that are
+// nearly alike.
+fn first_half(take cuts: List<Cut>, count: Size) -> Set<Size> {
+  cuts.sort_with((a, b) => a.gap > b.gap)
+  var parted = Set<Size>()
+  for cut in cuts {
+    if not is_lopsided(parted.size, count) or cut.gap <= cuts[0].gap / 2 { break }
+    parted.extend(cut.smaller_side)
+  }
+
+  parted
+}
+
+// Whether a half of this size has less than a quarter of the groups.
+fn is_lopsided(half: Size, count: Size) -> Bool { half * 4 < count }
 
 // A way to part some groups by one member's shares. The gap is a difference and not a ratio, since
 // that's what a pool loses.
 data Cut { smaller_side: List<Size>, gap: Int }
 
-fn best_cut(order: [Size], shapes: [Shape], member: Size) -> Cut {
-  proved require order.size > 1
+// Each side has more than `margin` groups.
+fn best_cut(order: [Size], shapes: [Shape], member: Size, margin: Size) -> Cut {
+  proved require order.size > 2 * margin + 1
   proved require every group in order { group < shapes.size and member < shapes[group].shares.size }
 
   var ranked = order.map(group => (group, shapes[group].shares[member]))
   ranked.sort_by_int(((_, portion)) => portion)
-  at = best_gap(ranked.map(((_, portion)) => Int(portion)))
+  at = margin + best_gap(ranked[margin..ranked.size - margin].map(((_, portion)) => Int(portion)))
   side = if at <= ranked.size / 2 { ranked[..at] } else { ranked[at..] }
   Cut { smaller_side: side.map(((group, _)) => group), gap: ranked[at].1 - ranked[at - 1].1 }
 }

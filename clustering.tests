@@ -22,6 +22,12 @@ test "groups that are too close to tell apart are halved evenly" {
   expect members(groups)[1].size == 4
 }
 
+test "groups that each stand out in a member of their own leave the rest together" {
+  groups =
+    List.filled_by(32, at => List.filled_by(32, member => if member == at { 101 } else { 100 }))
+  expect members(groups)[1].size == 8
+}
+
 type Tiny = Int where 0 <= it <= 3
 type Few = List<Tiny> where it.size <= 3
 
