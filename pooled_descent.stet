@@ -1,6 +1,6 @@
 // Lowers the worst overload of pooled groups, as descent.stet does for groups that are apart.
 //
-// Every cluster has a block, and the smallest table among those is the one in use. Each entry goes
+// Every cluster has a block, and the smallest table among those is the one in use. New entries go
 // to that table's worst block. A block that outgrows its halves' gives way to them, and comes back
 // if they outgrow it in turn. One that can't grow for the cap gives way for good, and if it has no
 // halves, then nothing can lower the worst overload.
@@ -132,10 +132,28 @@ fn PooledDescent.grow_worst(edit self) {
   )
   edit pool = @pools[at] else panic("an overload above 1 is some block's")
   if pool.size < @cap and @best.overload.exceeds(pool.floor) {
-    pool.grow()
+    grow_toward(edit pool, @best.overload, @cap)
     @selection.set_offer(at, offer_of(@pools[at]))
   } else {
     @selection.set_offer(at, none)
+  }
+}
+
+// Grows a block until it beats the best overload. Offering each size on the way would update every
+// cluster above it each time. It stops after an eighth, since its halves may be smaller by then.
+fn grow_toward(edit pool: Pool, best: Fraction, cap: Int) {
+  proved require 0 < pool.size < cap, none_smaller_beats(pool.groups, pool.size + 1, best)
+  claim pool.groups == old pool.groups and old pool.size < pool.size <= cap
+  claim none_smaller_beats(pool.groups, pool.size, best)
+
+  last_size = pool.size + min(pool.size / 8, cap - pool.size)
+  pool.grow()
+  while pool.size < last_size and not best.exceeds(pool.overload()) {
+    invariant pool.groups == old pool.groups and old pool.size < pool.size <= cap
+    invariant none_smaller_beats(pool.groups, pool.size, best)
+    decreases cap - pool.size
+
+    pool.grow()
   }
 }
 
