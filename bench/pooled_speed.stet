@@ -85,6 +85,35 @@ fn time_routes_with_own_links() {
   if smallest.entries > 1_048_064 { fail Wrong { request: tolerance } }
 }
 
+// Route r has a part of the links' total added to link r + 1. So no block for several of them has
+// an overload below 1 + 1 / parts, give or take the rounding.
+fn routes_apart_by(links: [Int], parts: Int) -> List<List<Int>> {
+  extra = links.sum() / parts
+  List.filled_by(links.size - 1, route => {
+    List.filled_by(links.size, link => links[link] + if link == route + 1 { extra } else { 0 })
+  })
+}
+
+fn time_routes_with_a_light_link() {
+  var links = List.filled_by(128, link => 1_000_000_000 + link.pow(3) * 1_000_003 % 100_000_000)
+  for (light, entries) in [(1000, 16_825_238_765), (1_000_000, 16_825_468)] {
+    links[0] = light
+    request = "routes 5% apart with a link of {light} within 5%"
+    plan =
+      timed(request, 5s, () => fit_tolerance_pooled(routes_apart_by(links, 20), Fraction(105, 100)))
+    if plan.entries > entries { fail Wrong { request } }
+  }
+
+  links[0] = 1000
+  request = "routes 5% apart within 5.01%"
+  plan = timed(
+    request,
+    2s,
+    () => fit_tolerance_pooled(routes_apart_by(links, 20), Fraction(10_501, 10_000)),
+  )
+  if plan.blocks.size != 1 or plan.entries != 132_469_579 { fail Wrong { request } }
+}
+
 // How groups differ from the one shape that they're drawn from.
 type Likeness = noisy | heavier_link | lighter_link | heavier_by_any_amount
 
@@ -121,5 +150,6 @@ fn main() {
   time_measured_routes()
   time_unrelated_groups()
   time_routes_with_own_links()
+  time_routes_with_a_light_link()
   compare_alike_with_unrelated()
 }
