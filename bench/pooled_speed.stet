@@ -114,6 +114,25 @@ fn time_routes_with_a_light_link() {
   if plan.blocks.size != 1 or plan.entries != 132_469_579 { fail Wrong { request } }
 }
 
+// Each family's routes differ by just the tolerance. The light link sets the size at which a search
+// starts, and those sizes are on both sides of the largest that's always tried.
+fn time_families_on_the_edge() {
+  var rng = random.new(3)
+  for size in [20_000, 33_000, 60_000, 70_000, 10_000_000] {
+    parts = 10 + rng.below(100)
+    var routes = List<List<Int>>()
+    while routes.size < 5000 {
+      var links = List.filled_by(4 + rng.below(60), _ => 100_000_000 + rng.below(1_000_000_000))
+      links[0] = links[1..].sum() / size
+      routes.append(routes_apart_by(links, parts))
+    }
+
+    _ = timed("5,000 routes on the edge, with blocks of {size}", 5s, () => {
+      fit_tolerance_pooled(routes, Fraction(parts + 1, parts))
+    })
+  }
+}
+
 // How groups differ from the one shape that they're drawn from.
 type Likeness = noisy | heavier_link | lighter_link | heavier_by_any_amount
 
@@ -151,5 +170,6 @@ fn main() {
   time_unrelated_groups()
   time_routes_with_own_links()
   time_routes_with_a_light_link()
+  time_families_on_the_edge()
   compare_alike_with_unrelated()
 }
