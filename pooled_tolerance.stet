@@ -61,9 +61,9 @@ internal fn smallest_table(clustering: Clustering, tolerance: Fraction, cap: Int
   selection.pooled(blocks)
 }
 
-// A pool whose floor is within 0.001% of the tolerance can take more steps than this, and may never
-// get there. Very uneven weights make `most` too large to wait for, so its groups are left apart.
-const steps_per_member = 100_000
+// A pool whose floor is close to the tolerance may never get there, and very uneven weights make
+// `most` too large to wait for. So only the sizes up to this are all tried.
+const largest_searched = 65_536
 
 // Returns the groups' smallest block within the tolerance, if it finds one of at most `most`
 // entries.
@@ -76,7 +76,10 @@ fn smallest_pool(groups: [Group], tolerance: Fraction, most: Int) -> Pool? {
 
   var pool = try Pool.short_of(groups, tolerance)
   if pool.size > most { return none }
-  last_size = min(most, pool.size + i128(steps_per_member) * pool.counts.size)
+
+  // If the lightest member's one entry is all that makes the block large, then it's no more than an
+  // entry for each member away.
+  last_size = min(most, max(largest_searched, i128(pool.size) + pool.counts.size))
   while pool.overload().exceeds(tolerance) {
     decreases Int.max_value() - pool.size
 
