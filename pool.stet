@@ -150,6 +150,23 @@ internal fn Pool.grow(edit self) {
   )
 }
 
+// Returns false only if growing to `most` entries would never be within the tolerance, which this
+// finds out far sooner. If the entries that the members can tolerate at one size don't fill it,
+// then they fill no smaller size that's above their sum either.
+internal fn Pool.may_reach(self, tolerance: Fraction, most: Int) -> Bool {
+  portions = @shares.map(share => tolerated_portion(share, tolerance))
+  var size = most
+  while size >= @size {
+    decreases size
+
+    tolerated = portions.sum(portion => i128(Int(i128(portion) * size / whole)))
+    if tolerated >= size { return true }
+    size = Int(tolerated)
+  }
+
+  false
+}
+
 // Returns the worst of the groups' overloads. This isn't in lowest terms.
 internal fn Pool.overload(self) -> Fraction {
   claim has_worst(@groups, @counts, result) and none_at_size_beats(@groups, @size, result)
@@ -218,6 +235,14 @@ fn rounded_up(share: Share) -> Int {
   claim covers(share, result)
 
   if share.weight == 0 { 0 } else { Int(whole * share.weight / share.total) + 1 }
+}
+
+type Portion = Int where 0 <= it <= whole
+
+// The most of a block that a member can tolerate, rounded up. It can't have more than all of it.
+fn tolerated_portion(share: Share, tolerance: Fraction) -> Portion {
+  scaled = i128(rounded_up(share)).mul_div(tolerance.numerator, tolerance.denominator, :ceiling)
+  Portion(if scaled is some(portion) and portion < whole { portion } else { whole })
 }
 
 // So many entries, divided by the share. Dividing that by a block's size gives an overload.

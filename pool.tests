@@ -60,3 +60,23 @@ test "starting short of a tolerance skips no block that's within it" (
 
   expect skipped.counts == grown.counts and skipped.overload().compare(grown.overload()) == 0
 }
+
+test "a tolerance that growing reaches is never ruled out" (
+  triples: Triples,
+  steps: u8,
+  spare: u8,
+) {
+  groups = triples.map(((a, b, c)) => weights_of([a, b, c]).map(weight => weight + 1) + [0])
+  start = pool_of(groups) else panic("they may share")
+  var grown = copy start
+  for _ in 0..=steps {
+    expect start.may_reach(grown.overload(), grown.size + spare)
+    grown.grow()
+  }
+}
+
+test "a tolerance is ruled out until the first size that's within it" {
+  pool = pool_of([[1, 1, 1], [3, 2, 4]]) else panic("they may share")
+  expect not pool.may_reach(Fraction(6, 5), 4) and pool.may_reach(Fraction(6, 5), 5)
+  expect pool.may_reach(Fraction(i128.max_value()), Int.max_value())
+}

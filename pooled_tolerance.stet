@@ -79,7 +79,8 @@ fn smallest_pool(groups: [Group], tolerance: Fraction, most: Int) -> Pool? {
 
   // If the lightest member's one entry is all that makes the block large, then it's no more than an
   // entry for each member away.
-  last_size = min(most, max(largest_searched, i128(pool.size) + pool.counts.size))
+  last_size = Int(min(most, max(largest_searched, i128(pool.size) + pool.counts.size)))
+  if not pool.may_reach(tolerance, last_size) { return none }
   while pool.overload().exceeds(tolerance) {
     decreases Int.max_value() - pool.size
 
