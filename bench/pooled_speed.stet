@@ -39,9 +39,27 @@ fn time_measured_routes() {
     2s,
     () => fit_budget_pooled(routes, 4096, cap: 128),
   )
+  _ = timed_with_trade_off("routes within 5%, capped", 2s, () => {
+    fit_tolerance_pooled(routes, Fraction(105, 100), cap: 128)
+  })
+
   _ = timed_with_trade_off("routes in any budget, capped", 2s, () => {
     fit_budget_pooled(routes, Int.max_value(), cap: 128)
   })
+}
+
+fn time_routes_with_light_differences() {
+  routes = List.filled_by(1000, route => List.filled_by(16, member => {
+    weight = if member < 2 { 40 } else { 1 + (route % 30 + 1) * (member + 1) % 31 % 3 }
+    weight * (9901 + route * (member + 3).pow(2) % 199)
+  }))
+
+  for ordered in [routes, routes.reversed(), routes.map(route => route.reversed())] {
+    _ = timed("light differences in 4,096", 2s, () => fit_budget_pooled(ordered, 4096, cap: 128))
+    _ = timed("light differences within 5%", 2s, () => {
+      fit_tolerance_pooled(ordered, Fraction(105, 100), cap: 128)
+    })
+  }
 }
 
 fn time_unrelated_groups() {
@@ -167,6 +185,7 @@ fn compare_alike_with_unrelated() {
 
 fn main() {
   time_measured_routes()
+  time_routes_with_light_differences()
   time_unrelated_groups()
   time_routes_with_own_links()
   time_routes_with_a_light_link()
