@@ -33,7 +33,8 @@
   [1, 1].
 - Weights are whole numbers, and a group's must add up to an Int as they're given. So
   [5 * 10^18, 5 * 10^18] is refused.
-- Spare entries aren't spent unless they lower the worst overload.
+- Without pooling, spare entries aren't spent unless they lower the worst overload. With it, any budget
+  below a plan's entries is refused or does worse, but a smaller table may be as good.
 - Limiting a call's work is left to its caller. But a budget far larger than the cap can use takes no
   longer than one that's just enough.
 - A cap below 1 is refused, even if no group needs an entry.

@@ -54,6 +54,10 @@ poolings.** The package halves the groups again and again by how alike they are,
 of those clusters get one block. Blocks that come out alike are then merged. So a plan can have
 fewer entries than the budget that it takes to get it, and that budget is the size in its trade-off.
 
+A pooled plan may have entries that it could do without. [96, 99], [118, 107] and [117, 92], with a
+budget of 20, get three blocks in 20 entries, where two of those would do as well in 13. All that
+holds is that any budget below the plan's entries is refused or does worse.
+
 ### Capping a block
 A switch may limit each block as well as the whole table. Give a *cap* with a budget or a tolerance,
 pooled or not, and no block will have more entries than that.
@@ -71,8 +75,17 @@ fn main() {
 }
 ```
 
-A block may be smaller than the cap, and entries that wouldn't lower the worst overload are still
-left unused. The plan's trade-off is what smaller budgets would give with the same cap.
+A block may be smaller than the cap. Without pooling, entries that wouldn't lower the worst overload
+are still left unused. The plan's trade-off is what smaller budgets would give with the same cap.
+
+**One group that's held by the cap leaves the others coarse,** pooled or not, since a budget is only
+spent on the worst overload. With a budget of 4,096 and a cap of 128, [1, 10000] can't get below 78.
+So without pooling, it and [10, 90] use just 130 entries, and the second gets [1, 1], an overload of 5.
+If a plan leaves much of your budget unused, `plan.overload_of` shows which group is the worst. You can:
+- Fit that group in a call of its own, and give the others the rest of the budget. [10, 90] then gets
+  [1, 9].
+- Set its tiny weights to 0, if those members can go unused.
+- Raise the cap, if your switch allows it.
 
 | The `Problem` | When a cap causes it |
 |-|-|

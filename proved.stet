@@ -357,7 +357,12 @@ pub proof fn a_larger_pooled_budget_is_never_worse(
   }
 }
 
-pub proof fn no_pooled_entry_is_spare(groups: [List<Int>], budget: Int, smaller: Int, cap: Int) {
+pub proof fn a_budget_below_a_pooled_plan_does_worse(
+  groups: [List<Int>],
+  budget: Int,
+  smaller: Int,
+  cap: Int,
+) {
   claim if fit_budget_pooled(groups, budget, cap) returns fitted
       and smaller < fitted.entries
       and fit_budget_pooled(groups, smaller, cap) returns other {

@@ -21,6 +21,13 @@ test "once the worst block is at the cap, no entries are spent on the others" {
   expect points_of(plan) == "4: 5, 5: 10/3, 6: 5/2, 7: 2, 8: 5/3, 10: 10/7, 11: 5/4"
 }
 
+test "a group that's held by the cap leaves the others coarse, unless it's fitted alone" {
+  together = fit_budget([[1, 10_000], [10, 90]], 4096, cap: 128)
+  expect summary(together) == "[[1, 127], [1, 1]] [0, 1] 10001/128 5"
+  held = fit_budget([[1, 10_000]], 4096, cap: 128)
+  expect fit_budget([[10, 90]], 4096 - held.entries, cap: 128).weights(0) == [1, 9]
+}
+
 test "exact weights that fit the cap are found at once, and ones that don't aren't used" {
   expect fit_budget([[1 << 60, 3]], Int.max_value(), cap: (1 << 60) + 3).weights(0) == [1 << 60, 3]
   expect fit_budget([[1 << 60, 3]], Int.max_value(), cap: 9).weights(0) == [8, 1]

@@ -3,7 +3,7 @@ import smallweights { Fraction, MemberPosition, Point, fit_budget, fit_budget_po
 import ./model
 import ./samples {
   Cap, Crowd, Drafts, crowd_of, expect_true_pooled_plan, groups_of, measured_routes, points_of,
-  summary,
+  ratio_of, summary,
 }
 
 test "groups that are nearly alike fit a budget that they're otherwise refused" {
@@ -40,6 +40,14 @@ test "blocks that come out alike are merged, so a plan can be smaller than its p
   expect summary(plan) == "[[1, 1], [2, 1]] [0, 0, 1] 7/6 15/14 13/12"
   expect plan.entries == 5
   expect plan.trade_off().last() == Point { entries: 7, overload: Fraction(7, 6) }
+}
+
+test "a plan may have a block that it could do without, though a smaller budget does worse" {
+  groups: List<List<Int>> = [[96, 99], [118, 107], [117, 92]]
+  plan = fit_budget_pooled(groups, 20)
+  expect plan.blocks.map(block => block.entries) == [2, 11, 7]
+  expect model.overload(groups[2], plan.weights(1)).is_below(ratio_of(plan.overload))
+  expect fit_budget_pooled(groups, 19).overload.exceeds(plan.overload)
 }
 
 expect fit_budget_pooled([[1, 2], [3, -1]], 0) fails :negative_weight(MemberPosition {
