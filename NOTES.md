@@ -1,12 +1,7 @@
 # Notes
 
 ## Open questions about the spec
-- **What if nothing fits within the cap?** The ticket only names a cap below 1. A group may have more
-  positive weights than the cap, or need a larger block to be within the tolerance. Any plan would
-  then break rule 2, 5 or 10, so it's taken that the request is refused.
-- **May `Problem` gain cases?** It's taken that it may, since that's how a refusal says why. A caller
-  who gives no cap never gets one of the new cases, but a `match` that names every case and has no
-  `else` needs arms for them. Avoiding that would take four more calls, and a second type of failure.
+There are none.
 
 ## Rules that must always hold
 1. My table never has more entries than my budget.
@@ -24,6 +19,7 @@
    it, and with the same tolerance and cap my table is no larger.
 10. No block in my plan has more entries than my cap.
 11. With the same budget, a larger cap never makes my worst overload greater.
+12. Where unrelated groups are pooled in seconds, as many that are nearly alike don't take minutes.
 
 ## Other rules
 - An overload is a ratio: the share of a block's entries that a member gets, divided by the share
@@ -36,7 +32,9 @@
 - Without pooling, spare entries aren't spent unless they lower the worst overload. With it, any budget
   below a plan's entries is refused or does worse, but a smaller table may be as good.
 - Limiting a call's work is left to its caller. But a budget far larger than the cap can use takes no
-  longer than one that's just enough.
+  longer than one that's just enough, which means the number of groups times the cap.
+- A request that nothing within the cap can serve is refused.
+- New reasons for a refusal may be added, so `Problem` may gain cases.
 - A cap below 1 is refused, even if no group needs an entry.
 - A cap that's less than some group's count of positive weights is refused with the least cap that
   would do, which is the greatest such count.
@@ -57,8 +55,7 @@
   7/6 in 5 entries from a budget of 7, but 5/4 from a budget of 5.
 - A pooled tolerance is refused as too large if the table that's found wouldn't fit in an Int before
   its blocks are merged. It's then refused without pooling too.
-- For a tolerance, groups are left apart if 100,000 sizes per member don't give them a block. That
-  takes a tolerance within about 0.001% of the lowest overload that one block could give them.
+- Shapes that differ only in their light members pool as well as others do.
 - When two members have an equal claim on an entry, the earlier one gets it.
 - Blocks come in the order that their groups first appear.
 - A group with no positive weight, such as one whose links are all down, is accepted. It gets no

@@ -58,6 +58,13 @@ A pooled plan may have entries that it could do without. [96, 99], [118, 107] an
 budget of 20, get three blocks in 20 entries, where two of those would do as well in 13. All that
 holds is that any budget below the plan's entries is refused or does worse.
 
+Pooling has these limits too:
+- A plan can get worse if you remove a group, or number the members differently.
+- A tolerance's table can grow if you loosen the tolerance or raise the cap.
+- For a tolerance, the package may give up on a shared block of more than 65,536 entries, and pool
+  its groups in smaller clusters or not at all. It still finds a block that's only so large because
+  its lightest member has to have one entry.
+
 ### Capping a block
 A switch may limit each block as well as the whole table. Give a *cap* with a budget or a tolerance,
 pooled or not, and no block will have more entries than that.
@@ -113,7 +120,7 @@ The first four take a `cap` as a third argument. Its default is `no_cap`.
 Precise weights are Ints, so scale decimals first. A call fails with a `Problem` if a weight is
 negative, a sum doesn't fit in an Int, there aren't enough entries to give each positive weight one,
 the tolerance is below 1, or the cap can't be kept. `fit_size` also fails if it has entries to give
-and no positive weight.
+and no positive weight. New reasons may be added, so give a `match` on a `Problem` an `else`.
 
 demo/main.stet fits a switch's routes into a table, with and without pooling.
 
@@ -128,14 +135,27 @@ trade-off can have a point of 40 bytes for each entry.
 
 Give `fit_budget` the room that you really have. Unless the exact weights fit, it tries the whole
 budget, even if the plan that it returns is tiny. With a cap, it stops once the worst group's block
-has reached that, so a budget that's more than the cap can use takes no longer. A tolerance's search
-stops at the cap too.
+has reached that, so no budget takes longer than one of the number of groups times the cap. A
+tolerance's search stops at the cap too.
 
-All of that goes for the pooled calls too. A pooled budget takes longer: a million entries for 1,000
-unrelated groups of 64 take from one to four seconds, or up to 15 if the weights have 56 bits, and
-their trade-off half as long. 1,000 routes of 20 shapes in 4,096 entries take about 10 ms, with or
-without a cap of 128. A pooled tolerance first fits each group alone, so it takes a little longer
-than `fit_tolerance`.
+That advice goes for the pooled calls too, and they take longer. They first sort the groups into
+clusters, which takes about a microsecond for each weight. Then they search for a block for each
+cluster whose groups are alike enough, and a group is usually in 10 to 20 clusters. A pooled budget's
+trade-off takes about half as long as its plan.
+
+| Groups | Pooled budget | Pooled tolerance |
+|-|-|-|
+| 1,000 routes of 20 or 30 shapes, with a cap of 128 | 15 ms for 4,096 | 10 ms for 5% |
+| 1,000 unrelated groups of 64 | 0.5 s for a million | 0.2 s for 1%, as without pooling |
+| The same, with weights of 56 bits | 2 s | 0.3 s |
+| 1,000 groups of 64 that are nearly alike | 2 s | 0.5 s |
+| The same, with weights of 56 bits | up to 15 s | 2 s |
+| 128 to 512 routes that each stand out on a link of their own | 1 to 2 s | up to 1 s for a million entries |
+
+Where `fit_tolerance` has a long search, a pooled tolerance takes up to about ten times as long. Where
+it answers at once, the ratio can be far higher. The slowest case has a very light link, and routes
+that differ by almost exactly the tolerance. Each shared block may then be grown through tens of
+thousands of sizes, which comes to about 2 ms for each such route.
 
 ## What's proved
 These hold for every input, with a cap or without. Where one compares two calls, they have the same
@@ -184,9 +204,8 @@ none, and only identical groups share entries.
   large if it is without pooling too.
 - Both calls and `trade_off` always end, and never panic, unless memory runs out.
 
-A pooled plan needn't be the smallest table for its overload, and may even hold a block that it could
-do without. A tolerance's table can grow when you loosen the tolerance or raise the cap. In a shared
-block, a group's heavier member may get fewer entries than a lighter one.
+A pooled plan needn't be the smallest table for its overload, and "Pooling" above has its other limits.
+In a shared block, a group's heavier member may get fewer entries than a lighter one.
 
 ### With a cap, pooled or not
 - No block has more entries than the cap.
@@ -197,7 +216,7 @@ block, a group's heavier member may get fewer entries than a lighter one.
   says of the cap is true.
 - Giving no cap rules out no table, and never brings a refusal that's about the cap.
 
-The proofs don't limit time or memory, and REVIEWS.md has pooled requests that take minutes.
+The proofs don't limit time or memory.
 
 The claims are on the calls in smallweights.stet and plan.stet, and their terms are in rules.stet,
 pool_rules.stet and clustering.stet. proved.stet states the promises as a caller sees them, and
@@ -209,12 +228,16 @@ is reported. They also compare the three unpooled calls and their trade-off with
 tries every small table. The other gives the exact blocks, ties and order included, for a budget of
 up to 8,192 entries among 100 groups of up to 64 members. Both are tried with caps too. That a huge
 budget is answered promptly with a cap is only tested. The times above are only measured, and
-test/pooled_speed.stet allows the routes 2 seconds, and the million pooled entries 30.
+test/pooled_speed.sh times the pooled calls. It allows the 1,000 routes 2 seconds, the million entries
+for unrelated groups 30, and routes that stand out or are on the edge of a tolerance from 2 to 10. It
+allows a budget for groups that are nearly alike 30 times as long as for unrelated ones. That no group
+is in a long chain of clusters is only tested, and so is which shared blocks a tolerance finds.
 
-How much pooling saves is only tested: the 1,000 routes of 20 shapes are within 3% in 4,096 entries,
-even with a cap of 128, and without one take at most 2,000 for 5%. Tests also cover who wins a tie
-in a pooled block, and that a pooled tolerance gives the same plan as its point on the trade-off,
-for tables of up to 50 entries.
+How much pooling saves is only tested. With a cap of 128, the 1,000 routes of 20 shapes are within 3%
+in 4,096 entries, and take at most 1,200 for 5%. Routes of 30 shapes that differ only in their light
+members are within 3% in 4,096 too. Routes that are drawn from known shapes, with 1% of noise, do as
+well as those shapes are sure to. Tests also cover who wins a tie in a pooled block, and that a
+pooled tolerance gives the same plan as its point on the trade-off, for tables of up to 50 entries.
 
 Asking for a group that a plan doesn't have panics, as does a `Fraction` with a negative part or a
 denominator of 0. Those are checked on every call, and tests show each panic.

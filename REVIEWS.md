@@ -1,4 +1,6 @@
 # Reviews
+Each review describes the commit that it names. The bugs in the two below have since been mended, and
+README.md and NOTES.md say what holds today.
 
 ## 2027-01-08, at ecf734f
 Two bugs were found, and both are about time. No call panicked, or gave an answer that the spec,
