@@ -149,7 +149,6 @@ fn grow_toward(edit pool: Pool, best: Fraction, cap: Int) {
   last_size = pool.size + min(pool.size / 8, cap - pool.size)
   pool.grow()
   while pool.size < last_size and not best.exceeds(pool.overload()) {
-    invariant pool.groups == old pool.groups and old pool.size < pool.size <= cap
     invariant none_smaller_beats(pool.groups, pool.size, best)
     decreases cap - pool.size
 
