@@ -1,7 +1,7 @@
 import random
 import smallweights { Fraction, MemberPosition, fit_budget, fit_tolerance }
 import ./model
-import ./samples { Drafts, expect_true_plan, groups_of, ratio_of }
+import ./samples { Drafts, expect_true_plan, groups_of, ratio_of, summary }
 
 test "entries go to the group whose overload is worst" {
   plan = fit_budget([[49, 51], [10, 90]], 10)
@@ -13,6 +13,11 @@ test "each group is told its own overload" {
   plan = fit_budget([[49, 51], [48, 52]], 4)
   expect plan.blocks.size == 2
   expect plan.overload_of(0) == Fraction(50, 49) and plan.overload_of(1) == Fraction(25, 24)
+}
+
+test "a tiny weight counts in full, and can take nearly the whole budget" {
+  expect summary(fit_budget([[1, 1_000_000], [10, 90]], 1000))
+    == "[[1, 997], [1, 1]] [0, 1] 1000001/998 5"
 }
 
 test "an entry that would make things worse isn't used" {

@@ -1,4 +1,4 @@
-import smallweights { fit_budget, fit_budget_pooled }
+import smallweights { Fraction, fit_budget, fit_budget_pooled }
 import ./model
 import ./samples { Cap, Drafts, expect_true_plan, groups_of, points_of, ratio_of, summary }
 
@@ -26,6 +26,18 @@ test "a group that's held by the cap leaves the others coarse, unless it's fitte
   expect summary(together) == "[[1, 127], [1, 1]] [0, 1] 10001/128 5"
   held = fit_budget([[1, 10_000]], 4096, cap: 128)
   expect fit_budget([[10, 90]], 4096 - held.entries, cap: 128).weights(0) == [1, 9]
+}
+
+test "a group that's held by the cap may share its block in a pooled plan" {
+  expect summary(fit_budget_pooled([[1, 10_000], [10, 90]], 4096, cap: 128))
+    == "[[1, 127]] [0, 0] 10001/128 635/576"
+}
+
+test "a group is no longer held by the cap once its tiny weight is 0" {
+  groups: List<List<Int>> = [[0, 10_000], [10, 90]]
+  plan = each(fit_budget(groups, 4096, cap: 128), fit_budget_pooled(groups, 4096, cap: 128))
+  expect summary(plan) == "[[0, 1], [1, 9]] [0, 1] 1 1"
+  expect plan.entries == 11 and plan.overload == Fraction(1)
 }
 
 test "exact weights that fit the cap are found at once, and ones that don't aren't used" {

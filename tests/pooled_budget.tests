@@ -50,6 +50,16 @@ test "a plan may have a block that it could do without, though a smaller budget 
   expect fit_budget_pooled(groups, 19).overload.exceeds(plan.overload)
 }
 
+test "removing a group can make a pooled plan worse" {
+  groups: List<List<Int>> = [[11, 2], [2, 5], [10, 2], [7, 4], [12, 3]]
+  plan = fit_budget_pooled(groups, 8)
+  expect summary(plan) == "[[4, 1], [1, 2]] [0, 1, 0, 0, 0] 13/10 7/6 6/5 44/35 1"
+  expect points_of(plan) == "2: 13/4, 3: 7/3, 5: 13/6, 6: 7/4, 7: 13/8, 8: 13/10"
+  fewer = fit_budget_pooled(groups[..4], 8)
+  expect fewer.blocks.map(block => block.weights) == [[3, 1], [1, 1]]
+  expect fewer.overload == Fraction(7, 4)
+}
+
 expect fit_budget_pooled([[1, 2], [3, -1]], 0) fails :negative_weight(MemberPosition {
   group: 1,
   member: 1,

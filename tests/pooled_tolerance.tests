@@ -27,6 +27,23 @@ test "groups are left apart if their one block would be above the cap" {
   expect fit_tolerance_pooled(groups, Fraction(6, 5), cap: 3) fails :tolerance_beyond_cap
 }
 
+test "raising the cap can make a pooled tolerance's table larger" {
+  groups: List<List<Int>> = [
+    [110, 92, 96, 114],
+    [80, 82, 80, 112],
+    [94, 106, 90, 111],
+    [94, 80, 116, 83],
+    [91, 117, 94, 82],
+    [111, 119, 82, 120],
+  ]
+  tight = fit_tolerance_pooled(groups, Fraction(123, 100), cap: 6)
+  expect tight.blocks.map(block => block.weights) == [[1, 1, 1, 1], [1, 2, 1, 2]]
+  expect tight.overload == Fraction(144, 119)
+  loose = fit_tolerance_pooled(groups, Fraction(123, 100), cap: 9)
+  expect loose.blocks.map(block => block.weights) == [[2, 2, 2, 3], [1, 1, 1, 1]]
+  expect loose.overload == Fraction(206, 171)
+}
+
 test "a pool may have no room to spare" {
   expect fit_tolerance_pooled([[49, 51], [51, 49]], Fraction(50, 49)).entries == 2
 }

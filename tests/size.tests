@@ -10,6 +10,10 @@ expect fit_size([7, 7, 7], 5).weights == [2, 2, 1]
 expect fit_size([1, 100, 100], 21).weights == [1, 10, 10]  // [1, 19, 1] has the same overload.
 expect fit_size([0, 0], 0) == Block { weights: [0, 0], entries: 0, overload: Fraction(1) }
 
+test "a member that gets too little doesn't count toward the overload" {
+  expect fit_size([80, 20], 8) == Block { weights: [7, 1], entries: 8, overload: Fraction(35, 32) }
+}
+
 expect fit_size([1, 0, 2], 1) fails :too_few_entries(2)
 expect fit_size([], -1) fails :too_few_entries(0)
 expect fit_size([0], 1) fails :no_positive_weight
