@@ -11,7 +11,7 @@ import ./group { Group }
 import ./pool_rules { have_one_pattern, may_share, suits }
 import ./problem { Problem }
 import ./rules { are_acceptable, is_flaw_in }
-import ./sharing { Sharing, lists_each_once, share }
+import ./sharing { Sharing, lists_each_once }
 
 // A run of the distinct groups. It has halves unless it's a single group.
 internal data Cluster {
@@ -44,7 +44,7 @@ internal fn Clustering.new(groups: [List<Int>]) -> Clustering fails Problem {
     result.sharing.stands_for(groups) and result.sharing.shares_identical(groups)
   }
 
-  sharing = share(groups)
+  sharing = Sharing(groups)
   shapes = shapes_of(sharing.distinct)
   var order = List<Size>.filled_by(shapes.size, at => at)
   spec first = order

@@ -14,8 +14,8 @@ import ./proofs/tables { first_groups_need }
 import ./rounding { Block }
 import ./rules { are_acceptable, has_overload, is_valid_request, is_within, needs }
 import ./search_rules { all_fit, can_meet, is_lowest, is_smallest, some_outgrow, table_is_within }
-import ./selection { Pooled }
-import ./sharing { Sharing, is_in_order, share }
+import ./selection { SelectedTable }
+import ./sharing { Sharing, is_in_order }
 import ./tolerance { smallest_block }
 
 pub type Plan {
@@ -167,18 +167,18 @@ internal fn smallest_plan(take sharing: Sharing, tolerance: Fraction, cap: Int) 
 
 // All the small weights that have the same proportions become one block, even if they're from
 // different clusters.
-internal fn pooled_plan(clustering: Clustering, found: Pooled, cap: Int) -> Plan {
+internal fn pooled_plan(clustering: Clustering, found: SelectedTable, cap: Int) -> Plan {
   proved require found.is_for(clustering, cap), all_fit(clustering.sharing.distinct, cap)
   claim result.is_made_from(clustering) and result.cap == cap and result.entries <= found.entries
   claim at_most(result.overload, found.overload) and at_most(found.overload, result.overload)
   claim result.pooling is some(pooling) and pooling.budget == found.entries
 
   precise = clustering.sharing
-  smalls = precise.positions.map(position => found.table[position])
-  proof dealt_weights_fit(clustering, found.table, smalls, found.overload, found.entries)
-  merged = share(smalls) catch _ { panic("small weights within a budget are acceptable") }
+  smalls = precise.positions.map(position => found.weights[position])
+  proof dealt_weights_fit(clustering, found.weights, smalls, found.overload, found.entries)
+  merged = Sharing(smalls) catch _ { panic("small weights within a budget are acceptable") }
   proof merging_saves_entries(smalls, merged, found.entries)
-  proof merging_keeps_members(clustering, found.table, merged, found.overload)
+  proof merging_keeps_members(clustering, found.weights, merged, found.overload)
   proof merging_keeps_the_cap(smalls, merged, cap)
   proof merged_blocks_differ(smalls, merged)
 
@@ -187,7 +187,7 @@ internal fn pooled_plan(clustering: Clustering, found: Pooled, cap: Int) -> Plan
   overload = worst_of(blocks)
   proof each_block_has_a_worst_group(precise, merged, each_own, blocks)
   proof merging_keeps_the_worst(
-    clustering, found.table, merged, each_own, blocks, found.overload, overload,
+    clustering, found.weights, merged, each_own, blocks, found.overload, overload,
   )
   proof meets_more_easily(clustering, found.overload, found.entries, overload, found.entries, cap)
   proof numbers.sums_by_position(
@@ -261,7 +261,7 @@ fn worst_of(blocks: [Block]) -> Fraction {
 
 // The plan isn't pooled. It gives each group a block that describes it and is the best of its size.
 // Those come in the order that their groups first appear, and there are no others.
-pub spec fn Plan.describes(self, groups: [List<Int>]) -> Bool {
+pub spec fn Plan.is_unpooled_for(self, groups: [List<Int>]) -> Bool {
   @pooling is none
     and is_valid_request(groups, @cap)
     and @sharing.stands_for(groups)
@@ -274,7 +274,7 @@ pub spec fn Plan.describes(self, groups: [List<Int>]) -> Bool {
 }
 
 // The plan is pooled, and tells each group the exact overload of its block. Identical groups share.
-pub spec fn Plan.pools(self, groups: [List<Int>]) -> Bool {
+pub spec fn Plan.is_pooled_for(self, groups: [List<Int>]) -> Bool {
   @pooling is some(pooling)
     and is_valid_request(groups, @cap)
     and Clustering(groups) returns clustered

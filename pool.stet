@@ -14,14 +14,14 @@ import ./pool_rules {
 import ./ranking { Ranking }
 
 // A member's weight, and its group's total.
-data Share { weight: Int, total: Int } where 0 <= weight <= total
+data FairShare { weight: Int, total: Int } where 0 <= weight <= total
 
 internal type Pool {
   internal readonly counts: List<Int>,
   internal readonly size: Int,
   // No block of any size has a lower overload than this.
   internal readonly floor: Fraction,
-  shares: List<Share>,
+  shares: List<FairShare>,
   peak: Fraction,  // The most entries that any member has for its share.
   bids: Ranking,
   internal readonly groups: ProofOnly<List<Group>>,
@@ -74,7 +74,7 @@ internal fn Pool.short_of(groups: [Group], tolerance: Fraction) -> Pool? {
   at_level(groups, shares, low)
 }
 
-fn at_level(groups: [Group], take shares: List<Share>, level: Int) -> Pool {
+fn at_level(groups: [Group], take shares: List<FairShare>, level: Int) -> Pool {
   proved require are_least(groups, shares), level >= 0
   proved require level * first_peak(shares).denominator <= first_peak(shares).numerator
   proved require level == 0 or counts_at(shares, level).sum() <= Int.max_value()
@@ -101,7 +101,7 @@ fn at_level(groups: [Group], take shares: List<Share>, level: Int) -> Pool {
 
 // Gives each member its share of `level` entries, rounded down, but at least one if its weight is
 // positive. Growing one entry at a time would pass through these counts too.
-fn counts_at(shares: [Share], level: Int) -> List<Int> {
+fn counts_at(shares: [FairShare], level: Int) -> List<Int> {
   require level >= 0
   claim result.size == shares.size
   claim every member in 0..shares.size { is_at_level(shares[member], result[member], level) }
@@ -112,7 +112,7 @@ fn counts_at(shares: [Share], level: Int) -> List<Int> {
 }
 
 // The load of the lightest member's one entry, which no block can avoid.
-fn first_peak(shares: [Share]) -> Fraction {
+fn first_peak(shares: [FairShare]) -> Fraction {
   claim is_first_peak(shares, result)
 
   var peak = Fraction.unreduced(0, 1)
@@ -184,7 +184,7 @@ fn overload_at(peak: Fraction, size: Int) -> Fraction {
 }
 
 // Returns none unless the groups have their positive weights in the same positions.
-fn least_shares(groups: [Group]) -> List<Share>? {
+fn least_shares(groups: [Group]) -> List<FairShare>? {
   claim (result is not none) == may_share(groups)
   claim if result is some(least) { are_least(groups, least) }
 
@@ -200,14 +200,14 @@ fn least_shares(groups: [Group]) -> List<Share>? {
   shares
 }
 
-fn shares_of(group: Group) -> List<Share> {
+fn shares_of(group: Group) -> List<FairShare> {
   claim result.size == group.weights.size
   claim every member in 0..result.size { gives(group, member, result[member]) }
 
-  group.weights.map(weight => Share { weight, total: group.total })
+  group.weights.map(weight => FairShare { weight, total: group.total })
 }
 
-fn lesser(a: [Share], b: [Share]) -> List<Share>? {
+fn lesser(a: [FairShare], b: [FairShare]) -> List<FairShare>? {
   claim (result is not none) == are_alike(a, b)
   claim if result is some(least) {
     least.size == a.size and every i in 0..a.size { least[i] == lesser_share(a[i], b[i]) }
@@ -226,12 +226,12 @@ const whole: i128 = 1 << 62
 
 // A block's shares add up to 1, so its overload is at least 1 / the sum of the least shares. Their
 // exact sum could have a huge denominator, so each is rounded up.
-fn floor_of(shares: [Share]) -> Fraction {
+fn floor_of(shares: [FairShare]) -> Fraction {
   sum = shares.sum(share => i128(rounded_up(share)))
   if sum == 0 { one } else { Fraction.unreduced(whole, sum) }
 }
 
-fn rounded_up(share: Share) -> Int {
+fn rounded_up(share: FairShare) -> Int {
   claim covers(share, result)
 
   if share.weight == 0 { 0 } else { Int(whole * share.weight / share.total) + 1 }
@@ -240,20 +240,20 @@ fn rounded_up(share: Share) -> Int {
 type Portion = Int where 0 <= it <= whole
 
 // The most of a block that a member can tolerate, rounded up. It can't have more than all of it.
-fn tolerated_portion(share: Share, tolerance: Fraction) -> Portion {
+fn tolerated_portion(share: FairShare, tolerance: Fraction) -> Portion {
   scaled = i128(rounded_up(share)).mul_div(tolerance.numerator, tolerance.denominator, :ceiling)
   Portion(if scaled is some(portion) and portion < whole { portion } else { whole })
 }
 
 // So many entries, divided by the share. Dividing that by a block's size gives an overload.
-fn load(share: Share, count: Int) -> Fraction {
+fn load(share: FairShare, count: Int) -> Fraction {
   require share.weight > 0, count >= 0
 
   Fraction.unreduced(i128(count) * share.total, share.weight)
 }
 
 // What a member bids for one more entry. A zero weight bids 0, and so never wins.
-fn bid(share: Share, count: Int) -> Fraction {
+fn bid(share: FairShare, count: Int) -> Fraction {
   require count >= 0
 
   if share.weight == 0 { return Fraction.unreduced(0, 1) }

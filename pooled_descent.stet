@@ -13,7 +13,7 @@ import ./fraction { Fraction, at_most, is_in_lowest_terms, one }
 import ./pool { Pool }
 import ./problem { Problem }
 import ./search_rules { all_fit }
-import ./selection { Pooled, Selection }
+import ./selection { Offer, SelectedTable, Selection }
 
 type PooledDescent {
   pools: List<Pool?>,  // For each cluster, unless its groups may not share.
@@ -156,11 +156,11 @@ fn grow_toward(edit pool: Pool, best: Fraction, cap: Int) {
   }
 }
 
-fn offer_of(pool: Pool?) -> Point? {
+fn offer_of(pool: Pool?) -> Offer? {
   claim (result is none) == (pool is none)
   claim if pool is some(grown) and result is some(offer) { is_offered(grown.groups, grown, offer) }
 
-  pool.map(found => Point { entries: found.size, overload: found.overload() })
+  pool.map(found => Offer { entries: found.size, overload: found.overload() })
 }
 
 // Returns the lowest worst overload within the budget, and the least budget that gives it.
@@ -188,7 +188,8 @@ fn best_point(clustering: Clustering, budget: Int, cap: Int) -> Point fails Prob
 // Returns the table with the lowest worst overload within the budget, of those that pool only
 // clusters. `best_point` goes past that table before it knows that there's no better one, so this
 // descends again.
-internal fn best_table(clustering: Clustering, budget: Int, cap: Int) -> Pooled fails Problem {
+internal fn best_table(clustering: Clustering, budget: Int, cap: Int) -> SelectedTable
+    fails Problem {
   proved require all_fit(clustering.sharing.distinct, cap)
   claim succeeds == clustering.can_serve(budget, cap)
   claim if fails refusal { clustering.refuses(budget, refusal, cap) }
@@ -213,7 +214,7 @@ internal fn best_table(clustering: Clustering, budget: Int, cap: Int) -> Pooled 
   }
 
   proof lowest_for_a_lower_limit(clustering, goal.overload, descent.best.overload, budget, cap)
-  descent.selection.pooled(descent.pools.map(pool => pool?.counts else []))
+  descent.selection.table(descent.pools.map(pool => pool?.counts else []))
 }
 
 // Returns each budget that does better than every smaller one, until one is as good as the goal.

@@ -3,19 +3,18 @@
 part proofs/pooled_tolerance
 
 import ./clustering { Clustering }
-import ./descent { Point }
 import ./fraction { Fraction, at_most, one }
 import ./group { Group }
 import ./pool { Pool }
 import ./pool_rules { has_worst }
 import ./problem { Problem }
 import ./search_rules { can_meet, is_smallest, some_outgrow, table_is_within }
-import ./selection { Pooled, Selection }
+import ./selection { Offer, SelectedTable, Selection }
 import ./tolerance { smallest_block }
 
 // Starts with the groups apart, and pools each cluster whose own block is no larger than its
 // halves' or the cap. If a group has no block of its own within the cap, it has none to share.
-internal fn smallest_table(clustering: Clustering, tolerance: Fraction, cap: Int) -> Pooled
+internal fn smallest_table(clustering: Clustering, tolerance: Fraction, cap: Int) -> SelectedTable
     fails Problem {
   proved require at_most(one, tolerance)
   claim if fails refusal {
@@ -30,7 +29,7 @@ internal fn smallest_table(clustering: Clustering, tolerance: Fraction, cap: Int
       and is_smallest(clustering.sharing.distinct, tolerance, result.entries, cap)
   }
 
-  var blocks = List<List<Int>>(), offers = List<Point?>()
+  var blocks = List<List<Int>>(), offers = List<Offer?>()
   for at, cluster in clustering.clusters {
     invariant offers.size == at and are_tolerable(clustering, tolerance, blocks, offers, cap)
 
@@ -38,7 +37,7 @@ internal fn smallest_table(clustering: Clustering, tolerance: Fraction, cap: Int
       block = smallest_block(clustering.sharing.distinct[cluster.from], tolerance, cap)
         else fail :tolerance_beyond_cap
       blocks.push(block.weights)
-      offers.push(Point { entries: block.entries, overload: block.overload })
+      offers.push(Offer { entries: block.entries, overload: block.overload })
     } else {
       blocks.push([])
       offers.push(none)
@@ -53,12 +52,12 @@ internal fn smallest_table(clustering: Clustering, tolerance: Fraction, cap: Int
     most = Int(min(selection.standings[at].entries, cap))
     pool = smallest_pool(clustering.groups_of(at), tolerance, most) else continue
     blocks[at] = pool.counts
-    selection.set_offer(at, Point { entries: pool.size, overload: pool.overload() })
+    selection.set_offer(at, Offer { entries: pool.size, overload: pool.overload() })
   }
 
   proof top_is_tolerable(selection, tolerance, blocks, cap)
   if selection.top().entries > Int.max_value() { fail :table_too_large }
-  selection.pooled(blocks)
+  selection.table(blocks)
 }
 
 // A pool whose floor is close to the tolerance may never get there, and very uneven weights make

@@ -20,7 +20,7 @@ import ./rules {
 }
 import ./smallweights { fit_budget, fit_budget_pooled, fit_tolerance, fit_tolerance_pooled, no_cap }
 
-// So the laws that require `describes` hold of every plan, whichever call made it.
+// So the laws that require `is_unpooled_for` hold of every plan, whichever call made it.
 pub proof fn every_plan_describes_its_groups(
   groups: [List<Int>],
   budget: Int,
@@ -28,11 +28,11 @@ pub proof fn every_plan_describes_its_groups(
   cap: Int,
 ) {
   claim if fit_budget(groups, budget, cap) returns fitted {
-    fitted.describes(groups) and fitted.cap == cap
+    fitted.is_unpooled_for(groups) and fitted.cap == cap
   }
 
   claim if fit_tolerance(groups, tolerance, cap) returns fitted {
-    fitted.describes(groups) and fitted.cap == cap
+    fitted.is_unpooled_for(groups) and fitted.cap == cap
   }
 }
 
@@ -48,7 +48,7 @@ pub proof fn only_zero_weights_get_no_entries(
   group: Size,
   member: Size,
 ) {
-  require fitted.describes(groups), group < groups.size, member < groups[group].size
+  require fitted.is_unpooled_for(groups), group < groups.size, member < groups[group].size
   claim fitted.group_count() == groups.size and fitted.weights(group).size == groups[group].size
   claim if groups[group][member] == 0 {
     fitted.weights(group)[member] == 0
@@ -66,7 +66,7 @@ spec fn excess(precise: [Int], small: [Int], member: Int, limit: Fraction) -> In
 }
 
 pub proof fn a_blocks_overload_is_exact(groups: [List<Int>], fitted: Plan, group: Size) {
-  require fitted.describes(groups), group < groups.size
+  require fitted.is_unpooled_for(groups), group < groups.size
 
   spec precise = groups[group]
   spec block = fitted.blocks[fitted.block_of(group)]
@@ -91,7 +91,7 @@ pub proof fn a_blocks_overload_is_exact(groups: [List<Int>], fitted: Plan, group
 }
 
 pub proof fn a_plans_overload_is_its_worst_groups(groups: [List<Int>], fitted: Plan) {
-  require fitted.describes(groups), groups.size > 0
+  require fitted.is_unpooled_for(groups), groups.size > 0
   claim every group in 0..groups.size {
     not fitted.blocks[fitted.block_of(group)].overload.exceeds(fitted.overload)
   }
@@ -172,14 +172,14 @@ pub proof fn a_tolerance_that_a_plan_meets_takes_no_more_entries(
   fitted: Plan,
   tolerance: Fraction,
 ) {
-  require fitted.describes(groups), not fitted.overload.exceeds(tolerance)
+  require fitted.is_unpooled_for(groups), not fitted.overload.exceeds(tolerance)
   claim fit_tolerance(groups, tolerance, fitted.cap).entries <= fitted.entries
 
   plan_is_a_table(fitted, groups, tolerance, fitted.entries)
 }
 
 pub proof fn just_the_identical_groups_share(groups: [List<Int>], fitted: Plan, a: Size, b: Size) {
-  require fitted.describes(groups), a < groups.size, b < groups.size
+  require fitted.is_unpooled_for(groups), a < groups.size, b < groups.size
   claim (fitted.block_of(a) == fitted.block_of(b))
     == (groups[a].size == groups[b].size
       and (groups[a].sum() == 0) == (groups[b].sum() == 0)
@@ -191,7 +191,7 @@ pub proof fn just_the_identical_groups_share(groups: [List<Int>], fitted: Plan, 
 }
 
 pub proof fn each_block_is_used_and_paid_for_once(groups: [List<Int>], fitted: Plan) {
-  require fitted.describes(groups)
+  require fitted.is_unpooled_for(groups)
   claim fitted.entries == fitted.blocks.sum(block => block.weights.sum())
   claim every at in 0..fitted.blocks.size {
     any group in 0..groups.size { fitted.block_of(group) == at }
@@ -203,7 +203,7 @@ pub proof fn blocks_come_in_the_order_of_their_groups(
   fitted: Plan,
   group: Size,
 ) {
-  require fitted.describes(groups), group < groups.size
+  require fitted.is_unpooled_for(groups), group < groups.size
   claim every at in 0..fitted.block_of(group) {
     any earlier in 0..group { fitted.block_of(earlier) == at }
   }
@@ -218,7 +218,7 @@ pub proof fn the_earlier_member_wins_a_tie(
   earlier: Size,
   later: Size,
 ) {
-  require fitted.describes(groups), group < groups.size, earlier < later < groups[group].size
+  require fitted.is_unpooled_for(groups), group < groups.size, earlier < later < groups[group].size
 
   spec small = fitted.weights(group)
 
@@ -235,7 +235,7 @@ pub proof fn no_member_is_more_than_an_entry_behind_another(
   member: Size,
   other: Size,
 ) {
-  require fitted.describes(groups), group < groups.size
+  require fitted.is_unpooled_for(groups), group < groups.size
   require member < groups[group].size, other < groups[group].size
 
   spec precise = groups[group]
@@ -253,7 +253,7 @@ pub proof fn the_trade_off_runs_from_the_smallest_table_to_the_plan(
   groups: [List<Int>],
   fitted: Plan,
 ) {
-  require fitted.describes(groups)
+  require fitted.is_unpooled_for(groups)
   claim if fitted.trade_off() returns points {
     points.last() is some(last)
       and last.entries == fitted.entries
@@ -270,7 +270,7 @@ pub proof fn the_trade_off_has_just_the_sizes_that_help(
   fitted: Plan,
   at: Size,
 ) {
-  require fitted.describes(groups)
+  require fitted.is_unpooled_for(groups)
   claim if fitted.trade_off() returns points and points.get(at) is some(point) {
     some_table_meets(groups, point.overload, point.entries, fitted.cap)
       and if points.get(at + 1) is some(next) {
@@ -297,7 +297,8 @@ pub proof fn equality_compares_values(a: Fraction, b: Fraction) {
   if at_most(a, b) and at_most(b, a) { lowest_terms_are_unique(a, b) }
 }
 
-// The next are about pooled plans. So the laws that require `pools` hold of every one of those.
+// The next are about pooled plans. So the laws that require `is_pooled_for` hold of every one of
+// those.
 pub proof fn every_pooled_plan_pools_its_groups(
   groups: [List<Int>],
   budget: Int,
@@ -305,11 +306,11 @@ pub proof fn every_pooled_plan_pools_its_groups(
   cap: Int,
 ) {
   claim if fit_budget_pooled(groups, budget, cap) returns fitted {
-    fitted.pools(groups) and fitted.cap == cap
+    fitted.is_pooled_for(groups) and fitted.cap == cap
   }
 
   claim if fit_tolerance_pooled(groups, tolerance, cap) returns fitted {
-    fitted.pools(groups) and fitted.cap == cap
+    fitted.is_pooled_for(groups) and fitted.cap == cap
   }
 }
 
@@ -410,7 +411,7 @@ pub proof fn only_zero_weights_get_no_pooled_entries(
   group: Size,
   member: Size,
 ) {
-  require fitted.pools(groups), group < groups.size, member < groups[group].size
+  require fitted.is_pooled_for(groups), group < groups.size, member < groups[group].size
   claim fitted.group_count() == groups.size and fitted.weights(group).size == groups[group].size
   claim if groups[group][member] == 0 {
     fitted.weights(group)[member] == 0
@@ -420,7 +421,7 @@ pub proof fn only_zero_weights_get_no_pooled_entries(
 }
 
 pub proof fn a_pooled_groups_overload_is_exact(groups: [List<Int>], fitted: Plan, group: Size) {
-  require fitted.pools(groups), group < groups.size
+  require fitted.is_pooled_for(groups), group < groups.size
 
   spec precise = groups[group]
   spec small = fitted.weights(group)
@@ -445,7 +446,7 @@ pub proof fn a_pooled_blocks_overload_is_its_worst_groups(
   fitted: Plan,
   at: Size,
 ) {
-  require fitted.pools(groups), at < fitted.blocks.size
+  require fitted.is_pooled_for(groups), at < fitted.blocks.size
   claim fitted.blocks[at].entries == fitted.blocks[at].weights.sum()
   claim every group in 0..groups.size {
     if fitted.block_of(group) == at {
@@ -459,7 +460,7 @@ pub proof fn a_pooled_blocks_overload_is_its_worst_groups(
 }
 
 pub proof fn a_pooled_plans_overload_is_its_worst_blocks(groups: [List<Int>], fitted: Plan) {
-  require fitted.pools(groups), groups.size > 0
+  require fitted.is_pooled_for(groups), groups.size > 0
   claim fitted.entries == fitted.blocks.sum(block => block.weights.sum())
   claim every block in fitted.blocks { not block.overload.exceeds(fitted.overload) }
   claim any block in fitted.blocks { block.overload == fitted.overload }
@@ -484,14 +485,14 @@ pub proof fn identical_groups_share_a_pooled_block(
   a: Size,
   b: Size,
 ) {
-  require fitted.pools(groups), a < groups.size, b < groups.size
+  require fitted.is_pooled_for(groups), a < groups.size, b < groups.size
   claim if have_the_same_proportions(groups[a], groups[b]) {
     fitted.block_of(a) == fitted.block_of(b)
   }
 }
 
 pub proof fn no_two_pooled_blocks_are_alike(groups: [List<Int>], fitted: Plan, a: Size, b: Size) {
-  require fitted.pools(groups), b < a < fitted.blocks.size
+  require fitted.is_pooled_for(groups), b < a < fitted.blocks.size
   claim not have_the_same_proportions(fitted.blocks[a].weights, fitted.blocks[b].weights)
 }
 
@@ -500,7 +501,7 @@ pub proof fn pooled_blocks_come_in_the_order_of_their_groups(
   fitted: Plan,
   group: Size,
 ) {
-  require fitted.pools(groups), group < groups.size
+  require fitted.is_pooled_for(groups), group < groups.size
   claim every at in 0..fitted.block_of(group) {
     any earlier in 0..group { fitted.block_of(earlier) == at }
   }
@@ -548,7 +549,7 @@ pub proof fn the_pooled_trade_off_runs_from_the_smallest_table_to_the_plan(
   fitted: Plan,
   budget: Int,
 ) {
-  require fitted.pools(groups)
+  require fitted.is_pooled_for(groups)
   claim if fitted.trade_off() returns points {
     points.last() is some(last)
       and not last.overload.exceeds(fitted.overload)
@@ -574,7 +575,7 @@ pub proof fn each_pooled_point_is_what_its_budget_gives(
   at: Size,
   budget: Int,
 ) {
-  require fitted.pools(groups)
+  require fitted.is_pooled_for(groups)
   claim if fitted.trade_off() returns points
       and points.get(at) is some(point)
       and (budget == point.entries
@@ -660,7 +661,7 @@ pub proof fn each_point_is_what_its_budget_gives(
   at: Size,
   budget: Int,
 ) {
-  require fitted.describes(groups)
+  require fitted.is_unpooled_for(groups)
   claim if fitted.trade_off() returns points
       and points.get(at) is some(point)
       and (budget == point.entries

@@ -3,8 +3,10 @@
 part proofs/selection
 
 import ./clustering { Cluster, Clustering, is_halved }
-import ./descent { Point }
 import ./fraction { Fraction, at_most, one }
+
+// The size and overload of one block that all of a cluster's groups could use.
+internal data Offer { entries: Int, overload: Fraction }
 
 // The smallest table for a cluster's groups, and of those the one with the lowest overload.
 internal data Standing {
@@ -13,27 +15,27 @@ internal data Standing {
   worst: Size,  // The cluster whose block has that overload.
 }
 
-// What a search found.
-internal data Pooled {
-  table: List<List<Int>>,  // Each distinct group's small weights.
-  entries: Int,            // Each cluster's block is counted once.
-  overload: Fraction,      // This isn't in lowest terms.
+// What a pooled search found.
+internal data SelectedTable {
+  weights: List<List<Int>>,  // Each distinct group's small weights.
+  entries: Int,              // Each cluster's block is counted once.
+  overload: Fraction,        // This isn't in lowest terms.
 }
 
 // The table pools only clusters, keeps to the cap, and has just that overload in no more than those
 // entries.
-internal spec fn Pooled.is_for(self, clustering: Clustering, cap: Int) -> Bool {
-  table_is_within(clustering.sharing.distinct, @table, @overload)
-    and table_reaches(clustering.sharing.distinct, @table, @overload)
-    and is_paid_for(@table, @entries)
-    and is_capped(@table, cap)
+internal spec fn SelectedTable.is_for(self, clustering: Clustering, cap: Int) -> Bool {
+  table_is_within(clustering.sharing.distinct, @weights, @overload)
+    and table_reaches(clustering.sharing.distinct, @weights, @overload)
+    and is_paid_for(@weights, @entries)
+    and is_capped(@weights, cap)
     and clustering.can_meet(@overload, @entries, cap)
 }
 
 internal type Selection {
   internal readonly clustering: Clustering,
-  // The size and overload of each cluster's own block. A single group always has one.
-  internal readonly offers: List<Point?>,
+  // For each cluster that has a block of its own, as a single group always does.
+  internal readonly offers: List<Offer?>,
   internal readonly standings: List<Standing>,
 }
   claim @offers.size == @standings.size == @clustering.clusters.size
@@ -43,7 +45,7 @@ internal type Selection {
         and is_settled(@clustering.clusters[at], at, @offers[at], @standings, @standings[at])
     }
 
-internal fn Selection.new(take clustering: Clustering, take offers: List<Point?>) -> Selection {
+internal fn Selection.new(take clustering: Clustering, take offers: List<Offer?>) -> Selection {
   proved require offers.size == clustering.clusters.size
   proved require every at in 0..offers.size { is_offer_for(clustering.clusters[at], offers[at]) }
   claim result.clustering == old clustering and result.offers == old offers
@@ -66,7 +68,7 @@ internal fn Selection.top(self) -> Standing {
   @standings.first() else Standing { entries: 0, overload: one, worst: 0 }
 }
 
-internal fn Selection.set_offer(edit self, cluster: Size, offer: Point?) {
+internal fn Selection.set_offer(edit self, cluster: Size, offer: Offer?) {
   proved require cluster < @offers.size, is_offer_for(@clustering.clusters[cluster], offer)
   claim @clustering == old @clustering and @offers == (old @offers).with_item_at(cluster, offer)
 
@@ -88,7 +90,7 @@ internal fn Selection.set_offer(edit self, cluster: Size, offer: Point?) {
 }
 
 // Returns the table that's selected, given each cluster's own block.
-internal fn Selection.pooled(self, blocks: [List<Int>]) -> Pooled {
+internal fn Selection.table(self, blocks: [List<Int>]) -> SelectedTable {
   proved require @is_backed_by(blocks), @top().entries <= Int.max_value()
   claim every cap: Int {
     if @keeps_to(cap) { result.is_for(@clustering, cap) }
@@ -109,7 +111,7 @@ internal fn Selection.pooled(self, blocks: [List<Int>]) -> Pooled {
     }
   }
 
-  Pooled { table, entries: Int(@top().entries), overload: @top().overload }
+  SelectedTable { weights: table, entries: Int(@top().entries), overload: @top().overload }
 }
 
 fn Selection.cluster_of(self, group: Size) -> Size {
@@ -126,7 +128,7 @@ fn Selection.cluster_of(self, group: Size) -> Size {
   at
 }
 
-fn standing(clusters: [Cluster], at: Size, offer: Point?, standings: [Standing]) -> Standing {
+fn standing(clusters: [Cluster], at: Size, offer: Offer?, standings: [Standing]) -> Standing {
   proved require at < clusters.size == standings.size,
     is_halved(clusters, at),
     is_offer_for(clusters[at], offer)
@@ -144,7 +146,7 @@ fn standing(clusters: [Cluster], at: Size, offer: Point?, standings: [Standing])
   if is_as_good { alone(own, at) } else { apart }
 }
 
-fn alone(offer: Point, cluster: Size) -> Standing {
+fn alone(offer: Offer, cluster: Size) -> Standing {
   Standing { entries: offer.entries, overload: offer.overload, worst: cluster }
 }
 

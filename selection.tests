@@ -1,5 +1,5 @@
-fn offer_of(entries: Int, tenths: Int) -> Point? {
-  Point { entries, overload: Fraction(10 + tenths, 10) }
+fn offer_of(entries: Int, tenths: Int) -> Offer? {
+  Offer { entries, overload: Fraction(10 + tenths, 10) }
 }
 
 test "a cluster's own block is chosen if it's smaller, or the same size and no worse" {

@@ -10,7 +10,7 @@ internal data Sharing {
   positions: List<Size>,  // For each of the caller's groups, where it is in `distinct`.
 }
 
-internal fn share(groups: [List<Int>]) -> Sharing fails Problem {
+internal fn Sharing.new(groups: [List<Int>]) -> Sharing fails Problem {
   claim succeeds == every precise in groups { is_acceptable(precise) }
   claim if fails refusal { is_flaw_in(groups, refusal) }
   claim if succeeds {

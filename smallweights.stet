@@ -22,7 +22,7 @@ import ./rules {
   some_table_meets, some_table_serves,
 }
 import ./search_rules
-import ./sharing { Sharing, share }
+import ./sharing { Sharing }
 
 pub type Fraction = fraction.Fraction
 pub type Problem = problem.Problem
@@ -41,7 +41,7 @@ pub fn fit_budget(groups: [List<Int>], budget: Int, cap: Int = no_cap) -> Plan f
   claim never panics
   claim terminates
   claim if succeeds {
-    result.describes(groups) and result.cap == cap and result.entries <= budget
+    result.is_unpooled_for(groups) and result.cap == cap and result.entries <= budget
   }
 
   claim if succeeds { not some_table_beats(groups, result.overload, budget, cap) }
@@ -63,7 +63,7 @@ pub fn fit_budget(groups: [List<Int>], budget: Int, cap: Int = no_cap) -> Plan f
   }
 
   if cap < 1 { fail :cap_below_one }
-  sharing = share(groups)
+  sharing = Sharing(groups)
   proof rivals.same_caps_fit(groups, sharing)
   check_room_for_members(sharing, cap)
   proof rivals.fewest_that_serve(groups, sharing)
@@ -89,7 +89,7 @@ pub fn fit_tolerance(groups: [List<Int>], tolerance: Fraction, cap: Int = no_cap
   claim never panics
   claim terminates
   claim if succeeds {
-    result.describes(groups) and result.cap == cap and at_most(result.overload, tolerance)
+    result.is_unpooled_for(groups) and result.cap == cap and at_most(result.overload, tolerance)
   }
 
   claim if succeeds {
@@ -113,7 +113,7 @@ pub fn fit_tolerance(groups: [List<Int>], tolerance: Fraction, cap: Int = no_cap
 
   if fraction.one.exceeds(tolerance) { fail :tolerance_below_one }
   if cap < 1 { fail :cap_below_one }
-  sharing = share(groups)
+  sharing = Sharing(groups)
   proof rivals.same_caps_fit(groups, sharing)
   check_room_for_members(sharing, cap)
   proof rivals.same_limits_are_met(groups, sharing, tolerance, Int.max_value(), cap)
@@ -131,7 +131,7 @@ pub fn fit_budget_pooled(groups: [List<Int>], budget: Int, cap: Int = no_cap) ->
   claim never panics
   claim terminates
   claim if succeeds {
-    result.pools(groups) and result.cap == cap and result.entries <= budget
+    result.is_pooled_for(groups) and result.cap == cap and result.entries <= budget
   }
 
   claim if succeeds { result.is_best_of(Clustering(groups), budget) }
@@ -204,7 +204,7 @@ pub fn fit_tolerance_pooled(groups: [List<Int>], tolerance: Fraction, cap: Int =
   claim never panics
   claim terminates
   claim if succeeds {
-    result.pools(groups) and result.cap == cap and at_most(result.overload, tolerance)
+    result.is_pooled_for(groups) and result.cap == cap and at_most(result.overload, tolerance)
   }
 
   claim if succeeds {

@@ -78,7 +78,7 @@ proof fn plan_meets(plan: Plan, limit: Fraction, entries: Int) {
 }
 
 internal proof fn plan_is_a_table(plan: Plan, groups: [List<Int>], limit: Fraction, entries: Int) {
-  require plan.describes(groups), at_most(plan.overload, limit), plan.entries <= entries
+  require plan.is_unpooled_for(groups), at_most(plan.overload, limit), plan.entries <= entries
   claim rules.some_table_meets(groups, limit, entries, plan.cap)
 
   plan_meets(plan, limit, entries)
@@ -90,7 +90,7 @@ internal proof fn plan_describes(plan: Plan, groups: [List<Int>]) {
     is_valid_request(groups, plan.cap),
     is_in_order(plan.sharing.positions)
   require plan.sharing.stands_for(groups), plan.sharing.shares_identical(groups)
-  claim plan.describes(groups)
+  claim plan.is_unpooled_for(groups)
 
   prove every i in 0..groups.size {
     plan.blocks[plan.sharing.positions[i]].describes(groups[i])

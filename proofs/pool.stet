@@ -7,24 +7,24 @@ import ./numbers { chain_ratios, is_no_greater, sums_by_position, sums_keep_orde
 import ./overloads { limits_are_ordered, sums_of_kept }
 
 // The group has the shares' pattern, and gives no member less.
-spec fn is_below(shares: [Share], group: Group) -> Bool {
+spec fn is_below(shares: [FairShare], group: Group) -> Bool {
   group.weights.size == shares.size
     and every member in 0..shares.size { gives_no_less(group, member, shares[member]) }
 }
 
-spec fn gives_no_less(group: Group, member: Int, share: Share) -> Bool {
+spec fn gives_no_less(group: Group, member: Int, share: FairShare) -> Bool {
   0 <= member < group.weights.size
     and (group.weights[member] > 0) == (share.weight > 0)
     and is_no_greater(share.weight, share.total, group.weights[member], group.total)
 }
 
-spec fn gives(group: Group, member: Int, share: Share) -> Bool {
+spec fn gives(group: Group, member: Int, share: FairShare) -> Bool {
   0 <= member < group.weights.size
     and group.weights[member] == share.weight
     and group.total == share.total
 }
 
-spec fn are_least(groups: [Group], shares: [Share]) -> Bool {
+spec fn are_least(groups: [Group], shares: [FairShare]) -> Bool {
   groups.size > 0
     and (every group in groups { is_below(shares, group) })
     and every member in 0..shares.size {
@@ -32,45 +32,45 @@ spec fn are_least(groups: [Group], shares: [Share]) -> Bool {
     }
 }
 
-spec fn keeps(shares: [Share], counts: [Int]) -> Bool {
+spec fn keeps(shares: [FairShare], counts: [Int]) -> Bool {
   counts.size == shares.size and every member in 0..shares.size {
     if shares[member].weight > 0 { counts[member] >= 1 } else { counts[member] == 0 }
   }
 }
 
-spec fn load_is_within(share: Share, count: Int, peak: Fraction) -> Bool {
+spec fn load_is_within(share: FairShare, count: Int, peak: Fraction) -> Bool {
   is_no_greater(count * share.total, share.weight, peak.numerator, peak.denominator)
 }
 
-spec fn load_reaches(share: Share, count: Int, peak: Fraction) -> Bool {
+spec fn load_reaches(share: FairShare, count: Int, peak: Fraction) -> Bool {
   share.weight > 0
     and is_no_greater(peak.numerator, peak.denominator, count * share.total, share.weight)
 }
 
-spec fn loads_are_within(shares: [Share], counts: [Int], peak: Fraction) -> Bool {
+spec fn loads_are_within(shares: [FairShare], counts: [Int], peak: Fraction) -> Bool {
   counts.size == shares.size
     and every member in 0..shares.size { load_is_within(shares[member], counts[member], peak) }
 }
 
-spec fn some_load_reaches(shares: [Share], counts: [Int], peak: Fraction) -> Bool {
+spec fn some_load_reaches(shares: [FairShare], counts: [Int], peak: Fraction) -> Bool {
   counts.size == shares.size
     and any member in 0..shares.size { load_reaches(shares[member], counts[member], peak) }
 }
 
 // No block of this size or more avoids the peak.
-spec fn is_forced(shares: [Share], size: Int, peak: Fraction) -> Bool {
+spec fn is_forced(shares: [FairShare], size: Int, peak: Fraction) -> Bool {
   opaque
   size == 0 or every rival: List<Int> {
     if keeps(shares, rival) and rival.sum() >= size { some_load_reaches(shares, rival, peak) }
   }
 }
 
-spec fn is_bid(share: Share, count: Int, score: Fraction) -> Bool {
+spec fn is_bid(share: FairShare, count: Int, score: Fraction) -> Bool {
   score.numerator == share.weight
     and score.denominator == if share.weight == 0 { 1 } else { (count + 1) * share.total }
 }
 
-spec fn is_first_peak(shares: [Share], peak: Fraction) -> Bool {
+spec fn is_first_peak(shares: [FairShare], peak: Fraction) -> Bool {
   peak.numerator <= Int.max_value()
     and peak.denominator <= Int.max_value()
     and (every share in shares { share.weight == 0 or load_is_within(share, 1, peak) })
@@ -78,7 +78,7 @@ spec fn is_first_peak(shares: [Share], peak: Fraction) -> Bool {
       or any share in shares { load_reaches(share, 1, peak) })
 }
 
-spec fn is_at_level(share: Share, count: Int, level: Int) -> Bool {
+spec fn is_at_level(share: FairShare, count: Int, level: Int) -> Bool {
   if share.weight == 0 {
     count == 0
   } else {
@@ -86,14 +86,14 @@ spec fn is_at_level(share: Share, count: Int, level: Int) -> Bool {
   }
 }
 
-proof fn sums_of_counts(shares: [Share], counts: [Int]) {
+proof fn sums_of_counts(shares: [FairShare], counts: [Int]) {
   require keeps(shares, counts)
   claim every count in counts { 0 <= count <= counts.sum() }
   claim counts.sum() >= 0
   claim (counts.sum() == 0) == every share in shares { share.weight == 0 }
 }
 
-proof fn starts_soundly(shares: [Share], counts: [Int], level: Int, peak: Fraction) {
+proof fn starts_soundly(shares: [FairShare], counts: [Int], level: Int, peak: Fraction) {
   require is_first_peak(shares, peak), 0 <= level * peak.denominator <= peak.numerator
   require counts.size == shares.size
   require every member in 0..shares.size { is_at_level(shares[member], counts[member], level) }
@@ -101,14 +101,14 @@ proof fn starts_soundly(shares: [Share], counts: [Int], level: Int, peak: Fracti
   claim is_forced(shares, counts.sum(), peak)
 }
 
-proof fn more_entries_reach(share: Share, fewer: Int, more: Int, peak: Fraction) {
+proof fn more_entries_reach(share: FairShare, fewer: Int, more: Int, peak: Fraction) {
   require load_reaches(share, fewer, peak), fewer <= more
   claim load_reaches(share, more, peak)
 }
 
 // A larger block gives some member another entry, which loads it no less than the winner's does.
 proof fn growing_keeps_the_peak(
-  shares: [Share],
+  shares: [FairShare],
   counts: [Int],
   scores: [Fraction],
   winner: Int,
@@ -142,7 +142,7 @@ proof fn growing_keeps_the_peak(
   }
 }
 
-proof fn winner_is_positive(shares: [Share], counts: [Int], scores: [Fraction], winner: Int) {
+proof fn winner_is_positive(shares: [FairShare], counts: [Int], scores: [Fraction], winner: Int) {
   require keeps(shares, counts), counts.sum() > 0, scores.size == shares.size
   require every member in 0..shares.size { is_bid(shares[member], counts[member], scores[member]) }
   require 0 <= winner < shares.size, every score in scores { at_most(score, scores[winner]) }
@@ -159,7 +159,7 @@ spec fn is_overload_at(peak: Fraction, size: Int, overload: Fraction) -> Bool {
 
 proof fn peak_sets_overload(
   groups: [Group],
-  shares: [Share],
+  shares: [FairShare],
   counts: [Int],
   peak: Fraction,
   overload: Fraction,
@@ -195,7 +195,7 @@ proof fn worst_is_within(groups: [Group], small: [Int], low: Fraction, high: Fra
 }
 
 proof fn group_is_within(
-  shares: [Share],
+  shares: [FairShare],
   group: Group,
   counts: [Int],
   peak: Fraction,
@@ -218,7 +218,7 @@ proof fn both_divide(a: Int, b: Int, c: Int, d: Int, size: Int) {
 
 proof fn some_group_reaches(
   groups: [Group],
-  shares: [Share],
+  shares: [FairShare],
   small: [Int],
   peak: Fraction,
   overload: Fraction,
@@ -248,19 +248,19 @@ proof fn some_group_reaches(
   }
 }
 
-proof fn ones_are_fewest(groups: [Group], shares: [Share], counts: [Int]) {
+proof fn ones_are_fewest(groups: [Group], shares: [FairShare], counts: [Int]) {
   require are_least(groups, shares), keeps(shares, counts), every count in counts { count <= 1 }
   claim blocks_need(groups, counts.sum())
 }
 
 // `portions` are the shares of `whole`, rounded up.
-spec fn covers(share: Share, portion: Int) -> Bool {
+spec fn covers(share: FairShare, portion: Int) -> Bool {
   portion >= 0
     and (portion == 0) == (share.weight == 0)
     and whole * share.weight <= portion * share.total
 }
 
-proof fn floor_is_unbeaten(groups: [Group], shares: [Share], portions: [Int], floor: Fraction) {
+proof fn floor_is_unbeaten(groups: [Group], shares: [FairShare], portions: [Int], floor: Fraction) {
   require are_least(groups, shares), portions.size == shares.size
   require every member in 0..shares.size { covers(shares[member], portions[member]) }
   require floor == one or (floor.numerator == whole and floor.denominator == portions.sum())
@@ -278,7 +278,7 @@ proof fn floor_is_unbeaten(groups: [Group], shares: [Share], portions: [Int], fl
 // Each member has at most the limit times its portion of the entries, and those add up to them all.
 proof fn rival_is_above_floor(
   groups: [Group],
-  shares: [Share],
+  shares: [FairShare],
   portions: [Int],
   rival: [Int],
   limit: Fraction,
@@ -300,7 +300,7 @@ proof fn rival_is_above_floor(
 }
 
 proof fn count_is_within_portion(
-  share: Share,
+  share: FairShare,
   portion: Int,
   count: Int,
   size: Int,
@@ -327,20 +327,20 @@ proof fn count_is_within_portion(
   }
 }
 
-spec fn are_alike(a: [Share], b: [Share]) -> Bool {
+spec fn are_alike(a: [FairShare], b: [FairShare]) -> Bool {
   a.size == b.size and every i in 0..a.size { (a[i].weight > 0) == (b[i].weight > 0) }
 }
 
-spec fn lesser_share(a: Share, b: Share) -> Share {
+spec fn lesser_share(a: FairShare, b: FairShare) -> FairShare {
   if is_no_greater(a.weight, a.total, b.weight, b.total) { a } else { b }
 }
 
 proof fn least_with_one_more(
   groups: [Group],
   at: Int,
-  before: [Share],
-  added: [Share],
-  after: [Share],
+  before: [FairShare],
+  added: [FairShare],
+  after: [FairShare],
 ) {
   require 0 < at < groups.size, are_least(groups[..at], before), are_alike(before, added)
   require after.size == before.size, added.size == groups[at].weights.size

@@ -17,7 +17,7 @@ import ./sizes { exact_is_within }
 
 // A cluster's offer is its pool's block, and no smaller block gets below the best overload. It has
 // no offer only if no block within the cap does.
-spec fn is_tracked(groups: [Group], pool: Pool?, offer: Point?, best: Fraction, cap: Int) -> Bool {
+spec fn is_tracked(groups: [Group], pool: Pool?, offer: Offer?, best: Fraction, cap: Int) -> Bool {
   match offer {
     none => no_block_beats(groups, best) or none_smaller_beats(groups, cap + 1, best)
     some(own) => pool is some(grown)
@@ -27,7 +27,7 @@ spec fn is_tracked(groups: [Group], pool: Pool?, offer: Point?, best: Fraction, 
   }
 }
 
-spec fn is_offered(groups: [Group], pool: Pool, offer: Point) -> Bool {
+spec fn is_offered(groups: [Group], pool: Pool, offer: Offer) -> Bool {
   pool.groups == groups
     and offer.entries == pool.size
     and (pool.size > 0 or offer.overload == one)
@@ -46,9 +46,9 @@ spec fn PooledDescent.is_at_best(self) -> Bool {
 }
 
 // This falls whenever a block grows or is withdrawn.
-spec fn room_in(offers: [Point?]) -> Int { offers.sum(offer => room_for(offer)) }
+spec fn room_in(offers: [Offer?]) -> Int { offers.sum(offer => room_for(offer)) }
 
-spec fn room_for(offer: Point?) -> Int {
+spec fn room_for(offer: Offer?) -> Int {
   claim result >= 0
 
   if offer is some(own) { Int.max_value() - own.entries + 1 } else { 0 }
@@ -70,7 +70,7 @@ proof fn suited_groups_may_share(groups: [Group], small: [Int], limit: Fraction)
   claim may_share(groups)
 }
 
-spec fn is_fresh(groups: [Group], pool: Pool?, offer: Point?) -> Bool {
+spec fn is_fresh(groups: [Group], pool: Pool?, offer: Offer?) -> Bool {
   match offer {
     none => not may_share(groups)
     some(own) =>
@@ -157,7 +157,7 @@ proof fn tracked_for_a_lower_best(
 }
 
 // The worst block can't get below the best overload at its present size, either.
-proof fn worst_must_grow(groups: [Group], pool: Pool?, offer: Point?, best: Fraction, cap: Int) {
+proof fn worst_must_grow(groups: [Group], pool: Pool?, offer: Offer?, best: Fraction, cap: Int) {
   require is_tracked(groups, pool, offer, best, cap), not at_most(best, one)
   require offer is some(own) and at_most(best, own.overload)
   claim pool is some(worst) and worst.size > 0 and none_smaller_beats(groups, worst.size + 1, best)

@@ -236,7 +236,7 @@ internal proof fn pooled_plan_describes(plan: Plan, clustering: Clustering, grou
     Clustering(groups) returns clustered and clustered == clustering
   require clustering.sharing.stands_for(groups), clustering.sharing.shares_identical(groups)
   require is_valid_request(groups, plan.cap)
-  claim plan.pools(groups)
+  claim plan.is_pooled_for(groups)
 
   if plan.pooling is some(pooling) {
     prove every i in 0..groups.size {

@@ -13,7 +13,7 @@ spec fn is_tolerable(
   at: Int,
   tolerance: Fraction,
   block: [Int],
-  offer: Point?,
+  offer: Offer?,
   cap: Int,
 ) -> Bool {
   0 <= at < clustering.clusters.size and match offer {
@@ -35,7 +35,7 @@ spec fn are_tolerable(
   clustering: Clustering,
   tolerance: Fraction,
   blocks: [List<Int>],
-  offers: [Point?],
+  offers: [Offer?],
   cap: Int,
 ) -> Bool {
   blocks.size == offers.size and every at in 0..offers.size {

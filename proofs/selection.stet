@@ -10,7 +10,7 @@ import ../rules { is_capped, is_within, reaches, size_of }
 import ../search_rules { table_is_within, table_reaches }
 import ./overloads { sums_of_kept, within_a_higher_limit }
 
-spec fn is_offer_for(cluster: Cluster, offer: Point?) -> Bool {
+spec fn is_offer_for(cluster: Cluster, offer: Offer?) -> Bool {
   if offer is some(own) { own.entries >= 0 } else { cluster.halves is not none }
 }
 
@@ -32,14 +32,14 @@ spec fn worse_of(a: Standing, b: Standing) -> Standing {
   if at_most(b.overload, a.overload) { a } else { b }
 }
 
-spec fn is_alone(standing: Standing, offer: Point?, at: Int) -> Bool {
+spec fn is_alone(standing: Standing, offer: Offer?, at: Int) -> Bool {
   offer is some(own)
     and standing.entries == own.entries
     and standing.overload == own.overload
     and standing.worst == at
 }
 
-spec fn is_choice(chosen: Standing, offer: Point?, at: Int, a: Standing, b: Standing) -> Bool {
+spec fn is_choice(chosen: Standing, offer: Offer?, at: Int, a: Standing, b: Standing) -> Bool {
   if offer is some(own)
       and is_no_worse(own.entries, own.overload, a.entries + b.entries, worse_of(a, b).overload) {
     is_alone(chosen, offer, at)
@@ -54,7 +54,7 @@ spec fn is_choice(chosen: Standing, offer: Point?, at: Int, a: Standing, b: Stan
 spec fn is_settled(
   cluster: Cluster,
   at: Int,
-  offer: Point?,
+  offer: Offer?,
   standings: [Standing],
   chosen: Standing,
 ) -> Bool {
