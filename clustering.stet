@@ -4,9 +4,8 @@
 // tables, and more room is never worse. The table in which each group is alone is always one of
 // them, so pooling is never worse either. A poor split only makes a plan less good.
 
-part proofs/clustering, proofs/exactness, proofs/patterns
+part proofs/clustering
 
-import ./fraction { Fraction, at_most, one }
 import ./group { Group }
 import ./pool_rules { have_one_pattern, may_share, suits }
 import ./problem { Problem }
@@ -245,7 +244,7 @@ spec fn parts_patterns(groups: [Group], clusters: [Cluster], at: Int) -> Bool {
         )))
 }
 
-spec fn have_no_pattern_in_common(some_groups: [Group], others: [Group]) -> Bool {
+internal spec fn have_no_pattern_in_common(some_groups: [Group], others: [Group]) -> Bool {
   every a in some_groups {
     every b in others { not have_one_pattern(a.weights, b.weights) }
   }
@@ -282,59 +281,5 @@ internal spec fn Clustering.groups_at(self, at: Int) -> [Group] {
     @sharing.distinct[@clusters[at].from..@clusters[at].to]
   } else {
     []
-  }
-}
-
-// So many entries keep a cluster's groups within the limit, in one block or half by half. No block
-// is above the cap.
-internal spec fn Clustering.can_pool(
-  self,
-  at: Int,
-  limit: Fraction,
-  entries: Int,
-  cap: Int,
-) -> Bool {
-  decreases @clusters.size - at
-
-  0 <= at < @clusters.size
-    and ((any small: List<Int> {
-      suits(@groups_at(at), small, limit) and small.sum() <= entries and small.sum() <= cap
-    })
-      or (@clusters[at].halves is some((first, second)) and any part: Int {
-        @can_pool(first, limit, part, cap) and @can_pool(second, limit, entries - part, cap)
-      }))
-}
-
-// Some table that pools only clusters, in at most this many entries, is within the limit and the
-// cap.
-internal spec fn Clustering.can_meet(self, limit: Fraction, entries: Int, cap: Int) -> Bool {
-  opaque
-  if @clusters.size == 0 {
-    entries >= 0 and at_most(one, limit)
-  } else {
-    @can_pool(0, limit, entries, cap)
-  }
-}
-
-// There's such a table for some limit.
-internal spec fn Clustering.can_serve(self, entries: Int, cap: Int) -> Bool {
-  any limit: Fraction { @can_meet(limit, entries, cap) }
-}
-
-// No such table has a lower worst overload.
-internal spec fn Clustering.is_lowest(self, overload: Fraction, entries: Int, cap: Int) -> Bool {
-  opaque
-  every limit: Fraction {
-    if @can_meet(limit, entries, cap) { at_most(overload, limit) }
-  }
-}
-
-// The problem is a true reason that the budget is too small.
-internal spec fn Clustering.refuses(self, budget: Int, problem: Problem, cap: Int) -> Bool {
-  match problem {
-    :too_few_entries(fewest) =>
-      budget < fewest and @can_serve(fewest, cap) and not @can_serve(fewest - 1, cap)
-    :table_too_large => not @can_serve(Int.max_value(), cap)
-    else => false
   }
 }

@@ -2,14 +2,15 @@
 
 part proofs/plan, proofs/pooled_plan
 
-import ./clustering { Clustering, meets_more_easily }
+import ./clustering { Clustering }
 import ./descent { Point }
 import ./fraction { Fraction, at_most, is_in_lowest_terms, one }
-import ./pool_rules { is_paid_for }
+import ./pool_rules { can_meet_pooled, is_lowest_pooled, is_paid_for }
 import ./pooled_descent
 import ./problem { Problem }
 import ./proofs/numbers
 import ./proofs/overloads
+import ./proofs/pooled_tables { meets_more_easily }
 import ./proofs/tables { first_groups_need }
 import ./rounding { Block }
 import ./rules { are_acceptable, has_overload, is_valid_request, is_within, needs }
@@ -49,7 +50,7 @@ pub type Plan {
   claim if @pooling is some(pooling) {
     pooling.overloads.size == @sharing.positions.size
       and all_fit(pooling.clustering.sharing.distinct, @cap)
-      and pooling.clustering.can_meet(@overload, pooling.budget, @cap)
+      and can_meet_pooled(pooling.clustering, @overload, pooling.budget, @cap)
   }
 
 // What only a pooled plan needs.
@@ -306,9 +307,9 @@ internal spec fn Plan.is_made_from(self, clustering: Clustering) -> Bool {
 // smaller one is as good.
 internal spec fn Plan.is_best_of(self, clustering: Clustering, budget: Int) -> Bool {
   @is_made_from(clustering)
-    and clustering.can_meet(@overload, budget, @cap)
-    and clustering.is_lowest(@overload, budget, @cap)
-    and not clustering.can_meet(@overload, @entries - 1, @cap)
+    and can_meet_pooled(clustering, @overload, budget, @cap)
+    and is_lowest_pooled(clustering, @overload, budget, @cap)
+    and not can_meet_pooled(clustering, @overload, @entries - 1, @cap)
 }
 
 // Each block has the worst overload of its groups, and there's at least one of those. The blocks

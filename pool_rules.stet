@@ -1,7 +1,10 @@
-// The terms that the pooled searches' claims are written in.
+// The terms that the pooled searches' claims are written in. The first are about one block for
+// several groups, and those that take a clustering are about whole tables.
 
-import ./fraction { Fraction, at_most }
+import ./clustering { Clustering }
+import ./fraction { Fraction, at_most, one }
 import ./group { Group }
+import ./problem { Problem }
 import ./rules { is_within, reaches, size_of }
 
 // The groups can all use these small weights, and none has an overload above the limit.
@@ -70,5 +73,78 @@ internal spec fn is_paid_for(table: [List<Int>], entries: Int) -> Bool {
     size_of(blocks) <= entries
       and (every block in blocks { block.sum() >= 0 })
       and every small in table { blocks.has(small) }
+  }
+}
+
+// So many entries keep a cluster's groups within the limit, in one block or half by half. No block
+// is above the cap.
+internal spec fn can_pool(
+  clustering: Clustering,
+  at: Int,
+  limit: Fraction,
+  entries: Int,
+  cap: Int,
+) -> Bool {
+  decreases clustering.clusters.size - at
+
+  0 <= at < clustering.clusters.size
+    and ((any small: List<Int> {
+      suits(clustering.groups_at(at), small, limit)
+        and small.sum() <= entries
+        and small.sum() <= cap
+    })
+      or (clustering.clusters[at].halves is some((first, second)) and any part: Int {
+        can_pool(clustering, first, limit, part, cap)
+          and can_pool(clustering, second, limit, entries - part, cap)
+      }))
+}
+
+// Some table that pools only clusters, in at most this many entries, is within the limit and the
+// cap.
+internal spec fn can_meet_pooled(
+  clustering: Clustering,
+  limit: Fraction,
+  entries: Int,
+  cap: Int,
+) -> Bool {
+  opaque
+  if clustering.clusters.size == 0 {
+    entries >= 0 and at_most(one, limit)
+  } else {
+    can_pool(clustering, 0, limit, entries, cap)
+  }
+}
+
+// There's such a table for some limit.
+internal spec fn can_serve_pooled(clustering: Clustering, entries: Int, cap: Int) -> Bool {
+  any limit: Fraction { can_meet_pooled(clustering, limit, entries, cap) }
+}
+
+// No such table has a lower worst overload.
+internal spec fn is_lowest_pooled(
+  clustering: Clustering,
+  overload: Fraction,
+  entries: Int,
+  cap: Int,
+) -> Bool {
+  opaque
+  every limit: Fraction {
+    if can_meet_pooled(clustering, limit, entries, cap) { at_most(overload, limit) }
+  }
+}
+
+// The problem is a true reason that the budget is too small.
+internal spec fn is_lack_of_room(
+  clustering: Clustering,
+  budget: Int,
+  problem: Problem,
+  cap: Int,
+) -> Bool {
+  match problem {
+    :too_few_entries(fewest) => budget < fewest
+      and can_serve_pooled(clustering, fewest, cap)
+      and not can_serve_pooled(clustering, fewest - 1, cap)
+    :table_too_large => not can_serve_pooled(clustering, Int.max_value(), cap)
+    else => false
   }
 }

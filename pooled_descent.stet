@@ -11,6 +11,7 @@ import ./clustering { Clustering }
 import ./descent { Point }
 import ./fraction { Fraction, at_most, is_in_lowest_terms, one }
 import ./pool { Pool }
+import ./pool_rules { can_meet_pooled, can_serve_pooled, is_lack_of_room, is_lowest_pooled }
 import ./problem { Problem }
 import ./search_rules { all_fit }
 import ./selection { Offer, SelectedTable, Selection }
@@ -22,14 +23,14 @@ type PooledDescent {
   best: Point,  // Where the worst overload last fell. The fraction isn't in lowest terms.
 }
   claim are_tracked(@selection, @pools, @best.overload, @cap)
-  claim @selection.clustering.can_meet(@best.overload, @best.entries, @cap)
-  claim @selection.clustering.is_lowest(@best.overload, @best.entries, @cap)
-  claim not @selection.clustering.can_meet(@best.overload, @best.entries - 1, @cap)
+  claim can_meet_pooled(@selection.clustering, @best.overload, @best.entries, @cap)
+  claim is_lowest_pooled(@selection.clustering, @best.overload, @best.entries, @cap)
+  claim not can_meet_pooled(@selection.clustering, @best.overload, @best.entries - 1, @cap)
 
 // Starts with the smallest pooled table.
 fn PooledDescent.new(clustering: Clustering, cap: Int) -> PooledDescent fails Problem {
   proved require all_fit(clustering.sharing.distinct, cap)
-  claim succeeds == clustering.can_serve(Int.max_value(), cap)
+  claim succeeds == can_serve_pooled(clustering, Int.max_value(), cap)
   claim if fails { fails :table_too_large }
   claim if succeeds {
     result.selection.clustering == clustering
@@ -37,7 +38,7 @@ fn PooledDescent.new(clustering: Clustering, cap: Int) -> PooledDescent fails Pr
       and result.is_at_best()
       and result.best.entries >= 0
       and every entries: Int {
-        if clustering.can_serve(entries, cap) { entries >= result.best.entries }
+        if can_serve_pooled(clustering, entries, cap) { entries >= result.best.entries }
       }
   }
 
@@ -63,9 +64,9 @@ fn PooledDescent.improve(edit self, budget: Int) -> Bool {
     @is_at_best()
       and old @best.entries < @best.entries <= budget
       and not at_most(old @best.overload, @best.overload)
-      and @selection.clustering.is_lowest(old @best.overload, @best.entries - 1, @cap)
+      and is_lowest_pooled(@selection.clustering, old @best.overload, @best.entries - 1, @cap)
   } else {
-    @best == old @best and @selection.clustering.is_lowest(@best.overload, budget, @cap)
+    @best == old @best and is_lowest_pooled(@selection.clustering, @best.overload, budget, @cap)
   }
 
   while @selection.top().entries < budget and @best.overload.exceeds(one) {
@@ -166,14 +167,14 @@ fn offer_of(pool: Pool?) -> Offer? {
 // Returns the lowest worst overload within the budget, and the least budget that gives it.
 fn best_point(clustering: Clustering, budget: Int, cap: Int) -> Point fails Problem {
   proved require all_fit(clustering.sharing.distinct, cap)
-  claim succeeds == clustering.can_serve(budget, cap)
+  claim succeeds == can_serve_pooled(clustering, budget, cap)
   claim if succeeds {
     result.entries <= budget
-      and clustering.can_meet(result.overload, result.entries, cap)
-      and clustering.is_lowest(result.overload, budget, cap)
+      and can_meet_pooled(clustering, result.overload, result.entries, cap)
+      and is_lowest_pooled(clustering, result.overload, budget, cap)
   }
 
-  claim if fails refusal { clustering.refuses(budget, refusal, cap) }
+  claim if fails refusal { is_lack_of_room(clustering, budget, refusal, cap) }
 
   var descent = PooledDescent(clustering, cap)
   if budget < descent.best.entries { fail :too_few_entries(descent.best.entries) }
@@ -191,13 +192,13 @@ fn best_point(clustering: Clustering, budget: Int, cap: Int) -> Point fails Prob
 internal fn best_table(clustering: Clustering, budget: Int, cap: Int) -> SelectedTable
     fails Problem {
   proved require all_fit(clustering.sharing.distinct, cap)
-  claim succeeds == clustering.can_serve(budget, cap)
-  claim if fails refusal { clustering.refuses(budget, refusal, cap) }
+  claim succeeds == can_serve_pooled(clustering, budget, cap)
+  claim if fails refusal { is_lack_of_room(clustering, budget, refusal, cap) }
   claim if succeeds {
     result.is_for(clustering, cap)
       and result.entries <= budget
-      and clustering.is_lowest(result.overload, budget, cap)
-      and not clustering.can_meet(result.overload, result.entries - 1, cap)
+      and is_lowest_pooled(clustering, result.overload, budget, cap)
+      and not can_meet_pooled(clustering, result.overload, result.entries - 1, cap)
   }
 
   goal = best_point(clustering, budget, cap)
@@ -220,7 +221,7 @@ internal fn best_table(clustering: Clustering, budget: Int, cap: Int) -> Selecte
 // Returns each budget that does better than every smaller one, until one is as good as the goal.
 internal fn trade_off(clustering: Clustering, goal: Point, cap: Int) -> List<Point> {
   proved require all_fit(clustering.sharing.distinct, cap)
-  proved require clustering.can_meet(goal.overload, goal.entries, cap)
+  proved require can_meet_pooled(clustering, goal.overload, goal.entries, cap)
   claim is_trade_off(clustering, result, goal.overload, cap)
   claim every point in result { is_in_lowest_terms(point.overload) }
 
@@ -256,10 +257,10 @@ internal spec fn is_trade_off(
 spec fn are_steps(clustering: Clustering, points: [Point], goal: Fraction, cap: Int) -> Bool {
   opaque
   points.size > 0
-    and not clustering.can_serve(points[0].entries - 1, cap)
+    and not can_serve_pooled(clustering, points[0].entries - 1, cap)
     and (every point in points {
-      clustering.can_meet(point.overload, point.entries, cap)
-        and clustering.is_lowest(point.overload, point.entries, cap)
+      can_meet_pooled(clustering, point.overload, point.entries, cap)
+        and is_lowest_pooled(clustering, point.overload, point.entries, cap)
     })
     and every i in 1..points.size { follows(clustering, points[i - 1], points[i], goal, cap) }
 }
@@ -274,5 +275,5 @@ spec fn follows(
   point.entries < next.entries
     and not at_most(point.overload, next.overload)
     and not at_most(point.overload, goal)
-    and clustering.is_lowest(point.overload, next.entries - 1, cap)
+    and is_lowest_pooled(clustering, point.overload, next.entries - 1, cap)
 }

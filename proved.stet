@@ -1,15 +1,16 @@
 // The spec's promises, stated with just what a caller can see. This file is only here for its
 // proofs. Overloads and proportions are spelled out again here, so that a slip in rules.stet shows.
 
-import ./clustering {
-  Clustering, any_table_makes_a_choice, apart_is_a_choice, meets_more_easily,
-  meets_within_a_larger_cap, serves_with_more,
-}
+import ./clustering { Clustering }
 import ./fraction {
   Fraction, at_most, at_most_is_transitive, is_in_lowest_terms, lowest_terms_are_unique,
 }
 import ./plan { Plan, plan_is_a_table }
 import ./proofs/overloads { some_member_has_the_overload, within_a_higher_limit }
+import ./proofs/patterns { any_table_makes_a_choice }
+import ./proofs/pooled_tables {
+  apart_is_a_choice, meets_more_easily, meets_within_a_larger_cap, serves_with_more,
+}
 import ./proofs/rivals {
   fewest_that_serve, meeting_beats_a_higher_limit, none_beats_the_lowest, only_identical_share,
   same_limits_are_met,

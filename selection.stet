@@ -29,7 +29,7 @@ internal spec fn SelectedTable.is_for(self, clustering: Clustering, cap: Int) ->
     and table_reaches(clustering.sharing.distinct, @weights, @overload)
     and is_paid_for(@weights, @entries)
     and is_capped(@weights, cap)
-    and clustering.can_meet(@overload, @entries, cap)
+    and can_meet_pooled(clustering, @overload, @entries, cap)
 }
 
 internal type Selection {
@@ -102,7 +102,7 @@ internal fn Selection.table(self, blocks: [List<Int>]) -> SelectedTable {
   proof table_is_the_tops(self, blocks, table)
   prove every cap: Int {
     if @keeps_to(cap) {
-      is_capped(table, cap) and @clustering.can_meet(@top().overload, @top().entries, cap)
+      is_capped(table, cap) and can_meet_pooled(@clustering, @top().overload, @top().entries, cap)
     }
   } by {
     top_is_met(self, blocks, cap)

@@ -10,10 +10,13 @@ import ./descent
 import ./fraction { at_most }
 import ./group { Group }
 import ./plan
+import ./pool_rules { can_meet_pooled, can_serve_pooled, is_lack_of_room }
 import ./pooled_descent
 import ./pooled_tolerance
 import ./problem
+import ./proofs/exactness
 import ./proofs/overloads
+import ./proofs/pooled_tables
 import ./proofs/rivals
 import ./proofs/tables
 import ./rounding { Rounding }
@@ -135,10 +138,11 @@ pub fn fit_budget_pooled(groups: [List<Int>], budget: Int, cap: Int = no_cap) ->
   }
 
   claim if succeeds { result.is_best_of(Clustering(groups), budget) }
-  claim succeeds == (is_valid_request(groups, cap) and Clustering(groups).can_serve(budget, cap))
+  claim succeeds
+    == (is_valid_request(groups, cap) and can_serve_pooled(Clustering(groups), budget, cap))
   claim if fails refusal {
     if is_valid_request(groups, cap) {
-      Clustering(groups).refuses(budget, refusal, cap)
+      is_lack_of_room(Clustering(groups), budget, refusal, cap)
     } else {
       is_flaw_in_request(groups, cap, refusal)
     }
@@ -165,16 +169,16 @@ pub fn fit_budget_pooled(groups: [List<Int>], budget: Int, cap: Int = no_cap) ->
 
   best = plan.pooled_plan(clustered, found, cap)
   proof plan.pooled_plan_describes(best, clustered, groups)
-  proof clustering.meets_more_easily(
+  proof pooled_tables.meets_more_easily(
     clustered, found.overload, found.entries, best.overload, budget, cap,
   )
-  proof clustering.nothing_beats_one(clustered, found.overload, budget, cap)
-  proof pooled_descent.lowest_for_a_lower_limit(
+  proof pooled_tables.nothing_beats_one(clustered, found.overload, budget, cap)
+  proof pooled_tables.lowest_for_a_lower_limit(
     clustered, found.overload, best.overload, budget, cap,
   )
-  prove not clustered.can_meet(best.overload, best.entries - 1, cap) by {
-    if clustered.can_meet(best.overload, best.entries - 1, cap) {
-      clustering.meets_more_easily(
+  prove not can_meet_pooled(clustered, best.overload, best.entries - 1, cap) by {
+    if can_meet_pooled(clustered, best.overload, best.entries - 1, cap) {
+      pooled_tables.meets_more_easily(
         clustered,
         best.overload,
         best.entries - 1,
@@ -183,7 +187,7 @@ pub fn fit_budget_pooled(groups: [List<Int>], budget: Int, cap: Int = no_cap) ->
         cap,
       )
       if is_exact {
-        clustering.exact_tables_pool_nothing(
+        exactness.exact_tables_pool_nothing(
           groups,
           clustered,
           found.overload,

@@ -2,10 +2,7 @@
 
 part of clustering
 
-import ../fraction { at_most_is_transitive }
-import ../rules { is_capped, is_within, needs, size_of }
-import ../search_rules { can_meet, table_is_within }
-import ./overloads { sums_of_kept, within_a_higher_limit }
+import ./overloads
 
 // The clusters before `done` have been halved, unless they're single groups.
 spec fn is_halved_up_to(clusters: [Cluster], count: Int, done: Int) -> Bool {
@@ -22,158 +19,6 @@ spec fn eventual_count(cluster: Cluster) -> Int { 2 * (cluster.to - cluster.from
 proof fn order_has_each_once(order: [Size], first: [Size]) {
   require is_permutation(order, first), every at in 0..first.size { first[at] == at }
   claim order.size == first.size and lists_each_once(order)
-}
-
-internal proof fn meeting_takes_entries(
-  clustering: Clustering,
-  at: Int,
-  limit: Fraction,
-  entries: Int,
-  cap: Int,
-) {
-  require clustering.can_pool(at, limit, entries, cap)
-  claim entries >= 0 and at_most(one, limit)
-  decreases clustering.clusters.size - at
-
-  if clustering.clusters[at].halves is some((first, second)) {
-    prove every part: Int {
-      if clustering.can_pool(first, limit, part, cap)
-          and clustering.can_pool(second, limit, entries - part, cap) {
-        entries >= 0 and at_most(one, limit)
-      }
-    } by {
-      meeting_takes_entries(clustering, first, limit, part, cap)
-      meeting_takes_entries(clustering, second, limit, entries - part, cap)
-    }
-  }
-}
-
-internal proof fn pools_more_easily(
-  clustering: Clustering,
-  at: Int,
-  low: Fraction,
-  fewer: Int,
-  high: Fraction,
-  more: Int,
-  cap: Int,
-) {
-  require clustering.can_pool(at, low, fewer, cap), at_most(low, high), fewer <= more
-  claim clustering.can_pool(at, high, more, cap)
-  decreases clustering.clusters.size - at
-
-  spec groups = clustering.groups_at(at)
-  prove every small: List<Int> {
-    if suits(groups, small, low) { suits(groups, small, high) }
-  } by {
-    prove every group in groups { is_within(group.weights, small, high) } by {
-      within_a_higher_limit(group.weights, small, low, high)
-    }
-  }
-
-  if clustering.clusters[at].halves is some((first, second)) {
-    prove every part: Int {
-      if clustering.can_pool(first, low, part, cap)
-          and clustering.can_pool(second, low, fewer - part, cap) {
-        clustering.can_pool(at, high, more, cap)
-      }
-    } by {
-      pools_more_easily(clustering, first, low, part, high, part, cap)
-      pools_more_easily(clustering, second, low, fewer - part, high, more - part, cap)
-    }
-  }
-}
-
-internal proof fn meets_more_easily(
-  clustering: Clustering,
-  low: Fraction,
-  fewer: Int,
-  high: Fraction,
-  more: Int,
-  cap: Int,
-) {
-  require clustering.can_meet(low, fewer, cap), at_most(low, high), fewer <= more
-  claim clustering.can_meet(high, more, cap) and at_most(one, low) and fewer >= 0
-
-  if clustering.clusters.size > 0 {
-    meeting_takes_entries(clustering, 0, low, fewer, cap)
-    pools_more_easily(clustering, 0, low, fewer, high, more, cap)
-  }
-}
-
-// Every group is a cluster, so a table that pools none of them is one of the choices.
-internal proof fn apart_is_a_choice(
-  clustering: Clustering,
-  limit: Fraction,
-  entries: Int,
-  cap: Int,
-) {
-  require can_meet(clustering.sharing.distinct, limit, entries, cap), entries <= Int.max_value()
-  claim clustering.can_meet(limit, entries, cap)
-
-  prove every table: List<List<Int>> {
-    if table_is_within(clustering.sharing.distinct, table, limit)
-        and size_of(table) <= entries
-        and is_capped(table, cap) {
-      clustering.can_meet(limit, entries, cap)
-    }
-  } by {
-    if clustering.clusters.size > 0 {
-      run_apart_is_a_choice(clustering, 0, table, limit, cap)
-      pools_more_easily(clustering, 0, limit, size_of(table), limit, entries, cap)
-    }
-  }
-}
-
-proof fn run_apart_is_a_choice(
-  clustering: Clustering,
-  at: Int,
-  table: [List<Int>],
-  limit: Fraction,
-  cap: Int,
-) {
-  require 0 <= at < clustering.clusters.size,
-    table_is_within(clustering.sharing.distinct, table, limit),
-    is_capped(table, cap)
-  require size_of(table[clustering.clusters[at].from..clustering.clusters[at].to])
-    <= Int.max_value()
-  claim clustering.can_pool(
-    at,
-    limit,
-    size_of(table[clustering.clusters[at].from..clustering.clusters[at].to]),
-    cap,
-  )
-  decreases clustering.clusters.size - at
-
-  spec cluster = clustering.clusters[at]
-  prove every group in 0..table.size { table[group].sum() >= 0 }
-
-  if cluster.halves is some((first, second)) {
-    spec middle = clustering.clusters[first].to
-    sizes_add_up(table, cluster.from, middle, cluster.to)
-    run_apart_is_a_choice(clustering, first, table, limit, cap)
-    run_apart_is_a_choice(clustering, second, table, limit, cap)
-  }
-}
-
-internal proof fn sizes_add_up(table: [List<Int>], from: Int, middle: Int, to: Int) {
-  require 0 <= from <= middle <= to <= table.size, every small in table { small.sum() >= 0 }
-  claim size_of(table[from..to]) == size_of(table[from..middle]) + size_of(table[middle..to])
-  claim size_of(table[from..middle]) >= 0 and size_of(table[middle..to]) >= 0
-}
-
-internal proof fn halves_pool(
-  clustering: Clustering,
-  at: Int,
-  limit: Fraction,
-  part: Int,
-  rest: Int,
-  cap: Int,
-) {
-  require 0 <= at < clustering.clusters.size, 0 <= part <= Int.max_value()
-  require clustering.clusters[at].halves is some((first, second))
-    and clustering.can_pool(first, limit, part, cap)
-    and clustering.can_pool(second, limit, rest, cap)
-  claim clustering.can_pool(at, limit, part + rest, cap)
 }
 
 proof fn reordering_keeps_sharing(
@@ -193,99 +38,45 @@ proof fn reordering_keeps_sharing(
   }
 }
 
-internal proof fn serves_with_more(clustering: Clustering, fewer: Int, more: Int, cap: Int) {
-  require fewer <= more
-  claim if clustering.can_serve(fewer, cap) { clustering.can_serve(more, cap) and fewer >= 0 }
-
-  prove every limit: Fraction {
-    if clustering.can_meet(limit, fewer, cap) { clustering.can_serve(more, cap) and fewer >= 0 }
-  } by {
-    meets_more_easily(clustering, limit, fewer, limit, more, cap)
+spec fn has_patterns(order: [Size], shapes: [Shape], patterns: [Int]) -> Bool {
+  patterns.size == order.size and every i in 0..order.size {
+    order[i] < shapes.size and shapes[order[i]].pattern == patterns[i]
   }
 }
 
-internal proof fn nothing_beats_one(
-  clustering: Clustering,
-  overload: Fraction,
-  entries: Int,
-  cap: Int,
-) {
-  claim if at_most(overload, one) { clustering.is_lowest(overload, entries, cap) }
-
-  prove every limit: Fraction {
-    if at_most(overload, one) and clustering.can_meet(limit, entries, cap) {
-      at_most(overload, limit)
-    }
-  } by {
-    meets_more_easily(clustering, limit, entries, limit, entries, cap)
+spec fn is_rising(patterns: [Int]) -> Bool {
+  every j in 0..patterns.size {
+    every i in 0..j { patterns[i] <= patterns[j] }
   }
 }
 
-// Whichever cluster's block the group uses, it's within the limit for that group alone too.
-internal proof fn outgrown_cap_pools_nothing(
-  clustering: Clustering,
-  at: Int,
-  group: Int,
-  limit: Fraction,
-  entries: Int,
-  cap: Int,
-) {
-  require 0 <= at < clustering.clusters.size
-  require clustering.clusters[at].from <= group < clustering.clusters[at].to
-  require needs(clustering.sharing.distinct[group].weights, limit, cap + 1)
-  claim not clustering.can_pool(at, limit, entries, cap)
-  decreases clustering.clusters.size - at
-
-  if clustering.clusters[at].halves is some((first, second)) {
-    prove every part: Int {
-      not (clustering.can_pool(first, limit, part, cap)
-        and clustering.can_pool(second, limit, entries - part, cap))
-    } by {
-      if group < clustering.clusters[first].to {
-        outgrown_cap_pools_nothing(clustering, first, group, limit, part, cap)
-      } else {
-        outgrown_cap_pools_nothing(clustering, second, group, limit, entries - part, cap)
-      }
+spec fn patterns_set_lengths(shapes: [Shape]) -> Bool {
+  every a in shapes {
+    every b in shapes {
+      if a.pattern == b.pattern { a.shares.size == b.shares.size }
     }
   }
 }
 
-proof fn pools_within_a_larger_cap(
-  clustering: Clustering,
-  at: Int,
-  limit: Fraction,
-  entries: Int,
-  smaller: Int,
-  larger: Int,
-) {
-  require clustering.can_pool(at, limit, entries, smaller), smaller <= larger
-  claim clustering.can_pool(at, limit, entries, larger)
-  decreases clustering.clusters.size - at
-
-  if clustering.clusters[at].halves is some((first, second)) {
-    prove every part: Int {
-      if clustering.can_pool(first, limit, part, smaller)
-          and clustering.can_pool(second, limit, entries - part, smaller) {
-        clustering.can_pool(at, limit, entries, larger)
-      }
-    } by {
-      pools_within_a_larger_cap(clustering, first, limit, part, smaller, larger)
-      pools_within_a_larger_cap(clustering, second, limit, entries - part, smaller, larger)
-    }
-  }
+// The cluster has one pattern's number throughout, or else it's halved between two.
+spec fn parts_numbers(clusters: [Cluster], at: Int, patterns: [Int]) -> Bool {
+  0 <= at < clusters.size
+    and clusters[at].from < clusters[at].to <= patterns.size
+    and (patterns[clusters[at].from] >= patterns[clusters[at].to - 1]
+      or (clusters[at].halves is some((first, _))
+        and first < clusters.size
+        and 0 < clusters[first].to < patterns.size
+        and patterns[clusters[first].to - 1] < patterns[clusters[first].to]))
 }
 
-internal proof fn meets_within_a_larger_cap(
-  clustering: Clustering,
-  limit: Fraction,
-  entries: Int,
-  smaller: Int,
-  larger: Int,
-) {
-  require clustering.can_meet(limit, entries, smaller), smaller <= larger
-  claim clustering.can_meet(limit, entries, larger)
-
-  if clustering.clusters.size > 0 {
-    pools_within_a_larger_cap(clustering, 0, limit, entries, smaller, larger)
+proof fn numbers_part_patterns(groups: [Group], patterns: [Int], clusters: [Cluster]) {
+  require is_tree(clusters, groups.size), patterns.size == groups.size, is_rising(patterns)
+  require every at in 0..clusters.size { parts_numbers(clusters, at, patterns) }
+  require every i in 0..groups.size {
+    every j in 0..groups.size {
+      (patterns[i] == patterns[j]) == have_one_pattern(groups[i].weights, groups[j].weights)
+    }
   }
+
+  claim every at in 0..clusters.size { parts_patterns(groups, clusters, at) }
 }

@@ -1,8 +1,12 @@
 // Why a table with no error is no smaller for being pooled.
 
-part of clustering
-
+import ../clustering { Clustering }
 import ../descent
+import ../fraction { Fraction, at_most, one }
+import ../group { Group }
+import ../pool_rules { can_meet_pooled, can_pool, suits }
+import ../rules { is_within }
+import ../search_rules { can_meet }
 import ./numbers { sums_keep_order }
 import ./rivals { multiples_are_identical }
 import ./sizes { exactness_needs_total, proportional_groups_are_equal }
@@ -39,7 +43,7 @@ proof fn exact_cluster_takes_its_totals(
   entries: Int,
   cap: Int,
 ) {
-  require clustering.can_pool(at, limit, entries, cap), at_most(limit, one)
+  require can_pool(clustering, at, limit, entries, cap), at_most(limit, one)
   require every i in 1..clustering.sharing.distinct.size {
     clustering.sharing.distinct[i - 1].weights != clustering.sharing.distinct[i].weights
   }
@@ -60,8 +64,8 @@ proof fn exact_cluster_takes_its_totals(
 
   if clustering.clusters[at].halves is some((first, second)) {
     prove every part: Int {
-      if clustering.can_pool(first, limit, part, cap)
-          and clustering.can_pool(second, limit, entries - part, cap) {
+      if can_pool(clustering, first, limit, part, cap)
+          and can_pool(clustering, second, limit, entries - part, cap) {
         total_of(groups) <= entries
       }
     } by {
@@ -71,7 +75,7 @@ proof fn exact_cluster_takes_its_totals(
   }
 }
 
-internal proof fn exact_tables_pool_nothing(
+pub proof fn exact_tables_pool_nothing(
   groups: [List<Int>],
   clustering: Clustering,
   limit: Fraction,
@@ -79,7 +83,7 @@ internal proof fn exact_tables_pool_nothing(
   cap: Int,
 ) {
   require clustering.sharing.stands_for(groups), clustering.sharing.shares_identical(groups)
-  require clustering.can_meet(limit, entries, cap), at_most(limit, one)
+  require can_meet_pooled(clustering, limit, entries, cap), at_most(limit, one)
   require every group in clustering.sharing.distinct { group.total <= cap }
   claim can_meet(clustering.sharing.distinct, one, entries, cap)
 

@@ -1,52 +1,13 @@
 // Why no table at all is smaller than the smallest one that pools only clusters.
 
-part of clustering
-
-import ../rules { Table, keeps_members, some_pooled_table_serves }
+import ../clustering { Clustering, have_no_pattern_in_common }
+import ../fraction { Fraction }
+import ../group { Group }
+import ../pool_rules { can_meet_pooled, can_pool, can_serve_pooled, have_one_pattern, may_share }
+import ../rules { Table, is_capped, is_within, keeps_members, size_of, some_pooled_table_serves }
 import ./numbers { is_no_greater }
-
-spec fn has_patterns(order: [Size], shapes: [Shape], patterns: [Int]) -> Bool {
-  patterns.size == order.size and every i in 0..order.size {
-    order[i] < shapes.size and shapes[order[i]].pattern == patterns[i]
-  }
-}
-
-spec fn is_rising(patterns: [Int]) -> Bool {
-  every j in 0..patterns.size {
-    every i in 0..j { patterns[i] <= patterns[j] }
-  }
-}
-
-spec fn patterns_set_lengths(shapes: [Shape]) -> Bool {
-  every a in shapes {
-    every b in shapes {
-      if a.pattern == b.pattern { a.shares.size == b.shares.size }
-    }
-  }
-}
-
-// The cluster has one pattern's number throughout, or else it's halved between two.
-spec fn parts_numbers(clusters: [Cluster], at: Int, patterns: [Int]) -> Bool {
-  0 <= at < clusters.size
-    and clusters[at].from < clusters[at].to <= patterns.size
-    and (patterns[clusters[at].from] >= patterns[clusters[at].to - 1]
-      or (clusters[at].halves is some((first, _))
-        and first < clusters.size
-        and 0 < clusters[first].to < patterns.size
-        and patterns[clusters[first].to - 1] < patterns[clusters[first].to]))
-}
-
-proof fn numbers_part_patterns(groups: [Group], patterns: [Int], clusters: [Cluster]) {
-  require is_tree(clusters, groups.size), patterns.size == groups.size, is_rising(patterns)
-  require every at in 0..clusters.size { parts_numbers(clusters, at, patterns) }
-  require every i in 0..groups.size {
-    every j in 0..groups.size {
-      (patterns[i] == patterns[j]) == have_one_pattern(groups[i].weights, groups[j].weights)
-    }
-  }
-
-  claim every at in 0..clusters.size { parts_patterns(groups, clusters, at) }
-}
+import ./overloads
+import ./pooled_tables { pools_more_easily }
 
 // The size of the block if one of the groups could use it, and otherwise 0.
 spec fn size_for(groups: [Group], block: [Int]) -> Int {
@@ -116,7 +77,7 @@ proof fn blocks_make_a_choice(
       and every count in block { Int.min_value() <= count <= Int.max_value() }
   }
 
-  claim clustering.can_pool(at, most, sizes_for(clustering.groups_at(at), blocks), cap)
+  claim can_pool(clustering, at, most, sizes_for(clustering.groups_at(at), blocks), cap)
   decreases clustering.clusters.size - at
 
   spec groups = clustering.groups_at(at)
@@ -139,7 +100,7 @@ proof fn blocks_make_a_choice(
   }
 }
 
-internal proof fn any_table_makes_a_choice(
+pub proof fn any_table_makes_a_choice(
   groups: [List<Int>],
   clustering: Clustering,
   entries: Int,
@@ -148,7 +109,7 @@ internal proof fn any_table_makes_a_choice(
   require clustering.sharing.stands_for(groups),
     some_pooled_table_serves(groups, entries, cap),
     entries <= Int.max_value()
-  claim clustering.can_serve(entries, cap)
+  claim can_serve_pooled(clustering, entries, cap)
 
   spec most = Fraction.unreduced(Int.max_value(), 1)
   spec distinct = clustering.sharing.distinct
@@ -156,7 +117,7 @@ internal proof fn any_table_makes_a_choice(
     if rival.serves_pooled(groups)
         and size_of(rival.blocks) <= entries
         and is_capped(rival.blocks, cap) {
-      clustering.can_meet(most, entries, cap)
+      can_meet_pooled(clustering, most, entries, cap)
     }
   } by {
     prove every at in 0..distinct.size {

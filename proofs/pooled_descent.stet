@@ -2,9 +2,6 @@
 
 part of pooled_descent
 
-import ../clustering {
-  meets_more_easily, nothing_beats_one, outgrown_cap_pools_nothing, serves_with_more,
-}
 import ../fraction { at_most_is_transitive }
 import ../group { Group }
 import ../pool_rules {
@@ -13,6 +10,10 @@ import ../pool_rules {
 }
 import ../rules { is_within, needs }
 import ../selection { is_no_worse, top_is_least, top_is_met, worst_is_on_offer }
+import ./pooled_tables {
+  lowest_for_a_lower_limit, meets_more_easily, nothing_beats_one, outgrown_cap_pools_nothing,
+  serves_with_more,
+}
 import ./sizes { exact_is_within }
 
 // A cluster's offer is its pool's block, and no smaller block gets below the best overload. It has
@@ -60,7 +61,12 @@ spec fn counts_of(pool: Pool?) -> List<Int> {
 
 proof fn tracked_top_is_met(selection: Selection, pools: [Pool?], best: Fraction, cap: Int) {
   require are_tracked(selection, pools, best, cap), selection.top().entries <= Int.max_value()
-  claim selection.clustering.can_meet(selection.top().overload, selection.top().entries, cap)
+  claim can_meet_pooled(
+    selection.clustering,
+    selection.top().overload,
+    selection.top().entries,
+    cap,
+  )
 
   top_is_met(selection, pools.map(pool => counts_of(pool)), cap)
 }
@@ -93,7 +99,7 @@ proof fn starts_soundly(selection: Selection, pools: [Pool?], cap: Int) {
 
   claim are_tracked(selection, pools, selection.top().overload, cap)
   claim every entries: Int {
-    if selection.clustering.can_serve(entries, cap) { entries >= selection.top().entries }
+    if can_serve_pooled(selection.clustering, entries, cap) { entries >= selection.top().entries }
   }
 
   spec tree = selection.clustering
@@ -112,7 +118,7 @@ proof fn starts_soundly(selection: Selection, pools: [Pool?], cap: Int) {
 
   prove every entries: Int {
     every limit: Fraction {
-      if tree.can_meet(limit, entries, cap) { entries >= selection.top().entries }
+      if can_meet_pooled(tree, limit, entries, cap) { entries >= selection.top().entries }
     }
   } by {
     top_is_least(selection, limit, entries, cap)
@@ -131,11 +137,11 @@ proof fn best_is_lowest(
   require are_tracked(selection, pools, best, cap)
   require at_most(best, one)
     or is_no_worse(budget, best, selection.top().entries, selection.top().overload)
-  claim selection.clustering.is_lowest(best, budget, cap)
+  claim is_lowest_pooled(selection.clustering, best, budget, cap)
 
   nothing_beats_one(selection.clustering, best, budget, cap)
   prove every limit: Fraction {
-    if selection.clustering.can_meet(limit, budget, cap) { at_most(best, limit) }
+    if can_meet_pooled(selection.clustering, limit, budget, cap) { at_most(best, limit) }
   } by {
     if not at_most(best, limit) { top_is_least(selection, limit, budget, cap) }
   }
@@ -189,7 +195,7 @@ proof fn cap_holds_the_best(
     and selection.offers[selection.top().worst] is some(own)
     and own.entries >= cap
     and selection.clustering.clusters[selection.top().worst].halves is none
-  claim selection.clustering.is_lowest(best, budget, cap)
+  claim is_lowest_pooled(selection.clustering, best, budget, cap)
 
   spec tree = selection.clustering
   spec at = selection.top().worst
@@ -197,7 +203,7 @@ proof fn cap_holds_the_best(
   worst_is_on_offer(selection, 0)
   worst_must_grow(tree.groups_at(at), pools[at], selection.offers[at], best, cap)
   prove every limit: Fraction {
-    if not at_most(best, limit) { not tree.can_meet(limit, budget, cap) }
+    if not at_most(best, limit) { not can_meet_pooled(tree, limit, budget, cap) }
   } by {
     outgrown_cap_pools_nothing(tree, 0, group, limit, budget, cap)
   }
@@ -210,22 +216,12 @@ internal proof fn lowest_is_below_any_met(
   met: Point,
   cap: Int,
 ) {
-  require clustering.is_lowest(lowest.overload, lowest.entries, cap), met.entries <= lowest.entries
-  require clustering.can_meet(met.overload, met.entries, cap)
+  require is_lowest_pooled(clustering, lowest.overload, lowest.entries, cap),
+    met.entries <= lowest.entries
+  require can_meet_pooled(clustering, met.overload, met.entries, cap)
   claim at_most(lowest.overload, met.overload)
 
   meets_more_easily(clustering, met.overload, met.entries, met.overload, lowest.entries, cap)
-}
-
-internal proof fn lowest_for_a_lower_limit(
-  clustering: Clustering,
-  high: Fraction,
-  low: Fraction,
-  entries: Int,
-  cap: Int,
-) {
-  require clustering.is_lowest(high, entries, cap), at_most(low, high)
-  claim clustering.is_lowest(low, entries, cap)
 }
 
 // The points are the whole trade-off before the next one.
@@ -237,7 +233,7 @@ spec fn leads_up_to(
   cap: Int,
 ) -> Bool {
   if points.size == 0 {
-    not clustering.can_serve(next.entries - 1, cap)
+    not can_serve_pooled(clustering, next.entries - 1, cap)
   } else {
     are_steps(clustering, points, goal, cap)
       and follows(clustering, points[points.size - 1], next, goal, cap)
@@ -255,8 +251,8 @@ proof fn adds_point(
 ) {
   require leads_up_to(clustering, earlier, best, goal, cap), point.entries == best.entries
   require at_most(point.overload, best.overload), at_most(best.overload, point.overload)
-  require clustering.can_meet(best.overload, best.entries, cap),
-    clustering.is_lowest(best.overload, best.entries, cap)
+  require can_meet_pooled(clustering, best.overload, best.entries, cap),
+    is_lowest_pooled(clustering, best.overload, best.entries, cap)
   claim are_steps(clustering, earlier + [point], goal, cap)
 
   lowest_for_a_lower_limit(clustering, best.overload, point.overload, best.entries, cap)

@@ -3,12 +3,12 @@
 
 part of selection
 
-import ../clustering { halves_pool, meeting_takes_entries, pools_more_easily, sizes_add_up }
 import ../fraction { at_most_is_transitive }
-import ../pool_rules { has_worst, is_paid_for, suits }
+import ../pool_rules { can_meet_pooled, can_pool, has_worst, is_paid_for, suits }
 import ../rules { is_capped, is_within, reaches, size_of }
 import ../search_rules { table_is_within, table_reaches }
 import ./overloads { sums_of_kept, within_a_higher_limit }
+import ./pooled_tables { halves_pool, meeting_takes_entries, pools_more_easily, sizes_add_up }
 
 spec fn is_offer_for(cluster: Cluster, offer: Offer?) -> Bool {
   if offer is some(own) { own.entries >= 0 } else { cluster.halves is not none }
@@ -116,7 +116,12 @@ internal proof fn top_is_met(selection: Selection, blocks: [List<Int>], cap: Int
   require selection.is_backed_by(blocks),
     selection.keeps_to(cap),
     selection.top().entries <= Int.max_value()
-  claim selection.clustering.can_meet(selection.top().overload, selection.top().entries, cap)
+  claim can_meet_pooled(
+    selection.clustering,
+    selection.top().overload,
+    selection.top().entries,
+    cap,
+  )
 
   if selection.standings.size > 0 { standing_is_met(selection, blocks, 0, cap) }
 }
@@ -126,7 +131,8 @@ proof fn standing_is_met(selection: Selection, blocks: [List<Int>], at: Int, cap
     selection.keeps_to(cap),
     0 <= at < selection.standings.size
   require selection.standings[at].entries <= Int.max_value()
-  claim selection.clustering.can_pool(
+  claim can_pool(
+    selection.clustering,
     at,
     selection.standings[at].overload,
     selection.standings[at].entries,
@@ -151,7 +157,8 @@ proof fn standing_is_met(selection: Selection, blocks: [List<Int>], at: Int, cap
 }
 
 internal proof fn top_is_least(selection: Selection, limit: Fraction, entries: Int, cap: Int) {
-  require selection.misses_nothing(limit, cap), selection.clustering.can_meet(limit, entries, cap)
+  require selection.misses_nothing(limit, cap),
+    can_meet_pooled(selection.clustering, limit, entries, cap)
   claim is_no_worse(selection.top().entries, selection.top().overload, entries, limit)
 
   if selection.standings.size > 0 { standing_is_least(selection, 0, limit, entries, cap) }
@@ -159,7 +166,7 @@ internal proof fn top_is_least(selection: Selection, limit: Fraction, entries: I
 
 proof fn standing_is_least(selection: Selection, at: Int, limit: Fraction, entries: Int, cap: Int) {
   require selection.misses_nothing(limit, cap), 0 <= at < selection.standings.size
-  require selection.clustering.can_pool(at, limit, entries, cap)
+  require can_pool(selection.clustering, at, limit, entries, cap)
   claim is_no_worse(
     selection.standings[at].entries,
     selection.standings[at].overload,
@@ -173,8 +180,8 @@ proof fn standing_is_least(selection: Selection, at: Int, limit: Fraction, entri
 
   if tree.clusters[at].halves is some((first, second)) {
     prove every part: Int {
-      if tree.can_pool(first, limit, part, cap)
-          and tree.can_pool(second, limit, entries - part, cap) {
+      if can_pool(tree, first, limit, part, cap)
+          and can_pool(tree, second, limit, entries - part, cap) {
         is_no_worse(chosen.entries, chosen.overload, entries, limit)
       }
     } by {
