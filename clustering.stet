@@ -8,6 +8,7 @@ part proofs/clustering
 
 import ./group { Group }
 import ./pool_rules { have_one_pattern, may_share, suits }
+import ./portion { Portion, portion_of }
 import ./problem { Problem }
 import ./rules { are_acceptable, is_flaw_in }
 import ./sharing { Sharing, lists_each_once }
@@ -69,10 +70,6 @@ data Shape {
   shares: List<Portion>,  // Each weight's rough share of the total.
 }
 
-const whole = 1 << 62
-
-type Portion = Int where 0 <= it <= whole
-
 fn shapes_of(groups: [Group]) -> List<Shape> {
   claim result.size == groups.size and every i in 0..groups.size {
     result[i].shares.size == groups[i].weights.size and every j in 0..groups.size {
@@ -94,10 +91,7 @@ fn shapes_of(groups: [Group]) -> List<Shape> {
 
     pattern = seen.get_or_insert(pattern_of(group), at)
     proof overloads.sums_of_kept(group.weights, group.weights)
-    shares = group.weights.map(weight => {
-      if weight == 0 { Portion(0) } else { Portion(i128(weight) * whole / group.total) }
-    })
-
+    shares = group.weights.map(weight => portion_of(weight, group.total))
     shapes.push(Shape { pattern, shares })
   }
 

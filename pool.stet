@@ -11,6 +11,7 @@ import ./group { Group }
 import ./pool_rules {
   blocks_need, has_worst, have_one_pattern, may_share, no_block_beats, none_at_size_beats, suits,
 }
+import ./portion { Portion, portion_of, whole }
 import ./ranking { Ranking }
 
 // A member's weight, and its group's total.
@@ -222,8 +223,6 @@ fn lesser(a: [FairShare], b: [FairShare]) -> List<FairShare>? {
   })
 }
 
-const whole: i128 = 1 << 62
-
 // A block's shares add up to 1, so its overload is at least 1 / the sum of the least shares. Their
 // exact sum could have a huge denominator, so each is rounded up.
 fn floor_of(shares: [FairShare]) -> Fraction {
@@ -234,10 +233,8 @@ fn floor_of(shares: [FairShare]) -> Fraction {
 fn rounded_up(share: FairShare) -> Int {
   claim covers(share, result)
 
-  if share.weight == 0 { 0 } else { Int(whole * share.weight / share.total) + 1 }
+  if share.weight == 0 { 0 } else { portion_of(share.weight, share.total) + 1 }
 }
-
-type Portion = Int where 0 <= it <= whole
 
 // The most of a block that a member can tolerate, rounded up. It can't have more than all of it.
 fn tolerated_portion(share: FairShare, tolerance: Fraction) -> Portion {
