@@ -1,8 +1,6 @@
-// Why the clusters form a tree, and what follows for the tables that pool them.
+// Why the clusters form a tree, in which each pattern has a cluster of its own.
 
 part of clustering
-
-import ./overloads
 
 // The clusters before `done` have been halved, unless they're single groups.
 spec fn is_halved_up_to(clusters: [Cluster], count: Int, done: Int) -> Bool {
@@ -35,26 +33,6 @@ proof fn reordering_keeps_sharing(
 
   prove every at in 0..order.size { after.positions.has(at) } by {
     prove before.positions.has(order[at])
-  }
-}
-
-spec fn has_patterns(order: [Size], shapes: [Shape], patterns: [Int]) -> Bool {
-  patterns.size == order.size and every i in 0..order.size {
-    order[i] < shapes.size and shapes[order[i]].pattern == patterns[i]
-  }
-}
-
-spec fn is_rising(patterns: [Int]) -> Bool {
-  every j in 0..patterns.size {
-    every i in 0..j { patterns[i] <= patterns[j] }
-  }
-}
-
-spec fn patterns_set_lengths(shapes: [Shape]) -> Bool {
-  every a in shapes {
-    every b in shapes {
-      if a.pattern == b.pattern { a.shares.size == b.shares.size }
-    }
   }
 }
 
