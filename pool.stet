@@ -6,16 +6,14 @@
 
 part proofs/pool
 
+import ./fair_share { FairShare, are_least, floor_of, least_shares, rounded_up }
 import ./fraction { Fraction, at_most, one }
 import ./group { Group }
 import ./pool_rules {
   blocks_need, has_worst, have_one_pattern, may_share, no_block_beats, none_at_size_beats, suits,
 }
-import ./portion { Portion, portion_of, whole }
+import ./portion { Portion, whole }
 import ./ranking { Ranking }
-
-// A member's weight, and its group's total.
-data FairShare { weight: Int, total: Int } where 0 <= weight <= total
 
 internal type Pool {
   internal readonly counts: List<Int>,
@@ -182,58 +180,6 @@ fn overload_at(peak: Fraction, size: Int) -> Fraction {
   require size >= 0, peak.denominator <= Int.max_value()
 
   if size == 0 { one } else { Fraction.unreduced(peak.numerator, peak.denominator * size) }
-}
-
-// Returns none unless the groups have their positive weights in the same positions.
-fn least_shares(groups: [Group]) -> List<FairShare>? {
-  claim (result is not none) == may_share(groups)
-  claim if result is some(least) { are_least(groups, least) }
-
-  var shares = shares_of(try groups.first())
-  for at in 1..groups.size {
-    invariant are_least(groups[..at], shares)
-
-    spec before = shares
-    shares = try lesser(shares, shares_of(groups[at]))
-    proof least_with_one_more(groups, at, before, shares_of(groups[at]), shares)
-  }
-
-  shares
-}
-
-fn shares_of(group: Group) -> List<FairShare> {
-  claim result.size == group.weights.size
-  claim every member in 0..result.size { gives(group, member, result[member]) }
-
-  group.weights.map(weight => FairShare { weight, total: group.total })
-}
-
-fn lesser(a: [FairShare], b: [FairShare]) -> List<FairShare>? {
-  claim (result is not none) == are_alike(a, b)
-  claim if result is some(least) {
-    least.size == a.size and every i in 0..a.size { least[i] == lesser_share(a[i], b[i]) }
-  }
-
-  if a.size != b.size or any i in 0..a.size { (a[i].weight > 0) != (b[i].weight > 0) } {
-    return none
-  }
-
-  List.filled_by(a.size, i => {
-    if i128(b[i].weight) * a[i].total < i128(a[i].weight) * b[i].total { b[i] } else { a[i] }
-  })
-}
-
-// A block's shares add up to 1, so its overload is at least 1 / the sum of the least shares. Their
-// exact sum could have a huge denominator, so each is rounded up.
-fn floor_of(shares: [FairShare]) -> Fraction {
-  sum = shares.sum(share => i128(rounded_up(share)))
-  if sum == 0 { one } else { Fraction.unreduced(whole, sum) }
-}
-
-fn rounded_up(share: FairShare) -> Int {
-  claim covers(share, result)
-
-  if share.weight == 0 { 0 } else { portion_of(share.weight, share.total) + 1 }
 }
 
 // The most of a block that a member can tolerate, rounded up. It can't have more than all of it.

@@ -2,35 +2,10 @@
 
 part of pool
 
+import ../fair_share { covers, gives, is_below }
 import ../rules { is_within, keeps_members, reaches }
 import ./numbers { chain_ratios, is_no_greater, sums_by_position, sums_keep_order }
 import ./overloads { limits_are_ordered, sums_of_kept }
-
-// The group has the shares' pattern, and gives no member less.
-spec fn is_below(shares: [FairShare], group: Group) -> Bool {
-  group.weights.size == shares.size
-    and every member in 0..shares.size { gives_no_less(group, member, shares[member]) }
-}
-
-spec fn gives_no_less(group: Group, member: Int, share: FairShare) -> Bool {
-  0 <= member < group.weights.size
-    and (group.weights[member] > 0) == (share.weight > 0)
-    and is_no_greater(share.weight, share.total, group.weights[member], group.total)
-}
-
-spec fn gives(group: Group, member: Int, share: FairShare) -> Bool {
-  0 <= member < group.weights.size
-    and group.weights[member] == share.weight
-    and group.total == share.total
-}
-
-spec fn are_least(groups: [Group], shares: [FairShare]) -> Bool {
-  groups.size > 0
-    and (every group in groups { is_below(shares, group) })
-    and every member in 0..shares.size {
-      any group in groups { gives(group, member, shares[member]) }
-    }
-}
 
 spec fn keeps(shares: [FairShare], counts: [Int]) -> Bool {
   counts.size == shares.size and every member in 0..shares.size {
@@ -253,13 +228,6 @@ proof fn ones_are_fewest(groups: [Group], shares: [FairShare], counts: [Int]) {
   claim blocks_need(groups, counts.sum())
 }
 
-// `portions` are the shares of `whole`, rounded up.
-spec fn covers(share: FairShare, portion: Int) -> Bool {
-  portion >= 0
-    and (portion == 0) == (share.weight == 0)
-    and whole * share.weight <= portion * share.total
-}
-
 proof fn floor_is_unbeaten(groups: [Group], shares: [FairShare], portions: [Int], floor: Fraction) {
   require are_least(groups, shares), portions.size == shares.size
   require every member in 0..shares.size { covers(shares[member], portions[member]) }
@@ -324,35 +292,5 @@ proof fn count_is_within_portion(
       portion,
       whole,
     )
-  }
-}
-
-spec fn are_alike(a: [FairShare], b: [FairShare]) -> Bool {
-  a.size == b.size and every i in 0..a.size { (a[i].weight > 0) == (b[i].weight > 0) }
-}
-
-spec fn lesser_share(a: FairShare, b: FairShare) -> FairShare {
-  if is_no_greater(a.weight, a.total, b.weight, b.total) { a } else { b }
-}
-
-proof fn least_with_one_more(
-  groups: [Group],
-  at: Int,
-  before: [FairShare],
-  added: [FairShare],
-  after: [FairShare],
-) {
-  require 0 < at < groups.size, are_least(groups[..at], before), are_alike(before, added)
-  require after.size == before.size, added.size == groups[at].weights.size
-  require every i in 0..added.size {
-    gives(groups[at], i, added[i]) and after[i] == lesser_share(before[i], added[i])
-  }
-
-  claim are_least(groups[..at + 1], after)
-
-  prove every group in groups[..at] { is_below(after, group) } by {
-    prove every i in 0..after.size { gives_no_less(group, i, after[i]) } by {
-      prove gives_no_less(group, i, before[i])
-    }
   }
 }
