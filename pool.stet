@@ -3,6 +3,13 @@
 // A member's entries overload it most in the group that gives it the least share. So a pool is
 // rounded as one group is in rounding.stet, with those least shares in place of weights. They're
 // fractions of different totals, and add up to less than 1 unless the groups are identical.
+//
+// A member's load is its entries divided by its least share, and the peak is the highest load. The
+// peak divided by the block's size is its overload.
+//
+// A level is a load to fill every member up to. At level 10, a member whose least share is 1/4 has
+// 2 entries, though no positive weight ever has less than one. Growing one entry at a time passes
+// through the block of every level, so a level is a way to skip ahead.
 
 part proofs/pool
 
@@ -12,7 +19,6 @@ import ./group { Group }
 import ./pool_rules {
   blocks_need, has_worst, have_one_pattern, may_share, no_block_beats, none_at_size_beats, suits,
 }
-import ./portion { Portion, whole }
 import ./ranking { Ranking }
 
 internal type Pool {
@@ -20,8 +26,8 @@ internal type Pool {
   internal readonly size: Int,
   // No block of any size has a lower overload than this.
   internal readonly floor: Fraction,
-  shares: List<FairShare>,
-  peak: Fraction,  // The most entries that any member has for its share.
+  internal readonly shares: List<FairShare>,
+  peak: Fraction,
   bids: Ranking,
   internal readonly groups: ProofOnly<List<Group>>,
 }
@@ -42,38 +48,13 @@ internal fn Pool.of(groups: [Group]) -> Pool? {
       and blocks_need(groups, pool.size)
   }
 
-  pool = at_level(groups, try least_shares(groups), 0)
+  pool = Pool.at_level(groups, try least_shares(groups), 0)
   proof ones_are_fewest(groups, pool.shares, pool.counts)
   pool
 }
 
-// Starts at a size that's close to the first that could be within the tolerance, and not past it.
-// Returns none if the groups may not share, or are too far apart for the tolerance.
-internal fn Pool.short_of(groups: [Group], tolerance: Fraction) -> Pool? {
-  claim if result is some(pool) { pool.groups == groups }
-
-  shares = try least_shares(groups)
-  if floor_of(shares).exceeds(tolerance) { return none }
-
-  // Up to this level, the lightest member's one entry sets the overload, which only falls.
-  peak = first_peak(shares)
-  var low = 0, high = Int(peak.numerator / peak.denominator)
-  while low < high {
-    invariant 0 <= low and high * peak.denominator <= peak.numerator and low <= high
-
-    level = high - (high - low) / 2
-    size = Int.of(counts_at(shares, level).sum(count => i128(count)))
-    if size is some(entries) and overload_at(peak, entries).exceeds(tolerance) {
-      low = level
-    } else {
-      high = level - 1
-    }
-  }
-
-  at_level(groups, shares, low)
-}
-
-fn at_level(groups: [Group], take shares: List<FairShare>, level: Int) -> Pool {
+// Starts at a level that's no higher than the first peak, without growing to it.
+internal fn Pool.at_level(groups: [Group], take shares: List<FairShare>, level: Int) -> Pool {
   proved require are_least(groups, shares), level >= 0
   proved require level * first_peak(shares).denominator <= first_peak(shares).numerator
   proved require level == 0 or counts_at(shares, level).sum() <= Int.max_value()
@@ -98,9 +79,8 @@ fn at_level(groups: [Group], take shares: List<FairShare>, level: Int) -> Pool {
   }
 }
 
-// Gives each member its share of `level` entries, rounded down, but at least one if its weight is
-// positive. Growing one entry at a time would pass through these counts too.
-fn counts_at(shares: [FairShare], level: Int) -> List<Int> {
+// Returns each member's entries at a level.
+internal fn counts_at(shares: [FairShare], level: Int) -> List<Int> {
   require level >= 0
   claim result.size == shares.size
   claim every member in 0..shares.size { is_at_level(shares[member], result[member], level) }
@@ -111,7 +91,7 @@ fn counts_at(shares: [FairShare], level: Int) -> List<Int> {
 }
 
 // The load of the lightest member's one entry, which no block can avoid.
-fn first_peak(shares: [FairShare]) -> Fraction {
+internal fn first_peak(shares: [FairShare]) -> Fraction {
   claim is_first_peak(shares, result)
 
   var peak = Fraction.unreduced(0, 1)
@@ -149,23 +129,6 @@ internal fn Pool.grow(edit self) {
   )
 }
 
-// Returns false only if growing to `most` entries would never be within the tolerance, which this
-// finds out far sooner. If the entries that the members can tolerate at one size don't fill it,
-// then they fill no smaller size that's above their sum either.
-internal fn Pool.may_reach(self, tolerance: Fraction, most: Int) -> Bool {
-  portions = @shares.map(share => tolerated_portion(share, tolerance))
-  var size = most
-  while size >= @size {
-    decreases size
-
-    tolerated = portions.sum(portion => i128(Int(i128(portion) * size / whole)))
-    if tolerated >= size { return true }
-    size = Int(tolerated)
-  }
-
-  false
-}
-
 // Returns the worst of the groups' overloads. This isn't in lowest terms.
 internal fn Pool.overload(self) -> Fraction {
   claim has_worst(@groups, @counts, result) and none_at_size_beats(@groups, @size, result)
@@ -176,19 +139,12 @@ internal fn Pool.overload(self) -> Fraction {
   overload
 }
 
-fn overload_at(peak: Fraction, size: Int) -> Fraction {
+internal fn overload_at(peak: Fraction, size: Int) -> Fraction {
   require size >= 0, peak.denominator <= Int.max_value()
 
   if size == 0 { one } else { Fraction.unreduced(peak.numerator, peak.denominator * size) }
 }
 
-// The most of a block that a member can tolerate, rounded up. It can't have more than all of it.
-fn tolerated_portion(share: FairShare, tolerance: Fraction) -> Portion {
-  scaled = i128(rounded_up(share)).mul_div(tolerance.numerator, tolerance.denominator, :ceiling)
-  Portion(if scaled is some(portion) and portion < whole { portion } else { whole })
-}
-
-// So many entries, divided by the share. Dividing that by a block's size gives an overload.
 fn load(share: FairShare, count: Int) -> Fraction {
   require share.weight > 0, count >= 0
 

@@ -1,6 +1,6 @@
 import ./rounding { Rounding }
 import ./tests/model { Ratio }
-import ./tests/samples { Weight, ratio_of, weights_of }
+import ./tests/samples { Triples, ratio_of, triples_of }
 
 fn pool_of(groups: [List<Int>]) -> Pool? { Pool.of(groups.map(precise => Group(precise, 0))) }
 
@@ -22,10 +22,8 @@ test "a pool of one group is rounded as that group is" (weights: [u8], last: u8,
   expect pool.counts == block.weights and pool.overload().reduced() == block.overload
 }
 
-type Triples = List<(Weight, Weight, Weight)> where 1 <= it.size <= 3
-
 test "a pool's block is the best of its size, and never beats its floor" (triples: Triples) {
-  groups = triples.map(((a, b, c)) => weights_of([a, b, c]).map(weight => weight + 1) + [0])
+  groups = triples_of(triples)
   var pool = pool_of(groups) else panic("they may share")
   for size in 3..10 {
     overload = ratio_of(pool.overload())
@@ -38,45 +36,4 @@ test "a pool's block is the best of its size, and never beats its floor" (triple
 
     pool.grow()
   }
-}
-
-test "starting short of a tolerance skips no block that's within it" (
-  weights: [(u8, u8)],
-  over: u8,
-) {
-  a = Group(weights.map(((weight, _)) => 8 * (Int(weight) + 1)) + [1], 0)
-  b = Group(weights.map(((weight, nudge)) => 8 * (Int(weight) + 1) + nudge % 8) + [1], 0)
-  tolerance = Fraction(100 + Int(over), 100)
-  var grown = Pool.of([a, b]) else panic("they may share")
-  skipped = Pool.short_of([a, b], tolerance) else {
-    expect grown.floor.exceeds(tolerance)
-    return
-  }
-
-  while grown.size < skipped.size {
-    expect grown.overload().exceeds(tolerance)
-    grown.grow()
-  }
-
-  expect skipped.counts == grown.counts and skipped.overload().compare(grown.overload()) == 0
-}
-
-test "a tolerance that growing reaches is never ruled out" (
-  triples: Triples,
-  steps: u8,
-  spare: u8,
-) {
-  groups = triples.map(((a, b, c)) => weights_of([a, b, c]).map(weight => weight + 1) + [0])
-  start = pool_of(groups) else panic("they may share")
-  var grown = copy start
-  for _ in 0..=steps {
-    expect start.may_reach(grown.overload(), grown.size + spare)
-    grown.grow()
-  }
-}
-
-test "a tolerance is ruled out until the first size that's within it" {
-  pool = pool_of([[1, 1, 1], [3, 2, 4]]) else panic("they may share")
-  expect not pool.may_reach(Fraction(6, 5), 4) and pool.may_reach(Fraction(6, 5), 5)
-  expect pool.may_reach(Fraction(i128.max_value()), Int.max_value())
 }

@@ -3,6 +3,7 @@
 part of pool
 
 import ../fair_share { covers, gives, is_below }
+import ../portion { whole }
 import ../rules { is_within, keeps_members, reaches }
 import ./numbers { chain_ratios, is_no_greater, sums_by_position, sums_keep_order }
 import ./overloads { limits_are_ordered, sums_of_kept }

@@ -69,6 +69,13 @@ pub fn crowd_of(crowd: Crowd) -> List<List<Int>> {
   })
 }
 
+// A few groups that may all share, since each has three positive weights and then a zero.
+pub type Triples = List<(Weight, Weight, Weight)> where 1 <= it.size <= 3
+
+pub fn triples_of(triples: Triples) -> List<List<Int>> {
+  triples.map(((a, b, c)) => weights_of([a, b, c]).map(weight => weight + 1) + [0])
+}
+
 // The plan's numbers are those of its weights, and just the identical groups share a block.
 pub fn expect_true_plan(groups: [List<Int>], plan: Plan) {
   var worst = Ratio { top: 1, bottom: 1 }
