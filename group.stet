@@ -1,11 +1,9 @@
 // A group's precise weights, once they've been checked.
 
-part proofs/group
-
 import ./problem { MemberPosition, Problem }
-import ./proofs/numbers { divides }
-import ./proofs/overloads { scaled_sum }
-import ./rules { is_acceptable, is_flaw_of, is_multiple, is_scaled }
+import ./proofs/overloads
+import ./proportions { has_no_common_factor, reduce }
+import ./rules { is_acceptable, is_flaw_of, is_multiple }
 
 // The weights have no common factor, so groups with the same proportions are equal, and the total
 // is the size of the smallest table that has no error.
@@ -32,43 +30,9 @@ internal fn Group.new(precise: [Int], position: Int) -> Group fails Problem {
     fail :negative_weight(MemberPosition { group: position, member })
   }
 
-  var total = 0
-  for weight in precise {
-    total = total.checked_add(weight) else fail :total_too_large(position)
-  }
+  if precise.sum(weight => i128(weight)) > Int.max_value() { fail :total_too_large(position) }
 
-  factor = common_factor(precise)
-  weights = precise.map(weight => weight / factor)
-  prove is_scaled(precise, weights, factor)
-  proof scaled_sum(precise, weights, factor)
+  weights = reduce(precise)
   proof overloads.sums_of_kept(weights, weights)
-  prove every other: Int {
-    if total > 0 and other > 1 { not divides_all(other, weights) }
-  } by {
-    nothing_is_left(precise, weights, factor, other)
-  }
-
-  Group { weights, total: total / factor, positive_count: precise.count(weight => weight > 0) }
-}
-
-// Returns the greatest common divisor, or 1 if no weight is positive.
-fn common_factor(weights: [Int]) -> Int {
-  require every weight in weights { weight >= 0 }
-  claim result >= 1 and divides_all(result, weights)
-  claim if weights.sum() > 0 { is_greatest_factor(result, weights) }
-
-  var factor = 0
-  for at, weight in weights {
-    invariant every i in 0..at {
-      if factor == 0 { weights[i] == 0 } else { divides(factor, weights[i]) }
-    }
-
-    invariant every other: Int {
-      if divides_all(other, weights) { divides(other, factor) }
-    }
-
-    factor = factor.gcd(weight)
-  }
-
-  if factor == 0 { 1 } else { factor }
+  Group { weights, total: weights.sum(), positive_count: weights.count(weight => weight > 0) }
 }

@@ -45,9 +45,9 @@ internal fn Sharing.new(groups: [List<Int>]) -> Sharing fails Problem {
   } by {
     sizes.identical_reduce_alike(
       groups[i],
-      distinct[positions[i]],
+      distinct[positions[i]].weights,
       groups[j],
-      distinct[positions[j]],
+      distinct[positions[j]].weights,
     )
   }
 

@@ -9,7 +9,7 @@ import ../rules { is_within }
 import ../search_rules { can_meet }
 import ./numbers { sums_keep_order }
 import ./rivals { multiples_are_identical }
-import ./sizes { exactness_needs_total, proportional_groups_are_equal }
+import ./sizes { exactness_needs_total, proportional_are_equal }
 
 // Nobody gets too much, so nobody gets too little either.
 proof fn exact_is_proportional(group: Group, small: [Int], limit: Fraction) {
@@ -31,7 +31,7 @@ proof fn exact_block_has_one_group(a: Group, b: Group, small: [Int], limit: Frac
   exact_is_proportional(a, small, limit)
   exact_is_proportional(b, small, limit)
 
-  proportional_groups_are_equal(a, b)
+  proportional_are_equal(a.weights, b.weights)
 }
 
 spec fn total_of(groups: [Group]) -> Int { groups.sum(group => group.total) }

@@ -217,7 +217,7 @@ proof fn merged_blocks_differ(smalls: [List<Int>], merged: Sharing) {
     }
   } by {
     if are_identical(merged.distinct[a].weights, merged.distinct[b].weights) {
-      sizes.proportional_groups_are_equal(merged.distinct[a], merged.distinct[b])
+      sizes.proportional_are_equal(merged.distinct[a].weights, merged.distinct[b].weights)
       spec i = merged.positions.find_where(position => position == a) else 0
       spec j = merged.positions.find_where(position => position == b) else 0
       rivals.multiples_are_identical(smalls[i], smalls[j], merged.distinct[a].weights)

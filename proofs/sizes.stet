@@ -1,7 +1,8 @@
 // Why no smaller weights are within a tolerance.
 
 import ../fraction { Fraction, at_most, one }
-import ../group { Group, divides_all }
+import ../group { Group }
+import ../proportions { divides_all, is_reduced }
 import ../rules {
   are_identical, is_lowest_at, is_multiple, is_scaled, is_within, keeps_members, needs,
 }
@@ -70,64 +71,67 @@ pub proof fn exactness_needs_total(group: Group, tolerance: Fraction) {
     if is_within(group.weights, rival, tolerance) { rival.sum() >= group.total }
   } by {
     sums_keep_order(rival, group.total, group.weights, rival.sum())
-    if group.total > 0 { proportional_is_no_smaller(group, rival, rival.sum()) }
+    if group.total > 0 {
+      proportional_is_no_smaller(group.weights, rival, rival.sum())
+    }
   }
 }
 
-// Smaller weights in the same proportions would show that the group has a common factor.
-proof fn proportional_is_no_smaller(group: Group, small: [Int], size: Int) {
-  require group.total > 0, size > 0, keeps_members(group.weights, small)
-  require every i in 0..small.size { small[i] * group.total == group.weights[i] * size }
-  claim size >= group.total
+// Smaller weights in the same proportions would show that the reduced ones have a common factor.
+proof fn proportional_is_no_smaller(reduced: [Int], small: [Int], size: Int) {
+  require is_reduced(reduced), reduced.sum() > 0, size > 0, keeps_members(reduced, small)
+  require every i in 0..small.size { small[i] * reduced.sum() == reduced[i] * size }
+  claim size >= reduced.sum()
 
-  spec common = euclid(group.total, size)
-  spec factor = group.total / common
-  prove every i in 0..small.size { divides(factor, group.weights[i]) } by {
-    spec weight = group.weights[i]
-    euclid_keeps_multiples(group.total, weight, group.total, size)
-    spec quotient = weight * common / group.total
+  spec common = euclid(reduced.sum(), size)
+  spec factor = reduced.sum() / common
+  prove every i in 0..small.size { divides(factor, reduced[i]) } by {
+    spec weight = reduced[i]
+    euclid_keeps_multiples(reduced.sum(), weight, reduced.sum(), size)
+    spec quotient = weight * common / reduced.sum()
     scaling_keeps_order(weight, quotient * factor, common)
   }
 
-  // The group has no common factor, so its total divides the size.
+  // The weights have no common factor, so their total divides the size.
   prove factor == 1
 }
 
-// Groups with the same proportions reduce to the same weights, since neither can be the smaller.
-pub proof fn identical_reduce_alike(a: [Int], reduced_a: Group, b: [Int], reduced_b: Group) {
-  require are_identical(a, b), is_multiple(a, reduced_a.weights), is_multiple(b, reduced_b.weights)
-  claim reduced_a.weights == reduced_b.weights
+// Weights with the same proportions reduce alike, since neither can be the smaller.
+pub proof fn identical_reduce_alike(a: [Int], reduced_a: [Int], b: [Int], reduced_b: [Int]) {
+  require are_identical(a, b), is_multiple(a, reduced_a), is_multiple(b, reduced_b)
+  require is_reduced(reduced_a), is_reduced(reduced_b)
+  claim reduced_a == reduced_b
 
   prove every factor_a: Int {
     every factor_b: Int {
-      if is_scaled(a, reduced_a.weights, factor_a) and is_scaled(b, reduced_b.weights, factor_b) {
-        reduced_a.weights == reduced_b.weights
+      if is_scaled(a, reduced_a, factor_a) and is_scaled(b, reduced_b, factor_b) {
+        reduced_a == reduced_b
       }
     }
   } by {
-    scaled_sum(a, reduced_a.weights, factor_a)
-    scaled_sum(b, reduced_b.weights, factor_b)
+    scaled_sum(a, reduced_a, factor_a)
+    scaled_sum(b, reduced_b, factor_b)
     prove every i in 0..a.size {
-      reduced_a.weights[i] * reduced_b.total == reduced_b.weights[i] * reduced_a.total
+      reduced_a[i] * reduced_b.sum() == reduced_b[i] * reduced_a.sum()
     } by {
       scaling_keeps_order(
-        reduced_a.weights[i] * reduced_b.total,
-        reduced_b.weights[i] * reduced_a.total,
+        reduced_a[i] * reduced_b.sum(),
+        reduced_b[i] * reduced_a.sum(),
         factor_a * factor_b,
       )
     }
 
-    proportional_groups_are_equal(reduced_a, reduced_b)
+    proportional_are_equal(reduced_a, reduced_b)
   }
 }
 
-pub proof fn proportional_groups_are_equal(a: Group, b: Group) {
-  require a.weights.size == b.weights.size, (a.total == 0) == (b.total == 0)
-  require every i in 0..a.weights.size { a.weights[i] * b.total == b.weights[i] * a.total }
-  claim a.weights == b.weights
+pub proof fn proportional_are_equal(a: [Int], b: [Int]) {
+  require is_reduced(a), is_reduced(b), a.size == b.size, (a.sum() == 0) == (b.sum() == 0)
+  require every i in 0..a.size { a[i] * b.sum() == b[i] * a.sum() }
+  claim a == b
 
-  if a.total > 0 {
-    proportional_is_no_smaller(a, b.weights, b.total)
-    proportional_is_no_smaller(b, a.weights, a.total)
+  if a.sum() > 0 {
+    proportional_is_no_smaller(a, b, b.sum())
+    proportional_is_no_smaller(b, a, a.sum())
   }
 }

@@ -1,17 +1,6 @@
-// Why a group's weights have no common factor left.
+// Why reduced weights have no common factor left.
 
-part of group
-
-pub spec fn divides_all(factor: Int, weights: [Int]) -> Bool {
-  factor >= 1 and every weight in weights { divides(factor, weight) }
-}
-
-pub spec fn has_no_common_factor(weights: [Int]) -> Bool {
-  opaque
-  every factor: Int {
-    if factor > 1 { not divides_all(factor, weights) }
-  }
-}
+part of proportions
 
 spec fn is_greatest_factor(factor: Int, weights: [Int]) -> Bool {
   every other: Int {
