@@ -188,7 +188,7 @@ pub proof fn just_the_identical_groups_share(groups: [List<Int>], fitted: Plan, 
         groups[a][member] * groups[b].sum() == groups[b][member] * groups[a].sum()
       })
 
-  only_identical_share(groups, fitted.sharing)
+  only_identical_share(groups, fitted.sharing())
 }
 
 pub proof fn each_block_is_used_and_paid_for_once(groups: [List<Int>], fitted: Plan) {
@@ -262,7 +262,7 @@ pub proof fn the_trade_off_runs_from_the_smallest_table_to_the_plan(
       and not some_table_serves(groups, points[0].entries - 1)
   }
 
-  fewest_that_serve(groups, fitted.sharing)
+  fewest_that_serve(groups, fitted.sharing())
 }
 
 // A table has each point's size and overload. None does better until the next point, which does.
@@ -285,8 +285,8 @@ pub proof fn the_trade_off_has_just_the_sizes_that_help(
 
   if fitted.trade_off() returns points and points.get(at) is some(point) {
     spec until = if points.get(at + 1) is some(next) { next.entries - 1 } else { fitted.entries }
-    same_limits_are_met(groups, fitted.sharing, point.overload, point.entries, fitted.cap)
-    none_beats_the_lowest(groups, fitted.sharing, point.overload, until, fitted.cap)
+    same_limits_are_met(groups, fitted.sharing(), point.overload, point.entries, fitted.cap)
+    none_beats_the_lowest(groups, fitted.sharing(), point.overload, until, fitted.cap)
   }
 }
 

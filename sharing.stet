@@ -102,10 +102,14 @@ internal spec fn Sharing.stands_for(self, groups: [List<Int>]) -> Bool {
 }
 
 internal spec fn Sharing.shares_identical(self, groups: [List<Int>]) -> Bool {
+  identical_groups_share(groups, @positions)
+}
+
+internal spec fn identical_groups_share(groups: [List<Int>], positions: [Size]) -> Bool {
   opaque
-  @positions.size == groups.size and every i in 0..groups.size {
+  positions.size == groups.size and every i in 0..groups.size {
     every j in 0..groups.size {
-      if are_identical(groups[i], groups[j]) { @positions[i] == @positions[j] }
+      if are_identical(groups[i], groups[j]) { positions[i] == positions[j] }
     }
   }
 }

@@ -77,10 +77,16 @@ pub fn fit_budget(groups: [List<Int>], budget: Int, cap: Int = no_cap) -> Plan f
   overload = descent.lowest_overload(sharing.distinct, budget, cap)
   best = plan.smallest_plan(sharing, overload, cap)
   proof plan.plan_describes(best, groups)
-  proof tables.smallest_fits(best.sharing.distinct, overload, best.entries, budget, cap)
-  proof tables.lowest_for_a_lower_limit(best.sharing.distinct, overload, best.overload, budget, cap)
-  proof rivals.none_beats_the_lowest(groups, best.sharing, best.overload, budget, cap)
-  proof rivals.same_limits_are_met(groups, best.sharing, best.overload, best.entries - 1, cap)
+  proof tables.smallest_fits(best.sharing().distinct, overload, best.entries, budget, cap)
+  proof tables.lowest_for_a_lower_limit(
+    best.sharing().distinct,
+    overload,
+    best.overload,
+    budget,
+    cap,
+  )
+  proof rivals.none_beats_the_lowest(groups, best.sharing(), best.overload, budget, cap)
+  proof rivals.same_limits_are_met(groups, best.sharing(), best.overload, best.entries - 1, cap)
   best
 }
 

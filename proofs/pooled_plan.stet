@@ -238,15 +238,15 @@ internal proof fn pooled_plan_describes(plan: Plan, clustering: Clustering, grou
   require is_valid_request(groups, plan.cap)
   claim plan.is_pooled_for(groups)
 
-  if plan.pooling is some(pooling) {
+  if plan.origin is :pooled(origin) {
     prove every i in 0..groups.size {
-      has_overload(groups[i], plan.blocks[plan.sharing.positions[i]].weights, pooling.overloads[i])
+      has_overload(groups[i], plan.blocks[plan.positions[i]].weights, origin.overloads[i])
     } by {
       overloads.scaling_keeps_overloads(
         groups[i],
         clustering.sharing.distinct[clustering.sharing.positions[i]].weights,
-        plan.blocks[plan.sharing.positions[i]].weights,
-        pooling.overloads[i],
+        plan.blocks[plan.positions[i]].weights,
+        origin.overloads[i],
       )
     }
   }

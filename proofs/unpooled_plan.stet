@@ -1,8 +1,7 @@
-// Facts about plans.
+// Facts about plans that aren't pooled.
 
 part of plan
 
-import ../group { Group }
 import ../rules { size_of }
 import ../search_rules { is_table, table_reaches }
 import ./rivals
@@ -50,22 +49,24 @@ proof fn smallest_blocks_are_lowest(
 }
 
 proof fn last_point_is_the_plans(plan: Plan, last: Point) {
-  require plan.pooling is none, last.entries <= plan.entries, is_in_lowest_terms(last.overload)
-  require can_meet(plan.sharing.distinct, last.overload, last.entries, plan.cap)
-  require is_lowest(plan.sharing.distinct, last.overload, plan.entries, plan.cap)
+  require plan.origin is :unpooled(_),
+    last.entries <= plan.entries,
+    is_in_lowest_terms(last.overload)
+  require can_meet(plan.sharing().distinct, last.overload, last.entries, plan.cap)
+  require is_lowest(plan.sharing().distinct, last.overload, plan.entries, plan.cap)
   claim last.entries == plan.entries and last.overload == plan.overload
 
-  spec groups = plan.sharing.distinct
+  spec groups = plan.sharing().distinct
   plan_meets(plan, plan.overload, plan.entries)
   tables.lowest_is_below_any_met(groups, last.overload, plan.overload, plan.entries, plan.cap)
   fraction.lowest_terms_are_unique(last.overload, plan.overload)
 }
 
 proof fn plan_meets(plan: Plan, limit: Fraction, entries: Int) {
-  require plan.pooling is none, at_most(plan.overload, limit), plan.entries <= entries
-  claim can_meet(plan.sharing.distinct, limit, entries, plan.cap)
+  require plan.origin is :unpooled(_), at_most(plan.overload, limit), plan.entries <= entries
+  claim can_meet(plan.sharing().distinct, limit, entries, plan.cap)
 
-  spec groups = plan.sharing.distinct
+  spec groups = plan.sharing().distinct
   spec table = plan.blocks.map(block => block.weights)
   prove every i in 0..groups.size { is_within(groups[i].weights, table[i], plan.overload) } by {
     overloads.within_a_higher_limit(
@@ -82,22 +83,22 @@ internal proof fn plan_is_a_table(plan: Plan, groups: [List<Int>], limit: Fracti
   claim rules.some_table_meets(groups, limit, entries, plan.cap)
 
   plan_meets(plan, limit, entries)
-  rivals.same_limits_are_met(groups, plan.sharing, limit, entries, plan.cap)
+  rivals.same_limits_are_met(groups, plan.sharing(), limit, entries, plan.cap)
 }
 
 internal proof fn plan_describes(plan: Plan, groups: [List<Int>]) {
-  require plan.pooling is none,
+  require plan.origin is :unpooled(_),
     is_valid_request(groups, plan.cap),
-    is_in_order(plan.sharing.positions)
-  require plan.sharing.stands_for(groups), plan.sharing.shares_identical(groups)
+    is_in_order(plan.positions)
+  require plan.sharing().stands_for(groups), plan.sharing().shares_identical(groups)
   claim plan.is_unpooled_for(groups)
 
   prove every i in 0..groups.size {
-    plan.blocks[plan.sharing.positions[i]].describes(groups[i])
-      and plan.blocks[plan.sharing.positions[i]].is_best_for(groups[i])
+    plan.blocks[plan.positions[i]].describes(groups[i])
+      and plan.blocks[plan.positions[i]].is_best_for(groups[i])
   } by {
-    spec block = plan.blocks[plan.sharing.positions[i]]
-    spec reduced = plan.sharing.distinct[plan.sharing.positions[i]].weights
+    spec block = plan.blocks[plan.positions[i]]
+    spec reduced = plan.sharing().distinct[plan.positions[i]].weights
     overloads.scaling_keeps_overloads(groups[i], reduced, block.weights, block.overload)
     overloads.scaling_keeps_lowest(groups[i], reduced, block.entries, block.overload)
     overloads.scaling_keeps_spread(groups[i], reduced, block.weights)
