@@ -6,6 +6,7 @@ import ./clustering { Clustering }
 import ./descent { Point }
 import ./fraction { Fraction, at_most, is_in_lowest_terms, one }
 import ./group { Group }
+import ./merging { Merged, merge }
 import ./pool_rules { can_meet_pooled, is_lowest_pooled, is_paid_for }
 import ./pooled_descent
 import ./problem { Problem }

@@ -10,8 +10,8 @@ internal data PooledOrigin {
   unmerged_entries: Int,
 }
 
-// All the small weights that have the same proportions become one block, even if they're from
-// different clusters.
+// Merges the blocks that came out alike, and measures each group against the one that it's left
+// with.
 internal fn pooled_plan(clustering: Clustering, found: SelectedTable, cap: Int) -> Plan {
   proved require found.is_for(clustering, cap), all_fit(clustering.sharing.distinct, cap)
   claim result.is_made_from(clustering) and result.cap == cap and result.entries <= found.entries
@@ -20,12 +20,13 @@ internal fn pooled_plan(clustering: Clustering, found: SelectedTable, cap: Int) 
 
   precise = clustering.sharing
   smalls = precise.positions.map(position => found.weights[position])
-  proof dealt_weights_fit(clustering, found.weights, smalls, found.overload, found.entries)
-  merged = Sharing(smalls) catch _ { panic("small weights within a budget are acceptable") }
+  proof paid_weights_are_acceptable(precise.distinct, found.weights, found.overload, found.entries)
+  merged = merge(smalls)
   proof merging_saves_entries(smalls, merged, found.entries)
   proof merging_keeps_members(clustering, found.weights, merged, found.overload)
   proof merging_keeps_the_cap(smalls, merged, cap)
   proof merged_blocks_differ(smalls, merged)
+  proof equal_weights_are_merged(smalls, merged)
 
   each_own = overloads_of(precise, merged)
   blocks = blocks_of(merged, each_own)
@@ -38,8 +39,8 @@ internal fn pooled_plan(clustering: Clustering, found: SelectedTable, cap: Int) 
   proof numbers.sums_by_position(
     blocks,
     block => block.entries,
-    merged.distinct,
-    small => small.total,
+    merged.weights,
+    small => small.sum(),
   )
   Plan {
     blocks,
@@ -55,14 +56,15 @@ internal fn pooled_plan(clustering: Clustering, found: SelectedTable, cap: Int) 
   }
 }
 
-fn overloads_of(precise: Sharing, merged: Sharing) -> List<Fraction> {
+fn overloads_of(precise: Sharing, merged: Merged) -> List<Fraction> {
+  proved require are_acceptable(merged.weights)
   proved require precise.positions.size == merged.positions.size,
     every i in 0..merged.positions.size {
       precise.positions[i] < precise.distinct.size
-        and merged.positions[i] < merged.distinct.size
+        and merged.positions[i] < merged.weights.size
         and keeps_members(
           precise.distinct[precise.positions[i]].weights,
-          merged.distinct[merged.positions[i]].weights,
+          merged.weights[merged.positions[i]],
         )
     }
 
@@ -71,26 +73,32 @@ fn overloads_of(precise: Sharing, merged: Sharing) -> List<Fraction> {
   List.filled_by(precise.positions.size, group => {
     rounding.overload_of(
       precise.distinct[precise.positions[group]],
-      merged.distinct[merged.positions[group]],
+      merged.weights[merged.positions[group]],
     )
   })
 }
 
 // Each block takes the worst overload of the groups that use it.
-fn blocks_of(merged: Sharing, each_own: [Fraction]) -> List<Block> {
-  proved require each_own.size == merged.positions.size
-  proved require every position in merged.positions { position < merged.distinct.size }
+fn blocks_of(merged: Merged, each_own: [Fraction]) -> List<Block> {
+  proved require each_own.size == merged.positions.size, are_acceptable(merged.weights)
+  proved require every position in merged.positions { position < merged.weights.size }
   claim have_worst_of(result, merged, each_own, each_own.size)
 
-  var blocks = merged.distinct.map(small => {
-    Block { weights: small.weights, entries: small.total, overload: one }
-  })
+  var blocks = List<Block>()
+  for at, weights in merged.weights {
+    invariant blocks.size == at and every i in 0..at {
+      blocks[i].weights == merged.weights[i]
+        and blocks[i].entries == merged.weights[i].sum()
+        and blocks[i].overload == one
+    }
+
+    blocks.push(Block { weights, entries: weights.sum(), overload: one })
+  }
 
   for group, overload in each_own {
     invariant have_worst_of(blocks, merged, each_own, group)
 
     at = merged.positions[group]
-
     if overload.exceeds(blocks[at].overload) { blocks[at].overload = overload }
   }
 

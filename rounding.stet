@@ -126,20 +126,18 @@ internal fn Rounding.block(self) -> Block {
 }
 
 // Returns the overload of any small weights that keep the group's members, in lowest terms.
-internal fn overload_of(group: Group, small: Group) -> Fraction {
-  proved require keeps_members(group.weights, small.weights)
-  claim has_overload(group.weights, small.weights, result) and is_in_lowest_terms(result)
+internal fn overload_of(group: Group, small: [Int]) -> Fraction {
+  proved require keeps_members(group.weights, small), small.sum() <= Int.max_value()
+  claim has_overload(group.weights, small, result) and is_in_lowest_terms(result)
 
-  if small.total == 0 { return one }
+  size = small.sum()
+  if size == 0 { return one }
 
-  busiest = find_busiest(group.weights, small.weights)
-  load = Fraction.unreduced(
-    i128(small.weights[busiest]) * group.total,
-    i128(group.weights[busiest]) * small.total,
-  )
+  busiest = find_busiest(group.weights, small)
+  load = Fraction.unreduced(i128(small[busiest]) * group.total, i128(group.weights[busiest]) * size)
   overload = load.reduced()
-  proof balance.busiest_sets_overload(group.weights, small.weights, busiest, load)
-  proof overloads.within_a_higher_limit(group.weights, small.weights, load, overload)
+  proof balance.busiest_sets_overload(group.weights, small, busiest, load)
+  proof overloads.within_a_higher_limit(group.weights, small, load, overload)
   overload
 }
 

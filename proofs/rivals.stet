@@ -207,10 +207,10 @@ proof fn narrowing_is_no_worse(
 }
 
 // No block is picked twice, so each one's size can be struck out as it's picked.
-proof fn picked_blocks_are_no_larger(sizes: [Int], picked: [Int], blocks: [List<Int>]) {
+pub proof fn picked_blocks_are_no_larger(sizes: [Int], picked: [Int], blocks: [List<Int>]) {
   require blocks.size == picked.size, every size in sizes { size >= 0 }
   require every i in 0..picked.size {
-    0 <= picked[i] < sizes.size and blocks[i].sum() == sizes[picked[i]]
+    0 <= picked[i] < sizes.size and blocks[i].sum() <= sizes[picked[i]]
   }
 
   require every i in 0..picked.size {
