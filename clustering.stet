@@ -26,8 +26,7 @@ internal type Clustering {
 }
   claim is_tree(@clusters, @sharing.distinct.size)
   claim every at in 0..@clusters.size { parts_patterns(@sharing.distinct, @clusters, at) }
-  claim every position in @sharing.positions { position < @sharing.distinct.size }
-  claim every at in 0..@sharing.distinct.size { @sharing.positions.has(at) }
+  claim @sharing.is_sound()
 
 internal fn Clustering.new(groups: [List<Int>]) -> Clustering fails Problem {
   claim succeeds == are_acceptable(groups)
@@ -45,6 +44,7 @@ internal fn Clustering.new(groups: [List<Int>]) -> Clustering fails Problem {
   clusters = grow_tree(edit order, shapes, patterns)
   proof order_has_each_once(order, first)
   reordered = sharing.reordered(order)
+  proof reordering_is_sound(sharing, order, reordered)
   proof reordering_keeps_sharing(groups, sharing, order, reordered)
   proof numbers_part_patterns(reordered.distinct, patterns, clusters)
   Clustering { sharing: reordered, clusters }

@@ -12,7 +12,6 @@ import ./pooled_descent
 import ./problem { Problem }
 import ./proofs/numbers
 import ./proofs/overloads
-import ./proofs/pooled_tables { meets_more_easily }
 import ./proofs/tables { first_groups_need }
 import ./rounding { Block }
 import ./rules { are_acceptable, has_overload, is_valid_request, is_within, needs }

@@ -8,10 +8,11 @@
 part proofs/pooled_descent
 
 import ./clustering { Clustering }
-import ./descent { Point }
+import ./descent { Point, exact_table_fits, exact_table_meets }
 import ./fraction { Fraction, at_most, is_in_lowest_terms, one }
 import ./pool { Pool }
 import ./pool_rules { can_meet_pooled, can_serve_pooled, is_lack_of_room, is_lowest_pooled }
+import ./pooled_tolerance { smallest_table }
 import ./problem { Problem }
 import ./search_rules { all_fit }
 import ./selection { Offer, SelectedTable, Selection }
@@ -187,19 +188,33 @@ fn best_point(clustering: Clustering, budget: Int, cap: Int) -> Point fails Prob
 }
 
 // Returns the table with the lowest worst overload within the budget, of those that pool only
-// clusters. `best_point` goes past that table before it knows that there's no better one, so this
-// descends again.
+// clusters.
 internal fn best_table(clustering: Clustering, budget: Int, cap: Int) -> SelectedTable
     fails Problem {
   proved require all_fit(clustering.sharing.distinct, cap)
   claim succeeds == can_serve_pooled(clustering, budget, cap)
   claim if fails refusal { is_lack_of_room(clustering, budget, refusal, cap) }
-  claim if succeeds {
-    result.is_for(clustering, cap)
-      and result.entries <= budget
-      and is_lowest_pooled(clustering, result.overload, budget, cap)
-      and not can_meet_pooled(clustering, result.overload, result.entries - 1, cap)
+  claim if succeeds { result.is_best_of(clustering, budget, cap) }
+
+  // This saves a caller who has more than enough room from waiting for the whole descent.
+  if exact_table_fits(clustering.sharing.distinct, budget, cap) {
+    proof exact_table_meets(clustering.sharing.distinct, Int.max_value(), cap)
+    exact = smallest_table(clustering, one, cap)
+    proof smallest_exact_table_is_best(clustering, exact.overload, exact.entries, budget, cap)
+    proof serves_with_more(clustering, exact.entries, budget, cap)
+    return exact
   }
+
+  descend(clustering, budget, cap)
+}
+
+// `best_point` goes past the best table before it knows that there's no better one, so this takes a
+// second descent to stop there.
+fn descend(clustering: Clustering, budget: Int, cap: Int) -> SelectedTable fails Problem {
+  proved require all_fit(clustering.sharing.distinct, cap)
+  claim succeeds == can_serve_pooled(clustering, budget, cap)
+  claim if fails refusal { is_lack_of_room(clustering, budget, refusal, cap) }
+  claim if succeeds { result.is_best_of(clustering, budget, cap) }
 
   goal = best_point(clustering, budget, cap)
   proof serves_with_more(clustering, goal.entries, Int.max_value(), cap)

@@ -50,7 +50,7 @@ fn expect_best_tables(crowd: Crowd, cap: Int) {
   expect points.size == expected.size
   for at, (entries, overload) in expected {
     expect points[at].entries == entries and ratio_of(points[at].overload).equals(overload)
-    for group, small in best_table(clustering, entries, cap).weights {
+    for group, small in descend(clustering, entries, cap).weights {
       precise = clustering.sharing.distinct[group].weights
       expect model.keeps_members(precise, small) and small.sum() <= cap
       expect not overload.is_below(model.overload(precise, small))

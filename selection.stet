@@ -32,6 +32,20 @@ internal spec fn SelectedTable.is_for(self, clustering: Clustering, cap: Int) ->
     and can_meet_pooled(clustering, @overload, @entries, cap)
 }
 
+// Of the tables within the budget and the cap that pool only clusters, this is the best, and no
+// smaller one is as good.
+internal spec fn SelectedTable.is_best_of(
+  self,
+  clustering: Clustering,
+  budget: Int,
+  cap: Int,
+) -> Bool {
+  @is_for(clustering, cap)
+    and @entries <= budget
+    and is_lowest_pooled(clustering, @overload, budget, cap)
+    and not can_meet_pooled(clustering, @overload, @entries - 1, cap)
+}
+
 internal type Selection {
   internal readonly clustering: Clustering,
   // For each cluster that has a block of its own, as a single group always does.

@@ -13,6 +13,7 @@ internal data Sharing {
 internal fn Sharing.new(groups: [List<Int>]) -> Sharing fails Problem {
   claim succeeds == every precise in groups { is_acceptable(precise) }
   claim if fails refusal { is_flaw_in(groups, refusal) }
+  claim if succeeds { result.is_sound() }
   claim if succeeds {
     result.stands_for(groups) and result.shares_identical(groups) and is_in_order(result.positions)
   }
@@ -90,6 +91,20 @@ internal spec fn Sharing.is_reordering(self, before: Sharing, order: [Size]) -> 
     and every i in 0..@positions.size {
       @positions[i] < order.size and order[@positions[i]] == before.positions[i]
     }
+}
+
+// Each position is that of a distinct group. All of those are used, and no two are the same.
+internal spec fn Sharing.is_sound(self) -> Bool {
+  (every position in @positions { position < @distinct.size })
+    and (every at in 0..@distinct.size { @positions.has(at) })
+    and all_differ(@distinct)
+}
+
+internal spec fn all_differ(groups: [Group]) -> Bool {
+  opaque
+  every i in 0..groups.size {
+    every j in 0..i { groups[i].weights != groups[j].weights }
+  }
 }
 
 // Each of the caller's groups has the proportions of its distinct one, and none of those is spare.

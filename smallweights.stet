@@ -10,13 +10,11 @@ import ./descent
 import ./fraction { at_most }
 import ./group { Group }
 import ./plan
-import ./pool_rules { can_meet_pooled, can_serve_pooled, is_lack_of_room }
+import ./pool_rules { can_serve_pooled, is_lack_of_room }
 import ./pooled_descent
 import ./pooled_tolerance
 import ./problem
-import ./proofs/exactness
 import ./proofs/overloads
-import ./proofs/pooled_tables
 import ./proofs/rivals
 import ./proofs/tables
 import ./rounding { Rounding }
@@ -158,52 +156,10 @@ pub fn fit_budget_pooled(groups: [List<Int>], budget: Int, cap: Int = no_cap) ->
   clustered = Clustering(groups)
   proof rivals.same_caps_fit(groups, clustered.sharing)
   check_room_for_members(clustered.sharing, cap)
-
-  // This saves a caller who has more than enough room from waiting for the whole descent.
-  is_exact = descent.exact_table_fits(clustered.sharing.distinct, budget, cap)
-  prove if is_exact {
-    search_rules.can_meet(clustered.sharing.distinct, fraction.one, budget, cap)
-  } by {
-    descent.exact_table_meets(clustered.sharing.distinct, budget, cap)
-  }
-
-  found = if is_exact {
-    pooled_tolerance.smallest_table(clustered, fraction.one, cap)
-  } else {
-    pooled_descent.best_table(clustered, budget, cap)
-  }
-
+  found = pooled_descent.best_table(clustered, budget, cap)
   best = plan.pooled_plan(clustered, found, cap)
   proof plan.pooled_plan_describes(best, clustered, groups)
-  proof pooled_tables.meets_more_easily(
-    clustered, found.overload, found.entries, best.overload, budget, cap,
-  )
-  proof pooled_tables.nothing_beats_one(clustered, found.overload, budget, cap)
-  proof pooled_tables.lowest_for_a_lower_limit(
-    clustered, found.overload, best.overload, budget, cap,
-  )
-  prove not can_meet_pooled(clustered, best.overload, best.entries - 1, cap) by {
-    if can_meet_pooled(clustered, best.overload, best.entries - 1, cap) {
-      pooled_tables.meets_more_easily(
-        clustered,
-        best.overload,
-        best.entries - 1,
-        found.overload,
-        found.entries - 1,
-        cap,
-      )
-      if is_exact {
-        exactness.exact_tables_pool_nothing(
-          groups,
-          clustered,
-          found.overload,
-          found.entries - 1,
-          cap,
-        )
-      }
-    }
-  }
-
+  proof plan.best_table_makes_best_plan(best, clustered, found, budget)
   best
 }
 

@@ -58,3 +58,13 @@ proof fn numbers_part_patterns(groups: [Group], patterns: [Int], clusters: [Clus
 
   claim every at in 0..clusters.size { parts_patterns(groups, clusters, at) }
 }
+
+proof fn reordering_is_sound(before: Sharing, order: [Size], after: Sharing) {
+  require before.is_sound(), order.size == before.distinct.size
+  require lists_each_once(order), after.is_reordering(before, order)
+  claim after.is_sound()
+
+  prove every at in 0..order.size { after.positions.has(at) } by {
+    prove before.positions.has(order[at])
+  }
+}

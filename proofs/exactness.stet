@@ -4,11 +4,11 @@ import ../clustering { Clustering }
 import ../descent
 import ../fraction { Fraction, at_most, one }
 import ../group { Group }
-import ../pool_rules { can_meet_pooled, can_pool, suits }
+import ../pool_rules { can_meet_pooled, can_pool, is_lowest_pooled, suits }
 import ../rules { is_within }
-import ../search_rules { can_meet }
+import ../search_rules { is_smallest }
 import ./numbers { sums_keep_order }
-import ./rivals { multiples_are_identical }
+import ./pooled_tables { nothing_beats_one }
 import ./sizes { exactness_needs_total, proportional_are_equal }
 
 // Nobody gets too much, so nobody gets too little either.
@@ -44,10 +44,6 @@ proof fn exact_cluster_takes_its_totals(
   cap: Int,
 ) {
   require can_pool(clustering, at, limit, entries, cap), at_most(limit, one)
-  require every i in 1..clustering.sharing.distinct.size {
-    clustering.sharing.distinct[i - 1].weights != clustering.sharing.distinct[i].weights
-  }
-
   claim total_of(clustering.groups_at(at)) <= entries
   decreases clustering.clusters.size - at
 
@@ -75,30 +71,29 @@ proof fn exact_cluster_takes_its_totals(
   }
 }
 
-pub proof fn exact_tables_pool_nothing(
-  groups: [List<Int>],
+// Nothing is below an overload of 1, and a smaller pooled table that had it would make a smaller
+// one that isn't pooled.
+pub proof fn smallest_exact_table_is_best(
   clustering: Clustering,
-  limit: Fraction,
+  overload: Fraction,
   entries: Int,
+  budget: Int,
   cap: Int,
 ) {
-  require clustering.sharing.stands_for(groups), clustering.sharing.shares_identical(groups)
-  require can_meet_pooled(clustering, limit, entries, cap), at_most(limit, one)
+  require clustering.sharing.distinct.sum(group => group.total) <= budget
   require every group in clustering.sharing.distinct { group.total <= cap }
-  claim can_meet(clustering.sharing.distinct, one, entries, cap)
+  require at_most(overload, one), is_smallest(clustering.sharing.distinct, one, entries, cap)
+  claim entries <= budget and is_lowest_pooled(clustering, overload, budget, cap)
+  claim not can_meet_pooled(clustering, overload, entries - 1, cap)
 
   spec distinct = clustering.sharing.distinct
-  prove every at in 1..distinct.size { distinct[at - 1].weights != distinct[at].weights } by {
-    spec i = clustering.sharing.positions.find_where(position => position == at - 1) else 0
-    spec j = clustering.sharing.positions.find_where(position => position == at) else 0
-    if distinct[at - 1].weights == distinct[at].weights {
-      multiples_are_identical(groups[i], groups[j], distinct[at].weights)
+  descent.exact_table_meets(distinct, budget, cap)
+  nothing_beats_one(clustering, overload, budget, cap)
+  if can_meet_pooled(clustering, overload, entries - 1, cap) {
+    if clustering.clusters.size > 0 {
+      exact_cluster_takes_its_totals(clustering, 0, overload, entries - 1, cap)
     }
-  }
 
-  if clustering.clusters.size > 0 {
-    exact_cluster_takes_its_totals(clustering, 0, limit, entries, cap)
+    descent.exact_table_meets(distinct, entries - 1, cap)
   }
-
-  descent.exact_table_meets(distinct, entries, cap)
 }

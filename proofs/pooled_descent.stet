@@ -10,6 +10,7 @@ import ../pool_rules {
 }
 import ../rules { is_within, needs }
 import ../selection { is_no_worse, top_is_least, top_is_met, worst_is_on_offer }
+import ./exactness { smallest_exact_table_is_best }
 import ./pooled_tables {
   lowest_for_a_lower_limit, meets_more_easily, nothing_beats_one, outgrown_cap_pools_nothing,
   serves_with_more,

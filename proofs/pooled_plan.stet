@@ -7,6 +7,7 @@ import ../merging {
   equal_weights_are_merged, merged_blocks_differ, merging_keeps_the_cap, merging_saves_entries,
 }
 import ../rules { are_identical, is_multiple, keeps_members, reaches }
+import ./pooled_tables { lowest_for_a_lower_limit, meets_more_easily }
 
 proof fn paid_weights_are_acceptable(
   groups: [Group],
@@ -157,5 +158,31 @@ internal proof fn pooled_plan_describes(plan: Plan, clustering: Clustering, grou
         origin.overloads[i],
       )
     }
+  }
+}
+
+internal proof fn best_table_makes_best_plan(
+  plan: Plan,
+  clustering: Clustering,
+  found: SelectedTable,
+  budget: Int,
+) {
+  require found.is_best_of(clustering, budget, plan.cap)
+  require plan.is_made_from(clustering), plan.entries <= found.entries
+  require at_most(plan.overload, found.overload), at_most(found.overload, plan.overload)
+  claim plan.is_best_of(clustering, budget)
+
+  spec cap = plan.cap
+  meets_more_easily(clustering, found.overload, found.entries, plan.overload, budget, cap)
+  lowest_for_a_lower_limit(clustering, found.overload, plan.overload, budget, cap)
+  if can_meet_pooled(clustering, plan.overload, plan.entries - 1, cap) {
+    meets_more_easily(
+      clustering,
+      plan.overload,
+      plan.entries - 1,
+      found.overload,
+      found.entries - 1,
+      cap,
+    )
   }
 }

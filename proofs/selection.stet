@@ -4,7 +4,7 @@
 part of selection
 
 import ../fraction { at_most_is_transitive }
-import ../pool_rules { can_meet_pooled, can_pool, has_worst, is_paid_for, suits }
+import ../pool_rules { can_meet_pooled, can_pool, has_worst, is_lowest_pooled, is_paid_for, suits }
 import ../rules { is_capped, is_within, reaches, size_of }
 import ../search_rules { table_is_within, table_reaches }
 import ./overloads { sums_of_kept, within_a_higher_limit }
