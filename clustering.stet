@@ -12,7 +12,7 @@ import ./halving {
 }
 import ./pool_rules { have_one_pattern, may_share, suits }
 import ./problem { Problem }
-import ./rules { are_acceptable, is_flaw_in }
+import ./search_rules { all_fit }
 import ./sharing { Sharing, lists_each_once }
 
 // A run of the distinct groups. It has halves unless it's a single group.
@@ -28,14 +28,18 @@ internal type Clustering {
   claim every at in 0..@clusters.size { parts_patterns(@sharing.distinct, @clusters, at) }
   claim @sharing.is_sound()
 
-internal fn Clustering.new(groups: [List<Int>]) -> Clustering fails Problem {
-  claim succeeds == are_acceptable(groups)
-  claim if fails refusal { is_flaw_in(groups, refusal) }
-  claim if succeeds {
-    result.sharing.stands_for(groups) and result.sharing.shares_identical(groups)
+internal fn Clustering.new(sharing: Sharing) -> Clustering {
+  proved require sharing.is_sound()
+  claim every cap: Int {
+    all_fit(result.sharing.distinct, cap) == all_fit(sharing.distinct, cap)
   }
 
-  sharing = Sharing(groups)
+  claim every groups: List<List<Int>> {
+    if sharing.stands_for(groups) and sharing.shares_identical(groups) {
+      result.sharing.stands_for(groups) and result.sharing.shares_identical(groups)
+    }
+  }
+
   shapes = shapes_of(sharing.distinct)
   var order = List<Size>.filled_by(shapes.size, at => at)
   spec first = order
@@ -44,10 +48,14 @@ internal fn Clustering.new(groups: [List<Int>]) -> Clustering fails Problem {
   clusters = grow_tree(edit order, shapes, patterns)
   proof order_has_each_once(order, first)
   reordered = sharing.reordered(order)
-  proof reordering_is_sound(sharing, order, reordered)
-  proof reordering_keeps_sharing(groups, sharing, order, reordered)
+  proof reordering_keeps_sharing(sharing, order, reordered)
   proof numbers_part_patterns(reordered.distinct, patterns, clusters)
   Clustering { sharing: reordered, clusters }
+}
+
+// The clustering that the pooled calls use for these groups, as claims and tests name it.
+internal fn Clustering.of(groups: [List<Int>]) -> Clustering fails Problem {
+  Clustering(Sharing(groups))
 }
 
 internal fn Clustering.groups_of(self, cluster: Size) -> [Group] {

@@ -1,6 +1,6 @@
 // The caller's groups in each cluster.
 fn members(groups: [List<Int>]) -> List<List<Int>> {
-  clustering = Clustering(groups)
+  clustering = Clustering.of(groups)
   everyone = List.filled_by(groups.size, group => Int(group))
   clustering.clusters.map(cluster => {
     everyone.filter(group => cluster.from <= clustering.sharing.positions[group] < cluster.to)
@@ -36,7 +36,7 @@ test "each pattern has a cluster, and so does each distinct group" (drafts: [Few
   reduced = groups.map(precise => Group(precise, 0))
   everyone = List.filled_by(groups.size, group => Int(group))
   found = members(groups)
-  sharing = Clustering(groups).sharing
+  sharing = Clustering.of(groups).sharing
   for at, group in reduced {
     pattern = groups[at].map(weight => weight > 0)
     expect found.has(everyone.filter(other => groups[other].map(weight => weight > 0) == pattern))
@@ -67,5 +67,5 @@ test "groups that each stand out from the rest don't make a deep tree" (
     extra -= extra * percent_less / 100
   }
 
-  expect depth_of(Clustering(groups)) <= 16 + 15
+  expect depth_of(Clustering.of(groups)) <= 16 + 15
 }

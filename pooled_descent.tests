@@ -38,7 +38,7 @@ test "the descent finds the best table that pools only clusters, at every size" 
 test "it does so within a cap" (crowd: Crowd, cap: Cap) { expect_best_tables(crowd, cap + 2) }
 
 fn expect_best_tables(crowd: Crowd, cap: Int) {
-  clustering = Clustering(crowd_of(crowd) + [[3, 4, 5]])
+  clustering = Clustering.of(crowd_of(crowd) + [[3, 4, 5]])
   budget = 14
   var expected = List<(Int, Ratio)>()
   for size, lowest in lowest_by_size(clustering, 0, budget, cap) {
@@ -58,5 +58,5 @@ fn expect_best_tables(crowd: Crowd, cap: Int) {
   }
 }
 
-expect best_point(Clustering([]), 0, 1) == Point { entries: 0, overload: one }
-expect best_point(Clustering([[1, 2], [3, 1], [0, 4]]), 2, 2) fails :too_few_entries(3)
+expect best_point(Clustering.of([]), 0, 1) == Point { entries: 0, overload: one }
+expect best_point(Clustering.of([[1, 2], [3, 1], [0, 4]]), 2, 2) fails :too_few_entries(3)

@@ -120,7 +120,7 @@ fn worst_of(blocks: [Block]) -> Fraction {
 pub spec fn Plan.is_pooled_for(self, groups: [List<Int>]) -> Bool {
   @origin is :pooled(origin)
     and is_valid_request(groups, @cap)
-    and Clustering(groups) returns clustered
+    and Clustering.of(groups) returns clustered
     and origin.clustering == clustered
     and @has_tidy_blocks()
     and identical_groups_share(groups, @positions)

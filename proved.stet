@@ -321,7 +321,7 @@ pub proof fn pooling_never_costs_overload(groups: [List<Int>], budget: Int, cap:
       and not pooled.overload.exceeds(apart.overload)
   }
 
-  if fit_budget(groups, budget, cap) returns apart and Clustering(groups) returns clustered {
+  if fit_budget(groups, budget, cap) returns apart and Clustering.of(groups) returns clustered {
     plan_is_a_table(apart, groups, apart.overload, budget)
     same_limits_are_met(groups, clustered.sharing, apart.overload, budget, cap)
     apart_is_a_choice(clustered, apart.overload, budget, cap)
@@ -354,7 +354,7 @@ pub proof fn a_larger_pooled_budget_is_never_worse(
   }
 
   if fit_budget_pooled(groups, smaller, cap) returns before
-      and Clustering(groups) returns clustered {
+      and Clustering.of(groups) returns clustered {
     meets_more_easily(clustered, before.overload, smaller, before.overload, larger, cap)
   }
 }
@@ -374,7 +374,7 @@ pub proof fn a_budget_below_a_pooled_plan_does_worse(
   if fit_budget_pooled(groups, budget, cap) returns fitted
       and smaller < fitted.entries
       and fit_budget_pooled(groups, smaller, cap) returns other
-      and Clustering(groups) returns clustered
+      and Clustering.of(groups) returns clustered
       and at_most(other.overload, fitted.overload) {
     meets_more_easily(clustered, other.overload, smaller, fitted.overload, fitted.entries - 1, cap)
   }
@@ -518,7 +518,7 @@ pub proof fn a_pooled_budget_is_accepted_if_any_table_fits(
   claim fit_budget_pooled(groups, budget, cap) succeeds
 
   rivals.members_fit_any_table(groups, budget, cap)
-  if Clustering(groups) returns clustered {
+  if Clustering.of(groups) returns clustered {
     any_table_makes_a_choice(groups, clustered, budget, cap)
   }
 }
@@ -534,7 +534,7 @@ pub proof fn the_pooled_budget_that_a_refusal_asks_for_is_the_least(
   }
 
   if fit_budget_pooled(groups, refused, cap) fails :too_few_entries(fewest)
-      and Clustering(groups) returns clustered {
+      and Clustering.of(groups) returns clustered {
     if budget >= fewest {
       serves_with_more(clustered, fewest, budget, cap)
     } else {
@@ -564,7 +564,7 @@ pub proof fn the_pooled_trade_off_runs_from_the_smallest_table_to_the_plan(
 
   if fitted.trade_off() returns points
       and budget < points[0].entries
-      and Clustering(groups) returns clustered {
+      and Clustering.of(groups) returns clustered {
     serves_with_more(clustered, budget, points[0].entries - 1, fitted.cap)
   }
 }
@@ -586,7 +586,7 @@ pub proof fn each_pooled_point_is_what_its_budget_gives(
 
   if fitted.trade_off() returns points
       and points.get(at) is some(point)
-      and Clustering(groups) returns clustered
+      and Clustering.of(groups) returns clustered
       and (budget == point.entries
         or (points.get(at + 1) is some(next) and point.entries < budget < next.entries)) {
     meets_more_easily(clustered, point.overload, point.entries, point.overload, budget, fitted.cap)
@@ -649,7 +649,7 @@ pub proof fn a_larger_pooled_cap_is_never_worse(
   }
 
   if fit_budget_pooled(groups, budget, smaller) returns before
-      and Clustering(groups) returns clustered {
+      and Clustering.of(groups) returns clustered {
     meets_within_a_larger_cap(clustered, before.overload, budget, smaller, larger)
   }
 }

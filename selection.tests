@@ -3,7 +3,7 @@ fn offer_of(entries: Int, tenths: Int) -> Offer? {
 }
 
 test "a cluster's own block is chosen if it's smaller, or the same size and no worse" {
-  var selection = Selection(Clustering([[1, 2], [1, 3]]), [none, offer_of(3, 1), offer_of(4, 2)])
+  var selection = Selection(Clustering.of([[1, 2], [1, 3]]), [none, offer_of(3, 1), offer_of(4, 2)])
   apart = Standing { entries: 7, overload: Fraction(12, 10), worst: 2 }
   expect selection.top() == apart
   (entries, tenths, is_chosen) = each((6, 9, true), (7, 2, true), (7, 3, false), (8, 0, false))
@@ -13,10 +13,10 @@ test "a cluster's own block is chosen if it's smaller, or the same size and no w
     == if is_chosen { [0, 0] } else { [1, 2] }
 }
 
-expect Selection(Clustering([]), []).top().entries == 0
+expect Selection(Clustering.of([]), []).top().entries == 0
 
 test "changing offers is the same as starting with them" (changes: [(u8, u8, u8)]) {
-  clustering = Clustering([[1, 9], [2, 7], [5, 4], [6, 5], [1, 0], [9, 1]])
+  clustering = Clustering.of([[1, 9], [2, 7], [5, 4], [6, 5], [1, 0], [9, 1]])
   var selection = Selection(clustering, List.filled(clustering.clusters.size, offer_of(9, 0)))
   for (cluster, entries, tenths) in changes {
     selection.set_offer(cluster % clustering.clusters.size, offer_of(entries % 20, tenths % 3))

@@ -17,13 +17,12 @@ import ./problem
 import ./proofs/overloads
 import ./proofs/rivals
 import ./proofs/tables
+import ./request { check_request }
 import ./rounding { Rounding }
 import ./rules {
   is_acceptable, is_beyond_cap, is_flaw_in_request, is_flaw_of, is_valid_request, some_table_beats,
   some_table_meets, some_table_serves,
 }
-import ./search_rules
-import ./sharing { Sharing }
 
 pub type Fraction = fraction.Fraction
 pub type Problem = problem.Problem
@@ -63,10 +62,7 @@ pub fn fit_budget(groups: [List<Int>], budget: Int, cap: Int = no_cap) -> Plan f
     }
   }
 
-  if cap < 1 { fail :cap_below_one }
-  sharing = Sharing(groups)
-  proof rivals.same_caps_fit(groups, sharing)
-  check_room_for_members(sharing, cap)
+  sharing = check_request(groups, cap)
   proof rivals.fewest_that_serve(groups, sharing)
 
   // No machine holds enough weights for this to fail, but their types allow it.
@@ -118,11 +114,7 @@ pub fn fit_tolerance(groups: [List<Int>], tolerance: Fraction, cap: Int = no_cap
     }
   }
 
-  if fraction.one.exceeds(tolerance) { fail :tolerance_below_one }
-  if cap < 1 { fail :cap_below_one }
-  sharing = Sharing(groups)
-  proof rivals.same_caps_fit(groups, sharing)
-  check_room_for_members(sharing, cap)
+  sharing = check_request(groups, cap, tolerance)
   proof rivals.same_limits_are_met(groups, sharing, tolerance, Int.max_value(), cap)
   proof rivals.same_groups_outgrow(groups, sharing, tolerance, cap)
   smallest = plan.smallest_plan(sharing, tolerance, cap)
@@ -141,21 +133,18 @@ pub fn fit_budget_pooled(groups: [List<Int>], budget: Int, cap: Int = no_cap) ->
     result.is_pooled_for(groups) and result.cap == cap and result.entries <= budget
   }
 
-  claim if succeeds { result.is_best_of(Clustering(groups), budget) }
+  claim if succeeds { result.is_best_of(Clustering.of(groups), budget) }
   claim succeeds
-    == (is_valid_request(groups, cap) and can_serve_pooled(Clustering(groups), budget, cap))
+    == (is_valid_request(groups, cap) and can_serve_pooled(Clustering.of(groups), budget, cap))
   claim if fails refusal {
     if is_valid_request(groups, cap) {
-      is_lack_of_room(Clustering(groups), budget, refusal, cap)
+      is_lack_of_room(Clustering.of(groups), budget, refusal, cap)
     } else {
       is_flaw_in_request(groups, cap, refusal)
     }
   }
 
-  if cap < 1 { fail :cap_below_one }
-  clustered = Clustering(groups)
-  proof rivals.same_caps_fit(groups, clustered.sharing)
-  check_room_for_members(clustered.sharing, cap)
+  clustered = Clustering(check_request(groups, cap))
   found = pooled_descent.best_table(clustered, budget, cap)
   best = plan.pooled_plan(clustered, found, cap)
   proof plan.pooled_plan_describes(best, clustered, groups)
@@ -190,11 +179,7 @@ pub fn fit_tolerance_pooled(groups: [List<Int>], tolerance: Fraction, cap: Int =
     }
   }
 
-  if fraction.one.exceeds(tolerance) { fail :tolerance_below_one }
-  if cap < 1 { fail :cap_below_one }
-  clustered = Clustering(groups)
-  proof rivals.same_caps_fit(groups, clustered.sharing)
-  check_room_for_members(clustered.sharing, cap)
+  clustered = Clustering(check_request(groups, cap, tolerance))
   proof rivals.same_groups_outgrow(groups, clustered.sharing, tolerance, cap)
   found = pooled_tolerance.smallest_table(clustered, tolerance, cap)
   smallest = plan.pooled_plan(clustered, found, cap)
@@ -231,18 +216,4 @@ pub fn fit_size(weights: [Int], size: Int) -> Block fails Problem {
   proof overloads.scaling_keeps_spread(weights, group.weights, block.weights)
   proof overloads.scaling_keeps_ties(weights, group.weights, block.weights)
   block
-}
-
-// Every positive weight keeps an entry, so no budget or tolerance can make up for such a cap.
-fn check_room_for_members(sharing: Sharing, cap: Int) fails Problem {
-  claim succeeds == search_rules.all_fit(sharing.distinct, cap)
-  claim if fails refusal {
-    refusal is :cap_too_small(least)
-      and cap < least
-      and search_rules.all_fit(sharing.distinct, least)
-      and not search_rules.all_fit(sharing.distinct, least - 1)
-  }
-
-  widest = sharing.distinct.max_by(group => group.positive_count) else return
-  if cap < widest.positive_count { fail :cap_too_small(widest.positive_count) }
 }

@@ -19,17 +19,19 @@ proof fn order_has_each_once(order: [Size], first: [Size]) {
   claim order.size == first.size and lists_each_once(order)
 }
 
-proof fn reordering_keeps_sharing(
-  groups: [List<Int>],
-  before: Sharing,
-  order: [Size],
-  after: Sharing,
-) {
-  require before.stands_for(groups), before.shares_identical(groups)
-  require order.size == before.distinct.size,
-    lists_each_once(order),
-    after.is_reordering(before, order)
-  claim after.stands_for(groups) and after.shares_identical(groups)
+proof fn reordering_keeps_sharing(before: Sharing, order: [Size], after: Sharing) {
+  require before.is_sound(), order.size == before.distinct.size
+  require lists_each_once(order), after.is_reordering(before, order)
+  claim after.is_sound()
+  claim every cap: Int {
+    all_fit(after.distinct, cap) == all_fit(before.distinct, cap)
+  }
+
+  claim every groups: List<List<Int>> {
+    if before.stands_for(groups) and before.shares_identical(groups) {
+      after.stands_for(groups) and after.shares_identical(groups)
+    }
+  }
 
   prove every at in 0..order.size { after.positions.has(at) } by {
     prove before.positions.has(order[at])
@@ -57,14 +59,4 @@ proof fn numbers_part_patterns(groups: [Group], patterns: [Int], clusters: [Clus
   }
 
   claim every at in 0..clusters.size { parts_patterns(groups, clusters, at) }
-}
-
-proof fn reordering_is_sound(before: Sharing, order: [Size], after: Sharing) {
-  require before.is_sound(), order.size == before.distinct.size
-  require lists_each_once(order), after.is_reordering(before, order)
-  claim after.is_sound()
-
-  prove every at in 0..order.size { after.positions.has(at) } by {
-    prove before.positions.has(order[at])
-  }
 }

@@ -142,7 +142,7 @@ proof fn each_block_has_a_worst_group(
 
 internal proof fn pooled_plan_describes(plan: Plan, clustering: Clustering, groups: [List<Int>]) {
   require plan.is_made_from(clustering),
-    Clustering(groups) returns clustered and clustered == clustering
+    Clustering.of(groups) returns clustered and clustered == clustering
   require clustering.sharing.stands_for(groups), clustering.sharing.shares_identical(groups)
   require is_valid_request(groups, plan.cap)
   claim plan.is_pooled_for(groups)
