@@ -8,6 +8,7 @@ part proofs/descent
 
 import ./fraction { Fraction, at_most, is_in_lowest_terms, one }
 import ./group { Group }
+import ./problem { Problem }
 import ./ranking { Ranking }
 import ./rounding { Rounding }
 import ./search_rules { all_fit, can_meet, is_lowest }
@@ -108,9 +109,24 @@ fn Descent.grow_worst(edit self) -> Bool {
 }
 
 // Returns the lowest worst overload of any table within the budget and the cap.
-internal fn lowest_overload(groups: [Group], budget: Int, cap: Int) -> Fraction {
-  proved require budget >= groups.sum(group => group.positive_count), all_fit(groups, cap)
-  claim can_meet(groups, result, budget, cap) and is_lowest(groups, result, budget, cap)
+internal fn lowest_overload(groups: [Group], budget: Int, cap: Int) -> Fraction fails Problem {
+  proved require all_fit(groups, cap)
+
+  spec fewest = groups.sum(group => group.positive_count)
+
+  claim succeeds == (budget >= fewest)
+  claim if succeeds {
+    can_meet(groups, result, budget, cap) and is_lowest(groups, result, budget, cap)
+  }
+
+  claim if fails refusal {
+    (refusal is :too_few_entries(least) and least == fewest)
+      or (refusal is :table_too_large and fewest > Int.max_value())
+  }
+
+  // No machine holds enough weights for this to fail, but their types allow it.
+  needed = Int.of(fewest_entries(groups)) else fail :table_too_large
+  if budget < needed { fail :too_few_entries(needed) }
 
   // This saves a caller who has more than enough room from waiting for the whole descent.
   if exact_table_fits(groups, budget, cap) {

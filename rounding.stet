@@ -187,3 +187,13 @@ fn is_busier(weights: [Int], counts: [Int], member: Size, other: Size) -> Bool {
 
   i128(counts[member]) * weights[other] > i128(counts[other]) * weights[member]
 }
+
+internal proof fn scaling_keeps_the_block(precise: [Int], reduced: [Int], block: Block) {
+  require rules.is_multiple(precise, reduced), block.describes(reduced), block.is_best_for(reduced)
+  claim block.describes(precise) and block.is_best_for(precise)
+
+  overloads.scaling_keeps_overloads(precise, reduced, block.weights, block.overload)
+  overloads.scaling_keeps_lowest(precise, reduced, block.entries, block.overload)
+  overloads.scaling_keeps_spread(precise, reduced, block.weights)
+  overloads.scaling_keeps_ties(precise, reduced, block.weights)
+}

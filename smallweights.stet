@@ -14,9 +14,7 @@ import ./pool_rules { can_serve_pooled, is_lack_of_room }
 import ./pooled_descent
 import ./pooled_tolerance
 import ./problem
-import ./proofs/overloads
 import ./proofs/rivals
-import ./proofs/tables
 import ./request { check_request }
 import ./rounding { Rounding }
 import ./rules {
@@ -64,23 +62,10 @@ pub fn fit_budget(groups: [List<Int>], budget: Int, cap: Int = no_cap) -> Plan f
 
   sharing = check_request(groups, cap)
   proof rivals.fewest_that_serve(groups, sharing)
-
-  // No machine holds enough weights for this to fail, but their types allow it.
-  needed = Int.of(descent.fewest_entries(sharing.distinct)) else fail :table_too_large
-  if budget < needed { fail :too_few_entries(needed) }
   overload = descent.lowest_overload(sharing.distinct, budget, cap)
   best = plan.smallest_plan(sharing, overload, cap)
-  proof plan.plan_describes(best, groups)
-  proof tables.smallest_fits(best.sharing().distinct, overload, best.entries, budget, cap)
-  proof tables.lowest_for_a_lower_limit(
-    best.sharing().distinct,
-    overload,
-    best.overload,
-    budget,
-    cap,
-  )
-  proof rivals.none_beats_the_lowest(groups, best.sharing(), best.overload, budget, cap)
-  proof rivals.same_limits_are_met(groups, best.sharing(), best.overload, best.entries - 1, cap)
+  proof plan.plan_is_unpooled_for(best, groups)
+  proof plan.lowest_overload_makes_best_plan(best, groups, overload, budget)
   best
 }
 
@@ -118,7 +103,7 @@ pub fn fit_tolerance(groups: [List<Int>], tolerance: Fraction, cap: Int = no_cap
   proof rivals.same_limits_are_met(groups, sharing, tolerance, Int.max_value(), cap)
   proof rivals.same_groups_outgrow(groups, sharing, tolerance, cap)
   smallest = plan.smallest_plan(sharing, tolerance, cap)
-  proof plan.plan_describes(smallest, groups)
+  proof plan.plan_is_unpooled_for(smallest, groups)
   smallest
 }
 
@@ -147,7 +132,7 @@ pub fn fit_budget_pooled(groups: [List<Int>], budget: Int, cap: Int = no_cap) ->
   clustered = Clustering(check_request(groups, cap))
   found = pooled_descent.best_table(clustered, budget, cap)
   best = plan.pooled_plan(clustered, found, cap)
-  proof plan.pooled_plan_describes(best, clustered, groups)
+  proof plan.plan_is_pooled_for(best, clustered, groups)
   proof plan.best_table_makes_best_plan(best, clustered, found, budget)
   best
 }
@@ -183,7 +168,7 @@ pub fn fit_tolerance_pooled(groups: [List<Int>], tolerance: Fraction, cap: Int =
   proof rivals.same_groups_outgrow(groups, clustered.sharing, tolerance, cap)
   found = pooled_tolerance.smallest_table(clustered, tolerance, cap)
   smallest = plan.pooled_plan(clustered, found, cap)
-  proof plan.pooled_plan_describes(smallest, clustered, groups)
+  proof plan.plan_is_pooled_for(smallest, clustered, groups)
   proof rivals.same_limits_are_met(groups, clustered.sharing, tolerance, smallest.entries - 1, cap)
   smallest
 }
@@ -211,9 +196,6 @@ pub fn fit_size(weights: [Int], size: Int) -> Block fails Problem {
   if size < group.positive_count { fail :too_few_entries(group.positive_count) }
   if size > 0 and group.total == 0 { fail :no_positive_weight }
   block = Rounding(group, size).block()
-  proof overloads.scaling_keeps_overloads(weights, group.weights, block.weights, block.overload)
-  proof overloads.scaling_keeps_lowest(weights, group.weights, size, block.overload)
-  proof overloads.scaling_keeps_spread(weights, group.weights, block.weights)
-  proof overloads.scaling_keeps_ties(weights, group.weights, block.weights)
+  proof rounding.scaling_keeps_the_block(weights, group.weights, block)
   block
 }

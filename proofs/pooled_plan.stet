@@ -140,7 +140,7 @@ proof fn each_block_has_a_worst_group(
   }
 }
 
-internal proof fn pooled_plan_describes(plan: Plan, clustering: Clustering, groups: [List<Int>]) {
+internal proof fn plan_is_pooled_for(plan: Plan, clustering: Clustering, groups: [List<Int>]) {
   require plan.is_made_from(clustering),
     Clustering.of(groups) returns clustered and clustered == clustering
   require clustering.sharing.stands_for(groups), clustering.sharing.shares_identical(groups)

@@ -86,7 +86,7 @@ internal proof fn plan_is_a_table(plan: Plan, groups: [List<Int>], limit: Fracti
   rivals.same_limits_are_met(groups, plan.sharing(), limit, entries, plan.cap)
 }
 
-internal proof fn plan_describes(plan: Plan, groups: [List<Int>]) {
+internal proof fn plan_is_unpooled_for(plan: Plan, groups: [List<Int>]) {
   require plan.origin is :unpooled(_),
     is_valid_request(groups, plan.cap),
     is_in_order(plan.positions)
@@ -99,9 +99,27 @@ internal proof fn plan_describes(plan: Plan, groups: [List<Int>]) {
   } by {
     spec block = plan.blocks[plan.positions[i]]
     spec reduced = plan.sharing().distinct[plan.positions[i]].weights
-    overloads.scaling_keeps_overloads(groups[i], reduced, block.weights, block.overload)
-    overloads.scaling_keeps_lowest(groups[i], reduced, block.entries, block.overload)
-    overloads.scaling_keeps_spread(groups[i], reduced, block.weights)
-    overloads.scaling_keeps_ties(groups[i], reduced, block.weights)
+    rounding.scaling_keeps_the_block(groups[i], reduced, block)
   }
+}
+
+internal proof fn lowest_overload_makes_best_plan(
+  plan: Plan,
+  groups: [List<Int>],
+  lowest: Fraction,
+  budget: Int,
+) {
+  require plan.is_unpooled_for(groups), at_most(plan.overload, lowest)
+  require can_meet(plan.sharing().distinct, lowest, budget, plan.cap)
+  require is_lowest(plan.sharing().distinct, lowest, budget, plan.cap)
+  require is_smallest(plan.sharing().distinct, lowest, plan.entries, plan.cap)
+  claim plan.entries <= budget
+    and not rules.some_table_beats(groups, plan.overload, budget, plan.cap)
+  claim not rules.some_table_meets(groups, plan.overload, plan.entries - 1, plan.cap)
+
+  spec shared = plan.sharing()
+  tables.smallest_fits(shared.distinct, lowest, plan.entries, budget, plan.cap)
+  tables.lowest_for_a_lower_limit(shared.distinct, lowest, plan.overload, budget, plan.cap)
+  rivals.none_beats_the_lowest(groups, shared, plan.overload, budget, plan.cap)
+  rivals.same_limits_are_met(groups, shared, plan.overload, plan.entries - 1, plan.cap)
 }
