@@ -3,6 +3,7 @@ import random
 import smallweights {
   Fraction, fit_budget, fit_budget_pooled, fit_size, fit_tolerance, fit_tolerance_pooled,
 }
+import ./switch_routes { measured_routes }
 
 const budget = 1_000_000
 
@@ -48,9 +49,5 @@ fn main() {
   time_groups(50_000, 8, 30)
 
   Console.print("1000 routes of 20 shapes")
-  routes = List.filled_by(1000, route => List.filled_by(8, member => {
-    (3 + (route % 20 + 1) * (member + 1) % 23) * (9901 + route * (member + 3).pow(2) % 199)
-  }))
-
-  time_pooled(routes, 4096, Fraction(105, 100))
+  time_pooled(measured_routes(), 4096, Fraction(105, 100))
 }

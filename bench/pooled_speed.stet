@@ -1,6 +1,7 @@
 // Runs pooled requests of a real size, and fails if one takes longer than it's allowed.
 import random
 import smallweights { Fraction, Plan, fit_budget, fit_budget_pooled, fit_tolerance_pooled }
+import ./switch_routes { measured_routes, routes_with_light_differences }
 
 data TooSlow { request: Text, took: Duration }
 data Wrong { request: Text }
@@ -23,10 +24,7 @@ fn timed_with_trade_off<E>(request: Str, allowed: Duration, fit: fn() -> Plan fa
 }
 
 fn time_measured_routes() {
-  routes = List.filled_by(1000, route => List.filled_by(8, member => {
-    (3 + (route % 20 + 1) * (member + 1) % 23) * (9901 + route * (member + 3).pow(2) % 199)
-  }))
-
+  routes = measured_routes()
   _ = timed_with_trade_off("routes in 4,096", 2s, () => fit_budget_pooled(routes, 4096))
   _ = timed_with_trade_off("routes in 8", 2s, () => fit_budget_pooled(routes, 8))
   _ = timed_with_trade_off(
@@ -49,11 +47,7 @@ fn time_measured_routes() {
 }
 
 fn time_routes_with_light_differences() {
-  routes = List.filled_by(1000, route => List.filled_by(16, member => {
-    weight = if member < 2 { 40 } else { 1 + (route % 30 + 1) * (member + 1) % 31 % 3 }
-    weight * (9901 + route * (member + 3).pow(2) % 199)
-  }))
-
+  routes = routes_with_light_differences()
   for ordered in [routes, routes.reversed(), routes.map(route => route.reversed())] {
     _ = timed("light differences in 4,096", 2s, () => fit_budget_pooled(ordered, 4096, cap: 128))
     _ = timed("light differences within 5%", 2s, () => {

@@ -1,7 +1,7 @@
 import random
 import smallweights { Fraction, MemberPosition, fit_budget, fit_tolerance }
 import ./model
-import ./samples { Drafts, expect_true_plan, groups_of, ratio_of, summary }
+import ./samples { Budget, Drafts, expect_true_plan, groups_of, ratio_of, summary }
 
 test "entries go to the group whose overload is worst" {
   plan = fit_budget([[49, 51], [10, 90]], 10)
@@ -43,8 +43,6 @@ expect fit_budget([[1], [1, 1, -1]], 9) fails :negative_weight(MemberPosition {
   group: 1,
   member: 2,
 })
-
-type Budget = Int where 0 <= it <= 18
 
 test "no table within the budget is better, or as good and smaller" (
   drafts: Drafts,

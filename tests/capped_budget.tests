@@ -1,6 +1,6 @@
 import smallweights { Fraction, fit_budget, fit_budget_pooled }
 import ./model
-import ./samples { Cap, Drafts, expect_true_plan, groups_of, points_of, ratio_of, summary }
+import ./samples { Budget, Cap, Drafts, expect_true_plan, groups_of, points_of, ratio_of, summary }
 
 test "a cap holds a block back though the budget has room" {
   expect summary(fit_budget([[10, 90]], 20, cap: 8)) == "[[1, 7]] [0] 5/4"
@@ -47,8 +47,6 @@ test "exact weights that fit the cap are found at once, and ones that don't aren
 
 expect fit_budget([[0, 0], [0, 7]], 9, cap: 1).entries == 1
 expect fit_budget([], 0, cap: 1).entries == 0
-
-type Budget = Int where 0 <= it <= 18
 
 test "the plan and its trade-off are the best within the cap" (
   drafts: Drafts,

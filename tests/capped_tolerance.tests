@@ -1,6 +1,6 @@
 import smallweights { Fraction, fit_tolerance }
 import ./model
-import ./samples { Cap, Drafts, expect_true_plan, groups_of, ratio_of }
+import ./samples { Cap, Drafts, Percent, expect_true_plan, groups_of, ratio_of }
 
 test "a block may be as large as the cap, and a tolerance that needs more is refused" {
   groups: List<List<Int>> = [[490, 510, 0], [100, 300, 590], [49, 51, 0]]
@@ -15,8 +15,6 @@ test "a tolerance that's out of reach is refused without searching past the cap"
   tolerance = each(Fraction(1), Fraction((1 << 62) + 1, 1 << 62))
   expect fit_tolerance(groups, tolerance, cap: 128) fails :tolerance_beyond_cap
 }
-
-type Percent = Int where 100 <= it <= 200
 
 test "the plan is the smallest within the tolerance and the cap, if there is one" (
   drafts: Drafts,

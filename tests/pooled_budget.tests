@@ -1,9 +1,9 @@
 import random
 import smallweights { Fraction, MemberPosition, Point, fit_budget, fit_budget_pooled, no_cap }
+import ../bench/switch_routes { measured_routes }
 import ./model
 import ./samples {
-  Cap, Crowd, Drafts, crowd_of, expect_true_pooled_plan, groups_of, measured_routes, points_of,
-  ratio_of, summary,
+  Cap, Crowd, Drafts, crowd_of, expect_true_pooled_plan, groups_of, points_of, ratio_of, summary,
 }
 
 test "groups that are nearly alike fit a budget that they're otherwise refused" {

@@ -1,7 +1,7 @@
 import smallweights { Fraction, fit_budget_pooled, fit_tolerance, fit_tolerance_pooled, no_cap }
+import ../bench/switch_routes { measured_routes }
 import ./samples {
-  Cap, Crowd, Drafts, crowd_of, expect_true_pooled_plan, groups_of, measured_routes, points_of,
-  summary,
+  Cap, Crowd, Drafts, Percent, crowd_of, expect_true_pooled_plan, groups_of, points_of, summary,
 }
 
 test "a tolerance gives the plan that its budget does" {
@@ -79,8 +79,6 @@ test "a huge pool that's on the edge of the tolerance doesn't stall the search" 
   big = 1 << 61
   expect_sound_tolerance([[1, big, big + each(0..8)], [1, big, 1]], Fraction(2))
 }
-
-type Percent = Int where 100 <= it <= 200
 
 test "every tolerance keeps the rules, for groups of any pattern" (
   drafts: Drafts,

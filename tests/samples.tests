@@ -11,6 +11,12 @@ pub type Weight = tiny(Tiny) | medium(u8) | huge(Huge)
 // Few enough members for the model to try every table.
 pub type Members = List<Weight> where it.size <= 4
 
+// Few enough entries for the model to try every table.
+pub type Budget = Int where 0 <= it <= 18
+
+// A tolerance, in hundredths.
+pub type Percent = Int where 100 <= it <= 200
+
 // From a cap that's too small for most groups, to one that a model's budget seldom reaches.
 pub type Cap = Int where 1 <= it <= 12
 
@@ -135,11 +141,4 @@ pub fn summary(plan: Plan) -> Text {
 
 pub fn points_of(plan: Plan) -> Text {
   plan.trade_off().map(point => "{point.entries}: {point.overload}").join(", ")
-}
-
-// 1,000 routes of 8 members. They have 20 shapes, and each weight is off by up to 1%.
-pub fn measured_routes() -> List<List<Int>> {
-  List.filled_by(1000, route => List.filled_by(8, member => {
-    (3 + (route % 20 + 1) * (member + 1) % 23) * (9901 + route * (member + 3).pow(2) % 199)
-  }))
 }

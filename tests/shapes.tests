@@ -2,15 +2,7 @@
 
 import random
 import smallweights { Fraction, fit_budget_pooled, fit_tolerance_pooled }
-import ./samples { measured_routes }
-
-// 1,000 routes of 16 members. Their 30 shapes have the same two heavy members.
-fn routes_with_light_differences() -> List<List<Int>> {
-  List.filled_by(1000, route => List.filled_by(16, member => {
-    weight = if member < 2 { 40 } else { 1 + (route % 30 + 1) * (member + 1) % 31 % 3 }
-    weight * (9901 + route * (member + 3).pow(2) % 199)
-  }))
-}
+import ../bench/switch_routes { measured_routes, routes_with_light_differences }
 
 fn expect_to_fit_a_switch(routes: [List<Int>], entries_for_five_percent: Int) {
   tolerated = fit_tolerance_pooled(routes, Fraction(105, 100), cap: 128)

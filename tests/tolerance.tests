@@ -1,6 +1,6 @@
 import smallweights { Fraction, fit_size, fit_tolerance }
 import ./model
-import ./samples { Drafts, expect_true_plan, groups_of, ratio_of }
+import ./samples { Drafts, Percent, expect_true_plan, groups_of, ratio_of }
 
 test "an overload may equal the tolerance" {
   expect fit_tolerance([[2, 2, 3, 5]], Fraction(8, 7)).weights(0) == [1, 1, 2, 3]
@@ -25,8 +25,6 @@ test "a huge table is found without growing to it" {
   expect fit_tolerance([[1, top - 1]], Fraction(i128.max_value(), i128.max_value() - 1)).entries
     == top
 }
-
-type Percent = Int where 100 <= it <= 200
 
 test "no smaller table is within the tolerance" (drafts: Drafts, percent: Percent) {
   expect_smallest_plan(groups_of(drafts), Fraction(percent, 100))
