@@ -1,7 +1,7 @@
 import random
-import smallweights { Fraction, MemberPosition, fit_budget, fit_tolerance }
+import smallweights { Fraction, MemberPosition, fit_budget, fit_tolerance, no_cap }
 import ./model
-import ./samples { Budget, Drafts, expect_true_plan, groups_of, ratio_of, summary }
+import ./samples { Budget, Cap, Drafts, expect_true_plan, groups_of, ratio_of, summary }
 
 test "entries go to the group whose overload is worst" {
   plan = fit_budget([[49, 51], [10, 90]], 10)
@@ -48,16 +48,53 @@ test "no table within the budget is better, or as good and smaller" (
   drafts: Drafts,
   budget: Budget,
 ) {
+  expect_models_answer(groups_of(drafts), budget)
+}
+
+test "no table within the budget and the cap is better, or as good and smaller" (
+  drafts: Drafts,
+  budget: Budget,
+  cap: Cap,
+) {
+  expect_models_answer(groups_of(drafts), budget, cap)
+}
+
+type Spare = Int where 0 <= it <= 8
+
+test "a budget with entries to spare has the model's trade-off" (drafts: Drafts, spare: Spare) {
   groups = groups_of(drafts)
-  (entries, overload) = model.trade_off(groups, budget).last() else {
-    expect fit_budget(groups, budget) fails :too_few_entries(_)
+  fewest = model.kinds(groups).sum(precise => precise.count(weight => weight > 0))
+  expect_models_answer(groups, fewest + spare)
+}
+
+// The plan and its trade-off are the model's. If the model has no table, the request is refused.
+fn expect_models_answer(groups: [List<Int>], budget: Int, cap: Int = no_cap) {
+  expected = model.trade_off(groups, budget, cap)
+  (entries, overload) = expected.last() else {
+    if cap < model.least_cap(groups) {
+      expect fit_budget(groups, budget, cap) fails :cap_too_small(least)
+        and least == model.least_cap(groups)
+    } else {
+      expect fit_budget(groups, budget, cap) fails :too_few_entries(_)
+    }
+
     return
   }
 
-  plan = fit_budget(groups, budget)
+  plan = fit_budget(groups, budget, cap)
   expect_true_plan(groups, plan)
-  expect plan.entries == entries
-  expect ratio_of(plan.overload).equals(overload)
+  expect plan.blocks.all(block => block.entries <= cap)
+  expect plan.entries == entries and ratio_of(plan.overload).equals(overload)
+  if cap < no_cap {
+    expect not fit_budget(groups, budget, cap + 1).overload.exceeds(plan.overload)
+  }
+
+  points = plan.trade_off()
+  expect points.size == expected.size
+  for at, (size, lowest) in expected {
+    expect points[at].entries == size and ratio_of(points[at].overload).equals(lowest)
+    expect points[at].overload == Fraction(lowest.top, lowest.bottom)
+  }
 }
 
 // These tables are too large for the model.

@@ -1,6 +1,5 @@
 import smallweights { Fraction, fit_budget, fit_budget_pooled }
-import ./model
-import ./samples { Budget, Cap, Drafts, expect_true_plan, groups_of, points_of, ratio_of, summary }
+import ./samples { points_of, summary }
 
 test "a cap holds a block back though the budget has room" {
   expect summary(fit_budget([[10, 90]], 20, cap: 8)) == "[[1, 7]] [0] 5/4"
@@ -47,33 +46,3 @@ test "exact weights that fit the cap are found at once, and ones that don't aren
 
 expect fit_budget([[0, 0], [0, 7]], 9, cap: 1).entries == 1
 expect fit_budget([], 0, cap: 1).entries == 0
-
-test "the plan and its trade-off are the best within the cap" (
-  drafts: Drafts,
-  budget: Budget,
-  cap: Cap,
-) {
-  groups = groups_of(drafts)
-  expected = model.trade_off(groups, budget, cap)
-  (entries, overload) = expected.last() else {
-    if cap < model.least_cap(groups) {
-      expect fit_budget(groups, budget, cap) fails :cap_too_small(least)
-        and least == model.least_cap(groups)
-    } else {
-      expect fit_budget(groups, budget, cap) fails :too_few_entries(_)
-    }
-
-    return
-  }
-
-  plan = fit_budget(groups, budget, cap)
-  expect_true_plan(groups, plan)
-  expect plan.blocks.all(block => block.entries <= cap)
-  expect plan.entries == entries and ratio_of(plan.overload).equals(overload)
-  expect not fit_budget(groups, budget, cap + 1).overload.exceeds(plan.overload)
-  points = plan.trade_off()
-  expect points.size == expected.size
-  for at, (size, lowest) in expected {
-    expect points[at].entries == size and ratio_of(points[at].overload).equals(lowest)
-  }
-}

@@ -1,6 +1,4 @@
 import smallweights { Fraction, Point, fit_budget, fit_tolerance }
-import ./model
-import ./samples { Drafts, groups_of, ratio_of }
 
 test "sizes that don't help are left out" {
   points = fit_budget([[2, 2, 3, 5]], 100).trade_off()
@@ -9,20 +7,6 @@ test "sizes that don't help are left out" {
 }
 
 expect fit_budget([], 9).trade_off() == [Point { entries: 0, overload: Fraction(1) }]
-
-type Spare = Int where 0 <= it <= 8
-
-test "the trade-off is the model's" (drafts: Drafts, spare: Spare) {
-  groups = groups_of(drafts)
-  budget = model.kinds(groups).sum(precise => precise.count(weight => weight > 0)) + spare
-  points = fit_budget(groups, budget).trade_off()
-  expected = model.trade_off(groups, budget)
-  expect points.size == expected.size
-  for i, (entries, overload) in expected {
-    expect points[i].entries == entries and ratio_of(points[i].overload).equals(overload)
-    expect points[i].overload == Fraction(overload.top, overload.bottom)
-  }
-}
 
 test "each point is what its budget gives, and what its tolerance gives" {
   groups: List<List<Int>> = [[3141, 5926, 5358], [27, 0, 182, 818], [1414, 2135], [2828, 4270]]
