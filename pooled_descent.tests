@@ -35,7 +35,12 @@ test "the descent finds the best table that pools only clusters, at every size" 
   expect_best_tables(crowd, Int.max_value())
 }
 
-test "it does so within a cap" (crowd: Crowd, cap: Cap) { expect_best_tables(crowd, cap + 2) }
+test "the descent finds the best pooled table within a cap, at every size" (
+  crowd: Crowd,
+  cap: Cap,
+) {
+  expect_best_tables(crowd, cap + 2)
+}
 
 fn expect_best_tables(crowd: Crowd, cap: Int) {
   clustering = Clustering.of(crowd_of(crowd) + [[3, 4, 5]])

@@ -8,7 +8,7 @@ test "a shared block of 65,536 entries is found, and the search gives up past th
   if is_found { expect pool?.size == 65_536 } else { expect pool is none }
 }
 
-test "a larger one is found if a light member is all that makes it large" (
+test "a shared block above 65,536 entries is found if a light member is all that makes it large" (
   weights: [u32],
   over: u8,
 ) {

@@ -87,7 +87,7 @@ test "a budget gets the model's blocks" (seed: u64, spread: Spread) {
   )
 }
 
-test "so does a switch's whole table" {
+test "a budget for a switch's whole table gets the model's blocks" {
   var rng = random.new(1)
   expect_best_plan(draw_groups(edit rng, each(Spread.all), 100, 64), 8192)
 }

@@ -33,7 +33,7 @@ test "a tolerance below 1 comes before anything else" {
   expect fit_tolerance([[-1]], Fraction(0)) fails :tolerance_below_one
 }
 
-test "a pooled request's problems are reported in the same order" {
+test "a pooled request reports a tolerance below 1, then a flaw, and then a lack of room" {
   expect fit_tolerance_pooled([[1, 2], [3, -1]], Fraction(99, 100)) fails :tolerance_below_one
   expect fit_budget_pooled([[1], [top, 1], [-1]], 0) fails :total_too_large(1)
   expect fit_tolerance_pooled(
@@ -65,14 +65,14 @@ test "a tolerance's cap is checked after the tolerance, and otherwise as a budge
   expect fit_tolerance([[1, 9], [1, 1, 1]], Fraction(1), cap: 2) fails :cap_too_small(3)
 }
 
-test "a pooled budget's cap is checked in the same order" {
+test "a pooled budget checks a cap below 1, the weights, the room in the cap and then itself" {
   flawed: List<List<Int>> = [[1, 2], [3, -1]]
   expect fit_budget_pooled(flawed, 10, cap: 0) fails :cap_below_one
   expect fit_budget_pooled(flawed, 10, cap: each(1, 5)) fails :negative_weight(_)
   expect fit_budget_pooled([[1, 2], [1, 2, 0, 3], [1]], 0, cap: 1) fails :cap_too_small(3)
 }
 
-test "so is a pooled tolerance's" {
+test "a pooled tolerance checks itself, a cap below 1, the weights and then the room in the cap" {
   flawed: List<List<Int>> = [[1, 2], [3, -1]]
   expect fit_tolerance_pooled(flawed, Fraction(99, 100), cap: 0) fails :tolerance_below_one
   expect fit_tolerance_pooled(flawed, Fraction(1), cap: 0) fails :cap_below_one

@@ -30,7 +30,7 @@ test "no smaller table is within the tolerance" (drafts: Drafts, percent: Percen
   expect_smallest_plan(groups_of(drafts), Fraction(percent, 100))
 }
 
-test "that holds on both sides of the largest table" {
+test "a tolerance gets the smallest table up to the largest Int, and is refused past it" {
   expect_smallest_plan([[1, 1 << 62], [1, (1 << 62) - each(2, 3)]], Fraction(1))
 }
 
