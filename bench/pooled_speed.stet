@@ -1,57 +1,64 @@
-// Runs pooled requests of a real size, and fails if one takes longer than it's allowed.
+// Runs pooled requests of a real size, and fails if one is past its limits.
 import random
-import smallweights { Fraction, Plan, fit_budget, fit_budget_pooled, fit_tolerance_pooled }
+import smallweights { Fraction, Plan, fit_budget, fit_budget_pooled, fit_tolerance_pooled, no_cap }
 import ./switch_routes { measured_routes, routes_with_light_differences }
 
 data TooSlow { request: Text, took: Duration }
 data Wrong { request: Text }
 
-fn timed<E>(request: Str, allowed: Duration, fit: fn() -> Plan fails E) -> Plan {
+// The most that a request may take, and the most that its plan may have.
+data Limits { time: Duration, entries: Int? = none, overload: Fraction? = none }
+
+fn check<E>(request: Str, limits: Limits, fit: fn() -> Plan fails E) -> Plan {
   start = Clock.monotonic()
   plan = fit()
   took = Clock.monotonic() - start
   Console.print("{request}: {took}")
-  if took > allowed { fail TooSlow { request, took } }
+  if took > limits.time { fail TooSlow { request, took } }
+  if limits.entries is some(most) and plan.entries > most { fail Wrong { request } }
+  if limits.overload is some(worst) and plan.overload.exceeds(worst) { fail Wrong { request } }
   plan
 }
 
-fn timed_with_trade_off<E>(request: Str, allowed: Duration, fit: fn() -> Plan fails E) -> Plan {
-  timed(request, allowed, () => {
+// The time limit covers the plan's trade-off too.
+fn check_with_trade_off<E>(request: Str, limits: Limits, fit: fn() -> Plan fails E) {
+  _ = check(request, limits, () => {
     plan = fit()
     if plan.trade_off().last()?.overload != plan.overload { fail Wrong { request } }
     plan
   })
 }
 
+const five_percent = Fraction(105, 100)
+
 fn time_measured_routes() {
   routes = measured_routes()
-  _ = timed_with_trade_off("routes in 4,096", 2s, () => fit_budget_pooled(routes, 4096))
-  _ = timed_with_trade_off("routes in 8", 2s, () => fit_budget_pooled(routes, 8))
-  _ = timed_with_trade_off(
-    "routes within 5%",
-    2s,
-    () => fit_tolerance_pooled(routes, Fraction(105, 100)),
-  )
-  _ = timed_with_trade_off(
-    "routes in 4,096, capped",
-    2s,
-    () => fit_budget_pooled(routes, 4096, cap: 128),
-  )
-  _ = timed_with_trade_off("routes within 5%, capped", 2s, () => {
-    fit_tolerance_pooled(routes, Fraction(105, 100), cap: 128)
-  })
+  limits = Limits { time: 2s }
+  for (budget, cap) in [(4096, no_cap), (8, no_cap), (4096, 128), (Int.max_value(), 128)] {
+    request = "routes in {budget.with_commas()}{describe_cap(cap)}"
+    check_with_trade_off(request, limits, () => fit_budget_pooled(routes, budget, cap))
+  }
 
-  _ = timed_with_trade_off("routes in any budget, capped", 2s, () => {
-    fit_budget_pooled(routes, Int.max_value(), cap: 128)
-  })
+  for cap in [no_cap, 128] {
+    request = "routes within 5%{describe_cap(cap)}"
+    check_with_trade_off(request, limits, () => fit_tolerance_pooled(routes, five_percent, cap))
+  }
+}
+
+fn describe_cap(cap: Int) -> Str {
+  if cap == no_cap { "" } else { ", capped" }
 }
 
 fn time_routes_with_light_differences() {
   routes = routes_with_light_differences()
+  limits = Limits { time: 2s }
   for ordered in [routes, routes.reversed(), routes.map(route => route.reversed())] {
-    _ = timed("light differences in 4,096", 2s, () => fit_budget_pooled(ordered, 4096, cap: 128))
-    _ = timed("light differences within 5%", 2s, () => {
-      fit_tolerance_pooled(ordered, Fraction(105, 100), cap: 128)
+    _ = check("light differences in 4,096", limits, () => {
+      fit_budget_pooled(ordered, 4096, cap: 128)
+    })
+
+    _ = check("light differences within 5%", limits, () => {
+      fit_tolerance_pooled(ordered, five_percent, cap: 128)
     })
   }
 }
@@ -59,11 +66,10 @@ fn time_routes_with_light_differences() {
 fn time_unrelated_groups() {
   var rng = random.new(1)
   unrelated = List.filled_by(1000, _ => List.filled_by(64, _ => 100 + rng.below(1000)))
+  unpooled = fit_budget(unrelated, 1_000_000)
   request = "unrelated groups in a million"
-  plan = timed_with_trade_off(request, 30s, () => fit_budget_pooled(unrelated, 1_000_000))
-  if plan.entries > 1_000_000 or plan.overload.exceeds(fit_budget(unrelated, 1_000_000).overload) {
-    fail Wrong { request }
-  }
+  limits = Limits { time: 30s, entries: 1_000_000, overload: unpooled.overload }
+  check_with_trade_off(request, limits, () => fit_budget_pooled(unrelated, 1_000_000))
 }
 
 // As many routes as links. Each route has another weight on a link of its own.
@@ -73,28 +79,31 @@ fn routes_with_own_links(count: Size, own: Int, others: Int) -> List<List<Int>> 
   })
 }
 
-fn time_routes_with_own_links() {
+fn time_routes_with_heavier_links() {
+  limits = Limits { time: 10s }
   for (count, others) in [(128, 100), (256, 100), (64, 1000)] {
-    request = "{count} routes with a heavier link in a million"
     routes = routes_with_own_links(count, others + 1, others)
-    plan = timed(request, 10s, () => fit_budget_pooled(routes, 1_000_000))
+    request = "{count} routes with a heavier link in a million"
+    plan = check(request, limits, () => fit_budget_pooled(routes, 1_000_000))
     if plan.blocks.map(block => block.weights) != [List.filled(count, 1)]
         or plan.overload != Fraction(count * others + 1, count * others) {
       fail Wrong { request }
     }
   }
+}
 
-  budget = "128 routes with a lighter link in a million"
-  best =
-    timed(budget, 10s, () => fit_budget_pooled(routes_with_own_links(128, 999, 1000), 1_000_000))
-  if best.overload.exceeds(Fraction(7_807_939, 7_807_000)) { fail Wrong { request: budget } }
+fn time_budget_for_lighter_links() {
+  routes = routes_with_own_links(128, 999, 1000)
+  request = "128 routes with a lighter link in a million"
+  limits = Limits { time: 10s, overload: Fraction(7_807_939, 7_807_000) }
+  _ = check(request, limits, () => fit_budget_pooled(routes, 1_000_000))
+}
 
-  tolerance = "512 routes with a lighter link within 0.05%"
-  smallest = timed(tolerance, 3s, () => {
-    fit_tolerance_pooled(routes_with_own_links(512, 999, 1000), Fraction(10_005, 10_000))
-  })
-
-  if smallest.entries > 1_048_064 { fail Wrong { request: tolerance } }
+fn time_tolerance_for_lighter_links() {
+  routes = routes_with_own_links(512, 999, 1000)
+  request = "512 routes with a lighter link within 0.05%"
+  limits = Limits { time: 3s, entries: 1_048_064 }
+  _ = check(request, limits, () => fit_tolerance_pooled(routes, Fraction(10_005, 10_000)))
 }
 
 // Route r has a part of the links' total added to link r + 1. So no block for several of them has
@@ -106,23 +115,27 @@ fn routes_apart_by(links: [Int], parts: Int) -> List<List<Int>> {
   })
 }
 
-fn time_routes_with_a_light_link() {
+// 127 routes that are 5% apart, and whose first link is light.
+fn routes_with_a_light_link(light: Int) -> List<List<Int>> {
   var links = List.filled_by(128, link => 1_000_000_000 + link.pow(3) * 1_000_003 % 100_000_000)
-  for (light, entries) in [(1000, 16_825_238_765), (1_000_000, 16_825_468)] {
-    links[0] = light
-    request = "routes 5% apart with a link of {light} within 5%"
-    plan =
-      timed(request, 5s, () => fit_tolerance_pooled(routes_apart_by(links, 20), Fraction(105, 100)))
-    if plan.entries > entries { fail Wrong { request } }
-  }
+  links[0] = light
+  routes_apart_by(links, 20)
+}
 
-  links[0] = 1000
+fn time_routes_on_the_edge() {
+  for (light, entries) in [(1000, 16_825_238_765), (1_000_000, 16_825_468)] {
+    routes = routes_with_a_light_link(light)
+    request = "routes 5% apart with a link of {light} within 5%"
+    limits = Limits { time: 5s, entries }
+    _ = check(request, limits, () => fit_tolerance_pooled(routes, five_percent))
+  }
+}
+
+fn time_routes_just_inside_the_edge() {
+  routes = routes_with_a_light_link(1000)
   request = "routes 5% apart within 5.01%"
-  plan = timed(
-    request,
-    2s,
-    () => fit_tolerance_pooled(routes_apart_by(links, 20), Fraction(10_501, 10_000)),
-  )
+  limits = Limits { time: 2s }
+  plan = check(request, limits, () => fit_tolerance_pooled(routes, Fraction(10_501, 10_000)))
   if plan.blocks.size != 1 or plan.entries != 132_469_579 { fail Wrong { request } }
 }
 
@@ -130,6 +143,7 @@ fn time_routes_with_a_light_link() {
 // starts, and those sizes are on both sides of the largest that's always tried.
 fn time_families_on_the_edge() {
   var rng = random.new(3)
+  limits = Limits { time: 5s }
   for size in [20_000, 33_000, 60_000, 70_000, 10_000_000] {
     parts = 10 + rng.below(100)
     var routes = List<List<Int>>()
@@ -139,7 +153,7 @@ fn time_families_on_the_edge() {
       routes.append(routes_apart_by(links, parts))
     }
 
-    _ = timed("5,000 routes on the edge, with blocks of {size}", 5s, () => {
+    _ = check("5,000 routes on the edge, with blocks of {size}", limits, () => {
       fit_tolerance_pooled(routes, Fraction(parts + 1, parts))
     })
   }
@@ -170,10 +184,10 @@ fn compare_alike_with_unrelated() {
   unrelated = List.filled_by(count, _ => List.filled_by(count, _ => 100_000 + rng.below(1_000_000)))
   start = Clock.monotonic()
   _ = fit_budget_pooled(unrelated, budget)
-  allowed = (Clock.monotonic() - start) * 30
+  limits = Limits { time: (Clock.monotonic() - start) * 30 }
   for likeness in Likeness.all {
     groups = draw_alike_groups(edit rng, count, likeness)
-    _ = timed("alike groups, {likeness.name}", allowed, () => fit_budget_pooled(groups, budget))
+    _ = check("alike groups, {likeness.name}", limits, () => fit_budget_pooled(groups, budget))
   }
 }
 
@@ -181,8 +195,11 @@ fn main() {
   time_measured_routes()
   time_routes_with_light_differences()
   time_unrelated_groups()
-  time_routes_with_own_links()
-  time_routes_with_a_light_link()
+  time_routes_with_heavier_links()
+  time_budget_for_lighter_links()
+  time_tolerance_for_lighter_links()
+  time_routes_on_the_edge()
+  time_routes_just_inside_the_edge()
   time_families_on_the_edge()
   compare_alike_with_unrelated()
 }
