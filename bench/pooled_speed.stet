@@ -33,7 +33,7 @@ const five_percent = Fraction(105, 100)
 
 fn time_measured_routes() {
   routes = measured_routes()
-  limits = Limits { time: 2s }
+  limits = Limits { time: 400ms }
   for (budget, cap) in [(4096, no_cap), (8, no_cap), (4096, 128), (Int.max_value(), 128)] {
     request = "routes in {budget.with_commas()}{describe_cap(cap)}"
     check_with_trade_off(request, limits, () => fit_budget_pooled(routes, budget, cap))
@@ -68,7 +68,7 @@ fn time_unrelated_groups() {
   unrelated = List.filled_by(1000, _ => List.filled_by(64, _ => 100 + rng.below(1000)))
   unpooled = fit_budget(unrelated, 1_000_000)
   request = "unrelated groups in a million"
-  limits = Limits { time: 30s, entries: 1_000_000, overload: unpooled.overload }
+  limits = Limits { time: 6s, entries: 1_000_000, overload: unpooled.overload }
   check_with_trade_off(request, limits, () => fit_budget_pooled(unrelated, 1_000_000))
 }
 
@@ -80,7 +80,7 @@ fn routes_with_own_links(count: Size, own: Int, others: Int) -> List<List<Int>> 
 }
 
 fn time_routes_with_heavier_links() {
-  limits = Limits { time: 10s }
+  limits = Limits { time: 3s }
   for (count, others) in [(128, 100), (256, 100), (64, 1000)] {
     routes = routes_with_own_links(count, others + 1, others)
     request = "{count} routes with a heavier link in a million"
@@ -95,7 +95,7 @@ fn time_routes_with_heavier_links() {
 fn time_budget_for_lighter_links() {
   routes = routes_with_own_links(128, 999, 1000)
   request = "128 routes with a lighter link in a million"
-  limits = Limits { time: 10s, overload: Fraction(7_807_939, 7_807_000) }
+  limits = Limits { time: 3s, overload: Fraction(7_807_939, 7_807_000) }
   _ = check(request, limits, () => fit_budget_pooled(routes, 1_000_000))
 }
 
