@@ -106,6 +106,11 @@ pub fn Plan.trade_off(self) -> List<Point> {
   }
 }
 
+// The plan was made for these groups, with pooling or without.
+pub spec fn Plan.is_for(self, groups: [List<Int>]) -> Bool {
+  @is_unpooled_for(groups) or @is_pooled_for(groups)
+}
+
 // The distinct groups that the plan was made for, and which of those each of the caller's is.
 internal spec fn Plan.sharing(self) -> Sharing {
   match @origin {
