@@ -29,6 +29,7 @@ There are none.
 - A group with no positive weight, such as one whose links are all down, is accepted. It gets no
   entries, and its overload is 1. A list of no groups is accepted too.
 - The same request always gives the same plan, including which groups pool.
+- Shapes that differ only in their light members pool as well as others do.
 - Of two members that have an equal claim on an entry of a pooled block, the earlier one gets it.
 - A pooled tolerance is refused as too large if the table that's found wouldn't fit in an Int before
   its blocks are merged.
