@@ -10,7 +10,7 @@ import ./group { Group }
 import ./halving {
   Shape, full_leeway, halve, has_patterns, is_rising, patterns_set_lengths, shapes_of,
 }
-import ./pool_rules { have_one_pattern, may_share, suits }
+import ./pool_rules { have_one_pattern, may_share }
 import ./problem { Problem }
 import ./search_rules { all_fit }
 import ./sharing { Sharing, lists_each_once }

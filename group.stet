@@ -1,7 +1,6 @@
 // A group's precise weights, once they've been checked.
 
 import ./problem { MemberPosition, Problem }
-import ./proofs/overloads
 import ./proportions { has_no_common_factor, reduce }
 import ./rules { is_acceptable, is_flaw_of, is_multiple }
 
@@ -33,6 +32,5 @@ internal fn Group.new(precise: [Int], position: Int) -> Group fails Problem {
   if precise.sum(weight => i128(weight)) > Int.max_value() { fail :total_too_large(position) }
 
   weights = reduce(precise)
-  proof overloads.sums_of_kept(weights, weights)
   Group { weights, total: weights.sum(), positive_count: weights.count(weight => weight > 0) }
 }

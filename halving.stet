@@ -15,7 +15,6 @@
 import ./group { Group }
 import ./pool_rules { have_one_pattern }
 import ./portion { Portion, portion_of }
-import ./proofs/overloads
 
 // How many lopsided splits a group may go through.
 internal const full_leeway = 16
@@ -50,7 +49,6 @@ internal fn shapes_of(groups: [Group]) -> List<Shape> {
     }
 
     pattern = seen.get_or_insert(pattern_of(group), at)
-    proof overloads.sums_of_kept(group.weights, group.weights)
     shares = group.weights.map(weight => portion_of(weight, group.total))
     shapes.push(Shape { pattern, shares })
   }

@@ -24,7 +24,7 @@ internal fn pooled_plan(clustering: Clustering, found: SelectedTable, cap: Int) 
   merged = merge(smalls)
   proof merging_saves_entries(smalls, merged, found.entries)
   proof merging_keeps_members(clustering, found.weights, merged, found.overload)
-  proof merging_keeps_the_cap(smalls, merged, cap)
+  proof merging_keeps_the_cap(smalls, merged, cap)  // It only ever divides a block's weights.
   proof merged_blocks_differ(smalls, merged)
   proof equal_weights_are_merged(smalls, merged)
 

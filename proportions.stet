@@ -3,7 +3,6 @@
 part proofs/proportions
 
 import ./proofs/numbers { divides }
-import ./proofs/overloads { scaled_sum }
 import ./rules { is_acceptable, is_multiple, is_scaled }
 
 internal fn reduce(weights: [Int]) -> List<Int> {
@@ -15,7 +14,6 @@ internal fn reduce(weights: [Int]) -> List<Int> {
   factor = common_factor(weights)
   reduced = weights.map(weight => weight / factor)
   prove is_scaled(weights, reduced, factor)
-  proof scaled_sum(weights, reduced, factor)
   prove every other: Int {
     if weights.sum() > 0 and other > 1 { not divides_all(other, reduced) }
   } by {

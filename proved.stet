@@ -101,7 +101,6 @@ proof fn members_are_within(
 
   spec own = fitted.overload_of(group)
   at_most_is_transitive(own, fitted.blocks[fitted.block_of(group)].overload, fitted.overload)
-  at_most_is_transitive(own, fitted.overload, limit)
   within_a_higher_limit(groups[group], fitted.weights(group), own, limit)
 }
 

@@ -195,5 +195,7 @@ internal proof fn scaling_keeps_the_block(precise: [Int], reduced: [Int], block:
   overloads.scaling_keeps_overloads(precise, reduced, block.weights, block.overload)
   overloads.scaling_keeps_lowest(precise, reduced, block.entries, block.overload)
   overloads.scaling_keeps_spread(precise, reduced, block.weights)
+
+  // Scaling changes no tie between two members either.
   overloads.scaling_keeps_ties(precise, reduced, block.weights)
 }

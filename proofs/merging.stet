@@ -3,8 +3,7 @@
 part of merging
 
 import ../pool_rules { is_paid_for }
-import ../rules { are_identical, is_capped, is_scaled, size_of }
-import ./overloads { scaled_sum }
+import ../rules { are_identical, is_capped, size_of }
 import ./rivals { picked_blocks_are_no_larger }
 import ./sizes { identical_reduce_alike, proportional_are_equal }
 
@@ -39,12 +38,6 @@ spec fn Merged.first_user(self, block: Int) -> Int {
 proof fn reduced_is_no_larger(small: [Int], reduced: [Int]) {
   require is_multiple(small, reduced), is_reduced(reduced)
   claim reduced.sum() <= small.sum()
-
-  prove every factor: Int {
-    if is_scaled(small, reduced, factor) { reduced.sum() <= small.sum() }
-  } by {
-    scaled_sum(small, reduced, factor)
-  }
 }
 
 internal proof fn merging_keeps_the_cap(smalls: [List<Int>], merged: Merged, cap: Int) {

@@ -1,11 +1,11 @@
 // Facts about the tables that pool only clusters.
 
 import ../clustering { Clustering }
-import ../fraction { Fraction, at_most, at_most_is_transitive, one }
+import ../fraction { Fraction, at_most, one }
 import ../pool_rules { can_meet_pooled, can_pool, can_serve_pooled, is_lowest_pooled, suits }
 import ../rules { is_capped, is_within, needs, size_of }
 import ../search_rules { can_meet, table_is_within }
-import ./overloads { sums_of_kept, within_a_higher_limit }
+import ./overloads { within_a_higher_limit }
 
 pub proof fn meeting_takes_entries(
   clustering: Clustering,

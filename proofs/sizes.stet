@@ -2,7 +2,7 @@
 
 import ../fraction { Fraction, at_most, one }
 import ../group { Group }
-import ../proportions { divides_all, is_reduced }
+import ../proportions { is_reduced }
 import ../rules {
   are_identical, is_lowest_at, is_multiple, is_scaled, is_within, keeps_members, needs,
 }

@@ -69,11 +69,6 @@ pub proof fn table_within_a_higher_limit(
   fraction.at_most_is_transitive(fraction.one, low, high)
 }
 
-pub proof fn smallest_fits(groups: [Group], limit: Fraction, entries: Int, budget: Int, cap: Int) {
-  require is_smallest(groups, limit, entries, cap), can_meet(groups, limit, budget, cap)
-  claim entries <= budget
-}
-
 pub proof fn lowest_for_a_lower_limit(
   groups: [Group],
   high: Fraction,

@@ -118,7 +118,6 @@ internal proof fn lowest_overload_makes_best_plan(
   claim not rules.some_table_meets(groups, plan.overload, plan.entries - 1, plan.cap)
 
   spec shared = plan.sharing()
-  tables.smallest_fits(shared.distinct, lowest, plan.entries, budget, plan.cap)
   tables.lowest_for_a_lower_limit(shared.distinct, lowest, plan.overload, budget, plan.cap)
   rivals.none_beats_the_lowest(groups, shared, plan.overload, budget, plan.cap)
   rivals.same_limits_are_met(groups, shared, plan.overload, plan.entries - 1, plan.cap)
