@@ -29,8 +29,11 @@ internal fn Group.new(precise: [Int], position: Int) -> Group fails Problem {
     fail :negative_weight(MemberPosition { group: position, member })
   }
 
-  if precise.sum(weight => i128(weight)) > Int.max_value() { fail :total_too_large(position) }
+  var total = 0
+  for weight in precise {
+    total = total.checked_add(weight) else fail :total_too_large(position)
+  }
 
-  weights = reduce(precise)
-  Group { weights, total: weights.sum(), positive_count: weights.count(weight => weight > 0) }
+  (weights, factor) = reduce(precise)
+  Group { weights, total: total / factor, positive_count: precise.count(weight => weight > 0) }
 }

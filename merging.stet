@@ -30,7 +30,7 @@ internal fn merge(smalls: [List<Int>]) -> Merged {
     invariant every known, i in seen { i < weights.size and weights[i] == known }
     invariant is_in_order(positions)
 
-    reduced = reduce(small)
+    (reduced, _) = reduce(small)
     position = seen.get_or_insert(reduced, weights.size)
     if position == weights.size { weights.push(reduced) }
     positions.push(position)

@@ -5,11 +5,12 @@ part proofs/proportions
 import ./proofs/numbers { divides }
 import ./rules { is_acceptable, is_multiple, is_scaled }
 
-internal fn reduce(weights: [Int]) -> List<Int> {
+// Returns the reduced weights, and the factor that they were divided by.
+internal fn reduce(weights: [Int]) -> (List<Int>, Int) {
   proved require is_acceptable(weights)
-  claim is_multiple(weights, result) and is_reduced(result)
-  claim result.count(weight => weight > 0) == weights.count(weight => weight > 0)
-  claim result.sum() <= weights.sum() and (result.sum() == 0) == (weights.sum() == 0)
+  claim is_multiple(weights, result.0) and is_reduced(result.0)
+  claim result.0.count(weight => weight > 0) == weights.count(weight => weight > 0)
+  claim result.1 >= 1 and weights.sum() == result.1 * result.0.sum()
 
   factor = common_factor(weights)
   reduced = weights.map(weight => weight / factor)
@@ -20,7 +21,7 @@ internal fn reduce(weights: [Int]) -> List<Int> {
     nothing_is_left(weights, reduced, factor, other)
   }
 
-  reduced
+  (reduced, factor)
 }
 
 // Returns the greatest common divisor, or 1 if no weight is positive.
